@@ -1,0 +1,242 @@
+// Sets a job's projected outputs against its ceilings. It's all exact arithmetic on plain values,
+// in i128s wherever sizes are added up, since a sparse file's size can fill an Int by itself.
+
+pub type Bytes = Int where it >= 0
+pub type BlockSize = Int where it >= 1
+
+// Which part of an estimate to go by.
+pub type Case = low | likely | high
+
+// How many more bytes an output will be given by the end of the input.
+pub data Growth { low: Bytes, likely: Bytes, high: Bytes } where low <= likely <= high
+
+pub data Output {
+  name: Text,
+  drive: Size,  // a position in the job's drives
+  size: Bytes,
+  written: Bytes,    // how far writing has got, which is short of `size` if that was set ahead
+  allocated: Bytes,  // the space that the file system has given it
+  growth: Growth,
+}
+
+// One file system.
+pub data Drive {
+  name: Text,
+  block_size: BlockSize,
+  free: Bytes?,               // none if the file system doesn't say
+  file_limit: Bytes? = none,  // the largest file that it accepts
+  quota: Bytes? = none,       // the most that the job may store on it
+  finished: Bytes = 0,        // the space of outputs that have been closed, for the quota
+}
+
+pub table Growth.in_case(self, case: Case) -> Bytes {
+  _ | :low    => @low
+  _ | :likely => @likely
+  _ | :high   => @high
+}
+
+// Where writing will have got to at the end of the input. In the high case, a file whose size was
+// set ahead is filled to that size.
+fn Output.final_reach(self, case: Case) -> i128 {
+  reach = i128(@written) + @growth.in_case(case)
+  if case is :high { max(reach, @size) } else { reach }
+}
+
+pub fn Output.final_size(self, case: Case) -> i128 { max(@final_reach(case), @size) }
+
+// The space that an output has yet to be given, for writing to get as far as `reach`. Holes that
+// writing has passed seldom get filled, so only the high case pays for those.
+fn Output.space_to_reach(self, reach: i128, case: Case, block_size: BlockSize) -> i128 {
+  require 0 <= reach <= 1 << 64
+
+  // Space that's already allocated is never needed again.
+  claim result >= 0
+  claim result == 0 or @allocated + result < reach + block_size
+
+  // In the high case, nothing is left out either.
+  claim if case is :high { @allocated + result >= reach }
+
+  held = if case is :high {
+    i128(@allocated)
+  } else {
+    max(whole_blocks(@written, block_size), @allocated)
+  }
+
+  max(whole_blocks(reach, block_size) - held, 0)
+}
+
+fn whole_blocks(bytes: i128, block_size: BlockSize) -> i128 {
+  require 0 <= bytes <= 1 << 64
+  claim bytes <= result < bytes + block_size
+
+  (bytes + block_size - 1) / block_size * block_size
+}
+
+// A reason that the estimate may leave something out.
+pub type Doubt =
+  | no_input
+  | no_output
+  | input_growing(Text)
+  | not_learned(Text)  // an output that hasn't been seen to grow enough
+
+pub data Job {
+  outputs: List<Output>,
+  drives: List<Drive>,
+  process_limit: Bytes? = none,  // the largest file that the process may write
+  doubts: List<Doubt> = [],
+} where every output in outputs { output.drive < drives.size }
+
+pub type Kind = free_space | quota | process_limit | drive_limit
+
+// Something that a group of outputs has to stay under together.
+pub data Ceiling {
+  kind: Kind,
+  name: Text,  // of the drive, or of the one output for a limit on a file's size
+  room: Int,
+  block_size: BlockSize,
+  outputs: List<Output>,
+}
+
+// How much of the ceiling's room one output takes.
+fn Ceiling.share(self, output: Output, case: Case) -> i128 {
+  reach = output.final_reach(case)
+  match @kind {
+    :free_space => output.space_to_reach(reach, case, @block_size)
+    :quota => output.space_to_reach(reach, case, @block_size) + output.allocated
+    :process_limit | :drive_limit => max(reach, output.size)
+  }
+}
+
+pub fn Ceiling.demand(self, case: Case) -> i128 { @outputs.sum(output => @share(output, case)) }
+
+pub fn Ceiling.is_passed(self, case: Case) -> Bool {
+  claim if case is :high { result == not is_cleared(self) }
+
+  @demand(case) > @room
+}
+
+fn Job.drive_ceilings(self, at: Size) -> List<Ceiling> {
+  require at < @drives.size
+  claim result.all(ceiling => is_cleared(ceiling)) == has_room(self, at, @drives[at])
+
+  drive = @drives[at]
+  (name, block_size) = (drive.name, drive.block_size)
+  outputs = @outputs.filter(output => output.drive == at)
+  var ceilings = List<Ceiling>()
+  if drive.free is some(room) {
+    ceilings.push(Ceiling { kind: :free_space, name, room, block_size, outputs })
+  }
+
+  if drive.quota is some(quota) {
+    ceilings.push(Ceiling { kind: :quota, name, room: quota - drive.finished, block_size, outputs })
+  }
+
+  ceilings
+}
+
+fn Job.file_ceilings(self, output: Output) -> List<Ceiling> {
+  require output.drive < @drives.size
+  claim result.all(ceiling => is_cleared(ceiling)) == is_small_enough(self, output)
+
+  drive = @drives[output.drive]
+  (name, block_size) = (output.name, drive.block_size)
+  var ceilings = List<Ceiling>()
+  if @process_limit is some(room) {
+    ceilings.push(Ceiling { kind: :process_limit, name, room, block_size, outputs: [output] })
+  }
+
+  if drive.file_limit is some(room) {
+    ceilings.push(Ceiling { kind: :drive_limit, name, room, block_size, outputs: [output] })
+  }
+
+  ceilings
+}
+
+pub fn Job.ceilings(self) -> List<Ceiling> {
+  claim result.all(ceiling => is_cleared(ceiling)) == clears_every_ceiling(self)
+
+  var ceilings = List<Ceiling>()
+  for at in 0..@drives.size {
+    invariant ceilings.all(ceiling => is_cleared(ceiling))
+      == every done in 0..at { has_room(self, done, @drives[done]) }
+
+    ceilings.append(@drive_ceilings(at))
+  }
+
+  spec drives_have_room = ceilings.all(ceiling => is_cleared(ceiling))
+  for at, output in @outputs {
+    invariant ceilings.all(ceiling => is_cleared(ceiling))
+      == (drives_have_room and every done in 0..at { is_small_enough(self, @outputs[done]) })
+
+    ceilings.append(@file_ceilings(output))
+  }
+
+  ceilings
+}
+
+pub type Verdict = fits | may_not_fit | unlikely_to_fit | will_not_fit | cannot_tell
+
+// A doubt can only hide more output or another ceiling, so it doesn't hold back a warning.
+pub fn Job.verdict(self) -> Verdict {
+  claim (result is :fits) == (is_all_known(self) and clears_every_ceiling(self))
+
+  ceilings = @ceilings()
+  if ceilings.any(ceiling => ceiling.is_passed(:high)) {
+    if ceilings.any(ceiling => ceiling.is_passed(:low)) { return :will_not_fit }
+    if ceilings.any(ceiling => ceiling.is_passed(:likely)) { return :unlikely_to_fit }
+    return :may_not_fit
+  }
+
+  if @doubts.is_empty() and @drives.all(drive => drive.free is not none) {
+    :fits
+  } else {
+    :cannot_tell
+  }
+}
+
+// What "fits" means, written apart from the code above.
+
+spec fn is_all_known(job: Job) -> Bool {
+  job.doubts.size == 0 and every drive in job.drives { drive.free is not none }
+}
+
+spec fn highest_size(output: Output) -> Int {
+  max(output.size, output.written + output.growth.high)
+}
+
+spec fn space_for(output: Output, size: Int, block_size: BlockSize) -> Int {
+  max((size + block_size - 1) / block_size * block_size - output.allocated, 0)
+}
+
+spec fn has_room(job: Job, at: Int, drive: Drive) -> Bool {
+  here = job.outputs.filter(output => output.drive == at)
+  needed = here.sum(output => space_for(output, highest_size(output), drive.block_size))
+  stored =
+    here.sum(output => space_for(output, highest_size(output), drive.block_size) + output.allocated)
+  (if drive.free is some(free) { needed <= free })
+    and (if drive.quota is some(quota) { drive.finished + stored <= quota })
+}
+
+spec fn is_small_enough(job: Job, output: Output) -> Bool {
+  (if job.process_limit is some(limit) { highest_size(output) <= limit })
+    and (if job.drives.get(output.drive)?.file_limit is some(limit) {
+      highest_size(output) <= limit
+    })
+}
+
+spec fn clears_every_ceiling(job: Job) -> Bool {
+  (every at, drive in job.drives { has_room(job, at, drive) })
+    and (every output in job.outputs { is_small_enough(job, output) })
+}
+
+spec fn highest_share(ceiling: Ceiling, output: Output) -> Int {
+  match ceiling.kind {
+    :free_space => space_for(output, highest_size(output), ceiling.block_size)
+    :quota => space_for(output, highest_size(output), ceiling.block_size) + output.allocated
+    :process_limit | :drive_limit => highest_size(output)
+  }
+}
+
+spec fn is_cleared(ceiling: Ceiling) -> Bool {
+  ceiling.outputs.sum(output => highest_share(ceiling, output)) <= ceiling.room
+}

@@ -1,0 +1,102 @@
+const block = 4096
+
+// An ordinary file, which has been written to its end and has just the blocks for that.
+fn output(name: Str, size: Bytes, growth: Growth, drive: Size = 0) -> Output {
+  Output { name, drive, size, written: size, allocated: size.round_up(block), growth }
+}
+
+fn exactly(bytes: Bytes) -> Growth { Growth { low: bytes, likely: bytes, high: bytes } }
+
+fn drive(free: Bytes?) -> Drive { Drive { name: "drive", block_size: block, free } }
+
+fn verdict_on(drive: Drive, outputs: List<Output>) -> Verdict {
+  Job { outputs, drives: [drive] }.verdict()
+}
+
+test "a job fits only when the high end clears the free space" {
+  outputs = [output("a", block, Growth { low: block, likely: 2 * block, high: 3 * block })]
+  expect verdict_on(drive(3 * block), outputs) == :fits
+  expect verdict_on(drive(3 * block - 1), outputs) == :may_not_fit
+  expect verdict_on(drive(2 * block - 1), outputs) == :unlikely_to_fit
+  expect verdict_on(drive(block - 1), outputs) == :will_not_fit
+}
+
+test "space is given out in whole blocks" {
+  expect verdict_on(drive(0), [output("a", 1, exactly(block - 1))]) == :fits
+  expect verdict_on(drive(block - 1), [output("a", 1, exactly(block))]) == :will_not_fit
+}
+
+test "space that was reserved ahead isn't needed again, whether or not the size shows it" {
+  reserved = Output {
+    ..output("a", 0, exactly(10 * block)),
+    size: each(0, 10 * block),
+    allocated: 10 * block,
+  }
+
+  expect verdict_on(drive(0), [reserved]) == :fits
+}
+
+test "one output's spare reservation doesn't help another" {
+  reserved = Output { ..output("a", 0, exactly(block)), allocated: 10 * block }
+  expect verdict_on(drive(0), [reserved, output("b", 0, exactly(block))]) == :will_not_fit
+}
+
+test "a size that was set without space behind it still has to be paid for" {
+  sparse = Output { ..output("a", 0, exactly(5 * block)), size: 10 * block }
+  expect verdict_on(drive(10 * block), [sparse]) == :fits
+  expect verdict_on(drive(9 * block), [sparse]) == :may_not_fit
+  expect verdict_on(drive(4 * block), [sparse]) == :will_not_fit
+}
+
+test "holes that writing has passed count only at the high end" {
+  holed = Output { ..output("a", 10 * block, exactly(block)), allocated: 0 }
+  expect verdict_on(drive(block), [holed]) == :may_not_fit
+}
+
+test "outputs share the free space of their own file system" {
+  (first, second) = (output("a", 0, exactly(2 * block)), output("b", 0, exactly(2 * block)))
+  small = drive(3 * block)
+  expect verdict_on(small, [first, second]) == :will_not_fit
+  expect Job { outputs: [first, Output { ..second, drive: 1 }], drives: [small, small] }.verdict()
+    == :fits
+}
+
+test "a limit on a file's size is for each output, and may be met exactly" {
+  outputs = [output("a", 10, exactly(90)), output("b", 10, exactly(90))]
+  (limit, expected) = each((100, Verdict.fits), (99, Verdict.will_not_fit))
+  expect Job { outputs, drives: [drive(0)], process_limit: limit }.verdict() == expected
+  expect verdict_on(Drive { ..drive(0), file_limit: limit }, outputs) == expected
+}
+
+test "a quota covers what's stored already, including finished outputs" {
+  outputs = [output("a", block, exactly(block))]
+  limited = Drive { ..drive(100 * block), quota: 3 * block, finished: block }
+  expect verdict_on(limited, outputs) == :fits
+  expect verdict_on(Drive { ..limited, finished: 2 * block }, outputs) == :will_not_fit
+}
+
+test "a doubt withholds a yes, but not a warning" {
+  job = Job {
+    outputs: [output("a", 0, exactly(block))],
+    drives: [drive(block)],
+    doubts: [:not_learned("b")],
+  }
+
+  expect job.verdict() == :cannot_tell
+  expect Job { ..job, drives: [drive(0)] }.verdict() == :will_not_fit
+  expect verdict_on(drive(none), job.outputs) == :cannot_tell
+}
+
+test "the largest sizes don't overflow" {
+  most = Int.max_value()
+  huge = Output {
+    name: "a",
+    drive: 0,
+    size: most,
+    written: most,
+    allocated: 0,
+    growth: exactly(most),
+  }
+
+  expect verdict_on(drive(most), [huge, huge, huge]) == :will_not_fit
+}
