@@ -42,6 +42,19 @@ fn Output.final_reach(self, case: Case) -> i128 {
   if case is :high { max(reach, @size) } else { reach }
 }
 
+// A point in the input: `ahead` bytes into the `remaining` that have yet to be read.
+data Point { ahead: Bytes, remaining: Bytes } where ahead <= remaining
+
+const the_end = Point { ahead: 0, remaining: 0 }
+
+// An output's growth is spread evenly over the rest of the input.
+fn Output.reach(self, case: Case, point: Point) -> i128 {
+  claim @written <= result <= @final_reach(case)
+
+  if point.ahead == point.remaining { return @final_reach(case) }
+  @written + (@final_reach(case) - @written) * point.ahead / point.remaining
+}
+
 pub fn Output.final_size(self, case: Case) -> i128 { max(@final_reach(case), @size) }
 
 // The space that an output has yet to be given, for writing to get as far as `reach`. Holes that
@@ -80,6 +93,7 @@ pub type Doubt =
   | not_learned(Text)  // an output that hasn't been seen to grow enough
 
 pub data Job {
+  remaining: Bytes = 0,  // of the input
   outputs: List<Output>,
   drives: List<Drive>,
   process_limit: Bytes? = none,  // the largest file that the process may write
@@ -98,8 +112,8 @@ pub data Ceiling {
 }
 
 // How much of the ceiling's room one output takes.
-fn Ceiling.share(self, output: Output, case: Case) -> i128 {
-  reach = output.final_reach(case)
+fn Ceiling.share(self, output: Output, case: Case, point: Point) -> i128 {
+  reach = output.reach(case, point)
   match @kind {
     :free_space => output.space_to_reach(reach, case, @block_size)
     :quota => output.space_to_reach(reach, case, @block_size) + output.allocated
@@ -107,12 +121,50 @@ fn Ceiling.share(self, output: Output, case: Case) -> i128 {
   }
 }
 
-pub fn Ceiling.demand(self, case: Case) -> i128 { @outputs.sum(output => @share(output, case)) }
+fn Ceiling.demand_at(self, case: Case, point: Point) -> i128 {
+  @outputs.sum(output => @share(output, case, point))
+}
+
+pub fn Ceiling.demand(self, case: Case) -> i128 { @demand_at(case, the_end) }
 
 pub fn Ceiling.is_passed(self, case: Case) -> Bool {
   claim if case is :high { result == not is_cleared(self) }
 
   @demand(case) > @room
+}
+
+fn Ceiling.is_passed_at(self, case: Case, ahead: Bytes, remaining: Bytes) -> Bool {
+  require ahead <= remaining
+
+  @demand_at(case, Point { ahead, remaining }) > @room
+}
+
+// How many more bytes of input will have been read when a write first runs into this ceiling.
+pub fn Ceiling.failure_point(self, case: Case, remaining: Bytes) -> Bytes? {
+  claim (result is not none) == @is_passed(case)
+  claim if result is some(ahead) {
+    ahead <= remaining
+      and @is_passed_at(case, ahead, remaining)
+      and (ahead == 0 or not @is_passed_at(case, ahead - 1, remaining))
+  }
+
+  if not @is_passed_at(case, remaining, remaining) { return none }
+  var first = 0, last = remaining
+  while first < last {
+    invariant 0 <= first <= last <= remaining and @is_passed_at(case, last, remaining)
+    invariant first == 0 or not @is_passed_at(case, first - 1, remaining)
+
+    middle = first + (last - first) / 2
+    if @is_passed_at(case, middle, remaining) { last = middle } else { first = middle + 1 }
+  }
+
+  last
+}
+
+// Demand never falls as the input is read, so no write fails before `failure_point`.
+pub proof fn demand_only_rises(ceiling: Ceiling, case: Case, earlier: Point, later: Point) {
+  require earlier.remaining == later.remaining, earlier.ahead <= later.ahead
+  claim ceiling.demand_at(case, earlier) <= ceiling.demand_at(case, later)
 }
 
 fn Job.drive_ceilings(self, at: Size) -> List<Ceiling> {
@@ -194,6 +246,34 @@ pub fn Job.verdict(self) -> Verdict {
   }
 }
 
+// A ceiling that the high end passes, and how far ahead in the input it's reached in each case.
+pub data Failure { ceiling: Ceiling, earliest: Bytes, likely: Bytes?, latest: Bytes? }
+
+fn Ceiling.failure(self, remaining: Bytes) -> Failure? {
+  Failure {
+    ceiling: self,
+    earliest: try @failure_point(:high, remaining),
+    likely: @failure_point(:likely, remaining),
+    latest: @failure_point(:low, remaining),
+  }
+}
+
+// The likely failures come first, in the order that they'd be met, and then the possible ones.
+fn Failure.rank(self) -> i128 {
+  if @likely is some(ahead) { ahead } else { i128(Int.max_value()) + 1 + @earliest }
+}
+
+// Every ceiling that the high end passes, beginning with the one that comes first.
+pub fn Job.failures(self) -> List<Failure> {
+  claim every failure in result {
+    if failure.likely is some(ahead) { result[0].likely is some(first) and first <= ahead }
+  }
+
+  @ceilings()
+    .filter_map(ceiling => ceiling.failure(@remaining))
+    .sorted_by(failure => failure.rank())
+}
+
 // What "fits" means, written apart from the code above.
 
 spec fn is_all_known(job: Job) -> Bool {
@@ -239,4 +319,16 @@ spec fn highest_share(ceiling: Ceiling, output: Output) -> Int {
 
 spec fn is_cleared(ceiling: Ceiling) -> Bool {
   ceiling.outputs.sum(output => highest_share(ceiling, output)) <= ceiling.room
+}
+
+// The harm that a wrong "fits" would do: whatever sizes the outputs really end at, so long as none
+// is past its high end, the drive doesn't run out.
+pub proof fn a_job_that_fits_never_runs_out(job: Job, at: Size, real_size: fn(Output) -> Int) {
+  require at < job.drives.size, job.verdict() is :fits
+  require every output in job.outputs { 0 <= real_size(output) <= highest_size(output) }
+  claim job.drives[at].free is some(free)
+    and job.outputs
+        .filter(output => output.drive == at)
+        .sum(output => max(real_size(output) - output.allocated, 0))
+      <= free
 }

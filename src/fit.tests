@@ -100,3 +100,80 @@ test "the largest sizes don't overflow" {
 
   expect verdict_on(drive(most), [huge, huge, huge]) == :will_not_fit
 }
+
+test "writing fails at the first byte of input that needs a block too many" {
+  growth = Growth { low: 5 * block, likely: 20 * block, high: 40 * block }
+  job = Job {
+    remaining: 40 * block,
+    outputs: [output("a", 0, growth)],
+    drives: [drive(10 * block)],
+  }
+
+  [failure] = job.failures() else panic("there is one ceiling")
+  expect (failure.earliest, failure.likely, failure.latest)
+    == (10 * block + 1, some(20 * block + 2), none)
+}
+
+test "the ceiling that comes first is named first" {
+  roomy = Drive { ..drive(8 * block), file_limit: 6 * block }
+  job = Job { remaining: 1000, outputs: [output("a", 0, exactly(10 * block))], drives: [roomy] }
+  kinds = Job { ..job, process_limit: 7 * block }.failures().map(failure => failure.ceiling.kind)
+  expect kinds == [:drive_limit, :process_limit, :free_space]
+}
+
+test "a likely failure comes before one that's only possible" {
+  unsure = output("unsure", 0, Growth { low: 0, likely: 10, high: 10_000 })
+  job = Job {
+    remaining: 1000,
+    outputs: [unsure, output("sure", 0, exactly(200))],
+    drives: [drive(none)],
+    process_limit: 100,
+  }
+
+  expect job.failures().map(failure => failure.ceiling.name) == ["sure", "unsure"]
+}
+
+test "with no input left, what's still to be written fails at once" {
+  job = Job { remaining: 0, outputs: [output("a", 0, exactly(1))], drives: [drive(0)] }
+  expect job.failures().map(failure => failure.likely) == [some(0)]
+}
+
+type Small = Int where 0 <= it <= 40
+data Planned { size: Small, reserved: Small, per_step: Small }
+
+// Plays the conversion out, handing out blocks of 8 bytes one at a time until there are none.
+fn first_failing_step(planned: [Planned], steps: Int, free_blocks: Int) -> Int? {
+  var spare = free_blocks, held = planned.map(file => file.size.ceil_div(8) + file.reserved)
+  for step in 0..=steps {
+    for at, file in planned {
+      while held[at] * 8 < file.size + step * file.per_step {
+        if spare == 0 { return step }
+        spare -= 1
+        held[at] += 1
+      }
+    }
+  }
+
+  none
+}
+
+test "the failure point matches a drive that's really filled" (
+  planned: List<Planned>,
+  steps: Small,
+  free_blocks: u8,
+) {
+  outputs = planned.map(file => Output {
+    ..output("a", file.size, exactly(steps * file.per_step)),
+    allocated: (file.size.ceil_div(8) + file.reserved) * 8,
+  })
+
+  job = Job {
+    remaining: steps,
+    outputs,
+    drives: [Drive { ..drive(Int(free_blocks) * 8), block_size: 8 }],
+  }
+
+  expected = first_failing_step(planned, steps, free_blocks)
+  expect job.failures().first()?.likely == expected
+  expect job.verdict() == if expected is none { :fits } else { :will_not_fit }
+}
