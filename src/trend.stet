@@ -1,0 +1,184 @@
+// Learns how one output grows as the input is read: a fixed overhead, and a ratio that may change.
+//
+// The part of the input that was watched is cut into stretches, each with a ratio of its own. The
+// rest is expected to go like the recent ones, and at the extremes like the leanest or the fattest.
+import ./fit { Bytes, Growth }
+
+const points_to_learn = 5
+const points_to_keep = 256
+const stretch_count = 16
+
+// A stretch counts for this much of the one after it, toward the likely ratio.
+const fading = 0.7
+
+// Nothing is projected further than this many times the input that was watched.
+const furthest_reach = 100
+
+pub data Sample { consumed: Bytes, written: Bytes }
+
+pub type Trend {
+  origin: Bytes,  // the input that was consumed before this output existed
+  first: Sample,
+  previous: Sample,
+  pub readonly latest: Sample,
+
+  // Samples from just after the output grew, in the order of the input. Comparing only those keeps
+  // a converter's buffering out of the ratio, and its header too, which is there by the first.
+  points: List<Sample> = [],
+  pub readonly times_grown: Int = 0,
+}
+
+pub fn Trend.new(first: Sample, origin: Bytes = 0) -> Trend {
+  Trend { origin, first, previous: first, latest: first }
+}
+
+pub fn Trend.add(edit self, sample: Sample) {
+  // The output was cut short, so the converter has begun again.
+  if sample.written < @latest.written {
+    self = Trend.new(sample)
+    return
+  }
+
+  // After a seek back, what was seen further on no longer describes the way here.
+  @points.retain(point => point.consumed <= sample.consumed)
+  if sample.consumed < @first.consumed { @first = sample }
+
+  if sample.written > @latest.written {
+    @times_grown += 1
+    if @points.last()?.consumed != sample.consumed { @points.push(sample) }
+    if @points.size > points_to_keep { thin(edit @points) }
+  }
+
+  @previous = @latest
+  @latest = sample
+}
+
+// Removes the point that leaves the smallest gap, so that hours of samples stay evenly spread.
+fn thin(edit points: List<Sample>) {
+  gaps = List.filled_by(points.size - 2, at => points[at + 2].consumed - points[at].consumed)
+  if gaps.find_min_by(gap => gap) is some(at) { _ = points.remove(at + 1) }
+}
+
+data Stretch { length: F64, ratio: F64 }
+
+fn stretch(from: Sample, to: Sample) -> Stretch {
+  require from.consumed < to.consumed
+
+  length = F64(to.consumed - from.consumed)
+  Stretch { length, ratio: F64(to.written - from.written) / length }
+}
+
+// Newest first. Each is at least `length` long, and the oldest takes what's left over.
+fn stretches(points: [Sample], length: Bytes) -> List<Stretch> {
+  var found = List<Stretch>(), end = points[points.size - 1]
+  for point in reverse points[1..] {
+    if end.consumed - point.consumed >= length and point.consumed - points[0].consumed >= length {
+      found.push(stretch(point, end))
+      end = point
+    }
+  }
+
+  found.push(stretch(points[0], end))
+  found
+}
+
+// The points, and the latest sample too if the output has been still for longer than its buffering
+// explains.
+fn Trend.points_to_now(self, length: Bytes) -> List<Sample> {
+  [.., before, last] = @points else return @points
+  pause = @latest.consumed - last.consumed
+  is_still = pause >= length and pause / 2 > last.consumed - before.consumed
+  if is_still { @points + [@latest] } else { @points }
+}
+
+fn recent_ratio(newest_first: [Stretch]) -> F64 {
+  var written = 0.0, consumed = 0.0, weight = 1.0
+  for each in newest_first {
+    written += weight * each.length * each.ratio
+    consumed += weight * each.length
+    weight *= fading
+  }
+
+  written / consumed
+}
+
+// What's known about the rest of the job, apart from the trend.
+pub data Outlook {
+  remaining: Bytes,  // of the input
+  memory: Bytes,     // the converter's, which limits how much it can be holding back
+
+  // The output may have begun with another job's bytes, which say nothing about this input.
+  is_appended: Bool = false,
+}
+
+pub data Estimate {
+  overhead: Int,  // negative if the output lags behind the input by more than its header
+  ratio: F64,
+  growth: Growth,
+}
+
+// Returns none until enough has been seen.
+pub fn Trend.estimate(self, outlook: Outlook) -> Estimate? {
+  if @points.size < points_to_learn { return none }
+  (start, end) = (@points[0], @points[@points.size - 1])
+  watched = @latest.consumed - start.consumed
+  if watched < outlook.remaining / furthest_reach { return none }
+
+  length = watched.ceil_div(stretch_count)
+  seen = stretches(@points_to_now(length), length)
+  ratio = recent_ratio(seen)
+  var leanest = ratio, fattest = ratio
+  for each in seen {
+    leanest = min(leanest, each.ratio)
+    fattest = max(fattest, each.ratio)
+  }
+
+  missed = max(start.consumed - @origin, 0)
+  overhead = F64(start.written) - seen[seen.size - 1].ratio * F64(missed)
+
+  // After a late start, a large overhead can't be told from a fatter ratio in the part that was
+  // missed, so the high end allows for that.
+  if missed >= length and not outlook.is_appended {
+    fattest = max(fattest, F64(start.written) / F64(missed))
+  }
+
+  // Output that's owed for input which has been read already.
+  lag = max(-overhead, 0.0) + fattest * F64(@latest.consumed - end.consumed)
+  held_back = min(lag, F64(outlook.memory) * max(fattest, 1.0))
+
+  // The latest advance may turn out to be a glance at the input's end, as for its tags.
+  unconfirmed = F64(max(@latest.consumed - @previous.consumed, 0))
+
+  remaining = F64(outlook.remaining)
+  widening = widening_for(remaining / F64(watched))
+  Estimate {
+    overhead: overhead.round().to_int_clamped(),
+    ratio,
+    growth: growth(
+      low: leanest * remaining / widening,
+      likely: ratio * remaining,
+      high: fattest * (remaining + unconfirmed) * widening + held_back,
+    ),
+  }
+}
+
+// The less that was watched, the more likely it is that the rest is unlike any of it. This gives 3%
+// at halfway, and 21% at the furthest reach.
+fn widening_for(reach: F64) -> F64 { 1.01 + 0.02 * reach.sqrt() }
+
+// For a log, which may be written too seldom to learn from: anywhere up to twice its pace so far.
+pub fn Trend.rough_growth(self, remaining: Bytes) -> Growth {
+  watched = @latest.consumed - @first.consumed
+  if watched <= 0 { return Growth { low: 0, likely: 0, high: 0 } }
+  likely = stretch(@first, @latest).ratio * F64(remaining)
+  growth(low: 0.0, likely, high: 2.0 * likely)
+}
+
+// No file can outgrow an Int, so that's where a larger projection stops.
+fn growth(low: F64, likely: F64, high: F64) -> Growth {
+  Growth {
+    low: low.floor().to_int_clamped(0),
+    likely: likely.round().to_int_clamped(0),
+    high: high.ceil().to_int_clamped(0),
+  }
+}

@@ -1,0 +1,161 @@
+import random
+
+const megabyte = 1_000_000
+const input_size = 1000 * megabyte
+
+// Samples a conversion at each megabyte of input, given the output's size at any offset.
+fn watched(from: Int, to: Int, written: fn(Int) -> Int) -> Trend {
+  var trend = Trend.new(Sample { consumed: from * megabyte, written: written(from * megabyte) })
+  for at in from + 1..=to {
+    trend.add(Sample { consumed: at * megabyte, written: written(at * megabyte) })
+  }
+
+  trend
+}
+
+fn Trend.outlook(self) -> Outlook {
+  Outlook { remaining: input_size - @latest.consumed, memory: 50 * megabyte }
+}
+
+fn Trend.learned(self) -> Estimate { @estimate(@outlook()) else panic("nothing was learned") }
+
+// The low, likely and high final sizes, in megabytes.
+fn Trend.final_sizes(self) -> (Int, Int, Int) {
+  growth = @learned().growth
+  (
+    (@latest.written + growth.low) / megabyte,
+    (@latest.written + growth.likely) / megabyte,
+    (@latest.written + growth.high) / megabyte,
+  )
+}
+
+fn Trend.covers(self, final_size: Int) -> Bool {
+  growth = @learned().growth
+  growth.low <= final_size - @latest.written <= growth.high
+}
+
+test "a steady ratio gives a range that narrows as more is watched" {
+  expect watched(0, 20, at => at / 2).final_sizes() == (434, 500, 575)
+  expect watched(0, 500, at => at / 2).final_sizes() == (492, 500, 508)
+}
+
+test "a header is learned as overhead, and isn't multiplied" {
+  // It's written either before the watching begins, or just after.
+  is_late = each(false, true)
+  trend = watched(0, 100, at => if at == 0 and is_late { 0 } else { 30 * megabyte + at / 2 })
+  expect (trend.learned().overhead, trend.learned().ratio) == (30 * megabyte, 0.5)
+  expect trend.learned().growth == watched(0, 100, at => at / 2).learned().growth
+}
+
+test "a change of ratio is followed, and leaves the overhead alone" {
+  trend = watched(0, 600, at => 44 + at / 4 + max(at - 200 * megabyte, 0) / 2)
+  expect trend.learned().overhead == 44
+  expect 0.73 < trend.learned().ratio < 0.75
+  expect trend.covers(650 * megabyte + 44)
+}
+
+test "the high end remembers a fat stretch, even one from before the watching began" {
+  trend = watched(each(0, 300), 400, at => min(at, 200 * megabyte) + at / 100)
+  expect trend.learned().ratio < 0.1
+  expect trend.learned().growth.high > 400 * megabyte
+}
+
+test "what an appended file held before is only overhead" {
+  trend = watched(300, 400, at => 900 * megabyte + at / 2)
+  estimate = trend.estimate(Outlook { ..trend.outlook(), is_appended: true })
+  expect estimate?.overhead == 900 * megabyte
+  expect (estimate?.growth.high else 0) / megabyte == 318
+}
+
+test "nothing is projected from too few samples, or too little of the input" {
+  outlook = Outlook { remaining: 900 * megabyte, memory: 0 }
+  expect watched(0, 4, at => at).estimate(Outlook { ..outlook, remaining: 1 }) is none
+  expect watched(0, 9, at => at).estimate(outlook) is none
+  expect watched(0, 10, at => at).estimate(outlook) is not none
+  expect watched(0, 900, _ => 44).estimate(outlook) is none
+}
+
+test "nothing is projected for a converter that reads everything before it writes" {
+  var trend = watched(0, 1000, _ => 0)
+  for written in 1..100 { trend.add(Sample { consumed: input_size, written }) }
+  expect trend.estimate(trend.outlook()) is none
+}
+
+test "output that's flushed in large pieces is covered wherever it's sampled" {
+  piece = 8 * megabyte
+  expect watched(0, each(100, 980) + each(0..=20), at => at / 2 / piece * piece)
+    .covers(500 * megabyte)
+}
+
+test "output that lags behind the input is covered, as far as memory could hold it" {
+  trend = watched(0, 1000, at => max(at - 40 * megabyte, 0) / 2)
+  expect trend.learned().overhead == -20 * megabyte
+  expect trend.covers(500 * megabyte)
+
+  // This one skipped the first half of its input, which is far more than it could be holding.
+  expect watched(500, 1000, at => (at - 500 * megabyte) / 2).final_sizes() == (250, 250, 300)
+}
+
+test "an output that stops growing brings the low end down to its size" {
+  expect watched(0, 400, at => min(at, 100 * megabyte)).learned().growth.low == 0
+}
+
+test "a glance at the end of the input isn't taken for the end of the job" {
+  var trend = watched(0, 100, at => at / 2)
+  trend.add(Sample { consumed: input_size, written: 50 * megabyte + 1 })
+  expect trend.covers(500 * megabyte)
+  trend.add(Sample { consumed: 101 * megabyte, written: 101 * megabyte / 2 })
+  expect trend.points == watched(0, 101, at => at / 2).points
+  expect trend.final_sizes() == (470, 500, 531)
+}
+
+test "a second pass, or an output that's cut short, is learned afresh" {
+  var trend = watched(0, 100, at => at / 2)
+  trend.add(
+    each(
+      Sample { consumed: 0, written: 50 * megabyte },
+      Sample { consumed: 101 * megabyte, written: 0 },
+    )
+  )
+  expect trend.estimate(trend.outlook()) is none
+}
+
+test "a long watch keeps few points, spread over all of it" {
+  trend = watched(0, 1000, at => at)
+  expect trend.points.size == points_to_keep
+  expect every at in 1..points_to_keep {
+    trend.points[at].consumed - trend.points[at - 1].consumed <= 8 * megabyte
+  }
+}
+
+test "a log is allowed twice its pace so far" {
+  trend = watched(0, 100, at => if at < 50 * megabyte { 7 } else { 107 })
+  expect trend.rough_growth(900 * megabyte) == Growth { low: 0, likely: 900, high: 1800 }
+}
+
+test "the range covers a programme of speech, music and pauses" (seed: Int) {
+  var rng = random.new(seed), sizes: List<Int> = [8000]
+  while sizes.size <= 1000 {
+    per_megabyte = [100_000, 400_000, 450_000, 700_000][rng.below(4)]
+    for _ in 0..1 + rng.below(8) { sizes.push(sizes[sizes.size - 1] + per_megabyte) }
+  }
+
+  expect watched(0, 250 + rng.below(250), at => sizes[at / megabyte]).covers(sizes[1000])
+}
+
+test "any samples at all give an estimate in order, or none" (
+  first: Sample,
+  later: List<Sample>,
+  outlook: Outlook,
+  is_sorted: Bool,
+) {
+  var trend = Trend.new(first)
+  written = later.map(sample => sample.written).sorted()
+  for at, sample in if is_sorted { later.sorted_by(sample => sample.consumed) } else { later } {
+    trend.add(if is_sorted { Sample { ..sample, written: written[at] } } else { sample })
+
+    // A Growth checks its own order as it's built.
+    _ = trend.estimate(outlook)
+    _ = trend.rough_growth(outlook.remaining)
+  }
+}
