@@ -1,0 +1,22 @@
+// Open files for tests. Each has its descriptor's number as its inode.
+import ./fit { Bytes }
+import ./procfs { Descriptor }
+import ./snapshot { FileId, FileSystem, OpenFile }
+
+pub const megabyte = 1_000_000
+
+pub fn drive(id: Int, free: Bytes?) -> FileSystem {
+  FileSystem { id, name: "/drive{id}", block_size: 1000, free }
+}
+
+pub fn reading(number: Int, name: Str, size: Bytes, offset: Bytes) -> OpenFile {
+  OpenFile {
+    number,
+    descriptor: Descriptor { offset, access: :reading, is_appending: false, mount: 1 },
+    id: FileId { device: 1, inode: number },
+    name,
+    size,
+    allocated: size,
+    file_system: drive(1, 0),
+  }
+}

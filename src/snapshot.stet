@@ -1,0 +1,29 @@
+// What one look at a process shows.
+import ./fit { BlockSize, Bytes }
+import ./procfs { Descriptor }
+
+pub data FileId { device: Int, inode: Int }
+
+pub data FileSystem {
+  id: Int,
+  name: Text,
+  block_size: BlockSize,
+  free: Bytes?,
+  file_limit: Bytes? = none,
+}
+
+// A regular file, as seen through one descriptor.
+pub data OpenFile {
+  number: Int,
+  descriptor: Descriptor,
+  id: FileId,
+  name: Text,
+  size: Bytes,
+  allocated: Bytes,
+  is_deleted: Bool = false,
+  file_system: FileSystem,
+}
+
+pub data Snapshot { files: List<OpenFile>, file_size_limit: Bytes?, memory: Bytes }
+
+pub fn OpenFile.is_writable(self) -> Bool { @descriptor.access is :writing | :both }
