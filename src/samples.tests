@@ -20,3 +20,10 @@ pub fn reading(number: Int, name: Str, size: Bytes, offset: Bytes) -> OpenFile {
     file_system: drive(1, 0),
   }
 }
+
+// An ordinary output, which is being written at its end.
+pub fn writing(number: Int, name: Str, size: Bytes, file_system: FileSystem) -> OpenFile {
+  var file = OpenFile { ..reading(number, name, size, size), file_system }
+  file.descriptor.access = :writing
+  file
+}

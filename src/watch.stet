@@ -1,0 +1,183 @@
+// Turns a series of snapshots into forecasts: tells inputs from outputs, keeps a trend for each
+// output, and puts the outputs on their file systems.
+import ./fit { Bytes, Doubt, Drive, Growth, Job, Output }
+import ./inputs { Inputs, Progress }
+import ./snapshot { FileId, FileSystem, OpenFile, Snapshot }
+import ./trend { Estimate, Outlook, Sample, Trend }
+
+const standard_output = 1
+const standard_error = 2
+
+// What an output's projection rests on.
+pub type Basis = learned(Estimate) | log | nothing_yet
+
+pub data Projection { output: Output, basis: Basis }
+
+pub data Forecast { progress: Progress, projections: List<Projection>, job: Job }
+
+// A file's size shows how much has been written, unless it was set ahead, and then the converter's
+// offset does. Both are followed, since it takes a few samples to tell which.
+type Track { by_size: Trend, by_offset: Trend }
+
+// A descriptor that appends has no offset worth the name until its first write.
+fn write_offset(file: OpenFile) -> Bytes {
+  if file.descriptor.is_appending { file.size } else { file.descriptor.offset }
+}
+
+fn Track.new(file: OpenFile, consumed: Bytes, origin: Bytes) -> Track {
+  Track {
+    by_size: Trend.new(Sample { consumed, written: file.size }, origin),
+    by_offset: Trend.new(Sample { consumed, written: write_offset(file) }, origin),
+  }
+}
+
+fn Track.add(edit self, file: OpenFile, consumed: Bytes) {
+  // Going back to mend a header loses nothing, but cutting the file short does.
+  was_cut = file.size < @by_size.latest.written
+  furthest = if was_cut {
+    write_offset(file)
+  } else {
+    max(write_offset(file), @by_offset.latest.written)
+  }
+
+  @by_offset.add(Sample { consumed, written: furthest })
+  @by_size.add(Sample { consumed, written: file.size })
+}
+
+fn Track.trend(self) -> read Trend {
+  if @by_offset.times_grown > @by_size.times_grown { @by_offset } else { @by_size }
+}
+
+pub type Watch { inputs: Inputs, tracks: Map<FileId, Track> = Map(), consumed: Bytes = 0 }
+
+pub fn Watch.new() -> Watch { Watch { inputs: Inputs.new() } }
+
+pub fn Watch.observe(edit self, snapshot: Snapshot) -> Forecast {
+  outputs = outputs_among(snapshot.files)
+  progress = @inputs.observe(
+    snapshot.files.filter(file => file.descriptor.access is :reading and not outputs.has(file.id))
+  )
+
+  @follow(outputs, progress.consumed)
+  logs = logs_among(snapshot.files.filter(file => outputs.has(file.id)))
+  var drives = Map<Int, Drive>(), projections = List<Projection>()
+  for id, file in outputs {
+    outlook = Outlook {
+      remaining: progress.remaining,
+      memory: snapshot.memory,
+      is_appended: file.descriptor.is_appending,
+    }
+
+    drive = add_drive(edit drives, file.file_system)
+    projections.push(project(file, drive, @tracks[id].trend(), outlook, logs.has(id)))
+  }
+
+  job = Job {
+    remaining: progress.remaining,
+    outputs: projections.map(projection => projection.output),
+    drives: drives.values(),
+    process_limit: snapshot.file_size_limit,
+    doubts: doubts(progress, projections, has_only_logs: outputs.size == logs.size),
+  }
+
+  Forecast { progress, projections, job }
+}
+
+// Each file once, by the descriptor that has written furthest.
+fn outputs_among(files: [OpenFile]) -> Map<FileId, OpenFile> {
+  var outputs = Map<FileId, OpenFile>()
+  for file in files {
+    if not file.is_writable() { continue }
+    if outputs.get(file.id) is some(other) and write_offset(other) >= write_offset(file) {
+      continue
+    }
+
+    outputs[file.id] = file
+  }
+
+  outputs
+}
+
+// Standard error is a log. So is standard output, if the export is going to some other file that
+// has a name, and isn't just scratch space.
+fn logs_among(outputs: [OpenFile]) -> Set<FileId> {
+  var logs = Set.of(outputs.filter(file => file.number == standard_error).map(file => file.id))
+  if outputs.first_where(file => file.number == standard_output) is some(printed)
+      and outputs.any(
+        file => file.id != printed.id and not logs.has(file.id) and not file.is_deleted
+      ) {
+    logs.add(printed.id)
+  }
+
+  logs
+}
+
+fn Watch.follow(edit self, outputs: Map<FileId, OpenFile>, consumed: Bytes) {
+  @tracks.retain((id, _) => outputs.has(id))
+  for id, file in outputs {
+    if edit @tracks.get(id) is some(track) {
+      track.add(file, consumed)
+    } else {
+      @tracks[id] = Track.new(file, consumed, origin: @consumed)
+    }
+  }
+
+  @consumed = consumed
+}
+
+// Returns the drive's position. Where two readings of one file system differ, it keeps the tighter.
+fn add_drive(edit drives: Map<Int, Drive>, seen: FileSystem) -> Size {
+  edit drive = drives.get_or_insert(seen.id, Drive {
+    name: seen.name,
+    block_size: seen.block_size,
+    free: seen.free,
+    file_limit: seen.file_limit,
+  })
+
+  drive.free = tighter(drive.free, seen.free)
+  drive.block_size = max(drive.block_size, seen.block_size)
+  drives.keys().find(seen.id) else panic("the drive was just added")
+}
+
+fn tighter(first: Bytes?, second: Bytes?) -> Bytes? {
+  if first is some(a) and second is some(b) { min(a, b) } else { first else second }
+}
+
+fn project(
+  file: OpenFile,
+  drive: Size,
+  trend: Trend,
+  outlook: Outlook,
+  is_log: Bool,
+) -> Projection {
+  basis: Basis = match trend.estimate(outlook) {
+    some(estimate) => :learned(estimate)
+    none => if is_log { :log } else { :nothing_yet }
+  }
+
+  growth = match basis {
+    :learned(estimate) => estimate.growth
+    :log => trend.rough_growth(outlook.remaining)
+    :nothing_yet => Growth { low: 0, likely: 0, high: 0 }
+  }
+
+  (name, size, allocated) = (file.name, file.size, file.allocated)
+  Projection {
+    output: Output { name, drive, size, written: trend.latest.written, allocated, growth },
+    basis,
+  }
+}
+
+fn doubts(progress: Progress, projections: [Projection], has_only_logs: Bool) -> List<Doubt> {
+  claim result.is_empty()
+    == (progress.names.size > 0
+      and progress.growing.size == 0
+      and not has_only_logs
+      and every projection in projections { projection.basis is not :nothing_yet })
+
+  if progress.names.is_empty() { return [:no_input] }
+  if has_only_logs { return [:no_output] }
+  unlearned = projections.filter(projection => projection.basis is :nothing_yet)
+  progress.growing.map(name => Doubt.input_growing(name))
+    + unlearned.map(projection => Doubt.not_learned(projection.output.name))
+}

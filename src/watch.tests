@@ -1,0 +1,137 @@
+import ./fit { Verdict }
+import ./samples { drive, megabyte, reading, writing }
+
+// Watches the first half of a 100 MB input, given the other files that are open at each offset.
+fn halfway(others: fn(Int) -> List<OpenFile>) -> Forecast {
+  var watch = Watch.new(), forecast: Forecast? = none
+  for step in 0..=50 {
+    at = step * megabyte
+    files = [reading(3, "in", 100 * megabyte, at)] + others(at)
+    forecast = watch.observe(Snapshot { files, file_size_limit: none, memory: megabyte })
+  }
+
+  forecast else panic("there was a sample")
+}
+
+fn Forecast.likely_sizes(self) -> List<i128> {
+  @job.outputs.map(output => output.final_size(:likely))
+}
+
+const roomy = drive(1, 1000 * megabyte)
+
+test "two outputs fit on two file systems, and not on one" {
+  (second, expected) = each((2, Verdict.fits), (1, Verdict.will_not_fit))
+  forecast = halfway(at => [
+    writing(4, "a", at, drive(1, 70 * megabyte)),
+    writing(5, "b", at, drive(second, 70 * megabyte)),
+  ])
+
+  expect forecast.likely_sizes() == [100 * megabyte, 100 * megabyte]
+  expect forecast.job.verdict() == expected
+}
+
+test "a file that's open several times is one output, and no input" {
+  forecast = halfway(at => {
+    file = writing(4, "a", at, roomy)
+    [reading(4, "a", at, 0), OpenFile { ..file, number: 5 }, file]
+  })
+
+  expect forecast.progress.names == ["in"]
+  expect forecast.likely_sizes() == [100 * megabyte]
+}
+
+test "an output that was sized ahead is followed by its offset, and needs only what overruns" {
+  (reserved, expected) = each((110, Verdict.fits), (80, Verdict.will_not_fit))
+  forecast = halfway(at => [
+    OpenFile {
+      ..writing(4, "a", at, drive(1, 0)),
+      size: reserved * megabyte,
+      allocated: reserved * megabyte,
+    },
+  ])
+
+  expect forecast.likely_sizes() == [max(reserved, 100) * megabyte]
+  expect forecast.job.verdict() == expected
+}
+
+test "reserving space during the watch isn't taken for growth" {
+  forecast = halfway(at => {
+    size = if at < 20 * megabyte { at } else { 110 * megabyte }
+    [OpenFile { ..writing(4, "a", at, drive(1, 0)), size, allocated: size }]
+  })
+
+  expect forecast.job.verdict() == :fits
+}
+
+test "an output is followed by its size if its offset stays put or goes back to the header" {
+  every_step = each(1, 10)
+  forecast = halfway(at => {
+    var file = writing(4, "a", 44 + at, roomy)
+    if at / megabyte % every_step == 0 { file.descriptor.offset = 44 }
+    [file]
+  })
+
+  expect forecast.likely_sizes() == [100 * megabyte + 44]
+}
+
+test "an output that hasn't grown keeps the job from fitting, but not from failing" {
+  (free, expected) = each((1000, Verdict.cannot_tell), (10, Verdict.will_not_fit))
+  there = drive(1, free * megabyte)
+  forecast = halfway(at => [writing(4, "a", at, there), writing(5, "b", 44, there)])
+  expect forecast.job.doubts == [:not_learned("b")]
+  expect forecast.job.verdict() == expected
+}
+
+test "quiet logs don't hold up a verdict" {
+  forecast = halfway(at => [
+    writing(1, "out", 0, roomy),
+    writing(2, "err", 9, roomy),
+    writing(4, "a", at, roomy),
+  ])
+  expect forecast.job.verdict() == :fits
+}
+
+test "a log is no evidence that the export fits" {
+  expect halfway(at => [writing(2, "err", at / 1000, roomy)]).job.doubts == [:no_output]
+}
+
+test "standard output is the export when there's no other, or only a scratch file" {
+  expect halfway(at => [writing(1, "out", at, roomy)]).job.verdict() == :fits
+  forecast = halfway(at => [
+    writing(1, "out", 0, roomy),
+    OpenFile { ..writing(4, "scratch", at, roomy), is_deleted: true },
+  ])
+
+  expect forecast.job.doubts == [:not_learned("out")]
+}
+
+test "an output that's opened later is learned from there, and a closed one is dropped" {
+  forecast = halfway(at => [
+    if at <= 20 * megabyte {
+      writing(4, "a", at, roomy)
+    } else {
+      writing(5, "b", at - 20 * megabyte, roomy)
+    },
+  ])
+
+  expect forecast.likely_sizes() == [80 * megabyte]
+  expect forecast.projections[0].basis is :learned(Estimate { overhead: 0, .. })
+}
+
+test "an input that's still being recorded, or none at all, is a doubt" {
+  expect halfway(at => [writing(4, "a", at, roomy), reading(5, "live", at, at)]).job.doubts
+    == [:input_growing("live")]
+
+  var watch = Watch.new()
+  piped = Snapshot { files: [writing(4, "a", 0, roomy)], file_size_limit: none, memory: 0 }
+  expect watch.observe(piped).job.doubts == [:no_input]
+}
+
+test "any snapshots at all can be judged" (snapshots: List<Snapshot>) {
+  var watch = Watch.new()
+  for snapshot in snapshots {
+    forecast = watch.observe(snapshot) catch inputs.TooLarge(_) { return }
+    is_warned = forecast.job.verdict() is not :fits | :cannot_tell
+    expect forecast.job.failures().is_empty() != is_warned
+  }
+}
