@@ -1,0 +1,139 @@
+// Words a forecast for the person who is waiting on it.
+import printf
+import ./fit { Bytes, Ceiling, Doubt, Failure, Kind, Verdict }
+import ./inputs { Progress }
+import ./watch { Forecast, Projection }
+
+pub table heading(verdict: Verdict) -> Str {
+  :fits            => "FITS"
+  :may_not_fit     => "MAY NOT FIT"
+  :unlikely_to_fit => "UNLIKELY TO FIT"
+  :will_not_fit    => "WON'T FIT"
+  :cannot_tell     => "CAN'T TELL"
+}
+
+table title(kind: Kind) -> Str {
+  :free_space    => "the free space on"
+  :quota         => "the quota on"
+  :process_limit => "the process's file size limit for"
+  :drive_limit   => "the drive's file size limit for"
+}
+
+// The verdict on the first line, and what it rests on below.
+pub fn report(forecast: Forecast) -> Text {
+  var lines: List<Text> = [headline(forecast)]
+  if not forecast.progress.names.is_empty() { lines.push(input_line(forecast.progress)) }
+  for projection in forecast.projections { lines.push(output_line(projection)) }
+  for ceiling in forecast.job.ceilings() { lines.push(ceiling_line(ceiling, forecast)) }
+  for unknown in unknowns(forecast) {
+    if not lines[0].ends_with(unknown) { lines.push("unknown  {unknown}") }
+  }
+
+  // File names are other people's text.
+  lines.map(line => printf.replace_control_chars(line.replace("\n", " "))).join("\n  ")
+}
+
+// Two forecasts with the same gist don't both need printing.
+pub data Gist { verdict: Verdict, first_ceiling: Text?, unknowns: List<Text>, tenths_read: Int }
+
+pub fn gist(forecast: Forecast) -> Gist {
+  Gist {
+    verdict: forecast.job.verdict(),
+    first_ceiling: forecast.job.failures().first().map(failure => named(failure.ceiling)),
+    unknowns: unknowns(forecast),
+    tenths_read: thousandths(forecast.progress, 0) / 100,
+  }
+}
+
+fn headline(forecast: Forecast) -> Text {
+  verdict = forecast.job.verdict()
+  reason = if forecast.job.failures().first() is some(failure) {
+    "writing {when(failure, forecast.progress)}, on reaching {named(failure.ceiling)}"
+  } else {
+    unknowns(forecast).first() else "the high end of the estimate clears every ceiling"
+  }
+
+  "{heading(verdict)}: {reason}"
+}
+
+fn when(failure: Failure, progress: Progress) -> Text {
+  earliest = percent(progress, failure.earliest)
+  ahead = failure.likely else return "could fail as early as {place(progress, failure.earliest)}"
+  latest = if failure.latest is some(last) { percent(progress, last) } else { "never" }
+  "would fail at {place(progress, ahead)}, range {earliest} to {latest}"
+}
+
+fn input_line(progress: Progress) -> Text {
+  whole = size(progress.position + progress.remaining)
+  "input    {progress.names.join(", ")}: read {size(progress.position)} of {whole} ({percent(progress, 0)})"
+}
+
+fn output_line(projection: Projection) -> Text {
+  output = projection.output
+  now = "output   {output.name}: {size(output.size)} now"
+  ending = range(case => output.final_size(case))
+  match projection.basis {
+    :nothing_yet => now
+    :log => "{now}, ending near {ending}, taken for a log"
+    :learned(estimate) => {
+      sign = if estimate.overhead < 0 { "-" } else { "+" }
+      overhead = size(i128(estimate.overhead).abs())
+      "{now}, ending near {ending}, ratio {estimate.ratio.to_fixed(3)}, overhead {sign}{overhead}"
+    }
+  }
+}
+
+fn ceiling_line(ceiling: Ceiling, forecast: Forecast) -> Text {
+  line = "ceiling  {named(ceiling)}: {size(ceiling.room)}"
+  if not forecast.job.doubts.is_empty() and not ceiling.is_passed(:high) { return line }
+  needs = "{line}, needs {range(case => ceiling.demand(case))}"
+  remaining = forecast.job.remaining
+  if ceiling.failure_point(:likely, remaining) is some(ahead) {
+    "{needs}, reached at {percent(forecast.progress, ahead)}"
+  } else if ceiling.failure_point(:high, remaining) is some(ahead) {
+    "{needs}, may be reached from {percent(forecast.progress, ahead)}"
+  } else {
+    "{needs}, clear"
+  }
+}
+
+fn unknowns(forecast: Forecast) -> List<Text> {
+  silent = forecast.job.drives.filter(drive => drive.free is none)
+  forecast.job.doubts.map(doubt => explained(doubt))
+    + silent.map(drive => "the drive at {drive.name} doesn't say how much is free")
+}
+
+fn explained(doubt: Doubt) -> Text {
+  match doubt {
+    :no_input => "no input file is open"
+    :no_output => "no output file is open"
+    :input_growing(name) => "the input {name} has grown, so its end isn't known"
+    :not_learned(name) => "{name} hasn't yet been seen to grow with enough of the input"
+  }
+}
+
+fn named(ceiling: Ceiling) -> Text { "{title(ceiling.kind)} {ceiling.name}" }
+
+fn range(amount: fn(fit.Case) -> i128) -> Text {
+  "{size(amount(:likely))} ({size(amount(:low))} to {size(amount(:high))})"
+}
+
+fn size(bytes: i128) -> Text {
+  if Int.of(bytes) is some(exact) { return printf.format_size(exact, :decimal) }
+  "over {printf.format_size(Int.max_value(), :decimal)}"
+}
+
+fn place(progress: Progress, ahead: Bytes) -> Text {
+  "{percent(progress, ahead)} of the input ({size(i128(progress.position) + ahead)})"
+}
+
+// Rounded down, so that a failure is never shown as later than it is.
+fn thousandths(progress: Progress, ahead: Bytes) -> Int {
+  whole = i128(progress.position) + progress.remaining
+  if whole == 0 { 0 } else { Int((i128(progress.position) + ahead) * 1000 / whole) }
+}
+
+fn percent(progress: Progress, ahead: Bytes) -> Text {
+  share = thousandths(progress, ahead)
+  "{share / 10}.{share % 10}%"
+}

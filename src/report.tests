@@ -1,0 +1,78 @@
+import ./samples { drive, megabyte, reading, writing }
+import ./snapshot { Snapshot }
+import ./watch { Watch }
+
+// A 100 MB input that becomes 50 MB after a header, on a drive that began with `room` megabytes.
+fn after(steps: Int, room: Int?, limit: Bytes? = none, name: Str = "out.flac") -> Forecast {
+  var watch = Watch.new(), forecast: Forecast? = none
+  for step in 0..=steps {
+    written = 8000 + step * megabyte / 2
+    files = [
+      reading(3, "in.wav", 100 * megabyte, step * megabyte),
+      writing(4, name, written, drive(1, room.map(all => all * megabyte - written))),
+    ]
+
+    forecast = watch.observe(Snapshot { files, file_size_limit: limit, memory: megabyte })
+  }
+
+  forecast else panic("there was a sample")
+}
+
+test "a job that fits" {
+  expect report(after(20, 60)) == """
+    FITS: the high end of the estimate clears every ceiling
+      input    in.wav: read 20.0 MB of 100.0 MB (20.0%)
+      output   out.flac: 10.0 MB now, ending near 50.0 MB (48.1 MB to 52.6 MB), ratio 0.500, overhead +8.0 kB
+      ceiling  the free space on /drive1: 50.0 MB, needs 40.0 MB (38.1 MB to 42.6 MB), clear
+    """
+}
+
+test "a job that passes two ceilings" {
+  expect report(after(20, 40, 30 * megabyte)) == """
+    WON'T FIT: writing would fail at 59.9% of the input (60.0 MB), range 57.5% to 62.0%, on reaching the process's file size limit for out.flac
+      input    in.wav: read 20.0 MB of 100.0 MB (20.0%)
+      output   out.flac: 10.0 MB now, ending near 50.0 MB (48.1 MB to 52.6 MB), ratio 0.500, overhead +8.0 kB
+      ceiling  the free space on /drive1: 30.0 MB, needs 40.0 MB (38.1 MB to 42.6 MB), reached at 79.9%
+      ceiling  the process's file size limit for out.flac: 30.0 MB, needs 50.0 MB (48.1 MB to 52.6 MB), reached at 59.9%
+    """
+}
+
+test "a ceiling inside the range" {
+  expect headline(after(20, 51))
+    == "MAY NOT FIT: writing could fail as early as 97.0% of the input (97.0 MB), on reaching the free space on /drive1"
+  expect headline(after(20, 49))
+    == "UNLIKELY TO FIT: writing would fail at 97.9% of the input (98.0 MB), range 93.2% to never, on reaching the free space on /drive1"
+}
+
+test "before there's an estimate, no ceiling is called clear" {
+  expect report(after(2, 60)) == """
+    CAN'T TELL: out.flac hasn't yet been seen to grow with enough of the input
+      input    in.wav: read 2.0 MB of 100.0 MB (2.0%)
+      output   out.flac: 1.0 MB now
+      ceiling  the free space on /drive1: 59.0 MB
+    """
+}
+
+test "a drive that doesn't say what's free" {
+  expect headline(after(20, none))
+    == "CAN'T TELL: the drive at /drive1 doesn't say how much is free"
+}
+
+test "a file's name can't forge a line or drive the terminal" {
+  text = report(after(20, 40, name: "a\nFITS: \u{1b}[2J\r"))
+  expect text.lines().size == 4 and not text.has(0x1b) and not text.has('\r')
+}
+
+test "the gist changes with the verdict and each tenth of the input" {
+  expect gist(after(20, 60)) == gist(after(29, 60))
+  expect gist(after(29, 60)) != gist(after(30, 60))
+  expect gist(after(20, 60)) != gist(after(20, 51))
+}
+
+test "any forecast is reported under its own verdict" (snapshots: List<Snapshot>) {
+  var watch = Watch.new()
+  for snapshot in snapshots {
+    forecast = watch.observe(snapshot) catch inputs.TooLarge(_) { return }
+    expect report(forecast).starts_with("FITS") == (forecast.job.verdict() is :fits)
+  }
+}
