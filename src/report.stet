@@ -4,7 +4,7 @@ import ./fit { Bytes, Ceiling, Doubt, Failure, Kind, Verdict }
 import ./inputs { Progress }
 import ./watch { Forecast, Projection }
 
-pub table heading(verdict: Verdict) -> Str {
+table heading(verdict: Verdict) -> Str {
   :fits            => "FITS"
   :may_not_fit     => "MAY NOT FIT"
   :unlikely_to_fit => "UNLIKELY TO FIT"
@@ -29,9 +29,16 @@ pub fn report(forecast: Forecast) -> Text {
     if not lines[0].ends_with(unknown) { lines.push("unknown  {unknown}") }
   }
 
-  // File names are other people's text.
-  lines.map(line => printf.replace_control_chars(line.replace("\n", " "))).join("\n  ")
+  lines.map(line => one_line(line)).join("\n  ")
 }
+
+// Nothing shows whether the converter succeeded, so this only repeats the forecast.
+pub fn ending(converter: Str, last: Verdict) -> Text {
+  "{one_line(converter)} has ended. The last forecast was: {heading(last)}"
+}
+
+// The names of files and processes are other people's text.
+fn one_line(text: Str) -> Text { printf.replace_control_chars(text.replace("\n", " ")) }
 
 // Two forecasts with the same gist don't both need printing.
 pub data Gist { verdict: Verdict, first_ceiling: Text?, unknowns: List<Text>, tenths_read: Int }

@@ -15,6 +15,10 @@ pub data Projection { output: Output, basis: Basis }
 
 pub data Forecast { progress: Progress, projections: List<Projection>, job: Job }
 
+pub fn Forecast.is_between_files(self) -> Bool {
+  @job.doubts.any(doubt => doubt is :no_input | :no_output)
+}
+
 // A file's size shows how much has been written, unless it was set ahead, and then the converter's
 // offset does. Both are followed, since it takes a few samples to tell which.
 type Track { by_size: Trend, by_offset: Trend }
