@@ -21,6 +21,8 @@ type Interval = Duration where it > 0s, "has to be longer than 0s"
 data Options {
   pid: probe.Pid,           // the converter's process ID
   interval: Interval = 1s,  // the time between samples
+  once: Bool,               // stop at the first verdict
+  timeout: Interval?,       // stop after this long
 }
 
 Options is cli.Cli { pid as "PID" }
@@ -33,16 +35,20 @@ table exit_code(verdict: Verdict) -> u8 {
 }
 
 fn follow(converter: Converter, options: Options) -> Verdict {
+  deadline = Clock.monotonic() + (options.timeout else forever)
   var watch = Watch.new(), printed: Gist? = none, verdict = Verdict.cannot_tell
   while converter.look() is some(snapshot) {
     forecast = watch.observe(snapshot)
     gist = report.gist(forecast)
-    if printed != gist { Console.print(report.report(forecast)) }
+    time_left = deadline - Clock.monotonic()
+    is_last = time_left <= 0s or (options.once and gist.verdict is not :cannot_tell)
+    if is_last or printed != gist { Console.print(report.report(forecast)) }
+    if is_last { return gist.verdict }
     printed = gist
 
     // A converter closes its files as it finishes, which doesn't undo the forecast for them.
     if not forecast.is_between_files() { verdict = gist.verdict }
-    if tasks.sleep(options.interval) is not :woke { return verdict }
+    if tasks.sleep(min(options.interval, time_left)) is not :woke { return verdict }
   }
 
   Console.print(report.ending(converter.name, verdict))

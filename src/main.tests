@@ -118,3 +118,20 @@ test "what can't be watched exits with 2" with scenarios {
       == CommandResult { exit_code: 2, stderr: "willfit: /proc/42/fd: access is denied\n" }
   })
 }
+
+test "--once stops at the first verdict" with scenarios {
+  with_converter(() => {
+    tool = watch_to(5, "--once")
+    expect tool.exit_code() == 0
+    expect headings(tool) == ["CAN'T TELL", "FITS"]
+  })
+}
+
+test "--timeout stops on time with a last report, even if nothing has moved" with scenarios {
+  with_converter(() => {
+    tool = start_command("42 --once --interval 1m --timeout 90s")
+    expect tool.wait_for_exit(89s) is none
+    expect tool.wait_for_exit(2s) == 4
+    expect headings(tool) == ["CAN'T TELL", "CAN'T TELL"]
+  })
+}
