@@ -4,7 +4,7 @@ import ./snapshot { FileId, OpenFile }
 
 pub data Input { name: Text, size: Bytes, offset: Bytes, has_grown: Bool = false }
 
-// The inputs add up to more than an Int, as only sparse files can.
+// The files add up to more than an Int, as only sparse files can.
 pub data TooLarge {}
 
 pub data Progress {

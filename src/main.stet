@@ -3,29 +3,48 @@
 // Samples a converter until it ends, and prints a forecast whenever there's news.
 import cli
 import io
+import settings
 import system
 import tasks
-import ./fit { Verdict }
+import ./fit { Bytes, Verdict }
 import ./inputs
 import ./probe { Converter }
 import ./report { Gist }
-import ./watch { Watch }
+import ./watch { Stated, Watch }
 
 claim never uses files except [files.read]
 claim never uses programs
 
 type Interval = Duration where it > 0s, "has to be longer than 0s"
 
+data Amount { bytes: Bytes }
+
+Amount is Shown {
+  fn text(self) -> Text { "{@bytes}" }
+}
+
+Amount is FromText {
+  misfit = "has to be a size, such as 700MB or 4GiB"
+
+  fn read(text: Str) -> Amount? {
+    Amount { bytes: try settings.SizeBase.decimal.parse_size(text) }
+  }
+}
+
 // Watches a running converter, and says whether the files that it's writing will fit.
 // Exits with 0 if they fit, 1 if they won't, 3 if they may not, and 4 if it can't tell.
 data Options {
   pid: probe.Pid,           // the converter's process ID
+  drive_limit: Amount?,     // the largest file that the drive accepts
+  quota: Amount?,           // the most that the job may store on one drive
   interval: Interval = 1s,  // the time between samples
   once: Bool,               // stop at the first verdict
   timeout: Interval?,       // stop after this long
 }
 
-Options is cli.Cli { pid as "PID" }
+Options is cli.Cli {
+  pid as "PID", drive_limit as "--drive-limit SIZE", quota as "--quota SIZE"
+}
 
 table exit_code(verdict: Verdict) -> u8 {
   :fits                            => 0
@@ -36,7 +55,8 @@ table exit_code(verdict: Verdict) -> u8 {
 
 fn follow(converter: Converter, options: Options) -> Verdict {
   deadline = Clock.monotonic() + (options.timeout else forever)
-  var watch = Watch.new(), printed: Gist? = none, verdict = Verdict.cannot_tell
+  stated = Stated { drive_limit: options.drive_limit?.bytes, quota: options.quota?.bytes }
+  var watch = Watch.new(stated), printed: Gist? = none, verdict = Verdict.cannot_tell
   while converter.look() is some(snapshot) {
     forecast = watch.observe(snapshot)
     gist = report.gist(forecast)
@@ -65,7 +85,7 @@ fn main() -> u8 {
   } catch e {
     match e {
       io.Error(cause) => complain("{cause.unquoted()}")
-      inputs.TooLarge(_) => complain("the inputs are too large to add up")
+      inputs.TooLarge(_) => complain("the files are too large to add up")
     }
   }
 }

@@ -135,3 +135,16 @@ test "--timeout stops on time with a last report, even if nothing has moved" wit
     expect headings(tool) == ["CAN'T TELL", "CAN'T TELL"]
   })
 }
+
+test "a stated limit is a ceiling" with scenarios {
+  (option, ceiling) = each(
+    ("--drive-limit 30kB", "the drive's file size limit for /proc/42/fd/4: 30.0 kB"),
+    ("--quota 32KiB", "the quota on /media: 32.8 kB"),
+  )
+
+  with_converter(() => {
+    tool = watch_to(5, "--once {option}")
+    expect tool.exit_code() == 1 and tool.stdout().contains(ceiling)
+    expect run_command("42 --quota lots").stderr.contains("has to be a size")
+  })
+}

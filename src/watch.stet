@@ -52,9 +52,20 @@ fn Track.trend(self) -> read Trend {
   if @by_offset.times_grown > @by_size.times_grown { @by_offset } else { @by_size }
 }
 
-pub type Watch { inputs: Inputs, tracks: Map<FileId, Track> = Map(), consumed: Bytes = 0 }
+// What the user has said about the job.
+pub data Stated { drive_limit: Bytes? = none, quota: Bytes? = none }
 
-pub fn Watch.new() -> Watch { Watch { inputs: Inputs.new() } }
+data Stored { file_system: Int, allocated: Bytes }
+
+pub type Watch {
+  stated: Stated,
+  inputs: Inputs,
+  tracks: Map<FileId, Track> = Map(),   // of the outputs that are open
+  stored: Map<FileId, Stored> = Map(),  // of those that have been closed too
+  consumed: Bytes = 0,
+}
+
+pub fn Watch.new(stated: Stated = Stated {}) -> Watch { Watch { stated, inputs: Inputs.new() } }
 
 pub fn Watch.observe(edit self, snapshot: Snapshot) -> Forecast {
   outputs = outputs_among(snapshot.files)
@@ -74,6 +85,12 @@ pub fn Watch.observe(edit self, snapshot: Snapshot) -> Forecast {
 
     drive = add_drive(edit drives, file.file_system)
     projections.push(project(file, drive, @tracks[id].trend(), outlook, logs.has(id)))
+  }
+
+  for id, edit drive in drives {
+    drive.file_limit = tighter(drive.file_limit, @stated.drive_limit)
+    drive.quota = @stated.quota
+    drive.finished = @finished_on(id)
   }
 
   job = Job {
@@ -124,9 +141,19 @@ fn Watch.follow(edit self, outputs: Map<FileId, OpenFile>, consumed: Bytes) {
     } else {
       @tracks[id] = Track.new(file, consumed, origin: @consumed)
     }
+
+    // A deleted file gives its space back when it's closed.
+    allocated = if file.is_deleted { 0 } else { file.allocated }
+    @stored[id] = Stored { file_system: file.file_system.id, allocated }
   }
 
   @consumed = consumed
+}
+
+fn Watch.finished_on(self, file_system: Int) -> Bytes {
+  inputs.total(@stored.filter_map((id, stored) => {
+    if stored.file_system == file_system and not @tracks.has(id) { stored.allocated } else { none }
+  }))
 }
 
 // Returns the drive's position. Where two readings of one file system differ, it keeps the tighter.

@@ -2,8 +2,8 @@ import ./fit { Verdict }
 import ./samples { drive, megabyte, reading, writing }
 
 // Watches the first half of a 100 MB input, given the other files that are open at each offset.
-fn halfway(others: fn(Int) -> List<OpenFile>) -> Forecast {
-  var watch = Watch.new(), forecast: Forecast? = none
+fn halfway(stated: Stated = Stated {}, others: fn(Int) -> List<OpenFile>) -> Forecast {
+  var watch = Watch.new(stated), forecast: Forecast? = none
   for step in 0..=50 {
     at = step * megabyte
     files = [reading(3, "in", 100 * megabyte, at)] + others(at)
@@ -125,6 +125,25 @@ test "an input that's still being recorded, or none at all, is a doubt" {
   var watch = Watch.new()
   piped = Snapshot { files: [writing(4, "a", 0, roomy)], file_size_limit: none, memory: 0 }
   expect watch.observe(piped).job.doubts == [:no_input]
+}
+
+test "the tighter of the stated limit and the format's own applies" {
+  (stated, format) = each((90, 200), (200, 90))
+  card = FileSystem { ..roomy, file_limit: format * megabyte }
+  forecast = halfway(Stated { drive_limit: stated * megabyte }, at => [writing(4, "a", at, card)])
+  expect forecast.job.failures().map(failure => (failure.ceiling.kind, failure.likely))
+    == [(:drive_limit, some(40 * megabyte + 1))]
+}
+
+test "a closed output stays in the quota, unless it was deleted or is on another drive" {
+  (is_deleted, id, expected) =
+    each((false, 1, Verdict.will_not_fit), (true, 1, Verdict.fits), (false, 2, Verdict.fits))
+  forecast = halfway(Stated { quota: 90 * megabyte }, at => {
+    first = OpenFile { ..writing(4, "a", at, drive(id, 1000 * megabyte)), is_deleted }
+    [if at <= 20 * megabyte { first } else { writing(5, "b", at - 20 * megabyte, roomy) }]
+  })
+
+  expect forecast.job.verdict() == expected
 }
 
 test "any snapshots at all can be judged" (snapshots: List<Snapshot>) {
