@@ -1,6 +1,6 @@
 // Follows how far the converter has read, taking all of its inputs together.
 import ./fit { Bytes }
-import ./snapshot { FileId, OpenFile }
+import ./snapshot { FileId, NamedFile, OpenFile }
 
 pub data Input { name: Text, size: Bytes, offset: Bytes, has_grown: Bool = false }
 
@@ -15,9 +15,20 @@ pub data Progress {
   consumed: Bytes,  // the same as `position`, with the inputs that have been closed
 }
 
-pub type Inputs { open: Map<FileId, Input> = Map(), closed_bytes: Bytes = 0 }
+pub type Inputs {
+  waiting: Map<FileId, Input>,  // named by the user, and not yet seen open
+  open: Map<FileId, Input> = Map(),
+  closed_bytes: Bytes = 0,
+}
 
-pub fn Inputs.new() -> Inputs { Inputs {} }
+pub fn Inputs.new(named: [NamedFile] = []) -> Inputs {
+  Inputs {
+    waiting: Map.of(
+      named,
+      file => (file.id, Input { name: file.name, size: file.size, offset: 0 }),
+    ),
+  }
+}
 
 pub fn Inputs.observe(edit self, files: [OpenFile]) -> Progress {
   var now = Map<FileId, Input>()
@@ -35,8 +46,9 @@ pub fn Inputs.observe(edit self, files: [OpenFile]) -> Progress {
     if not now.has(id) { @closed_bytes = total([@closed_bytes, input.offset]) }
   }
 
+  @waiting.retain((id, _) => not now.has(id))
   @open = now
-  inputs = @open.values()
+  inputs = @open.values() + @waiting.values()
   position = total(inputs.map(input => input.offset))
   Progress {
     names: inputs.map(input => input.name),

@@ -37,6 +37,8 @@ data Options {
   pid: probe.Pid,           // the converter's process ID
   drive_limit: Amount?,     // the largest file that the drive accepts
   quota: Amount?,           // the most that the job may store on one drive
+  input: List<cli.File>,    // count this file as an input, and no unnamed one
+  ignore: List<cli.File>,   // leave this file out
   interval: Interval = 1s,  // the time between samples
   once: Bool,               // stop at the first verdict
   timeout: Interval?,       // stop after this long
@@ -53,10 +55,18 @@ table exit_code(verdict: Verdict) -> u8 {
   :cannot_tell                     => 4
 }
 
+fn stated_by(options: Options) -> Stated {
+  Stated {
+    drive_limit: options.drive_limit?.bytes,
+    quota: options.quota?.bytes,
+    inputs: options.input.map(file => probe.identify(file.path())),
+    ignored: options.ignore.map(file => probe.identify(file.path())),
+  }
+}
+
 fn follow(converter: Converter, options: Options) -> Verdict {
   deadline = Clock.monotonic() + (options.timeout else forever)
-  stated = Stated { drive_limit: options.drive_limit?.bytes, quota: options.quota?.bytes }
-  var watch = Watch.new(stated), printed: Gist? = none, verdict = Verdict.cannot_tell
+  var watch = Watch.new(stated_by(options)), printed: Gist? = none, verdict = Verdict.cannot_tell
   while converter.look() is some(snapshot) {
     forecast = watch.observe(snapshot)
     gist = report.gist(forecast)

@@ -148,3 +148,15 @@ test "a stated limit is a ceiling" with scenarios {
     expect run_command("42 --quota lots").stderr.contains("has to be a size")
   })
 }
+
+test "files can be named as inputs, or left out" with scenarios {
+  with_converter(() => {
+    write_file("next.wav", List.filled(100 * kilobyte, u8(1)))
+    write_file("/proc/42/fd/5", "a lock")
+    set_offset(5, "0100002", 0)
+    tool = watch_to(8, "--once --input /proc/42/fd/3 --input next.wav --ignore /proc/42/fd/5")
+    expect tool.exit_code() == 0 and tool.stdout().contains("ending near 100.0 kB")
+    expect run_command("42 --input gone.wav")
+      == CommandResult { exit_code: 2, stderr: "willfit: gone.wav: no such file or folder\n" }
+  })
+}

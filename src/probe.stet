@@ -4,7 +4,7 @@ import io
 import unix { Metadata }
 import ./fit { BlockSize, Bytes }
 import ./procfs { Descriptor, Mount, Status }
-import ./snapshot { FileId, FileSystem, OpenFile, Snapshot }
+import ./snapshot { FileId, FileSystem, NamedFile, OpenFile, Snapshot }
 
 pub type Pid = Int where it >= 1, "has to be a process ID"
 
@@ -14,6 +14,14 @@ pub type Converter { pub readonly pid: Pid, pub readonly name: Text, start_time:
 pub fn find(pid: Pid) -> Converter? {
   status = try status_of(pid)
   Converter { pid, name: status.name, start_time: status.start_time }
+}
+
+pub fn identify(path: Path) -> NamedFile {
+  metadata = file_details.metadata(path, follow: true) else fail io.error(path, :missing)
+  if metadata.kind is :folder { fail io.error(path, :is_folder) }
+  if metadata.kind is not :file { fail io.error(path, :not_file) }
+  size = Bytes.of(metadata.size) else fail io.error(path, :invalid)
+  NamedFile { id: id_of(metadata), name: path.display(), size }
 }
 
 // Returns none once the process has ended.

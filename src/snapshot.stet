@@ -4,6 +4,9 @@ import ./procfs { Descriptor }
 
 pub data FileId { device: Int, inode: Int }
 
+// A file that the user named, which the process may or may not have open.
+pub data NamedFile { id: FileId, name: Text, size: Bytes }
+
 pub data FileSystem {
   id: Int,
   name: Text,

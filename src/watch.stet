@@ -2,7 +2,7 @@
 // output, and puts the outputs on their file systems.
 import ./fit { Bytes, Doubt, Drive, Growth, Job, Output }
 import ./inputs { Inputs, Progress }
-import ./snapshot { FileId, FileSystem, OpenFile, Snapshot }
+import ./snapshot { FileId, FileSystem, NamedFile, OpenFile, Snapshot }
 import ./trend { Estimate, Outlook, Sample, Trend }
 
 const standard_output = 1
@@ -53,7 +53,14 @@ fn Track.trend(self) -> read Trend {
 }
 
 // What the user has said about the job.
-pub data Stated { drive_limit: Bytes? = none, quota: Bytes? = none }
+pub data Stated {
+  drive_limit: Bytes? = none,
+  quota: Bytes? = none,
+  inputs: List<NamedFile> = [],  // if there are any, no other file is an input
+  ignored: List<NamedFile> = [],
+}
+
+fn is_among(file: OpenFile, named: [NamedFile]) -> Bool { named.any(each => each.id == file.id) }
 
 data Stored { file_system: Int, allocated: Bytes }
 
@@ -65,16 +72,16 @@ pub type Watch {
   consumed: Bytes = 0,
 }
 
-pub fn Watch.new(stated: Stated = Stated {}) -> Watch { Watch { stated, inputs: Inputs.new() } }
+pub fn Watch.new(stated: Stated = Stated {}) -> Watch {
+  Watch { stated, inputs: Inputs.new(stated.inputs) }
+}
 
 pub fn Watch.observe(edit self, snapshot: Snapshot) -> Forecast {
-  outputs = outputs_among(snapshot.files)
-  progress = @inputs.observe(
-    snapshot.files.filter(file => file.descriptor.access is :reading and not outputs.has(file.id))
-  )
-
+  files = snapshot.files.filter(file => not is_among(file, @stated.ignored))
+  outputs = outputs_among(files.filter(file => not is_among(file, @stated.inputs)))
+  progress = @inputs.observe(files.filter(file => is_input(file, @stated, outputs)))
   @follow(outputs, progress.consumed)
-  logs = logs_among(snapshot.files.filter(file => outputs.has(file.id)))
+  logs = logs_among(files.filter(file => outputs.has(file.id)))
   var drives = Map<Int, Drive>(), projections = List<Projection>()
   for id, file in outputs {
     outlook = Outlook {
@@ -102,6 +109,14 @@ pub fn Watch.observe(edit self, snapshot: Snapshot) -> Forecast {
   }
 
   Forecast { progress, projections, job }
+}
+
+fn is_input(file: OpenFile, stated: Stated, outputs: Map<FileId, OpenFile>) -> Bool {
+  if stated.inputs.is_empty() {
+    file.descriptor.access is :reading and not outputs.has(file.id)
+  } else {
+    file.descriptor.access is :reading | :both and is_among(file, stated.inputs)
+  }
 }
 
 // Each file once, by the descriptor that has written furthest.

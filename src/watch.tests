@@ -1,4 +1,5 @@
 import ./fit { Verdict }
+import ./snapshot { NamedFile }
 import ./samples { drive, megabyte, reading, writing }
 
 // Watches the first half of a 100 MB input, given the other files that are open at each offset.
@@ -144,6 +145,31 @@ test "a closed output stays in the quota, unless it was deleted or is on another
   })
 
   expect forecast.job.verdict() == expected
+}
+
+fn named(file: OpenFile) -> NamedFile {
+  NamedFile { id: file.id, name: file.name, size: file.size }
+}
+
+test "an ignored file is neither an input nor an output" {
+  (presets, lock) = (reading(6, "presets", 900 * megabyte, 0), writing(7, "lock", 0, roomy))
+  stated = Stated { ignored: [named(presets), named(lock)] }
+  forecast = halfway(stated, at => [writing(4, "a", at, roomy), presets, lock])
+  expect forecast.likely_sizes() == [100 * megabyte]
+  expect forecast.job.verdict() == :fits
+}
+
+test "named inputs count, even if they're writable or not yet open, and others don't" {
+  queued = reading(9, "queued", 30 * megabyte, 0)
+  stated = Stated { inputs: [named(reading(6, "both", 200 * megabyte, 0)), named(queued)] }
+  forecast = halfway(stated, at => {
+    var both = reading(6, "both", 200 * megabyte, at)
+    both.descriptor.access = :both
+    [writing(4, "a", at, roomy), both]
+  })
+
+  expect forecast.progress.names == ["both", "queued"]
+  expect forecast.likely_sizes() == [230 * megabyte]
 }
 
 test "any snapshots at all can be judged" (snapshots: List<Snapshot>) {
