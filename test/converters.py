@@ -1,0 +1,175 @@
+#!/usr/bin/env python3
+"""Runs the built program, $PROGRAM, on real processes. It starts in an empty folder."""
+import contextlib
+import ctypes
+import itertools
+import os
+import re
+import resource
+import signal
+import subprocess
+import time
+import traceback
+
+MB = 1_000_000
+UNITS = {"B": 1, "kB": 1e3, "MB": 1e6, "GB": 1e9, "TB": 1e12}
+
+
+@contextlib.contextmanager
+def converter(work):
+    """Runs `work` in a child, which is killed afterward, or after a minute."""
+    pid = os.fork()
+    if pid == 0:
+        try:
+            signal.alarm(60)
+            null = os.open(os.devnull, os.O_RDWR)
+            for standard in range(3):
+                os.dup2(null, standard)
+            os.closerange(3, 1024)
+            work()
+        except Exception:
+            with open("converter.log", "w") as log:
+                traceback.print_exc(file=log)
+        finally:
+            os._exit(0)
+    try:
+        yield pid
+    finally:
+        os.kill(pid, signal.SIGKILL)
+        os.waitpid(pid, 0)
+        assert not os.path.exists("converter.log"), open("converter.log").read()
+
+
+def sparse_input(size):
+    with open("in.wav", "wb") as file:
+        file.truncate(size)
+    return os.open("in.wav", os.O_RDONLY)
+
+
+def create(name):
+    return os.open(name, os.O_WRONLY | os.O_CREAT | os.O_TRUNC)
+
+
+def halve(source, output):
+    """Writes half as much as it reads, at a few megabytes a second."""
+    while piece := os.read(source, 20_000):
+        os.write(output, piece[: len(piece) // 2])
+        time.sleep(0.004)
+
+
+def watch(pid, code, *options, interval="200ms"):
+    """Checks the exit code, and returns the last report."""
+    command = [os.environ["PROGRAM"], str(pid), "--interval", interval, *options]
+    run = subprocess.run(command, capture_output=True, text=True, timeout=50)
+    assert (run.returncode, run.stderr) == (code, ""), run
+    return re.findall(r"^[A-Z].*\n(?:  .*\n)*", run.stdout, re.M)[-1]
+
+
+def sizes_after(label, report):
+    """The likely, low and high sizes that follow a label."""
+    found = re.search(label + r"(\S+) (\w+) \((\S+) (\w+) to (\S+) (\w+)\)", report).groups()
+    return [round(float(found[at]) * UNITS[found[at + 1]]) for at in (0, 2, 4)]
+
+
+def test_a_job_that_fits_is_watched_to_its_end():
+    def work():
+        output = create("out.flac")
+        os.write(output, bytes(300_000))
+        halve(sparse_input(16 * MB), output)
+
+    with converter(work) as pid:
+        report = watch(pid, 0)
+    _, low, high = sizes_after("ending near ", report)
+    assert low <= os.path.getsize("out.flac") == 8_300_000 <= high < 10 * MB, report
+
+
+def test_writing_really_fails_where_the_limit_was_forecast():
+    def work():
+        source = sparse_input(40 * MB)
+        signal.signal(signal.SIGXFSZ, signal.SIG_DFL)
+        resource.setrlimit(resource.RLIMIT_CORE, (0, 0))
+        resource.setrlimit(resource.RLIMIT_FSIZE, (10 * MB, 20 * MB))
+        halve(source, create("out.flac"))
+
+    with converter(work) as pid:
+        report = watch(pid, 1, "--once")
+        assert os.path.getsize("out.flac") < 10 * MB, "the warning came too late"
+        ended = os.waitid(os.P_PID, pid, os.WEXITED | os.WNOWAIT)
+    assert ended.si_status == signal.SIGXFSZ
+    found = re.match(r"WON'T FIT.* range (\S+)% to (\S+)%, on reaching the process's file", report)
+    assert 35 < float(found[1]) <= 50 <= float(found[2]) < 65, report
+
+
+def test_two_outputs_share_the_real_free_space():
+    """Each output is 65% of what's free, but is all holes, so it takes no space."""
+    space = os.statvfs(".")
+    size = space.f_bavail * space.f_frsize * 65 // 100
+
+    def work():
+        source, outputs = sparse_input(size), [create("left.wav"), create("right.wav")]
+        for step in itertools.count(1):
+            os.lseek(source, size // 10_000 * step, os.SEEK_SET)
+            for output in outputs:
+                os.ftruncate(output, size // 10_000 * step)
+            time.sleep(0.004)
+
+    with converter(work) as pid:
+        report = watch(pid, 1, "--once")
+        watch(pid, 0, "--once", "--ignore", "right.wav")
+    assert "on reaching the free space on" in report and report.count("ceiling ") == 1, report
+
+
+def test_reserved_space_is_not_needed_again():
+    for mode in (0, 1):  # 1 is FALLOC_FL_KEEP_SIZE
+
+        def work():
+            output, long = create(f"out{mode}.flac"), ctypes.c_long
+            assert ctypes.CDLL(None).fallocate(output, mode, long(0), long(30 * MB)) == 0
+            halve(sparse_input(40 * MB), output)
+
+        with converter(work) as pid:
+            report = watch(pid, 0, "--once")
+        assert sizes_after("needs ", report) == [0, 0, 0], report
+
+
+def test_a_deleted_file_is_an_output_and_shared_memory_is_not():
+    def work():
+        os.memfd_create("audio")
+        scratch = create("scratch")
+        os.unlink("scratch")
+        halve(sparse_input(40 * MB), scratch)
+
+    with converter(work) as pid:
+        report = watch(pid, 1, "--once", "--drive-limit", "10MB")
+    assert "the drive's file size limit for a deleted file on descriptor" in report, report
+    assert "unknown" not in report, report
+
+
+def test_a_thousand_outputs_with_odd_names():
+    def work():
+        source = sparse_input(4 * MB)
+        outputs = [create(b"track\n\xff%d" % at) for at in range(1000)]
+        while os.read(source, 1000):
+            for output in outputs:
+                os.write(output, b"0123456789")
+            time.sleep(0.02)
+
+    with converter(work) as pid:
+        report = watch(pid, 1, "--once", "--drive-limit", "10kB")
+    assert report.count("\n  output   " + os.getcwd() + "/track ") == 1000, report
+
+
+def test_files_that_come_and_go_are_no_error():
+    def work():
+        deadline = time.monotonic() + 3
+        while time.monotonic() < deadline:
+            os.close(create("flicker"))
+
+    with converter(work) as pid:
+        watch(pid, 4, interval="1ms")
+
+
+for name, test in list(globals().items()):
+    if name.startswith("test_"):
+        print(name, flush=True)
+        test()
