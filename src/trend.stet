@@ -144,7 +144,8 @@ pub fn Trend.estimate(self, outlook: Outlook) -> Estimate? {
 
   // Output that's owed for input which has been read already.
   lag = max(-overhead, 0.0) + fattest * F64(@latest.consumed - end.consumed)
-  held_back = min(lag, F64(outlook.memory) * max(fattest, 1.0))
+  most_held = F64(outlook.memory) * max(fattest, 1.0)
+  held_back = if @is_draining(outlook.remaining) { most_held } else { min(lag, most_held) }
 
   // The latest advance may turn out to be a glance at the input's end, as for its tags.
   unconfirmed = F64(max(@latest.consumed - @previous.consumed, 0))
@@ -160,6 +161,11 @@ pub fn Trend.estimate(self, outlook: Outlook) -> Estimate? {
       high: fattest * (remaining + unconfirmed) * widening + held_back,
     ),
   }
+}
+
+// The output goes on growing after the input's end, where the ratio says nothing more about it.
+fn Trend.is_draining(self, remaining: Bytes) -> Bool {
+  remaining == 0 and @latest.consumed == @previous.consumed and @latest.written > @previous.written
 }
 
 // The less that was watched, the more likely it is that the rest is unlike any of it. This gives 3%

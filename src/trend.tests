@@ -96,6 +96,12 @@ test "output that lags behind the input is covered, as far as memory could hold 
   expect watched(500, 1000, at => (at - 500 * megabyte) / 2).final_sizes() == (250, 250, 300)
 }
 
+test "an output that grows after the input's end may be given all that's in memory" {
+  var trend = watched(0, 1000, at => at / 2)
+  trend.add(Sample { consumed: input_size, written: 501 * megabyte })
+  expect trend.final_sizes() == (501, 501, 551)
+}
+
 test "an output that stops growing brings the low end down to its size" {
   expect watched(0, 400, at => min(at, 100 * megabyte)).learned().growth.low == 0
 }
