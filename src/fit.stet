@@ -250,6 +250,8 @@ pub fn Job.verdict(self) -> Verdict {
 pub data Failure { ceiling: Ceiling, earliest: Bytes, likely: Bytes?, latest: Bytes? }
 
 fn Ceiling.failure(self, remaining: Bytes) -> Failure? {
+  claim (result is none) == is_cleared(self)
+
   Failure {
     ceiling: self,
     earliest: try @failure_point(:high, remaining),
@@ -265,6 +267,7 @@ fn Failure.rank(self) -> i128 {
 
 // Every ceiling that the high end passes, beginning with the one that comes first.
 pub fn Job.failures(self) -> List<Failure> {
+  claim result.is_empty() == clears_every_ceiling(self)
   claim every failure in result {
     if failure.likely is some(ahead) { result[0].likely is some(first) and first <= ahead }
   }
