@@ -15,3 +15,28 @@
 5. The warning names the ceiling that comes first, and the point in the input where it's reached.
 6. A header, or anything else that's written once, isn't mistaken for a part of the ratio.
 7. Watching never disturbs the conversion: nothing is written, and the converter gets no signal.
+
+## Other rules
+- An output has an estimate once it has been seen to grow at five points in the input, and the part
+  that was watched is at least a hundredth of what's left.
+- A warning doesn't wait for every output to have an estimate. Only FITS does.
+- Standard error is a log, and so is standard output if there's another output with a name. A log
+  takes space like any output, but needs no estimate: it's allowed up to twice its pace so far.
+- Several inputs count as one, and a point in the input is a point in their total. One that isn't
+  being read counts as still to come, as does a named one that has never been seen open.
+- An input that grows while it's watched rules out FITS for the rest of that run.
+- After a seek back, what was learned further on is forgotten. An output that shrinks starts afresh.
+- After a late start, the high end treats all that was written before as the ratio of the part that
+  was missed, unless the output is being appended to.
+- Output that the converter is holding back is taken to be no more than its memory could produce.
+- Free space leaves out the blocks that are kept for root, even if the converter runs as root.
+  A quota that the system enforces on a user isn't found, and has to be stated.
+- Holes in an output count as needed at the high end. At the other two, only those ahead of the
+  writing do.
+- `--quota` counts a closed output at the size that it was last seen to have.
+- A file may reach a limit on its size exactly. One that's past a limit already doesn't fit.
+- The first ceiling is the one that the likely sizes reach first, or if they reach none, the one
+  that the high end does.
+- When the converter ends, the exit code is for the last sample that had both an input and an output
+  open. It doesn't say whether the converter succeeded. One whose main thread exits has ended.
+- Sizes are decimal, so `1MB` is a million bytes, unless the unit has an i, as in `1MiB`.
