@@ -21,11 +21,21 @@ fn set_offset(number: Int, flags: Str, offset: Int) {
   write_file("/proc/42/fdinfo/{number}", "pos:\t{offset}\nflags:\t{flags}\nmnt_id:\t1\n")
 }
 
+fn read_to(offset: Int) { set_offset(3, "0100000", offset) }
+
+fn write_to(size: Int) {
+  set_offset(4, "0100001", size)
+  write_file("/proc/42/fd/4", List.filled(size, u8(1)))
+}
+
+// The files themselves stay, so `read_to` and `write_to` open the same ones again.
+fn close_input() { remove_file("/proc/42/fdinfo/3") }
+fn close_output() { remove_file("/proc/42/fdinfo/4") }
+
 // The converter makes 50 kB of a 100 kB input.
 fn convert_to(percent: Int) {
-  set_offset(3, "0100000", percent * kilobyte)
-  set_offset(4, "0100001", percent * kilobyte / 2)
-  write_file("/proc/42/fd/4", List.filled(percent * kilobyte / 2, u8(1)))
+  read_to(percent * kilobyte)
+  write_to(percent * kilobyte / 2)
 }
 
 fn with_converter(scene: fn()) {
@@ -101,6 +111,82 @@ test "closing its files on the way out doesn't undo a converter's forecast" with
     set_process("Z")
     expect tool.wait_for_exit(2s) == 0
     expect tool.stdout().contains("no input file is open")
+  })
+}
+
+// Starts the tool on a 40 kB input. The caller is then halfway between two samples.
+fn watch_short_input(options: Str) -> HostProcess {
+  write_file("/proc/42/fd/3", List.filled(40 * kilobyte, u8(1)))
+  watch_to(0, options)
+}
+
+// Takes one step between each two samples, with a count that goes from 1 to `steps`.
+fn in_steps(steps: Int, step: fn(Int)) {
+  for done in 1..=steps {
+    step(done)
+    _ = tasks.sleep(1s)
+  }
+}
+
+// Ends the converter, and returns the closing line's verdict and the exit code.
+fn closing(tool: HostProcess) -> (Text, Int?) {
+  set_process("Z")
+  code = tool.wait_for_exit(2s)
+  (_, verdict) = tool.stdout().cut_text("sox has ended. The last forecast was: ")
+  (copy (verdict else "").trim(), code)
+}
+
+test "what's written after the input is closed counts in the closing verdict" with scenarios {
+  (limit, later, expected) =
+    each(("10kB", "WON'T FIT", ("WON'T FIT", 1)), ("10MB", "CAN'T TELL", ("FITS", 0)))
+
+  with_converter(() => {
+    tool = watch_short_input("--drive-limit {limit}")
+    in_steps(20, done => {
+      read_to(done * 2000)
+      write_to(done * 200)
+    })
+
+    expect headings(tool).last() == "FITS"
+    close_input()
+    in_steps(10, done => write_to(4000 + done * 2000))
+    expect headings(tool).last() == later
+    expect closing(tool) == (expected.0, some(expected.1))
+  })
+}
+
+test "an output that's only opened after the input is closed gets a verdict" with scenarios {
+  with_converter(() => {
+    close_output()
+    tool = watch_short_input("--drive-limit 10kB")
+    in_steps(10, done => read_to(done * 4000))
+    close_input()
+    in_steps(10, done => write_to(done * 2000))
+    expect closing(tool) == ("WON'T FIT", some(1))
+  })
+}
+
+test "giving up on an input doesn't withdraw a warning" with scenarios {
+  // In the second, no input is open at the end, though one that's named has yet to be.
+  named = each("", " --input /proc/42/fd/3 --input next.wav")
+  with_converter(() => {
+    write_file("next.wav", "a short one")
+    tool = watch_short_input("--drive-limit 10kB{named}")
+    in_steps(8, done => convert_to(done))
+    close_input()
+    _ = tasks.sleep(5s)
+    expect closing(tool) == ("WON'T FIT", some(1))
+  })
+}
+
+test "a warning about output that may be held back stands at the end" with scenarios {
+  with_converter(() => {
+    write_file("/proc/42/status", "VmRSS:\t50 kB\n")
+    tool = watch_short_input("--drive-limit 30kB")
+    in_steps(20, done => convert_to(done * 2))
+    close_input()
+    in_steps(10, done => write_to(20_000 + done * 100))
+    expect closing(tool) == ("MAY NOT FIT", some(3))
   })
 }
 
