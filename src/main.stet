@@ -64,6 +64,29 @@ fn stated_by(options: Options) -> Stated {
   }
 }
 
+// The verdict to end with, given the one that stood before the latest sample. A converter closes
+// its files as it finishes, which doesn't undo the forecast for them.
+fn closing_verdict(standing: Verdict, latest: Verdict, is_between_files: Bool) -> Verdict {
+  claim if not is_between_files { result == latest }
+  claim if is_between_files {
+    result == if gravity(latest) > gravity(standing) { latest } else { standing }
+  }
+
+  // After a warning, only a sample that says FITS can lead to exit code 0.
+  claim if exit_code(result) == 0 {
+    latest is :fits or (standing is :fits and latest is :cannot_tell)
+  }
+
+  if is_between_files { standing } else { latest }
+}
+
+table gravity(verdict: Verdict) -> Int {
+  :fits or :cannot_tell => 0
+  :may_not_fit          => 1
+  :unlikely_to_fit      => 2
+  :will_not_fit         => 3
+}
+
 fn follow(converter: Converter, options: Options) -> Verdict {
   deadline = Clock.monotonic() + (options.timeout else forever)
   var watch = Watch.new(stated_by(options)), printed: Gist? = none, verdict = Verdict.cannot_tell
@@ -75,9 +98,7 @@ fn follow(converter: Converter, options: Options) -> Verdict {
     if is_last or printed != gist { Console.print(report.report(forecast)) }
     if is_last { return gist.verdict }
     printed = gist
-
-    // A converter closes its files as it finishes, which doesn't undo the forecast for them.
-    if not forecast.is_between_files() { verdict = gist.verdict }
+    verdict = closing_verdict(verdict, gist.verdict, forecast.is_between_files())
     if tasks.sleep(min(options.interval, time_left)) is not :woke { return verdict }
   }
 

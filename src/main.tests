@@ -246,3 +246,68 @@ test "files can be named as inputs, or left out" with scenarios {
       == CommandResult { exit_code: 2, stderr: "willfit: gone.wav: no such file or folder\n" }
   })
 }
+
+// What the converter can do between two samples. Each limit gives a verdict of its own, once
+// there's an estimate.
+type Step = convert | close_input | close_output | limit(Limit)
+type Steps = List<Step> where it.size <= 10
+
+table Limit  | soft: Str {
+  lifted     | "unlimited"
+  just_over  | "50100"
+  just_under | "49900"
+  ahead      | "30000"
+  behind     | "1000"
+}
+
+const warnings: List<Text> = ["MAY NOT FIT", "UNLIKELY TO FIT", "WON'T FIT"]
+
+test "the closing verdict is the last with both files open, or any graver warning since" (
+  steps: Steps,
+  is_learned: Bool,
+  is_named: Bool,
+) with scenarios {
+  with_converter(() => {
+    write_file("next.wav", "")
+    var percent = if is_learned { 8 } else { 1 }
+    tool = watch_to(percent, if is_named { "--input /proc/42/fd/3 --input next.wav" } else { "" })
+    var has_both_open = true, since = headings(tool).last_items(1).map(heading => heading)
+    for step in steps {
+      match step {
+        :convert => {
+          percent += 1
+          convert_to(percent)
+          has_both_open = true
+        }
+        :close_input => {
+          close_input()
+          has_both_open = false
+        }
+        :close_output => {
+          close_output()
+          has_both_open = false
+        }
+        :limit(limit) => set_limit(limit.soft)
+      }
+
+      _ = tasks.sleep(1s)
+      if has_both_open { since.clear() }
+      since.extend(headings(tool).last_items(1))
+    }
+
+    reported = headings(tool)
+    (verdict, code) = closing(tool)
+    expect verdict == (warnings.last_where(warning => since.has(warning)) else since[0])
+    expect code == match verdict {
+      "FITS" => 0
+      "WON'T FIT" => 1
+      "CAN'T TELL" => 4
+      else => 3
+    }
+
+    // Whatever the rule is, a script never gets a yes that the last definite report didn't give.
+    if code == 0 {
+      expect reported.last_where(heading => heading != "CAN'T TELL") == "FITS"
+    }
+  })
+}
