@@ -6,6 +6,8 @@
   the second. Each applies to every drive that the job writes to.
 - **What is "the job" when a converter works through a list of files?** Nothing shows which files it
   will open next. So a forecast covers the inputs that are open, and any that `--input` names.
+- **Does `--timeout` give the closing verdict?** I took that to be for a converter that has ended.
+  `--timeout` and `--once` print a last report and no closing line, and exit by that report.
 
 ## Rules that must always hold
 1. I'm told that a job fits only when the high end of its estimate clears every ceiling.
@@ -15,6 +17,7 @@
 5. The warning names the ceiling that comes first, and the point in the input where it's reached.
 6. A header, or anything else that's written once, isn't mistaken for a part of the ratio.
 7. Watching never disturbs the conversion: nothing is written, and the converter gets no signal.
+8. After a warning, I never get exit code 0 unless a later report said FITS.
 
 ## Other rules
 - An output has an estimate once it has been seen to grow at five points in the input, and the part
@@ -37,6 +40,6 @@
 - A file may reach a limit on its size exactly. One that's past a limit already doesn't fit.
 - The first ceiling is the one that the likely sizes reach first, or if they reach none, the one
   that the high end does.
-- When the converter ends, the exit code is for the last sample that had both an input and an output
-  open. It doesn't say whether the converter succeeded. One whose main thread exits has ended.
+- The closing verdict doesn't say whether the converter succeeded. One whose main thread exits has
+  ended. For that verdict, a log is no open output, and a named input is open only while it really is.
 - Sizes are decimal, so `1MB` is a million bytes, unless the unit has an i, as in `1MiB`.

@@ -13,6 +13,7 @@ pub data Progress {
   position: Bytes,      // how much of them has been read
   remaining: Bytes,
   consumed: Bytes,  // the same as `position`, with the inputs that have been closed
+  is_any_open: Bool,
 }
 
 pub type Inputs {
@@ -56,6 +57,7 @@ pub fn Inputs.observe(edit self, files: [OpenFile]) -> Progress {
     position,
     remaining: total(inputs.map(input => input.size)) - position,
     consumed: total([@closed_bytes, position]),
+    is_any_open: not @open.is_empty(),
   }
 }
 

@@ -2,15 +2,27 @@ import ./samples { reading }
 
 test "inputs are taken together" {
   var inputs = Inputs.new()
-  expect inputs.observe([reading(3, "a", 100, 40), reading(4, "b", 50, 0)])
-    == Progress { names: ["a", "b"], growing: [], position: 40, remaining: 110, consumed: 40 }
+  expect inputs.observe([reading(3, "a", 100, 40), reading(4, "b", 50, 0)]) == Progress {
+    names: ["a", "b"],
+    growing: [],
+    position: 40,
+    remaining: 110,
+    consumed: 40,
+    is_any_open: true,
+  }
 }
 
 test "closing an input doesn't take back what was read from it" {
   var inputs = Inputs.new()
   _ = inputs.observe([reading(3, "a", 100, 100)])
-  expect inputs.observe([reading(4, "b", 50, 10)])
-    == Progress { names: ["b"], growing: [], position: 10, remaining: 40, consumed: 110 }
+  expect inputs.observe([reading(4, "b", 50, 10)]) == Progress {
+    names: ["b"],
+    growing: [],
+    position: 10,
+    remaining: 40,
+    consumed: 110,
+    is_any_open: true,
+  }
 }
 
 test "a file that's open twice counts once, at its slower reader" {

@@ -65,7 +65,7 @@ fn stated_by(options: Options) -> Stated {
 }
 
 // The verdict to end with, given the one that stood before the latest sample. A converter closes
-// its files as it finishes, which doesn't undo the forecast for them.
+// its files as it finishes, which doesn't undo the forecast for them, but it may go on writing.
 fn closing_verdict(standing: Verdict, latest: Verdict, is_between_files: Bool) -> Verdict {
   claim if not is_between_files { result == latest }
   claim if is_between_files {
@@ -77,7 +77,7 @@ fn closing_verdict(standing: Verdict, latest: Verdict, is_between_files: Bool) -
     latest is :fits or (standing is :fits and latest is :cannot_tell)
   }
 
-  if is_between_files { standing } else { latest }
+  if is_between_files and gravity(latest) <= gravity(standing) { standing } else { latest }
 }
 
 table gravity(verdict: Verdict) -> Int {

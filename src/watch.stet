@@ -15,8 +15,9 @@ pub data Projection { output: Output, basis: Basis }
 
 pub data Forecast { progress: Progress, projections: List<Projection>, job: Job }
 
+// No input is open, or no output is.
 pub fn Forecast.is_between_files(self) -> Bool {
-  @job.doubts.any(doubt => doubt is :no_input | :no_output)
+  not @progress.is_any_open or @job.doubts.has(:no_output)
 }
 
 // A file's size shows how much has been written, unless it was set ahead, and then the converter's
