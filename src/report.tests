@@ -1,6 +1,6 @@
 import ./samples { drive, megabyte, reading, writing }
-import ./snapshot { Snapshot }
-import ./watch { Watch }
+import ./snapshot { OpenFile, Snapshot }
+import ./watch { Stated, Watch }
 
 // A 100 MB input that becomes 50 MB after a header, on a drive that began with `room` megabytes.
 fn after(steps: Int, room: Int?, limit: Bytes? = none, name: Str = "out.flac") -> Forecast {
@@ -67,6 +67,49 @@ test "the gist changes with the verdict and each tenth of the input" {
   expect gist(after(20, 60)) == gist(after(29, 60))
   expect gist(after(29, 60)) != gist(after(30, 60))
   expect gist(after(20, 60)) != gist(after(20, 51))
+}
+
+// The report on a sample of these inputs and one output, on a drive with ample room.
+fn Watch.report_on(edit self, inputs: List<OpenFile>, written: Bytes) -> Text {
+  files = inputs + [writing(9, "out.flac", written, drive(1, 1000 * megabyte))]
+  report(@observe(Snapshot { files, file_size_limit: none, memory: megabyte }))
+}
+
+// One of several inputs of 20 MB.
+fn part(at: Int, offset: Bytes) -> OpenFile { reading(3 + at, "part{at}", 20 * megabyte, offset) }
+
+fn watch_parts(count: Int, drive_limit: Bytes? = none) -> Watch {
+  Watch.new(Stated { drive_limit, inputs: List.filled_by(count, at => samples.named(part(at, 0))) })
+}
+
+test "a failure point stays put as named inputs are finished" {
+  var watch = watch_parts(4, 35 * megabyte)
+  for done in 0..80 {
+    text = watch.report_on([part(done / 20, done % 20 * megabyte)], done * megabyte / 2)
+    expect text.contains("\n  input    part0, part1, part2, part3: read ")
+    expect text.contains(" of 80.0 MB (")
+    if done == 50 { expect text.contains("read 50.0 MB of 80.0 MB (62.5%)") }
+    if 5 <= done <= 70 {
+      expect text.starts_with("WON'T FIT: writing would fail at 87.5% of the input (70.0 MB)")
+    }
+  }
+}
+
+test "a named input counts whole once it's closed, and from its offset if it's opened again" {
+  var watch = watch_parts(2)
+  _ = watch.report_on([part(0, 12 * megabyte)], 0)
+  expect watch.report_on([part(1, megabyte)], 0).contains("read 21.0 MB of 40.0 MB (52.5%)")
+  expect watch.report_on([part(0, 5 * megabyte)], 0).contains("read 25.0 MB of 40.0 MB (62.5%)")
+}
+
+test "with every named input closed, they're still listed, and the job isn't said to fit" {
+  var watch = watch_parts(1)
+  for done in 0..20 {
+    _ = watch.report_on([part(0, done * megabyte)], done * megabyte / 2)
+  }
+
+  expect watch.report_on([], 10 * megabyte).lines()[..2]
+    == ["CAN'T TELL: no input file is open", "  input    part0: read 20.0 MB of 20.0 MB (100.0%)"]
 }
 
 test "any forecast is reported under its own verdict" (snapshots: List<Snapshot>) {

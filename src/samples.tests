@@ -1,7 +1,7 @@
 // Open files for tests. Each has its descriptor's number as its inode.
 import ./fit { Bytes }
 import ./procfs { Descriptor }
-import ./snapshot { FileId, FileSystem, OpenFile }
+import ./snapshot { FileId, FileSystem, NamedFile, OpenFile }
 
 pub const megabyte = 1_000_000
 
@@ -26,4 +26,8 @@ pub fn writing(number: Int, name: Str, size: Bytes, file_system: FileSystem) -> 
   var file = OpenFile { ..reading(number, name, size, size), file_system }
   file.descriptor.access = :writing
   file
+}
+
+pub fn named(file: OpenFile) -> NamedFile {
+  NamedFile { id: file.id, name: file.name, size: file.size }
 }

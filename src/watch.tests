@@ -1,6 +1,5 @@
 import ./fit { Verdict }
-import ./snapshot { NamedFile }
-import ./samples { drive, megabyte, reading, writing }
+import ./samples { drive, megabyte, named, reading, writing }
 
 // Watches the first half of a 100 MB input, given the other files that are open at each offset.
 fn halfway(stated: Stated = Stated {}, others: fn(Int) -> List<OpenFile>) -> Forecast {
@@ -145,10 +144,6 @@ test "a closed output stays in the quota, unless it was deleted or is on another
   })
 
   expect forecast.job.verdict() == expected
-}
-
-fn named(file: OpenFile) -> NamedFile {
-  NamedFile { id: file.id, name: file.name, size: file.size }
 }
 
 test "an ignored file is neither an input nor an output" {
