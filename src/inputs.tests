@@ -1,4 +1,4 @@
-import ./samples { reading }
+import ./samples { named, reading }
 
 test "inputs are taken together" {
   var inputs = Inputs.new()
@@ -49,4 +49,41 @@ test "inputs too large to add up are refused" {
     reading(3, "a", Int.max_value(), 0),
     reading(4, "b", 1, 0),
   ]) fails TooLarge {}
+}
+
+type Which = first | second | third  // With only three, the same one is often opened again.
+data Reader { file: Which, offset: u8 }
+
+test "named inputs keep their total, and each counts by whether it's open, closed or to come" (
+  sizes: [u8; 3],
+  looks: List<List<Reader>>,
+) {
+  files = Which.all.map(file => reading(Int(file), file.name, sizes[Int(file)], 0))
+  var inputs = Inputs.new(files.map(file => named(file))), seen = List<Reader>()
+  for readers in looks {
+    seen.extend(readers)
+    progress = inputs.observe(readers.map(reader => {
+      reading(Int(reader.file), reader.file.name, sizes[Int(reader.file)], reader.offset)
+    }))
+
+    read = Which.all.sum(file => {
+      size = Int(sizes[Int(file)])
+      match readers.filter(reader => reader.file == file).map(reader => reader.offset).min() {
+        some(slowest) => min(Int(slowest), size)
+        none => if seen.any(reader => reader.file == file) { size } else { 0 }
+      }
+    })
+
+    expect progress.names.sorted() == ["first", "second", "third"]
+    expect progress.position + progress.remaining == sizes.sum(size => Int(size))
+    expect (progress.position, progress.consumed) == (read, read)
+  }
+}
+
+test "closing named inputs never takes back what was read" (readers: List<Reader>, closed: Which) {
+  open = readers.map(reader => reading(Int(reader.file), reader.file.name, 200, reader.offset))
+  var inputs = Inputs.new(open.map(file => named(file)))
+  before = inputs.observe(open)
+  after = inputs.observe(open.filter(file => file.name != closed.name))
+  expect after.position >= before.position and after.consumed >= before.consumed
 }

@@ -175,3 +175,33 @@ test "any snapshots at all can be judged" (snapshots: List<Snapshot>) {
     expect forecast.job.failures().is_empty() != is_warned
   }
 }
+
+type Length = Int where 1 <= it <= 30
+type Lengths = List<Length> where it.size <= 5
+
+// No sample sees an input at its very end.
+test "however a programme is split into named inputs, it's forecast as one" (lengths: Lengths) {
+  parts = List.filled_by(lengths.size, at => reading(10 + at, "part{at}", lengths[at] * 1000, 0))
+  whole = lengths.sum() * 1000
+  var watch = Watch.new(Stated { drive_limit: whole / 4, inputs: parts.map(part => named(part)) })
+  var before = 0, count = 0
+  for part in parts {
+    for offset in 0..part.size by 1000 {
+      files = [
+        reading(part.number, part.name, part.size, offset),
+        writing(4, "a", (before + offset) / 2, roomy),
+      ]
+
+      forecast = watch.observe(Snapshot { files, file_size_limit: none, memory: 0 })
+      count += 1
+      if count <= 5 { continue }
+      expect forecast.likely_sizes() == [whole / 2]
+      if before + offset <= whole / 2 {
+        point = forecast.job.failures()[0].likely.map(ahead => forecast.progress.position + ahead)
+        expect point == whole / 2 + 2
+      }
+    }
+
+    before += part.size
+  }
+}
