@@ -18,6 +18,8 @@
 6. A header, or anything else that's written once, isn't mistaken for a part of the ratio.
 7. Watching never disturbs the conversion: nothing is written, and the converter gets no signal.
 8. After a warning, I never get exit code 0 unless a later report said FITS.
+9. With named inputs that keep their sizes, the total never changes, and closing one never takes
+   back what was read.
 
 ## Other rules
 - An output has an estimate once it has been seen to grow at five points in the input, and the part
@@ -25,9 +27,11 @@
 - A warning doesn't wait for every output to have an estimate. Only FITS does.
 - Standard error is a log, and so is standard output if there's another output with a name. A log
   takes space like any output, but needs no estimate: it's allowed up to twice its pace so far.
-- Several inputs count as one, and a point in the input is a point in their total. One that isn't
-  being read counts as still to come, as does a named one that has never been seen open.
-- An input that grows while it's watched rules out FITS for the rest of that run.
+- Several inputs count as one, and a point in the input is a point in their total. One that's open
+  but isn't being read counts as still to come, as does a named one that has never been seen open.
+- The input line lists the named inputs that are finished, then the open ones, then those to come.
+- An input that grows while it's watched rules out FITS until it's closed, or if it's named, for the
+  rest of that run.
 - After a seek back, what was learned further on is forgotten. An output that shrinks starts afresh.
 - After a late start, the high end treats all that was written before as the ratio of the part that
   was missed, unless the output is being appended to.

@@ -7,23 +7,31 @@ pub data Input { name: Text, size: Bytes, offset: Bytes, has_grown: Bool = false
 // The files add up to more than an Int, as only sparse files can.
 pub data TooLarge {}
 
+pub type Stage =
+  | reading  // an input is open
+  | waiting  // none is, but a named one is still to come
+  | idle
+
 pub data Progress {
   names: List<Text>,
   growing: List<Text>,  // those that have grown while they were watched
   position: Bytes,      // how much of them has been read
   remaining: Bytes,
-  consumed: Bytes,  // the same as `position`, with the inputs that have been closed
-  is_any_open: Bool,
+  consumed: Bytes,  // the same as `position`, with the unnamed inputs that have been closed
+  stage: Stage,
 }
 
 pub type Inputs {
-  waiting: Map<FileId, Input>,  // named by the user, and not yet seen open
+  named: Set<FileId>,           // by the user
+  waiting: Map<FileId, Input>,  // named, and not yet seen open
   open: Map<FileId, Input> = Map(),
-  closed_bytes: Bytes = 0,
+  finished: Map<FileId, Input> = Map(),  // named, and closed after being seen open
+  closed_bytes: Bytes = 0,               // what was read of the unnamed ones
 }
 
 pub fn Inputs.new(named: [NamedFile] = []) -> Inputs {
   Inputs {
+    named: Set.of(named.map(file => file.id)),
     waiting: Map.of(
       named,
       file => (file.id, Input { name: file.name, size: file.size, offset: 0 }),
@@ -34,7 +42,8 @@ pub fn Inputs.new(named: [NamedFile] = []) -> Inputs {
 pub fn Inputs.observe(edit self, files: [OpenFile]) -> Progress {
   var now = Map<FileId, Input>()
   for file in files {
-    has_grown = @open.get(file.id) is some(before) and (before.has_grown or file.size > before.size)
+    has_grown = (@open.get(file.id) else @finished.get(file.id)) is some(before)
+      and (before.has_grown or file.size > before.size)
     offset = min(file.descriptor.offset, file.size)
     edit input =
       now.get_or_insert(file.id, Input { name: file.name, size: file.size, offset, has_grown })
@@ -44,12 +53,18 @@ pub fn Inputs.observe(edit self, files: [OpenFile]) -> Progress {
   }
 
   for id, input in @open {
-    if not now.has(id) { @closed_bytes = total([@closed_bytes, input.offset]) }
+    if now.has(id) { continue }
+    if @named.has(id) {
+      @finished[id] = Input { ..input, offset: input.size }
+    } else {
+      @closed_bytes = total([@closed_bytes, input.offset])
+    }
   }
 
   @waiting.retain((id, _) => not now.has(id))
+  @finished.retain((id, _) => not now.has(id))
   @open = now
-  inputs = @open.values() + @waiting.values()
+  inputs = @finished.values() + @open.values() + @waiting.values()
   position = total(inputs.map(input => input.offset))
   Progress {
     names: inputs.map(input => input.name),
@@ -57,7 +72,7 @@ pub fn Inputs.observe(edit self, files: [OpenFile]) -> Progress {
     position,
     remaining: total(inputs.map(input => input.size)) - position,
     consumed: total([@closed_bytes, position]),
-    is_any_open: not @open.is_empty(),
+    stage: if @open.size > 0 { :reading } else if @waiting.size > 0 { :waiting } else { :idle },
   }
 }
 

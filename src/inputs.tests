@@ -8,7 +8,7 @@ test "inputs are taken together" {
     position: 40,
     remaining: 110,
     consumed: 40,
-    is_any_open: true,
+    stage: :reading,
   }
 }
 
@@ -21,7 +21,7 @@ test "closing an input doesn't take back what was read from it" {
     position: 10,
     remaining: 40,
     consumed: 110,
-    is_any_open: true,
+    stage: :reading,
   }
 }
 
@@ -41,6 +41,14 @@ test "an input that has grown stays marked" {
   for _ in 0..2 {
     expect inputs.observe([reading(3, "a", 101, 0)]).growing == ["a"]
   }
+}
+
+test "a named input that has grown stays marked when it's closed, and when it's opened again" {
+  var inputs = Inputs.new([named(reading(3, "a", 100, 0))])
+  _ = inputs.observe([reading(3, "a", 100, 0)])
+  _ = inputs.observe([reading(3, "a", 101, 0)])
+  expect inputs.observe([]).growing == ["a"]
+  expect inputs.observe([reading(3, "a", 101, 0)]).growing == ["a"]
 }
 
 test "inputs too large to add up are refused" {
@@ -77,6 +85,9 @@ test "named inputs keep their total, and each counts by whether it's open, close
     expect progress.names.sorted() == ["first", "second", "third"]
     expect progress.position + progress.remaining == sizes.sum(size => Int(size))
     expect (progress.position, progress.consumed) == (read, read)
+    expect (progress.stage is :reading) == (readers.size > 0)
+    expect (progress.stage is :idle)
+      == (readers.is_empty() and Which.all.all(file => seen.any(reader => reader.file == file)))
   }
 }
 

@@ -17,7 +17,7 @@ pub data Forecast { progress: Progress, projections: List<Projection>, job: Job 
 
 // No input is open, or no output is.
 pub fn Forecast.is_between_files(self) -> Bool {
-  not @progress.is_any_open or @job.doubts.has(:no_output)
+  @progress.stage is not :reading or @job.doubts.has(:no_output)
 }
 
 // A file's size shows how much has been written, unless it was set ahead, and then the converter's
@@ -217,12 +217,12 @@ fn project(
 
 fn doubts(progress: Progress, projections: [Projection], has_only_logs: Bool) -> List<Doubt> {
   claim result.is_empty()
-    == (progress.names.size > 0
+    == (progress.stage is not :idle
       and progress.growing.size == 0
       and not has_only_logs
       and every projection in projections { projection.basis is not :nothing_yet })
 
-  if progress.names.is_empty() { return [:no_input] }
+  if progress.stage is :idle { return [:no_input] }
   if has_only_logs { return [:no_output] }
   unlearned = projections.filter(projection => projection.basis is :nothing_yet)
   progress.growing.map(name => Doubt.input_growing(name))
