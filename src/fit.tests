@@ -133,6 +133,11 @@ test "a likely failure comes before one that's only possible" {
   expect job.failures().map(failure => failure.ceiling.name) == ["sure", "unsure"]
 }
 
+test "a ceiling that's already past comes before one that's reached at once" {
+  job = Job { outputs: [output("a", block, exactly(1))], drives: [drive(0)], process_limit: 1 }
+  expect job.failures().map(failure => failure.ceiling.kind) == [:process_limit, :free_space]
+}
+
 test "with no input left, what's still to be written fails at once" {
   job = Job { remaining: 0, outputs: [output("a", 0, exactly(1))], drives: [drive(0)] }
   expect job.failures().map(failure => failure.likely) == [some(0)]

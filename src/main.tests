@@ -155,6 +155,17 @@ test "what's written after the input is closed counts in the closing verdict" wi
   })
 }
 
+test "a limit that's passed after the input is closed is reported as past" with scenarios {
+  with_converter(() => {
+    tool = watch_short_input("--drive-limit 10kB")
+    close_input()
+    in_steps(10, done => write_to(done * 2000))
+    (_, rest) = tool.stdout()
+      .cut_text("WON'T FIT: already past the drive's file size limit for /proc/42/fd/4\n")
+    expect rest is some(lines) and not lines.has('%')
+  })
+}
+
 test "an output that's only opened after the input is closed gets a verdict" with scenarios {
   with_converter(() => {
     close_output()

@@ -92,6 +92,8 @@ test "a failure point stays put as named inputs are finished" {
     if 5 <= done <= 70 {
       expect text.starts_with("WON'T FIT: writing would fail at 87.5% of the input (70.0 MB)")
     }
+
+    if done > 70 { expect text.starts_with("WON'T FIT: already past ") }
   }
 }
 
@@ -110,6 +112,60 @@ test "with every named input closed, they're still listed, and the job isn't sai
 
   expect watch.report_on([], 10 * megabyte).lines()[..2]
     == ["CAN'T TELL: no input file is open", "  input    part0: read 20.0 MB of 20.0 MB (100.0%)"]
+}
+
+// Has watched `done` megabytes of a 40 MB input become half as much.
+fn halved_to(done: Int, stated: Stated) -> Watch {
+  var watch = Watch.new(stated)
+  for step in 0..done { _ = watch.report_on(source_at(step), step * megabyte / 2) }
+  watch
+}
+
+fn source_at(done: Int) -> List<OpenFile> { [reading(3, "in.wav", 40 * megabyte, done * megabyte)] }
+
+test "a limit that's already past has no point, but one that's met exactly does" {
+  (stated, name) = each(
+    (Stated { drive_limit: 10 * megabyte }, "the drive's file size limit for out.flac"),
+    (Stated { quota: 10 * megabyte }, "the quota on /drive1"),
+  )
+
+  var watch = halved_to(20, stated)
+  expect watch.report_on(source_at(20), 10 * megabyte)
+    .starts_with("WON'T FIT: writing would fail at 50.0% of the input")
+  lines = watch.report_on(source_at(30), 15 * megabyte).lines().map(line => copy line)
+  expect lines[0] == "WON'T FIT: already past {name}"
+  expect lines[1].ends_with("(75.0%)") and lines[3].ends_with(", clear")
+  expect lines[4].starts_with("  ceiling  {name}: 10.0 MB, needs 20.0 MB (")
+  expect lines[4].ends_with("), already past")
+}
+
+test "passing a limit is news, even within a tenth of the input" {
+  expect gist(after(21, 60, 11 * megabyte)) != gist(after(22, 60, 11 * megabyte))
+}
+
+test "with no input, a limit that only the high end passes has no point" {
+  var watch = halved_to(40, Stated { drive_limit: 21 * megabyte })
+  _ = watch.report_on([], 20 * megabyte)
+  expect watch.report_on([], 20 * megabyte + 100_000) == """
+    MAY NOT FIT: writing could fail, on reaching the drive's file size limit for out.flac
+      output   out.flac: 20.1 MB now, ending near 20.1 MB (20.1 MB to 21.1 MB), ratio 0.500, overhead +0 B
+      ceiling  the free space on /drive1: 1.0 GB
+      ceiling  the drive's file size limit for out.flac: 21.0 MB, needs 20.1 MB (20.1 MB to 21.1 MB), may be reached
+      unknown  no input file is open
+    """
+}
+
+test "with no input, nor has a limit that the converter has moved past without writing yet" {
+  var watch = Watch.new(Stated { drive_limit: 1000 }), text = ""
+  for offset in [0, 2000] {
+    var file = writing(4, "out.flac", 0, drive(1, megabyte))
+    file.descriptor.offset = offset
+    text = report(watch.observe(Snapshot { files: [file], file_size_limit: none, memory: 0 }))
+  }
+
+  expect text.lines()[0]
+    == "WON'T FIT: writing would fail, on reaching the drive's file size limit for out.flac"
+  expect text.lines()[3].ends_with("), would be reached")
 }
 
 test "any forecast is reported under its own verdict" (snapshots: List<Snapshot>) {
