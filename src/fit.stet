@@ -272,6 +272,10 @@ pub fn Job.failures(self) -> List<Failure> {
     if failure.likely is some(ahead) { result[0].likely is some(first) and first <= ahead }
   }
 
+  claim every failure in result {
+    if is_exceeded(failure.ceiling) { is_exceeded(result[0].ceiling) }
+  }
+
   @ceilings()
     .filter_map(ceiling => ceiling.failure(@remaining))
     .sorted_by(failure => failure.rank())
@@ -322,6 +326,15 @@ spec fn highest_share(ceiling: Ceiling, output: Output) -> Int {
 
 spec fn is_cleared(ceiling: Ceiling) -> Bool {
   ceiling.outputs.sum(output => highest_share(ceiling, output)) <= ceiling.room
+}
+
+// What "already past" means. Free space is what's left, so nothing is ever past that.
+spec fn is_exceeded(ceiling: Ceiling) -> Bool {
+  match ceiling.kind {
+    :free_space => false
+    :quota => ceiling.outputs.sum(output => output.allocated) > ceiling.room
+    :process_limit | :drive_limit => ceiling.outputs.sum(output => output.size) > ceiling.room
+  }
 }
 
 // The harm that a wrong "fits" would do: whatever sizes the outputs really end at, so long as none

@@ -175,3 +175,61 @@ test "any forecast is reported under its own verdict" (snapshots: List<Snapshot>
     expect report(forecast).starts_with("FITS") == (forecast.job.verdict() is :fits)
   }
 }
+
+// Sizes are in whole blocks, and there are few, so that a file often meets a limit exactly.
+type Blocks = Int where 0 <= it <= 12
+data Look { read: Blocks?, left: Blocks, right: Blocks, free: Blocks }
+data Limits { process: Blocks?, drive: Blocks?, quota: Blocks? }
+
+fn in_bytes(blocks: Blocks?) -> Bytes? { blocks.map(count => count * 1000) }
+
+// The names of the ceilings that the files are past.
+fn passed(look: Look, limits: Limits) -> List<Text> {
+  var names = List<Text>()
+  if limits.quota is some(quota) and look.left + look.right > quota {
+    names.push("the quota on /drive1")
+  }
+
+  for (file, blocks) in [("left", look.left), ("right", look.right)] {
+    for (owner, limit) in [("process", limits.process), ("drive", limits.drive)] {
+      if limit is some(most) and blocks > most {
+        names.push("the {owner}'s file size limit for {file}")
+      }
+    }
+  }
+
+  names
+}
+
+test "no report gives a point for a limit that's past, or when there's no input" (
+  looks: List<Look>,
+  limits: Limits,
+  is_named: Bool,
+) {
+  var watch = Watch.new(Stated {
+    drive_limit: in_bytes(limits.drive),
+    quota: in_bytes(limits.quota),
+    inputs: if is_named { [samples.named(reading(3, "in", 12_000, 0))] } else { [] },
+  })
+
+  for look in looks {
+    there = drive(1, look.free * 1000)
+    var files: List<OpenFile> = [
+      writing(4, "left", look.left * 1000, there),
+      writing(5, "right", look.right * 1000, there),
+    ]
+    if look.read is some(blocks) { files.push(reading(3, "in", 12_000, blocks * 1000)) }
+    snapshot = Snapshot { files, file_size_limit: in_bytes(limits.process), memory: 3000 }
+    text = report(watch.observe(snapshot))
+    past = passed(look, limits)
+    expect text.has('%') == (is_named or look.read is not none)
+    expect past.any(name => text.lines()[0] == "WON'T FIT: already past {name}") == (past.size > 0)
+    expect text.lines()[0].contains("already past") == (past.size > 0)
+    for line in text.lines() {
+      ceiling = line.strip_prefix("  ceiling  ") else continue
+      is_past = past.has(ceiling.cut(':').0)
+      expect line.ends_with("), already past") == is_past
+      if is_past { expect not line.has('%') }
+    }
+  }
+}
