@@ -15,6 +15,7 @@
 3. Space that an output already has is never counted as needed again.
 4. Outputs on one file system draw on the same free space, and those on another don't.
 5. The warning names the ceiling that comes first, and the point in the input where it's reached.
+   I'm never given a point for a limit that's already past, or when no input is open or named.
 6. A header, or anything else that's written once, isn't mistaken for a part of the ratio.
 7. Watching never disturbs the conversion: nothing is written, and the converter gets no signal.
 8. After a warning, I never get exit code 0 unless a later report said FITS.
@@ -41,9 +42,12 @@
 - Holes in an output count as needed at the high end. At the other two, only those ahead of the
   writing do.
 - `--quota` counts a closed output at the size that it was last seen to have.
-- A file may reach a limit on its size exactly. One that's past a limit already doesn't fit.
-- The first ceiling is the one that the likely sizes reach first, or if they reach none, the one
-  that the high end does.
+- A file may reach a limit on its size exactly. A quota is past when the space that's allocated is
+  over it. Free space is never called past.
+- The first ceiling is one that's already past, or else the one that the likely sizes reach first,
+  or if they reach none, the one that the high end does. The ceilings' own lines keep a fixed order.
+- With no input open or named, a limit that isn't past, but that the likely size passes, is worded
+  `writing would fail, on reaching …`, and its line ends `, would be reached`.
 - The closing verdict doesn't say whether the converter succeeded. One whose main thread exits has
   ended. For that verdict, a log is no open output, and a named input is open only while it really is.
 - Sizes are decimal, so `1MB` is a million bytes, unless the unit has an i, as in `1MiB`.

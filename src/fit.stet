@@ -133,6 +133,16 @@ pub fn Ceiling.is_passed(self, case: Case) -> Bool {
   @demand(case) > @room
 }
 
+// Whether the outputs are over a limit as they stand, whatever is still to be written.
+pub fn Ceiling.is_already_past(self) -> Bool {
+  claim result == is_exceeded(self)
+  claim if result { @is_passed(:low) }
+
+  @kind is not :free_space
+    and @outputs.sum(output => i128(if @kind is :quota { output.allocated } else { output.size }))
+      > @room
+}
+
 fn Ceiling.is_passed_at(self, case: Case, ahead: Bytes, remaining: Bytes) -> Bool {
   require ahead <= remaining
 
@@ -231,6 +241,7 @@ pub type Verdict = fits | may_not_fit | unlikely_to_fit | will_not_fit | cannot_
 // A doubt can only hide more output or another ceiling, so it doesn't hold back a warning.
 pub fn Job.verdict(self) -> Verdict {
   claim (result is :fits) == (is_all_known(self) and clears_every_ceiling(self))
+  claim if @ceilings().any(ceiling => is_exceeded(ceiling)) { result is :will_not_fit }
 
   ceilings = @ceilings()
   if ceilings.any(ceiling => ceiling.is_passed(:high)) {
@@ -251,6 +262,8 @@ pub data Failure { ceiling: Ceiling, earliest: Bytes, likely: Bytes?, latest: By
 
 fn Ceiling.failure(self, remaining: Bytes) -> Failure? {
   claim (result is none) == is_cleared(self)
+  claim if result is some(failure) { failure.ceiling == self }
+  claim if is_exceeded(self) { result is some(failure) and failure.likely == some(0) }
 
   Failure {
     ceiling: self,
@@ -260,8 +273,10 @@ fn Ceiling.failure(self, remaining: Bytes) -> Failure? {
   }
 }
 
-// The likely failures come first, in the order that they'd be met, and then the possible ones.
+// What's already past comes first, then the likely failures in the order that they'd be met, and
+// then the possible ones.
 fn Failure.rank(self) -> i128 {
+  if @ceiling.is_already_past() { return -1 }
   if @likely is some(ahead) { ahead } else { i128(Int.max_value()) + 1 + @earliest }
 }
 
@@ -272,8 +287,8 @@ pub fn Job.failures(self) -> List<Failure> {
     if failure.likely is some(ahead) { result[0].likely is some(first) and first <= ahead }
   }
 
-  claim every failure in result {
-    if is_exceeded(failure.ceiling) { is_exceeded(result[0].ceiling) }
+  claim every ceiling in @ceilings() {
+    if is_exceeded(ceiling) { result.size > 0 and is_exceeded(result[0].ceiling) }
   }
 
   @ceilings()

@@ -21,6 +21,9 @@ pub data Progress {
   stage: Stage,
 }
 
+// With no input open or named, there's nothing for a point in the input to refer to.
+pub fn Progress.has_input(self) -> Bool { not @names.is_empty() }
+
 pub type Inputs {
   named: Set<FileId>,           // by the user
   waiting: Map<FileId, Input>,  // named, and not yet seen open

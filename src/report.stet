@@ -22,7 +22,7 @@ table title(kind: Kind) -> Str {
 // The verdict on the first line, and what it rests on below.
 pub fn report(forecast: Forecast) -> Text {
   var lines: List<Text> = [headline(forecast)]
-  if not forecast.progress.names.is_empty() { lines.push(input_line(forecast.progress)) }
+  if forecast.progress.has_input() { lines.push(input_line(forecast.progress)) }
   for projection in forecast.projections { lines.push(output_line(projection)) }
   for ceiling in forecast.job.ceilings() { lines.push(ceiling_line(ceiling, forecast)) }
   for unknown in unknowns(forecast) {
@@ -41,12 +41,20 @@ pub fn ending(converter: Str, last: Verdict) -> Text {
 fn one_line(text: Str) -> Text { printf.replace_control_chars(text.replace("\n", " ")) }
 
 // Two forecasts with the same gist don't both need printing.
-pub data Gist { verdict: Verdict, first_ceiling: Text?, unknowns: List<Text>, tenths_read: Int }
+pub data Gist {
+  verdict: Verdict,
+  first_ceiling: Text?,
+  is_already_past: Bool,
+  unknowns: List<Text>,
+  tenths_read: Int,
+}
 
 pub fn gist(forecast: Forecast) -> Gist {
+  first = forecast.job.failures().first().map(failure => failure.ceiling)
   Gist {
     verdict: forecast.job.verdict(),
-    first_ceiling: forecast.job.failures().first().map(failure => named(failure.ceiling)),
+    first_ceiling: first.map(ceiling => named(ceiling)),
+    is_already_past: first is some(ceiling) and ceiling.is_already_past(),
     unknowns: unknowns(forecast),
     tenths_read: thousandths(forecast.progress, 0) / 100,
   }
@@ -55,7 +63,7 @@ pub fn gist(forecast: Forecast) -> Gist {
 fn headline(forecast: Forecast) -> Text {
   verdict = forecast.job.verdict()
   reason = if forecast.job.failures().first() is some(failure) {
-    "writing {when(failure, forecast.progress)}, on reaching {named(failure.ceiling)}"
+    warning(failure, forecast.progress)
   } else {
     unknowns(forecast).first() else "the high end of the estimate clears every ceiling"
   }
@@ -63,7 +71,16 @@ fn headline(forecast: Forecast) -> Text {
   "{heading(verdict)}: {reason}"
 }
 
+fn warning(failure: Failure, progress: Progress) -> Text {
+  if failure.ceiling.is_already_past() { return "already past {named(failure.ceiling)}" }
+  "writing {when(failure, progress)}, on reaching {named(failure.ceiling)}"
+}
+
 fn when(failure: Failure, progress: Progress) -> Text {
+  if not progress.has_input() {
+    return if failure.likely is none { "could fail" } else { "would fail" }
+  }
+
   earliest = percent(progress, failure.earliest)
   ahead = failure.likely else return "could fail as early as {place(progress, failure.earliest)}"
   latest = if failure.latest is some(last) { percent(progress, last) } else { "never" }
@@ -93,14 +110,22 @@ fn output_line(projection: Projection) -> Text {
 fn ceiling_line(ceiling: Ceiling, forecast: Forecast) -> Text {
   line = "ceiling  {named(ceiling)}: {size(ceiling.room)}"
   if not forecast.job.doubts.is_empty() and not ceiling.is_passed(:high) { return line }
-  needs = "{line}, needs {range(case => ceiling.demand(case))}"
-  remaining = forecast.job.remaining
-  if ceiling.failure_point(:likely, remaining) is some(ahead) {
-    "{needs}, reached at {percent(forecast.progress, ahead)}"
-  } else if ceiling.failure_point(:high, remaining) is some(ahead) {
-    "{needs}, may be reached from {percent(forecast.progress, ahead)}"
+  "{line}, needs {range(case => ceiling.demand(case))}, {standing(ceiling, forecast.progress)}"
+}
+
+fn standing(ceiling: Ceiling, progress: Progress) -> Text {
+  if ceiling.is_already_past() {
+    "already past"
+  } else if ceiling.failure_point(:likely, progress.remaining) is some(ahead) {
+    if progress.has_input() { "reached at {percent(progress, ahead)}" } else { "would be reached" }
+  } else if ceiling.failure_point(:high, progress.remaining) is some(ahead) {
+    if progress.has_input() {
+      "may be reached from {percent(progress, ahead)}"
+    } else {
+      "may be reached"
+    }
   } else {
-    "{needs}, clear"
+    "clear"
   }
 }
 
