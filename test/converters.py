@@ -7,6 +7,7 @@ import os
 import re
 import resource
 import signal
+import statistics
 import subprocess
 import time
 import traceback
@@ -40,29 +41,38 @@ def converter(work):
         assert not os.path.exists("converter.log"), open("converter.log").read()
 
 
-def sparse_input(size):
-    with open("in.wav", "wb") as file:
+def sparse_file(name, size):
+    with open(name, "wb") as file:
         file.truncate(size)
-    return os.open("in.wav", os.O_RDONLY)
+    return name
+
+
+def sparse_input(size):
+    return os.open(sparse_file("in.wav", size), os.O_RDONLY)
 
 
 def create(name):
     return os.open(name, os.O_WRONLY | os.O_CREAT | os.O_TRUNC)
 
 
-def halve(source, output):
+def halve(source, output, piece_size=20_000):
     """Writes half as much as it reads, at a few megabytes a second."""
-    while piece := os.read(source, 20_000):
+    while piece := os.read(source, piece_size):
         os.write(output, piece[: len(piece) // 2])
         time.sleep(0.004)
 
 
-def watch(pid, code, *options, interval="200ms"):
-    """Checks the exit code, and returns the last report."""
+def reports_on(pid, code, *options, interval="200ms"):
+    """Checks the exit code, and returns the reports and the last line."""
     command = [os.environ["PROGRAM"], str(pid), "--interval", interval, *options]
     run = subprocess.run(command, capture_output=True, text=True, timeout=50)
     assert (run.returncode, run.stderr) == (code, ""), run
-    return re.findall(r"^[A-Z].*\n(?:  .*\n)*", run.stdout, re.M)[-1]
+    return re.findall(r"^[A-Z].*\n(?:  .*\n)*", run.stdout, re.M), run.stdout.splitlines()[-1]
+
+
+def watch(pid, code, *options, **timing):
+    """Checks the exit code, and returns the last report."""
+    return reports_on(pid, code, *options, **timing)[0][-1]
 
 
 def sizes_after(label, report):
@@ -143,6 +153,47 @@ def test_a_deleted_file_is_an_output_and_shared_memory_is_not():
         report = watch(pid, 1, "--once", "--drive-limit", "10MB")
     assert "the drive's file size limit for a deleted file on descriptor" in report, report
     assert "unknown" not in report, report
+
+
+def test_a_limit_that_is_passed_after_the_input_is_closed():
+    def work():
+        source, output = sparse_input(40 * MB), create("out.flac")
+        while piece := os.read(source, 100_000):
+            os.write(output, piece[:10_000])
+            time.sleep(0.004)
+        os.close(source)
+        for _ in range(200):
+            os.write(output, bytes(100_000))
+            time.sleep(0.015)
+
+    with converter(work) as pid:
+        reports, closing = reports_on(pid, 1, "--drive-limit", "10MB", interval="50ms")
+    past = f"WON'T FIT: already past the drive's file size limit for {os.getcwd()}/out.flac\n"
+    assert reports[-1].startswith(past) and "%" not in reports[-1], reports
+    assert closing.endswith("The last forecast was: WON'T FIT"), closing
+
+
+def test_named_inputs_stay_in_the_total():
+    parts = [sparse_file(f"part{at}.wav", 20 * MB) for at in range(4)]
+
+    def work():
+        output = create("out.flac")
+        for part in parts:
+            source = os.open(part, os.O_RDONLY)
+            halve(source, output, piece_size=50_000)
+            os.close(source)
+
+    with converter(work) as pid:
+        named = [word for part in parts for word in ("--input", part)]
+        reports, _ = reports_on(pid, 1, "--drive-limit", "35MB", *named, interval="100ms")
+    for report in reports:
+        assert all(part in report for part in parts) and " of 80.0 MB (" in report, report
+
+    # On a busy machine, one sample's offset and size may be far apart in time. So each point is
+    # checked in src/report.tests, and here only the typical one.
+    points = [float(point) for point in re.findall(r"would fail at (\S+)%", "".join(reports))]
+    assert 85.5 <= statistics.median(points) <= 89.5, reports
+    assert reports[-1].startswith("WON'T FIT: already past "), reports
 
 
 def test_a_thousand_outputs_with_odd_names():
