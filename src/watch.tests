@@ -167,6 +167,15 @@ test "named inputs count, even if they're writable or not yet open, and others d
   expect forecast.likely_sizes() == [230 * megabyte]
 }
 
+test "an output that's given a deleted input's inode is still an output" {
+  (first, second) = (reading(3, "a.raw", 100, 90), reading(5, "b.raw", 100, 10))
+  var watch = Watch.new(Stated { inputs: [named(first), named(second)] })
+  _ = watch.observe(Snapshot { files: [first], file_size_limit: none, memory: 0 })
+  files = [second, OpenFile { ..writing(4, "b.raw.gz", 5, roomy), id: first.id }]
+  forecast = watch.observe(Snapshot { files, file_size_limit: none, memory: 0 })
+  expect forecast.job.outputs.map(output => output.name) == ["b.raw.gz"]
+}
+
 test "any snapshots at all can be judged" (snapshots: List<Snapshot>) {
   var watch = Watch.new()
   for snapshot in snapshots {
