@@ -1,4 +1,5 @@
 import ./fit { Verdict }
+import ./procfs
 import ./samples { drive, megabyte, named, reading, writing }
 
 // Watches the first half of a 100 MB input, given the other files that are open at each offset.
@@ -212,5 +213,26 @@ test "however a programme is split into named inputs, it's forecast as one" (len
     }
 
     before += part.size
+  }
+}
+
+data Newcomer { size: u8, access: procfs.Access }
+
+// The first input, of 1000 bytes, is deleted, and other files then have its inode in turn.
+test "a new file is treated the same, whether or not it has a finished input's inode" (
+  newcomers: List<Newcomer>,
+) {
+  (first, second) = (reading(3, "first", 1000, 900), reading(5, "second", 1000, 0))
+  var reused = Watch.new(Stated { inputs: [named(first), named(second)] })
+  _ = reused.observe(Snapshot { files: [first], file_size_limit: none, memory: 0 })
+  var fresh = copy reused
+  for newcomer in newcomers {
+    var file = writing(4, "new", newcomer.size, roomy)
+    file.descriptor.access = newcomer.access
+    snapshot = Snapshot { files: [second, file], file_size_limit: none, memory: 0 }
+    found =
+      reused.observe(Snapshot { ..snapshot, files: [second, OpenFile { ..file, id: first.id }] })
+    expected = fresh.observe(snapshot)
+    expect found.progress == expected.progress and found.job == expected.job
   }
 }
