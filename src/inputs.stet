@@ -42,11 +42,21 @@ pub fn Inputs.new(named: [NamedFile] = []) -> Inputs {
   }
 }
 
+fn Inputs.last_seen(self, id: FileId) -> read Input? { @open.get(id) else @finished.get(id) }
+
+// A converter may delete an input that it has finished, and a new file may then get the same inode.
+// Renaming an input or adding to it changes only one of its name and its size.
+pub fn Inputs.is_named(self, file: OpenFile) -> Bool {
+  is_new =
+    @last_seen(file.id) is some(before) and file.name != before.name and file.size != before.size
+  @named.has(file.id) and not is_new
+}
+
 pub fn Inputs.observe(edit self, files: [OpenFile]) -> Progress {
   var now = Map<FileId, Input>()
   for file in files {
-    has_grown = (@open.get(file.id) else @finished.get(file.id)) is some(before)
-      and (before.has_grown or file.size > before.size)
+    has_grown =
+      @last_seen(file.id) is some(before) and (before.has_grown or file.size > before.size)
     offset = min(file.descriptor.offset, file.size)
     edit input =
       now.get_or_insert(file.id, Input { name: file.name, size: file.size, offset, has_grown })

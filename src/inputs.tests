@@ -51,6 +51,12 @@ test "a named input that has grown stays marked when it's closed, and when it's 
   expect inputs.observe([reading(3, "a", 101, 0)]).growing == ["a"]
 }
 
+test "a named input is the same one after it's renamed, or after it grows" {
+  var inputs = Inputs.new([named(reading(3, "a", 100, 0))])
+  _ = inputs.observe([reading(3, "a", 100, 0)])
+  expect inputs.is_named(reading(3, "b", 100, 0)) and inputs.is_named(reading(3, "a", 101, 0))
+}
+
 test "inputs too large to add up are refused" {
   var inputs = Inputs.new()
   expect inputs.observe([

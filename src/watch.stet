@@ -79,8 +79,8 @@ pub fn Watch.new(stated: Stated = Stated {}) -> Watch {
 
 pub fn Watch.observe(edit self, snapshot: Snapshot) -> Forecast {
   files = snapshot.files.filter(file => not is_among(file, @stated.ignored))
-  outputs = outputs_among(files.filter(file => not is_among(file, @stated.inputs)))
-  progress = @inputs.observe(files.filter(file => is_input(file, @stated, outputs)))
+  outputs = outputs_among(files.filter(file => not @inputs.is_named(file)))
+  progress = @inputs.observe(files.filter(file => @is_input(file, outputs)))
   @follow(outputs, progress.consumed)
   logs = logs_among(files.filter(file => outputs.has(file.id)))
   var drives = Map<Int, Drive>(), projections = List<Projection>()
@@ -112,11 +112,11 @@ pub fn Watch.observe(edit self, snapshot: Snapshot) -> Forecast {
   Forecast { progress, projections, job }
 }
 
-fn is_input(file: OpenFile, stated: Stated, outputs: Map<FileId, OpenFile>) -> Bool {
-  if stated.inputs.is_empty() {
+fn Watch.is_input(self, file: OpenFile, outputs: Map<FileId, OpenFile>) -> Bool {
+  if @stated.inputs.is_empty() {
     file.descriptor.access is :reading and not outputs.has(file.id)
   } else {
-    file.descriptor.access is :reading | :both and is_among(file, stated.inputs)
+    file.descriptor.access is :reading | :both and @inputs.is_named(file)
   }
 }
 
