@@ -51,5 +51,5 @@
 - With no input open or named, a limit that isn't past, but that the likely size passes, is worded
   `writing would fail, on reaching …`, and its line ends `, would be reached`.
 - The closing verdict doesn't say whether the converter succeeded. One whose main thread exits has
-  ended. For that verdict, a log is no open output, and a named input is open only while it really is.
+  ended. For that verdict, a log isn't an open output, and an input that's to come isn't open.
 - Sizes are decimal, so `1MB` is a million bytes, unless the unit has an i, as in `1MiB`.

@@ -262,6 +262,8 @@ pub data Failure { ceiling: Ceiling, earliest: Bytes, likely: Bytes?, latest: By
 
 fn Ceiling.failure(self, remaining: Bytes) -> Failure? {
   claim (result is none) == is_cleared(self)
+
+  // These two let `failures` put a ceiling that's past first, and still begin with the earliest.
   claim if result is some(failure) { failure.ceiling == self }
   claim if is_exceeded(self) { result is some(failure) and failure.likely == some(0) }
 
