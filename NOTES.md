@@ -8,9 +8,6 @@
   will open next. So a forecast covers the inputs that are open, and any that `--input` names.
 - **Does `--timeout` give the closing verdict?** I took that to be for a converter that has ended.
   `--timeout` and `--once` print a last report and no closing line, and exit by that report.
-- **How often may the "likely range" miss?** On made-up programmes of speech, music and pauses, about
-  one in a thousand ends up to 2% outside it, because the rest differs from all that was watched. A
-  wider range would miss less often, and say FITS later.
 
 ## Rules that must always hold
 1. I'm told that a job fits only when the high end of its estimate clears every ceiling.

@@ -139,14 +139,62 @@ test "a log is allowed twice its pace so far" {
   expect trend.rough_growth(900 * megabyte) == Growth { low: 0, likely: 900, high: 1800 }
 }
 
-test "the range covers a programme of speech, music and pauses" (seed: Int) {
+// The output's size at each megabyte of input, and what was learned from its first 250 to 500.
+data Programme { sizes: List<Int>, trend: Trend }
+
+// Speech, music and pauses take turns, for up to 8 MB each.
+fn programme(seed: Int) -> Programme {
   var rng = random.new(seed), sizes: List<Int> = [8000]
   while sizes.size <= 1000 {
     per_megabyte = [100_000, 400_000, 450_000, 700_000][rng.below(4)]
     for _ in 0..1 + rng.below(8) { sizes.push(sizes[sizes.size - 1] + per_megabyte) }
   }
 
-  expect watched(0, 250 + rng.below(250), at => sizes[at / megabyte]).covers(sizes[1000])
+  trend = watched(0, 250 + rng.below(250), at => sizes[at / megabyte])
+  Programme { sizes, trend }
+}
+
+// The ratio in each sixteenth of what was watched, counted back from the latest sample. Each ends
+// at a sample that was kept, and the oldest takes what's left over.
+fn Programme.watched_ratios(self) -> List<F64> {
+  kept = @trend.points.map(point => point.consumed / megabyte)
+  var ratios = List<F64>(), end = kept[kept.size - 1]
+  sixteenth = (end - 1).ceil_div(16)
+  while end > 1 {
+    start = kept.last_where(at => 1 + sixteenth <= at <= end - sixteenth) else 1
+    ratios.push(F64(@sizes[end] - @sizes[start]) / F64((end - start) * megabyte))
+    end = start
+  }
+
+  ratios
+}
+
+// The rest of a programme may be unlike all that was watched, so its real end isn't always covered.
+test "the range covers a programme that goes on like its leanest or its fattest part" (seed: Int) {
+  show = programme(seed)
+  (seen, left) = (show.trend.latest, show.trend.outlook().remaining)
+  margin = 1.01 + 0.02 * (F64(left) / F64(seen.consumed - megabyte)).sqrt()
+  for ratio in show.watched_ratios() {
+    for growth in [ratio * F64(left) / margin + 1.0, ratio * F64(left) * margin - 1.0] {
+      expect show.trend.covers(seen.written + growth.round().to_int_clamped())
+    }
+  }
+}
+
+test "the range covers the real end of all but 3 of 4000 programmes, and misses those narrowly" {
+  set_time_limit(120s)
+  var misses = List<(Int, Text)>()
+  for seed in 0..4000 {
+    show = programme(seed)
+    (real, written, growth) =
+      (show.sizes[1000], show.trend.latest.written, show.trend.learned().growth)
+    miss = max(written + growth.low - real, real - written - growth.high)
+    if miss > 0 {
+      misses.push((seed, "{(100.0 * F64(miss) / F64(real)).to_fixed(1)}%"))
+    }
+  }
+
+  expect misses == [(1281, "2.0%"), (2378, "1.4%"), (3525, "1.3%")]
 }
 
 test "any samples at all give an estimate in order, or none" (
