@@ -113,6 +113,8 @@ pub data Ceiling {
 
 // How much of the ceiling's room one output takes.
 fn Ceiling.share(self, output: Output, case: Case, point: Point) -> i128 {
+  claim result == share_at(self, output, case, point.ahead, point.remaining)
+
   reach = output.reach(case, point)
   match @kind {
     :free_space => output.space_to_reach(reach, case, @block_size)
@@ -122,12 +124,15 @@ fn Ceiling.share(self, output: Output, case: Case, point: Point) -> i128 {
 }
 
 fn Ceiling.demand_at(self, case: Case, point: Point) -> i128 {
+  claim result == @outputs.sum(output => share_at(self, output, case, point.ahead, point.remaining))
+
   @outputs.sum(output => @share(output, case, point))
 }
 
 pub fn Ceiling.demand(self, case: Case) -> i128 { @demand_at(case, the_end) }
 
 pub fn Ceiling.is_passed(self, case: Case) -> Bool {
+  claim result == is_overrun(self, case)
   claim if case is :high { result == not is_cleared(self) }
 
   @demand(case) > @room
@@ -145,6 +150,7 @@ pub fn Ceiling.is_already_past(self) -> Bool {
 
 fn Ceiling.is_passed_at(self, case: Case, ahead: Bytes, remaining: Bytes) -> Bool {
   require ahead <= remaining
+  claim result == is_overrun_at(self, case, ahead, remaining)
 
   @demand_at(case, Point { ahead, remaining }) > @room
 }
@@ -180,6 +186,9 @@ pub proof fn demand_only_rises(ceiling: Ceiling, case: Case, earlier: Point, lat
 fn Job.drive_ceilings(self, at: Size) -> List<Ceiling> {
   require at < @drives.size
   claim result.all(ceiling => is_cleared(ceiling)) == has_room(self, at, @drives[at])
+  claim every ceiling: Ceiling {
+    result.has(ceiling) == is_ceiling_on_drive(ceiling, self, at)
+  }
 
   drive = @drives[at]
   (name, block_size) = (drive.name, drive.block_size)
@@ -199,6 +208,9 @@ fn Job.drive_ceilings(self, at: Size) -> List<Ceiling> {
 fn Job.file_ceilings(self, output: Output) -> List<Ceiling> {
   require output.drive < @drives.size
   claim result.all(ceiling => is_cleared(ceiling)) == is_small_enough(self, output)
+  claim every ceiling: Ceiling {
+    result.has(ceiling) == is_ceiling_on_file(ceiling, self, output)
+  }
 
   drive = @drives[output.drive]
   (name, block_size) = (output.name, drive.block_size)
@@ -216,19 +228,29 @@ fn Job.file_ceilings(self, output: Output) -> List<Ceiling> {
 
 pub fn Job.ceilings(self) -> List<Ceiling> {
   claim result.all(ceiling => is_cleared(ceiling)) == clears_every_ceiling(self)
+  claim every ceiling: Ceiling { result.has(ceiling) == is_ceiling_of(ceiling, self) }
 
   var ceilings = List<Ceiling>()
   for at in 0..@drives.size {
     invariant ceilings.all(ceiling => is_cleared(ceiling))
       == every done in 0..at { has_room(self, done, @drives[done]) }
+    invariant every ceiling: Ceiling {
+      ceilings.has(ceiling) == any done in 0..at { is_ceiling_on_drive(ceiling, self, done) }
+    }
 
     ceilings.append(@drive_ceilings(at))
   }
 
+  spec on_drives = ceilings
   spec drives_have_room = ceilings.all(ceiling => is_cleared(ceiling))
   for at, output in @outputs {
     invariant ceilings.all(ceiling => is_cleared(ceiling))
       == (drives_have_room and every done in 0..at { is_small_enough(self, @outputs[done]) })
+    invariant every ceiling: Ceiling {
+      ceilings.has(ceiling)
+        == (on_drives.has(ceiling)
+          or any done in 0..at { is_ceiling_on_file(ceiling, self, @outputs[done]) })
+    }
 
     ceilings.append(@file_ceilings(output))
   }
@@ -243,7 +265,21 @@ pub fn Job.verdict(self) -> Verdict {
   claim (result is :fits) == (is_all_known(self) and clears_every_ceiling(self))
   claim if @ceilings().any(ceiling => is_exceeded(ceiling)) { result is :will_not_fit }
 
+  // The warning goes by the lowest part of the estimate that passes a ceiling.
+  claim (result is :will_not_fit) == overruns(self, :low)
+  claim (result is :unlikely_to_fit) == (overruns(self, :likely) and not overruns(self, :low))
+  claim (result is :may_not_fit) == (overruns(self, :high) and not overruns(self, :likely))
+
   ceilings = @ceilings()
+
+  // The search for a proof is slow without this.
+  prove every ceiling in ceilings {
+    (if is_overrun(ceiling, :low) { is_overrun(ceiling, :likely) })
+      and (if is_overrun(ceiling, :likely) { is_overrun(ceiling, :high) })
+  } by {
+    higher_overruns_sooner(ceiling, 0, 0)
+  }
+
   if ceilings.any(ceiling => ceiling.is_passed(:high)) {
     if ceilings.any(ceiling => ceiling.is_passed(:low)) { return :will_not_fit }
     if ceilings.any(ceiling => ceiling.is_passed(:likely)) { return :unlikely_to_fit }
@@ -345,12 +381,99 @@ spec fn is_cleared(ceiling: Ceiling) -> Bool {
   ceiling.outputs.sum(output => highest_share(ceiling, output)) <= ceiling.room
 }
 
+// Which ceilings a job has, and whose name, room and outputs each one carries.
+
+spec fn is_ceiling_on_drive(ceiling: Ceiling, job: Job, at: Int) -> Bool {
+  drive = job.drives.get(at) else return false
+  has_its_room = match ceiling.kind {
+    :free_space => drive.free is some(free) and ceiling.room == free
+    :quota => drive.quota is some(quota) and ceiling.room == quota - drive.finished
+    :process_limit | :drive_limit => false
+  }
+
+  has_its_room
+    and ceiling.name == drive.name
+    and ceiling.block_size == drive.block_size
+    and ceiling.outputs == job.outputs.filter(output => output.drive == at)
+}
+
+spec fn is_ceiling_on_file(ceiling: Ceiling, job: Job, output: Output) -> Bool {
+  drive = job.drives.get(output.drive) else return false
+  has_its_room = match ceiling.kind {
+    :process_limit => job.process_limit is some(limit) and ceiling.room == limit
+    :drive_limit => drive.file_limit is some(limit) and ceiling.room == limit
+    :free_space | :quota => false
+  }
+
+  has_its_room
+    and ceiling.name == output.name
+    and ceiling.block_size == drive.block_size
+    and ceiling.outputs == [output]
+}
+
+spec fn is_ceiling_of(ceiling: Ceiling, job: Job) -> Bool {
+  (any at in 0..job.drives.size { is_ceiling_on_drive(ceiling, job, at) })
+    or (any output in job.outputs { is_ceiling_on_file(ceiling, job, output) })
+}
+
 // What "already past" means. Free space is what's left, so nothing is ever past that.
 spec fn is_exceeded(ceiling: Ceiling) -> Bool {
   match ceiling.kind {
     :free_space => false
     :quota => ceiling.outputs.sum(output => output.allocated) > ceiling.room
     :process_limit | :drive_limit => ceiling.outputs.sum(output => output.size) > ceiling.room
+  }
+}
+
+// What it means to pass a ceiling, in any part of the estimate and at any point in the input.
+
+spec fn final_offset(output: Output, case: Case) -> Int {
+  match case {
+    :low => output.written + output.growth.low
+    :likely => output.written + output.growth.likely
+    :high => highest_size(output)
+  }
+}
+
+spec fn offset_at(output: Output, case: Case, ahead: Int, remaining: Int) -> Int {
+  if ahead >= remaining or remaining <= 0 { return final_offset(output, case) }
+  output.written + (final_offset(output, case) - output.written) * ahead / remaining
+}
+
+spec fn share_at(ceiling: Ceiling, output: Output, case: Case, ahead: Int, remaining: Int) -> Int {
+  offset = offset_at(output, case, ahead, remaining)
+  holes_passed = if case is :high {
+    0
+  } else {
+    space_for(output, output.written, ceiling.block_size)
+  }
+
+  needed = max(space_for(output, offset, ceiling.block_size) - holes_passed, 0)
+  match ceiling.kind {
+    :free_space => needed
+    :quota => needed + output.allocated
+    :process_limit | :drive_limit => max(offset, output.size)
+  }
+}
+
+spec fn is_overrun_at(ceiling: Ceiling, case: Case, ahead: Int, remaining: Int) -> Bool {
+  ceiling.outputs.sum(output => share_at(ceiling, output, case, ahead, remaining)) > ceiling.room
+}
+
+spec fn is_overrun(ceiling: Ceiling, case: Case) -> Bool { is_overrun_at(ceiling, case, 0, 0) }
+
+spec fn overruns(job: Job, case: Case) -> Bool {
+  job.ceilings().any(ceiling => is_overrun(ceiling, case))
+}
+
+// A higher part of the estimate passes a ceiling no later than a lower one does.
+pub proof fn higher_overruns_sooner(ceiling: Ceiling, ahead: Bytes, remaining: Bytes) {
+  claim if is_overrun_at(ceiling, :low, ahead, remaining) {
+    is_overrun_at(ceiling, :likely, ahead, remaining)
+  }
+
+  claim if is_overrun_at(ceiling, :likely, ahead, remaining) {
+    is_overrun_at(ceiling, :high, ahead, remaining)
   }
 }
 
