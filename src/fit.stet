@@ -164,6 +164,8 @@ pub fn Ceiling.failure_point(self, case: Case, remaining: Bytes) -> Bytes? {
       and (ahead == 0 or not @is_passed_at(case, ahead - 1, remaining))
   }
 
+  claim is_first_overrun(result, self, case, remaining)
+
   if not @is_passed_at(case, remaining, remaining) { return none }
   var first = 0, last = remaining
   while first < last {
@@ -172,6 +174,10 @@ pub fn Ceiling.failure_point(self, case: Case, remaining: Bytes) -> Bytes? {
 
     middle = first + (last - first) / 2
     if @is_passed_at(case, middle, remaining) { last = middle } else { first = middle + 1 }
+  }
+
+  prove every earlier in 0..last { not is_overrun_at(self, case, earlier, remaining) } by {
+    an_overrun_lasts(self, case, earlier, last - 1, remaining)
   }
 
   last
@@ -298,6 +304,8 @@ pub data Failure { ceiling: Ceiling, earliest: Bytes, likely: Bytes?, latest: By
 
 fn Ceiling.failure(self, remaining: Bytes) -> Failure? {
   claim (result is none) == is_cleared(self)
+  claim (result is not none) == is_overrun(self, :high)
+  claim if result is some(failure) { has_its_points(failure, remaining) }
 
   // These two let `failures` put a ceiling that's past first, and still begin with the earliest.
   claim if result is some(failure) { failure.ceiling == self }
@@ -329,9 +337,37 @@ pub fn Job.failures(self) -> List<Failure> {
     if is_exceeded(ceiling) { result.size > 0 and is_exceeded(result[0].ceiling) }
   }
 
-  @ceilings()
-    .filter_map(ceiling => ceiling.failure(@remaining))
-    .sorted_by(failure => failure.rank())
+  // Each ceiling that's passed is listed once, and nothing else is.
+  claim every ceiling in @ceilings() {
+    if is_overrun(ceiling, :high) {
+      any failure in result { failure.ceiling == ceiling }
+    }
+  }
+
+  claim is_permutation(
+    result.map(failure => failure.ceiling),
+    @ceilings().filter(ceiling => is_overrun(ceiling, :high)),
+  )
+
+  claim every failure in result { has_its_points(failure, @remaining) }
+  claim every failure in result {
+    if is_exceeded(failure.ceiling) { failure.likely == some(0) }
+  }
+
+  claim every later in 0..result.size {
+    every earlier in 0..later { may_come_before(result[earlier], result[later]) }
+  }
+
+  ceilings = @ceilings()
+  found = ceilings.filter_map(ceiling => ceiling.failure(@remaining))
+  prove identical(
+    found.map(failure => failure.ceiling),
+    ceilings.filter(ceiling => is_overrun(ceiling, :high)),
+  )
+  spec unranked = found
+  ranked = found.sorted_by(failure => failure.rank())
+  proof permutation_map(ranked, unranked, failure => failure.ceiling)
+  ranked
 }
 
 // What "fits" means, written apart from the code above.
@@ -474,6 +510,76 @@ pub proof fn higher_overruns_sooner(ceiling: Ceiling, ahead: Bytes, remaining: B
 
   claim if is_overrun_at(ceiling, :likely, ahead, remaining) {
     is_overrun_at(ceiling, :high, ahead, remaining)
+  }
+}
+
+proof fn an_overrun_lasts(ceiling: Ceiling, case: Case, from: Bytes, to: Bytes, remaining: Bytes) {
+  require from <= to <= remaining
+  claim if is_overrun_at(ceiling, case, from, remaining) {
+    is_overrun_at(ceiling, case, to, remaining) and is_overrun(ceiling, case)
+  }
+}
+
+// What a failure's points are, and which failure comes first.
+
+spec fn is_first_overrun(point: Bytes?, ceiling: Ceiling, case: Case, remaining: Int) -> Bool {
+  ahead = point else return not is_overrun(ceiling, case)
+  ahead <= remaining
+    and is_overrun_at(ceiling, case, ahead, remaining)
+    and every earlier in 0..ahead { not is_overrun_at(ceiling, case, earlier, remaining) }
+}
+
+spec fn has_its_points(failure: Failure, remaining: Int) -> Bool {
+  is_first_overrun(failure.earliest, failure.ceiling, :high, remaining)
+    and is_first_overrun(failure.likely, failure.ceiling, :likely, remaining)
+    and is_first_overrun(failure.latest, failure.ceiling, :low, remaining)
+}
+
+spec fn may_come_before(first: Failure, second: Failure) -> Bool {
+  if is_exceeded(first.ceiling) { return true }
+  if is_exceeded(second.ceiling) { return false }
+  if second.likely is some(later) { return first.likely is some(sooner) and sooner <= later }
+  first.likely is not none or first.earliest <= second.earliest
+}
+
+// The harm that a wrong warning would do: that there seems to be more time than there is. No
+// ceiling at all is passed before the point that comes first. That's by the likely sizes, or by the
+// high end if those pass none.
+pub proof fn nothing_fails_before_the_first_point(job: Job, ceiling: Ceiling, ahead: Bytes) {
+  require job.ceilings().has(ceiling)
+  claim if job.failures().first() is some(first) and ahead < (first.likely else first.earliest) {
+    not is_overrun_at(
+      ceiling,
+      if first.likely is none { :high } else { :likely },
+      ahead,
+      job.remaining,
+    )
+  }
+
+  failures = job.failures()
+  first = failures.first() else return
+  if ahead >= (first.likely else first.earliest) { return }
+  case: Case = if first.likely is none { :high } else { :likely }
+  an_overrun_lasts(ceiling, case, ahead, job.remaining, job.remaining)
+  higher_overruns_sooner(ceiling, 0, 0)
+  if failures.find_where(failure => failure.ceiling == ceiling) is some(at) {
+    prove has_its_points(failures[at], job.remaining)
+    prove at == 0 or may_come_before(first, failures[at])
+    prove not is_exceeded(first.ceiling)
+  }
+}
+
+// A range never runs backward, and only its later end can be "never".
+pub proof fn a_range_is_in_order(failure: Failure, remaining: Bytes) {
+  require has_its_points(failure, remaining)
+  claim if failure.likely is some(likely) { failure.earliest <= likely }
+  claim if failure.latest is some(latest) { failure.likely is some(likely) and likely <= latest }
+
+  higher_overruns_sooner(failure.ceiling, 0, 0)
+  if failure.likely is some(likely) { higher_overruns_sooner(failure.ceiling, likely, remaining) }
+  if failure.latest is some(latest) {
+    higher_overruns_sooner(failure.ceiling, latest, remaining)
+    an_overrun_lasts(failure.ceiling, :low, latest, remaining, remaining)
   }
 }
 
