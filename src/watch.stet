@@ -79,7 +79,7 @@ pub fn Watch.new(stated: Stated = Stated {}) -> Watch {
 
 pub fn Watch.observe(edit self, snapshot: Snapshot) -> Forecast {
   files = snapshot.files.filter(file => not is_among(file, @stated.ignored))
-  outputs = outputs_among(files.filter(file => not @inputs.is_named(file)))
+  outputs = outputs_among(files.filter(file => @is_output(file)))
   progress = @inputs.observe(files.filter(file => @is_input(file, outputs)))
   @follow(outputs, progress.consumed)
   logs = logs_among(files.filter(file => outputs.has(file.id)))
@@ -120,11 +120,16 @@ fn Watch.is_input(self, file: OpenFile, outputs: Map<FileId, OpenFile>) -> Bool 
   }
 }
 
+// A named input may be open for writing as well. But one that's only being written takes space like
+// any other output.
+fn Watch.is_output(self, file: OpenFile) -> Bool {
+  file.descriptor.access is :writing or (file.is_writable() and not @inputs.is_named(file))
+}
+
 // Each file once, by the descriptor that has written furthest.
 fn outputs_among(files: [OpenFile]) -> Map<FileId, OpenFile> {
   var outputs = Map<FileId, OpenFile>()
   for file in files {
-    if not file.is_writable() { continue }
     if outputs.get(file.id) is some(other) and write_offset(other) >= write_offset(file) {
       continue
     }

@@ -177,6 +177,16 @@ test "an output that's given a deleted input's inode is still an output" {
   expect forecast.job.outputs.map(output => output.name) == ["b.raw.gz"]
 }
 
+// The converter may write a file that it will read later. Or it may have deleted an input that was
+// never seen open, whose inode then went to an output.
+test "a named input that's open only for writing is an output too" {
+  (source, later) = (reading(3, "in", 100 * megabyte, 0), reading(5, "later", 0, 0))
+  stated = Stated { drive_limit: 80 * megabyte, inputs: [named(source), named(later)] }
+  forecast = halfway(stated, at => [writing(4, "a", at / 2, roomy), writing(5, "later", at, roomy)])
+  expect forecast.job.verdict() == :will_not_fit
+  expect forecast.likely_sizes() == [50 * megabyte, 100 * megabyte]
+}
+
 test "any snapshots at all can be judged" (snapshots: List<Snapshot>) {
   var watch = Watch.new()
   for snapshot in snapshots {
