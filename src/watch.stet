@@ -187,6 +187,7 @@ fn add_drive(edit drives: Map<Int, Drive>, seen: FileSystem) -> Size {
   })
 
   drive.free = tighter(drive.free, seen.free)
+  drive.file_limit = tighter(drive.file_limit, seen.file_limit)
   drive.block_size = max(drive.block_size, seen.block_size)
   drives.keys().find(seen.id) else panic("the drive was just added")
 }

@@ -187,6 +187,12 @@ test "a named input that's open only for writing is an output too" {
   expect forecast.likely_sizes() == [50 * megabyte, 100 * megabyte]
 }
 
+test "a format's limit applies even if the drive's first output doesn't show it" {
+  card = FileSystem { ..roomy, file_limit: 90 * megabyte }
+  forecast = halfway(at => [writing(4, "a", at / 2, roomy), writing(5, "b", at, card)])
+  expect forecast.job.verdict() == :will_not_fit
+}
+
 test "any snapshots at all can be judged" (snapshots: List<Snapshot>) {
   var watch = Watch.new()
   for snapshot in snapshots {
