@@ -61,15 +61,14 @@ pub data Stated {
   ignored: List<NamedFile> = [],
 }
 
-fn is_among(file: OpenFile, named: [NamedFile]) -> Bool { named.any(each => each.id == file.id) }
-
 data Stored { file_system: Int, allocated: Bytes }
 
 pub type Watch {
   stated: Stated,
   inputs: Inputs,
-  tracks: Map<FileId, Track> = Map(),   // of the outputs that are open
-  stored: Map<FileId, Stored> = Map(),  // of those that have been closed too
+  tracks: Map<FileId, Track> = Map(),      // of the outputs that are open
+  stored: Map<FileId, Stored> = Map(),     // of those that have been closed too
+  ignored: Map<FileId, OpenFile> = Map(),  // as each was first seen
   consumed: Bytes = 0,
 }
 
@@ -78,7 +77,8 @@ pub fn Watch.new(stated: Stated = Stated {}) -> Watch {
 }
 
 pub fn Watch.observe(edit self, snapshot: Snapshot) -> Forecast {
-  files = snapshot.files.filter(file => not is_among(file, @stated.ignored))
+  files = snapshot.files.filter(file => not @is_ignored(file))
+  @remember_ignored(snapshot.files)
   outputs = outputs_among(files.filter(file => @is_output(file)))
   progress = @inputs.observe(files.filter(file => @is_input(file, outputs)))
   @follow(outputs, progress.consumed)
@@ -110,6 +110,19 @@ pub fn Watch.observe(edit self, snapshot: Snapshot) -> Forecast {
   }
 
   Forecast { progress, projections, job }
+}
+
+// Once an ignored file is deleted, an output may be given its inode.
+fn Watch.is_ignored(self, file: OpenFile) -> Bool {
+  is_new =
+    @ignored.get(file.id) is some(first) and file.name != first.name and file.size != first.size
+  @stated.ignored.any(each => each.id == file.id) and not is_new
+}
+
+fn Watch.remember_ignored(edit self, files: [OpenFile]) {
+  for file in files {
+    if @is_ignored(file) and not @ignored.has(file.id) { @ignored[file.id] = file }
+  }
 }
 
 fn Watch.is_input(self, file: OpenFile, outputs: Map<FileId, OpenFile>) -> Bool {

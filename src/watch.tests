@@ -193,6 +193,27 @@ test "a format's limit applies even if the drive's first output doesn't show it"
   expect forecast.job.verdict() == :will_not_fit
 }
 
+test "an output that's given an ignored file's inode is still an output" {
+  lock = writing(7, "lock", 0, roomy)
+  forecast = halfway(Stated { drive_limit: 80 * megabyte, ignored: [named(lock)] }, at => [
+    writing(4, "a", at / 2, roomy),
+    if at < 10 * megabyte { lock } else { writing(7, "b", at, roomy) },
+  ])
+
+  expect forecast.job.verdict() == :will_not_fit
+}
+
+test "an ignored file stays ignored after it's renamed, or after it grows" {
+  lock = writing(7, "lock", 0, roomy)
+  later = each(writing(7, "renamed", 0, roomy), writing(7, "lock", 9, roomy))
+  forecast = halfway(Stated { ignored: [named(lock)] }, at => [
+    writing(4, "a", at, roomy),
+    if at < 10 * megabyte { lock } else { later },
+  ])
+
+  expect forecast.job.outputs.map(output => output.name) == ["a"]
+}
+
 test "any snapshots at all can be judged" (snapshots: List<Snapshot>) {
   var watch = Watch.new()
   for snapshot in snapshots {
