@@ -11,7 +11,7 @@ const standard_error = 2
 // What an output's projection rests on.
 pub type Basis = learned(Estimate) | log | nothing_yet
 
-pub data Projection { output: Output, basis: Basis }
+pub data Projection { output: Output, basis: Basis, file: ProofOnly<OpenFile> }
 
 pub data Forecast { progress: Progress, projections: List<Projection>, job: Job }
 
@@ -77,28 +77,105 @@ pub fn Watch.new(stated: Stated = Stated {}) -> Watch {
 }
 
 pub fn Watch.observe(edit self, snapshot: Snapshot) -> Forecast {
+  claim @stated == old @stated
+  claim if succeeds { is_sound(result, self, snapshot) }
+
+  // The forecast has each open output once, and nothing else.
+  claim if succeeds {
+    every file in snapshot.files {
+      if is_open_output(old self, file) {
+        any each in result.projections { each.file.id == file.id }
+      }
+    }
+  }
+
+  claim if succeeds {
+    every each in result.projections {
+      snapshot.files.has(each.file) and is_open_output(old self, each.file)
+    }
+  }
+
+  claim if succeeds { result.projections.all_distinct(each => each.file.id) }
+
+  // Each is projected from a trend of its own, which has this sample in it.
+  claim if succeeds {
+    every each in result.projections {
+      is_up_to_date(self, each.file, result.progress.consumed)
+        and has_its_estimate(each, self, result.progress, snapshot)
+    }
+  }
+
+  // Only standard output and standard error may be let off having an estimate.
+  claim if succeeds and result.job.doubts.is_empty() {
+    every each in result.projections {
+      each.basis is :learned(_) or is_standard_stream(each.file.id, snapshot.files)
+    }
+  }
+
   files = snapshot.files.filter(file => not @is_ignored(file))
-  @remember_ignored(snapshot.files)
   outputs = outputs_among(files.filter(file => @is_output(file)))
+  prove every file in snapshot.files {
+    if is_open_output(self, file) { outputs.has(file.id) }
+  }
+
+  @remember_ignored(snapshot.files)
   progress = @inputs.observe(files.filter(file => @is_input(file, outputs)))
   @follow(outputs, progress.consumed)
   logs = logs_among(files.filter(file => outputs.has(file.id)))
-  var drives = Map<Int, Drive>(), projections = List<Projection>()
-  for id, file in outputs {
+  prove every id in logs { is_standard_stream(id, snapshot.files) }
+  forecast = @forecast(snapshot, progress, outputs.values(), logs)
+  prove every file in snapshot.files {
+    if outputs.position(file.id) is some(at) { forecast.projections[at].file.id == file.id }
+  }
+
+  forecast
+}
+
+fn Watch.forecast(
+  self,
+  snapshot: Snapshot,
+  take progress: Progress,
+  outputs: [OpenFile],
+  logs: Set<FileId>,
+) -> Forecast {
+  proved require every file in outputs { snapshot.files.has(file) }
+  claim if succeeds {
+    is_sound(result, self, snapshot) and result.progress == progress
+  }
+
+  claim if succeeds {
+    result.projections.size == outputs.size
+      and every at, file in outputs { identical(result.projections[at].file, file) }
+  }
+
+  claim if succeeds {
+    every each in result.projections {
+      has_its_estimate(each, self, progress, snapshot)
+        and (if each.basis is :log { logs.has(each.file.id) })
+        and (if each.basis is :nothing_yet { not result.job.doubts.is_empty() })
+    }
+  }
+
+  drives = @drives_under(outputs)
+  var projections = List<Projection>()
+  for at, file in outputs {
+    invariant projections.size == at
+    invariant every done, each in projections {
+      identical(each.file, outputs[done])
+        and is_measured(each)
+        and has_its_estimate(each, self, progress, snapshot)
+        and (if each.basis is :log { logs.has(each.file.id) })
+        and drives.position(each.file.file_system.id) == some(each.output.drive)
+    }
+
     outlook = Outlook {
       remaining: progress.remaining,
       memory: snapshot.memory,
       is_appended: file.descriptor.is_appending,
     }
 
-    drive = add_drive(edit drives, file.file_system)
-    projections.push(project(file, drive, @tracks[id].trend(), outlook, logs.has(id)))
-  }
-
-  for id, edit drive in drives {
-    drive.file_limit = tighter(drive.file_limit, @stated.drive_limit)
-    drive.quota = @stated.quota
-    drive.finished = @finished_on(id)
+    drive = drives.position(file.file_system.id) else panic("every output has a drive")
+    projections.push(project(file, drive, @tracks[file.id].trend(), outlook, logs.has(file.id)))
   }
 
   job = Job {
@@ -141,6 +218,9 @@ fn Watch.is_output(self, file: OpenFile) -> Bool {
 
 // Each file once, by the descriptor that has written furthest.
 fn outputs_among(files: [OpenFile]) -> Map<FileId, OpenFile> {
+  claim every file in files { result.has(file.id) }
+  claim every id, file in result { file.id == id and files.has(file) }
+
   var outputs = Map<FileId, OpenFile>()
   for file in files {
     if outputs.get(file.id) is some(other) and write_offset(other) >= write_offset(file) {
@@ -156,6 +236,8 @@ fn outputs_among(files: [OpenFile]) -> Map<FileId, OpenFile> {
 // Standard error is a log. So is standard output, if the export is going to some other file that
 // has a name, and isn't just scratch space.
 fn logs_among(outputs: [OpenFile]) -> Set<FileId> {
+  claim every id in result { is_standard_stream(id, outputs) }
+
   var logs = Set.of(outputs.filter(file => file.number == standard_error).map(file => file.id))
   if outputs.first_where(file => file.number == standard_output) is some(printed)
       and outputs.any(
@@ -168,8 +250,16 @@ fn logs_among(outputs: [OpenFile]) -> Set<FileId> {
 }
 
 fn Watch.follow(edit self, outputs: Map<FileId, OpenFile>, consumed: Bytes) {
+  claim every id, file in outputs {
+    if file.id == id { is_up_to_date(self, file, consumed) }
+  }
+
   @tracks.retain((id, _) => outputs.has(id))
   for id, file in outputs {
+    invariant every done, seen in outputs {
+      if seen.id == done and not _rest.has(done) { is_up_to_date(self, seen, consumed) }
+    }
+
     if edit @tracks.get(id) is some(track) {
       track.add(file, consumed)
     } else {
@@ -190,19 +280,47 @@ fn Watch.finished_on(self, file_system: Int) -> Bytes {
   }))
 }
 
-// Returns the drive's position. Where two readings of one file system differ, it keeps the tighter.
-fn add_drive(edit drives: Map<Int, Drive>, seen: FileSystem) -> Size {
-  edit drive = drives.get_or_insert(seen.id, Drive {
-    name: seen.name,
-    block_size: seen.block_size,
-    free: seen.free,
-    file_limit: seen.file_limit,
-  })
+// By the file system's ID. Where two readings of one differ, it keeps the tighter.
+fn Watch.drives_under(self, outputs: [OpenFile]) -> Map<Int, Drive> {
+  claim if succeeds {
+    every file in outputs {
+      result.get(file.file_system.id) is some(drive) and is_within(drive, file.file_system, @stated)
+    }
+  }
 
-  drive.free = tighter(drive.free, seen.free)
-  drive.file_limit = tighter(drive.file_limit, seen.file_limit)
-  drive.block_size = max(drive.block_size, seen.block_size)
-  drives.keys().find(seen.id) else panic("the drive was just added")
+  claim if succeeds {
+    every id, drive in result { is_as_read(drive, id, outputs, @stated) }
+  }
+
+  var drives = Map<Int, Drive>()
+  for at, file in outputs {
+    invariant every id, drive in drives { is_as_read(drive, id, outputs, @stated) }
+    invariant every done in outputs[..at] {
+      drives.get(done.file_system.id) is some(drive) and is_within(drive, done.file_system, @stated)
+    }
+
+    invariant every _, drive in drives {
+      drive.quota == @stated.quota and is_held_to(drive.file_limit, @stated.drive_limit)
+    }
+
+    seen = file.file_system
+    if edit drives.get(seen.id) is some(drive) {
+      drive.free = tighter(drive.free, seen.free)
+      drive.file_limit = tighter(drive.file_limit, seen.file_limit)
+      drive.block_size = max(drive.block_size, seen.block_size)
+    } else {
+      drives[seen.id] = Drive {
+        name: seen.name,
+        block_size: seen.block_size,
+        free: seen.free,
+        file_limit: tighter(seen.file_limit, @stated.drive_limit),
+        quota: @stated.quota,
+        finished: @finished_on(seen.id),
+      }
+    }
+  }
+
+  drives
 }
 
 fn tighter(first: Bytes?, second: Bytes?) -> Bytes? {
@@ -231,6 +349,7 @@ fn project(
   Projection {
     output: Output { name, drive, size, written: trend.latest.written, allocated, growth },
     basis,
+    file: proof_only(file),
   }
 }
 
@@ -246,4 +365,116 @@ fn doubts(progress: Progress, projections: [Projection], has_only_logs: Bool) ->
   unlearned = projections.filter(projection => projection.basis is :nothing_yet)
   progress.growing.map(name => Doubt.input_growing(name))
     + unlearned.map(projection => Doubt.not_learned(projection.output.name))
+}
+
+// What it means for a job to stand for a snapshot, written apart from the code above.
+
+spec fn is_open_output(watch: Watch, file: OpenFile) -> Bool {
+  not watch.is_ignored(file) and match file.descriptor.access {
+    :writing => true
+    :both => not watch.inputs.is_named(file)
+    :reading | :neither => false
+  }
+}
+
+// Each output has its own measurements, two share a drive exactly when they're on one file system,
+// and every limit has reached the job.
+spec fn is_sound(forecast: Forecast, watch: Watch, snapshot: Snapshot) -> Bool {
+  (job, projections) = (forecast.job, forecast.projections)
+  job.outputs == projections.map(each => each.output)
+    and job.process_limit == snapshot.file_size_limit
+    and job.remaining == forecast.progress.remaining
+    and (if job.doubts.is_empty() {
+      forecast.progress.stage is not :idle and forecast.progress.growing.is_empty()
+    })
+    and (every each in projections {
+      is_measured(each)
+        and job.drives.get(each.output.drive) is some(drive)
+        and is_within(drive, each.file.file_system, watch.stated)
+        and is_as_read(drive, each.file.file_system.id, snapshot.files, watch.stated)
+    })
+    and (every a in projections {
+      every b in projections {
+        (a.output.drive == b.output.drive) == (a.file.file_system.id == b.file.file_system.id)
+      }
+    })
+}
+
+spec fn is_measured(projection: Projection) -> Bool {
+  (output, file) = (projection.output, projection.file)
+  output.name == file.name and output.size == file.size and output.allocated == file.allocated
+}
+
+spec fn is_held_to(applied: Bytes?, limit: Bytes?) -> Bool {
+  if limit is some(most) { applied is some(bytes) and bytes <= most }
+}
+
+// The drive is no roomier than it was seen or stated to be.
+spec fn is_within(drive: Drive, seen: FileSystem, stated: Stated) -> Bool {
+  is_held_to(drive.free, seen.free)
+    and is_held_to(drive.file_limit, seen.file_limit)
+    and is_held_to(drive.file_limit, stated.drive_limit)
+    and drive.quota == stated.quota
+    and drive.block_size >= seen.block_size
+}
+
+// No ceiling is made up, or taken from another file system.
+spec fn is_as_read(drive: Drive, id: Int, files: [OpenFile], stated: Stated) -> Bool {
+  (any file in files {
+    file.file_system.id == id and file.file_system.free == drive.free
+  })
+    and (drive.file_limit == stated.drive_limit or any file in files {
+      file.file_system.id == id and file.file_system.file_limit == drive.file_limit
+    })
+}
+
+spec fn is_up_to_date(watch: Watch, file: OpenFile, consumed: Bytes) -> Bool {
+  watch.tracks.get(file.id) is some(track)
+    and track.by_size.latest == Sample { consumed, written: file.size }
+    and track.by_offset.latest.consumed == consumed
+    and track.by_offset.latest.written >= write_offset(file)
+}
+
+spec fn has_its_estimate(
+  projection: Projection,
+  watch: Watch,
+  progress: Progress,
+  snapshot: Snapshot,
+) -> Bool {
+  track = watch.tracks.get(projection.file.id) else return false
+  (trend, output) = (track.trend(), projection.output)
+  outlook = Outlook {
+    remaining: progress.remaining,
+    memory: snapshot.memory,
+    is_appended: projection.file.descriptor.is_appending,
+  }
+
+  output.written == trend.latest.written and match trend.estimate(outlook) {
+    some(estimate) => projection.basis is :learned(_) and output.growth == estimate.growth
+    none => projection.basis is :nothing_yet
+      or (projection.basis is :log and output.growth == trend.rough_growth(progress.remaining))
+  }
+}
+
+spec fn is_standard_stream(id: FileId, files: [OpenFile]) -> Bool {
+  any file in files { file.id == id and file.number is 1 | 2 }
+}
+
+// The harm that a limit lost on the way would do: FITS for a file that may grow too large.
+pub proof fn no_output_that_fits_is_too_large(
+  forecast: Forecast,
+  watch: Watch,
+  snapshot: Snapshot,
+  at: Size,
+) {
+  require is_sound(forecast, watch, snapshot), forecast.job.verdict() is :fits
+  require at < forecast.projections.size
+
+  spec each = forecast.projections[at]
+  spec highest = max(each.file.size, each.output.written + each.output.growth.high)
+  claim if snapshot.file_size_limit is some(limit) { highest <= limit }
+  claim if watch.stated.drive_limit is some(limit) { highest <= limit }
+  claim if each.file.file_system.file_limit is some(limit) { highest <= limit }
+
+  prove forecast.job.outputs[at] == each.output
 }
