@@ -31,8 +31,22 @@ pub type Inputs {
   finished: Map<FileId, Input> = Map(),  // named, and closed after being seen open
   closed_bytes: Bytes = 0,               // what was read of the unnamed ones
 }
+  // An input is in just one of the three states, and a named one is always in one.
+  claim every id, _ in @waiting {
+    @named.has(id) and not @open.has(id) and not @finished.has(id)
+  }
+  claim every id, _ in @finished { @named.has(id) and not @open.has(id) }
+  claim every id in @named { @waiting.has(id) or @open.has(id) or @finished.has(id) }
+  claim every _, input in @waiting { input.offset == 0 }
+  claim every _, input in @open { input.offset <= input.size }
+  claim every _, input in @finished { input.offset == input.size }
 
 pub fn Inputs.new(named: [NamedFile] = []) -> Inputs {
+  claim result.are_all_named() and result.total_read() == 0
+  claim if named.all_distinct(file => file.id) {
+    result.total_size() == named.sum(file => file.size)
+  }
+
   Inputs {
     named: Set.of(named.map(file => file.id)),
     waiting: Map.of(
@@ -47,14 +61,58 @@ fn Inputs.last_seen(self, id: FileId) -> read Input? { @open.get(id) else @finis
 // A converter may delete an input that it has finished, and a new file may then get the same inode.
 // Renaming an input or adding to it changes only one of its name and its size.
 pub fn Inputs.is_named(self, file: OpenFile) -> Bool {
+  claim if result { @named.has(file.id) }
+  claim if @named.has(file.id) and @keeps_size(file) { result }
+
   is_new =
     @last_seen(file.id) is some(before) and file.name != before.name and file.size != before.size
   @named.has(file.id) and not is_new
 }
 
 pub fn Inputs.observe(edit self, files: [OpenFile]) -> Progress {
+  claim identical(@named, old @named)
+  claim if succeeds {
+    result.position == @total_read() and result.position + result.remaining == @total_size()
+  }
+
+  spec are_named = (old self).are_all_named()
+    and every file in files { (old self).has_named(file.id) }
+  spec keep_sizes = every file in files { (old self).keeps_size(file) }
+  claim if are_named { @are_all_named() }
+  claim if are_named and keep_sizes { @total_size() == (old self).total_size() }
+
+  // Only a reader that has gone back takes back what was read. Closing an input never does.
+  claim if are_named and keep_sizes and every file in files { not (old self).has_gone_back(file) } {
+    @total_read() >= (old self).total_read()
+  }
+
+  spec before = self
+  @move_to(@open_among(files))
+  proof totals_go_by_name(before)
+  proof totals_go_by_name(self)
+  @progress()
+}
+
+// Each file once.
+fn Inputs.open_among(self, files: [OpenFile]) -> Map<FileId, Input> {
+  claim every id, input in result {
+    any file in files { file.id == id and input.size == file.size }
+      and any file in files {
+        file.id == id and input.offset == min(file.descriptor.offset, file.size)
+      }
+      and input.offset <= input.size
+  }
+
   var now = Map<FileId, Input>()
   for file in files {
+    invariant every id, input in now {
+      (any each in files { each.id == id and input.size == each.size })
+        and (any each in files {
+          each.id == id and input.offset == min(each.descriptor.offset, each.size)
+        })
+        and input.offset <= input.size
+    }
+
     has_grown =
       @last_seen(file.id) is some(before) and (before.has_grown or file.size > before.size)
     offset = min(file.descriptor.offset, file.size)
@@ -65,18 +123,49 @@ pub fn Inputs.observe(edit self, files: [OpenFile]) -> Progress {
     input.offset = min(input.offset, offset)
   }
 
-  for id, input in @open {
-    if now.has(id) { continue }
-    if @named.has(id) {
-      @finished[id] = Input { ..input, offset: input.size }
-    } else {
-      @closed_bytes = total([@closed_bytes, input.offset])
+  now
+}
+
+fn Inputs.move_to(edit self, take now: Map<FileId, Input>) {
+  proved require every _, input in now { input.offset <= input.size }
+  claim identical(@named, old @named)
+  claim if fails { identical(self, old self) }
+  claim if succeeds { identical(@open, now) }
+  claim if succeeds {
+    every id in @named {
+      if not now.has(id) {
+        @size_of(id) == (old self).size_of(id) and @read_of(id) >= (old self).read_of(id)
+      }
     }
+  }
+
+  closed = @open.filter((id, _) => not now.has(id))
+  unnamed = closed.filter_map((id, input) => if @named.has(id) { none } else { input.offset })
+  @closed_bytes = total([@closed_bytes, total(unnamed)])
+  for id, input in closed {
+    invariant every other, _ in @finished {
+      (old @finished).has(other) or (closed.has(other) and @named.has(other))
+    }
+
+    invariant every _, each in @finished { each.offset == each.size }
+    invariant every other, each in old @finished { @finished.get(other) == each }
+    invariant every other, each in closed {
+      if @named.has(other) and not _rest.has(other) { @finished.get(other)?.size == each.size }
+    }
+
+    if @named.has(id) { @finished[id] = Input { ..input, offset: input.size } }
   }
 
   @waiting.retain((id, _) => not now.has(id))
   @finished.retain((id, _) => not now.has(id))
   @open = now
+}
+
+fn Inputs.progress(self) -> Progress {
+  claim if succeeds {
+    result.position == @total_read() and result.position + result.remaining == @total_size()
+  }
+
   inputs = @finished.values() + @open.values() + @waiting.values()
   position = total(inputs.map(input => input.offset))
   Progress {
@@ -91,4 +180,91 @@ pub fn Inputs.observe(edit self, files: [OpenFile]) -> Progress {
 
 pub fn total(sizes: [Bytes]) -> Bytes {
   Bytes.of(sizes.sum(size => i128(size))) else fail TooLarge {}
+}
+
+// What the totals are, for the claims above.
+
+pub spec fn Inputs.total_size(self) -> Int { @sum(input => input.size) }
+pub spec fn Inputs.total_read(self) -> Int { @sum(input => input.offset) }
+
+spec fn Inputs.sum(self, amount: fn(Input) -> Int) -> Int {
+  @finished.values().sum(amount) + @open.values().sum(amount) + @waiting.values().sum(amount)
+}
+
+spec fn Inputs.entry(self, id: FileId) -> Input? {
+  @open.get(id) else @finished.get(id) else @waiting.get(id)
+}
+
+spec fn Inputs.size_of(self, id: FileId) -> Int { @entry(id)?.size else 0 }
+spec fn Inputs.read_of(self, id: FileId) -> Int { @entry(id)?.offset else 0 }
+
+pub spec fn Inputs.has_named(self, id: FileId) -> Bool { @named.has(id) }
+
+pub spec fn Inputs.are_all_named(self) -> Bool {
+  every id, _ in @open { @named.has(id) }
+}
+
+pub spec fn Inputs.keeps_size(self, file: OpenFile) -> Bool { file.size == @size_of(file.id) }
+
+pub spec fn Inputs.has_gone_back(self, file: OpenFile) -> Bool {
+  file.descriptor.offset < @read_of(file.id)
+}
+
+// However the named inputs are spread over the three states, each counts once.
+proof fn totals_go_by_name(inputs: Inputs) {
+  claim if inputs.are_all_named() {
+    inputs.total_size() == inputs.named.keys().sum(id => inputs.size_of(id))
+      and inputs.total_read() == inputs.named.keys().sum(id => inputs.read_of(id))
+  }
+
+  if not inputs.are_all_named() { return }
+  sum_goes_by_name(inputs, input => input.size, id => inputs.size_of(id))
+  sum_goes_by_name(inputs, input => input.offset, id => inputs.read_of(id))
+}
+
+proof fn sum_goes_by_name(inputs: Inputs, amount: fn(Input) -> Int, by_id: fn(FileId) -> Int) {
+  require inputs.are_all_named()
+  require every id in inputs.named {
+    inputs.entry(id) is some(input) and by_id(id) == amount(input)
+  }
+
+  claim inputs.sum(amount) == inputs.named.keys().sum(by_id)
+
+  ids = inputs.named.keys()
+  (finished, open, waiting) =
+    (inputs.finished.entry_list(), inputs.open.entry_list(), inputs.waiting.entry_list())
+  sum_by_id(finished, ids, amount)
+  sum_by_id(open, ids, amount)
+  sum_by_id(waiting, ids, amount)
+  prove every id in ids {
+    by_id(id)
+      == amount_for(finished, id, amount)
+        + amount_for(open, id, amount)
+        + amount_for(waiting, id, amount)
+  }
+
+  prove ids.sum(by_id)
+    == ids.sum(id => amount_for(finished, id, amount))
+      + ids.sum(id => amount_for(open, id, amount))
+      + ids.sum(id => amount_for(waiting, id, amount))
+}
+
+spec fn amount_for(
+  entries: [MapEntry<FileId, Input>],
+  id: FileId,
+  amount: fn(Input) -> Int,
+) -> Int {
+  if map_get(entries, id) is some(input) { amount(input) } else { 0 }
+}
+
+proof fn sum_by_id(entries: [MapEntry<FileId, Input>], ids: [FileId], amount: fn(Input) -> Int) {
+  require entries.all_distinct(entry => entry.key), ids.all_distinct(id => id)
+  require every entry in entries { ids.has(entry.key) }
+  claim entries.sum(entry => amount(entry.value)) == ids.sum(id => amount_for(entries, id, amount))
+
+  last = entries.last() else return
+  rest = entries[..entries.size - 1]
+  sum_by_id(rest, ids, amount)
+  at = ids.find(last.key) else return
+  sum_differs_at(ids, at, id => amount_for(entries, id, amount), id => amount_for(rest, id, amount))
 }

@@ -71,8 +71,14 @@ pub type Watch {
   ignored: Map<FileId, OpenFile> = Map(),  // as each was first seen
   consumed: Bytes = 0,
 }
+  claim @stated.inputs.is_empty() or @inputs.are_all_named()
 
 pub fn Watch.new(stated: Stated = Stated {}) -> Watch {
+  claim result.stated == stated
+  claim if stated.inputs.all_distinct(file => file.id) {
+    result.inputs.total_size() == stated.inputs.sum(file => file.size)
+  }
+
   Watch { stated, inputs: Inputs.new(stated.inputs) }
 }
 
@@ -110,6 +116,21 @@ pub fn Watch.observe(edit self, snapshot: Snapshot) -> Forecast {
     every each in result.projections {
       each.basis is :learned(_) or is_standard_stream(each.file.id, snapshot.files)
     }
+  }
+
+  // With named inputs that keep their sizes, the total never changes, and nothing that was read is
+  // taken back unless a reader goes back.
+  spec named = snapshot.files.filter(file => (old @inputs).has_named(file.id))
+  spec keep_sizes = (old @stated).inputs.size > 0
+    and every file in named { (old @inputs).keeps_size(file) }
+  claim if succeeds {
+    result.progress.position == @inputs.total_read()
+      and result.progress.position + result.progress.remaining == @inputs.total_size()
+  }
+
+  claim if keep_sizes { @inputs.total_size() == (old @inputs).total_size() }
+  claim if keep_sizes and every file in named { not (old @inputs).has_gone_back(file) } {
+    @inputs.total_read() >= (old @inputs).total_read()
   }
 
   files = snapshot.files.filter(file => not @is_ignored(file))
