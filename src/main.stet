@@ -10,10 +10,11 @@ import ./fit { Bytes, Verdict }
 import ./inputs
 import ./probe { Converter }
 import ./report { Gist }
-import ./watch { Stated, Watch }
+import ./watch { Forecast, Stated, Watch }
 
 claim never uses files except [files.read]
 claim never uses programs
+claim never uses report.report except [announce]
 
 type Interval = Duration where it > 0s, "has to be longer than 0s"
 
@@ -55,6 +56,14 @@ table exit_code(verdict: Verdict) -> u8 {
   :cannot_tell                     => 4
 }
 
+// Scripts rely on these, and README.md lists them.
+claim every verdict: Verdict {
+  (exit_code(verdict) == 0) == (verdict is :fits)
+    and (exit_code(verdict) == 1) == (verdict is :will_not_fit)
+    and (exit_code(verdict) == 3) == (verdict is :may_not_fit | :unlikely_to_fit)
+    and (exit_code(verdict) == 4) == (verdict is :cannot_tell)
+}
+
 fn stated_by(options: Options) -> Stated {
   Stated {
     drive_limit: options.drive_limit?.bytes,
@@ -87,15 +96,66 @@ table gravity(verdict: Verdict) -> Int {
   :will_not_fit         => 3
 }
 
+claim gravity(:fits)
+  == gravity(:cannot_tell)
+  < gravity(:may_not_fit)
+  < gravity(:unlikely_to_fit)
+  < gravity(:will_not_fit)
+
+// The verdict is passed for the claims below, which go by what was announced.
+fn announce(forecast: Forecast, verdict: Verdict) {
+  proved require verdict == forecast.job.verdict()
+
+  Console.print(report.report(forecast))
+}
+
+// Each warning that was printed has been followed by a report that said FITS.
+spec fn is_every_warning_lifted() -> Bool {
+  after announce(_, said) returned _ {
+    said is :fits | :cannot_tell or announce(verdict: :fits) returned _
+  }
+}
+
+// Whether this is the closing verdict as the samples so far have left it.
+spec fn is_standing(verdict: Verdict) -> Bool {
+  last closing_verdict returned latest and latest == verdict
+    or (closing_verdict never called and verdict is :cannot_tell)
+}
+
 fn follow(converter: Converter, options: Options) -> Verdict {
+  claim if succeeds and result is :fits {
+    announce(verdict: :fits) returned _ and is_every_warning_lifted()
+  }
+
+  // Each sample is carried into the closing verdict, which is both printed and returned.
+  claim before closing_verdict(standing, latest, is_between_files) {
+    is_standing(standing)
+      and last Watch.observe returned forecast
+      and latest == forecast.job.verdict()
+      and is_between_files == forecast.is_between_files()
+  }
+
+  claim before report.ending(_, verdict) {
+    is_standing(verdict) and closing_verdict.calls.size == Watch.observe.calls.size
+  }
+
+  claim if succeeds {
+    every report.ending(_, verdict) returned _ { verdict == result }
+  }
+
   deadline = Clock.monotonic() + (options.timeout else forever)
   var watch = Watch.new(stated_by(options)), printed: Gist? = none, verdict = Verdict.cannot_tell
   while converter.look() is some(snapshot) {
+    invariant is_standing(verdict) and closing_verdict.calls.size == Watch.observe.calls.size
+    invariant if verdict is :fits or printed?.verdict == Verdict.fits {
+      announce(verdict: :fits) returned _ and is_every_warning_lifted()
+    }
+
     forecast = watch.observe(snapshot)
     gist = report.gist(forecast)
     time_left = deadline - Clock.monotonic()
     is_last = time_left <= 0s or (options.once and gist.verdict is not :cannot_tell)
-    if is_last or printed != gist { Console.print(report.report(forecast)) }
+    if is_last or printed != gist { announce(forecast, gist.verdict) }
     if is_last { return gist.verdict }
     printed = gist
     verdict = closing_verdict(verdict, gist.verdict, forecast.is_between_files())
@@ -109,6 +169,10 @@ fn follow(converter: Converter, options: Options) -> Verdict {
 fn complain(message: Str) -> u8 { io.report(2, "willfit: {system.unquoted_line(message)}") }
 
 fn main() -> u8 {
+  // After a warning, the exit code is 0 only if a later report said FITS.
+  claim if result == 0 { is_every_warning_lifted() }
+  claim every follow returned verdict { result == exit_code(verdict) }
+
   options = cli.read<Options>("willfit") catch e { return cli.report(e) }
   {
     converter = probe.find(options.pid) else return complain("no process {options.pid} is running")

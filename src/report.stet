@@ -50,6 +50,8 @@ pub data Gist {
 }
 
 pub fn gist(forecast: Forecast) -> Gist {
+  claim result.verdict == forecast.job.verdict()
+
   first = forecast.job.failures().first().map(failure => failure.ceiling)
   Gist {
     verdict: forecast.job.verdict(),
