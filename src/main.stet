@@ -13,7 +13,7 @@ import ./report { Gist }
 import ./watch { Forecast, Stated, Watch }
 
 claim never uses files except [files.read]
-claim never uses programs
+claim never uses programs  // That covers sending a signal, as well as starting a program.
 claim never uses report.report except [announce]
 
 type Interval = Duration where it > 0s, "has to be longer than 0s"
@@ -168,7 +168,11 @@ fn follow(converter: Converter, options: Options) -> Verdict {
 
 fn complain(message: Str) -> u8 { io.report(2, "willfit: {system.unquoted_line(message)}") }
 
-fn main() -> u8 {
+// This list is all that the program can do. Nothing on it writes, locks or holds a file, or sends a
+// signal.
+fn main() -> u8
+    uses Clock, Console, Log, Exit.quit, settings, tasks, Path.any_links, Fs.list, Fs.read,
+      Fs.stat_path, FileInfo.stat, FileInfo.disk_space, Disk.real_path {
   // After a warning, the exit code is 0 only if a later report said FITS.
   claim if result == 0 { is_every_warning_lifted() }
   claim every follow returned verdict { result == exit_code(verdict) }

@@ -2,6 +2,7 @@
 """Runs the built program, $PROGRAM, on real processes. It starts in an empty folder."""
 import contextlib
 import ctypes
+import fcntl
 import itertools
 import os
 import re
@@ -208,6 +209,45 @@ def test_a_thousand_outputs_with_odd_names():
     with converter(work) as pid:
         report = watch(pid, 1, "--once", "--drive-limit", "10kB")
     assert report.count("\n  output   " + os.getcwd() + "/track ") == 1000, report
+
+
+def test_watching_leaves_the_converter_alone():
+    """Any signal would stay pending, and a lease sends one if its file is so much as opened."""
+    with open("take.flac", "wb") as file:
+        file.write(bytes(5000))
+
+    def work():
+        signal.pthread_sigmask(signal.SIG_BLOCK, signal.valid_signals() - {signal.SIGALRM})
+        for file in (sparse_input(MB), os.open("take.flac", os.O_WRONLY)):
+            os.lseek(file, 1000, os.SEEK_SET)
+            fcntl.fcntl(file, fcntl.F_SETLEASE, fcntl.F_WRLCK)
+        os.mkdir("ready")
+        time.sleep(60)
+
+    def state(pid):
+        with open(f"/proc/{pid}/status") as status:
+            signals = re.findall(r"^(?:SigPnd|ShdPnd|TracerPid):.*", status.read(), re.M)
+        offsets = [open(f"/proc/{pid}/fdinfo/{number}").read() for number in (3, 4)]
+        files = {name: os.stat(name) for name in [".", *os.listdir()]}
+        return signals, offsets, {name: (it.st_size, it.st_ctime_ns) for name, it in files.items()}
+
+    with converter(work) as pid:
+        while not os.path.exists("ready"):
+            assert not os.waitid(os.P_PID, pid, os.WEXITED | os.WNOHANG | os.WNOWAIT)
+            time.sleep(0.01)
+        before = state(pid)
+        for code, options in [
+            (4, []),
+            (4, ["--input", "in.wav", "--ignore", "take.flac"]),
+            (1, ["--drive-limit", "1kB"]),
+        ]:
+            watch(pid, code, "--timeout", "300ms", *options, interval="20ms")
+        assert state(pid) == before, (before, state(pid))
+
+        # This shows that opening one would have been noticed.
+        with contextlib.suppress(BlockingIOError):
+            os.open("in.wav", os.O_RDONLY | os.O_NONBLOCK)
+        assert state(pid)[0] != before[0]
 
 
 def test_files_that_come_and_go_are_no_error():
