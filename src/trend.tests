@@ -47,6 +47,84 @@ test "a header is learned as overhead, and isn't multiplied" {
   expect trend.learned().growth == watched(0, 100, at => at / 2).learned().growth
 }
 
+// Makes up a conversion from any starting point, with stalls, pauses and seeks back. It begins at
+// its header, or just before that's written.
+fn wandering(seed: Int, header: Bytes, is_header_seen: Bool) -> List<Sample> {
+  var rng = random.new(seed)
+  var at = Sample { consumed: rng.below(3) * rng.below(1_000_000), written: header + 1 }
+  var samples: List<Sample> = [if is_header_seen { at } else { Sample { ..at, written: 0 } }]
+  for _ in 0..[20, 400][rng.below(2)] {
+    at.consumed = match rng.below(100) {
+      0 => max(at.consumed - rng.below(50_000), 0)
+      1..=19 => at.consumed
+      else => at.consumed + rng.below(10_000)
+    }
+
+    if rng.below(5) > 0 { at.written += rng.below(10_000) }
+    samples.push(at)
+  }
+
+  samples
+}
+
+test "a header of any size adds to the overhead, and leaves the ratio alone" (
+  seed: Int,
+  header: u32,
+  is_header_seen: Bool,
+  is_appended: Bool,
+) {
+  (without, samples) = (wandering(seed, 0, is_header_seen), wandering(seed, header, is_header_seen))
+  var bare = Trend.new(without[0]), headed = Trend.new(samples[0])
+  outlook = Outlook { remaining: 500_000, memory: 0, is_appended }
+  for at in 1..samples.size {
+    bare.add(without[at])
+    headed.add(samples[at])
+    found = headed.estimate(outlook)
+    expect (found is none) == (bare.estimate(outlook) is none)
+    (some(with_header), some(plain)) = (found, bare.estimate(outlook)) else continue
+    expect with_header.ratio == plain.ratio
+    expect (with_header.overhead - plain.overhead - header).abs() <= 1  // Each is rounded.
+    expect with_header.growth.low == plain.growth.low
+    expect with_header.growth.likely == plain.growth.likely
+
+    // Only the high end allows that it may have come from the input before the first point.
+    start = headed.points[0].consumed
+    if is_appended or start * 16 < samples[at].consumed - start {
+      expect with_header.growth.high == plain.growth.high
+    } else {
+      expect with_header.growth.high >= plain.growth.high
+    }
+  }
+}
+
+type Position = Int where 1 <= it <= 200
+
+// It can't be told from a fat stretch. NOTES.md has a question about that.
+test "what's written once, but partway through, only errs toward a warning" (
+  extra: u32,
+  place: Position,
+  since: Position,
+) {
+  now = place + 10 + since
+  plain = watched(0, now, at => at / 2).learned().growth
+  trend = watched(0, now, at => at / 2 + if at >= place * megabyte { Int(extra) } else { 0 })
+  growth = trend.learned().growth
+  expect growth.low == plain.low and growth.likely >= plain.likely and growth.high >= plain.high
+  expect trend.covers(500 * megabyte + extra)
+}
+
+// That question covers this too.
+test "a header that's written across two samples only errs toward a warning" {
+  var trend = Trend.new(Sample { consumed: 0, written: 0 })
+  trend.add(Sample { consumed: 0, written: 44 })
+  for at in 0..=50 {
+    trend.add(Sample { consumed: at * megabyte, written: 2 * megabyte + at * megabyte / 2 })
+  }
+
+  expect trend.final_sizes() == (459, 504, 896)
+  expect watched(0, 50, at => 2 * megabyte + at / 2).final_sizes() == (459, 502, 549)
+}
+
 test "a change of ratio is followed, and leaves the overhead alone" {
   trend = watched(0, 600, at => 44 + at / 4 + max(at - 200 * megabyte, 0) / 2)
   expect trend.learned().overhead == 44

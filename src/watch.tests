@@ -75,6 +75,34 @@ test "an output is followed by its size if its offset stays put or goes back to 
   expect forecast.likely_sizes() == [100 * megabyte + 44]
 }
 
+type Style = plain | appended | sized_ahead | header_mended
+type Percent = Int where 1 <= it <= 200
+type Start = Int where 0 <= it <= 40
+
+test "a header is counted once, however the output is written and whenever the watch begins" (
+  header: u32,
+  percent: Percent,
+  start: Start,
+  style: Style,
+) {
+  var watch = Watch.new()
+  for step in start..=start + 10 {
+    var file = writing(4, "a", header + step * percent * 10_000, roomy)
+    match style {
+      :plain => {}
+      :appended => file.descriptor.is_appending = true
+      :sized_ahead => file.size = header + 55 * percent * 10_000
+      :header_mended => if step % 3 == 0 { file.descriptor.offset = 0 }
+    }
+
+    files = [reading(3, "in", 100 * megabyte, step * megabyte), file]
+    forecast = watch.observe(Snapshot { files, file_size_limit: none, memory: megabyte })
+    if step < start + 5 { continue }
+    expect forecast.likely_sizes() == [header + percent * megabyte]
+    expect forecast.projections[0].basis is :learned(estimate) and estimate.overhead == header
+  }
+}
+
 test "an output that hasn't grown keeps the job from fitting, but not from failing" {
   (free, expected) = each((1000, Verdict.cannot_tell), (10, Verdict.will_not_fit))
   there = drive(1, free * megabyte)
