@@ -233,3 +233,79 @@ test "no report gives a point for a limit that's past, or when there's no input"
     }
   }
 }
+
+// A steady job with two outputs, which each gain a few blocks for each 1000 bytes of input. No
+// ceiling is low enough to be reached in the tenth that's watched.
+type Pace = Int where 1 <= it <= 4
+type Room = Int where 80 <= it <= 500
+
+data Plan {
+  left: Pace,
+  right: Pace,
+  first_drive: Room,
+  second_drive: Room?,  // for the right output, unless both are on the first
+  process: Room?,
+  largest: Room?,
+  quota: Room?,
+}
+
+fn Plan.snapshot(self, step: Int) -> Snapshot {
+  (left, right) = (@left * step * 1000, @right * step * 1000)
+  first = drive(1, @first_drive * 1000 - left - if @second_drive is none { right } else { 0 })
+  second = if @second_drive is some(room) { drive(2, room * 1000 - right) } else { first }
+  files: List<OpenFile> = [
+    reading(3, "in", 100_000, step * 1000),
+    writing(4, "left", left, first),
+    writing(5, "right", right, second),
+  ]
+
+  Snapshot { files, file_size_limit: @process.map(blocks => blocks * 1000), memory: 0 }
+}
+
+// The ceilings that the job is really over, once it has read this much.
+fn Plan.over(self, read: Int) -> List<Text> {
+  (left, right) = ((@left * read).ceil_div(1000), (@right * read).ceil_div(1000))
+  drives: List<(Int, Int, Int)> = match @second_drive {
+    some(room) => [(1, left, @first_drive), (2, right, room)]
+    none => [(1, left + right, @first_drive)]
+  }
+
+  var names = List<Text>()
+  for (id, used, room) in drives {
+    if used > room { names.push("the free space on /drive{id}") }
+    if @quota is some(most) and used > most { names.push("the quota on /drive{id}") }
+  }
+
+  for (file, blocks) in [("left", left), ("right", right)] {
+    for (owner, limit) in [("process", @process), ("drive", @largest)] {
+      if limit is some(most) and blocks > most {
+        names.push("the {owner}'s file size limit for {file}")
+      }
+    }
+  }
+
+  names
+}
+
+test "the headline names the ceiling that a steady job really meets first, and where" (plan: Plan) {
+  var watch = Watch.new(Stated {
+    drive_limit: plan.largest.map(blocks => blocks * 1000),
+    quota: plan.quota.map(blocks => blocks * 1000),
+  })
+
+  for step in 0..10 { _ = watch.observe(plan.snapshot(step)) }
+  line = headline(watch.observe(plan.snapshot(10)))
+
+  // In tenths of a percent, which are 100 bytes each.
+  var tenths = 100
+  while tenths < 1000 and plan.over(tenths * 100 + 99).is_empty() { tenths += 1 }
+  if tenths == 1000 {
+    expect line.starts_with("FITS: ") or line.starts_with("MAY NOT FIT: ")
+    return
+  }
+
+  var read = tenths * 100
+  while plan.over(read).is_empty() { read += 1 }
+  expect line.contains(": writing would fail at {tenths / 10}.{tenths % 10}% of the input (")
+  expect plan.over(read).any(name => line.ends_with(", on reaching {name}"))
+}
