@@ -69,6 +69,11 @@ test "the gist changes with the verdict and each tenth of the input" {
   expect gist(after(20, 60)) != gist(after(20, 51))
 }
 
+test "another first ceiling is news, and so is another unknown" {
+  expect gist(after(20, 40, 30 * megabyte)) != gist(after(20, 40, 45 * megabyte))
+  expect gist(after(2, 60)) != gist(after(2, none))
+}
+
 // The report on a sample of these inputs and one output, on a drive with ample room.
 fn Watch.report_on(edit self, inputs: List<OpenFile>, written: Bytes) -> Text {
   files = inputs + [writing(9, "out.flac", written, drive(1, 1000 * megabyte))]

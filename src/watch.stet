@@ -239,7 +239,10 @@ fn Watch.is_output(self, file: OpenFile) -> Bool {
 
 // Each file once, by the descriptor that has written furthest.
 fn outputs_among(files: [OpenFile]) -> Map<FileId, OpenFile> {
-  claim every file in files { result.has(file.id) }
+  claim every file in files {
+    result.get(file.id) is some(chosen) and write_offset(chosen) >= write_offset(file)
+  }
+
   claim every id, file in result { file.id == id and files.has(file) }
 
   var outputs = Map<FileId, OpenFile>()

@@ -134,6 +134,37 @@ test "standard output is the export when there's no other, or only a scratch fil
   expect forecast.job.doubts == [:not_learned("out")]
 }
 
+test "standard error doesn't turn standard output into a log" {
+  forecast = halfway(at => [writing(1, "out", 0, roomy), writing(2, "err", at / 1000, roomy)])
+  expect forecast.job.doubts == [:not_learned("out")]
+}
+
+test "a descriptor that can neither read nor write is no input and no output" {
+  var marker = reading(5, "marker", 900 * megabyte, 0)
+  marker.descriptor.access = :neither
+  forecast = halfway(at => [writing(4, "a", at, roomy), marker])
+  expect forecast.progress.names == ["in"] and forecast.likely_sizes() == [100 * megabyte]
+}
+
+test "an output that's cut short and then sized ahead is followed from its new offset" {
+  forecast = halfway(at => {
+    if at < 40 * megabyte { return [writing(4, "a", at, roomy)] }
+    [OpenFile { ..writing(4, "a", at - 40 * megabyte, roomy), size: 30 * megabyte }]
+  })
+
+  expect forecast.likely_sizes() == [60 * megabyte]
+}
+
+test "a descriptor that appends is at the file's end, whatever its offset says" {
+  forecast = halfway(at => {
+    var file = writing(4, "a", megabyte + at / 2, roomy)
+    file.descriptor = procfs.Descriptor { ..file.descriptor, offset: at, is_appending: true }
+    [OpenFile { ..file, size: megabyte + at / (2 * megabyte) * megabyte }]
+  })
+
+  expect forecast.likely_sizes() == [51 * megabyte]
+}
+
 test "an output that's opened later is learned from there, and a closed one is dropped" {
   forecast = halfway(at => [
     if at <= 20 * megabyte {
@@ -173,6 +204,32 @@ test "a closed output stays in the quota, unless it was deleted or is on another
   })
 
   expect forecast.job.verdict() == expected
+}
+
+type Take = one | two | three
+data Held { which: Take, allocated: u8, is_deleted: Bool }
+
+// The last take is on a drive of its own.
+test "each drive's quota counts its closed outputs, by the space that they last held" (
+  looks: List<List<Held>>,
+) {
+  var watch = Watch.new(), last_seen = Map<Take, Held>()
+  for look in looks {
+    open = Map.of(look, held => (held.which, held))
+    files = open.map((which, held) => OpenFile {
+      ..writing(4 + Int(which), which.name, 1000, drive(Int(which) / 2, 0)),
+      allocated: held.allocated,
+      is_deleted: held.is_deleted,
+    })
+
+    job = watch.observe(Snapshot { files, file_size_limit: none, memory: 0 }).job
+    for which, held in open { last_seen[which] = held }
+    closed = last_seen.values().filter(held => not open.has(held.which) and not held.is_deleted)
+    for each in job.drives {
+      here = closed.filter(held => each.name == "/drive{Int(held.which) / 2}")
+      expect each.finished == here.sum(held => Int(held.allocated))
+    }
+  }
 }
 
 test "an ignored file is neither an input nor an output" {
