@@ -311,6 +311,9 @@ fn Ceiling.failure(self, remaining: Bytes) -> Failure? {
   claim if result is some(failure) { failure.ceiling == self }
   claim if is_exceeded(self) { result is some(failure) and failure.likely == some(0) }
 
+  // The search for a proof is slow without this.
+  prove if is_exceeded(self) { is_overrun_at(self, :likely, 0, remaining) }
+
   Failure {
     ceiling: self,
     earliest: try @failure_point(:high, remaining),

@@ -499,6 +499,4 @@ pub proof fn no_output_that_fits_is_too_large(
   claim if snapshot.file_size_limit is some(limit) { highest <= limit }
   claim if watch.stated.drive_limit is some(limit) { highest <= limit }
   claim if each.file.file_system.file_limit is some(limit) { highest <= limit }
-
-  prove forecast.job.outputs[at] == each.output
 }
