@@ -212,6 +212,10 @@ fn Watch.forecast(
 
 // Once an ignored file is deleted, an output may be given its inode.
 fn Watch.is_ignored(self, file: OpenFile) -> Bool {
+  claim if result {
+    any each in @stated.ignored { each.id == file.id }
+  }
+
   is_new =
     @ignored.get(file.id) is some(first) and file.name != first.name and file.size != first.size
   @stated.ignored.any(each => each.id == file.id) and not is_new
