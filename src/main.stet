@@ -127,6 +127,11 @@ fn follow(converter: Converter, options: Options) -> Verdict {
     announce(verdict: :fits) returned _ and is_every_warning_lifted()
   }
 
+  // A watch that stops early goes by its last report.
+  claim if succeeds {
+    is_standing(result) or (last announce(_, said) returned _ and said == result)
+  }
+
   // Each sample is carried into the closing verdict, which is both printed and returned.
   claim before closing_verdict(standing, latest, is_between_files) {
     is_standing(standing)
@@ -175,6 +180,9 @@ fn main() -> u8
       Fs.stat_path, FileInfo.stat, FileInfo.disk_space, Disk.real_path {
   // After a warning, the exit code is 0 only if a later report said FITS.
   claim if result == 0 { is_every_warning_lifted() }
+
+  // Apart from --help, it always takes a report that said FITS.
+  claim if result == 0 { announce(verdict: :fits) returned _ or cli.report called }
   claim every follow returned verdict { result == exit_code(verdict) }
 
   options = cli.read<Options>("willfit") catch e { return cli.report(e) }
