@@ -1,13 +1,14 @@
 # Notes
 
 ## Open questions
-- **May the estimates change, to keep rule 6 in full?** It holds for the ratio and the likely size if
-  the header is complete when the output is first seen to grow. What's written once after that, such
-  as cover art or the rest of a slow header, is taken for a fat stretch. And the high end counts a
-  header as ratio until sixteen times the input before that first growth has been watched. With a
-  2 MB header on a 500 MB export, the first can lift the high end from 549 MB to 896 MB, and the
-  second to 3 GB for a few samples. Both err toward a warning. They're left because the estimates
-  were to stay as they are, and because a real fat stretch can look the same.
+- **May the estimates change, to keep rule 6 in full?** It holds for the ratio and the likely size
+  if the header is complete when the output is first seen to grow. What's written once after that,
+  such as cover art or the rest of a slow header, is taken for a fat stretch. And the high end
+  counts a header as ratio until sixteen times the input before that first growth has been watched.
+  With a 2 MB header on a 500 MB export, writing it across two samples lifts the high end from 549
+  MB to 896 MB, and even a whole one lifts it to 3 GB for the first few estimates. Both err toward a
+  warning. They're left because the estimates were to stay as they are, and because a real fat
+  stretch can look the same.
 - **What is a "stated drive limit"?** It could be the largest file that a drive accepts, or the most
   that the job may store there. Both can be stated: `--drive-limit` is the first, and `--quota` is
   the second. Each applies to every drive that the job writes to.
@@ -53,7 +54,8 @@
   A quota that the system enforces on a user isn't found, and has to be stated.
 - Holes in an output count as needed at the high end. At the other two, only those ahead of the
   writing do.
-- `--quota` counts a closed output at the size that it was last seen to have.
+- `--quota` counts a closed output at the size that it was last seen to have. A drive with no open
+  output isn't judged, and nor is a closed output's size.
 - A file may reach a limit on its size exactly. A quota is past when the space that's allocated is
   over it. Free space is never called past.
 - The first ceiling is one that's already past, or else the one that the likely sizes reach first,
