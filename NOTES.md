@@ -5,8 +5,8 @@
   if the header is complete when the output is first seen to grow. What's written once after that,
   such as cover art or the rest of a slow header, is taken for a fat stretch. And the high end
   counts a header as ratio until sixteen times the input before that first growth has been watched.
-  With a 2 MB header on a 500 MB export, writing it across two samples lifts the high end from 549
-  MB to 896 MB, and even a whole one lifts it to 3 GB for the first few estimates. Both err toward a
+  On a 500 MB export, a 2 MB header that's written across two samples lifts the high end from 549 MB
+  to 896 MB, and even a whole one lifts it to 3 GB for the first few estimates. Both err toward a
   warning. They're left because the estimates were to stay as they are, and because a real fat
   stretch can look the same.
 - **What is a "stated drive limit"?** It could be the largest file that a drive accepts, or the most
