@@ -18,8 +18,15 @@ UNITS = {"B": 1, "kB": 1e3, "MB": 1e6, "GB": 1e9, "TB": 1e12}
 
 
 @contextlib.contextmanager
-def converter(work):
-    """Runs `work` in a child, which is killed afterward, or after a minute."""
+def converter(work, input_size=None):
+    """Runs `work` in a child, which is killed afterward, or after a minute.
+
+    Any file that the child has open for writing is an output, for however short a time. So its
+    input is made here, and it isn't watched until it has let go of this script's own files.
+    """
+    if input_size is not None:
+        sparse_file("in.wav", input_size)
+    started, starting = os.pipe()
     pid = os.fork()
     if pid == 0:
         try:
@@ -35,8 +42,11 @@ def converter(work):
         finally:
             os._exit(0)
     try:
+        os.close(starting)
+        os.read(started, 1)  # returns when the child closes its end
         yield pid
     finally:
+        os.close(started)
         os.kill(pid, signal.SIGKILL)
         os.waitpid(pid, 0)
         assert not os.path.exists("converter.log"), open("converter.log").read()
@@ -48,8 +58,8 @@ def sparse_file(name, size):
     return name
 
 
-def sparse_input(size):
-    return os.open(sparse_file("in.wav", size), os.O_RDONLY)
+def open_input():
+    return os.open("in.wav", os.O_RDONLY)
 
 
 def create(name):
@@ -86,9 +96,9 @@ def test_a_job_that_fits_is_watched_to_its_end():
     def work():
         output = create("out.flac")
         os.write(output, bytes(300_000))
-        halve(sparse_input(16 * MB), output)
+        halve(open_input(), output)
 
-    with converter(work) as pid:
+    with converter(work, input_size=16 * MB) as pid:
         report = watch(pid, 0)
     _, low, high = sizes_after("ending near ", report)
     assert low <= os.path.getsize("out.flac") == 8_300_000 <= high < 10 * MB, report
@@ -96,13 +106,13 @@ def test_a_job_that_fits_is_watched_to_its_end():
 
 def test_writing_really_fails_where_the_limit_was_forecast():
     def work():
-        source = sparse_input(40 * MB)
+        source = open_input()
         signal.signal(signal.SIGXFSZ, signal.SIG_DFL)
         resource.setrlimit(resource.RLIMIT_CORE, (0, 0))
         resource.setrlimit(resource.RLIMIT_FSIZE, (10 * MB, 20 * MB))
         halve(source, create("out.flac"))
 
-    with converter(work) as pid:
+    with converter(work, input_size=40 * MB) as pid:
         report = watch(pid, 1, "--once")
         assert os.path.getsize("out.flac") < 10 * MB, "the warning came too late"
         ended = os.waitid(os.P_PID, pid, os.WEXITED | os.WNOWAIT)
@@ -117,14 +127,14 @@ def test_two_outputs_share_the_real_free_space():
     size = space.f_bavail * space.f_frsize * 65 // 100
 
     def work():
-        source, outputs = sparse_input(size), [create("left.wav"), create("right.wav")]
+        source, outputs = open_input(), [create("left.wav"), create("right.wav")]
         for step in itertools.count(1):
             os.lseek(source, size // 10_000 * step, os.SEEK_SET)
             for output in outputs:
                 os.ftruncate(output, size // 10_000 * step)
             time.sleep(0.004)
 
-    with converter(work) as pid:
+    with converter(work, input_size=size) as pid:
         report = watch(pid, 1, "--once")
         watch(pid, 0, "--once", "--ignore", "right.wav")
     assert "on reaching the free space on" in report and report.count("ceiling ") == 1, report
@@ -136,9 +146,9 @@ def test_reserved_space_is_not_needed_again():
         def work():
             output, long = create(f"out{mode}.flac"), ctypes.c_long
             assert ctypes.CDLL(None).fallocate(output, mode, long(0), long(30 * MB)) == 0
-            halve(sparse_input(40 * MB), output)
+            halve(open_input(), output)
 
-        with converter(work) as pid:
+        with converter(work, input_size=40 * MB) as pid:
             report = watch(pid, 0, "--once")
         assert sizes_after("needs ", report) == [0, 0, 0], report
 
@@ -148,9 +158,9 @@ def test_a_deleted_file_is_an_output_and_shared_memory_is_not():
         os.memfd_create("audio")
         scratch = create("scratch")
         os.unlink("scratch")
-        halve(sparse_input(40 * MB), scratch)
+        halve(open_input(), scratch)
 
-    with converter(work) as pid:
+    with converter(work, input_size=40 * MB) as pid:
         report = watch(pid, 1, "--once", "--drive-limit", "10MB")
     assert "the drive's file size limit for a deleted file on descriptor" in report, report
     assert "unknown" not in report, report
@@ -158,7 +168,7 @@ def test_a_deleted_file_is_an_output_and_shared_memory_is_not():
 
 def test_a_limit_that_is_passed_after_the_input_is_closed():
     def work():
-        source, output = sparse_input(40 * MB), create("out.flac")
+        source, output = open_input(), create("out.flac")
         while piece := os.read(source, 100_000):
             os.write(output, piece[:10_000])
             time.sleep(0.004)
@@ -167,7 +177,7 @@ def test_a_limit_that_is_passed_after_the_input_is_closed():
             os.write(output, bytes(100_000))
             time.sleep(0.015)
 
-    with converter(work) as pid:
+    with converter(work, input_size=40 * MB) as pid:
         reports, closing = reports_on(pid, 1, "--drive-limit", "10MB", interval="50ms")
     past = f"WON'T FIT: already past the drive's file size limit for {os.getcwd()}/out.flac\n"
     assert reports[-1].startswith(past) and "%" not in reports[-1], reports
@@ -199,14 +209,14 @@ def test_named_inputs_stay_in_the_total():
 
 def test_a_thousand_outputs_with_odd_names():
     def work():
-        source = sparse_input(4 * MB)
+        source = open_input()
         outputs = [create(b"track\n\xff%d" % at) for at in range(1000)]
         while os.read(source, 1000):
             for output in outputs:
                 os.write(output, b"0123456789")
             time.sleep(0.02)
 
-    with converter(work) as pid:
+    with converter(work, input_size=4 * MB) as pid:
         report = watch(pid, 1, "--once", "--drive-limit", "10kB")
     assert report.count("\n  output   " + os.getcwd() + "/track ") == 1000, report
 
@@ -218,7 +228,7 @@ def test_watching_leaves_the_converter_alone():
 
     def work():
         signal.pthread_sigmask(signal.SIG_BLOCK, signal.valid_signals() - {signal.SIGALRM})
-        for file in (sparse_input(MB), os.open("take.flac", os.O_WRONLY)):
+        for file in (open_input(), os.open("take.flac", os.O_WRONLY)):
             os.lseek(file, 1000, os.SEEK_SET)
             fcntl.fcntl(file, fcntl.F_SETLEASE, fcntl.F_WRLCK)
         os.mkdir("ready")
@@ -231,7 +241,7 @@ def test_watching_leaves_the_converter_alone():
         files = {name: os.stat(name) for name in [".", *os.listdir()]}
         return signals, offsets, {name: (it.st_size, it.st_ctime_ns) for name, it in files.items()}
 
-    with converter(work) as pid:
+    with converter(work, input_size=MB) as pid:
         while not os.path.exists("ready"):
             assert not os.waitid(os.P_PID, pid, os.WEXITED | os.WNOHANG | os.WNOWAIT)
             time.sleep(0.01)
