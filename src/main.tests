@@ -190,6 +190,27 @@ test "giving up on an input doesn't withdraw a warning" with scenarios {
   })
 }
 
+fn print_to(size: Int) {
+  set_offset(1, "0100001", size)
+  write_file("/proc/42/fd/1", List.filled(size, u8('.')))
+}
+
+test "a log on standard output doesn't take over the verdict of a closed export" with scenarios {
+  (limit, dots, expected) = each(("10kB", 1, ("WON'T FIT", 1)), ("10MB", 0, ("FITS", 0)))
+  with_converter(() => {
+    print_to(0)
+    tool = watch_short_input("--drive-limit {limit}")
+    in_steps(20, done => {
+      convert_to(done)
+      print_to(done * dots)
+    })
+
+    close_output()
+    _ = tasks.sleep(2s)
+    expect closing(tool) == (expected.0, some(expected.1))
+  })
+}
+
 test "a warning about output that may be held back stands at the end" with scenarios {
   with_converter(() => {
     write_file("/proc/42/status", "VmRSS:\t50 kB\n")
