@@ -139,6 +139,36 @@ test "standard error doesn't turn standard output into a log" {
   expect forecast.job.doubts == [:not_learned("out")]
 }
 
+data Turn { has_input: Bool, has_export: Bool, printed: u8 }
+type Turns = List<Turn> where it.size <= 20
+
+// Both are open for the first ten samples. All that's printed comes to less than the export.
+test "a small log changes no verdict, whichever files are closed" (
+  turns: Turns,
+  at_first: u8,
+  is_standard_error: Bool,
+  is_limited: Bool,
+) {
+  stated = Stated { drive_limit: if is_limited { 30 * megabyte } else { none } }
+  var bare = Watch.new(stated), logged = Watch.new(stated), printed = 0
+  start = List.filled(10, Turn { has_input: true, has_export: true, printed: at_first })
+  for step, turn in start + turns {
+    var files = List<OpenFile>()
+    if turn.has_input {
+      files.push(reading(3, "in", 100 * megabyte, step * megabyte))
+    }
+
+    if turn.has_export { files.push(writing(4, "a", step * megabyte / 2, roomy)) }
+    printed += turn.printed
+    log = writing(if is_standard_error { 2 } else { 1 }, "log", printed, roomy)
+    snapshot = Snapshot { files, file_size_limit: none, memory: 0 }
+    expected = bare.observe(snapshot)
+    found = logged.observe(Snapshot { ..snapshot, files: [log] + files })
+    expect found.job.verdict() == expected.job.verdict()
+    expect found.is_between_files() == expected.is_between_files()
+  }
+}
+
 test "a descriptor that can neither read nor write is no input and no output" {
   var marker = reading(5, "marker", 900 * megabyte, 0)
   marker.descriptor.access = :neither
