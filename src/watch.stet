@@ -69,6 +69,7 @@ pub type Watch {
   tracks: Map<FileId, Track> = Map(),      // of the outputs that are open
   stored: Map<FileId, Stored> = Map(),     // of those that have been closed too
   ignored: Map<FileId, OpenFile> = Map(),  // as each was first seen
+  log_until: Map<FileId, i128> = Map(),    // the size that standard output has to pass to be no log
   consumed: Bytes = 0,
 }
   claim @stated.inputs.is_empty() or @inputs.are_all_named()
@@ -142,7 +143,7 @@ pub fn Watch.observe(edit self, snapshot: Snapshot) -> Forecast {
   @remember_ignored(snapshot.files)
   progress = @inputs.observe(files.filter(file => @is_input(file, outputs)))
   @follow(outputs, progress.consumed)
-  logs = logs_among(files.filter(file => outputs.has(file.id)))
+  logs = @logs_among(files.filter(file => outputs.has(file.id)))
   prove every id in logs { is_standard_stream(id, snapshot.files) }
   forecast = @forecast(snapshot, progress, outputs.values(), logs)
   prove every file in snapshot.files {
@@ -262,18 +263,20 @@ fn outputs_among(files: [OpenFile]) -> Map<FileId, OpenFile> {
 }
 
 // Standard error is a log. So is standard output, if the export is going to some other file that
-// has a name, and isn't just scratch space.
-fn logs_among(outputs: [OpenFile]) -> Set<FileId> {
+// has a name, and isn't just scratch space. It's still a log when that file is closed, until it has
+// gained more than the file held, which shows that the file was only a step on the way.
+fn Watch.logs_among(edit self, outputs: [OpenFile]) -> Set<FileId> {
   claim every id in result { is_standard_stream(id, outputs) }
 
   var logs = Set.of(outputs.filter(file => file.number == standard_error).map(file => file.id))
-  if outputs.first_where(file => file.number == standard_output) is some(printed)
-      and outputs.any(
-        file => file.id != printed.id and not logs.has(file.id) and not file.is_deleted
-      ) {
-    logs.add(printed.id)
+  printed = outputs.first_where(file => file.number == standard_output) else return logs
+  for file in outputs {
+    if file.id == printed.id or logs.has(file.id) or file.is_deleted { continue }
+    edit until = @log_until.get_or_insert(printed.id, 0)
+    until = max(until, i128(printed.size) + file.size)
   }
 
+  if @log_until.get(printed.id) is some(until) and printed.size <= until { logs.add(printed.id) }
   logs
 }
 

@@ -134,6 +134,16 @@ test "standard output is the export when there's no other, or only a scratch fil
   expect forecast.job.doubts == [:not_learned("out")]
 }
 
+test "standard output is the export once it has outgrown a file that was closed" {
+  (last_open, expected) = each((20, Verdict.fits), (30, Verdict.cannot_tell))
+  forecast = halfway(at => {
+    printed = writing(1, "out", at, roomy)
+    if at > last_open * megabyte { [printed] } else { [printed, writing(4, "cache", at, roomy)] }
+  })
+
+  expect forecast.job.verdict() == expected
+}
+
 test "standard error doesn't turn standard output into a log" {
   forecast = halfway(at => [writing(1, "out", 0, roomy), writing(2, "err", at / 1000, roomy)])
   expect forecast.job.doubts == [:not_learned("out")]
