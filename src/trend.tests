@@ -174,6 +174,12 @@ test "output that lags behind the input is covered, as far as memory could hold 
   expect watched(500, 1000, at => (at - 500 * megabyte) / 2).final_sizes() == (250, 250, 300)
 }
 
+test "output that lags is covered when it's appended to a file, too" {
+  trend = watched(0, 950, at => 100 * megabyte + max(at - 40 * megabyte, 0) / 2)
+  estimate = trend.estimate(Outlook { ..trend.outlook(), is_appended: true })
+  expect trend.latest.written + (estimate?.growth.high else 0) >= 600 * megabyte
+}
+
 test "an output that grows after the input's end may be given all that's in memory" {
   var trend = watched(0, 1000, at => at / 2)
   trend.add(Sample { consumed: input_size, written: 501 * megabyte })
