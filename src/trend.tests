@@ -180,6 +180,27 @@ test "output that lags is covered when it's appended to a file, too" {
   expect trend.latest.written + (estimate?.growth.high else 0) >= 600 * megabyte
 }
 
+type Lag = Int where 0 <= it <= 50  // in megabytes, which its memory can hold
+type Percent = Int where 1 <= it <= 200
+type Offset = Int where 0 <= it <= 900
+
+test "a steady job's real end is covered, whatever it lags by and whatever it's appended to" (
+  lag: Lag,
+  percent: Percent,
+  earlier: u32?,
+  from: Offset,
+  length: Offset,
+) {
+  made = (earlier else 0) + percent * input_size / 100
+  trend = watched(from, min(from + 70 + length, 1000), at => {
+    (earlier else 0) + percent * max(at - lag * megabyte, 0) / 100
+  })
+
+  estimate = trend.estimate(Outlook { ..trend.outlook(), is_appended: earlier is not none })
+  growth = estimate?.growth else panic("enough was watched")
+  expect growth.low <= made - trend.latest.written <= growth.high
+}
+
 test "an output that grows after the input's end may be given all that's in memory" {
   var trend = watched(0, 1000, at => at / 2)
   trend.add(Sample { consumed: input_size, written: 501 * megabyte })
