@@ -50,6 +50,8 @@
 - After a seek back, what was learned further on is forgotten. An output that shrinks starts afresh.
 - After a late start, the high end treats all that was written before as the ratio of the part that
   was missed, unless the output is being appended to.
+- The high end allows that what an output held when it was first seen came from none of the input,
+  if it's being appended to, or if the converter had read no more than its memory could hold.
 - Output that the converter is holding back is taken to be no more than its memory could produce.
 - Free space leaves out the blocks that are kept for root, even if the converter runs as root.
   A quota that the system enforces on a user isn't found, and has to be stated.

@@ -142,8 +142,12 @@ pub fn Trend.estimate(self, outlook: Outlook) -> Estimate? {
     fattest = max(fattest, F64(start.written) / F64(missed))
   }
 
-  // Output that's owed for input which has been read already.
-  lag = max(-overhead, 0.0) + fattest * F64(@latest.consumed - end.consumed)
+  // Output that's owed for input which has been read already. What the file held when it was first
+  // seen pays off none of that if it may all be another job's, or all header, as it may while
+  // memory could hold everything that had been read.
+  may_be_unrelated = outlook.is_appended or @first.consumed - @origin <= outlook.memory
+  earlier = if may_be_unrelated { F64(@first.written) } else { 0.0 }
+  lag = max(earlier - overhead, 0.0) + fattest * F64(@latest.consumed - end.consumed)
   most_held = F64(outlook.memory) * max(fattest, 1.0)
   held_back = if @is_draining(outlook.remaining) { most_held } else { min(lag, most_held) }
 

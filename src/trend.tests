@@ -138,11 +138,13 @@ test "the high end remembers a fat stretch, even one from before the watching be
   expect trend.learned().growth.high > 400 * megabyte
 }
 
-test "what an appended file held before is only overhead" {
+test "what an appended file held before is overhead, and may hide as much lag as memory holds" {
+  (memory, high) = each((0, 318), (50, 368))
   trend = watched(300, 400, at => 900 * megabyte + at / 2)
-  estimate = trend.estimate(Outlook { ..trend.outlook(), is_appended: true })
+  estimate =
+    trend.estimate(Outlook { ..trend.outlook(), memory: memory * megabyte, is_appended: true })
   expect estimate?.overhead == 900 * megabyte
-  expect (estimate?.growth.high else 0) / megabyte == 318
+  expect (estimate?.growth.high else 0) / megabyte == high
 }
 
 test "nothing is projected from too few samples, or too little of the input" {
@@ -199,6 +201,20 @@ test "a steady job's real end is covered, whatever it lags by and whatever it's 
   estimate = trend.estimate(Outlook { ..trend.outlook(), is_appended: earlier is not none })
   growth = estimate?.growth else panic("enough was watched")
   expect growth.low <= made - trend.latest.written <= growth.high
+}
+
+test "a header hides no lag from a watch that begins early" (
+  lag: Lag,
+  percent: Percent,
+  header: u32,
+  from: Lag,
+  length: Offset,
+) {
+  trend = watched(from, min(from + 70 + length, 1000), at => {
+    header + percent * max(at - lag * megabyte, 0) / 100
+  })
+
+  expect trend.covers(header + percent * input_size / 100)
 }
 
 test "an output that grows after the input's end may be given all that's in memory" {
