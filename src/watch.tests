@@ -218,6 +218,20 @@ test "an output that's opened later is learned from there, and a closed one is d
   expect forecast.projections[0].basis is :learned(Estimate { overhead: 0, .. })
 }
 
+test "an input that's closed and opened again for each piece isn't counted again" {
+  var watch = Watch.new(Stated { drive_limit: 40 * megabyte })
+  for step in 0..=50 {
+    var files: List<OpenFile> = [writing(4, "a", step * megabyte / 2, roomy)]
+    if step % 2 == 0 {
+      files.push(reading(3, "in", 100 * megabyte, step * megabyte))
+    }
+
+    forecast = watch.observe(Snapshot { files, file_size_limit: none, memory: 0 })
+    expect forecast.job.verdict() is not :fits
+    if step == 50 { expect forecast.likely_sizes() == [50 * megabyte] }
+  }
+}
+
 test "an input that's still being recorded, or none at all, is a doubt" {
   expect halfway(at => [writing(4, "a", at, roomy), reading(5, "live", at, at)]).job.doubts
     == [:input_growing("live")]
