@@ -104,3 +104,16 @@ test "closing named inputs never takes back what was read" (readers: List<Reader
   after = inputs.observe(open.filter(file => file.name != closed.name))
   expect after.position >= before.position and after.consumed >= before.consumed
 }
+
+test "each unnamed input is consumed once, as far as it was last seen to be read" (
+  looks: List<List<Reader>>,
+) {
+  var inputs = Inputs.new(), offsets = Map<Which, Int>()
+  for readers in looks {
+    open = Map.of(readers, reader => (reader.file, Int(reader.offset)))
+    progress =
+      inputs.observe(open.map((file, offset) => reading(Int(file), file.name, 255, offset)))
+    for file, offset in open { offsets[file] = offset }
+    expect progress.consumed == offsets.values().sum()
+  }
+}
