@@ -48,6 +48,7 @@
 - An input that grows while it's watched rules out FITS until it's closed, or if it's named, for the
   rest of that run.
 - After a seek back, what was learned further on is forgotten. An output that shrinks starts afresh.
+- An unnamed input that's closed and opened again counts from its offset, as if it had stayed open.
 - After a late start, the high end treats all that was written before as the ratio of the part that
   was missed, unless the output is being appended to.
 - The high end allows that what an output held when it was first seen came from none of the input,

@@ -29,6 +29,7 @@ pub type Inputs {
   waiting: Map<FileId, Input>,  // named, and not yet seen open
   open: Map<FileId, Input> = Map(),
   finished: Map<FileId, Input> = Map(),  // named, and closed after being seen open
+  dropped: Map<FileId, Input> = Map(),   // unnamed, and closed
   closed_bytes: Bytes = 0,               // what was read of the unnamed ones
 }
   // An input is in just one of the three states, and a named one is always in one.
@@ -60,12 +61,13 @@ fn Inputs.last_seen(self, id: FileId) -> read Input? { @open.get(id) else @finis
 
 // A converter may delete an input that it has finished, and a new file may then get the same inode.
 // Renaming an input or adding to it changes only one of its name and its size.
+fn Input.is_other_than(self, name: Str, size: Bytes) -> Bool { name != @name and size != @size }
+
 pub fn Inputs.is_named(self, file: OpenFile) -> Bool {
   claim if result { @named.has(file.id) }
   claim if @named.has(file.id) and @keeps_size(file) { result }
 
-  is_new =
-    @last_seen(file.id) is some(before) and file.name != before.name and file.size != before.size
+  is_new = @last_seen(file.id) is some(before) and before.is_other_than(file.name, file.size)
   @named.has(file.id) and not is_new
 }
 
@@ -141,7 +143,14 @@ fn Inputs.move_to(edit self, take now: Map<FileId, Input>) {
 
   closed = @open.filter((id, _) => not now.has(id))
   unnamed = closed.filter_map((id, input) => if @named.has(id) { none } else { input.offset })
-  @closed_bytes = total([@closed_bytes, total(unnamed)])
+
+  // One that's opened again counts from its offset, and not on top of what was read before.
+  reopened = now.filter_map((id, input) => {
+    before = try @dropped.get(id)
+    if before.is_other_than(input.name, input.size) { none } else { before.offset }
+  })
+
+  @closed_bytes = total([@closed_bytes - total(reopened), total(unnamed)])
   for id, input in closed {
     invariant every other, _ in @finished {
       (old @finished).has(other) or (closed.has(other) and @named.has(other))
@@ -153,11 +162,16 @@ fn Inputs.move_to(edit self, take now: Map<FileId, Input>) {
       if @named.has(other) and not _rest.has(other) { @finished.get(other)?.size == each.size }
     }
 
-    if @named.has(id) { @finished[id] = Input { ..input, offset: input.size } }
+    if @named.has(id) {
+      @finished[id] = Input { ..input, offset: input.size }
+    } else {
+      @dropped[id] = input
+    }
   }
 
   @waiting.retain((id, _) => not now.has(id))
   @finished.retain((id, _) => not now.has(id))
+  @dropped.retain((id, _) => not now.has(id))
   @open = now
 }
 

@@ -25,6 +25,13 @@ test "closing an input doesn't take back what was read from it" {
   }
 }
 
+test "nor does a new input that's given its inode" {
+  var inputs = Inputs.new()
+  _ = inputs.observe([reading(3, "a", 100, 100)])
+  _ = inputs.observe([])
+  expect inputs.observe([reading(3, "b", 50, 10)]).consumed == 110
+}
+
 test "a file that's open twice counts once, at its slower reader" {
   var inputs = Inputs.new()
   expect inputs.observe([reading(3, "a", 100, 90), reading(3, "a", 100, 20)]).remaining == 80

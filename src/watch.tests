@@ -221,7 +221,7 @@ test "an output that's opened later is learned from there, and a closed one is d
 test "an input that's closed and opened again for each piece isn't counted again" {
   var watch = Watch.new(Stated { drive_limit: 40 * megabyte })
   for step in 0..=50 {
-    var files: List<OpenFile> = [writing(4, "a", step * megabyte / 2, roomy)]
+    var files: List<OpenFile> = [writing(4, "a", step / 2 * megabyte, roomy)]
     if step % 2 == 0 {
       files.push(reading(3, "in", 100 * megabyte, step * megabyte))
     }
