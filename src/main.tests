@@ -279,6 +279,17 @@ test "files can be named as inputs, or left out" with scenarios {
   })
 }
 
+test "a named input that grows before it's opened rules out FITS" with scenarios {
+  with_converter(() => {
+    write_file("next.wav", "the start of a recording")
+    tool = watch_to(0, "--drive-limit 70kB --input /proc/42/fd/3 --input next.wav")
+    write_file("next.wav", List.filled(100 * kilobyte, u8(1)))
+    in_steps(8, done => convert_to(done))
+    expect not headings(tool).has("FITS")
+    expect tool.stdout().contains("the input next.wav has grown")
+  })
+}
+
 // What the converter can do between two samples. Each limit gives a verdict of its own, once
 // there's an estimate.
 type Step = convert | close_input | close_output | limit(Limit)
