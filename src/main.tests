@@ -290,6 +290,42 @@ test "a named input that grows before it's opened rules out FITS" with scenarios
   })
 }
 
+type Grown = this_one | the_last
+data Turn { grows: Grown?, opens_next: Bool }
+type Turns = List<Turn> where it.size <= 5
+
+// The first two inputs are on descriptors 3 and 5, and the last is never opened.
+test "it's FITS until any named input that's unfinished grows, and never after" (
+  turns: Turns,
+  is_next_grown: Bool,
+) with scenarios {
+  with_converter(() => {
+    var sizes = Map.of_pairs([(3, 100 * kilobyte), (5, 100 * kilobyte), (6, 1)])
+    for number, size in sizes { write_file("/proc/42/fd/{number}", List.filled(size, u8(1))) }
+    tool = watch_to(8, sizes.map((number, _) => "--input /proc/42/fd/{number}").join(" "))
+    var current = 3, has_grown = false
+    for step, turn in turns {
+      var growing = turn.grows.map(grown => if grown is :this_one { current } else { 6 })
+      if turn.opens_next and current == 3 {
+        close_input()
+        current = 5
+        if is_next_grown { growing = 5 }
+      }
+
+      if growing is some(number) {
+        sizes[number] += 1
+        write_file("/proc/42/fd/{number}", List.filled(sizes[number], u8(1)))
+        has_grown = true
+      }
+
+      set_offset(current, "0100000", (9 + step) * kilobyte)
+      write_to((9 + step) * kilobyte / 2)
+      _ = tasks.sleep(1s)
+      expect headings(tool).last() == if has_grown { "CAN'T TELL" } else { "FITS" }
+    }
+  })
+}
+
 // What the converter can do between two samples. Each limit gives a verdict of its own, once
 // there's an estimate.
 type Step = convert | close_input | close_output | limit(Limit)
