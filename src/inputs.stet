@@ -71,7 +71,7 @@ pub fn Inputs.is_named(self, file: OpenFile) -> Bool {
   @named.has(file.id) and not is_new
 }
 
-pub fn Inputs.observe(edit self, files: [OpenFile]) -> Progress {
+pub fn Inputs.observe(edit self, files: [OpenFile], on_disk: [NamedFile] = []) -> Progress {
   claim identical(@named, old @named)
   claim if succeeds {
     result.position == @total_read() and result.position + result.remaining == @total_size()
@@ -90,6 +90,7 @@ pub fn Inputs.observe(edit self, files: [OpenFile]) -> Progress {
 
   spec before = self
   @move_to(@open_among(files))
+  @check_waiting(on_disk)
   proof totals_go_by_name(before)
   proof totals_go_by_name(self)
   @progress()
@@ -115,8 +116,8 @@ fn Inputs.open_among(self, files: [OpenFile]) -> Map<FileId, Input> {
         and input.offset <= input.size
     }
 
-    has_grown =
-      @last_seen(file.id) is some(before) and (before.has_grown or file.size > before.size)
+    has_grown = (@last_seen(file.id) else @waiting.get(file.id)) is some(before)
+      and (before.has_grown or file.size > before.size)
     offset = min(file.descriptor.offset, file.size)
     edit input =
       now.get_or_insert(file.id, Input { name: file.name, size: file.size, offset, has_grown })
@@ -173,6 +174,19 @@ fn Inputs.move_to(edit self, take now: Map<FileId, Input>) {
   @finished.retain((id, _) => not now.has(id))
   @dropped.retain((id, _) => not now.has(id))
   @open = now
+}
+
+// One that's still to come has no descriptor to show that it has grown. It's found by its name,
+// since that's what the converter will open.
+fn Inputs.check_waiting(edit self, on_disk: [NamedFile]) {
+  claim every id in @named {
+    @size_of(id) == (old self).size_of(id) and @read_of(id) == (old self).read_of(id)
+  }
+
+  sizes = Map.of(on_disk, file => (file.name, file.size))
+  for _, edit input in @waiting {
+    if sizes.get(input.name) is some(size) and size > input.size { input.has_grown = true }
+  }
 }
 
 fn Inputs.progress(self) -> Progress {

@@ -25,9 +25,9 @@ pub fn identify(path: Path) -> NamedFile {
 }
 
 // Returns none once the process has ended.
-pub fn Converter.look(self) -> Snapshot? {
+pub fn Converter.look(self, named: [Path]) -> Snapshot? {
   // A process can end in the middle of a look, which then fails or sees only some of its files.
-  seen = snapshot_of(@pid) catch e {
+  seen = snapshot_of(@pid, named) catch e {
     if @is_running() { fail e } else { return none }
   }
 
@@ -51,7 +51,7 @@ fn parsed<T: Owned>(path: Path, parse: fn(Str) -> T?) -> T {
 
 // The order matters while the converter runs on. With offsets read before sizes, and sizes before
 // free space, whatever it writes meanwhile makes the forecast more cautious and not less.
-fn snapshot_of(pid: Pid) -> Snapshot {
+fn snapshot_of(pid: Pid, named: [Path] = []) -> Snapshot {
   handles = io.list_names("/proc/{pid}/fd")
     .filter_map(name => name.to_int())
     .sorted()
@@ -61,7 +61,13 @@ fn snapshot_of(pid: Pid) -> Snapshot {
     files: handles.filter_map(handle => unless_closed(() => measure(pid, handle, mounts))),
     file_size_limit: parsed("/proc/{pid}/limits", text => procfs.parse_limits(text)).file_size,
     memory: parsed("/proc/{pid}/status", text => procfs.parse_memory(text)),
+    named: named.filter_map(path => file_at(path)),
   }
+}
+
+// Returns none if the path no longer leads to a file.
+fn file_at(path: Path) -> NamedFile? {
+  identify(path) catch io.Error { reason: :missing | :is_folder | :not_file, .. } { return none }
 }
 
 fn unless_closed<T: Owned>(examine: fn() -> T? fails io.Error) -> T? {

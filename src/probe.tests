@@ -63,6 +63,11 @@ test "an output that can't be examined is an error, and isn't left out" {
   expect snapshot_of(42) fails io.Error { reason: :denied, .. }
 }
 
+test "a snapshot has what each named path leads to, if that's still a file" {
+  expect snapshot_of(42, ["gone.wav", "/proc/42/fd/9", "/proc/42/fd/1"]).named
+    == [identify("/proc/42/fd/1")]
+}
+
 test "only a file can be named" {
   expect identify("/proc/42/fd/1").id == snapshot_of(42).files[0].id
   expect identify("/proc/42/fd/9") fails io.Error { reason: :is_folder, .. }

@@ -27,6 +27,11 @@ pub data OpenFile {
   file_system: FileSystem,
 }
 
-pub data Snapshot { files: List<OpenFile>, file_size_limit: Bytes?, memory: Bytes }
+pub data Snapshot {
+  files: List<OpenFile>,
+  file_size_limit: Bytes?,
+  memory: Bytes,
+  named: List<NamedFile> = [],  // the files that the user's paths lead to now
+}
 
 pub fn OpenFile.is_writable(self) -> Bool { @descriptor.access is :writing | :both }

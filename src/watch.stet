@@ -141,7 +141,7 @@ pub fn Watch.observe(edit self, snapshot: Snapshot) -> Forecast {
   }
 
   @remember_ignored(snapshot.files)
-  progress = @inputs.observe(files.filter(file => @is_input(file, outputs)))
+  progress = @inputs.observe(files.filter(file => @is_input(file, outputs)), snapshot.named)
   @follow(outputs, progress.consumed)
   logs = @logs_among(files.filter(file => outputs.has(file.id)))
   prove every id in logs { is_standard_stream(id, snapshot.files) }
