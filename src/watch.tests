@@ -342,6 +342,13 @@ test "an output that's given an ignored file's inode is still an output" {
   expect forecast.job.verdict() == :will_not_fit
 }
 
+test "so is one that's given the inode of an ignored file that was never seen open" {
+  lock = writing(7, "lock", 0, roomy)
+  stated = Stated { drive_limit: 80 * megabyte, ignored: [named(lock)] }
+  forecast = halfway(stated, at => [writing(4, "a", at / 2, roomy), writing(7, "b", at, roomy)])
+  expect forecast.job.verdict() == :will_not_fit
+}
+
 test "an ignored file stays ignored after it's renamed, or after it grows" {
   lock = writing(7, "lock", 0, roomy)
   later = each(writing(7, "renamed", 0, roomy), writing(7, "lock", 9, roomy))
