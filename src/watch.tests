@@ -349,6 +349,27 @@ test "so is one that's given the inode of an ignored file that was never seen op
   expect forecast.job.verdict() == :will_not_fit
 }
 
+// The lock is open in some samples, if any, and is then deleted.
+test "once it has a size of its own, no new file is left out for having an ignored one's inode" (
+  lock_size: u8,
+  is_open: List<Bool>,
+  sizes: List<u8>,
+) {
+  lock = writing(7, "lock", lock_size, roomy)
+  var watch = Watch.new(Stated { ignored: [named(lock)] })
+  for is_seen in is_open {
+    files: List<OpenFile> = if is_seen { [lock] } else { [] }
+    snapshot = Snapshot { files, file_size_limit: none, memory: 0, named: [named(lock)] }
+    expect watch.observe(snapshot).job.outputs == []
+  }
+
+  for size in sizes {
+    files: List<OpenFile> = [writing(7, "new", size, roomy)]
+    job = watch.observe(Snapshot { files, file_size_limit: none, memory: 0 }).job
+    if size != lock_size { expect job.outputs.map(output => output.name) == ["new"] }
+  }
+}
+
 test "an ignored file stays ignored after it's renamed, or after it grows" {
   lock = writing(7, "lock", 0, roomy)
   later = each(writing(7, "renamed", 0, roomy), writing(7, "lock", 9, roomy))
