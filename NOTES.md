@@ -43,7 +43,7 @@
 - A file that has a named input's inode, but neither the name nor the size that the input was last
   seen open with, is a new file. That can't be told for an input that was never seen open.
 - Likewise, a file isn't ignored once it has neither the name nor the size that the ignored file was
-  first seen open with.
+  first seen open with. Until it has been seen open, it has to be at its path, or keep its size.
 - A named input is an output while it's open only for writing.
 - An input that grows while it's watched rules out FITS until it's closed, or if it's named, for the
   rest of that run. One that's still to come is checked by its path, and stays in the total at its

@@ -149,7 +149,7 @@ fn follow(converter: Converter, options: Options) -> Verdict {
   }
 
   deadline = Clock.monotonic() + (options.timeout else forever)
-  named = options.input.map(file => file.path())
+  named = (options.input + options.ignore).map(file => file.path())
   var watch = Watch.new(stated_by(options)), printed: Gist? = none, verdict = Verdict.cannot_tell
   while converter.look(named) is some(snapshot) {
     invariant is_standing(verdict) and closing_verdict.calls.size == Watch.observe.calls.size

@@ -279,6 +279,17 @@ test "files can be named as inputs, or left out" with scenarios {
   })
 }
 
+test "an ignored file is left out even if it has grown before it's opened" with scenarios {
+  with_converter(() => {
+    write_file("/proc/42/fd/5", "")
+    tool = watch_to(0, "--once --ignore /proc/42/fd/5")
+    write_file("/proc/42/fd/5", "a lock")
+    set_offset(5, "0100002", 0)
+    in_steps(8, done => convert_to(done))
+    expect tool.exit_code() == 0
+  })
+}
+
 test "a named input that grows before it's opened rules out FITS" with scenarios {
   with_converter(() => {
     write_file("next.wav", "the start of a recording")

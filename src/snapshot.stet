@@ -35,3 +35,5 @@ pub data Snapshot {
 }
 
 pub fn OpenFile.is_writable(self) -> Bool { @descriptor.access is :writing | :both }
+
+pub fn Snapshot.has_path_to(self, file: OpenFile) -> Bool { @named.any(each => each.id == file.id) }

@@ -90,7 +90,7 @@ pub fn Watch.observe(edit self, snapshot: Snapshot) -> Forecast {
   // The forecast has each open output once, and nothing else.
   claim if succeeds {
     every file in snapshot.files {
-      if is_open_output(old self, file) {
+      if is_open_output(old self, file, snapshot) {
         any each in result.projections { each.file.id == file.id }
       }
     }
@@ -98,7 +98,7 @@ pub fn Watch.observe(edit self, snapshot: Snapshot) -> Forecast {
 
   claim if succeeds {
     every each in result.projections {
-      snapshot.files.has(each.file) and is_open_output(old self, each.file)
+      snapshot.files.has(each.file) and is_open_output(old self, each.file, snapshot)
     }
   }
 
@@ -134,13 +134,13 @@ pub fn Watch.observe(edit self, snapshot: Snapshot) -> Forecast {
     @inputs.total_read() >= (old @inputs).total_read()
   }
 
-  files = snapshot.files.filter(file => not @is_ignored(file))
+  files = snapshot.files.filter(file => not @is_ignored(file, snapshot))
   outputs = outputs_among(files.filter(file => @is_output(file)))
   prove every file in snapshot.files {
-    if is_open_output(self, file) { outputs.has(file.id) }
+    if is_open_output(self, file, snapshot) { outputs.has(file.id) }
   }
 
-  @remember_ignored(snapshot.files)
+  @remember_ignored(snapshot)
   progress = @inputs.observe(files.filter(file => @is_input(file, outputs)), snapshot.named)
   @follow(outputs, progress.consumed)
   logs = @logs_among(files.filter(file => outputs.has(file.id)))
@@ -211,20 +211,25 @@ fn Watch.forecast(
   Forecast { progress, projections, job }
 }
 
-// Once an ignored file is deleted, an output may be given its inode.
-fn Watch.is_ignored(self, file: OpenFile) -> Bool {
+// Once an ignored file is deleted, an output may be given its inode. So unless the user's path
+// still leads to a file, it has to look like the one that was named.
+fn Watch.is_ignored(self, file: OpenFile, snapshot: Snapshot) -> Bool {
   claim if result {
     any each in @stated.ignored { each.id == file.id }
   }
 
-  is_new =
-    @ignored.get(file.id) is some(first) and file.name != first.name and file.size != first.size
-  @stated.ignored.any(each => each.id == file.id) and not is_new
+  stated = @stated.ignored.first_where(each => each.id == file.id) else return false
+  match @ignored.get(file.id) {
+    some(first) => file.name == first.name or file.size == first.size
+    none => snapshot.has_path_to(file) or file.size == stated.size
+  }
 }
 
-fn Watch.remember_ignored(edit self, files: [OpenFile]) {
-  for file in files {
-    if @is_ignored(file) and not @ignored.has(file.id) { @ignored[file.id] = file }
+fn Watch.remember_ignored(edit self, snapshot: Snapshot) {
+  for file in snapshot.files {
+    if @is_ignored(file, snapshot) and snapshot.has_path_to(file) and not @ignored.has(file.id) {
+      @ignored[file.id] = file
+    }
   }
 }
 
@@ -400,8 +405,8 @@ fn doubts(progress: Progress, projections: [Projection], has_only_logs: Bool) ->
 
 // What it means for a job to stand for a snapshot, written apart from the code above.
 
-spec fn is_open_output(watch: Watch, file: OpenFile) -> Bool {
-  not watch.is_ignored(file) and match file.descriptor.access {
+spec fn is_open_output(watch: Watch, file: OpenFile, snapshot: Snapshot) -> Bool {
+  not watch.is_ignored(file, snapshot) and match file.descriptor.access {
     :writing => true
     :both => not watch.inputs.is_named(file)
     :reading | :neither => false

@@ -8,7 +8,13 @@ fn halfway(stated: Stated = Stated {}, others: fn(Int) -> List<OpenFile>) -> For
   for step in 0..=50 {
     at = step * megabyte
     files = [reading(3, "in", 100 * megabyte, at)] + others(at)
-    forecast = watch.observe(Snapshot { files, file_size_limit: none, memory: megabyte })
+    on_disk = files.filter(file => stated.ignored.any(each => each.name == file.name))
+    forecast = watch.observe(Snapshot {
+      files,
+      file_size_limit: none,
+      memory: megabyte,
+      named: on_disk.map(file => named(file)),
+    })
   }
 
   forecast else panic("there was a sample")
