@@ -70,6 +70,15 @@ test "reserving space during the watch isn't taken for growth" {
   expect forecast.job.verdict() == :fits
 }
 
+test "space that's reserved partway isn't needed again, even in the sample that first sees it" {
+  forecast = halfway(at => {
+    size = if at < 50 * megabyte { at } else { 110 * megabyte }
+    [OpenFile { ..writing(4, "a", at, drive(1, 10 * megabyte)), size, allocated: size }]
+  })
+
+  expect forecast.job.verdict() == :fits
+}
+
 test "an output is followed by its size if its offset stays put or goes back to the header" {
   every_step = each(1, 10)
   forecast = halfway(at => {
