@@ -79,6 +79,28 @@ test "space that's reserved partway isn't needed again, even in the sample that 
   expect forecast.job.verdict() == :fits
 }
 
+type Step = Int where 1 <= it <= 40
+type Buffering = Int where 1 <= it <= 4
+
+// The converter writes its buffer out once in every few samples.
+test "reserving space at any time changes no forecast, except that the file ends no smaller" (
+  reserved_at: Step,
+  megabytes: u8,
+  buffering: Buffering,
+) {
+  var plain = Watch.new(), reserving = Watch.new()
+  for step in 0..=50 {
+    file = writing(4, "a", step / buffering * buffering * megabyte, roomy)
+    size = max(file.size, if step < reserved_at { 0 } else { Int(megabytes) * megabyte })
+    source = reading(3, "in", 100 * megabyte, step * megabyte)
+    snapshot = Snapshot { files: [source, file], file_size_limit: none, memory: megabyte }
+    expected = plain.observe(snapshot).job.outputs[0]
+    files: List<OpenFile> = [source, OpenFile { ..file, size, allocated: size }]
+    found = reserving.observe(Snapshot { ..snapshot, files }).job.outputs[0]
+    expect found == Output { ..expected, size, allocated: size }
+  }
+}
+
 test "an output is followed by its size if its offset stays put or goes back to the header" {
   every_step = each(1, 10)
   forecast = halfway(at => {
