@@ -22,7 +22,11 @@ pub fn Forecast.is_between_files(self) -> Bool {
 
 // A file's size shows how much has been written, unless it was set ahead, and then the converter's
 // offset does. Both are followed, since it takes a few samples to tell which.
-type Track { by_size: Trend, by_offset: Trend }
+type Track {
+  by_size: Trend,
+  by_offset: Trend,
+  times_set_ahead: Int = 0,  // The size grew, and writing had yet to fill what was added.
+}
 
 // A descriptor that appends has no offset worth the name until its first write.
 fn write_offset(file: OpenFile) -> Bytes {
@@ -45,12 +49,16 @@ fn Track.add(edit self, file: OpenFile, consumed: Bytes) {
     max(write_offset(file), @by_offset.latest.written)
   }
 
+  if @by_size.latest.written <= write_offset(file) < file.size { @times_set_ahead += 1 }
+  if was_cut { @times_set_ahead = 0 }
   @by_offset.add(Sample { consumed, written: furthest })
   @by_size.add(Sample { consumed, written: file.size })
 }
 
+// Whichever has grown more often. Setting the size ahead doesn't count, and settles a tie.
 fn Track.trend(self) -> read Trend {
-  if @by_offset.times_grown > @by_size.times_grown { @by_offset } else { @by_size }
+  lead = @by_offset.times_grown - (@by_size.times_grown - @times_set_ahead)
+  if lead > 0 or (lead == 0 and @times_set_ahead > 0) { @by_offset } else { @by_size }
 }
 
 // What the user has said about the job.
