@@ -1,6 +1,26 @@
 # Notes
 
 ## Open questions
+- **Should an export that's closed under a warning keep the exit code from being 0?** A converter
+  hit its file size limit and closed the export, but kept its input and a cue sheet open. The cue
+  sheet fits, so WON'T FIT was followed by FITS and exit code 0. That's the rule that was asked for:
+  a later sample with an input and an output open replaces the verdict. The warning could stand
+  instead, but then so would a false one, as for an export that's split into parts.
+- **Should a named input that's closed far short of its end still count as finished?** It does, as
+  was asked. A converter that read one's header first was told FITS under 15 MB, and wrote 30 MB. It
+  could count as still to come, which would warn wrongly when a converter skips the rest.
+- **Should standard output need an estimate, like any other output?** Beside another file it's taken
+  for a log, so an export that went there at the very end was told FITS while it was empty. Without
+  that exception to rule 2, a quiet log would mean CAN'T TELL until it was named by `--ignore`. And
+  alone it's taken for the export, so a converter that writes to a device can get FITS for its log.
+- **Should a long skip in the input count toward the ratio?** It does, as a lean stretch, since it
+  looks like a long silence. After a skip of 160 MB in 200 MB, a job that ended at 21.5 MB was told
+  FITS under 15 MB, until it neared the limit. The high end could follow the last few samples too,
+  which would widen every range.
+- **Should more be allowed for output that's held back?** The likely size leaves it out, so for
+  `xz -T4` it was 83 MB, where the file ended at 104 MB, within the range. And after a late start, a
+  header hides as much of it as its own size, even from the high end: a job that ended at 106 MB was
+  told FITS under 105 MB. Ruling that out would add the converter's memory to most high ends.
 - **May the estimates change, to keep rule 6 in full?** It holds for the ratio and the likely size
   if the header is complete when the output is first seen to grow. What's written once after that,
   such as cover art or the rest of a slow header, is taken for a fat stretch. And the high end
@@ -13,7 +33,9 @@
   that the job may store there. Both can be stated: `--drive-limit` is the first, and `--quota` is
   the second. Each applies to every drive that the job writes to.
 - **What is "the job" when a converter works through a list of files?** Nothing shows which files it
-  will open next. So a forecast covers the inputs that are open, and any that `--input` names.
+  will open next. So a forecast covers the inputs that are open, and any that `--input` names, and
+  FITS may be said of the first file alone. Likewise `--quota` misses an output that's opened and
+  closed between two samples. With 100 of those, a job stored 40 MB and was told FITS under 30 MB.
 - **Does `--timeout` give the closing verdict?** I took that to be for a converter that has ended.
   `--timeout` and `--once` print a last report and no closing line, and exit by that report.
 
@@ -41,7 +63,8 @@
   but isn't being read counts as still to come, as does a named one that has never been seen open.
 - The input line lists the named inputs that are finished, then the open ones, then those to come.
 - A file that has a named input's inode, but neither the name nor the size that the input was last
-  seen open with, is a new file. That can't be told for an input that was never seen open.
+  seen open with, is a new file. That can't be told for an input that was never seen open, so an
+  output that has its inode, and is open for reading too, is taken for it and isn't judged.
 - Likewise, a file isn't ignored once it has neither the name nor the size that the ignored file was
   first seen open with. Until it has been seen open, it has to be at its path, or keep its size.
 - A named input is an output while it's open only for writing.
@@ -61,6 +84,7 @@
   writing do.
 - `--quota` counts a closed output at the size that it was last seen to have. A drive with no open
   output isn't judged, and nor is a closed output's size.
+- The quota's line gives what's left of it after the closed outputs, which may be less than nothing.
 - A file may reach a limit on its size exactly. A quota is past when the space that's allocated is
   over it. Free space is never called past.
 - The first ceiling is one that's already past, or else the one that the likely sizes reach first,
