@@ -181,6 +181,19 @@ test "standard output is the export once it has outgrown a file that was closed"
   expect forecast.job.verdict() == expected
 }
 
+test "beside a scratch file, standard output needs an estimate even if it was a log before" {
+  forecast = halfway(at => [
+    writing(1, "out", 0, roomy),
+    if at < 10 * megabyte {
+      writing(4, "cache", at, roomy)
+    } else {
+      OpenFile { ..writing(5, "scratch", at, roomy), is_deleted: true }
+    },
+  ])
+
+  expect forecast.job.doubts == [:not_learned("out")]
+}
+
 test "standard error doesn't turn standard output into a log" {
   forecast = halfway(at => [writing(1, "out", 0, roomy), writing(2, "err", at / 1000, roomy)])
   expect forecast.job.doubts == [:not_learned("out")]
