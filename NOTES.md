@@ -56,8 +56,8 @@
 - An output has an estimate once it has been seen to grow at five points in the input, and the part
   that was watched is at least a hundredth of what's left.
 - A warning doesn't wait for every output to have an estimate. Only FITS does.
-- Standard error is a log, and so is standard output if there's another output with a name. Once
-  that's closed, standard output is still a log until it has gained more than that output held.
+- Standard error is a log, and so is standard output if there's another output with a name. If it's
+  then left alone, standard output is still a log until it has gained more than that output held.
 - A log takes space like any output, but needs no estimate: it's allowed twice its pace so far.
 - Several inputs count as one, and a point in the input is a point in their total. One that's open
   but isn't being read counts as still to come, as does a named one that has never been seen open.

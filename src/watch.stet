@@ -276,20 +276,24 @@ fn outputs_among(files: [OpenFile]) -> Map<FileId, OpenFile> {
 }
 
 // Standard error is a log. So is standard output, if the export is going to some other file that
-// has a name, and isn't just scratch space. It's still a log when that file is closed, until it has
-// gained more than the file held, which shows that the file was only a step on the way.
+// has a name, and isn't just scratch space. If it's then left alone, it's still a log until it has
+// gained more than that file held, which shows that the file was only a step on the way.
 fn Watch.logs_among(edit self, outputs: [OpenFile]) -> Set<FileId> {
   claim every id in result { is_standard_stream(id, outputs) }
 
   var logs = Set.of(outputs.filter(file => file.number == standard_error).map(file => file.id))
   printed = outputs.first_where(file => file.number == standard_output) else return logs
-  for file in outputs {
-    if file.id == printed.id or logs.has(file.id) or file.is_deleted { continue }
+  others = outputs.filter(file => file.id != printed.id and not logs.has(file.id))
+  if others.filter(file => not file.is_deleted).map(file => file.size).max() is some(largest) {
     edit until = @log_until.get_or_insert(printed.id, 0)
-    until = max(until, i128(printed.size) + file.size)
+    until = max(until, i128(printed.size) + largest)
+    logs.add(printed.id)
+  } else if others.is_empty()
+      and @log_until.get(printed.id) is some(until)
+      and printed.size <= until {
+    logs.add(printed.id)
   }
 
-  if @log_until.get(printed.id) is some(until) and printed.size <= until { logs.add(printed.id) }
   logs
 }
 
