@@ -58,6 +58,13 @@ test "a named input that has grown stays marked when it's closed, and when it's 
   expect inputs.observe([reading(3, "a", 101, 0)]).growing == ["a"]
 }
 
+test "a finished input is marked if it has grown, but not if a new file has taken its name" {
+  (inode, expected) = each((3, 1), (4, 0))
+  var inputs = Inputs.new([named(reading(3, "a", 100, 0))])
+  _ = inputs.observe([reading(3, "a", 100, 0)])
+  expect inputs.observe([], [named(reading(inode, "a", 101, 0))]).growing.size == expected
+}
+
 test "a named input is the same one after it's renamed, or after it grows" {
   var inputs = Inputs.new([named(reading(3, "a", 100, 0))])
   _ = inputs.observe([reading(3, "a", 100, 0)])
