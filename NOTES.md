@@ -69,8 +69,8 @@
   first seen open with. Until it has been seen open, it has to be at its path, or keep its size.
 - A named input is an output while it's open only for writing.
 - An input that grows while it's watched rules out FITS until it's closed, or if it's named, for the
-  rest of that run. One that's still to come is checked by its path, and stays in the total at its
-  first size until it's opened.
+  rest of that run. A named one that isn't open is checked through its path, but its size in the
+  total changes only when it's opened.
 - After a seek back, what was learned further on is forgotten. An output that shrinks starts afresh.
 - An unnamed input that's closed and opened again counts from its offset, as if it had stayed open.
 - After a late start, the high end treats all that was written before as the ratio of the part that

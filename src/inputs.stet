@@ -90,7 +90,7 @@ pub fn Inputs.observe(edit self, files: [OpenFile], on_disk: [NamedFile] = []) -
 
   spec before = self
   @move_to(@open_among(files))
-  @check_waiting(on_disk)
+  @check_closed(on_disk)
   proof totals_go_by_name(before)
   proof totals_go_by_name(self)
   @progress()
@@ -176,16 +176,22 @@ fn Inputs.move_to(edit self, take now: Map<FileId, Input>) {
   @open = now
 }
 
-// One that's still to come has no descriptor to show that it has grown. It's found by its name,
-// since that's what the converter will open.
-fn Inputs.check_waiting(edit self, on_disk: [NamedFile]) {
+// A named input that isn't open has no descriptor to show that it has grown. One that's still to
+// come is found by its name, since that's what the converter will open. One that's finished is
+// found by its inode, since its name may have gone to its own conversion.
+fn Inputs.check_closed(edit self, on_disk: [NamedFile]) {
   claim every id in @named {
     @size_of(id) == (old self).size_of(id) and @read_of(id) == (old self).read_of(id)
   }
 
-  sizes = Map.of(on_disk, file => (file.name, file.size))
+  by_name = Map.of(on_disk, file => (file.name, file.size))
   for _, edit input in @waiting {
-    if sizes.get(input.name) is some(size) and size > input.size { input.has_grown = true }
+    if by_name.get(input.name) is some(size) and size > input.size { input.has_grown = true }
+  }
+
+  by_id = Map.of(on_disk, file => (file.id, file.size))
+  for id, edit input in @finished {
+    if by_id.get(id) is some(size) and size > input.size { input.has_grown = true }
   }
 }
 
