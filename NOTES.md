@@ -6,38 +6,6 @@
   sheet fits, so WON'T FIT was followed by FITS and exit code 0. That's the rule that was asked for:
   a later sample with an input and an output open replaces the verdict. The warning could stand
   instead, but then so would a false one, as for an export that's split into parts.
-- **Should a named input that's closed far short of its end still count as finished?** It does, as
-  was asked. A converter that read one's header first was told FITS under 15 MB, and wrote 30 MB. It
-  could count as still to come, which would warn wrongly when a converter skips the rest.
-- **Should standard output need an estimate, like any other output?** Beside another file it's taken
-  for a log, so an export that went there at the very end was told FITS while it was empty. Without
-  that exception to rule 2, a quiet log would mean CAN'T TELL until it was named by `--ignore`. And
-  alone it's taken for the export, so a converter that writes to a device can get FITS for its log.
-- **Should a long skip in the input count toward the ratio?** It does, as a lean stretch, since it
-  looks like a long silence. After a skip of 160 MB in 200 MB, a job that ended at 21.5 MB was told
-  FITS under 15 MB, until it neared the limit. The high end could follow the last few samples too,
-  which would widen every range.
-- **Should more be allowed for output that's held back?** The likely size leaves it out, so for
-  `xz -T4` it was 83 MB, where the file ended at 104 MB, within the range. And after a late start, a
-  header hides as much of it as its own size, even from the high end: a job that ended at 106 MB was
-  told FITS under 105 MB. Ruling that out would add the converter's memory to most high ends.
-- **May the estimates change, to keep rule 6 in full?** It holds for the ratio and the likely size
-  if the header is complete when the output is first seen to grow. What's written once after that,
-  such as cover art or the rest of a slow header, is taken for a fat stretch. And the high end
-  counts a header as ratio until sixteen times the input before that first growth has been watched.
-  On a 500 MB export, a 2 MB header that's written across two samples lifts the high end from 549 MB
-  to 896 MB, and even a whole one lifts it to 3 GB for the first few estimates. Both err toward a
-  warning. They're left because the estimates were to stay as they are, and because a real fat
-  stretch can look the same.
-- **What is a "stated drive limit"?** It could be the largest file that a drive accepts, or the most
-  that the job may store there. Both can be stated: `--drive-limit` is the first, and `--quota` is
-  the second. Each applies to every drive that the job writes to.
-- **What is "the job" when a converter works through a list of files?** Nothing shows which files it
-  will open next. So a forecast covers the inputs that are open, and any that `--input` names, and
-  FITS may be said of the first file alone. Likewise `--quota` misses an output that's opened and
-  closed between two samples. With 100 of those, a job stored 40 MB and was told FITS under 30 MB.
-- **Does `--timeout` give the closing verdict?** I took that to be for a converter that has ended.
-  `--timeout` and `--once` print a last report and no closing line, and exit by that report.
 
 ## Rules that must always hold
 1. I'm told that a job fits only when the high end of its estimate clears every ceiling.
@@ -46,7 +14,8 @@
 4. Outputs on one file system draw on the same free space, and those on another don't.
 5. The warning names the ceiling that comes first, and the point in the input where it's reached.
    I'm never given a point for a limit that's already past, or when no input is open or named.
-6. A header, or anything else that's written once, isn't mistaken for a part of the ratio.
+6. A header that's complete when the output is first seen to grow changes neither the ratio nor the
+   low or likely growth.
 7. Watching never disturbs the conversion: nothing is written, and the converter gets no signal.
 8. After a warning, I never get exit code 0 unless a later report said FITS.
 9. With named inputs that keep their sizes, the total never changes, and closing one never takes
