@@ -211,6 +211,22 @@ test "a log on standard output doesn't take over the verdict of a closed export"
   })
 }
 
+test "an export that's closed at its limit doesn't end with exit code 0" with scenarios {
+  (limit, expected) = each(("10000", ("CAN'T TELL", 4)), ("100000", ("FITS", 0)))
+  with_converter(() => {
+    set_limit(limit)
+    tool = watch_short_input("")
+    in_steps(40, done => {
+      read_to(done * kilobyte)
+      if done <= 20 { write_to(done * kilobyte / 2) } else { close_output() }
+      set_offset(5, "0100001", done)
+      write_file("/proc/42/fd/5", List.filled(done, u8(1)))
+    })
+
+    expect closing(tool) == (expected.0, some(expected.1))
+  })
+}
+
 test "a warning about output that may be held back stands at the end" with scenarios {
   with_converter(() => {
     write_file("/proc/42/status", "VmRSS:\t50 kB\n")

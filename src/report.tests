@@ -314,3 +314,102 @@ test "the headline names the ceiling that a steady job really meets first, and w
   expect line.contains(": writing would fail at {tenths / 10}.{tenths % 10}% of the input (")
   expect plan.over(read).any(name => line.ends_with(", on reaching {name}"))
 }
+
+fn export(number: Int, name: Str, size: Bytes) -> OpenFile {
+  writing(number, name, size, drive(1, 1000 * megabyte))
+}
+
+fn Watch.lines_on(edit self, files: List<OpenFile>, limit: Bytes? = none) -> List<Text> {
+  forecast = @observe(Snapshot { files, file_size_limit: limit, memory: 20 * megabyte })
+  report(forecast).lines().map(line => copy line)
+}
+
+fn closed_early(name: Str) -> Text { "{name} was closed after a warning, and may be incomplete" }
+
+test "a cue sheet that fits doesn't make up for an export that hit its limit" {
+  var watch = Watch.new()
+  for done in 0..40 {
+    var files = source_at(done) + [export(5, "out.cue", done * 400)]
+    if done <= 20 { files.push(export(4, "out.flac", done * megabyte / 2)) }
+    line = watch.lines_on(files, 10 * megabyte)[0]
+    if 5 <= done <= 20 { expect line.starts_with("WON'T FIT: ") }
+    if done > 20 { expect line == "CAN'T TELL: {closed_early("out.flac")}" }
+  }
+}
+
+// Has watched `done` megabytes of a 40 MB input go to 0.flac, under a limit of 15 MB.
+fn warned_to(done: Int) -> Watch {
+  var watch = Watch.new(Stated { drive_limit: 15 * megabyte })
+  for step in 0..=done {
+    _ = watch.lines_on(source_at(step) + [export(4, "0.flac", step * megabyte / 2)])
+  }
+
+  watch
+}
+
+test "nor does a smaller file, even if it gets the export's inode" {
+  var watch = warned_to(each(30, 40))
+  inode = each(4, 5)
+  for step in 1..40 {
+    at = step * megabyte / 4
+    files: List<OpenFile> = [
+      reading(6, "1.wav", 10 * megabyte, at),
+      export(inode, "1.flac", at / 2),
+    ]
+    expect watch.lines_on(files)[0] == "CAN'T TELL: {closed_early("0.flac")}"
+  }
+}
+
+test "a warning about an open output comes before a closed one" {
+  var watch = warned_to(40)
+  for step in 0..40 {
+    at = step * megabyte
+    lines = watch.lines_on([reading(6, "1.wav", 40 * megabyte, at), export(5, "1.flac", at / 2)])
+    if step < 5 { continue }
+    expect lines[0].starts_with("WON'T FIT: ") and lines[0].ends_with("size limit for 1.flac")
+    expect lines.last() == "  unknown  {closed_early("0.flac")}"
+  }
+}
+
+test "an export that's begun again at the same path can fit" {
+  var watch = warned_to(20), line = ""
+  expect watch.lines_on(source_at(20))[0] == "CAN'T TELL: {closed_early("0.flac")}"
+  inode = each(4, 5)
+  for step in 0..40 {
+    line = watch.lines_on(source_at(step) + [export(inode, "0.flac", step * megabyte / 10)])[0]
+    expect not line.contains("was closed")
+  }
+
+  expect line.starts_with("FITS: ")
+}
+
+test "a warning about a named input that's still to come leaves no doubt" {
+  var watch = watch_parts(4, 15 * megabyte)
+  for done in 0..80 {
+    (at, offset) = (done / 20, done % 20 * megabyte)
+    text = watch.lines_on([part(at, offset), export(10 + at, "{at}.flac", offset / 2)]).join("\n")
+    expect not text.contains("was closed")
+    if done % 20 == 19 {
+      expect text.starts_with(if at < 3 { "WON'T FIT: " } else { "FITS: " })
+    }
+  }
+}
+
+test "a closed output is in doubt if its likely size passed a limit, but not just its high end" {
+  (limit, before, later) = each(
+    (20_100_000, "MAY NOT FIT: ", "FITS: "),
+    (19_900_000, "UNLIKELY TO FIT: ", "CAN'T TELL: {closed_early("first")}"),
+  )
+
+  var watch = Watch.new(), line = ""
+  for done in 0..=20 {
+    outputs: List<OpenFile> = [
+      export(4, "first", done * megabyte / 2),
+      export(5, "second", done * 1000),
+    ]
+    line = watch.lines_on(source_at(done) + outputs, limit)[0]
+  }
+
+  expect line.starts_with(before)
+  expect watch.lines_on(source_at(21) + [export(5, "second", 21_000)], limit)[0].starts_with(later)
+}

@@ -207,6 +207,54 @@ def test_named_inputs_stay_in_the_total():
     assert reports[-1].startswith("WON'T FIT: already past "), reports
 
 
+CLOSED = " was closed after a warning, and may be incomplete\n"
+
+
+def test_an_export_that_is_closed_at_its_limit():
+    def work():
+        resource.setrlimit(resource.RLIMIT_FSIZE, (10 * MB, 10 * MB))
+        source, output, cues = open_input(), create("out.flac"), create("out.cue")
+        while piece := os.read(source, 100_000):
+            os.write(cues, bytes(40))
+            if output is not None:
+                try:
+                    os.write(output, piece[:50_000])
+                except OSError:
+                    os.close(output)
+                    output = None
+            time.sleep(0.01)
+
+    with converter(work, input_size=40 * MB) as pid:
+        reports, closing = reports_on(pid, 4, interval="50ms")
+    doubted = [it.startswith(f"CAN'T TELL: {os.getcwd()}/out.flac{CLOSED}") for it in reports[:-1]]
+    first = doubted.index(True)
+    assert reports[first - 1].startswith("WON'T FIT") and all(doubted[first:]), reports
+    assert closing.endswith("The last forecast was: CAN'T TELL"), closing
+
+
+def test_an_export_that_is_given_up_and_deleted():
+    """The next file usually gets its inode. Only one at the same path ends the doubt."""
+    sparse_file("next.wav", 10 * MB)
+    for name, code in (("1.flac", 4), ("0.flac", 0)):
+
+        def work():
+            source, output = open_input(), create("0.flac")
+            for _ in range(150):
+                os.write(output, os.read(source, 200_000)[:100_000])
+                time.sleep(0.01)
+            os.unlink("0.flac")
+            time.sleep(0.2)
+            os.close(output)
+            os.close(source)
+            halve(os.open("next.wav", os.O_RDONLY), create(name))
+
+        with converter(work, input_size=40 * MB) as pid:
+            reports, _ = reports_on(pid, code, "--drive-limit", "15MB", interval="50ms")
+        later = [report for report in reports if "/next.wav" in report and f"/{name}:" in report]
+        doubted = [f"{os.getcwd()}/0.flac{CLOSED}" in report for report in later]
+        assert set(doubted) == {name == "1.flac"}, reports
+
+
 def test_a_thousand_outputs_with_odd_names():
     def work():
         source = open_input()
