@@ -413,3 +413,87 @@ test "a closed output is in doubt if its likely size passed a limit, but not jus
   expect line.starts_with(before)
   expect watch.lines_on(source_at(21) + [export(5, "second", 21_000)], limit)[0].starts_with(later)
 }
+
+type Name = a | b | c
+
+// What a converter does with its outputs. `replace` deletes one, and gives its inode to a new one.
+type Act = create(Name) | close(Name) | rename(Name, Name) | replace(Name, Name)
+
+// In a single sample, a file would be empty, and its replacement would look just like a rename.
+type Lasting = Int where 2 <= it <= 7
+data Stint { act: Act, samples: Lasting }
+type Stints = List<Stint> where it.size <= 10
+type Ceil = Int where 1 <= it <= 100
+data Rooms { process: Ceil?, largest: Ceil?, quota: Ceil?, first_drive: Ceil?, second_drive: Ceil? }
+
+fn blocks(count: Int?) -> Bytes? { count.map(it => it * 1000) }
+
+// The outputs that would be in doubt if they were closed now, in the ticket's words.
+fn threatened(job: fit.Job, left_of_open_input: Int) -> List<Text> {
+  job.failures()
+    .filter(failure => {
+      failure.ceiling.is_already_past()
+        or (failure.likely is some(ahead) and ahead <= left_of_open_input)
+    })
+    .flat_map(failure => failure.ceiling.outputs.map(output => output.name))
+}
+
+// Each sample reads a block of the input, which is in two parts, and adds one to each output. New
+// outputs go to the two drives in turn, and there's a log on the first. Nothing is renamed just as
+// the input changes, since that could as well be a new file.
+test "just the outputs that were closed under a warning are in doubt, and they rule out FITS" (
+  stints: Stints,
+  rooms: Rooms,
+  is_named: Bool,
+  log_closed_at: Ceil,
+) {
+  parts: List<OpenFile> = [reading(3, "first", 20_000, 0), reading(4, "second", 60_000, 0)]
+  var watch = Watch.new(Stated {
+    drive_limit: blocks(rooms.largest),
+    quota: blocks(rooms.quota),
+    inputs: if is_named { parts.map(part => samples.named(part)) } else { [] },
+  })
+
+  drives = [
+    drive(1, blocks(rooms.first_drive) else megabyte),
+    drive(2, blocks(rooms.second_drive) else megabyte),
+  ]
+  var open = Map<Name, OpenFile>(), in_doubt = List<Text>(), at_risk = List<Text>(), read = 0
+  for number, stint in stints {
+    var closed: Name? = none
+    match stint.act {
+      :create(name) => if not open.has(name) {
+        open[name] = writing(10 + number, name.name, 0, drives[number % 2])
+      }
+      :close(name) => if open.swap_remove(name) is not none { closed = name }
+      :rename(from, to) => if not open.has(to) and read != 20_000 {
+        if open.swap_remove(from) is some(file) { open[to] = OpenFile { ..file, name: to.name } }
+      }
+      :replace(from, to) => if not open.has(to) and open.swap_remove(from) is some(file) {
+        open[to] = writing(file.number, to.name, 0, file.file_system)
+        closed = from
+      }
+    }
+
+    if closed is some(name) and at_risk.has(name.name) { in_doubt.push(name.name) }
+    for name, _ in open { in_doubt.retain(path => path != name.name) }
+    for _ in 0..stint.samples {
+      var input = parts[if read < 20_000 { 0 } else { 1 }]
+      input.descriptor.offset = if read < 20_000 { read } else { read - 20_000 }
+      var files: List<OpenFile> = [input] + open.values()
+      if read < log_closed_at * 1000 { files.push(writing(2, "log", read, drives[0])) }
+      forecast =
+        watch.observe(Snapshot { files, file_size_limit: blocks(rooms.process), memory: 0 })
+      reasons = in_doubt.map(path => closed_early(path))
+      expect unknowns(forecast).first_items(reasons.size) == reasons
+      expect report(forecast).count(" was closed ") == reasons.size
+      if reasons.size > 0 { expect not report(forecast).starts_with("FITS") }
+
+      at_risk = threatened(forecast.job, input.size - input.descriptor.offset)
+      read += 1000
+      for _, edit file in open {
+        file = writing(file.number, file.name, file.size + 1000, file.file_system)
+      }
+    }
+  }
+}
