@@ -1,11 +1,11 @@
 # Notes
 
 ## Open questions
-- **Should an export that's closed under a warning keep the exit code from being 0?** A converter
-  hit its file size limit and closed the export, but kept its input and a cue sheet open. The cue
-  sheet fits, so WON'T FIT was followed by FITS and exit code 0. That's the rule that was asked for:
-  a later sample with an input and an output open replaces the verdict. The warning could stand
-  instead, but then so would a false one, as for an export that's split into parts.
+- **When is a new name a rename, and when a new file?** An output can be deleted and its inode given
+  to the next one between two samples, and only opening the file would show that. I take it for a
+  rename if the file is no smaller, its offset hasn't gone back and no other input has been opened.
+  So a replacement that overtakes the old file within one interval, on the same input, leaves no
+  doubt. And a file that's renamed under a warning just as its header is mended leaves a false one.
 
 ## Rules that must always hold
 1. I'm told that a job fits only when the high end of its estimate clears every ceiling.
@@ -20,10 +20,14 @@
 8. After a warning, I never get exit code 0 unless a later report said FITS.
 9. With named inputs that keep their sizes, the total never changes, and closing one never takes
    back what was read.
+10. I'm never told FITS while a closed output is in doubt.
 
 ## Other rules
 - An output has an estimate once it has been seen to grow at five points in the input, and the part
   that was watched is at least a hundredth of what's left.
+- An output that's deleted while it's open is in doubt under the last path that it was seen at. One
+  that was never seen at a path is in doubt for the rest of the watch.
+- Outputs that are closed between the same two samples are named in the order of their descriptors.
 - A warning doesn't wait for every output to have an estimate. Only FITS does.
 - Standard error is a log, and so is standard output if there's another output with a name. If it's
   then left alone, standard output is still a log until it has gained more than that output held.

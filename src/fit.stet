@@ -87,6 +87,7 @@ fn whole_blocks(bytes: i128, block_size: BlockSize) -> i128 {
 
 // A reason that the estimate may leave something out.
 pub type Doubt =
+  | closed_after_warning(Text)  // an output that may be incomplete
   | no_input
   | no_output
   | input_growing(Text)
@@ -371,6 +372,21 @@ pub fn Job.failures(self) -> List<Failure> {
   ranked = found.sorted_by(failure => failure.rank())
   proof permutation_map(ranked, unranked, failure => failure.ceiling)
   ranked
+}
+
+// For each output, whether the likely sizes pass one of its ceilings by the time that `ahead` more
+// bytes have been read. They pass one that's already past at once.
+pub fn Job.stopped_within(self, ahead: Bytes) -> List<Bool> {
+  require ahead <= @remaining
+
+  is_full = List.filled_by(@drives.size, at => @passes_any(@drive_ceilings(at), ahead))
+  @outputs.map(output => is_full[output.drive] or @passes_any(@file_ceilings(output), ahead))
+}
+
+fn Job.passes_any(self, ceilings: [Ceiling], ahead: Bytes) -> Bool {
+  require ahead <= @remaining
+
+  ceilings.any(ceiling => ceiling.is_passed_at(:likely, ahead, @remaining))
 }
 
 // What "fits" means, written apart from the code above.

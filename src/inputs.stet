@@ -17,7 +17,8 @@ pub data Progress {
   growing: List<Text>,  // those that have grown while they were watched
   position: Bytes,      // how much of them has been read
   remaining: Bytes,
-  consumed: Bytes,  // the same as `position`, with the unnamed inputs that have been closed
+  left_open: Bytes,  // the part of `remaining` that's in the open inputs
+  consumed: Bytes,   // the same as `position`, with the unnamed inputs that have been closed
   stage: Stage,
 }
 
@@ -62,6 +63,8 @@ fn Inputs.last_seen(self, id: FileId) -> read Input? { @open.get(id) else @finis
 // A converter may delete an input that it has finished, and a new file may then get the same inode.
 // Renaming an input or adding to it changes only one of its name and its size.
 fn Input.is_other_than(self, name: Str, size: Bytes) -> Bool { name != @name and size != @size }
+
+pub fn Inputs.is_open(self, id: FileId) -> Bool { @open.has(id) }
 
 pub fn Inputs.is_named(self, file: OpenFile) -> Bool {
   claim if result { @named.has(file.id) }
@@ -207,6 +210,7 @@ fn Inputs.progress(self) -> Progress {
     growing: inputs.filter(input => input.has_grown).map(input => input.name),
     position,
     remaining: total(inputs.map(input => input.size)) - position,
+    left_open: total(@open.values().map(input => input.size - input.offset)),
     consumed: total([@closed_bytes, position]),
     stage: if @open.size > 0 { :reading } else if @waiting.size > 0 { :waiting } else { :idle },
   }

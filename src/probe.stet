@@ -95,6 +95,9 @@ fn handle_of(pid: Pid, number: Int) -> Handle? {
 // Returns none if the descriptor now stands for another file, or for one that's only memory.
 fn measure(pid: Pid, handle: Handle, mounts: Map<Int, Mount>) -> OpenFile? {
   link = link_to(pid, handle.number)
+
+  // This comes before the check below, so that it isn't the path of the descriptor's next file.
+  path: Text? = if Disk.real_path(link) is :ok(found) { found } else { none }
   metadata = try file_details.metadata(link, follow: true)
   if id_of(metadata) != handle.id { return none }
 
@@ -103,11 +106,9 @@ fn measure(pid: Pid, handle: Handle, mounts: Map<Int, Mount>) -> OpenFile? {
   is_deleted = metadata.links == 0
   if is_deleted and mount is none and free is none { return none }  // made by memfd_create
 
-  name = match Disk.real_path(link) {
-    :ok(path) => path
-    :failed(_) =>
-      "{if is_deleted { "a deleted file" } else { "a file" }} on descriptor {handle.number}"
-  }
+  has_path = path is not none
+  name =
+    path else "{if is_deleted { "a deleted file" } else { "a file" }} on descriptor {handle.number}"
 
   (some(size), some(allocated), some(block_size)) = (
     Bytes.of(metadata.size),
@@ -124,7 +125,7 @@ fn measure(pid: Pid, handle: Handle, mounts: Map<Int, Mount>) -> OpenFile? {
   }
 
   (number, descriptor, id) = (handle.number, handle.descriptor, handle.id)
-  OpenFile { number, descriptor, id, name, size, allocated, is_deleted, file_system }
+  OpenFile { number, descriptor, id, name, has_path, size, allocated, is_deleted, file_system }
 }
 
 // This leaves out the blocks that are kept for root. It's none if the file system doesn't say.

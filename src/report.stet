@@ -25,8 +25,9 @@ pub fn report(forecast: Forecast) -> Text {
   if forecast.progress.has_input() { lines.push(input_line(forecast.progress)) }
   for projection in forecast.projections { lines.push(output_line(projection)) }
   for ceiling in forecast.job.ceilings() { lines.push(ceiling_line(ceiling, forecast)) }
-  for unknown in unknowns(forecast) {
-    if not lines[0].ends_with(unknown) { lines.push("unknown  {unknown}") }
+  for at, unknown in unknowns(forecast) {
+    is_headline = at == 0 and forecast.job.verdict() is :cannot_tell
+    if not is_headline { lines.push("unknown  {unknown}") }
   }
 
   lines.map(line => one_line(line)).join("\n  ")
@@ -139,6 +140,7 @@ fn unknowns(forecast: Forecast) -> List<Text> {
 
 fn explained(doubt: Doubt) -> Text {
   match doubt {
+    :closed_after_warning(name) => "{name} was closed after a warning, and may be incomplete"
     :no_input => "no input file is open"
     :no_output => "no output file is open"
     :input_growing(name) => "the input {name} has grown, so its end isn't known"

@@ -414,6 +414,16 @@ test "a closed output is in doubt if its likely size passed a limit, but not jus
   expect watch.lines_on(source_at(21) + [export(5, "second", 21_000)], limit)[0].starts_with(later)
 }
 
+test "outputs that are closed together are each named, before any other unknown" {
+  var watch = Watch.new()
+  _ = watch.lines_on([export(4, "/old/a", 11), export(5, "/a", 11), export(2, "log", 11)], 10)
+  expect watch.lines_on([]) == [
+    "CAN'T TELL: {closed_early("/old/a")}",
+    "  unknown  {closed_early("/a")}",
+    "  unknown  no input file is open",
+  ]
+}
+
 type Name = a | b | c
 
 // What a converter does with its outputs. `replace` deletes one, and gives its inode to a new one.

@@ -21,6 +21,7 @@ pub data OpenFile {
   descriptor: Descriptor,
   id: FileId,
   name: Text,
+  has_path: Bool = true,  // If not, its name only describes it.
   size: Bytes,
   allocated: Bytes,
   is_deleted: Bool = false,
@@ -35,5 +36,10 @@ pub data Snapshot {
 }
 
 pub fn OpenFile.is_writable(self) -> Bool { @descriptor.access is :writing | :both }
+
+// A descriptor that appends has no offset worth the name until its first write.
+pub fn OpenFile.write_offset(self) -> Bytes {
+  if @descriptor.is_appending { @size } else { @descriptor.offset }
+}
 
 pub fn Snapshot.has_path_to(self, file: OpenFile) -> Bool { @named.any(each => each.id == file.id) }

@@ -1,5 +1,6 @@
 // Turns a series of snapshots into forecasts: tells inputs from outputs, keeps a trend for each
 // output, and puts the outputs on their file systems.
+import ./closings { Closings }
 import ./fit { Bytes, Doubt, Drive, Growth, Job, Output }
 import ./inputs { Inputs, Progress }
 import ./snapshot { FileId, FileSystem, NamedFile, OpenFile, Snapshot }
@@ -23,20 +24,17 @@ pub fn Forecast.is_between_files(self) -> Bool {
 // A file's size shows how much has been written, unless it was set ahead, and then the converter's
 // offset does. Both are followed, since it takes a few samples to tell which.
 type Track {
+  name: Text,
   by_size: Trend,
   by_offset: Trend,
   times_set_ahead: Int = 0,  // The size grew, and writing had yet to fill what was added.
 }
 
-// A descriptor that appends has no offset worth the name until its first write.
-fn write_offset(file: OpenFile) -> Bytes {
-  if file.descriptor.is_appending { file.size } else { file.descriptor.offset }
-}
-
 fn Track.new(file: OpenFile, consumed: Bytes, origin: Bytes) -> Track {
   Track {
+    name: file.name,
     by_size: Trend.new(Sample { consumed, written: file.size }, origin),
-    by_offset: Trend.new(Sample { consumed, written: write_offset(file) }, origin),
+    by_offset: Trend.new(Sample { consumed, written: file.write_offset() }, origin),
   }
 }
 
@@ -44,15 +42,21 @@ fn Track.add(edit self, file: OpenFile, consumed: Bytes) {
   // Going back to mend a header loses nothing, but cutting the file short does.
   was_cut = file.size < @by_size.latest.written
   furthest = if was_cut {
-    write_offset(file)
+    file.write_offset()
   } else {
-    max(write_offset(file), @by_offset.latest.written)
+    max(file.write_offset(), @by_offset.latest.written)
   }
 
-  if @by_size.latest.written <= write_offset(file) < file.size { @times_set_ahead += 1 }
+  if @by_size.latest.written <= file.write_offset() < file.size { @times_set_ahead += 1 }
   if was_cut { @times_set_ahead = 0 }
+  @name = file.name
   @by_offset.add(Sample { consumed, written: furthest })
   @by_size.add(Sample { consumed, written: file.size })
+}
+
+// A smaller file under another name is a new output that was given this one's inode.
+fn Track.is_of(self, file: OpenFile) -> Bool {
+  file.name == @name or file.size >= @by_size.latest.written
 }
 
 // Whichever has grown more often. Setting the size ahead doesn't count, and settles a tie.
@@ -74,6 +78,7 @@ data Stored { file_system: Int, allocated: Bytes }
 pub type Watch {
   stated: Stated,
   inputs: Inputs,
+  closings: Closings,
   tracks: Map<FileId, Track> = Map(),      // of the outputs that are open
   stored: Map<FileId, Stored> = Map(),     // of those that have been closed too
   ignored: Map<FileId, OpenFile> = Map(),  // as each was first seen
@@ -88,7 +93,7 @@ pub fn Watch.new(stated: Stated = Stated {}) -> Watch {
     result.inputs.total_size() == stated.inputs.sum(file => file.size)
   }
 
-  Watch { stated, inputs: Inputs.new(stated.inputs) }
+  Watch { stated, inputs: Inputs.new(stated.inputs), closings: Closings.new() }
 }
 
 pub fn Watch.observe(edit self, snapshot: Snapshot) -> Forecast {
@@ -149,11 +154,16 @@ pub fn Watch.observe(edit self, snapshot: Snapshot) -> Forecast {
   }
 
   @remember_ignored(snapshot)
-  progress = @inputs.observe(files.filter(file => @is_input(file, outputs)), snapshot.named)
+  sources = files.filter(file => @is_input(file, outputs))
+  has_new_input = sources.any(file => not @inputs.is_open(file.id))
+  progress = @inputs.observe(sources, snapshot.named)
   @follow(outputs, progress.consumed)
   logs = @logs_among(files.filter(file => outputs.has(file.id)))
   prove every id in logs { is_standard_stream(id, snapshot.files) }
-  forecast = @forecast(snapshot, progress, outputs.values(), logs)
+  var forecast = @forecast(snapshot, progress, outputs.values(), logs)
+  @closings.observe(outputs, at_risk(forecast, outputs.keys(), logs), has_new_input)
+  forecast.job.doubts =
+    @closings.in_doubt.map(name => Doubt.closed_after_warning(name)) + forecast.job.doubts
   prove every file in snapshot.files {
     if outputs.position(file.id) is some(at) { forecast.projections[at].file.id == file.id }
   }
@@ -258,14 +268,14 @@ fn Watch.is_output(self, file: OpenFile) -> Bool {
 // Each file once, by the descriptor that has written furthest.
 fn outputs_among(files: [OpenFile]) -> Map<FileId, OpenFile> {
   claim every file in files {
-    result.get(file.id) is some(chosen) and write_offset(chosen) >= write_offset(file)
+    result.get(file.id) is some(chosen) and chosen.write_offset() >= file.write_offset()
   }
 
   claim every id, file in result { file.id == id and files.has(file) }
 
   var outputs = Map<FileId, OpenFile>()
   for file in files {
-    if outputs.get(file.id) is some(other) and write_offset(other) >= write_offset(file) {
+    if outputs.get(file.id) is some(other) and other.write_offset() >= file.write_offset() {
       continue
     }
 
@@ -302,7 +312,7 @@ fn Watch.follow(edit self, outputs: Map<FileId, OpenFile>, consumed: Bytes) {
     if file.id == id { is_up_to_date(self, file, consumed) }
   }
 
-  @tracks.retain((id, _) => outputs.has(id))
+  @tracks.retain((id, track) => outputs.get(id) is some(file) and track.is_of(file))
   for id, file in outputs {
     invariant every done, seen in outputs {
       if seen.id == done and not _rest.has(done) { is_up_to_date(self, seen, consumed) }
@@ -401,6 +411,16 @@ fn project(
   }
 }
 
+// The outputs that would be in doubt if they were closed now. `ids` are in the job's order.
+fn at_risk(forecast: Forecast, ids: [FileId], logs: Set<FileId>) -> Set<FileId> {
+  var found = Set<FileId>()
+  for at, is_stopped in forecast.job.stopped_within(forecast.progress.left_open) {
+    if is_stopped and not logs.has(ids[at]) { found.add(ids[at]) }
+  }
+
+  found
+}
+
 fn doubts(progress: Progress, projections: [Projection], has_only_logs: Bool) -> List<Doubt> {
   claim result.is_empty()
     == (progress.stage is not :idle
@@ -480,7 +500,7 @@ spec fn is_up_to_date(watch: Watch, file: OpenFile, consumed: Bytes) -> Bool {
   watch.tracks.get(file.id) is some(track)
     and track.by_size.latest == Sample { consumed, written: file.size }
     and track.by_offset.latest.consumed == consumed
-    and track.by_offset.latest.written >= write_offset(file)
+    and track.by_offset.latest.written >= file.write_offset()
 }
 
 spec fn has_its_estimate(

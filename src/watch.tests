@@ -303,7 +303,8 @@ test "a closed output stays in the quota, unless it was deleted or is on another
   (is_deleted, id, expected) =
     each((false, 1, Verdict.will_not_fit), (true, 1, Verdict.fits), (false, 2, Verdict.fits))
   forecast = halfway(Stated { quota: 90 * megabyte }, at => {
-    first = OpenFile { ..writing(4, "a", at, drive(id, 1000 * megabyte)), is_deleted }
+    // The first is heading for less than the quota, so it leaves no doubt.
+    first = OpenFile { ..writing(4, "a", at * 4 / 5, drive(id, 1000 * megabyte)), is_deleted }
     [if at <= 20 * megabyte { first } else { writing(5, "b", at - 20 * megabyte, roomy) }]
   })
 
@@ -429,6 +430,67 @@ test "an ignored file stays ignored after it's renamed, or after it grows" {
   ])
 
   expect forecast.job.outputs.map(output => output.name) == ["a"]
+}
+
+// The names in doubt after these samples, where a file of over 100 bytes is past the limit.
+fn doubted(samples: [List<OpenFile>]) -> List<Text> {
+  var watch = Watch.new()
+  for files in samples {
+    _ = watch.observe(Snapshot { files, file_size_limit: 100, memory: 0 })
+  }
+
+  watch.closings.in_doubt.keys()
+}
+
+fn unlinked(size: Bytes) -> OpenFile {
+  OpenFile { ..writing(4, "a deleted file", size, roomy), has_path: false, is_deleted: true }
+}
+
+test "an output that's deleted before it's closed is in doubt under its path" {
+  samples: List<List<OpenFile>> = [[writing(4, "a", 50, roomy)], [unlinked(60)], [unlinked(200)]]
+  expect doubted(samples) == []
+  expect doubted(samples + [[]]) == ["a"]
+  expect doubted(samples + [[], [writing(5, "a", 0, roomy)]]) == []
+}
+
+test "a file with no path ends no doubt, even if it's described in the same words" {
+  expect doubted([[unlinked(200)], [unlinked(0)]]) == ["a deleted file"]
+}
+
+test "reading an output back, or opening it under a new name, ends no doubt" {
+  later = each(reading(4, "a", 200, 0), writing(4, "renamed", 200, roomy))
+  expect doubted([[writing(4, "a", 200, roomy)], [], [later]]) == ["a"]
+}
+
+test "a new name is a rename only if the conversion has carried on" {
+  (source, larger) = (reading(3, "in", 1000, 500), writing(4, "b", 300, roomy))
+  before: List<OpenFile> = [source, writing(4, "a", 200, roomy)]
+  expect doubted([before, [source, larger]]) == []
+  expect doubted([before, [reading(5, "next", 1000, 500), larger]]) == ["a"]
+  expect doubted([before, [source, OpenFile { ..writing(4, "b", 10, roomy), size: 300 }]]) == ["a"]
+}
+
+test "a ceiling counts up to the very end of the open input, and no further" {
+  (limit, expected) = each((599, 1), (600, 0))
+  parts: List<OpenFile> = [reading(3, "first", 600, 0), reading(5, "second", 600, 0)]
+  var watch = Watch.new(Stated { inputs: parts.map(part => named(part)) })
+  for at in 0..=10 {
+    files = [reading(3, "first", 600, at * 10), writing(4, "a", at * 10, roomy)]
+    _ = watch.observe(Snapshot { files, file_size_limit: limit, memory: 0 })
+  }
+
+  _ = watch.observe(Snapshot { files: [], file_size_limit: limit, memory: 0 })
+  expect watch.closings.in_doubt.size == expected
+}
+
+test "a log is never in doubt, even if it has an estimate, but an export on standard output is" {
+  (others, expected) = each((1, 0), (0, 1))
+  forecast = halfway(Stated { drive_limit: 10 * megabyte }, at => {
+    files = List.filled(others, writing(4, "a", at / 100, roomy))
+    if at < 40 * megabyte { files + [writing(1, "out", at, roomy)] } else { files }
+  })
+
+  expect forecast.job.doubts.count(doubt => doubt is :closed_after_warning(_)) == expected
 }
 
 test "any snapshots at all can be judged" (snapshots: List<Snapshot>) {

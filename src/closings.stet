@@ -1,0 +1,53 @@
+// Notices when outputs are closed, and remembers those that may be incomplete.
+import ./snapshot { FileId, OpenFile }
+
+// An output, as the last sample saw it.
+pub data Seen {
+  file: OpenFile,
+  name: Text,        // its latest path, which it keeps if it's deleted while it's open
+  is_at_risk: Bool,  // It would be in doubt if it were closed now.
+}
+
+pub type Closings {
+  pub readonly open: Map<FileId, Seen> = Map(),
+  pub readonly in_doubt: Set<Text> = Set(),  // by name, in order of closing
+}
+
+pub fn Closings.new() -> Closings { Closings {} }
+
+pub fn Closings.observe(
+  edit self,
+  outputs: Map<FileId, OpenFile>,
+  at_risk: Set<FileId>,
+  has_new_input: Bool,
+) {
+  closed = @open.filter((id, before) => {
+    not (outputs.get(id) is some(file) and is_same(before.file, file, has_new_input))
+  })
+
+  for _, before in closed {
+    if before.is_at_risk { @in_doubt.add(before.name) }
+  }
+
+  paths = Set.of(outputs.filter_map((_, file) => if file.has_path { file.name } else { none }))
+  @in_doubt.retain(name => not paths.has(name))
+
+  var now = Map<FileId, Seen>()
+  for id, file in outputs {
+    var seen = Seen { file, name: file.name, is_at_risk: at_risk.has(id) }
+    if not file.has_path and not closed.has(id) and @open.get(id) is some(before) {
+      seen.name = before.name
+    }
+
+    now[id] = seen
+  }
+
+  @open = now
+}
+
+// Between two samples, an output may be closed and deleted, and its inode given to a new one. So a
+// new name is only taken for a rename if the conversion has simply carried on.
+fn is_same(before: OpenFile, file: OpenFile, has_new_input: Bool) -> Bool {
+  has_carried_on = file.write_offset() >= before.write_offset() and not has_new_input
+  file.size >= before.size and (file.name == before.name or has_carried_on)
+}
