@@ -10,6 +10,7 @@ import resource
 import signal
 import statistics
 import subprocess
+import threading
 import time
 import traceback
 
@@ -253,6 +254,42 @@ def test_an_export_that_is_given_up_and_deleted():
         later = [report for report in reports if "/next.wav" in report and f"/{name}:" in report]
         doubted = [f"{os.getcwd()}/0.flac{CLOSED}" in report for report in later]
         assert set(doubted) == {name == "1.flac"}, reports
+
+
+def exit_this_thread():
+    ctypes.CDLL(None).pthread_exit(None)
+
+
+def state_of(pid):
+    with open(f"/proc/{pid}/stat") as stat:
+        return stat.read().rpartition(")")[2].split()[0]
+
+
+def test_a_converter_outlives_its_main_thread():
+    """It isn't collected until the watch is over."""
+
+    def convert():
+        source, output = open_input(), create("out.flac")
+        for step in range(200):
+            os.write(output, os.read(source, 200_000)[: 20_000 if step < 100 else None])
+            time.sleep(0.012)
+        os._exit(0)
+
+    def work():
+        threading.Thread(target=convert).start()
+        time.sleep(0.7)
+        exit_this_thread()
+
+    for is_late in (False, True):
+        with converter(work, input_size=40 * MB) as pid:
+            while is_late and state_of(pid) != "Z":
+                time.sleep(0.01)
+            reports, closing = reports_on(pid, 1, "--drive-limit", "15MB", interval="50ms")
+            assert os.path.getsize("out.flac") == 22 * MB
+            again = subprocess.run([os.environ["PROGRAM"], str(pid)], capture_output=True, text=True)
+        assert re.search(r" of 40.0 MB \((9\d|100)\.\d%\)", "".join(reports)), reports
+        assert closing.endswith("The last forecast was: WON'T FIT"), closing
+        assert (again.returncode, again.stderr) == (2, f"willfit: no process {pid} is running\n")
 
 
 def test_a_thousand_outputs_with_odd_names():
