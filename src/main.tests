@@ -1,5 +1,7 @@
 // These tests run the real main on a simulated machine, where a pretend converter keeps the files
 // in /proc/42. Its descriptors are plain files there, and not links.
+import file_details
+import unix { FileControl, FileInfo }
 import server/scenarios {
   CommandResult, HostProcess, main_host, remove_file, run_command, start_command, write_file,
 }
@@ -415,5 +417,80 @@ test "the closing verdict is the last with both files open, or any graver warnin
     if code == 0 {
       expect reported.last_where(heading => heading != "CAN'T TELL") == "FITS"
     }
+  })
+}
+
+// Thread 42 is the main one, which stays listed after it ends.
+type Thread = Int where 42 <= it <= 45
+type Running = List<Thread> where 1 <= it.size <= 3
+type Shifts = List<Running> where 1 <= it.size <= 8
+
+fn stat_of(id: Int, state: Str, threads: Int) -> Text {
+  "{id} (sox) {state} 1 1 1 0 -1 0 0 0 0 0 0 0 0 0 20 0 {threads} 0 {id - 35} 0\n"
+}
+
+// As on Linux, only a running thread's folder shows the converter's files, mounts and memory.
+fn show_threads(running: [Thread], percent: Int) {
+  count = 1 + [43, 44, 45].count(id => running.has(id))
+  for id in 42..=45 {
+    folder = if id == 42 { "/proc/42" } else { "/proc/42/task/{id}" }
+    files: List<(Text, Text)> = [
+      ("stat", stat_of(id, "R", count)),
+      ("status", "VmRSS:\t1 kB\n"),
+      ("limits", "Max file size  30000  unlimited  bytes\n"),
+      ("mountinfo", "1 0 8:1 / /media rw - ext4 /dev/sda1 rw\n"),
+      ("fdinfo/3", "pos:\t{percent * kilobyte}\nflags:\t0100000\nmnt_id:\t1\n"),
+      ("fdinfo/4", "pos:\t{percent * kilobyte / 2}\nflags:\t0100001\nmnt_id:\t1\n"),
+    ]
+
+    for (name, text) in files {
+      if running.has(id) {
+        write_file("{folder}/{name}", text)
+      } else {
+        remove_file("{folder}/{name}")
+      }
+    }
+  }
+
+  for path in ["/proc/42/stat", "/proc/42/task/42/stat"] {
+    write_file(path, stat_of(42, if running.has(42) { "R" } else { "Z" }, count))
+  }
+}
+
+// What's printed about a converter whose threads take these shifts, and then all end. The main one
+// starts alone, and comes back as it would if another thread called exec.
+fn watch_threads(shifts: [Running]) -> Text {
+  var percent = 0
+  show_threads([42], percent)
+  write_to(0)
+  tool = watch_to(0)
+  for running in shifts {
+    in_steps(3, _ => {
+      percent += 3
+      write_to(percent * kilobyte / 2)
+      show_threads(running, percent)
+    })
+
+    expect tool.exit_code() is none
+  }
+
+  show_threads([], percent)
+  expect tool.wait_for_exit(2s) is not none
+  tool.stdout()
+}
+
+test "until the last thread ends, it makes no difference which ones are running" (shifts: Shifts)
+    with scenarios {
+  with_converter(() => {
+    for id in 43..=45 {
+      write_file("/proc/42/task/{id}/comm", "sox\n")
+      main_host().edit_disk(disk => {
+        with Fs, Disk, FileInfo, FileControl = edit disk {
+          file_details.make_symlink("/proc/42/fd", "/proc/42/task/{id}/fd")
+        }
+      })
+    }
+
+    expect watch_threads(shifts) == watch_threads(shifts.map(_ => [42]))
   })
 }
