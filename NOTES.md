@@ -21,6 +21,7 @@
 9. With named inputs that keep their sizes, the total never changes, and closing one never takes
    back what was read.
 10. I'm never told FITS while a closed output is in doubt.
+11. I'm never told that a converter has ended while one of its threads is running.
 
 ## Other rules
 - An output has an estimate once it has been seen to grow at five points in the input, and the part
@@ -64,6 +65,8 @@
   or if they reach none, the one that the high end does. The ceilings' own lines keep a fixed order.
 - With no input open or named, a limit that isn't past, but that the likely size passes, is worded
   `writing would fail, on reaching …`, and its line ends `, would be reached`.
-- The closing verdict doesn't say whether the converter succeeded. One whose main thread exits has
-  ended. For that verdict, a log isn't an open output, and an input that's to come isn't open.
+- For the closing verdict, a log isn't an open output, and an input that's to come isn't open.
+- The ID of any of a converter's threads stands for the converter.
+- If every thread ends before a sample can be taken through it, the watch keeps trying. It exits
+  with 2 if that's still so a second after `--timeout`.
 - Sizes are decimal, so `1MB` is a million bytes, unless the unit has an i, as in `1MiB`.

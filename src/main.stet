@@ -151,7 +151,7 @@ fn follow(converter: Converter, options: Options) -> Verdict {
   deadline = Clock.monotonic() + (options.timeout else forever)
   named = (options.input + options.ignore).map(file => file.path())
   var watch = Watch.new(stated_by(options)), printed: Gist? = none, verdict = Verdict.cannot_tell
-  while converter.look(named) is some(snapshot) {
+  while converter.look(named, deadline) is some(snapshot) {
     invariant is_standing(verdict) and closing_verdict.calls.size == Watch.observe.calls.size
     invariant if verdict is :fits or printed?.verdict == Verdict.fits {
       announce(verdict: :fits) returned _ and is_every_warning_lifted()

@@ -1,10 +1,10 @@
 // These tests run the real main on a simulated machine, where a pretend converter keeps the files
 // in /proc/42. Its descriptors are plain files there, and not links.
 import file_details
-import unix { FileControl, FileInfo }
 import server/scenarios {
   CommandResult, HostProcess, main_host, remove_file, run_command, start_command, write_file,
 }
+import unix { FileControl, FileInfo }
 
 const kilobyte = 1000
 
@@ -482,14 +482,15 @@ fn watch_threads(shifts: [Running]) -> Text {
 test "until the last thread ends, it makes no difference which ones are running" (shifts: Shifts)
     with scenarios {
   with_converter(() => {
-    for id in 43..=45 {
-      write_file("/proc/42/task/{id}/comm", "sox\n")
-      main_host().edit_disk(disk => {
-        with Fs, Disk, FileInfo, FileControl = edit disk {
-          file_details.make_symlink("/proc/42/fd", "/proc/42/task/{id}/fd")
+    main_host().edit_disk(disk => {
+      for id in 43..=45 { disk.write_file("/proc/42/task/{id}/fd/.keep", "") }
+      with Fs, Disk, FileInfo, FileControl = edit disk {
+        for id in 43..=45 {
+          file_details.make_symlink("/proc/42/fd/3", "/proc/42/task/{id}/fd/3")
+          file_details.make_symlink("/proc/42/fd/4", "/proc/42/task/{id}/fd/4")
         }
-      })
-    }
+      }
+    })
 
     expect watch_threads(shifts) == watch_threads(shifts.map(_ => [42]))
   })

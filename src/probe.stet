@@ -1,6 +1,7 @@
 // Looks at another process through /proc. Its files are only ever examined, and never opened.
 import file_details
 import io
+import tasks
 import unix { Metadata }
 import ./fit { BlockSize, Bytes }
 import ./procfs { Descriptor, Mount, Status }
@@ -10,10 +11,13 @@ pub type Pid = Int where it >= 1, "has to be a process ID"
 
 pub type Converter { pub readonly pid: Pid, pub readonly name: Text, start_time: Int }
 
-// Returns none if no such process is running.
-pub fn find(pid: Pid) -> Converter? {
-  status = try status_of(pid)
-  Converter { pid, name: status.name, start_time: status.start_time }
+// Returns none if no such process is running. A thread's ID, as htop lists, stands for its process.
+pub fn find(id: Pid) -> Converter? {
+  details = try unless_gone("/proc/{id}/status", path => io.read(path))
+  pid = Pid.of(procfs.parse_process_id(details.utf8_lossy()) else id) else return none
+  status = try status_in("/proc/{pid}")
+  converter = Converter { pid, name: status.name, start_time: status.start_time }
+  if have_all_ended(converter.threads(), converter.threads()) { none } else { converter }
 }
 
 pub fn identify(path: Path) -> NamedFile {
@@ -24,25 +28,82 @@ pub fn identify(path: Path) -> NamedFile {
   NamedFile { id: id_of(metadata), name: path.display(), size }
 }
 
-// Returns none once the process has ended.
-pub fn Converter.look(self, named: [Path]) -> Snapshot? {
-  // A process can end in the middle of a look, which then fails or sees only some of its files.
-  seen = snapshot_of(@pid, named) catch e {
-    if @is_running() { fail e } else { return none }
-  }
+// Returns none once the last thread has ended. If the thread that it's looking through ends, it
+// tries another, and fails if that's still going on well after the deadline.
+pub fn Converter.look(self, named: [Path], deadline: MonotonicTime) -> Snapshot? {
+  loop {
+    threads = @threads()
+    running = threads.filter(thread => not thread.status.has_ended)
 
-  if @is_running() { seen } else { none }
+    // The oldest is the likeliest to last.
+    if running.min_by(thread => thread.status.start_time) is some(thread) {
+      if @look_through(thread, named) is some(snapshot) { return snapshot }
+    } else if have_all_ended(threads, @threads()) {
+      return none
+    }
+
+    if Clock.monotonic() - deadline > 1s or tasks.sleep(1ms) is not :woke {
+      fail io.error("/proc/{@pid}/task", :busy)
+    }
+  }
 }
 
-fn Converter.is_running(self) -> Bool { status_of(@pid)?.start_time == @start_time }
+data Thread { id: Int, status: Status }
 
-fn status_of(pid: Pid) -> Status? {
-  status = parsed("/proc/{pid}/stat", text => procfs.parse_stat(text)) catch e {
-    // If the process is reaped between the open and the read, the reason isn't `missing`.
-    if io.exists("/proc/{pid}/stat") { fail e } else { return none }
+// A process's files, mounts and memory only show in the folder of a thread that's running.
+fn Converter.folder_of(self, thread: Int) -> Path {
+  if thread == @pid { "/proc/{@pid}" } else { "/proc/{@pid}/task/{thread}" }
+}
+
+// A thread can end in the middle of a look, which then fails or sees only some of the files.
+fn Converter.look_through(self, thread: Thread, named: [Path]) -> Snapshot? {
+  seen = snapshot_of(@folder_of(thread.id), named) catch e {
+    if @is_running(thread) { fail e } else { return none }
   }
 
-  if status.has_ended { none } else { status }
+  if @is_running(thread) { seen } else { none }
+}
+
+fn Converter.is_running(self, thread: Thread) -> Bool {
+  status = status_in(@folder_of(thread.id)) else return false
+  not status.has_ended and status.start_time == thread.status.start_time
+}
+
+// The main thread, and the others too if it has ended. It's there until the process is collected.
+fn Converter.threads(self) -> List<Thread> {
+  status = status_in(@folder_of(@pid)) else return []
+  if status.start_time != @start_time { return [] }
+  var threads: List<Thread> = [Thread { id: @pid, status }]
+  if not status.has_ended { return threads }
+
+  names = unless_gone("/proc/{@pid}/task", path => io.list_names(path)) else return []
+  for id in names.filter_map(name => name.to_int()) {
+    if id != @pid and status_in(@folder_of(id)) is some(other) {
+      threads.push(Thread { id, status: other })
+    }
+  }
+
+  threads
+}
+
+// One listing isn't enough, since a thread can start another and end while it's being made. But if
+// two are the same, the kernel's count was taken between them, and shows any that both left out.
+fn have_all_ended(first: [Thread], second: [Thread]) -> Bool {
+  main = second.first() else return true
+  first == second
+    and second.all(thread => thread.status.has_ended)
+    and main.status.thread_count <= second.size
+}
+
+fn status_in(folder: Path) -> Status? {
+  unless_gone("{folder}/stat", path => parsed(path, text => procfs.parse_stat(text)))
+}
+
+// If a process or a thread goes between the open and the read, the reason isn't `missing`.
+fn unless_gone<T: Owned>(path: Path, read: fn(Path) -> T fails io.Error) -> T? {
+  read(path) catch e {
+    if io.exists(path) { fail e } else { return none }
+  }
 }
 
 fn parsed<T: Owned>(path: Path, parse: fn(Str) -> T?) -> T {
@@ -51,16 +112,16 @@ fn parsed<T: Owned>(path: Path, parse: fn(Str) -> T?) -> T {
 
 // The order matters while the converter runs on. With offsets read before sizes, and sizes before
 // free space, whatever it writes meanwhile makes the forecast more cautious and not less.
-fn snapshot_of(pid: Pid, named: [Path] = []) -> Snapshot {
-  handles = io.list_names("/proc/{pid}/fd")
+fn snapshot_of(folder: Path, named: [Path] = []) -> Snapshot {
+  handles = io.list_names("{folder}/fd")
     .filter_map(name => name.to_int())
     .sorted()
-    .filter_map(number => unless_closed(() => handle_of(pid, number)))
-  mounts = parsed("/proc/{pid}/mountinfo", text => procfs.parse_mountinfo(text))
+    .filter_map(number => unless_closed(() => handle_of(folder, number)))
+  mounts = parsed("{folder}/mountinfo", text => procfs.parse_mountinfo(text))
   Snapshot {
-    files: handles.filter_map(handle => unless_closed(() => measure(pid, handle, mounts))),
-    file_size_limit: parsed("/proc/{pid}/limits", text => procfs.parse_limits(text)).file_size,
-    memory: parsed("/proc/{pid}/status", text => procfs.parse_memory(text)),
+    files: handles.filter_map(handle => unless_closed(() => measure(folder, handle, mounts))),
+    file_size_limit: parsed("{folder}/limits", text => procfs.parse_limits(text)).file_size,
+    memory: parsed("{folder}/status", text => procfs.parse_memory(text)),
     named: named.filter_map(path => file_at(path)),
   }
 }
@@ -75,8 +136,8 @@ fn unless_closed<T: Owned>(examine: fn() -> T? fails io.Error) -> T? {
 }
 
 // The kernel's link reaches the open file itself, even if that was deleted, or is in a container.
-fn link_to(pid: Pid, number: Int) -> Path {
-  link: Path = "/proc/{pid}/fd/{number}"
+fn link_to(folder: Path, number: Int) -> Path {
+  link: Path = "{folder}/fd/{number}"
   link.any_links()
 }
 
@@ -85,16 +146,16 @@ data Handle { number: Int, id: FileId, descriptor: Descriptor }
 fn id_of(metadata: Metadata) -> FileId { FileId { device: metadata.device, inode: metadata.inode } }
 
 // Returns none for anything but a regular file.
-fn handle_of(pid: Pid, number: Int) -> Handle? {
-  metadata = try file_details.metadata(link_to(pid, number), follow: true)
+fn handle_of(folder: Path, number: Int) -> Handle? {
+  metadata = try file_details.metadata(link_to(folder, number), follow: true)
   if metadata.kind is not :file { return none }
-  descriptor = parsed("/proc/{pid}/fdinfo/{number}", text => procfs.parse_fdinfo(text))
+  descriptor = parsed("{folder}/fdinfo/{number}", text => procfs.parse_fdinfo(text))
   Handle { number, id: id_of(metadata), descriptor }
 }
 
 // Returns none if the descriptor now stands for another file, or for one that's only memory.
-fn measure(pid: Pid, handle: Handle, mounts: Map<Int, Mount>) -> OpenFile? {
-  link = link_to(pid, handle.number)
+fn measure(folder: Path, handle: Handle, mounts: Map<Int, Mount>) -> OpenFile? {
+  link = link_to(folder, handle.number)
 
   // This comes before the check below, so that it isn't the path of the descriptor's next file.
   path: Text? = if Disk.real_path(link) is :ok(found) { found } else { none }

@@ -1,10 +1,12 @@
 // Parses the files in /proc/PID. Each parser returns none if the text isn't as proc(5) describes.
 import ./fit { Bytes }
 
+// Of one thread. A process's own `stat` is that of its main thread.
 pub data Status {
   name: Text,
   start_time: Int,  // tells this process from a later one that's given the same ID
   has_ended: Bool,
+  thread_count: Int,  // in the whole process, with any that have ended but are still listed
 }
 
 const exiting_flag = 0x4  // PF_EXITING, which is set before a process's files are closed
@@ -20,6 +22,7 @@ pub fn parse_stat(text: Str) -> Status? {
     name,
     start_time: try (try fields.get(19)).to_int(),
     has_ended: state == "Z" or state == "X" or (flags & exiting_flag) != 0,
+    thread_count: try (try fields.get(17)).to_int(),
   }
 }
 
@@ -31,6 +34,9 @@ fn value_of(text: Str, label: Str) -> Str? {
 
   none
 }
+
+// The process that a thread belongs to, from its `status`.
+pub fn parse_process_id(text: Str) -> Int? { (try value_of(text, "Tgid:")).to_int() }
 
 // The bytes that the process has in RAM and in swap, from its `status`. The lines are left out for
 // a process that has no memory of its own.

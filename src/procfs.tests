@@ -5,11 +5,11 @@ fn stat_line(name: Str, state: Str, flags: Int) -> Text {
 test "a process may have any name" (name: Text) {
   for each in [name, "a) Z (b", "\n"] {
     expect parse_stat(stat_line(each, "S", 4194304))
-      == Status { name: each, start_time: 15150, has_ended: false }
+      == Status { name: each, start_time: 15150, has_ended: false, thread_count: 1 }
   }
 }
 
-test "a process has ended once it begins to exit, but not when it's only stopped" {
+test "a thread has ended once it begins to exit, but not when it's only stopped" {
   expect parse_stat(stat_line("sox", "Z", 4194304))?.has_ended == true
   expect parse_stat(stat_line("sox", "R", 4194308))?.has_ended == true
   expect parse_stat(stat_line("sox", "T", 4194304))?.has_ended == false

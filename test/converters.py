@@ -292,6 +292,25 @@ def test_a_converter_outlives_its_main_thread():
         assert (again.returncode, again.stderr) == (2, f"willfit: no process {pid} is running\n")
 
 
+def test_each_thread_starts_the_next_and_ends():
+    def convert(source, output):
+        piece = os.read(source, 20_000)
+        if not piece:
+            os._exit(0)
+        os.write(output, piece[:10_000])
+        time.sleep(0.001)
+        threading.Thread(target=convert, args=(source, output)).start()
+
+    def work():
+        convert(open_input(), create("out.flac"))
+        exit_this_thread()
+
+    with converter(work, input_size=20 * MB) as pid:
+        reports, _ = reports_on(pid, 1, "--drive-limit", "5MB", interval="1ms")
+        assert os.path.getsize("out.flac") == 10 * MB, reports
+    assert "was closed" not in "".join(reports), reports
+
+
 def test_a_thousand_outputs_with_odd_names():
     def work():
         source = open_input()
