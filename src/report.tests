@@ -144,6 +144,28 @@ test "a limit that's already past has no point, but one that's met exactly does"
   expect lines[4].ends_with("), already past")
 }
 
+test "the quota's line gives the stated quota, and counts the closed outputs as needed" {
+  growth = fit.Growth { low: 4_900_000, likely: 5_000_000, high: 5_700_000 }
+  half = 5 * megabyte
+  job = fit.Job {
+    outputs: [
+      fit.Output { name: "3.flac", drive: 0, size: half, written: half, allocated: half, growth },
+    ],
+    drives: [
+      fit.Drive {
+        name: "/",
+        block_size: 1000,
+        free: none,
+        quota: 15 * megabyte,
+        finished: 30 * megabyte,
+      },
+    ],
+  }
+
+  expect ceiling_line(job.ceilings()[0], Forecast { ..after(20, 60), job })
+    == "ceiling  the quota on /: 15.0 MB, needs 40.0 MB (39.9 MB to 40.7 MB), already past"
+}
+
 test "passing a limit is news, even within a tenth of the input" {
   expect gist(after(21, 60, 11 * megabyte)) != gist(after(22, 60, 11 * megabyte))
 }
