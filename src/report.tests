@@ -261,6 +261,36 @@ test "no report gives a point for a limit that's past, or when there's no input"
   }
 }
 
+// Each output is written for ten samples, at its own pace, and the last is halfway through. They
+// have one name, so that none is left in doubt.
+test "every ceiling's line gives the size that was stated or read, and all that counts against it" (
+  earlier: List<Blocks>,
+  pace: Pace,
+  room: Room,
+) {
+  limit = room * 1000
+  var watch = Watch.new(Stated { drive_limit: limit, quota: limit }), lines = List<Text>()
+  for at, gain in earlier.map(each => Int(each)) + [pace] {
+    for step in 0..=10 {
+      files: List<OpenFile> = [
+        reading(3, "in", earlier.size * 10_000 + 20_000, at * 10_000 + step * 1000),
+        writing(4 + at, "out", gain * step * 1000, drive(1, limit)),
+      ]
+
+      lines = watch.lines_on(files, limit)
+    }
+  }
+
+  stated = ": {size(limit)}, needs"
+  (final, closed) = (pace * 20_000, earlier.sum() * 10_000)
+  expect lines[3..].map(line => line.cut_text(" (").0) == [
+    "  ceiling  the free space on /drive1{stated} {size(final / 2)}",
+    "  ceiling  the quota on /drive1{stated} {size(closed + final)}",
+    "  ceiling  the process's file size limit for out{stated} {size(final)}",
+    "  ceiling  the drive's file size limit for out{stated} {size(final)}",
+  ]
+}
+
 // A steady job with two outputs, which each gain a few blocks for each 1000 bytes of input. No
 // ceiling is low enough to be reached in the tenth that's watched.
 type Pace = Int where 1 <= it <= 4
