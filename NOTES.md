@@ -57,8 +57,8 @@
 - Holes in an output count as needed at the high end. At the other two, only those ahead of the
   writing do.
 - `--quota` counts a closed output at the size that it was last seen to have. A drive with no open
-  output isn't judged, and nor is a closed output's size.
-- The quota's line gives what's left of it after the closed outputs, which may be less than nothing.
+  output isn't judged.
+- The quota's line gives the stated quota, and each of its needs includes the closed outputs.
 - A file may reach a limit on its size exactly. A quota is past when the space that's allocated is
   over it. Free space is never called past.
 - The first ceiling is one that's already past, or else the one that the likely sizes reach first,

@@ -106,10 +106,11 @@ pub type Kind = free_space | quota | process_limit | drive_limit
 // Something that a group of outputs has to stay under together.
 pub data Ceiling {
   kind: Kind,
-  name: Text,  // of the drive, or of the one output for a limit on a file's size
-  room: Int,
+  name: Text,   // of the drive, or of the one output for a limit on a file's size
+  room: Bytes,  // as it was read or stated
   block_size: BlockSize,
   outputs: List<Output>,
+  finished: Bytes = 0,  // what closed outputs have taken of a quota
 }
 
 // How much of the ceiling's room one output takes.
@@ -125,9 +126,9 @@ fn Ceiling.share(self, output: Output, case: Case, point: Point) -> i128 {
 }
 
 fn Ceiling.demand_at(self, case: Case, point: Point) -> i128 {
-  claim result == @outputs.sum(output => share_at(self, output, case, point.ahead, point.remaining))
+  claim result == demand_of(self, case, point.ahead, point.remaining)
 
-  @outputs.sum(output => @share(output, case, point))
+  @finished + @outputs.sum(output => @share(output, case, point))
 }
 
 pub fn Ceiling.demand(self, case: Case) -> i128 { @demand_at(case, the_end) }
@@ -144,9 +145,8 @@ pub fn Ceiling.is_already_past(self) -> Bool {
   claim result == is_exceeded(self)
   claim if result { @is_passed(:low) }
 
-  @kind is not :free_space
-    and @outputs.sum(output => i128(if @kind is :quota { output.allocated } else { output.size }))
-      > @room
+  held = @outputs.sum(output => i128(if @kind is :quota { output.allocated } else { output.size }))
+  @kind is not :free_space and @finished + held > @room
 }
 
 fn Ceiling.is_passed_at(self, case: Case, ahead: Bytes, remaining: Bytes) -> Bool {
@@ -198,15 +198,15 @@ fn Job.drive_ceilings(self, at: Size) -> List<Ceiling> {
   }
 
   drive = @drives[at]
-  (name, block_size) = (drive.name, drive.block_size)
+  (name, block_size, finished) = (drive.name, drive.block_size, drive.finished)
   outputs = @outputs.filter(output => output.drive == at)
   var ceilings = List<Ceiling>()
   if drive.free is some(room) {
     ceilings.push(Ceiling { kind: :free_space, name, room, block_size, outputs })
   }
 
-  if drive.quota is some(quota) {
-    ceilings.push(Ceiling { kind: :quota, name, room: quota - drive.finished, block_size, outputs })
+  if drive.quota is some(room) {
+    ceilings.push(Ceiling { kind: :quota, name, room, block_size, outputs, finished })
   }
 
   ceilings
@@ -285,6 +285,10 @@ pub fn Job.verdict(self) -> Verdict {
       and (if is_overrun(ceiling, :likely) { is_overrun(ceiling, :high) })
   } by {
     higher_overruns_sooner(ceiling, 0, 0)
+  }
+
+  prove every ceiling in ceilings {
+    if is_exceeded(ceiling) { is_overrun(ceiling, :low) }
   }
 
   if ceilings.any(ceiling => ceiling.is_passed(:high)) {
@@ -433,7 +437,7 @@ spec fn highest_share(ceiling: Ceiling, output: Output) -> Int {
 }
 
 spec fn is_cleared(ceiling: Ceiling) -> Bool {
-  ceiling.outputs.sum(output => highest_share(ceiling, output)) <= ceiling.room
+  ceiling.finished + ceiling.outputs.sum(output => highest_share(ceiling, output)) <= ceiling.room
 }
 
 // Which ceilings a job has, and whose name, room and outputs each one carries.
@@ -441,8 +445,8 @@ spec fn is_cleared(ceiling: Ceiling) -> Bool {
 spec fn is_ceiling_on_drive(ceiling: Ceiling, job: Job, at: Int) -> Bool {
   drive = job.drives.get(at) else return false
   has_its_room = match ceiling.kind {
-    :free_space => drive.free is some(free) and ceiling.room == free
-    :quota => drive.quota is some(quota) and ceiling.room == quota - drive.finished
+    :free_space => drive.free == ceiling.room and ceiling.finished == 0
+    :quota => drive.quota == ceiling.room and ceiling.finished == drive.finished
     :process_limit | :drive_limit => false
   }
 
@@ -464,6 +468,7 @@ spec fn is_ceiling_on_file(ceiling: Ceiling, job: Job, output: Output) -> Bool {
     and ceiling.name == output.name
     and ceiling.block_size == drive.block_size
     and ceiling.outputs == [output]
+    and ceiling.finished == 0
 }
 
 spec fn is_ceiling_of(ceiling: Ceiling, job: Job) -> Bool {
@@ -473,10 +478,11 @@ spec fn is_ceiling_of(ceiling: Ceiling, job: Job) -> Bool {
 
 // What "already past" means. Free space is what's left, so nothing is ever past that.
 spec fn is_exceeded(ceiling: Ceiling) -> Bool {
+  left = ceiling.room - ceiling.finished
   match ceiling.kind {
     :free_space => false
-    :quota => ceiling.outputs.sum(output => output.allocated) > ceiling.room
-    :process_limit | :drive_limit => ceiling.outputs.sum(output => output.size) > ceiling.room
+    :quota => ceiling.outputs.sum(output => output.allocated) > left
+    :process_limit | :drive_limit => ceiling.outputs.sum(output => output.size) > left
   }
 }
 
@@ -511,8 +517,13 @@ spec fn share_at(ceiling: Ceiling, output: Output, case: Case, ahead: Int, remai
   }
 }
 
+spec fn demand_of(ceiling: Ceiling, case: Case, ahead: Int, remaining: Int) -> Int {
+  ceiling.finished
+    + ceiling.outputs.sum(output => share_at(ceiling, output, case, ahead, remaining))
+}
+
 spec fn is_overrun_at(ceiling: Ceiling, case: Case, ahead: Int, remaining: Int) -> Bool {
-  ceiling.outputs.sum(output => share_at(ceiling, output, case, ahead, remaining)) > ceiling.room
+  demand_of(ceiling, case, ahead, remaining) > ceiling.room
 }
 
 spec fn is_overrun(ceiling: Ceiling, case: Case) -> Bool { is_overrun_at(ceiling, case, 0, 0) }
