@@ -21,11 +21,34 @@ pub fn Closings.observe(
   at_risk: Set<FileId>,
   has_new_input: Bool,
 ) {
+  claim every name: Text {
+    @in_doubt.has(name)
+      == (not is_open_at(name, outputs)
+        and ((old @in_doubt).has(name) or any id, before in old @open {
+          before.name == name
+            and before.is_at_risk
+            and not (outputs.get(id) is some(file) and is_same(before.file, file, has_new_input))
+        }))
+  }
+
+  claim every id, file in outputs {
+    @open.get(id) is some(seen)
+      and seen.file == file
+      and seen.is_at_risk == at_risk.has(id)
+      and if file.has_path { seen.name == file.name }
+  }
+
   closed = @open.filter((id, before) => {
     not (outputs.get(id) is some(file) and is_same(before.file, file, has_new_input))
   })
 
   for _, before in closed {
+    invariant every name: Text {
+      @in_doubt.has(name)
+        == ((old @in_doubt).has(name)
+          or any id, done in closed { done.name == name and done.is_at_risk and not _rest.has(id) })
+    }
+
     if before.is_at_risk { @in_doubt.add(before.name) }
   }
 
@@ -50,4 +73,8 @@ pub fn Closings.observe(
 fn is_same(before: OpenFile, file: OpenFile, has_new_input: Bool) -> Bool {
   has_carried_on = file.write_offset() >= before.write_offset() and not has_new_input
   file.size >= before.size and (file.name == before.name or has_carried_on)
+}
+
+spec fn is_open_at(path: Text, outputs: Map<FileId, OpenFile>) -> Bool {
+  any _, file in outputs { file.has_path and file.name == path }
 }

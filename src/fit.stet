@@ -382,6 +382,8 @@ pub fn Job.failures(self) -> List<Failure> {
 // bytes have been read. They pass one that's already past at once.
 pub fn Job.stopped_within(self, ahead: Bytes) -> List<Bool> {
   require ahead <= @remaining
+  claim result.size == @outputs.size
+  claim every at, output in @outputs { result[at] == is_stopped_within(self, output, ahead) }
 
   is_full = List.filled_by(@drives.size, at => @passes_any(@drive_ceilings(at), ahead))
   @outputs.map(output => is_full[output.drive] or @passes_any(@file_ceilings(output), ahead))
@@ -547,6 +549,26 @@ proof fn an_overrun_lasts(ceiling: Ceiling, case: Case, from: Bytes, to: Bytes, 
   require from <= to <= remaining
   claim if is_overrun_at(ceiling, case, from, remaining) {
     is_overrun_at(ceiling, case, to, remaining) and is_overrun(ceiling, case)
+  }
+}
+
+pub spec fn is_stopped_within(job: Job, output: Output, ahead: Int) -> Bool {
+  any ceiling: Ceiling {
+    (is_ceiling_on_drive(ceiling, job, output.drive) or is_ceiling_on_file(ceiling, job, output))
+      and is_overrun_at(ceiling, :likely, ahead, job.remaining)
+  }
+}
+
+// That's the same as a report calling the ceiling already past, or giving a likely point that's no
+// further ahead.
+pub proof fn stopping_goes_by_the_likely_point(failure: Failure, ahead: Bytes, remaining: Bytes) {
+  require has_its_points(failure, remaining), ahead <= remaining
+  claim is_overrun_at(failure.ceiling, :likely, ahead, remaining)
+    == (is_exceeded(failure.ceiling) or (failure.likely is some(point) and point <= ahead))
+
+  an_overrun_lasts(failure.ceiling, :likely, ahead, remaining, remaining)
+  if failure.likely is some(point) and point <= ahead {
+    an_overrun_lasts(failure.ceiling, :likely, point, ahead, remaining)
   }
 }
 

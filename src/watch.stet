@@ -132,6 +132,35 @@ pub fn Watch.observe(edit self, snapshot: Snapshot) -> Forecast {
     }
   }
 
+  // An output that's heading for a ceiling is marked, unless it may be a log.
+  claim if succeeds {
+    every each in result.projections {
+      if fit.is_stopped_within(result.job, each.output, result.progress.left_open)
+          and not is_standard_stream(each.file.id, snapshot.files) {
+        @closings.open.get(each.file.id) is some(seen)
+          and seen.is_at_risk
+          and seen.file == each.file
+      }
+    }
+  }
+
+  // If it's then gone or smaller, it's in doubt until its path is open for writing again.
+  claim if succeeds {
+    every id, seen in (old @closings).open {
+      if seen.is_at_risk and is_gone(id, seen.file.size, snapshot) {
+        @closings.in_doubt.has(seen.name) or is_written_at(seen.name, snapshot)
+      }
+    }
+  }
+
+  claim if succeeds {
+    every name in (old @closings).in_doubt {
+      @closings.in_doubt.has(name) or is_written_at(name, snapshot)
+    }
+  }
+
+  claim if succeeds and result.job.verdict() is :fits { @closings.in_doubt.is_empty() }
+
   // With named inputs that keep their sizes, the total never changes, and nothing that was read is
   // taken back unless a reader goes back.
   spec named = snapshot.files.filter(file => (old @inputs).has_named(file.id))
@@ -153,8 +182,16 @@ pub fn Watch.observe(edit self, snapshot: Snapshot) -> Forecast {
     if is_open_output(self, file, snapshot) { outputs.has(file.id) }
   }
 
+  prove every id, file in outputs {
+    file.id == id and file.is_writable() and snapshot.files.has(file)
+  }
+
   @remember_ignored(snapshot)
   sources = files.filter(file => @is_input(file, outputs))
+  prove if keep_sizes {
+    every file in sources { named.has(file) }
+  }
+
   has_new_input = sources.any(file => not @inputs.is_open(file.id))
   progress = @inputs.observe(sources, snapshot.named)
   @follow(outputs, progress.consumed)
@@ -162,8 +199,14 @@ pub fn Watch.observe(edit self, snapshot: Snapshot) -> Forecast {
   prove every id in logs { is_standard_stream(id, snapshot.files) }
   var forecast = @forecast(snapshot, progress, outputs.values(), logs)
   @closings.observe(outputs, at_risk(forecast, outputs.keys(), logs), has_new_input)
+  spec open_only = forecast.job
   forecast.job.doubts =
     @closings.in_doubt.map(name => Doubt.closed_after_warning(name)) + forecast.job.doubts
+  prove every output in open_only.outputs {
+    fit.is_stopped_within(forecast.job, output, forecast.progress.left_open)
+      == fit.is_stopped_within(open_only, output, forecast.progress.left_open)
+  }
+
   prove every file in snapshot.files {
     if outputs.position(file.id) is some(at) { forecast.projections[at].file.id == file.id }
   }
@@ -413,6 +456,12 @@ fn project(
 
 // The outputs that would be in doubt if they were closed now. `ids` are in the job's order.
 fn at_risk(forecast: Forecast, ids: [FileId], logs: Set<FileId>) -> Set<FileId> {
+  claim every at, output in forecast.job.outputs {
+    if fit.is_stopped_within(forecast.job, output, forecast.progress.left_open) {
+      ids.get(at) is some(id) and (result.has(id) or logs.has(id))
+    }
+  }
+
   var found = Set<FileId>()
   for at, is_stopped in forecast.job.stopped_within(forecast.progress.left_open) {
     if is_stopped and not logs.has(ids[at]) { found.add(ids[at]) }
@@ -522,6 +571,16 @@ spec fn has_its_estimate(
     none => projection.basis is :nothing_yet
       or (projection.basis is :log and output.growth == trend.rough_growth(progress.remaining))
   }
+}
+
+spec fn is_gone(id: FileId, size: Bytes, snapshot: Snapshot) -> Bool {
+  every file in snapshot.files {
+    if file.id == id and file.is_writable() { file.size < size }
+  }
+}
+
+spec fn is_written_at(path: Text, snapshot: Snapshot) -> Bool {
+  any file in snapshot.files { file.is_writable() and file.has_path and file.name == path }
 }
 
 spec fn is_standard_stream(id: FileId, files: [OpenFile]) -> Bool {
