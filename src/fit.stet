@@ -170,6 +170,7 @@ pub fn Ceiling.failure_point(self, case: Case, remaining: Bytes) -> Bytes? {
   if not @is_passed_at(case, remaining, remaining) { return none }
   var first = 0, last = remaining
   while first < last {
+    // The ceiling is passed at `last`, and isn't yet just before `first`.
     invariant 0 <= first <= last <= remaining and @is_passed_at(case, last, remaining)
     invariant first == 0 or not @is_passed_at(case, first - 1, remaining)
 
@@ -567,9 +568,6 @@ pub proof fn stopping_goes_by_the_likely_point(failure: Failure, ahead: Bytes, r
     == (is_exceeded(failure.ceiling) or (failure.likely is some(point) and point <= ahead))
 
   an_overrun_lasts(failure.ceiling, :likely, ahead, remaining, remaining)
-  if failure.likely is some(point) and point <= ahead {
-    an_overrun_lasts(failure.ceiling, :likely, point, ahead, remaining)
-  }
 }
 
 // What a failure's points are, and which failure comes first.
@@ -614,11 +612,6 @@ pub proof fn nothing_fails_before_the_first_point(job: Job, ceiling: Ceiling, ah
   case: Case = if first.likely is none { :high } else { :likely }
   an_overrun_lasts(ceiling, case, ahead, job.remaining, job.remaining)
   higher_overruns_sooner(ceiling, 0, 0)
-  if failures.find_where(failure => failure.ceiling == ceiling) is some(at) {
-    prove has_its_points(failures[at], job.remaining)
-    prove at == 0 or may_come_before(first, failures[at])
-    prove not is_exceeded(first.ceiling)
-  }
 }
 
 // A range never runs backward, and only its later end can be "never".
