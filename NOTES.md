@@ -1,6 +1,10 @@
 # Notes
 
 ## Open questions
+- **Should an output stay in doubt if its input is closed first?** Only the last sample that saw it
+  open counts, as was asked. If a converter gives up short of a limit, closes its input, and is
+  sampled before it closes the output, nothing is left to read and no ceiling is passed. So there's
+  no doubt, and a later file can end with FITS and exit code 0.
 - **When is a new name a rename, and when a new file?** An output can be deleted and its inode given
   to the next one between two samples, and only opening the file would show that. I take it for a
   rename if the file is no smaller, its offset hasn't gone back and no other input has been opened.
@@ -66,7 +70,8 @@
 - With no input open or named, a limit that isn't past, but that the likely size passes, is worded
   `writing would fail, on reaching …`, and its line ends `, would be reached`.
 - For the closing verdict, a log isn't an open output, and an input that's to come isn't open.
-- The ID of any of a converter's threads stands for the converter.
+- The ID of any of a converter's threads stands for the converter. Its threads are taken to share
+  their open files.
 - If every thread ends before a sample can be taken through it, the watch keeps trying. It exits
   with 2 if that's still so a second after `--timeout`.
 - Sizes are decimal, so `1MB` is a million bytes, unless the unit has an i, as in `1MiB`.
