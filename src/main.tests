@@ -4,6 +4,7 @@ import file_details
 import server/scenarios {
   CommandResult, HostProcess, main_host, remove_file, run_command, start_command, write_file,
 }
+import sim
 import unix { FileControl, FileInfo }
 
 const kilobyte = 1000
@@ -481,6 +482,8 @@ fn watch_threads(shifts: [Running]) -> Text {
 
 test "until the last thread ends, it makes no difference which ones are running" (shifts: Shifts)
     with scenarios {
+  // Otherwise each read takes time, and the two watches drift apart from the converter's steps.
+  sim.set_max_delay(0ms)
   with_converter(() => {
     main_host().edit_disk(disk => {
       for id in 43..=45 { disk.write_file("/proc/42/task/{id}/fd/.keep", "") }

@@ -286,7 +286,8 @@ def test_a_converter_outlives_its_main_thread():
                 time.sleep(0.01)
             reports, closing = reports_on(pid, 1, "--drive-limit", "15MB", interval="50ms")
             assert os.path.getsize("out.flac") == 22 * MB
-            again = subprocess.run([os.environ["PROGRAM"], str(pid)], capture_output=True, text=True)
+            command = [os.environ["PROGRAM"], str(pid)]
+            again = subprocess.run(command, capture_output=True, text=True, timeout=50)
         assert re.search(r" of 40.0 MB \((9\d|100)\.\d%\)", "".join(reports)), reports
         assert closing.endswith("The last forecast was: WON'T FIT"), closing
         assert (again.returncode, again.stderr) == (2, f"willfit: no process {pid} is running\n")
