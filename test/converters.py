@@ -227,7 +227,7 @@ def test_an_export_that_is_closed_at_its_limit():
 
     with converter(work, input_size=40 * MB) as pid:
         reports, closing = reports_on(pid, 4, interval="50ms")
-    doubted = [it.startswith(f"CAN'T TELL: {os.getcwd()}/out.flac{CLOSED}") for it in reports[:-1]]
+    doubted = [it.startswith(f"CAN'T TELL: {os.getcwd()}/out.flac{CLOSED}") for it in reports]
     first = doubted.index(True)
     assert reports[first - 1].startswith("WON'T FIT") and all(doubted[first:]), reports
     assert closing.endswith("The last forecast was: CAN'T TELL"), closing
