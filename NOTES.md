@@ -1,19 +1,20 @@
 # Notes
 
 ## Open questions
-- **Should an output stay in doubt if its input is closed first?** Only the last sample that saw it
-  open counts, as was asked. If a converter gives up short of a limit, closes its input, and is
-  sampled before it closes the output, nothing is left to read and no ceiling is passed. So there's
-  no doubt, and a later file can end with FITS and exit code 0.
-- **When is a new name a rename, and when a new file?** An output can be deleted and its inode given
-  to the next one between two samples, and only opening the file would show that. I take it for a
-  rename if the file is no smaller, its offset hasn't gone back and no other input has been opened.
-  So a replacement that overtakes the old file within one interval, on the same input, leaves no
-  doubt. And a file that's renamed under a warning just as its header is mended leaves a false one.
+- **Should the open reel be expected to get a kind that it hasn't opened yet?** The ticket gives
+  every kind only to inputs to come. I also give them to the open one until its first export is
+  seen, so that a point stays put, but not after. So if each reel's .mp3 is only opened halfway,
+  that one .mp3 is left out until then, and a batch that's over by less than that can be told FITS.
+- **Will a shared export be opened again once it's closed?** I take it that it will if it was being
+  appended to, so it's still projected, and keeps its line. One that's finished for good then gives
+  a false warning. One that wasn't being appended to counts as finished.
+- **Should scratch files be a kind?** They're exports, so each input to come is expected to get one
+  and keep it. If the converter deletes them, that can give a false warning.
 
 ## Rules that must always hold
 1. I'm told that a job fits only when the high end of its estimate clears every ceiling.
-2. I'm never told that a job fits while an output has no estimate, or a ceiling is unknown.
+2. I'm never told that a job fits while an open output has no estimate, or a ceiling is unknown. In
+   a batch, an export may borrow its kind's, and a kind with none counts at its largest size seen.
 3. Space that an output already has is never counted as needed again.
 4. Outputs on one file system draw on the same free space, and those on another don't.
 5. The warning names the ceiling that comes first, and the point in the input where it's reached.
@@ -26,12 +27,20 @@
    back what was read.
 10. I'm never told FITS while a closed output is in doubt.
 11. I'm never told that a converter has ended while one of its threads is running.
+12. A batch is told FITS only when the high end clears every ceiling with the outputs of all inputs
+    to come included.
+13. An unshared export is never held against a file size limit for another input's bytes.
+14. I'm never told that a batch has ended while a process that was seen in it is running.
 
 ## Other rules
 - An output has an estimate once it has been seen to grow at five points in the input, and the part
   that was watched is at least a hundredth of what's left.
 - An output that's deleted while it's open is in doubt under the last path that it was seen at. One
   that was never seen at a path is in doubt for the rest of the watch.
+- A new name on an output's inode is a rename if the file is no smaller, its offset hasn't gone back
+  and no other input has been opened. Otherwise it's a new file.
+- While no input is open, an open output that would be in doubt if it were closed rules out FITS.
+  The unknown is then `no input file is open`.
 - Outputs that are closed between the same two samples are named in the order of their descriptors.
 - A warning doesn't wait for every output to have an estimate. Only FITS does.
 - Standard error is a log, and so is standard output if there's another output with a name. If it's
@@ -61,7 +70,7 @@
 - Holes in an output count as needed at the high end. At the other two, only those ahead of the
   writing do.
 - `--quota` counts a closed output at the size that it was last seen to have. A drive with no open
-  output isn't judged.
+  output isn't judged, unless a batch has more to write there.
 - The quota's line gives the stated quota, and each of its needs includes the closed outputs.
 - A file may reach a limit on its size exactly. A quota is past when the space that's allocated is
   over it. Free space is never called past.
@@ -75,3 +84,25 @@
 - If every thread ends before a sample can be taken through it, the watch keeps trying. It exits
   with 2 if that's still so a second after `--timeout`.
 - Sizes are decimal, so `1MB` is a million bytes, unless the unit has an i, as in `1MiB`.
+
+With `--batch`:
+- PID itself raises `process N can't be watched` if its files can't be read, like any other. The
+  closing line has PID's name. A batch's memory is that of all its processes.
+- The unknowns begin with outputs in doubt, then processes that can't be watched, then several
+  inputs. A sample with several inputs open doesn't clear an output that was heading for a ceiling.
+- A file is a log if it's one for any process. PID's standard output is never the export that makes
+  another process's a log.
+- An export's kind goes by the first name that it's seen with, and the extension's case matters. One
+  that turns out to be shared or a log is taken out of its kind.
+- An export that's never seen with an input counts toward the input that was open before it. One
+  that's emptied for the next input is a new export, and isn't shared.
+- A kind's five points and its hundredth are added up over its inputs, and each input counts once.
+  Until it has them, an open export of that kind rules out FITS, even with an estimate of its own.
+- A kind's overhead includes what was written after an input's end, and is never negative. It's
+  taken to be written as the input begins. Its range covers the overhead of each export.
+- The `to come` line leaves out the open input, even before that has an export.
+- A drive with nothing open on it is read afresh at each sample. If none of the batch's processes
+  has it mounted any more, its free space is unknown.
+- After an input's end, an output may gain what a pipe can hold (1 MiB of input) before the high end
+  allows for all that's in memory.
+- A point between two inputs belongs to the earlier one.
