@@ -15,11 +15,14 @@ pub type Closings {
 
 pub fn Closings.new() -> Closings { Closings {} }
 
+// With no input open, a sample shows nothing of where an output was heading. So it can put one at
+// risk, but `can_clear` is false.
 pub fn Closings.observe(
   edit self,
   outputs: Map<FileId, OpenFile>,
   at_risk: Set<FileId>,
   has_new_input: Bool,
+  can_clear: Bool,
 ) {
   claim every name: Text {
     @in_doubt.has(name)
@@ -34,7 +37,12 @@ pub fn Closings.observe(
   claim every id, file in outputs {
     @open.get(id) is some(seen)
       and seen.file == file
-      and seen.is_at_risk == at_risk.has(id)
+      and seen.is_at_risk
+        == (at_risk.has(id)
+          or (not can_clear
+            and (old @open).get(id) is some(before)
+            and before.is_at_risk
+            and is_same(before.file, file, has_new_input)))
       and if file.has_path { seen.name == file.name }
   }
 
@@ -58,8 +66,9 @@ pub fn Closings.observe(
   var now = Map<FileId, Seen>()
   for id, file in outputs {
     var seen = Seen { file, name: file.name, is_at_risk: at_risk.has(id) }
-    if not file.has_path and not closed.has(id) and @open.get(id) is some(before) {
-      seen.name = before.name
+    if not closed.has(id) and @open.get(id) is some(before) {
+      if not file.has_path { seen.name = before.name }
+      if not can_clear and before.is_at_risk { seen.is_at_risk = true }
     }
 
     now[id] = seen
@@ -67,6 +76,8 @@ pub fn Closings.observe(
 
   @open = now
 }
+
+pub fn Closings.has_any_at_risk(self) -> Bool { @open.any((_, seen) => seen.is_at_risk) }
 
 // Between two samples, an output may be closed and deleted, and its inode given to a new one. So a
 // new name is only taken for a rename if the conversion has simply carried on.

@@ -1,5 +1,5 @@
 import ./samples { drive, megabyte, reading, writing }
-import ./snapshot { OpenFile, Snapshot }
+import ./snapshot { NamedFile, OpenFile, Snapshot }
 import ./watch { Stated, Watch }
 
 // A 100 MB input that becomes 50 MB after a header, on a drive that began with `room` megabytes.
@@ -410,6 +410,38 @@ test "nor does a smaller file, even if it gets the export's inode" {
     ]
     expect watch.lines_on(files)[0] == "CAN'T TELL: {closed_early("0.flac")}"
   }
+}
+
+test "an export that's given up stays in doubt, even if its input is closed first" {
+  (source, next) = (source_at(0)[0], reading(6, "1.wav", 10 * megabyte, 0))
+  inputs: List<NamedFile> = if each(false, true) {
+    [samples.named(source), samples.named(next)]
+  } else {
+    []
+  }
+
+  var watch = Watch.new(Stated { drive_limit: 15 * megabyte, inputs })
+  for step in 0..=20 {
+    _ = watch.lines_on(source_at(step) + [export(4, "0.flac", step * megabyte / 2)])
+  }
+
+  for _ in 0..3 {
+    expect not watch.lines_on([export(4, "0.flac", 10 * megabyte)])[0].starts_with("FITS")
+  }
+
+  for step in 0..40 {
+    at = step * megabyte / 4
+    lines = watch.lines_on([reading(6, "1.wav", 10 * megabyte, at), export(5, "1.flac", at / 2)])
+    expect lines[0] == "CAN'T TELL: {closed_early("0.flac")}"
+  }
+}
+
+test "nor is it said to fit while it's still open, and a short input is awaited" {
+  inputs = (source_at(0) + [reading(6, "1.wav", 1000, 0)]).map(file => samples.named(file))
+  var watch = Watch.new(Stated { drive_limit: 15 * megabyte, inputs })
+  for done in 0..=20 { _ = watch.report_on(source_at(done), done * megabyte / 2) }
+  _ = watch.report_on([], 10 * megabyte)
+  expect watch.report_on([], 10 * megabyte).starts_with("CAN'T TELL: no input file is open\n")
 }
 
 test "a warning about an open output comes before a closed one" {

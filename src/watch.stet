@@ -161,6 +161,21 @@ pub fn Watch.observe(edit self, snapshot: Snapshot) -> Forecast {
 
   claim if succeeds and result.job.verdict() is :fits { @closings.in_doubt.is_empty() }
 
+  // A sample with no input open clears no output: it stays marked, or it's closed and in doubt.
+  claim if succeeds and result.progress.stage is not :reading {
+    every id, before in (old @closings).open {
+      if before.is_at_risk {
+        (@closings.open.get(id) is some(seen) and seen.is_at_risk)
+          or @closings.in_doubt.has(before.name)
+          or is_written_at(before.name, snapshot)
+      }
+    }
+  }
+
+  claim if succeeds and result.progress.stage is not :reading and result.job.verdict() is :fits {
+    every _, seen in @closings.open { not seen.is_at_risk }
+  }
+
   // With named inputs that keep their sizes, the total never changes, and nothing that was read is
   // taken back unless a reader goes back.
   spec named = snapshot.files.filter(file => (old @inputs).has_named(file.id))
@@ -198,10 +213,15 @@ pub fn Watch.observe(edit self, snapshot: Snapshot) -> Forecast {
   logs = @logs_among(files.filter(file => outputs.has(file.id)))
   prove every id in logs { is_standard_stream(id, snapshot.files) }
   var forecast = @forecast(snapshot, progress, outputs.values(), logs)
-  @closings.observe(outputs, at_risk(forecast, outputs.keys(), logs), has_new_input)
+  can_clear = progress.stage is :reading
+  @closings.observe(outputs, at_risk(forecast, outputs.keys(), logs), has_new_input, can_clear)
   spec open_only = forecast.job
   forecast.job.doubts =
     @closings.in_doubt.map(name => Doubt.closed_after_warning(name)) + forecast.job.doubts
+  if not can_clear and @closings.has_any_at_risk() and forecast.job.verdict() is :fits {
+    forecast.job.doubts.push(:no_input)
+  }
+
   prove every output in open_only.outputs {
     fit.is_stopped_within(forecast.job, output, forecast.progress.left_open)
       == fit.is_stopped_within(open_only, output, forecast.progress.left_open)

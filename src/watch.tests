@@ -470,21 +470,22 @@ test "a new name is a rename only if the conversion has carried on" {
   expect doubted([before, [source, OpenFile { ..writing(4, "b", 10, roomy), size: 300 }]]) == ["a"]
 }
 
-test "only the last sample that saw an output open counts" {
-  var watch = Watch.new(Stated { drive_limit: 500 })
+test "an output is cleared by a later sample, but only if that has an input open" {
+  var watch = Watch.new()
   for at in 0..=10 {
     files = [reading(3, "in", 1000, at * 10), writing(4, "a", at * 10, roomy)]
-    _ = watch.observe(Snapshot { files, file_size_limit: none, memory: 0 })
+    _ = watch.observe(Snapshot { files, file_size_limit: 500, memory: 0 })
   }
 
-  is_input_closed_first = each(false, true)
-  if is_input_closed_first {
-    files: List<OpenFile> = [writing(4, "a", 100, roomy)]
+  is_input_open = each(false, true)
+  for _ in 0..each(1, 3) {
+    var files: List<OpenFile> = [writing(4, "a", 100, roomy)]
+    if is_input_open { files.push(reading(3, "in", 1000, 100)) }
     _ = watch.observe(Snapshot { files, file_size_limit: none, memory: 0 })
   }
 
   _ = watch.observe(Snapshot { files: [], file_size_limit: none, memory: 0 })
-  expect watch.closings.in_doubt.is_empty() == is_input_closed_first
+  expect watch.closings.in_doubt.is_empty() == is_input_open
 }
 
 test "a ceiling counts up to the very end of the open input, and no further" {
