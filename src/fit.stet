@@ -4,6 +4,10 @@
 pub type Bytes = Int where it >= 0
 pub type BlockSize = Int where it >= 1
 
+pub fn tighter(first: Bytes?, second: Bytes?) -> Bytes? {
+  if first is some(a) and second is some(b) { min(a, b) } else { first else second }
+}
+
 // Which part of an estimate to go by.
 pub type Case = low | likely | high
 
@@ -17,6 +21,7 @@ pub data Output {
   written: Bytes,    // how far writing has got, which is short of `size` if that was set ahead
   allocated: Bytes,  // the space that the file system has given it
   growth: Growth,
+  process_limit: Bytes? = none,  // the largest that its writers may make it
 }
 
 // One file system.
@@ -97,7 +102,6 @@ pub data Job {
   remaining: Bytes = 0,  // of the input
   outputs: List<Output>,
   drives: List<Drive>,
-  process_limit: Bytes? = none,  // the largest file that the process may write
   doubts: List<Doubt> = [],
 } where every output in outputs { output.drive < drives.size }
 
@@ -223,7 +227,7 @@ fn Job.file_ceilings(self, output: Output) -> List<Ceiling> {
   drive = @drives[output.drive]
   (name, block_size) = (output.name, drive.block_size)
   var ceilings = List<Ceiling>()
-  if @process_limit is some(room) {
+  if output.process_limit is some(room) {
     ceilings.push(Ceiling { kind: :process_limit, name, room, block_size, outputs: [output] })
   }
 
@@ -420,7 +424,7 @@ spec fn has_room(job: Job, at: Int, drive: Drive) -> Bool {
 }
 
 spec fn is_small_enough(job: Job, output: Output) -> Bool {
-  (if job.process_limit is some(limit) { highest_size(output) <= limit })
+  (if output.process_limit is some(limit) { highest_size(output) <= limit })
     and (if job.drives.get(output.drive)?.file_limit is some(limit) {
       highest_size(output) <= limit
     })
@@ -462,7 +466,7 @@ spec fn is_ceiling_on_drive(ceiling: Ceiling, job: Job, at: Int) -> Bool {
 spec fn is_ceiling_on_file(ceiling: Ceiling, job: Job, output: Output) -> Bool {
   drive = job.drives.get(output.drive) else return false
   has_its_room = match ceiling.kind {
-    :process_limit => job.process_limit is some(limit) and ceiling.room == limit
+    :process_limit => output.process_limit is some(limit) and ceiling.room == limit
     :drive_limit => drive.file_limit is some(limit) and ceiling.room == limit
     :free_space | :quota => false
   }

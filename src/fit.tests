@@ -13,6 +13,10 @@ fn verdict_on(drive: Drive, outputs: List<Output>) -> Verdict {
   Job { outputs, drives: [drive] }.verdict()
 }
 
+fn Job.limited_to(self, process_limit: Bytes) -> Job {
+  Job { ..self, outputs: @outputs.map(output => Output { ..output, process_limit }) }
+}
+
 test "a job fits only when the high end clears the free space" {
   outputs = [output("a", block, Growth { low: block, likely: 2 * block, high: 3 * block })]
   expect verdict_on(drive(3 * block), outputs) == :fits
@@ -64,7 +68,7 @@ test "outputs share the free space of their own file system" {
 test "a limit on a file's size is for each output, and may be met exactly" {
   outputs = [output("a", 10, exactly(90)), output("b", 10, exactly(90))]
   (limit, expected) = each((100, Verdict.fits), (99, Verdict.will_not_fit))
-  expect Job { outputs, drives: [drive(0)], process_limit: limit }.verdict() == expected
+  expect Job { outputs, drives: [drive(0)] }.limited_to(limit).verdict() == expected
   expect verdict_on(Drive { ..drive(0), file_limit: limit }, outputs) == expected
 }
 
@@ -117,7 +121,7 @@ test "writing fails at the first byte of input that needs a block too many" {
 test "the ceiling that comes first is named first" {
   roomy = Drive { ..drive(8 * block), file_limit: 6 * block }
   job = Job { remaining: 1000, outputs: [output("a", 0, exactly(10 * block))], drives: [roomy] }
-  kinds = Job { ..job, process_limit: 7 * block }.failures().map(failure => failure.ceiling.kind)
+  kinds = job.limited_to(7 * block).failures().map(failure => failure.ceiling.kind)
   expect kinds == [:drive_limit, :process_limit, :free_space]
 }
 
@@ -127,14 +131,13 @@ test "a likely failure comes before one that's only possible" {
     remaining: 1000,
     outputs: [unsure, output("sure", 0, exactly(200))],
     drives: [drive(none)],
-    process_limit: 100,
-  }
+  }.limited_to(100)
 
   expect job.failures().map(failure => failure.ceiling.name) == ["sure", "unsure"]
 }
 
 test "a ceiling that's already past comes before one that's reached at once" {
-  job = Job { outputs: [output("a", block, exactly(1))], drives: [drive(0)], process_limit: 1 }
+  job = Job { outputs: [output("a", block, exactly(1))], drives: [drive(0)] }.limited_to(1)
   expect job.failures().map(failure => failure.ceiling.kind) == [:process_limit, :free_space]
 }
 

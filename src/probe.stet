@@ -118,9 +118,10 @@ fn snapshot_of(folder: Path, named: [Path] = []) -> Snapshot {
     .sorted()
     .filter_map(number => unless_closed(() => handle_of(folder, number)))
   mounts = parsed("{folder}/mountinfo", text => procfs.parse_mountinfo(text))
+  files = handles.filter_map(handle => unless_closed(() => measure(folder, handle, mounts)))
+  size_limit = parsed("{folder}/limits", text => procfs.parse_limits(text)).file_size
   Snapshot {
-    files: handles.filter_map(handle => unless_closed(() => measure(folder, handle, mounts))),
-    file_size_limit: parsed("{folder}/limits", text => procfs.parse_limits(text)).file_size,
+    files: files.map(file => OpenFile { ..file, size_limit }),
     memory: parsed("{folder}/status", text => procfs.parse_memory(text)),
     named: named.filter_map(path => file_at(path)),
   }

@@ -28,7 +28,7 @@ with Fs, Disk, FileInfo, FileControl = disk_with_process()
 
 test "a snapshot has each regular file, with its size, its offset and the space that it holds" {
   snapshot = snapshot_of("/proc/42")
-  expect (snapshot.file_size_limit, snapshot.memory) == (some(7000), 2048)
+  expect snapshot.memory == 2048 and snapshot.files.all(file => file.size_limit == 7000)
   expect snapshot.files.map(file => file.number) == [1, 2, 3]
   for file in snapshot.files {
     // The fake disk gives out space in sectors.

@@ -1,4 +1,4 @@
-import ./samples { drive, megabyte, reading, writing }
+import ./samples { drive, limited, megabyte, reading, writing }
 import ./snapshot { NamedFile, OpenFile, Snapshot }
 import ./watch { Stated, Watch }
 
@@ -12,7 +12,7 @@ fn after(steps: Int, room: Int?, limit: Bytes? = none, name: Str = "out.flac") -
       writing(4, name, written, drive(1, room.map(all => all * megabyte - written))),
     ]
 
-    forecast = watch.observe(Snapshot { files, file_size_limit: limit, memory: megabyte })
+    forecast = watch.observe(Snapshot { files: limited(files, limit), memory: megabyte })
   }
 
   forecast else panic("there was a sample")
@@ -77,7 +77,7 @@ test "another first ceiling is news, and so is another unknown" {
 // The report on a sample of these inputs and one output, on a drive with ample room.
 fn Watch.report_on(edit self, inputs: List<OpenFile>, written: Bytes) -> Text {
   files = inputs + [writing(9, "out.flac", written, drive(1, 1000 * megabyte))]
-  report(@observe(Snapshot { files, file_size_limit: none, memory: megabyte }))
+  report(@observe(Snapshot { files, memory: megabyte }))
 }
 
 // One of several inputs of 20 MB.
@@ -187,7 +187,7 @@ test "with no input, nor has a limit that the converter has moved past without w
   for offset in [0, 2000] {
     var file = writing(4, "out.flac", 0, drive(1, megabyte))
     file.descriptor.offset = offset
-    text = report(watch.observe(Snapshot { files: [file], file_size_limit: none, memory: 0 }))
+    text = report(watch.observe(Snapshot { files: [file], memory: 0 }))
   }
 
   expect text.lines()[0]
@@ -246,7 +246,7 @@ test "no report gives a point for a limit that's past, or when there's no input"
       writing(5, "right", look.right * 1000, there),
     ]
     if look.read is some(blocks) { files.push(reading(3, "in", 12_000, blocks * 1000)) }
-    snapshot = Snapshot { files, file_size_limit: in_bytes(limits.process), memory: 3000 }
+    snapshot = Snapshot { files: limited(files, in_bytes(limits.process)), memory: 3000 }
     text = report(watch.observe(snapshot))
     past = passed(look, limits)
     expect text.has('%') == (is_named or look.read is not none)
@@ -316,7 +316,7 @@ fn Plan.snapshot(self, step: Int) -> Snapshot {
     writing(5, "right", right, second),
   ]
 
-  Snapshot { files, file_size_limit: @process.map(blocks => blocks * 1000), memory: 0 }
+  Snapshot { files: limited(files, @process.map(blocks => blocks * 1000)), memory: 0 }
 }
 
 // The ceilings that the job is really over, once it has read this much.
@@ -372,7 +372,7 @@ fn export(number: Int, name: Str, size: Bytes) -> OpenFile {
 }
 
 fn Watch.lines_on(edit self, files: List<OpenFile>, limit: Bytes? = none) -> List<Text> {
-  forecast = @observe(Snapshot { files, file_size_limit: limit, memory: 20 * megabyte })
+  forecast = @observe(Snapshot { files: limited(files, limit), memory: 20 * megabyte })
   report(forecast).lines().map(line => copy line)
 }
 
@@ -576,8 +576,7 @@ test "just the outputs that were closed under a warning are in doubt, and they r
       input.descriptor.offset = if read < 20_000 { read } else { read - 20_000 }
       var files: List<OpenFile> = [input] + open.values()
       if read < log_closed_at * 1000 { files.push(writing(2, "log", read, drives[0])) }
-      forecast =
-        watch.observe(Snapshot { files, file_size_limit: blocks(rooms.process), memory: 0 })
+      forecast = watch.observe(Snapshot { files: limited(files, blocks(rooms.process)), memory: 0 })
       reasons = in_doubt.map(path => closed_early(path))
       expect unknowns(forecast).first_items(reasons.size) == reasons
       expect report(forecast).count(" was closed ") == reasons.size

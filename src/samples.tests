@@ -31,3 +31,8 @@ pub fn writing(number: Int, name: Str, size: Bytes, file_system: FileSystem) -> 
 pub fn named(file: OpenFile) -> NamedFile {
   NamedFile { id: file.id, name: file.name, size: file.size }
 }
+
+// The files of a process that has this limit on a file's size.
+pub fn limited(files: [OpenFile], size_limit: Bytes?) -> List<OpenFile> {
+  files.map(file => OpenFile { ..file, size_limit })
+}

@@ -26,11 +26,11 @@ pub data OpenFile {
   allocated: Bytes,
   is_deleted: Bool = false,
   file_system: FileSystem,
+  size_limit: Bytes? = none,  // the largest file that the descriptor's process may write
 }
 
 pub data Snapshot {
   files: List<OpenFile>,
-  file_size_limit: Bytes?,
   memory: Bytes,
   named: List<NamedFile> = [],  // the files that the user's paths lead to now
 }
@@ -43,3 +43,28 @@ pub fn OpenFile.write_offset(self) -> Bytes {
 }
 
 pub fn Snapshot.has_path_to(self, file: OpenFile) -> Bool { @named.any(each => each.id == file.id) }
+
+// For each file that has one, the tightest limit among its writers.
+pub fn Snapshot.size_limits(self) -> Map<FileId, Bytes> {
+  claim every id: FileId { @is_tightest_limit(id, result.get(id)) }
+
+  var limits = Map<FileId, Bytes>()
+  for file in @files {
+    if file.is_writable() and file.size_limit is some(limit) {
+      limits[file.id] = min(limit, limits.get(file.id) else limit)
+    }
+  }
+
+  limits
+}
+
+pub spec fn Snapshot.is_tightest_limit(self, id: FileId, applied: Bytes?) -> Bool {
+  (every file in @files {
+    if file.id == id and file.is_writable() and file.size_limit is some(limit) {
+      applied is some(bytes) and bytes <= limit
+    }
+  })
+    and (applied is none or any file in @files {
+      file.id == id and file.is_writable() and file.size_limit == applied
+    })
+}

@@ -1,7 +1,7 @@
 // Turns a series of snapshots into forecasts: tells inputs from outputs, keeps a trend for each
 // output, and puts the outputs on their file systems.
 import ./closings { Closings }
-import ./fit { Bytes, Doubt, Drive, Growth, Job, Output }
+import ./fit { Bytes, Doubt, Drive, Growth, Job, Output, tighter }
 import ./inputs { Inputs, Progress }
 import ./snapshot { FileId, FileSystem, NamedFile, OpenFile, Snapshot }
 import ./trend { Estimate, Outlook, Sample, Trend }
@@ -260,12 +260,14 @@ fn Watch.forecast(
   }
 
   drives = @drives_under(outputs)
+  limits = snapshot.size_limits()
   var projections = List<Projection>()
   for at, file in outputs {
     invariant projections.size == at
     invariant every done, each in projections {
       identical(each.file, outputs[done])
         and is_measured(each)
+        and has_its_limit(each, snapshot)
         and has_its_estimate(each, self, progress, snapshot)
         and (if each.basis is :log { logs.has(each.file.id) })
         and drives.position(each.file.file_system.id) == some(each.output.drive)
@@ -278,14 +280,15 @@ fn Watch.forecast(
     }
 
     drive = drives.position(file.file_system.id) else panic("every output has a drive")
-    projections.push(project(file, drive, @tracks[file.id].trend(), outlook, logs.has(file.id)))
+    var projection = project(file, drive, @tracks[file.id].trend(), outlook, logs.has(file.id))
+    projection.output.process_limit = limits.get(file.id)
+    projections.push(projection)
   }
 
   job = Job {
     remaining: progress.remaining,
     outputs: projections.map(projection => projection.output),
     drives: drives.values(),
-    process_limit: snapshot.file_size_limit,
     doubts: doubts(progress, projections, has_only_logs: outputs.size == logs.size),
   }
 
@@ -444,10 +447,6 @@ fn Watch.drives_under(self, outputs: [OpenFile]) -> Map<Int, Drive> {
   drives
 }
 
-fn tighter(first: Bytes?, second: Bytes?) -> Bytes? {
-  if first is some(a) and second is some(b) { min(a, b) } else { first else second }
-}
-
 fn project(
   file: OpenFile,
   drive: Size,
@@ -519,13 +518,13 @@ spec fn is_open_output(watch: Watch, file: OpenFile, snapshot: Snapshot) -> Bool
 spec fn is_sound(forecast: Forecast, watch: Watch, snapshot: Snapshot) -> Bool {
   (job, projections) = (forecast.job, forecast.projections)
   job.outputs == projections.map(each => each.output)
-    and job.process_limit == snapshot.file_size_limit
     and job.remaining == forecast.progress.remaining
     and (if job.doubts.is_empty() {
       forecast.progress.stage is not :idle and forecast.progress.growing.is_empty()
     })
     and (every each in projections {
       is_measured(each)
+        and has_its_limit(each, snapshot)
         and job.drives.get(each.output.drive) is some(drive)
         and is_within(drive, each.file.file_system, watch.stated)
         and is_as_read(drive, each.file.file_system.id, snapshot.files, watch.stated)
@@ -540,6 +539,11 @@ spec fn is_sound(forecast: Forecast, watch: Watch, snapshot: Snapshot) -> Bool {
 spec fn is_measured(projection: Projection) -> Bool {
   (output, file) = (projection.output, projection.file)
   output.name == file.name and output.size == file.size and output.allocated == file.allocated
+}
+
+// Its limit is the tightest among its writers.
+spec fn has_its_limit(projection: Projection, snapshot: Snapshot) -> Bool {
+  snapshot.is_tightest_limit(projection.file.id, projection.output.process_limit)
 }
 
 spec fn is_held_to(applied: Bytes?, limit: Bytes?) -> Bool {
@@ -619,7 +623,12 @@ pub proof fn no_output_that_fits_is_too_large(
 
   spec each = forecast.projections[at]
   spec highest = max(each.file.size, each.output.written + each.output.growth.high)
-  claim if snapshot.file_size_limit is some(limit) { highest <= limit }
+  claim every file in snapshot.files {
+    if file.id == each.file.id and file.is_writable() and file.size_limit is some(limit) {
+      highest <= limit
+    }
+  }
+
   claim if watch.stated.drive_limit is some(limit) { highest <= limit }
   claim if each.file.file_system.file_limit is some(limit) { highest <= limit }
 }

@@ -1,6 +1,6 @@
 import ./fit { Verdict }
 import ./procfs
-import ./samples { drive, megabyte, named, reading, writing }
+import ./samples { drive, limited, megabyte, named, reading, writing }
 
 // Watches the first half of a 100 MB input, given the other files that are open at each offset.
 fn halfway(stated: Stated = Stated {}, others: fn(Int) -> List<OpenFile>) -> Forecast {
@@ -9,12 +9,8 @@ fn halfway(stated: Stated = Stated {}, others: fn(Int) -> List<OpenFile>) -> For
     at = step * megabyte
     files = [reading(3, "in", 100 * megabyte, at)] + others(at)
     on_disk = files.filter(file => stated.ignored.any(each => each.name == file.name))
-    forecast = watch.observe(Snapshot {
-      files,
-      file_size_limit: none,
-      memory: megabyte,
-      named: on_disk.map(file => named(file)),
-    })
+    forecast =
+      watch.observe(Snapshot { files, memory: megabyte, named: on_disk.map(file => named(file)) })
   }
 
   forecast else panic("there was a sample")
@@ -45,6 +41,19 @@ test "a file that's open several times is one output, and no input" {
 
   expect forecast.progress.names == ["in"]
   expect forecast.likely_sizes() == [100 * megabyte]
+}
+
+test "a file that several processes write is under the tightest of their limits" {
+  forecast = halfway(at => {
+    file = writing(4, "a", at, roomy)
+    [file, writing(5, "b", at, roomy)]
+      + limited([file], 90 * megabyte)
+      + limited([file], 200 * megabyte)
+      + limited([reading(4, "a", at, 0)], 1)
+  })
+
+  expect forecast.job.outputs.map(output => output.process_limit) == [some(90 * megabyte), none]
+  expect forecast.job.verdict() == :will_not_fit
 }
 
 test "an output that was sized ahead is followed by its offset, and needs only what overruns" {
@@ -93,7 +102,7 @@ test "reserving space at any time changes no forecast, except that the file ends
     file = writing(4, "a", step / buffering * buffering * megabyte, roomy)
     size = max(file.size, if step < reserved_at { 0 } else { Int(megabytes) * megabyte })
     source = reading(3, "in", 100 * megabyte, step * megabyte)
-    snapshot = Snapshot { files: [source, file], file_size_limit: none, memory: megabyte }
+    snapshot = Snapshot { files: [source, file], memory: megabyte }
     expected = plain.observe(snapshot).job.outputs[0]
     files: List<OpenFile> = [source, OpenFile { ..file, size, allocated: size }]
     found = reserving.observe(Snapshot { ..snapshot, files }).job.outputs[0]
@@ -133,7 +142,7 @@ test "a header is counted once, however the output is written and whenever the w
     }
 
     files = [reading(3, "in", 100 * megabyte, step * megabyte), file]
-    forecast = watch.observe(Snapshot { files, file_size_limit: none, memory: megabyte })
+    forecast = watch.observe(Snapshot { files, memory: megabyte })
     if step < start + 5 { continue }
     expect forecast.likely_sizes() == [header + percent * megabyte]
     expect forecast.projections[0].basis is :learned(estimate) and estimate.overhead == header
@@ -221,7 +230,7 @@ test "a small log changes no verdict, whichever files are closed" (
     if turn.has_export { files.push(writing(4, "a", step * megabyte / 2, roomy)) }
     printed += turn.printed
     log = writing(if is_standard_error { 2 } else { 1 }, "log", printed, roomy)
-    snapshot = Snapshot { files, file_size_limit: none, memory: 0 }
+    snapshot = Snapshot { files, memory: 0 }
     expected = bare.observe(snapshot)
     found = logged.observe(Snapshot { ..snapshot, files: [log] + files })
     expect found.job.verdict() == expected.job.verdict()
@@ -276,7 +285,7 @@ test "an input that's closed and opened again for each piece isn't counted again
       files.push(reading(3, "in", 100 * megabyte, step * megabyte))
     }
 
-    forecast = watch.observe(Snapshot { files, file_size_limit: none, memory: 0 })
+    forecast = watch.observe(Snapshot { files, memory: 0 })
     expect forecast.job.verdict() is not :fits
     if step == 50 { expect forecast.likely_sizes() == [50 * megabyte] }
   }
@@ -287,7 +296,7 @@ test "an input that's still being recorded, or none at all, is a doubt" {
     == [:input_growing("live")]
 
   var watch = Watch.new()
-  piped = Snapshot { files: [writing(4, "a", 0, roomy)], file_size_limit: none, memory: 0 }
+  piped = Snapshot { files: [writing(4, "a", 0, roomy)], memory: 0 }
   expect watch.observe(piped).job.doubts == [:no_input]
 }
 
@@ -327,7 +336,7 @@ test "each drive's quota counts its closed outputs, by the space that they last 
       is_deleted: held.is_deleted,
     })
 
-    job = watch.observe(Snapshot { files, file_size_limit: none, memory: 0 }).job
+    job = watch.observe(Snapshot { files, memory: 0 }).job
     for which, held in open { last_seen[which] = held }
     closed = last_seen.values().filter(held => not open.has(held.which) and not held.is_deleted)
     for each in job.drives {
@@ -361,9 +370,9 @@ test "named inputs count, even if they're writable or not yet open, and others d
 test "an output that's given a deleted input's inode is still an output" {
   (first, second) = (reading(3, "a.raw", 100, 90), reading(5, "b.raw", 100, 10))
   var watch = Watch.new(Stated { inputs: [named(first), named(second)] })
-  _ = watch.observe(Snapshot { files: [first], file_size_limit: none, memory: 0 })
+  _ = watch.observe(Snapshot { files: [first], memory: 0 })
   files = [second, OpenFile { ..writing(4, "b.raw.gz", 5, roomy), id: first.id }]
-  forecast = watch.observe(Snapshot { files, file_size_limit: none, memory: 0 })
+  forecast = watch.observe(Snapshot { files, memory: 0 })
   expect forecast.job.outputs.map(output => output.name) == ["b.raw.gz"]
 }
 
@@ -410,13 +419,13 @@ test "once it has a size of its own, no new file is left out for having an ignor
   var watch = Watch.new(Stated { ignored: [named(lock)] })
   for is_seen in is_open {
     files: List<OpenFile> = if is_seen { [lock] } else { [] }
-    snapshot = Snapshot { files, file_size_limit: none, memory: 0, named: [named(lock)] }
+    snapshot = Snapshot { files, memory: 0, named: [named(lock)] }
     expect watch.observe(snapshot).job.outputs == []
   }
 
   for size in sizes {
     files: List<OpenFile> = [writing(7, "new", size, roomy)]
-    job = watch.observe(Snapshot { files, file_size_limit: none, memory: 0 }).job
+    job = watch.observe(Snapshot { files, memory: 0 }).job
     if size != lock_size { expect job.outputs.map(output => output.name) == ["new"] }
   }
 }
@@ -436,7 +445,7 @@ test "an ignored file stays ignored after it's renamed, or after it grows" {
 fn doubted(samples: [List<OpenFile>]) -> List<Text> {
   var watch = Watch.new()
   for files in samples {
-    _ = watch.observe(Snapshot { files, file_size_limit: 100, memory: 0 })
+    _ = watch.observe(Snapshot { files: limited(files, 100), memory: 0 })
   }
 
   watch.closings.in_doubt.keys()
@@ -474,17 +483,17 @@ test "an output is cleared by a later sample, but only if that has an input open
   var watch = Watch.new()
   for at in 0..=10 {
     files = [reading(3, "in", 1000, at * 10), writing(4, "a", at * 10, roomy)]
-    _ = watch.observe(Snapshot { files, file_size_limit: 500, memory: 0 })
+    _ = watch.observe(Snapshot { files: limited(files, 500), memory: 0 })
   }
 
   is_input_open = each(false, true)
   for _ in 0..each(1, 3) {
     var files: List<OpenFile> = [writing(4, "a", 100, roomy)]
     if is_input_open { files.push(reading(3, "in", 1000, 100)) }
-    _ = watch.observe(Snapshot { files, file_size_limit: none, memory: 0 })
+    _ = watch.observe(Snapshot { files, memory: 0 })
   }
 
-  _ = watch.observe(Snapshot { files: [], file_size_limit: none, memory: 0 })
+  _ = watch.observe(Snapshot { files: [], memory: 0 })
   expect watch.closings.in_doubt.is_empty() == is_input_open
 }
 
@@ -494,10 +503,10 @@ test "a ceiling counts up to the very end of the open input, and no further" {
   var watch = Watch.new(Stated { inputs: parts.map(part => named(part)) })
   for at in 0..=10 {
     files = [reading(3, "first", 600, at * 10), writing(4, "a", at * 10, roomy)]
-    _ = watch.observe(Snapshot { files, file_size_limit: limit, memory: 0 })
+    _ = watch.observe(Snapshot { files: limited(files, limit), memory: 0 })
   }
 
-  _ = watch.observe(Snapshot { files: [], file_size_limit: limit, memory: 0 })
+  _ = watch.observe(Snapshot { files: [], memory: 0 })
   expect watch.closings.in_doubt.size == expected
 }
 
@@ -536,7 +545,7 @@ test "however a programme is split into named inputs, it's forecast as one" (len
         writing(4, "a", (before + offset) / 2, roomy),
       ]
 
-      forecast = watch.observe(Snapshot { files, file_size_limit: none, memory: 0 })
+      forecast = watch.observe(Snapshot { files, memory: 0 })
       count += 1
       if count <= 5 { continue }
       expect forecast.likely_sizes() == [whole / 2]
@@ -558,12 +567,12 @@ test "a new file is treated the same, whether or not it has a finished input's i
 ) {
   (first, second) = (reading(3, "first", 1000, 900), reading(5, "second", 1000, 0))
   var reused = Watch.new(Stated { inputs: [named(first), named(second)] })
-  _ = reused.observe(Snapshot { files: [first], file_size_limit: none, memory: 0 })
+  _ = reused.observe(Snapshot { files: [first], memory: 0 })
   var fresh = copy reused
   for newcomer in newcomers {
     var file = writing(4, "new", newcomer.size, roomy)
     file.descriptor.access = newcomer.access
-    snapshot = Snapshot { files: [second, file], file_size_limit: none, memory: 0 }
+    snapshot = Snapshot { files: [second, file], memory: 0 }
     found =
       reused.observe(Snapshot { ..snapshot, files: [second, OpenFile { ..file, id: first.id }] })
     expected = fresh.observe(snapshot)
