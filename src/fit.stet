@@ -93,6 +93,7 @@ fn whole_blocks(bytes: i128, block_size: BlockSize) -> i128 {
 // A reason that the estimate may leave something out.
 pub type Doubt =
   | closed_after_warning(Text)  // an output that may be incomplete
+  | unwatched(Int)              // a process
   | no_input
   | no_output
   | input_growing(Text)

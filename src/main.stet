@@ -1,4 +1,4 @@
-// willfit PID
+// willfit PID [--batch FILE...]
 //
 // Samples a converter until it ends, and prints a forecast whenever there's news.
 import cli
@@ -8,8 +8,9 @@ import system
 import tasks
 import ./fit { Bytes, Verdict }
 import ./inputs
-import ./probe { Converter }
+import ./probe { Converter, Family }
 import ./report { Gist }
+import ./snapshot { Snapshot }
 import ./watch { Forecast, Stated, Watch }
 
 claim never uses files except [files.read]
@@ -36,6 +37,8 @@ Amount is FromText {
 // Exits with 0 if they fit, 1 if they won't, 3 if they may not, and 4 if it can't tell.
 data Options {
   pid: probe.Pid,           // the converter's process ID
+  files: List<cli.File>,    // the inputs of a batch, in the order that they're converted
+  batch: Bool,              // watch its descendants too, and forecast each FILE's outputs
   drive_limit: Amount?,     // the largest file that the drive accepts
   quota: Amount?,           // the most that the job may store on one drive
   input: List<cli.File>,    // count this file as an input, and no unnamed one
@@ -44,9 +47,12 @@ data Options {
   once: Bool,               // stop at the first verdict
   timeout: Interval?,       // stop after this long
 }
+  where batch or files.is_empty(), "files can only be listed with --batch",
+    not batch or files.size > 0, "--batch needs at least one file",
+    not batch or input.is_empty(), "--batch can't be used with --input"
 
 Options is cli.Cli {
-  pid as "PID", drive_limit as "--drive-limit SIZE", quota as "--quota SIZE"
+  pid as "PID", files as "FILE", drive_limit as "--drive-limit SIZE", quota as "--quota SIZE"
 }
 
 table exit_code(verdict: Verdict) -> u8 {
@@ -68,7 +74,7 @@ fn stated_by(options: Options) -> Stated {
   Stated {
     drive_limit: options.drive_limit?.bytes,
     quota: options.quota?.bytes,
-    inputs: options.input.map(file => probe.identify(file.path())),
+    inputs: (options.input + options.files).map(file => probe.identify(file.path())),
     ignored: options.ignore.map(file => probe.identify(file.path())),
   }
 }
@@ -122,6 +128,19 @@ spec fn is_standing(verdict: Verdict) -> Bool {
     or (closing_verdict never called and verdict is :cannot_tell)
 }
 
+fn look(
+  converter: Converter,
+  edit batch: Family?,
+  named: [Path],
+  deadline: MonotonicTime,
+) -> Snapshot? {
+  if edit batch is some(family) {
+    family.look(named, deadline)
+  } else {
+    converter.look(named, deadline)
+  }
+}
+
 fn follow(converter: Converter, options: Options) -> Verdict {
   claim if succeeds and result is :fits {
     announce(verdict: :fits) returned _ and is_every_warning_lifted()
@@ -149,9 +168,10 @@ fn follow(converter: Converter, options: Options) -> Verdict {
   }
 
   deadline = Clock.monotonic() + (options.timeout else forever)
-  named = (options.input + options.ignore).map(file => file.path())
+  named = (options.input + options.files + options.ignore).map(file => file.path())
   var watch = Watch.new(stated_by(options)), printed: Gist? = none, verdict = Verdict.cannot_tell
-  while converter.look(named, deadline) is some(snapshot) {
+  var family: Family? = if options.batch { Family.new(converter) } else { none }
+  while look(converter, edit family, named, deadline) is some(snapshot) {
     invariant is_standing(verdict) and closing_verdict.calls.size == Watch.observe.calls.size
     invariant if verdict is :fits or printed?.verdict == Verdict.fits {
       announce(verdict: :fits) returned _ and is_every_warning_lifted()

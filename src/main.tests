@@ -45,6 +45,7 @@ fn with_converter(scene: fn()) {
   scenarios.run(main, autostart: false, () => {
     set_process("R")
     set_limit("unlimited")
+    write_file("/proc/self/status", "Tgid:\t90\n")
     write_file("/proc/42/status", "VmRSS:\t1 kB\n")
     write_file("/proc/42/mountinfo", "1 0 8:1 / /media rw - ext4 /dev/sda1 rw\n")
     write_file("/proc/42/fd/3", List.filled(100 * kilobyte, u8(1)))
@@ -253,6 +254,32 @@ test "what can't be watched exits with 2" with scenarios {
     main_host().edit_disk(disk => disk.denied.push("/proc/42/fd"))
     expect run_command("42")
       == CommandResult { exit_code: 2, stderr: "willfit: /proc/42/fd: access is denied\n" }
+  })
+}
+
+test "--batch needs files, files need --batch, and neither goes with --input" with scenarios {
+  with_converter(() => {
+    write_file("a.wav", "")
+    for (options, complaint) in [
+      ("--batch", "--batch needs at least one file"),
+      ("a.wav", "files can only be listed with --batch"),
+      ("--batch a.wav --input a.wav", "--batch can't be used with --input"),
+      ("--batch a.wav gone.wav", "gone.wav: no such file or folder"),
+    ] {
+      result = run_command("42 {options}")
+      expect result.exit_code == 2 and result.stderr.contains(complaint)
+    }
+  })
+}
+
+test "a descendant that can't be read rules out FITS, but only for a batch" with scenarios {
+  (options, code) = each(("--batch /proc/42/fd/3", 4), ("", 0))
+  with_converter(() => {
+    write_file("/proc/50/stat", "50 (su) R 42 1 1 0 -1 0 0 0 0 0 0 0 0 0 20 0 1 0 9 0\n")
+    main_host().edit_disk(disk => disk.denied.push("/proc/50/fd"))
+    tool = watch_to(10, "--timeout 9s {options}")
+    expect tool.exit_code() == code
+    expect tool.stdout().starts_with("CAN'T TELL: process 50 can't be watched\n") == (code == 4)
   })
 }
 

@@ -4,6 +4,7 @@ import io
 import tasks
 import unix { Metadata }
 import ./fit { BlockSize, Bytes }
+import ./inputs
 import ./procfs { Descriptor, Mount, Status }
 import ./snapshot { FileId, FileSystem, NamedFile, OpenFile, Snapshot }
 
@@ -33,10 +34,7 @@ pub fn identify(path: Path) -> NamedFile {
 pub fn Converter.look(self, named: [Path], deadline: MonotonicTime) -> Snapshot? {
   loop {
     threads = @threads()
-    running = threads.filter(thread => not thread.status.has_ended)
-
-    // The oldest is the likeliest to last.
-    if running.min_by(thread => thread.status.start_time) is some(thread) {
+    if oldest_running(threads) is some(thread) {
       if @look_through(thread, named) is some(snapshot) { return snapshot }
     } else if have_all_ended(threads, @threads()) {
       return none
@@ -48,7 +46,94 @@ pub fn Converter.look(self, named: [Path], deadline: MonotonicTime) -> Snapshot?
   }
 }
 
+// A process and its descendants.
+pub type Family {
+  root: Converter,
+  members: List<Converter>,  // every process that has been seen, until it's known to have ended
+}
+
+pub fn Family.new(root: Converter) -> Family { Family { root, members: [root] } }
+
+// One snapshot of all their files. Returns none once they have all ended.
+pub fn Family.look(edit self, named: [Path], deadline: MonotonicTime) -> Snapshot? {
+  @members.append(newcomers(@members))
+  watcher = parsed("/proc/self/status", text => procfs.parse_process_id(text))
+  @members.retain(member => member.pid != watcher)
+
+  // Every offset is read before any size, as it is for one process.
+  listings = @members.map(member => member.list_handles() catch _ { none })
+  var whole = Snapshot { files: [], memory: 0 }, running = List<Converter>()
+  for at, member in @members {
+    seen = member.finish_look(listings[at], deadline) catch io.Error(_) {
+      Snapshot { files: [], memory: 0, unwatched: [member.pid] }
+    }
+
+    part = seen else continue
+    running.push(member)
+    descendant: Int? = if member == @root { none } else { member.pid }
+    whole.files.append(part.files.map(file => OpenFile { ..file, descendant }))
+    whole.memory = inputs.total([whole.memory, part.memory])
+    whole.unwatched.extend(part.unwatched)
+  }
+
+  @members = running
+  if @members.is_empty() { return none }
+  whole.named = named.filter_map(path => file_at(path))
+  whole
+}
+
+// The descendants of these processes that aren't yet among them. Only a parent's ID shows one, so
+// this goes through every process. Nothing shows whose one is if its `stat` can't be read.
+fn newcomers(members: [Converter]) -> List<Converter> {
+  var started = Map<Int, Int>(), children = Map<Int, List<Converter>>()
+  for pid in io.list_names("/proc").filter_map(name => Pid.of(try name.to_int())).sorted() {
+    status = (status_in("/proc/{pid}") catch _ { none }) else continue
+    started[pid] = status.start_time
+    child = Converter { pid, name: status.name, start_time: status.start_time }
+    children.get_or_insert(status.parent, []).push(child)
+  }
+
+  // A member that has ended may have left its ID to a stranger.
+  var parents = members
+    .filter(member => (started.get(member.pid) else member.start_time) == member.start_time)
+    .map(member => member.pid)
+  known = Set.of(parents)
+  var found = List<Converter>()
+  while parents.pop() is some(parent) {
+    for child in children.swap_remove(parent) else [] {
+      if known.has(child.pid) { continue }
+      found.push(child)
+      parents.push(child.pid)
+    }
+  }
+
+  found
+}
+
+// The first half of a look.
+data Listing { thread: Thread, handles: List<Handle> }
+
+fn Converter.list_handles(self) -> Listing? {
+  thread = try oldest_running(@threads())
+  Listing { thread, handles: handles_in(@folder_of(thread.id)) }
+}
+
+// If anything has gone wrong so far, a look of its own finds out why.
+fn Converter.finish_look(self, listing: Listing?, deadline: MonotonicTime) -> Snapshot? {
+  if listing is some(Listing { thread, handles }) {
+    seen: Snapshot? = measure_all(@folder_of(thread.id), handles) catch _ { none }
+    if seen is not none and @is_running(thread) { return seen }
+  }
+
+  @look([], deadline)
+}
+
 data Thread { id: Int, status: Status }
+
+// The oldest is the likeliest to last.
+fn oldest_running(threads: [Thread]) -> Thread? {
+  threads.filter(thread => not thread.status.has_ended).min_by(thread => thread.status.start_time)
+}
 
 // A process's files, mounts and memory only show in the folder of a thread that's running.
 fn Converter.folder_of(self, thread: Int) -> Path {
@@ -113,17 +198,25 @@ fn parsed<T: Owned>(path: Path, parse: fn(Str) -> T?) -> T {
 // The order matters while the converter runs on. With offsets read before sizes, and sizes before
 // free space, whatever it writes meanwhile makes the forecast more cautious and not less.
 fn snapshot_of(folder: Path, named: [Path] = []) -> Snapshot {
-  handles = io.list_names("{folder}/fd")
+  var snapshot = measure_all(folder, handles_in(folder))
+  snapshot.named = named.filter_map(path => file_at(path))
+  snapshot
+}
+
+fn handles_in(folder: Path) -> List<Handle> {
+  io.list_names("{folder}/fd")
     .filter_map(name => name.to_int())
     .sorted()
     .filter_map(number => unless_closed(() => handle_of(folder, number)))
+}
+
+fn measure_all(folder: Path, handles: [Handle]) -> Snapshot {
   mounts = parsed("{folder}/mountinfo", text => procfs.parse_mountinfo(text))
   files = handles.filter_map(handle => unless_closed(() => measure(folder, handle, mounts)))
   size_limit = parsed("{folder}/limits", text => procfs.parse_limits(text)).file_size
   Snapshot {
     files: files.map(file => OpenFile { ..file, size_limit }),
     memory: parsed("{folder}/status", text => procfs.parse_memory(text)),
-    named: named.filter_map(path => file_at(path)),
   }
 }
 

@@ -124,3 +124,105 @@ test "a thread's ID stands for its process" {
   Fs.write_file("/proc/43/status", "Name:\tworker\nTgid:\t42\nPid:\t43\n")
   expect find(43)?.pid == 42
 }
+
+// A process with one empty output. The watcher is process 90.
+fn set_process(pid: Int, parent: Int, state: Str = "R", start_time: Int = 7) {
+  folder = "/proc/{pid}"
+  Fs.write_file("/proc/self/status", "Tgid:\t90\n")
+  Fs.write_file(
+    "{folder}/stat",
+    "0 (sh) {state} {parent} 1 1 0 -1 0 0 0 0 0 0 0 0 0 20 0 1 0 {start_time} 0\n",
+  )
+  if pid == 42 { return }
+  Fs.write_file("{folder}/limits", "Max file size  {pid}  9000  bytes\n")
+  Fs.write_file("{folder}/status", "VmRSS:\t1 kB\n")
+  Fs.write_file("{folder}/mountinfo", mounts)
+  Fs.write_file("{folder}/fd/4", "")
+  Fs.write_file("{folder}/fdinfo/4", "pos:\t0\nflags:\t0100001\nmnt_id:\t1\n")
+}
+
+fn shell() -> Family {
+  set_process(42, 1)
+  Family.new(Converter { pid: 42, name: "sh", start_time: 7 })
+}
+
+fn Family.sample(edit self) -> Snapshot? { @look([], Clock.monotonic()) }
+
+fn Family.descendants(edit self) -> List<Int>? {
+  (try @sample()).files.filter_map(file => file.descendant).sorted()
+}
+
+test "a batch has every descendant but the watcher, each with its own limit" {
+  var family = shell()
+  for (pid, parent) in [(50, 42), (30, 50), (90, 42), (60, 1), (61, 60)] {
+    set_process(pid, parent)
+  }
+
+  snapshot = family.sample() else panic("they're running")
+  expect snapshot.files[2..].map(file => (file.descendant, file.size_limit))
+    == [(none, some(7000)), (some(50), some(50)), (some(30), some(30))]
+  expect snapshot.memory == 4096
+}
+
+test "a stranger that's given a member's ID isn't watched, and nor are its children" {
+  var family = shell()
+  set_process(50, 42)
+  expect family.descendants() == [50]
+  set_process(50, 1, start_time: 8)
+  set_process(51, 50, start_time: 9)
+  expect family.descendants() == []
+}
+
+test "a process that can't be read is named, and isn't taken to have ended" {
+  var family = shell()
+  set_process(50, 42)
+  _ = family.sample()
+  set_process(42, 1, "Z")
+  Fs.denied.push(each("/proc/50/fd", "/proc/50/stat", "/proc/50/limits"))
+  for _ in 0..2 { expect family.sample()?.unwatched == [50] }
+  Fs.denied.clear()
+  expect family.descendants() == [50]
+}
+
+test "a stranger that can't be read is no concern of the batch's" {
+  var family = shell()
+  set_process(60, 1)
+  Fs.denied.push("/proc/60/stat")
+  expect family.sample()?.unwatched == []
+}
+
+type Event = fork(u8) | end(u8) | sample
+type Events = List<Event> where it.size <= 25
+
+// As on Linux, the children of a process that ends are given to process 1.
+test "a batch lasts exactly as long as a process that was seen in it" (events: Events) {
+  var family = shell(), parents = Map.of_pairs([(42, 1)]), seen = Set.of([42])
+  for at, event in events + [:sample] {
+    running = parents.keys().sorted()
+    if running.is_empty() { break }
+    match event {
+      :fork(which) => parents[100 + at] = running[Int(which) % running.size]
+      :end(which) => {
+        ended = running[Int(which) % running.size]
+        _ = parents.swap_remove(ended)
+        set_process(ended, 1, "Z")
+        for _, edit parent in parents {
+          if parent == ended { parent = 1 }
+        }
+      }
+      :sample => {
+        for pid in running {
+          if seen.has(parents[pid]) { seen.add(pid) }
+        }
+
+        watched = running.filter(pid => seen.has(pid))
+        expect family.descendants()
+          == if watched.is_empty() { none } else { watched.filter(pid => pid != 42) }
+      }
+    }
+
+    for pid, parent in parents { set_process(pid, parent) }
+  }
+
+  if parents.is_empty() { expect family.sample() is none }
+}

@@ -4,6 +4,7 @@ import ./fit { Bytes }
 // Of one thread. A process's own `stat` is that of its main thread.
 pub data Status {
   name: Text,
+  parent: Int,
   start_time: Int,  // tells this process from a later one that's given the same ID
   has_ended: Bool,
   thread_count: Int,  // in the whole process, with any that have ended but are still listed
@@ -20,6 +21,7 @@ pub fn parse_stat(text: Str) -> Status? {
   flags = try (try fields.get(6)).to_int()
   Status {
     name,
+    parent: try (try fields.get(1)).to_int(),
     start_time: try (try fields.get(19)).to_int(),
     has_ended: state == "Z" or state == "X" or (flags & exiting_flag) != 0,
     thread_count: try (try fields.get(17)).to_int(),

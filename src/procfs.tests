@@ -5,7 +5,7 @@ fn stat_line(name: Str, state: Str, flags: Int) -> Text {
 test "a process may have any name" (name: Text) {
   for each in [name, "a) Z (b", "\n"] {
     expect parse_stat(stat_line(each, "S", 4194304))
-      == Status { name: each, start_time: 15150, has_ended: false, thread_count: 1 }
+      == Status { name: each, parent: 2229, start_time: 15150, has_ended: false, thread_count: 1 }
   }
 }
 

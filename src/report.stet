@@ -141,6 +141,7 @@ fn unknowns(forecast: Forecast) -> List<Text> {
 fn explained(doubt: Doubt) -> Text {
   match doubt {
     :closed_after_warning(name) => "{name} was closed after a warning, and may be incomplete"
+    :unwatched(process) => "process {process} can't be watched"
     :no_input => "no input file is open"
     :no_output => "no output file is open"
     :input_growing(name) => "the input {name} has grown, so its end isn't known"

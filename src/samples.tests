@@ -36,3 +36,8 @@ pub fn named(file: OpenFile) -> NamedFile {
 pub fn limited(files: [OpenFile], size_limit: Bytes?) -> List<OpenFile> {
   files.map(file => OpenFile { ..file, size_limit })
 }
+
+// The same file, on one of a descendant's descriptors.
+pub fn held_by(descendant: Int, number: Int, file: OpenFile) -> OpenFile {
+  OpenFile { ..file, descendant, number }
+}

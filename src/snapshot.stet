@@ -1,4 +1,4 @@
-// What one look at a process shows.
+// What one look at a process shows, or at all the processes of a batch.
 import ./fit { BlockSize, Bytes }
 import ./procfs { Descriptor }
 
@@ -27,12 +27,14 @@ pub data OpenFile {
   is_deleted: Bool = false,
   file_system: FileSystem,
   size_limit: Bytes? = none,  // the largest file that the descriptor's process may write
+  descendant: Int? = none,    // that process's ID, unless it's the one that the user named
 }
 
 pub data Snapshot {
   files: List<OpenFile>,
   memory: Bytes,
   named: List<NamedFile> = [],  // the files that the user's paths lead to now
+  unwatched: List<Int> = [],    // the processes of a batch that couldn't be read
 }
 
 pub fn OpenFile.is_writable(self) -> Bool { @descriptor.access is :writing | :both }

@@ -289,7 +289,8 @@ fn Watch.forecast(
     remaining: progress.remaining,
     outputs: projections.map(projection => projection.output),
     drives: drives.values(),
-    doubts: doubts(progress, projections, has_only_logs: outputs.size == logs.size),
+    doubts: snapshot.unwatched.map(process => Doubt.unwatched(process))
+      + doubts(progress, projections, has_only_logs: outputs.size == logs.size),
   }
 
   Forecast { progress, projections, job }
@@ -351,26 +352,41 @@ fn outputs_among(files: [OpenFile]) -> Map<FileId, OpenFile> {
   outputs
 }
 
-// Standard error is a log. So is standard output, if the export is going to some other file that
-// has a name, and isn't just scratch space. If it's then left alone, it's still a log until it has
-// gained more than that file held, which shows that the file was only a step on the way.
+// Standard error is a log. So is a descendant's standard output beside an export of its own, and
+// the named process's beside anyone's.
 fn Watch.logs_among(edit self, outputs: [OpenFile]) -> Set<FileId> {
   claim every id in result { is_standard_stream(id, outputs) }
 
   var logs = Set.of(outputs.filter(file => file.number == standard_error).map(file => file.id))
-  printed = outputs.first_where(file => file.number == standard_output) else return logs
+  printed = outputs.filter(file => file.number == standard_output)
+  first = printed.first_where(file => file.descendant is none)
+  for file in printed {
+    if file.descendant is none { continue }
+    own = outputs.filter(other => other.descendant == file.descendant and other.id != first?.id)
+    if @is_log_beside(file, own, logs) { logs.add(file.id) }
+  }
+
+  if first is some(file) and @is_log_beside(file, outputs, logs) { logs.add(file.id) }
+  logs
+}
+
+// Standard output is a log if the export is going to some other file that has a name, and isn't
+// just scratch space. If it's then left alone, it's still a log until it has gained more than that
+// file held, which shows that the file was only a step on the way.
+fn Watch.is_log_beside(
+  edit self,
+  printed: OpenFile,
+  outputs: [OpenFile],
+  logs: Set<FileId>,
+) -> Bool {
   others = outputs.filter(file => file.id != printed.id and not logs.has(file.id))
   if others.filter(file => not file.is_deleted).map(file => file.size).max() is some(largest) {
     edit until = @log_until.get_or_insert(printed.id, 0)
     until = max(until, i128(printed.size) + largest)
-    logs.add(printed.id)
-  } else if others.is_empty()
-      and @log_until.get(printed.id) is some(until)
-      and printed.size <= until {
-    logs.add(printed.id)
+    return true
   }
 
-  logs
+  others.is_empty() and @log_until.get(printed.id) is some(until) and printed.size <= until
 }
 
 fn Watch.follow(edit self, outputs: Map<FileId, OpenFile>, consumed: Bytes) {
@@ -520,7 +536,9 @@ spec fn is_sound(forecast: Forecast, watch: Watch, snapshot: Snapshot) -> Bool {
   job.outputs == projections.map(each => each.output)
     and job.remaining == forecast.progress.remaining
     and (if job.doubts.is_empty() {
-      forecast.progress.stage is not :idle and forecast.progress.growing.is_empty()
+      forecast.progress.stage is not :idle
+        and forecast.progress.growing.is_empty()
+        and snapshot.unwatched.is_empty()
     })
     and (every each in projections {
       is_measured(each)

@@ -1,6 +1,6 @@
 import ./fit { Verdict }
 import ./procfs
-import ./samples { drive, limited, megabyte, named, reading, writing }
+import ./samples { drive, held_by, limited, megabyte, named, reading, writing }
 
 // Watches the first half of a 100 MB input, given the other files that are open at each offset.
 fn halfway(stated: Stated = Stated {}, others: fn(Int) -> List<OpenFile>) -> Forecast {
@@ -206,6 +206,25 @@ test "beside a scratch file, standard output needs an estimate even if it was a 
 test "standard error doesn't turn standard output into a log" {
   forecast = halfway(at => [writing(1, "out", 0, roomy), writing(2, "err", at / 1000, roomy)])
   expect forecast.job.doubts == [:not_learned("out")]
+}
+
+// The outputs that are taken for logs, in one sample of these files.
+fn logs_in(files: List<OpenFile>) -> List<Text> {
+  var watch = Watch.new()
+  projections = watch.observe(Snapshot { files, memory: 0 }).projections
+  projections.filter(each => each.basis is :log).map(each => each.output.name)
+}
+
+test "a descendant's standard output is a log beside its own export, and PID's beside anyone's" {
+  (shell, own, export) =
+    (writing(1, "shell", 0, roomy), writing(8, "own", 0, roomy), writing(9, "export", 0, roomy))
+  expect logs_in([held_by(50, 2, own)]) == ["own"]
+  expect logs_in([held_by(50, 1, own), held_by(50, 4, export)]) == ["own"]
+  expect logs_in([held_by(50, 1, own), held_by(51, 4, export)]) == []
+  expect logs_in([shell, held_by(50, 1, shell)]) == []
+  expect logs_in([shell, held_by(50, 2, own)]) == ["own"]
+  expect logs_in([shell, held_by(50, 1, shell), held_by(51, 1, export)]) == ["shell"]
+  expect logs_in([shell, held_by(50, 1, export), held_by(50, 10, shell)]) == ["shell"]
 }
 
 data Turn { has_input: Bool, has_export: Bool, printed: u8 }
