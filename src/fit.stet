@@ -14,6 +14,13 @@ pub type Case = low | likely | high
 // How many more bytes an output will be given by the end of the input.
 pub data Growth { low: Bytes, likely: Bytes, high: Bytes } where low <= likely <= high
 
+// The part of the input over which an output grows, in bytes from where reading has got to.
+pub data Span {
+  from: Bytes = 0,
+  to: Bytes = Int.max_value(),  // or the end of the input, if that's sooner
+  header: Bytes = 0,            // the part of the growth that comes all at once, as it begins
+}
+
 pub data Output {
   name: Text,
   drive: Size,  // a position in the job's drives
@@ -22,6 +29,7 @@ pub data Output {
   allocated: Bytes,  // the space that the file system has given it
   growth: Growth,
   process_limit: Bytes? = none,  // the largest that its writers may make it
+  span: Span = Span {},
 }
 
 // One file system.
@@ -52,12 +60,16 @@ data Point { ahead: Bytes, remaining: Bytes } where ahead <= remaining
 
 const the_end = Point { ahead: 0, remaining: 0 }
 
-// An output's growth is spread evenly over the rest of the input.
+// After any header, an output's growth is spread evenly over its span.
 fn Output.reach(self, case: Case, point: Point) -> i128 {
   claim @written <= result <= @final_reach(case)
+  claim result == offset_at(self, case, point.ahead, point.remaining)
 
-  if point.ahead == point.remaining { return @final_reach(case) }
-  @written + (@final_reach(case) - @written) * point.ahead / point.remaining
+  end = min(@span.to, point.remaining)
+  if point.ahead >= end { return @final_reach(case) }
+  if point.ahead <= @span.from { return @written }
+  start = min(i128(@written) + @span.header, @final_reach(case))
+  start + (@final_reach(case) - start) * (point.ahead - @span.from) / (end - @span.from)
 }
 
 pub fn Output.final_size(self, case: Case) -> i128 { max(@final_reach(case), @size) }
@@ -505,8 +517,11 @@ spec fn final_offset(output: Output, case: Case) -> Int {
 }
 
 spec fn offset_at(output: Output, case: Case, ahead: Int, remaining: Int) -> Int {
-  if ahead >= remaining or remaining <= 0 { return final_offset(output, case) }
-  output.written + (final_offset(output, case) - output.written) * ahead / remaining
+  (from, to) = (output.span.from, min(output.span.to, remaining))
+  if ahead >= to { return final_offset(output, case) }
+  if ahead <= from { return output.written }
+  start = min(output.written + output.span.header, final_offset(output, case))
+  start + (final_offset(output, case) - start) * (ahead - from) / (to - from)
 }
 
 spec fn share_at(ceiling: Ceiling, output: Output, case: Case, ahead: Int, remaining: Int) -> Int {

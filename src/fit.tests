@@ -185,3 +185,27 @@ test "the failure point matches a drive that's really filled" (
   expect job.failures().first()?.likely == expected
   expect job.verdict() == if expected is none { :fits } else { :will_not_fit }
 }
+
+data Reel { length: Small, header: Small, per_step: Small }
+
+// Each reel gets a file of its own, whose header is written with its first step.
+test "with a span for each output, the failure point matches reels that are converted in turn" (
+  reels: List<Reel>,
+  free: u16,
+) {
+  var outputs = List<Output>(), read = 0, used = 0, expected: Int? = none
+  for reel in reels {
+    span = Span { from: read, to: read + reel.length + 1, header: reel.header }
+    growth = exactly(reel.header + (reel.length + 1) * reel.per_step)
+    outputs.push(Output { ..output("a", 0, growth), span })
+    used += reel.header
+    for _ in 0..=reel.length {
+      read += 1
+      used += reel.per_step
+      if used > free and expected is none { expected = read }
+    }
+  }
+
+  job = Job { remaining: read, outputs, drives: [Drive { ..drive(Int(free)), block_size: 1 }] }
+  expect job.failures().first()?.likely == expected
+}
