@@ -81,7 +81,7 @@ pub fn Closings.has_any_at_risk(self) -> Bool { @open.any((_, seen) => seen.is_a
 
 // Between two samples, an output may be closed and deleted, and its inode given to a new one. So a
 // new name is only taken for a rename if the conversion has simply carried on.
-fn is_same(before: OpenFile, file: OpenFile, has_new_input: Bool) -> Bool {
+pub fn is_same(before: OpenFile, file: OpenFile, has_new_input: Bool) -> Bool {
   has_carried_on = file.write_offset() >= before.write_offset() and not has_new_input
   file.size >= before.size and (file.name == before.name or has_carried_on)
 }

@@ -106,6 +106,7 @@ fn whole_blocks(bytes: i128, block_size: BlockSize) -> i128 {
 pub type Doubt =
   | closed_after_warning(Text)  // an output that may be incomplete
   | unwatched(Int)              // a process
+  | several_inputs
   | no_input
   | no_output
   | input_growing(Text)

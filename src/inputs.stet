@@ -26,9 +26,9 @@ pub data Progress {
 pub fn Progress.has_input(self) -> Bool { not @names.is_empty() }
 
 pub type Inputs {
-  named: Set<FileId>,           // by the user
-  waiting: Map<FileId, Input>,  // named, and not yet seen open
-  open: Map<FileId, Input> = Map(),
+  named: Set<FileId>,                        // by the user
+  pub readonly waiting: Map<FileId, Input>,  // named, and not yet seen open
+  pub readonly open: Map<FileId, Input> = Map(),
   finished: Map<FileId, Input> = Map(),  // named, and closed after being seen open
   dropped: Map<FileId, Input> = Map(),   // unnamed, and closed
   closed_bytes: Bytes = 0,               // what was read of the unnamed ones
@@ -58,7 +58,7 @@ pub fn Inputs.new(named: [NamedFile] = []) -> Inputs {
   }
 }
 
-fn Inputs.last_seen(self, id: FileId) -> read Input? { @open.get(id) else @finished.get(id) }
+pub fn Inputs.last_seen(self, id: FileId) -> read Input? { @open.get(id) else @finished.get(id) }
 
 // A converter may delete an input that it has finished, and a new file may then get the same inode.
 // Renaming an input or adding to it changes only one of its name and its size.

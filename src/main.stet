@@ -76,6 +76,7 @@ fn stated_by(options: Options) -> Stated {
     quota: options.quota?.bytes,
     inputs: (options.input + options.files).map(file => probe.identify(file.path())),
     ignored: options.ignore.map(file => probe.identify(file.path())),
+    is_batch: options.batch,
   }
 }
 

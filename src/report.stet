@@ -66,7 +66,7 @@ pub fn gist(forecast: Forecast) -> Gist {
 fn headline(forecast: Forecast) -> Text {
   verdict = forecast.job.verdict()
   reason = if forecast.job.failures().first() is some(failure) {
-    warning(failure, forecast.progress)
+    warning(failure, forecast)
   } else {
     unknowns(forecast).first() else "the high end of the estimate clears every ceiling"
   }
@@ -74,9 +74,12 @@ fn headline(forecast: Forecast) -> Text {
   "{heading(verdict)}: {reason}"
 }
 
-fn warning(failure: Failure, progress: Progress) -> Text {
+fn warning(failure: Failure, forecast: Forecast) -> Text {
   if failure.ceiling.is_already_past() { return "already past {named(failure.ceiling)}" }
-  "writing {when(failure, progress)}, on reaching {named(failure.ceiling)}"
+  line = "writing {when(failure, forecast.progress)}, on reaching {named(failure.ceiling)}"
+  point = failure.likely else failure.earliest
+  reel = forecast.reels.first_where(reel => point <= reel.end) else return line
+  "{line}, while converting {reel.name}"
 }
 
 fn when(failure: Failure, progress: Progress) -> Text {
@@ -142,6 +145,7 @@ fn explained(doubt: Doubt) -> Text {
   match doubt {
     :closed_after_warning(name) => "{name} was closed after a warning, and may be incomplete"
     :unwatched(process) => "process {process} can't be watched"
+    :several_inputs => "several inputs are open at once"
     :no_input => "no input file is open"
     :no_output => "no output file is open"
     :input_growing(name) => "the input {name} has grown, so its end isn't known"

@@ -1,5 +1,6 @@
 // Turns a series of snapshots into forecasts: tells inputs from outputs, keeps a trend for each
 // output, and puts the outputs on their file systems.
+import ./batch { Batch, Plan, Reel }
 import ./closings { Closings }
 import ./fit { Bytes, Doubt, Drive, Growth, Job, Output, tighter }
 import ./inputs { Inputs, Progress }
@@ -8,13 +9,19 @@ import ./trend { Estimate, Outlook, Sample, Trend }
 
 const standard_output = 1
 const standard_error = 2
+const no_growth = Growth { low: 0, likely: 0, high: 0 }
 
 // What an output's projection rests on.
 pub type Basis = learned(Estimate) | log | nothing_yet
 
 pub data Projection { output: Output, basis: Basis, file: ProofOnly<OpenFile> }
 
-pub data Forecast { progress: Progress, projections: List<Projection>, job: Job }
+pub data Forecast {
+  progress: Progress,
+  projections: List<Projection>,
+  job: Job,
+  reels: List<Reel> = [],  // of a batch
+}
 
 // No input is open, or no output is.
 pub fn Forecast.is_between_files(self) -> Bool {
@@ -71,6 +78,7 @@ pub data Stated {
   quota: Bytes? = none,
   inputs: List<NamedFile> = [],  // if there are any, no other file is an input
   ignored: List<NamedFile> = [],
+  is_batch: Bool = false,  // The inputs are converted one at a time, each to its own outputs.
 }
 
 data Stored { file_system: Int, allocated: Bytes }
@@ -79,7 +87,8 @@ pub type Watch {
   stated: Stated,
   inputs: Inputs,
   closings: Closings,
-  tracks: Map<FileId, Track> = Map(),      // of the outputs that are open
+  batch: Batch?,
+  tracks: Map<FileId, Track> = Map(),      // of the outputs that are open, and a batch's exports
   stored: Map<FileId, Stored> = Map(),     // of those that have been closed too
   ignored: Map<FileId, OpenFile> = Map(),  // as each was first seen
   log_until: Map<FileId, i128> = Map(),    // the size that standard output has to pass to be no log
@@ -93,7 +102,8 @@ pub fn Watch.new(stated: Stated = Stated {}) -> Watch {
     result.inputs.total_size() == stated.inputs.sum(file => file.size)
   }
 
-  Watch { stated, inputs: Inputs.new(stated.inputs), closings: Closings.new() }
+  batch: Batch? = if stated.is_batch { Batch.new() } else { none }
+  Watch { stated, inputs: Inputs.new(stated.inputs), closings: Closings.new(), batch }
 }
 
 pub fn Watch.observe(edit self, snapshot: Snapshot) -> Forecast {
@@ -209,11 +219,12 @@ pub fn Watch.observe(edit self, snapshot: Snapshot) -> Forecast {
 
   has_new_input = sources.any(file => not @inputs.is_open(file.id))
   progress = @inputs.observe(sources, snapshot.named)
-  @follow(outputs, progress.consumed)
+  @store(outputs)
   logs = @logs_among(files.filter(file => outputs.has(file.id)))
   prove every id in logs { is_standard_stream(id, snapshot.files) }
-  var forecast = @forecast(snapshot, progress, outputs.values(), logs)
-  can_clear = progress.stage is :reading
+  plan = @learn(outputs, logs, progress)
+  var forecast = @forecast(snapshot, progress, outputs.values(), logs, plan)
+  can_clear = progress.stage is :reading and not plan.is_parallel
   @closings.observe(outputs, at_risk(forecast, outputs.keys(), logs), has_new_input, can_clear)
   spec open_only = forecast.job
   forecast.job.doubts =
@@ -240,6 +251,7 @@ fn Watch.forecast(
   take progress: Progress,
   outputs: [OpenFile],
   logs: Set<FileId>,
+  plan: Plan,
 ) -> Forecast {
   proved require every file in outputs { snapshot.files.has(file) }
   claim if succeeds {
@@ -273,14 +285,13 @@ fn Watch.forecast(
         and drives.position(each.file.file_system.id) == some(each.output.drive)
     }
 
-    outlook = Outlook {
-      remaining: progress.remaining,
-      memory: snapshot.memory,
-      is_appended: file.descriptor.is_appending,
+    drive = drives.position(file.file_system.id) else panic("every output has a drive")
+    var projection = if plan.is_parallel {
+      as_it_stands(file, drive)
+    } else {
+      @project(file, drive, progress, snapshot.memory, logs.has(file.id), plan)
     }
 
-    drive = drives.position(file.file_system.id) else panic("every output has a drive")
-    var projection = project(file, drive, @tracks[file.id].trend(), outlook, logs.has(file.id))
     projection.output.process_limit = limits.get(file.id)
     projections.push(projection)
   }
@@ -290,10 +301,10 @@ fn Watch.forecast(
     outputs: projections.map(projection => projection.output),
     drives: drives.values(),
     doubts: snapshot.unwatched.map(process => Doubt.unwatched(process))
-      + doubts(progress, projections, has_only_logs: outputs.size == logs.size),
+      + doubts(progress, projections, plan, has_only_logs: outputs.size == logs.size),
   }
 
-  Forecast { progress, projections, job }
+  Forecast { progress, projections, job, reels: plan.reels }
 }
 
 // Once an ignored file is deleted, an output may be given its inode. So unless the user's path
@@ -389,12 +400,40 @@ fn Watch.is_log_beside(
   others.is_empty() and @log_until.get(printed.id) is some(until) and printed.size <= until
 }
 
-fn Watch.follow(edit self, outputs: Map<FileId, OpenFile>, consumed: Bytes) {
+// Adds the sample to each output's trend, unless a batch has several inputs open.
+fn Watch.learn(
+  edit self,
+  outputs: Map<FileId, OpenFile>,
+  logs: Set<FileId>,
+  progress: Progress,
+) -> Plan {
+  var origins = Map<FileId, Bytes>()
+  if edit @batch is some(batch) {
+    if @inputs.open.size > 1 { return batch.plan([], @inputs) }
+    origins = batch.observe(outputs, logs, @inputs, progress.position)
+  }
+
+  @follow(outputs, progress.consumed, origins)
+  if @batch is some(batch) { batch.plan(outputs.values(), @inputs) } else { Plan {} }
+}
+
+// The outputs in `origins` begin afresh from there.
+fn Watch.follow(
+  edit self,
+  outputs: Map<FileId, OpenFile>,
+  consumed: Bytes,
+  origins: Map<FileId, Bytes>,
+) {
   claim every id, file in outputs {
     if file.id == id { is_up_to_date(self, file, consumed) }
   }
 
-  @tracks.retain((id, track) => outputs.get(id) is some(file) and track.is_of(file))
+  // A batch's export may be opened again, for its next input.
+  @tracks.retain((id, track) => match outputs.get(id) {
+    some(file) => track.is_of(file) and not origins.has(id)
+    none => @batch is some(batch) and batch.has(id)
+  })
+
   for id, file in outputs {
     invariant every done, seen in outputs {
       if seen.id == done and not _rest.has(done) { is_up_to_date(self, seen, consumed) }
@@ -403,20 +442,25 @@ fn Watch.follow(edit self, outputs: Map<FileId, OpenFile>, consumed: Bytes) {
     if edit @tracks.get(id) is some(track) {
       track.add(file, consumed)
     } else {
-      @tracks[id] = Track.new(file, consumed, origin: @consumed)
+      @tracks[id] = Track.new(file, consumed, origin: origins.get(id) else @consumed)
     }
-
-    // A deleted file gives its space back when it's closed.
-    allocated = if file.is_deleted { 0 } else { file.allocated }
-    @stored[id] = Stored { file_system: file.file_system.id, allocated }
   }
 
   @consumed = consumed
 }
 
-fn Watch.finished_on(self, file_system: Int) -> Bytes {
+fn Watch.store(edit self, outputs: Map<FileId, OpenFile>) {
+  for id, file in outputs {
+    // A deleted file gives its space back when it's closed.
+    allocated = if file.is_deleted { 0 } else { file.allocated }
+    @stored[id] = Stored { file_system: file.file_system.id, allocated }
+  }
+}
+
+// The space of the outputs there that aren't in the job.
+fn Watch.finished_on(self, file_system: Int, in_job: Set<FileId>) -> Bytes {
   inputs.total(@stored.filter_map((id, stored) => {
-    if stored.file_system == file_system and not @tracks.has(id) { stored.allocated } else { none }
+    if stored.file_system == file_system and not in_job.has(id) { stored.allocated } else { none }
   }))
 }
 
@@ -432,6 +476,7 @@ fn Watch.drives_under(self, outputs: [OpenFile]) -> Map<Int, Drive> {
     every id, drive in result { is_as_read(drive, id, outputs, @stated) }
   }
 
+  in_job = Set.of(outputs.map(file => file.id))
   var drives = Map<Int, Drive>()
   for at, file in outputs {
     invariant every id, drive in drives { is_as_read(drive, id, outputs, @stated) }
@@ -455,7 +500,7 @@ fn Watch.drives_under(self, outputs: [OpenFile]) -> Map<Int, Drive> {
         free: seen.free,
         file_limit: tighter(seen.file_limit, @stated.drive_limit),
         quota: @stated.quota,
-        finished: @finished_on(seen.id),
+        finished: @finished_on(seen.id, in_job),
       }
     }
   }
@@ -463,13 +508,18 @@ fn Watch.drives_under(self, outputs: [OpenFile]) -> Map<Int, Drive> {
   drives
 }
 
-fn project(
+fn Watch.project(
+  self,
   file: OpenFile,
   drive: Size,
-  trend: Trend,
-  outlook: Outlook,
+  progress: Progress,
+  memory: Bytes,
   is_log: Bool,
+  plan: Plan,
 ) -> Projection {
+  trend = @tracks[file.id].trend()
+  remaining = if plan.unshared.has(file.id) { progress.left_open } else { progress.remaining }
+  outlook = Outlook { remaining, memory, is_appended: file.descriptor.is_appending }
   basis: Basis = match trend.estimate(outlook) {
     some(estimate) => :learned(estimate)
     none => if is_log { :log } else { :nothing_yet }
@@ -478,13 +528,29 @@ fn project(
   growth = match basis {
     :learned(estimate) => estimate.growth
     :log => trend.rough_growth(outlook.remaining)
-    :nothing_yet => Growth { low: 0, likely: 0, high: 0 }
+    :nothing_yet => no_growth
   }
 
+  var projection = as_it_stands(file, drive)
+  projection.basis = basis
+  projection.output.written = trend.latest.written
+  projection.output.growth = growth
+  projection.output.span.to = remaining
+  projection
+}
+
+fn as_it_stands(file: OpenFile, drive: Size) -> Projection {
   (name, size, allocated) = (file.name, file.size, file.allocated)
   Projection {
-    output: Output { name, drive, size, written: trend.latest.written, allocated, growth },
-    basis,
+    output: Output {
+      name,
+      drive,
+      size,
+      written: file.write_offset(),
+      allocated,
+      growth: no_growth,
+    },
+    basis: :nothing_yet,
     file: proof_only(file),
   }
 }
@@ -505,12 +571,22 @@ fn at_risk(forecast: Forecast, ids: [FileId], logs: Set<FileId>) -> Set<FileId> 
   found
 }
 
-fn doubts(progress: Progress, projections: [Projection], has_only_logs: Bool) -> List<Doubt> {
+fn doubts(
+  progress: Progress,
+  projections: [Projection],
+  plan: Plan,
+  has_only_logs: Bool,
+) -> List<Doubt> {
   claim result.is_empty()
     == (progress.stage is not :idle
       and progress.growing.size == 0
       and not has_only_logs
+      and not plan.is_parallel
       and every projection in projections { projection.basis is not :nothing_yet })
+
+  if plan.is_parallel {
+    return if has_only_logs { [:several_inputs, :no_output] } else { [:several_inputs] }
+  }
 
   if progress.stage is :idle { return [:no_input] }
   if has_only_logs { return [:no_output] }
