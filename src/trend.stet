@@ -117,30 +117,62 @@ pub data Estimate {
   growth: Growth,
 }
 
-// Returns none until enough has been seen.
-pub fn Trend.estimate(self, outlook: Outlook) -> Estimate? {
-  if @points.size < points_to_learn { return none }
-  (start, end) = (@points[0], @points[@points.size - 1])
-  watched = @latest.consumed - start.consumed
-  if watched < outlook.remaining / furthest_reach { return none }
+// What a trend has shown so far.
+pub data Lesson {
+  points: Int,
+  watched: Bytes,  // of the input
+  mean: F64,       // the ratio over all of that
+  recent: F64,
+  leanest: F64,
+  fattest: F64,
+  fattest_possible: F64,  // counting the part that was missed
+  overhead: F64,
+  trailer: Bytes,  // what has been written since the input last moved on
+}
 
+// Returns none until there's a stretch to go by.
+pub fn Trend.lesson(self, is_appended: Bool) -> Lesson? {
+  [start, .., end] = @points else return none
+  watched = @latest.consumed - start.consumed
   length = watched.ceil_div(stretch_count)
   seen = stretches(@points_to_now(length), length)
-  ratio = recent_ratio(seen)
-  var leanest = ratio, fattest = ratio
+  recent = recent_ratio(seen)
+  var leanest = recent, fattest = recent
   for each in seen {
     leanest = min(leanest, each.ratio)
     fattest = max(fattest, each.ratio)
   }
 
-  missed = max(start.consumed - @origin, 0)
-  overhead = F64(start.written) - seen[seen.size - 1].ratio * F64(missed)
-
   // After a late start, a large overhead can't be told from a fatter ratio in the part that was
   // missed, so the high end allows for that.
-  if missed >= length and not outlook.is_appended {
-    fattest = max(fattest, F64(start.written) / F64(missed))
+  missed = max(start.consumed - @origin, 0)
+  is_late = missed >= length and not is_appended
+  Lesson {
+    points: @points.size,
+    watched,
+    mean: seen.sum(each => each.length * each.ratio) / seen.sum(each => each.length),
+    recent,
+    leanest,
+    fattest,
+    fattest_possible: if is_late {
+      max(fattest, F64(start.written) / F64(missed))
+    } else {
+      fattest
+    },
+    overhead: F64(start.written) - seen[seen.size - 1].ratio * F64(missed),
+    trailer: @latest.written - end.written,
   }
+}
+
+fn is_enough(points: Int, watched: i128, remaining: Bytes) -> Bool {
+  points >= points_to_learn and watched >= remaining / furthest_reach
+}
+
+// Returns none until enough has been seen.
+pub fn Trend.estimate(self, outlook: Outlook) -> Estimate? {
+  lesson = try @lesson(outlook.is_appended)
+  if not is_enough(lesson.points, lesson.watched, outlook.remaining) { return none }
+  (overhead, fattest, end) = (lesson.overhead, lesson.fattest_possible, @points[@points.size - 1])
 
   // Output that's owed for input which has been read already. What the file held when it was first
   // seen pays off none of that if it may all be another job's, or all header, as it may while
@@ -155,13 +187,13 @@ pub fn Trend.estimate(self, outlook: Outlook) -> Estimate? {
   unconfirmed = F64(max(@latest.consumed - @previous.consumed, 0))
 
   remaining = F64(outlook.remaining)
-  widening = widening_for(remaining / F64(watched))
+  widening = widening_for(remaining / F64(lesson.watched))
   Estimate {
     overhead: overhead.round().to_int_clamped(),
-    ratio,
+    ratio: lesson.recent,
     growth: growth(
-      low: leanest * remaining / widening,
-      likely: ratio * remaining,
+      low: lesson.leanest * remaining / widening,
+      likely: lesson.recent * remaining,
       high: fattest * (remaining + unconfirmed) * widening + held_back,
     ),
   }
@@ -182,6 +214,60 @@ pub fn Trend.rough_growth(self, remaining: Bytes) -> Growth {
   if watched <= 0 { return Growth { low: 0, likely: 0, high: 0 } }
   likely = stretch(@first, @latest).ratio * F64(remaining)
   growth(low: 0.0, likely, high: 2.0 * likely)
+}
+
+// One amount in each part of an estimate.
+pub data Spread { low: F64, likely: F64, high: F64 }
+
+// The likely amount is the mean over all that was watched.
+fn spread(lessons: [Lesson], amount: fn(Lesson) -> Spread) -> Spread {
+  watched = lessons.sum(lesson => F64(lesson.watched))
+  likely = lessons.sum(lesson => F64(lesson.watched) * amount(lesson).likely) / watched
+  var all = Spread { low: likely, likely, high: likely }
+  for lesson in lessons {
+    all.low = min(all.low, amount(lesson).low)
+    all.high = max(all.high, amount(lesson).high)
+  }
+
+  all
+}
+
+// What's expected of a kind of output, from the lessons of all that were watched.
+pub data Pattern { overhead: Spread, ratio: Spread }
+
+// Takes the lessons of each input. Returns none until enough has been seen.
+pub fn Pattern.of(by_input: [List<Lesson>], remaining: Bytes) -> Pattern? {
+  // Outputs that were written side by side show no more of the input than one does.
+  points = by_input.sum(lessons => lessons.map(lesson => lesson.points).max() else 0)
+  watched = by_input.sum(lessons => i128(lessons.map(lesson => lesson.watched).max() else 0))
+  if not is_enough(points, watched, remaining) { return none }
+
+  lessons = by_input.flat_map(each => each)
+  var ratio =
+    spread(lessons, each => Spread { low: each.leanest, likely: each.mean, high: each.fattest })
+
+  // One output that was watched from its start is enough to tell the overhead from the ratio.
+  fattest_possible = lessons.min_by(lesson => lesson.fattest_possible) else return none
+  widening = widening_for(F64(remaining) / F64(watched))
+  ratio.low /= widening
+  ratio.high = max(ratio.high, fattest_possible.fattest_possible) * widening
+
+  // An output that lags has caught up by the time that it's finished.
+  overhead = spread(lessons, lesson => {
+    fixed = max(lesson.overhead + F64(lesson.trailer), 0.0)
+    Spread { low: fixed, likely: fixed, high: fixed }
+  })
+
+  Pattern { overhead, ratio }
+}
+
+// The size of a whole output, for an input of this size.
+pub fn Pattern.whole(self, input: Bytes) -> Growth {
+  growth(
+    low: @overhead.low + @ratio.low * F64(input),
+    likely: @overhead.likely + @ratio.likely * F64(input),
+    high: @overhead.high + @ratio.high * F64(input),
+  )
 }
 
 // No file can outgrow an Int, so that's where a larger projection stops.

@@ -332,5 +332,48 @@ test "any samples at all give an estimate in order, or none" (
     // A Growth checks its own order as it's built.
     _ = trend.estimate(outlook)
     _ = trend.rough_growth(outlook.remaining)
+    if trend.lesson(outlook.is_appended) is some(lesson) {
+      _ = Pattern.of([[lesson], [lesson]], outlook.remaining).map(all => all.whole(outlook.memory))
+    }
   }
+}
+
+// The lesson of an output that was watched over these megabytes of its input.
+fn lesson_of(from: Int, to: Int, written: fn(Int) -> Int) -> Lesson {
+  watched(from, to, written).lesson(false) else panic("it was seen to grow twice")
+}
+
+// In megabytes, for an input of 100 MB that's all that's left.
+fn expected_of(by_input: List<List<Lesson>>) -> (Int, Int, Int)? {
+  whole = (try Pattern.of(by_input, 100 * megabyte)).whole(100 * megabyte)
+  (whole.low / megabyte, whole.likely / megabyte, whole.high / megabyte)
+}
+
+test "a pattern's likely ratio is that of all that was watched, and its range covers each part" {
+  (fat, lean) = (lesson_of(0, 76, at => at * 4 / 5), lesson_of(0, 26, at => at / 5))
+  expect expected_of([[fat], [lean]]) == (19, 65, 82)
+  expect expected_of([[lesson_of(0, 101, at => min(at, 51 * megabyte) + at / 10)]]) == (9, 60, 113)
+}
+
+test "a pattern has a header or a trailer once, and a lag not at all" {
+  expect expected_of([[lesson_of(0, 101, at => 30 * megabyte + at / 2)]])?.1 == 80
+  expect expected_of([[lesson_of(0, 101, at => max(at - 4 * megabyte, 0) / 2)]])?.1 == 50
+
+  var trend = watched(0, 101, at => at / 2)
+  trend.add(Sample { ..trend.latest, written: trend.latest.written + 7 * megabyte })
+  expect expected_of([[trend.lesson(false) else panic("it grew")]])?.1 == 57
+}
+
+test "a late start widens a pattern until another output has been watched from its start" {
+  (late, early) =
+    (lesson_of(9, 60, at => 5 * megabyte + at / 2), lesson_of(0, 51, at => 5 * megabyte + at / 2))
+  expect expected_of([[late]]) == (53, 55, 108)
+  expect expected_of([[late], [early]]) == (53, 55, 56)
+}
+
+test "a pattern needs five points and a hundredth of what's left, over all of its inputs" {
+  brief = lesson_of(0, 3, at => at / 2)
+  expect Pattern.of([[brief, brief]], 0) is none
+  expect Pattern.of([[brief], [brief]], 400 * megabyte) is not none
+  expect Pattern.of([[brief, brief], [brief]], 401 * megabyte) is none
 }
