@@ -2,7 +2,9 @@
 import ./closings
 import ./fit { Bytes }
 import ./inputs { Inputs, Progress }
+import ./kinds { Awaited, Example, Kind, KindId }
 import ./snapshot { FileId, OpenFile }
+import ./trend { Lesson }
 
 // The input that's open, or else the one that was open last, and where it begins in the total.
 data Place { input: FileId? = none, start: Bytes = 0 }
@@ -12,6 +14,37 @@ data Export {
   place: Place,    // at that time
   input: FileId?,  // the first that it was seen open with
   is_shared: Bool = false,
+  example: Example,
+}
+
+fn Export.new(file: OpenFile, place: Place) -> Export {
+  example = Example {
+    kind: kinds.kind_of(file),
+    name: file.name,
+    input: none,
+    largest: file.size,
+    lesson: none,
+    sample: 0,
+    file_system: file.file_system,
+    size_limit: none,
+  }
+
+  Export { file, place, input: none, example }
+}
+
+fn Export.update(edit self, file: OpenFile, place: Place, open: FileId?) {
+  if open is not none and (@input else open) != open { @is_shared = true }
+  @file = file
+  @place = place
+  @input = @input else open
+  @example.largest = max(@example.largest, file.size)
+  @example.file_system = file.file_system
+}
+
+// One that's open with no input may yet turn out to be the next input's.
+fn Export.as_example(self, is_open: Bool) -> Example? {
+  if @is_shared { return none }
+  Example { ..@example, input: if is_open { @input } else { @input else @place.input } }
 }
 
 // A file that's emptied for each input is a new export each time. One that's begun again for the
@@ -23,6 +56,9 @@ fn Export.is_still(self, file: OpenFile, place: Place, open: FileId?) -> Bool {
 
 pub type Batch {
   exports: Map<FileId, Export> = Map(),  // open or closed
+  replaced: List<Example> = [],          // those whose inodes have gone to other files
+  served: Set<FileId> = Set(),           // the inputs that have been seen with an export
+  samples: Int = 0,
   place: Place = Place {},
   position: Bytes = 0,
 }
@@ -37,6 +73,7 @@ pub fn Batch.observe(
   edit self,
   outputs: Map<FileId, OpenFile>,
   logs: Set<FileId>,
+  limits: Map<FileId, Bytes>,
   sources: Inputs,
   position: Bytes,
 ) -> Map<FileId, Bytes> {
@@ -46,29 +83,29 @@ pub fn Batch.observe(
   place = Place { input: latest, start: position - read }
   origin = if place == @place and @position <= position { @position } else { place.start }
 
+  @samples += 1
   var origins = Map<FileId, Bytes>()
   for id, file in outputs {
-    if logs.has(id) or (@exports.get(id) is some(known) and not known.is_still(file, place, open)) {
+    if @exports.get(id) is some(known) and not known.is_still(file, place, open) {
+      if known.as_example(is_open: false) is some(example) { @replaced.push(example) }
       _ = @exports.swap_remove(id)
     }
 
-    if logs.has(id) { continue }
-    if not @exports.has(id) {
-      @exports[id] = Export { file, place, input: open }
-      origins[id] = origin
+    if logs.has(id) {
+      _ = @exports.swap_remove(id)
+      continue
     }
 
-    edit export = @exports[id]
-    if open is not none and (export.input else open) != open { export.is_shared = true }
+    is_new = not @exports.has(id)
+    edit export = @exports.get_or_insert_by(id, () => Export.new(file, place))
 
     // If the place has moved, other inputs' bytes would be taken for this one's.
-    if not export.is_shared and (place != export.place or file.size < export.file.size) {
-      origins[id] = origin
-    }
-
-    export.file = file
-    export.place = place
-    export.input = export.input else open
+    has_broken_off = place != export.place or file.size < export.file.size
+    export.update(file, place, open)
+    export.example.sample = @samples
+    export.example.size_limit = limits.get(id)
+    if is_new or (has_broken_off and not export.is_shared) { origins[id] = origin }
+    if open is some(input) { @served.add(input) }
   }
 
   @place = place
@@ -76,23 +113,63 @@ pub fn Batch.observe(
   origins
 }
 
+pub fn Batch.learn(edit self, id: FileId, lesson: Lesson) {
+  if edit @exports.get(id) is some(export) { export.example.lesson = lesson }
+}
+
 // An input, and how far ahead it ends.
 pub data Reel { name: Text, end: Bytes }
 
 // What a batch changes about a forecast. The defaults are for a job that isn't one.
 pub data Plan {
-  is_parallel: Bool = false,      // Several inputs are open.
-  unshared: Set<FileId> = Set(),  // the open exports that end with the open input
-  reels: List<Reel> = [],         // the open or latest input, and then those to come
+  is_parallel: Bool = false,              // Several inputs are open.
+  unshared: Map<FileId, KindId> = Map(),  // the open exports that end with the open input
+  kinds: Map<KindId, Kind> = Map(),
+  awaited: List<Awaited> = [],
+  reels: List<Reel> = [],  // the open or latest input, and then those to come
 }
 
-pub fn Batch.plan(self, outputs: [OpenFile], sources: Inputs) -> Plan {
-  unshared = outputs.filter(file => @exports.get(file.id)?.is_shared == false)
+// Whether this is an export whose kind has no estimate.
+pub fn Plan.lacks_pattern(self, id: FileId) -> Bool {
+  @unshared.get(id) is some(kind) and @kinds.get(kind)?.pattern is none
+}
+
+pub fn Batch.plan(
+  self,
+  outputs: Map<FileId, OpenFile>,
+  sources: Inputs,
+  progress: Progress,
+) -> Plan {
+  reels = @reels(sources)
+  if sources.open.size > 1 { return Plan { is_parallel: true, reels } }
+  examples = @replaced + @exports.filter_map((id, export) => export.as_example(outputs.has(id)))
+  unshared = @exports.filter_map((id, export) => {
+    if outputs.has(id) and not export.is_shared { (id, export.example.kind) } else { none }
+  })
+
   Plan {
-    is_parallel: sources.open.size > 1,
-    unshared: Set.of(unshared.map(file => file.id)),
-    reels: @reels(sources),
+    unshared: Map.of_pairs(unshared),
+    kinds: kinds.kinds_of(examples, progress.remaining),
+    awaited: @awaited(sources, progress.left_open),
+    reels,
   }
+}
+
+// The inputs to come, after the open one if it has yet to get an export.
+fn Batch.awaited(self, sources: Inputs, left_open: Bytes) -> List<Awaited> {
+  var awaited = List<Awaited>(), from = left_open
+  for id, input in sources.open {
+    if @served.has(id) { continue }
+    awaited.push(Awaited { name: input.name, size: input.size, from: 0, to: from, opening: :due })
+  }
+
+  for _, input in sources.waiting {
+    to = from + input.size
+    awaited.push(Awaited { name: input.name, size: input.size, from, to, opening: :to_come })
+    from = to
+  }
+
+  awaited
 }
 
 fn Batch.reels(self, sources: Inputs) -> List<Reel> {

@@ -1,7 +1,7 @@
 // The ticket's cases, from samples to reports. Unless a test says otherwise, the batch is a.wav to
 // d.wav, of 20 MB each, and each is converted to a .flac of half its size.
 import ./report
-import ./samples { drive, megabyte, named, reading, writing }
+import ./samples { drive, limited, megabyte, named, reading, writing }
 import ./snapshot { Snapshot }
 import ./watch { Forecast, Stated, Watch }
 
@@ -9,7 +9,7 @@ const letters = ["a", "b", "c", "d"]
 const roomy = drive(1, 1000 * megabyte)
 
 // A watch on a batch, whose sizes are in megabytes.
-type Loop { watch: Watch, sizes: List<Int> }
+type Loop { watch: Watch, sizes: List<Int>, free: Bytes? = 1000 * megabyte }
 
 fn Loop.new(stated: Stated = Stated {}, sizes: List<Int> = [20, 20, 20, 20]) -> Loop {
   inputs = List.filled_by(sizes.size, at => named(wav(at, sizes[at], 0)))
@@ -27,7 +27,8 @@ fn half(read: Int) -> Bytes { read * megabyte / 2 }
 fn Loop.reel(self, at: Int, read: Int) -> OpenFile { wav(at, @sizes[at], read) }
 
 fn Loop.forecast(edit self, files: List<OpenFile>) -> Forecast {
-  @watch.observe(Snapshot { files, memory: 20 * megabyte })
+  free = Map.of_pairs([1, 2].filter_map(id => (id, try @free)))
+  @watch.observe(Snapshot { files, memory: 20 * megabyte, free })
 }
 
 fn Loop.look(edit self, files: List<OpenFile>) -> Text { report.report(@forecast(files)) }
@@ -128,4 +129,160 @@ test "neither a pause nor a second input clears an export that was heading for a
   }
 
   expect run.convert(1).all(text => text.starts_with("CAN'T TELL: a.flac was closed after a"))
+}
+
+fn lines_of(label: Str, text: Str) -> List<Text> {
+  text.lines().filter_map(line => copy (try line.strip_prefix("  {label}  ")))
+}
+
+// Each `to come` line, as far as its likely size.
+fn to_come(text: Str) -> List<Text> {
+  lines_of("to come", text).map(line => copy line.cut_text(" (").0)
+}
+
+test "a batch whose exports are each under a limit fits, during the first reel" {
+  var run = Loop.new(Stated { drive_limit: 15 * megabyte })
+  expect run.convert(0)[10] == """
+    FITS: the high end of the estimate clears every ceiling
+      input    a.wav, b.wav, c.wav, d.wav: read 10.0 MB of 80.0 MB (12.5%)
+      output   a.flac: 5.0 MB now, ending near 10.0 MB (9.8 MB to 10.7 MB), ratio 0.500, overhead +0 B
+      to come  3 inputs: 30.0 MB (28.1 MB to 32.0 MB) on /drive1
+      ceiling  the free space on /drive1: 1.0 GB, needs 35.0 MB (33.0 MB to 37.6 MB), clear
+      ceiling  the drive's file size limit for a.flac: 15.0 MB, needs 10.0 MB (9.8 MB to 10.7 MB), clear
+    """
+  expect run.convert(1).all(text => to_come(text) == ["2 inputs: 20.0 MB"])
+  expect run.convert(2).all(text => to_come(text) == ["1 input: 10.0 MB"])
+  expect run.convert(3).all(text => to_come(text) == [])
+}
+
+const halfway_through_c = "WON'T FIT: writing would fail at 62.5% of the input (50.0 MB), "
+
+test "a quota is reached in a later reel, and the point stays there" {
+  var run = Loop.new(Stated { quota: 25 * megabyte })
+  reports = run.convert(0)[5..]
+    + [run.look([flac(0, half(20))]), run.look([]), run.look([run.reel(1, 0)])]
+    + run.convert(1)[5..]
+  for text in reports {
+    expect text.starts_with(halfway_through_c) and not text.contains("was closed")
+    expect headline(text).ends_with(", on reaching the quota on /drive1, while converting c.wav")
+    expect text.contains("the quota on /drive1: 25.0 MB, needs 40.0 MB (")
+  }
+}
+
+test "so is the free space, which is read afresh while nothing is open" {
+  var run = Loop.new()
+  reports = run.convert_to(0, read => [
+    OpenFile { ..flac(0, half(read)), file_system: drive(1, half(50 - read)) },
+  ])
+  expect reports[5..].all(text => text.starts_with(halfway_through_c))
+  run.free = 15 * megabyte
+  expect run.look([]).starts_with(halfway_through_c)
+  run.free = 5 * megabyte
+  expect headline(run.look([])).ends_with("the free space on /drive1, while converting b.wav")
+  run.free = none
+  expect run.look([]).ends_with("the drive at /drive1 doesn't say how much is free")
+}
+
+test "a file size limit is named for just the output to come that would pass it" {
+  (owner, drive_limit, own_limit) =
+    each(("drive", some(15 * megabyte), none), ("process", none, some(15 * megabyte)))
+  var run = Loop.new(Stated { drive_limit }, [20, 20, 60, 20])
+  reports = run.convert_to(0, read => limited([flac(0, half(read))], own_limit))
+  for text in reports[5..] + [run.look([])] {
+    expect text.starts_with("WON'T FIT: writing would fail at 58.3% of the input (70.0 MB), ")
+    expect headline(text).ends_with(
+      "on reaching the {owner}'s file size limit for the output of c.wav, while converting c.wav"
+    )
+    expect text.count("the output of ") == 2
+  }
+}
+
+test "outputs to come are under the limit that was last seen for their kind" {
+  var run = Loop.new()
+  _ = run.convert_to(0, read => limited([flac(0, half(read))], 15 * megabyte))
+  expect run.look([run.reel(1, 0)] + limited([flac(1, 0)], 8 * megabyte))
+    .contains("the output of c.wav: 8.0 MB")
+  expect not run.look([run.reel(1, 0), flac(1, 0)]).contains("the output of")
+}
+
+test "each drive has its own outputs to come" {
+  var run = Loop.new(Stated { quota: 25 * megabyte })
+  second = drive(2, 1000 * megabyte)
+  text = run.convert_to(0, read => {
+    [flac(0, half(read)), writing(30, "a.mp3", read * megabyte / 10, second)]
+  })[10]
+
+  expect to_come(text) == ["3 inputs: 30.0 MB", "3 inputs: 6.0 MB"]
+  expect text.starts_with(halfway_through_c) and text.contains("reached at 62.5%")
+  line = lines_of("ceiling", text)[3]
+  expect line.starts_with("the quota on /drive2: 25.0 MB, needs 8.0 MB (")
+    and line.ends_with("clear")
+}
+
+test "the range of what's to come covers the leanest reel and the fattest" {
+  var run = Loop.new(Stated { quota: 32 * megabyte }, [20, 20, 20])
+  reports = run.convert_to(0, read => [flac(0, read * 800_000)])
+    + run.convert_to(1, read => [flac(1, read * 200_000)])
+  expect reports.all(text => not text.starts_with("FITS"))
+  expect lines_of("to come", reports[41]) == ["1 input: 10.0 MB (3.9 MB to 16.4 MB) on /drive1"]
+}
+
+test "each output to come gets its kind's header, as its input begins" {
+  var run = Loop.new(Stated { drive_limit: 15 * megabyte }, [20, 80])
+  text = run.convert_to(0, read => [flac(0, 3 * megabyte + half(read))])[20]
+  expect to_come(text) == ["1 input: 43.0 MB"] and text.contains("would fail at 44.0% ")
+}
+
+test "an input to come gets as many of each kind as any one input had" {
+  var run = Loop.new()
+  _ = run.convert_to(0, read => [
+    flac(0, half(read)),
+    writing(30, "/a.b/left.flac", half(read), roomy),
+  ])
+  text = run.convert_to(1, read => [
+    flac(1, half(read)),
+    writing(31, "/a.flac/mp3", read * 100_000, roomy),
+  ])[20]
+  expect to_come(text) == ["2 inputs: 44.0 MB"]
+}
+
+test "an export that's renamed, cut short or opened early is still one output of one kind" {
+  var run = Loop.new()
+  _ = run.look([writing(20, "a.part", 0, roomy)])
+  _ = run.convert_to(0, read => [
+    writing(20, if read < 20 { "a.part" } else { "a.flac" }, half(read), roomy),
+  ])
+  _ = run.look([])
+  expect to_come(run.look([writing(21, "b.part", 0, roomy)])) == ["3 inputs: 30.0 MB"]
+  _ = run.convert_to(1, read => [
+    OpenFile { ..writing(21, "b.part", half(read), roomy), size: 12 * megabyte },
+  ])
+  _ = run.look([writing(21, "b.part", half(20), roomy)])
+  expect to_come(run.look([])) == ["2 inputs: 20.0 MB"]
+}
+
+test "a kind with no estimate counts at its largest size seen" {
+  var run = Loop.new()
+  text = run.convert_to(0, read => {
+    cue: List<OpenFile> = if read == 3 { [writing(30, "a.cue", megabyte, roomy)] } else { [] }
+    [flac(0, half(read))] + cue
+  })[10]
+
+  expect text.starts_with("FITS") and to_come(text) == ["3 inputs: 33.0 MB"]
+}
+
+test "a short first reel isn't enough to say that a long batch fits" {
+  var run = Loop.new(Stated { quota: 500 * megabyte }, [20, 2000])
+  for text in run.convert(0) {
+    expect headline(text)
+      == "CAN'T TELL: a.flac hasn't yet been seen to grow with enough of the input"
+  }
+}
+
+test "a file that turns out to be a log is no kind" {
+  var run = Loop.new()
+  shell = writing(1, "shell.out", megabyte, roomy)
+  _ = run.look([run.reel(0, 0), shell])
+  expect to_come(run.convert_to(0, read => [shell, flac(0, half(read))])[10])
+    == ["3 inputs: 30.0 MB"]
 }

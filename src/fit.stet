@@ -21,6 +21,11 @@ pub data Span {
   header: Bytes = 0,            // the part of the growth that comes all at once, as it begins
 }
 
+pub type Opening =
+  | done
+  | due      // Its input is open, but it isn't yet.
+  | to_come  // Neither is.
+
 pub data Output {
   name: Text,
   drive: Size,  // a position in the job's drives
@@ -30,6 +35,7 @@ pub data Output {
   growth: Growth,
   process_limit: Bytes? = none,  // the largest that its writers may make it
   span: Span = Span {},
+  opening: Opening = :done,
 }
 
 // One file system.

@@ -24,7 +24,11 @@ pub fn report(forecast: Forecast) -> Text {
   var lines: List<Text> = [headline(forecast)]
   if forecast.progress.has_input() { lines.push(input_line(forecast.progress)) }
   for projection in forecast.projections { lines.push(output_line(projection)) }
-  for ceiling in forecast.job.ceilings() { lines.push(ceiling_line(ceiling, forecast)) }
+  lines.append(to_come_lines(forecast))
+  for ceiling in forecast.job.ceilings() {
+    if deserves_line(ceiling) { lines.push(ceiling_line(ceiling, forecast)) }
+  }
+
   for at, unknown in unknowns(forecast) {
     is_headline = at == 0 and forecast.job.verdict() is :cannot_tell
     if not is_headline { lines.push("unknown  {unknown}") }
@@ -78,7 +82,7 @@ fn warning(failure: Failure, forecast: Forecast) -> Text {
   if failure.ceiling.is_already_past() { return "already past {named(failure.ceiling)}" }
   line = "writing {when(failure, forecast.progress)}, on reaching {named(failure.ceiling)}"
   point = failure.likely else failure.earliest
-  reel = forecast.reels.first_where(reel => point <= reel.end) else return line
+  reel = forecast.plan.reels.first_where(reel => point <= reel.end) else return line
   "{line}, while converting {reel.name}"
 }
 
@@ -111,6 +115,22 @@ fn output_line(projection: Projection) -> Text {
       "{now}, ending near {ending}, ratio {estimate.ratio.to_fixed(3)}, overhead {sign}{overhead}"
     }
   }
+}
+
+fn to_come_lines(forecast: Forecast) -> List<Text> {
+  count = forecast.plan.awaited.count(input => input.opening is :to_come)
+  to_come = forecast.job.outputs.filter(output => output.opening is :to_come)
+  to_come.group_by(output => output.drive).map((at, outputs) => {
+    sizes = range(case => outputs.sum(output => output.final_size(case)))
+    "to come  {count.with_noun("input", "inputs")}: {sizes} on {forecast.job.drives[at].name}"
+  })
+}
+
+// A long batch would have a line for each output to come.
+fn deserves_line(ceiling: Ceiling) -> Bool {
+  ceiling.kind is :free_space | :quota
+    or ceiling.outputs.any(output => output.opening is :done)
+    or ceiling.is_passed(:high)
 }
 
 fn ceiling_line(ceiling: Ceiling, forecast: Forecast) -> Text {

@@ -33,8 +33,9 @@ pub data OpenFile {
 pub data Snapshot {
   files: List<OpenFile>,
   memory: Bytes,
-  named: List<NamedFile> = [],  // the files that the user's paths lead to now
-  unwatched: List<Int> = [],    // the processes of a batch that couldn't be read
+  named: List<NamedFile> = [],    // the files that the user's paths lead to now
+  unwatched: List<Int> = [],      // the processes of a batch that couldn't be read
+  free: Map<Int, Bytes> = Map(),  // by ID, on each file system that a batch has written to
 }
 
 pub fn OpenFile.is_writable(self) -> Bool { @descriptor.access is :writing | :both }

@@ -1,6 +1,6 @@
 // Turns a series of snapshots into forecasts: tells inputs from outputs, keeps a trend for each
 // output, and puts the outputs on their file systems.
-import ./batch { Batch, Plan, Reel }
+import ./batch { Batch, Plan }
 import ./closings { Closings }
 import ./fit { Bytes, Doubt, Drive, Growth, Job, Output, tighter }
 import ./inputs { Inputs, Progress }
@@ -14,13 +14,13 @@ const no_growth = Growth { low: 0, likely: 0, high: 0 }
 // What an output's projection rests on.
 pub type Basis = learned(Estimate) | log | nothing_yet
 
-pub data Projection { output: Output, basis: Basis, file: ProofOnly<OpenFile> }
+pub data Projection { id: FileId, output: Output, basis: Basis, file: ProofOnly<OpenFile> }
 
 pub data Forecast {
   progress: Progress,
   projections: List<Projection>,
   job: Job,
-  reels: List<Reel> = [],  // of a batch
+  plan: Plan = Plan {},
 }
 
 // No input is open, or no output is.
@@ -222,7 +222,7 @@ pub fn Watch.observe(edit self, snapshot: Snapshot) -> Forecast {
   @store(outputs)
   logs = @logs_among(files.filter(file => outputs.has(file.id)))
   prove every id in logs { is_standard_stream(id, snapshot.files) }
-  plan = @learn(outputs, logs, progress)
+  plan = @learn(outputs, logs, progress, snapshot)
   var forecast = @forecast(snapshot, progress, outputs.values(), logs, plan)
   can_clear = progress.stage is :reading and not plan.is_parallel
   @closings.observe(outputs, at_risk(forecast, outputs.keys(), logs), has_new_input, can_clear)
@@ -271,7 +271,8 @@ fn Watch.forecast(
     }
   }
 
-  drives = @drives_under(outputs)
+  in_job = Set.of(outputs.map(file => file.id))
+  var drives = @drives_under(outputs, in_job)
   limits = snapshot.size_limits()
   var projections = List<Projection>()
   for at, file in outputs {
@@ -296,15 +297,22 @@ fn Watch.forecast(
     projections.push(projection)
   }
 
+  var to_come = List<Output>()
+  for _, kind in plan.kinds {
+    if plan.awaited.is_empty() { break }
+    drive = @find_drive(edit drives, kind.file_system, snapshot, in_job)
+    to_come.append(kind.outputs_for(plan.awaited, drive))
+  }
+
   job = Job {
     remaining: progress.remaining,
-    outputs: projections.map(projection => projection.output),
+    outputs: projections.map(projection => projection.output) + to_come,
     drives: drives.values(),
     doubts: snapshot.unwatched.map(process => Doubt.unwatched(process))
       + doubts(progress, projections, plan, has_only_logs: outputs.size == logs.size),
   }
 
-  Forecast { progress, projections, job, reels: plan.reels }
+  Forecast { progress, projections, job, plan }
 }
 
 // Once an ignored file is deleted, an output may be given its inode. So unless the user's path
@@ -406,15 +414,22 @@ fn Watch.learn(
   outputs: Map<FileId, OpenFile>,
   logs: Set<FileId>,
   progress: Progress,
+  snapshot: Snapshot,
 ) -> Plan {
   var origins = Map<FileId, Bytes>()
   if edit @batch is some(batch) {
-    if @inputs.open.size > 1 { return batch.plan([], @inputs) }
-    origins = batch.observe(outputs, logs, @inputs, progress.position)
+    if @inputs.open.size > 1 { return batch.plan(outputs, @inputs, progress) }
+    origins = batch.observe(outputs, logs, snapshot.size_limits(), @inputs, progress.position)
   }
 
   @follow(outputs, progress.consumed, origins)
-  if @batch is some(batch) { batch.plan(outputs.values(), @inputs) } else { Plan {} }
+  edit batch = @batch else return Plan {}
+  for id, file in outputs {
+    lesson = @tracks[id].trend().lesson(file.descriptor.is_appending) else continue
+    batch.learn(id, lesson)
+  }
+
+  batch.plan(outputs, @inputs, progress)
 }
 
 // The outputs in `origins` begin afresh from there.
@@ -465,7 +480,7 @@ fn Watch.finished_on(self, file_system: Int, in_job: Set<FileId>) -> Bytes {
 }
 
 // By the file system's ID. Where two readings of one differ, it keeps the tighter.
-fn Watch.drives_under(self, outputs: [OpenFile]) -> Map<Int, Drive> {
+fn Watch.drives_under(self, outputs: [OpenFile], in_job: Set<FileId>) -> Map<Int, Drive> {
   claim if succeeds {
     every file in outputs {
       result.get(file.file_system.id) is some(drive) and is_within(drive, file.file_system, @stated)
@@ -476,7 +491,6 @@ fn Watch.drives_under(self, outputs: [OpenFile]) -> Map<Int, Drive> {
     every id, drive in result { is_as_read(drive, id, outputs, @stated) }
   }
 
-  in_job = Set.of(outputs.map(file => file.id))
   var drives = Map<Int, Drive>()
   for at, file in outputs {
     invariant every id, drive in drives { is_as_read(drive, id, outputs, @stated) }
@@ -494,18 +508,38 @@ fn Watch.drives_under(self, outputs: [OpenFile]) -> Map<Int, Drive> {
       drive.file_limit = tighter(drive.file_limit, seen.file_limit)
       drive.block_size = max(drive.block_size, seen.block_size)
     } else {
-      drives[seen.id] = Drive {
-        name: seen.name,
-        block_size: seen.block_size,
-        free: seen.free,
-        file_limit: tighter(seen.file_limit, @stated.drive_limit),
-        quota: @stated.quota,
-        finished: @finished_on(seen.id, in_job),
-      }
+      drives[seen.id] = @drive_for(seen, in_job)
     }
   }
 
   drives
+}
+
+fn Watch.drive_for(self, seen: FileSystem, in_job: Set<FileId>) -> Drive {
+  Drive {
+    name: seen.name,
+    block_size: seen.block_size,
+    free: seen.free,
+    file_limit: tighter(seen.file_limit, @stated.drive_limit),
+    quota: @stated.quota,
+    finished: @finished_on(seen.id, in_job),
+  }
+}
+
+// Returns the position of a file system that was seen earlier, and adds it if nothing is open
+// there.
+fn Watch.find_drive(
+  self,
+  edit drives: Map<Int, Drive>,
+  seen: FileSystem,
+  snapshot: Snapshot,
+  in_job: Set<FileId>,
+) -> Size {
+  if not drives.has(seen.id) {
+    drives[seen.id] = @drive_for(FileSystem { ..seen, free: snapshot.free.get(seen.id) }, in_job)
+  }
+
+  drives.position(seen.id) else panic("it was just added")
 }
 
 fn Watch.project(
@@ -542,6 +576,7 @@ fn Watch.project(
 fn as_it_stands(file: OpenFile, drive: Size) -> Projection {
   (name, size, allocated) = (file.name, file.size, file.allocated)
   Projection {
+    id: file.id,
     output: Output {
       name,
       drive,
@@ -564,8 +599,9 @@ fn at_risk(forecast: Forecast, ids: [FileId], logs: Set<FileId>) -> Set<FileId> 
   }
 
   var found = Set<FileId>()
-  for at, is_stopped in forecast.job.stopped_within(forecast.progress.left_open) {
-    if is_stopped and not logs.has(ids[at]) { found.add(ids[at]) }
+  is_stopped = forecast.job.stopped_within(forecast.progress.left_open)
+  for at, id in ids {
+    if is_stopped[at] and not logs.has(id) { found.add(id) }
   }
 
   found
@@ -590,7 +626,12 @@ fn doubts(
 
   if progress.stage is :idle { return [:no_input] }
   if has_only_logs { return [:no_output] }
-  unlearned = projections.filter(projection => projection.basis is :nothing_yet)
+
+  // A kind's largest size so far says little while one of its exports is still growing.
+  unlearned = projections.filter(projection => {
+    projection.basis is :nothing_yet or plan.lacks_pattern(projection.id)
+  })
+
   progress.growing.map(name => Doubt.input_growing(name))
     + unlearned.map(projection => Doubt.not_learned(projection.output.name))
 }
