@@ -4,7 +4,7 @@ import ./fit { Bytes }
 import ./inputs { Inputs, Progress }
 import ./kinds { Awaited, Example, Kind, KindId }
 import ./snapshot { FileId, OpenFile }
-import ./trend { Lesson }
+import ./trend { Lesson, Pattern }
 
 // The input that's open, or else the one that was open last, and where it begins in the total.
 data Place { input: FileId? = none, start: Bytes = 0 }
@@ -129,9 +129,11 @@ pub data Plan {
   reels: List<Reel> = [],  // the open or latest input, and then those to come
 }
 
-// Whether this is an export whose kind has no estimate.
+// That of an unshared export's kind.
+pub fn Plan.pattern_for(self, id: FileId) -> Pattern? { @kinds.get(try @unshared.get(id))?.pattern }
+
 pub fn Plan.lacks_pattern(self, id: FileId) -> Bool {
-  @unshared.get(id) is some(kind) and @kinds.get(kind)?.pattern is none
+  @unshared.has(id) and @pattern_for(id) is none
 }
 
 pub fn Batch.plan(

@@ -161,7 +161,7 @@ test "a quota is reached in a later reel, and the point stays there" {
   var run = Loop.new(Stated { quota: 25 * megabyte })
   reports = run.convert(0)[5..]
     + [run.look([flac(0, half(20))]), run.look([]), run.look([run.reel(1, 0)])]
-    + run.convert(1)[5..]
+    + run.convert(1)
   for text in reports {
     expect text.starts_with(halfway_through_c) and not text.contains("was closed")
     expect headline(text).ends_with(", on reaching the quota on /drive1, while converting c.wav")
@@ -277,6 +277,8 @@ test "a short first reel isn't enough to say that a long batch fits" {
     expect headline(text)
       == "CAN'T TELL: a.flac hasn't yet been seen to grow with enough of the input"
   }
+
+  expect run.convert(1)[5].starts_with("WON'T FIT")
 }
 
 test "a file that turns out to be a log is no kind" {
@@ -285,4 +287,38 @@ test "a file that turns out to be a log is no kind" {
   _ = run.look([run.reel(0, 0), shell])
   expect to_come(run.convert_to(0, read => [shell, flac(0, half(read))])[10])
     == ["3 inputs: 30.0 MB"]
+}
+
+test "a new export borrows its kind's estimate, so the verdict stays from reel to reel" {
+  var run = Loop.new(Stated { drive_limit: 15 * megabyte })
+  _ = run.convert(0)
+  for at in 1..4 {
+    expect run.convert(at).all(text => text.starts_with("FITS") and text.contains("near 10.0 MB"))
+  }
+}
+
+test "it goes by its own estimate once it has one, and another kind's is no help" {
+  var run = Loop.new()
+  _ = run.convert(0)
+  reports = run.convert_to(1, read => [flac(1, read * megabyte)])
+
+  // By then, the kind has been seen to make 12.5 MB of 22 MB.
+  expect reports[4].contains("ratio 0.568") and reports[5].contains("ratio 1.000")
+  expect run.look([run.reel(2, 0), writing(30, "c.mp3", 0, roomy)])
+    .starts_with("CAN'T TELL: c.mp3 ")
+}
+
+test "an export that has written nothing is still expected to get its header and all it's owed" {
+  var run = Loop.new()
+  _ = run.convert_to(0, read => [flac(0, 3 * megabyte + half(read))])
+  reports = run.convert_to(1, _ => [flac(1, 0)])
+  expect reports[0].contains("near 13.0 MB")
+  forecast = run.forecast([run.reel(1, 20), flac(1, 0)])
+  expect forecast.job.outputs[0].growth.high >= 13 * megabyte
+}
+
+test "reels that are too brief for an estimate each add up to one" {
+  var run = Loop.new(Stated {}, [3, 3, 3])
+  expect run.convert(0).all(text => text.starts_with("CAN'T TELL"))
+  expect run.convert(1)[2].starts_with("FITS")
 }

@@ -109,7 +109,7 @@ fn output_line(projection: Projection) -> Text {
   match projection.basis {
     :nothing_yet => now
     :log => "{now}, ending near {ending}, taken for a log"
-    :learned(estimate) => {
+    :learned(estimate) | :borrowed(estimate) => {
       sign = if estimate.overhead < 0 { "-" } else { "+" }
       overhead = size(i128(estimate.overhead).abs())
       "{now}, ending near {ending}, ratio {estimate.ratio.to_fixed(3)}, overhead {sign}{overhead}"

@@ -270,6 +270,24 @@ pub fn Pattern.whole(self, input: Bytes) -> Growth {
   )
 }
 
+// For an output that has no estimate of its own yet. The high end allows that it's holding back all
+// that it falls short of the pattern by.
+pub fn Trend.borrow(self, pattern: Pattern, remaining: Bytes) -> Estimate {
+  (ratio, overhead) = (pattern.ratio, pattern.overhead)
+  read = F64(max(@latest.consumed - @origin, 0))
+  owed = max(overhead.high + ratio.high * read - F64(@latest.written), 0.0)
+  header = if @latest.written == 0 { overhead.likely } else { 0.0 }
+  Estimate {
+    overhead: overhead.likely.round().to_int_clamped(),
+    ratio: ratio.likely,
+    growth: growth(
+      low: ratio.low * F64(remaining),
+      likely: ratio.likely * F64(remaining) + header,
+      high: ratio.high * F64(remaining) + owed,
+    ),
+  }
+}
+
 // No file can outgrow an Int, so that's where a larger projection stops.
 fn growth(low: F64, likely: F64, high: F64) -> Growth {
   Growth {

@@ -333,7 +333,9 @@ test "any samples at all give an estimate in order, or none" (
     _ = trend.estimate(outlook)
     _ = trend.rough_growth(outlook.remaining)
     if trend.lesson(outlook.is_appended) is some(lesson) {
-      _ = Pattern.of([[lesson], [lesson]], outlook.remaining).map(all => all.whole(outlook.memory))
+      pattern = Pattern.of([[lesson], [lesson]], outlook.remaining) else continue
+      _ = pattern.whole(outlook.memory)
+      _ = trend.borrow(pattern, outlook.remaining)
     }
   }
 }

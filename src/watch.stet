@@ -12,7 +12,7 @@ const standard_error = 2
 const no_growth = Growth { low: 0, likely: 0, high: 0 }
 
 // What an output's projection rests on.
-pub type Basis = learned(Estimate) | log | nothing_yet
+pub type Basis = learned(Estimate) | borrowed(Estimate) | log | nothing_yet
 
 pub data Projection { id: FileId, output: Output, basis: Basis, file: ProofOnly<OpenFile> }
 
@@ -556,11 +556,14 @@ fn Watch.project(
   outlook = Outlook { remaining, memory, is_appended: file.descriptor.is_appending }
   basis: Basis = match trend.estimate(outlook) {
     some(estimate) => :learned(estimate)
-    none => if is_log { :log } else { :nothing_yet }
+    none => match plan.pattern_for(file.id) {
+      some(pattern) => :borrowed(trend.borrow(pattern, remaining))
+      none => if is_log { :log } else { :nothing_yet }
+    }
   }
 
   growth = match basis {
-    :learned(estimate) => estimate.growth
+    :learned(estimate) | :borrowed(estimate) => estimate.growth
     :log => trend.rough_growth(outlook.remaining)
     :nothing_yet => no_growth
   }
