@@ -49,7 +49,8 @@ pub fn Converter.look(self, named: [Path], deadline: MonotonicTime) -> Snapshot?
 // A process and its descendants.
 pub type Family {
   root: Converter,
-  members: List<Converter>,  // every process that has been seen, until it's known to have ended
+  members: List<Converter>,      // every process that has been seen, until it's known to have ended
+  written_to: Set<Int> = Set(),  // the file systems that have had a file open for writing
 }
 
 pub fn Family.new(root: Converter) -> Family { Family { root, members: [root] } }
@@ -79,7 +80,41 @@ pub fn Family.look(edit self, named: [Path], deadline: MonotonicTime) -> Snapsho
   @members = running
   if @members.is_empty() { return none }
   whole.named = named.filter_map(path => file_at(path))
+  @written_to.extend(
+    whole.files.filter(file => file.is_writable()).map(file => file.file_system.id)
+  )
+  for id in @written_to {
+    free = whole.files.first_where(file => file.file_system.id == id)?.file_system.free
+    if (free else @free_on(id)) is some(bytes) { whole.free[id] = bytes }
+  }
+
   whole
+}
+
+// For a file system that has nothing open on it. A member that can't show it may just have ended.
+fn Family.free_on(self, file_system: Int) -> Bytes? {
+  for member in @members {
+    if (member.free_on(file_system) catch _ { none }) is some(free) { return free }
+  }
+
+  none
+}
+
+// It goes through the process's own root, since its mounts may not be the watcher's.
+fn Converter.free_on(self, file_system: Int) -> Bytes? {
+  folder = @folder_of((try oldest_running(@threads())).id)
+  mounts = parsed("{folder}/mountinfo", text => procfs.parse_mountinfo(text)).values()
+  root: Path = "{folder}/root"
+  for mount in mounts.filter(mount => mount.device == file_system) {
+    path = (root.inside(mount.folder.trim_prefix("/")) else root).any_links()
+    device = file_details.metadata(path, follow: true)?.device else continue
+
+    // On Btrfs, a folder's device is that of no mount at all.
+    is_covered = device != file_system and mounts.any(other => other.device == device)
+    if not is_covered { return free_space(path) }
+  }
+
+  none
 }
 
 // The descendants of these processes that aren't yet among them. Only a parent's ID shows one, so

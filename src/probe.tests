@@ -226,3 +226,14 @@ test "a batch lasts exactly as long as a process that was seen in it" (events: E
 
   if parents.is_empty() { expect family.sample() is none }
 }
+
+test "a drive that was written to is read afresh with nothing open there, until it's unmounted" {
+  var family = shell()
+  card = family.sample()?.files[1].file_system.id else panic("it's running")
+  for number in 1..=3 { io.remove("/proc/42/fd/{number}") }
+  io.make_folders("/proc/42/root/takes")
+  Fs.free_bytes = 4096
+  expect family.sample()?.free.get(card) == 4096
+  Fs.write_file("/proc/42/mountinfo", mounts.lines()[0])
+  expect family.sample()?.free.get(card) is none
+}
