@@ -126,7 +126,8 @@ pub data Plan {
   unshared: Map<FileId, KindId> = Map(),  // the open exports that end with the open input
   kinds: Map<KindId, Kind> = Map(),
   awaited: List<Awaited> = [],
-  reels: List<Reel> = [],  // the open or latest input, and then those to come
+  resting: List<OpenFile> = [],  // shared exports that are closed for now, as they were last seen
+  reels: List<Reel> = [],        // the open or latest input, and then those to come
 }
 
 // That of an unshared export's kind.
@@ -153,8 +154,23 @@ pub fn Batch.plan(
     unshared: Map.of_pairs(unshared),
     kinds: kinds.kinds_of(examples, progress.remaining),
     awaited: @awaited(sources, progress.left_open),
+    resting: @resting(outputs, sources),
     reels,
   }
+}
+
+// A shared export that's appended to is closed after each input, and opened again for the next.
+fn Batch.resting(self, outputs: Map<FileId, OpenFile>, sources: Inputs) -> List<OpenFile> {
+  @exports.filter_map((id, export) => {
+    is_needed =
+      sources.waiting.size > 0 or sources.open.any((input, _) => export.place.input != input)
+    can_resume = export.is_shared and export.file.descriptor.is_appending and not outputs.has(id)
+    if is_needed and can_resume {
+      OpenFile { ..export.file, size_limit: export.example.size_limit }
+    } else {
+      none
+    }
+  })
 }
 
 // The inputs to come, after the open one if it has yet to get an export.

@@ -322,3 +322,28 @@ test "reels that are too brief for an estimate each add up to one" {
   expect run.convert(0).all(text => text.starts_with("CAN'T TELL"))
   expect run.convert(1)[2].starts_with("FITS")
 }
+
+test "a shared export that's appended to still counts while it's closed, until its last input" {
+  var run = Loop.new(Stated { quota: 45 * megabyte }, [20, 20, 20])
+  for at in 0..2 {
+    _ = run.convert_to(at, read => [flac(at, half(read)), appended(half(at * 20 + read))])
+  }
+
+  for text in [run.look([]), run.look([run.reel(2, 0), flac(2, 0)])] {
+    expect text.starts_with("WON'T FIT: writing would fail at 75.0% ")
+    expect text.contains("all.flac: 20.0 MB now, ending near 30.0 MB")
+    expect text.contains("45.0 MB, needs 60.0 MB")
+  }
+
+  _ = run.look([run.reel(2, 1), flac(2, half(1)), appended(half(41))])
+  expect not run.look([run.reel(2, 2), flac(2, half(2))]).contains("output   all.flac")
+}
+
+test "one that was held open is finished once it's closed" {
+  var run = Loop.new()
+  for at in 0..2 {
+    _ = run.convert_to(at, read => [flac(0, half(at * 20 + read))])
+  }
+
+  expect not run.look([]).contains("a.flac")
+}

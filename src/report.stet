@@ -23,7 +23,7 @@ table title(kind: Kind) -> Str {
 pub fn report(forecast: Forecast) -> Text {
   var lines: List<Text> = [headline(forecast)]
   if forecast.progress.has_input() { lines.push(input_line(forecast.progress)) }
-  for projection in forecast.projections { lines.push(output_line(projection)) }
+  for projection in forecast.projections + forecast.resting { lines.push(output_line(projection)) }
   lines.append(to_come_lines(forecast))
   for ceiling in forecast.job.ceilings() {
     if deserves_line(ceiling) { lines.push(ceiling_line(ceiling, forecast)) }

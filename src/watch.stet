@@ -5,7 +5,7 @@ import ./closings { Closings }
 import ./fit { Bytes, Doubt, Drive, Growth, Job, Output, tighter }
 import ./inputs { Inputs, Progress }
 import ./snapshot { FileId, FileSystem, NamedFile, OpenFile, Snapshot }
-import ./trend { Estimate, Outlook, Sample, Trend }
+import ./trend { Estimate, Outlook, Pattern, Sample, Trend }
 
 const standard_output = 1
 const standard_error = 2
@@ -19,6 +19,7 @@ pub data Projection { id: FileId, output: Output, basis: Basis, file: ProofOnly<
 pub data Forecast {
   progress: Progress,
   projections: List<Projection>,
+  resting: List<Projection> = [],  // a batch's shared exports that are closed for now
   job: Job,
   plan: Plan = Plan {},
 }
@@ -271,7 +272,7 @@ fn Watch.forecast(
     }
   }
 
-  in_job = Set.of(outputs.map(file => file.id))
+  in_job = Set.of((outputs + plan.resting).map(file => file.id))
   var drives = @drives_under(outputs, in_job)
   limits = snapshot.size_limits()
   var projections = List<Projection>()
@@ -290,11 +291,25 @@ fn Watch.forecast(
     var projection = if plan.is_parallel {
       as_it_stands(file, drive)
     } else {
-      @project(file, drive, progress, snapshot.memory, logs.has(file.id), plan)
+      remaining = if plan.unshared.has(file.id) { progress.left_open } else { progress.remaining }
+      @project(
+        file,
+        drive,
+        remaining,
+        snapshot.memory,
+        logs.has(file.id),
+        plan.pattern_for(file.id),
+      )
     }
 
     projection.output.process_limit = limits.get(file.id)
     projections.push(projection)
+  }
+
+  var resting = List<Projection>()
+  for file in plan.resting {
+    drive = @find_drive(edit drives, file.file_system, snapshot, in_job)
+    resting.push(@project_resting(file, drive, progress, snapshot.memory))
   }
 
   var to_come = List<Output>()
@@ -306,13 +321,13 @@ fn Watch.forecast(
 
   job = Job {
     remaining: progress.remaining,
-    outputs: projections.map(projection => projection.output) + to_come,
+    outputs: (projections + resting).map(projection => projection.output) + to_come,
     drives: drives.values(),
     doubts: snapshot.unwatched.map(process => Doubt.unwatched(process))
       + doubts(progress, projections, plan, has_only_logs: outputs.size == logs.size),
   }
 
-  Forecast { progress, projections, job, plan }
+  Forecast { progress, projections, resting, job, plan }
 }
 
 // Once an ignored file is deleted, an output may be given its inode. So unless the user's path
@@ -546,18 +561,17 @@ fn Watch.project(
   self,
   file: OpenFile,
   drive: Size,
-  progress: Progress,
+  remaining: Bytes,
   memory: Bytes,
   is_log: Bool,
-  plan: Plan,
+  pattern: Pattern?,
 ) -> Projection {
   trend = @tracks[file.id].trend()
-  remaining = if plan.unshared.has(file.id) { progress.left_open } else { progress.remaining }
   outlook = Outlook { remaining, memory, is_appended: file.descriptor.is_appending }
   basis: Basis = match trend.estimate(outlook) {
     some(estimate) => :learned(estimate)
-    none => match plan.pattern_for(file.id) {
-      some(pattern) => :borrowed(trend.borrow(pattern, remaining))
+    none => match pattern {
+      some(of_its_kind) => :borrowed(trend.borrow(of_its_kind, remaining))
       none => if is_log { :log } else { :nothing_yet }
     }
   }
@@ -573,6 +587,22 @@ fn Watch.project(
   projection.output.written = trend.latest.written
   projection.output.growth = growth
   projection.output.span.to = remaining
+  projection
+}
+
+// It's owed output for what has been read since it was last seen. No sample can give it an estimate
+// while it's closed, so like a log it needs none.
+fn Watch.project_resting(
+  self,
+  file: OpenFile,
+  drive: Size,
+  progress: Progress,
+  memory: Bytes,
+) -> Projection {
+  unseen = max(progress.consumed - @tracks[file.id].trend().latest.consumed, 0)
+  var projection =
+    @project(file, drive, progress.remaining + unseen, memory, is_log: true, pattern: none)
+  projection.output.process_limit = file.size_limit
   projection
 }
 
