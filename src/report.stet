@@ -119,10 +119,11 @@ fn output_line(projection: Projection) -> Text {
 
 fn to_come_lines(forecast: Forecast) -> List<Text> {
   count = forecast.plan.awaited.count(input => input.opening is :to_come)
+  noun = if count == 1 { "input" } else { "inputs" }
   to_come = forecast.job.outputs.filter(output => output.opening is :to_come)
   to_come.group_by(output => output.drive).map((at, outputs) => {
     sizes = range(case => outputs.sum(output => output.final_size(case)))
-    "to come  {count.with_noun("input", "inputs")}: {sizes} on {forecast.job.drives[at].name}"
+    "to come  {count} {noun}: {sizes} on {forecast.job.drives[at].name}"
   })
 }
 
