@@ -347,3 +347,11 @@ test "one that was held open is finished once it's closed" {
 
   expect not run.look([]).contains("a.flac")
 }
+
+test "an export may go on growing by what a pipe holds, before all of memory is allowed for" {
+  var run = Loop.new(Stated { drive_limit: 15 * megabyte })
+  _ = run.convert(0)
+  for (more, verdict) in [(100_000, "FITS"), (500_000, "FITS"), (600_000, "MAY NOT FIT")] {
+    expect run.look([run.reel(0, 20), flac(0, half(20) + more)]).starts_with(verdict)
+  }
+}

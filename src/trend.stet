@@ -109,6 +109,9 @@ pub data Outlook {
 
   // The output may have begun with another job's bytes, which say nothing about this input.
   is_appended: Bool = false,
+
+  // The input that may have been read, and still be on its way to the process that writes.
+  in_transit: Bytes = 0,
 }
 
 pub data Estimate {
@@ -181,7 +184,14 @@ pub fn Trend.estimate(self, outlook: Outlook) -> Estimate? {
   earlier = if may_be_unrelated { F64(@first.written) } else { 0.0 }
   lag = max(earlier - overhead, 0.0) + fattest * F64(@latest.consumed - end.consumed)
   most_held = F64(outlook.memory) * max(fattest, 1.0)
-  held_back = if @is_draining(outlook.remaining) { most_held } else { min(lag, most_held) }
+  piped = fattest * F64(outlook.in_transit)
+  held_back = if not @is_draining(outlook.remaining) {
+    min(lag, most_held)
+  } else if F64(lesson.trailer) < piped {
+    min(max(lag, piped), most_held)
+  } else {
+    most_held
+  }
 
   // The latest advance may turn out to be a glance at the input's end, as for its tags.
   unconfirmed = F64(max(@latest.consumed - @previous.consumed, 0))

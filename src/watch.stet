@@ -9,6 +9,7 @@ import ./trend { Estimate, Outlook, Pattern, Sample, Trend }
 
 const standard_output = 1
 const standard_error = 2
+const pipe_capacity = 1 << 20  // the most that Linux lets an ordinary user's pipe hold
 const no_growth = Growth { low: 0, likely: 0, high: 0 }
 
 // What an output's projection rests on.
@@ -567,7 +568,8 @@ fn Watch.project(
   pattern: Pattern?,
 ) -> Projection {
   trend = @tracks[file.id].trend()
-  outlook = Outlook { remaining, memory, is_appended: file.descriptor.is_appending }
+  in_transit = if @batch is none { 0 } else { pipe_capacity }
+  outlook = Outlook { remaining, memory, is_appended: file.descriptor.is_appending, in_transit }
   basis: Basis = match trend.estimate(outlook) {
     some(estimate) => :learned(estimate)
     none => match pattern {
