@@ -1,9 +1,9 @@
 // Follows the exports of a batch from one input to the next.
 import ./closings
-import ./fit { Bytes }
+import ./fit { Bytes, Output }
 import ./inputs { Inputs, Progress }
 import ./kinds { Awaited, Example, Kind, KindId }
-import ./snapshot { FileId, OpenFile }
+import ./snapshot { FileId, FileSystem, OpenFile }
 import ./trend { Lesson, Pattern }
 
 // The input that's open, or else the one that was open last, and where it begins in the total.
@@ -67,6 +67,14 @@ pub fn Batch.new() -> Batch { Batch {} }
 
 pub fn Batch.has(self, id: FileId) -> Bool { @exports.has(id) }
 
+pub spec fn Batch.is_shared(self, id: FileId) -> Bool { @exports.get(id)?.is_shared == true }
+
+spec fn Batch.may_be_shared(self, id: FileId, sources: Inputs) -> Bool {
+  export = @exports.get(id) else return false
+  export.is_shared
+    or (export.input is some(first) and any other, _ in sources.open { other != first })
+}
+
 // Takes a sample that has at most one input open. Returns the exports whose trends have to begin
 // afresh, each with the point in the total that it counts from.
 pub fn Batch.observe(
@@ -77,6 +85,13 @@ pub fn Batch.observe(
   sources: Inputs,
   position: Bytes,
 ) -> Map<FileId, Bytes> {
+  claim every id, _ in outputs { @has(id) != logs.has(id) }
+
+  // An export only becomes shared when it's open with another input than its first.
+  claim every id, export in @exports {
+    if export.is_shared { (old self).may_be_shared(id, sources) }
+  }
+
   open = sources.open.keys().first()
   latest = open else @place.input
   read = if latest is some(id) and sources.last_seen(id) is some(input) { input.offset } else { 0 }
@@ -86,6 +101,13 @@ pub fn Batch.observe(
   @samples += 1
   var origins = Map<FileId, Bytes>()
   for id, file in outputs {
+    invariant every seen, export in @exports {
+      (old @exports).get(seen) is some(before) and identical(export, before)
+        or (outputs.has(seen)
+          and not _rest.has(seen)
+          and (not export.is_shared or (old self).may_be_shared(seen, sources)))
+    }
+
     if @exports.get(id) is some(known) and not known.is_still(file, place, open) {
       if known.as_example(is_open: false) is some(example) { @replaced.push(example) }
       _ = @exports.swap_remove(id)
@@ -114,6 +136,8 @@ pub fn Batch.observe(
 }
 
 pub fn Batch.learn(edit self, id: FileId, lesson: Lesson) {
+  claim every other: FileId { @has(other) == (old self).has(other) }
+
   if edit @exports.get(id) is some(export) { export.example.lesson = lesson }
 }
 
@@ -137,12 +161,61 @@ pub fn Plan.lacks_pattern(self, id: FileId) -> Bool {
   @unshared.has(id) and @pattern_for(id) is none
 }
 
+// Those that it has more to write to, though nothing may be open there.
+pub fn Plan.file_systems(self) -> List<FileSystem> {
+  resting = @resting.map(file => file.file_system)
+  if @awaited.is_empty() {
+    resting
+  } else {
+    resting + @kinds.values().map(kind => kind.file_system)
+  }
+}
+
+// Takes the ID of each of the job's drives.
+pub fn Plan.outputs_to_come(self, file_systems: [Int]) -> List<Output> {
+  claim result.size == @kinds.values().sum(kind => kind.count * @awaited.size)
+  claim every kind in @kinds.values() {
+    every input in @awaited { kind.is_provided(result, input, file_systems) }
+  }
+
+  var outputs = List<Output>()
+  all = @kinds.values()
+  for at, kind in all {
+    invariant outputs.size == all[..at].sum(done => done.count * @awaited.size)
+    invariant every done in all[..at] {
+      every input in @awaited { done.is_provided(outputs, input, file_systems) }
+    }
+
+    outputs.append(kind.outputs_for(@awaited, file_systems))
+  }
+
+  outputs
+}
+
+pub spec fn Plan.awaits_all(self, sources: Inputs) -> Bool {
+  every _, input in sources.waiting {
+    any each in @awaited { each.name == input.name and each.size == input.size }
+  }
+}
+
 pub fn Batch.plan(
   self,
   outputs: Map<FileId, OpenFile>,
   sources: Inputs,
   progress: Progress,
 ) -> Plan {
+  claim result.is_parallel == (sources.open.size > 1)
+  claim if not result.is_parallel {
+    result.awaits_all(sources)
+      and every id, _ in outputs { result.unshared.has(id) == (@has(id) and not @is_shared(id)) }
+  }
+
+  // No kind is forgotten, whether its exports are open, closed or gone.
+  claim if not result.is_parallel {
+    (every _, export in @exports { export.is_shared or result.kinds.has(export.example.kind) })
+      and every example in @replaced { result.kinds.has(example.kind) }
+  }
+
   reels = @reels(sources)
   if sources.open.size > 1 { return Plan { is_parallel: true, reels } }
   examples = @replaced + @exports.filter_map((id, export) => export.as_example(outputs.has(id)))
@@ -175,6 +248,10 @@ fn Batch.resting(self, outputs: Map<FileId, OpenFile>, sources: Inputs) -> List<
 
 // The inputs to come, after the open one if it has yet to get an export.
 fn Batch.awaited(self, sources: Inputs, left_open: Bytes) -> List<Awaited> {
+  claim every _, input in sources.waiting {
+    any each in result { each.name == input.name and each.size == input.size }
+  }
+
   var awaited = List<Awaited>(), from = left_open
   for id, input in sources.open {
     if @served.has(id) { continue }

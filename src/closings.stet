@@ -1,4 +1,5 @@
 // Notices when outputs are closed, and remembers those that may be incomplete.
+import ./fit { Doubt, Job }
 import ./snapshot { FileId, OpenFile }
 
 // An output, as the last sample saw it.
@@ -77,7 +78,20 @@ pub fn Closings.observe(
   @open = now
 }
 
-pub fn Closings.has_any_at_risk(self) -> Bool { @open.any((_, seen) => seen.is_at_risk) }
+// Puts the outputs that are in doubt before the job's other doubts. One that's still at risk rules
+// out FITS too, in a sample that can't clear it.
+pub fn Closings.add_doubts(self, edit job: Job, can_clear: Bool) {
+  claim identical(job, Job { ..old job, doubts: job.doubts })
+  claim job.doubts.size >= (old job).doubts.size + @in_doubt.size
+  claim if not can_clear and any _, seen in @open { seen.is_at_risk } {
+    not job.doubts.is_empty() or job.verdict() is not :fits
+  }
+
+  job.doubts = @in_doubt.map(name => Doubt.closed_after_warning(name)) + job.doubts
+  if not can_clear and @open.any((_, seen) => seen.is_at_risk) and job.verdict() is :fits {
+    job.doubts.push(:no_input)
+  }
+}
 
 // Between two samples, an output may be closed and deleted, and its inode given to a new one. So a
 // new name is only taken for a rename if the conversion has simply carried on.

@@ -28,16 +28,20 @@ pub data Example {
   size_limit: Bytes?,
 }
 
+pub type Count = Size where it >= 1
+
 pub data Kind {
   file_system: FileSystem,
   size_limit: Bytes?,
-  count: Size,  // for each input
+  count: Count,  // for each input
   largest: Bytes,
   pattern: Pattern?,
 }
 
 // `remaining` is what's left of the batch.
 pub fn kinds_of(examples: [Example], remaining: Bytes) -> Map<KindId, Kind> {
+  claim every example in examples { result.has(example.kind) }
+
   var kinds = Map<KindId, Kind>()
   for id, alike in examples.group_by(example => example.kind) {
     kinds[id] = Kind.of(alike, remaining)
@@ -54,7 +58,7 @@ fn Kind.of(examples: [Example], remaining: Bytes) -> Kind {
     largest = max(largest, example.largest)
   }
 
-  var count: Size = 1, lessons = List<List<Lesson>>()
+  var count: Count = 1, lessons = List<List<Lesson>>()
   for input, own in examples.group_by(example => example.input) {
     // An export that was made again at the same path is still one output.
     if input is not none {
@@ -76,8 +80,21 @@ fn Kind.of(examples: [Example], remaining: Bytes) -> Kind {
 // An input whose outputs have yet to be opened. It's read between these two points ahead.
 pub data Awaited { name: Text, size: Bytes, from: Bytes, to: Bytes, opening: Opening }
 
-pub fn Kind.outputs_for(self, inputs: [Awaited], drive: Size) -> List<Output> {
-  inputs.flat_map(input => List.filled(@count, @output_for(input, drive)))
+// Takes the ID of each of the job's drives.
+pub fn Kind.outputs_for(self, inputs: [Awaited], file_systems: [Int]) -> List<Output> {
+  claim result.size == @count * inputs.size
+  claim every input in inputs { @is_provided(result, input, file_systems) }
+
+  var outputs = List<Output>()
+  for at, input in inputs {
+    invariant outputs.size == @count * at
+    invariant every done in inputs[..at] { @is_provided(outputs, done, file_systems) }
+
+    drive = file_systems.find(@file_system.id) else panic("every kind has a drive")
+    outputs.append(List.filled(@count, @output_for(input, drive)))
+  }
+
+  outputs
 }
 
 fn Kind.output_for(self, input: Awaited, drive: Size) -> Output {
@@ -97,4 +114,25 @@ fn Kind.output_for(self, input: Awaited, drive: Size) -> Output {
     span: Span { from: input.from, to: input.to, header },
     opening: input.opening,
   }
+}
+
+// Whether that input has all its outputs of this kind among these.
+pub spec fn Kind.is_provided(self, outputs: [Output], input: Awaited, file_systems: [Int]) -> Bool {
+  any one in outputs {
+    @expects(one, input, file_systems) and outputs.count(output => output == one) >= @count
+  }
+}
+
+// Whether this is a whole output of the kind for that input, on its drive and under its limit.
+spec fn Kind.expects(self, output: Output, input: Awaited, file_systems: [Int]) -> Bool {
+  has_its_growth = match @pattern {
+    some(pattern) => output.growth == pattern.whole(input.size)
+    none => output.growth.low == @largest and output.growth.high == @largest
+  }
+
+  has_its_growth
+    and (output.size, output.written, output.allocated) == (0, 0, 0)
+    and (output.span.from, output.span.to) == (input.from, input.to)
+    and file_systems.get(output.drive) == @file_system.id
+    and output.process_limit == @size_limit
 }

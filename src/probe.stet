@@ -57,14 +57,27 @@ pub fn Family.new(root: Converter) -> Family { Family { root, members: [root] } 
 
 // One snapshot of all their files. Returns none once they have all ended.
 pub fn Family.look(edit self, named: [Path], deadline: MonotonicTime) -> Snapshot? {
+  // A process that was seen is only let go once a look at it has found that it has ended.
+  claim if succeeds {
+    (result is none) == @members.is_empty() and every member in old @members {
+      @members.has(member)
+        or Converter.look(self: member) returned none
+        or (any own_process_id() returned id { id == member.pid })
+    }
+  }
+
   @members.append(newcomers(@members))
-  watcher = parsed("/proc/self/status", text => procfs.parse_process_id(text))
+  watcher = own_process_id()
   @members.retain(member => member.pid != watcher)
 
   // Every offset is read before any size, as it is for one process.
   listings = @members.map(member => member.list_handles() catch _ { none })
   var whole = Snapshot { files: [], memory: 0 }, running = List<Converter>()
   for at, member in @members {
+    invariant every done in @members[..at] {
+      running.has(done) or Converter.look(self: done) returned none
+    }
+
     seen = member.finish_look(listings[at], deadline) catch io.Error(_) {
       Snapshot { files: [], memory: 0, unwatched: [member.pid] }
     }
@@ -89,6 +102,10 @@ pub fn Family.look(edit self, named: [Path], deadline: MonotonicTime) -> Snapsho
   }
 
   whole
+}
+
+fn own_process_id() -> Int {
+  parsed("/proc/self/status", text => procfs.parse_process_id(text))
 }
 
 // For a file system that has nothing open on it. A member that can't show it may just have ended.

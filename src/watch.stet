@@ -2,7 +2,7 @@
 // output, and puts the outputs on their file systems.
 import ./batch { Batch, Plan }
 import ./closings { Closings }
-import ./fit { Bytes, Doubt, Drive, Growth, Job, Output, tighter }
+import ./fit { Bytes, Doubt, Drive, Growth, Job, Output, Span, tighter }
 import ./inputs { Inputs, Progress }
 import ./snapshot { FileId, FileSystem, NamedFile, OpenFile, Snapshot }
 import ./trend { Estimate, Outlook, Pattern, Sample, Trend }
@@ -22,7 +22,8 @@ pub data Forecast {
   projections: List<Projection>,
   resting: List<Projection> = [],  // a batch's shared exports that are closed for now
   job: Job,
-  plan: Plan = Plan {},
+  plan: Plan,
+  file_systems: ProofOnly<List<Int>>,  // the ID of each of the job's drives
 }
 
 // No input is open, or no output is.
@@ -97,6 +98,7 @@ pub type Watch {
   consumed: Bytes = 0,
 }
   claim @stated.inputs.is_empty() or @inputs.are_all_named()
+  claim @stated.is_batch == (@batch is not none)
 
 pub fn Watch.new(stated: Stated = Stated {}) -> Watch {
   claim result.stated == stated
@@ -129,18 +131,29 @@ pub fn Watch.observe(edit self, snapshot: Snapshot) -> Forecast {
 
   claim if succeeds { result.projections.all_distinct(each => each.file.id) }
 
+  claim if succeeds { is_planned(result.plan, self) }
+
   // Each is projected from a trend of its own, which has this sample in it.
-  claim if succeeds {
+  claim if succeeds and not result.plan.is_parallel {
     every each in result.projections {
       is_up_to_date(self, each.file, result.progress.consumed)
-        and has_its_estimate(each, self, result.progress, snapshot)
+        and has_its_estimate(each, self, result.progress, snapshot, result.plan)
+    }
+  }
+
+  // In a batch, only a log or a shared export is projected beyond the open input.
+  claim if succeeds and not result.plan.is_parallel and @batch is some(batch) {
+    every each in result.projections {
+      result.plan.unshared.has(each.file.id)
+        or batch.is_shared(each.file.id)
+        or is_standard_stream(each.file.id, snapshot.files)
     }
   }
 
   // Only standard output and standard error may be let off having an estimate.
   claim if succeeds and result.job.doubts.is_empty() {
     every each in result.projections {
-      each.basis is :learned(_) or is_standard_stream(each.file.id, snapshot.files)
+      each.basis is :learned(_) | :borrowed(_) or is_standard_stream(each.file.id, snapshot.files)
     }
   }
 
@@ -171,7 +184,11 @@ pub fn Watch.observe(edit self, snapshot: Snapshot) -> Forecast {
     }
   }
 
-  claim if succeeds and result.job.verdict() is :fits { @closings.in_doubt.is_empty() }
+  claim if succeeds {
+    if Job.verdict(result.job) returns verdict {
+      verdict is not :fits or @closings.in_doubt.is_empty()
+    }
+  }
 
   // A sample with no input open clears no output: it stays marked, or it's closed and in doubt.
   claim if succeeds and result.progress.stage is not :reading {
@@ -184,8 +201,10 @@ pub fn Watch.observe(edit self, snapshot: Snapshot) -> Forecast {
     }
   }
 
-  claim if succeeds and result.progress.stage is not :reading and result.job.verdict() is :fits {
-    every _, seen in @closings.open { not seen.is_at_risk }
+  claim if succeeds and result.progress.stage is not :reading {
+    if Job.verdict(result.job) returns verdict {
+      verdict is not :fits or every _, seen in @closings.open { not seen.is_at_risk }
+    }
   }
 
   // With named inputs that keep their sizes, the total never changes, and nothing that was read is
@@ -229,12 +248,7 @@ pub fn Watch.observe(edit self, snapshot: Snapshot) -> Forecast {
   can_clear = progress.stage is :reading and not plan.is_parallel
   @closings.observe(outputs, at_risk(forecast, outputs.keys(), logs), has_new_input, can_clear)
   spec open_only = forecast.job
-  forecast.job.doubts =
-    @closings.in_doubt.map(name => Doubt.closed_after_warning(name)) + forecast.job.doubts
-  if not can_clear and @closings.has_any_at_risk() and forecast.job.verdict() is :fits {
-    forecast.job.doubts.push(:no_input)
-  }
-
+  @closings.add_doubts(edit forecast.job, can_clear)
   prove every output in open_only.outputs {
     fit.is_stopped_within(forecast.job, output, forecast.progress.left_open)
       == fit.is_stopped_within(open_only, output, forecast.progress.left_open)
@@ -256,6 +270,7 @@ fn Watch.forecast(
   plan: Plan,
 ) -> Forecast {
   proved require every file in outputs { snapshot.files.has(file) }
+  claim if succeeds { identical(result.plan, plan) }
   claim if succeeds {
     is_sound(result, self, snapshot) and result.progress == progress
   }
@@ -267,7 +282,7 @@ fn Watch.forecast(
 
   claim if succeeds {
     every each in result.projections {
-      has_its_estimate(each, self, progress, snapshot)
+      (plan.is_parallel or has_its_estimate(each, self, progress, snapshot, plan))
         and (if each.basis is :log { logs.has(each.file.id) })
         and (if each.basis is :nothing_yet { not result.job.doubts.is_empty() })
     }
@@ -275,6 +290,7 @@ fn Watch.forecast(
 
   in_job = Set.of((outputs + plan.resting).map(file => file.id))
   var drives = @drives_under(outputs, in_job)
+  @add_idle(edit drives, plan.file_systems(), snapshot, in_job)
   limits = snapshot.size_limits()
   var projections = List<Projection>()
   for at, file in outputs {
@@ -283,7 +299,7 @@ fn Watch.forecast(
       identical(each.file, outputs[done])
         and is_measured(each)
         and has_its_limit(each, snapshot)
-        and has_its_estimate(each, self, progress, snapshot)
+        and (plan.is_parallel or has_its_estimate(each, self, progress, snapshot, plan))
         and (if each.basis is :log { logs.has(each.file.id) })
         and drives.position(each.file.file_system.id) == some(each.output.drive)
     }
@@ -307,28 +323,23 @@ fn Watch.forecast(
     projections.push(projection)
   }
 
-  var resting = List<Projection>()
-  for file in plan.resting {
-    drive = @find_drive(edit drives, file.file_system, snapshot, in_job)
-    resting.push(@project_resting(file, drive, progress, snapshot.memory))
-  }
-
-  var to_come = List<Output>()
-  for _, kind in plan.kinds {
-    if plan.awaited.is_empty() { break }
-    drive = @find_drive(edit drives, kind.file_system, snapshot, in_job)
-    to_come.append(kind.outputs_for(plan.awaited, drive))
-  }
+  file_systems = drives.keys()
+  resting = plan.resting.map(file => {
+    drive = drives.position(file.file_system.id) else panic("every output has a drive")
+    @project_resting(file, drive, progress, snapshot.memory)
+  })
 
   job = Job {
     remaining: progress.remaining,
-    outputs: (projections + resting).map(projection => projection.output) + to_come,
+    outputs: projections.map(projection => projection.output)
+      + resting.map(projection => projection.output)
+      + plan.outputs_to_come(file_systems),
     drives: drives.values(),
     doubts: snapshot.unwatched.map(process => Doubt.unwatched(process))
       + doubts(progress, projections, plan, has_only_logs: outputs.size == logs.size),
   }
 
-  Forecast { progress, projections, resting, job, plan }
+  Forecast { progress, projections, resting, job, plan, file_systems: proof_only(file_systems) }
 }
 
 // Once an ignored file is deleted, an output may be given its inode. So unless the user's path
@@ -432,6 +443,21 @@ fn Watch.learn(
   progress: Progress,
   snapshot: Snapshot,
 ) -> Plan {
+  claim @stated == old @stated and identical(@inputs, old @inputs)
+  claim identical(@closings, old @closings)
+  claim is_planned(result, self)
+  claim if not result.is_parallel {
+    every id, file in outputs {
+      if file.id == id { is_up_to_date(self, file, progress.consumed) }
+    }
+  }
+
+  claim if not result.is_parallel and @batch is some(batch) {
+    every id, _ in outputs {
+      result.unshared.has(id) or batch.is_shared(id) or logs.has(id)
+    }
+  }
+
   var origins = Map<FileId, Bytes>()
   if edit @batch is some(batch) {
     if @inputs.open.size > 1 { return batch.plan(outputs, @inputs, progress) }
@@ -441,6 +467,8 @@ fn Watch.learn(
   @follow(outputs, progress.consumed, origins)
   edit batch = @batch else return Plan {}
   for id, file in outputs {
+    invariant every each, _ in outputs { batch.has(each) or logs.has(each) }
+
     lesson = @tracks[id].trend().lesson(file.descriptor.is_appending) else continue
     batch.learn(id, lesson)
   }
@@ -504,7 +532,11 @@ fn Watch.drives_under(self, outputs: [OpenFile], in_job: Set<FileId>) -> Map<Int
   }
 
   claim if succeeds {
-    every id, drive in result { is_as_read(drive, id, outputs, @stated) }
+    every id, drive in result {
+      is_as_read(drive, id, outputs, @stated)
+        and drive.quota == @stated.quota
+        and is_held_to(drive.file_limit, @stated.drive_limit)
+    }
   }
 
   var drives = Map<Int, Drive>()
@@ -542,20 +574,25 @@ fn Watch.drive_for(self, seen: FileSystem, in_job: Set<FileId>) -> Drive {
   }
 }
 
-// Returns the position of a file system that was seen earlier, and adds it if nothing is open
-// there.
-fn Watch.find_drive(
+// Adds those of these file systems that have no open output, with their free space as it is now.
+fn Watch.add_idle(
   self,
   edit drives: Map<Int, Drive>,
-  seen: FileSystem,
+  needed: [FileSystem],
   snapshot: Snapshot,
   in_job: Set<FileId>,
-) -> Size {
-  if not drives.has(seen.id) {
-    drives[seen.id] = @drive_for(FileSystem { ..seen, free: snapshot.free.get(seen.id) }, in_job)
+) {
+  claim every id, drive in old drives { drives.get(id) == drive }
+  claim every id, drive in drives {
+    (old drives).get(id) == drive or is_idle_as_read(drive, id, snapshot, @stated)
   }
 
-  drives.position(seen.id) else panic("it was just added")
+  claim if needed.is_empty() { identical(drives, old drives) }
+
+  for seen in needed {
+    if drives.has(seen.id) { continue }
+    drives[seen.id] = @drive_for(FileSystem { ..seen, free: snapshot.free.get(seen.id) }, in_job)
+  }
 }
 
 fn Watch.project(
@@ -625,11 +662,13 @@ fn as_it_stands(file: OpenFile, drive: Size) -> Projection {
   }
 }
 
-// The outputs that would be in doubt if they were closed now. `ids` are in the job's order.
+// The outputs that would be in doubt if they were closed now. `ids` are the open ones, which
+// come first in the job.
 fn at_risk(forecast: Forecast, ids: [FileId], logs: Set<FileId>) -> Set<FileId> {
-  claim every at, output in forecast.job.outputs {
-    if fit.is_stopped_within(forecast.job, output, forecast.progress.left_open) {
-      ids.get(at) is some(id) and (result.has(id) or logs.has(id))
+  require ids.size <= forecast.job.outputs.size
+  claim every at, id in ids {
+    if fit.is_stopped_within(forecast.job, forecast.job.outputs[at], forecast.progress.left_open) {
+      result.has(id) or logs.has(id)
     }
   }
 
@@ -653,7 +692,9 @@ fn doubts(
       and progress.growing.size == 0
       and not has_only_logs
       and not plan.is_parallel
-      and every projection in projections { projection.basis is not :nothing_yet })
+      and every projection in projections {
+        projection.basis is not :nothing_yet and not plan.lacks_pattern(projection.id)
+      })
 
   if plan.is_parallel {
     return if has_only_logs { [:several_inputs, :no_output] } else { [:several_inputs] }
@@ -685,16 +726,26 @@ spec fn is_open_output(watch: Watch, file: OpenFile, snapshot: Snapshot) -> Bool
 // and every limit has reached the job.
 spec fn is_sound(forecast: Forecast, watch: Watch, snapshot: Snapshot) -> Bool {
   (job, projections) = (forecast.job, forecast.projections)
-  job.outputs == projections.map(each => each.output)
+  (plan, ids) = (forecast.plan, forecast.file_systems)
+  job.outputs
+      == projections.map(each => each.output)
+        + forecast.resting.map(each => each.output)
+        + plan.outputs_to_come(ids)
+    and forecast.resting.size == plan.resting.size
+    and ids.size == job.drives.size
+    and ids.all_distinct(id => id)
+    and (every at, drive in job.drives { is_drive_of(drive, ids[at], snapshot, watch.stated) })
     and job.remaining == forecast.progress.remaining
     and (if job.doubts.is_empty() {
       forecast.progress.stage is not :idle
         and forecast.progress.growing.is_empty()
         and snapshot.unwatched.is_empty()
+        and not plan.is_parallel
     })
     and (every each in projections {
       is_measured(each)
         and has_its_limit(each, snapshot)
+        and ids.get(each.output.drive) == each.file.file_system.id
         and job.drives.get(each.output.drive) is some(drive)
         and is_within(drive, each.file.file_system, watch.stated)
         and is_as_read(drive, each.file.file_system.id, snapshot.files, watch.stated)
@@ -704,6 +755,19 @@ spec fn is_sound(forecast: Forecast, watch: Watch, snapshot: Snapshot) -> Bool {
         (a.output.drive == b.output.drive) == (a.file.file_system.id == b.file.file_system.id)
       }
     })
+}
+
+// Without a batch, the plan adds nothing. With one, it awaits each input that has yet to be opened.
+spec fn is_planned(plan: Plan, watch: Watch) -> Bool {
+  if not watch.stated.is_batch {
+    return not plan.is_parallel
+      and plan.unshared.is_empty()
+      and plan.kinds.is_empty()
+      and plan.resting.is_empty()
+  }
+
+  plan.is_parallel == (watch.inputs.open.size > 1)
+    and (plan.is_parallel or plan.awaits_all(watch.inputs))
 }
 
 spec fn is_measured(projection: Projection) -> Bool {
@@ -739,6 +803,19 @@ spec fn is_as_read(drive: Drive, id: Int, files: [OpenFile], stated: Stated) -> 
     })
 }
 
+spec fn is_idle_as_read(drive: Drive, id: Int, snapshot: Snapshot, stated: Stated) -> Bool {
+  drive.free == snapshot.free.get(id)
+    and drive.quota == stated.quota
+    and is_held_to(drive.file_limit, stated.drive_limit)
+}
+
+// Whether or not anything is open there, it has the stated limits and this sample's free space.
+spec fn is_drive_of(drive: Drive, id: Int, snapshot: Snapshot, stated: Stated) -> Bool {
+  drive.quota == stated.quota
+    and is_held_to(drive.file_limit, stated.drive_limit)
+    and (drive.free == snapshot.free.get(id) or is_as_read(drive, id, snapshot.files, stated))
+}
+
 spec fn is_up_to_date(watch: Watch, file: OpenFile, consumed: Bytes) -> Bool {
   watch.tracks.get(file.id) is some(track)
     and track.by_size.latest == Sample { consumed, written: file.size }
@@ -751,20 +828,31 @@ spec fn has_its_estimate(
   watch: Watch,
   progress: Progress,
   snapshot: Snapshot,
+  plan: Plan,
 ) -> Bool {
-  track = watch.tracks.get(projection.file.id) else return false
+  id = projection.file.id
+  track = watch.tracks.get(id) else return false
   (trend, output) = (track.trend(), projection.output)
+  remaining = if plan.unshared.has(id) { progress.left_open } else { progress.remaining }
   outlook = Outlook {
-    remaining: progress.remaining,
+    remaining,
     memory: snapshot.memory,
     is_appended: projection.file.descriptor.is_appending,
+    in_transit: if watch.batch is none { 0 } else { 1 << 20 },
   }
 
-  output.written == trend.latest.written and match trend.estimate(outlook) {
-    some(estimate) => projection.basis is :learned(_) and output.growth == estimate.growth
-    none => projection.basis is :nothing_yet
-      or (projection.basis is :log and output.growth == trend.rough_growth(progress.remaining))
+  has_its_growth = if trend.estimate(outlook) is some(estimate) {
+    projection.basis is :learned(_) and output.growth == estimate.growth
+  } else if plan.pattern_for(id) is some(pattern) {
+    projection.basis is :borrowed(_) and output.growth == trend.borrow(pattern, remaining).growth
+  } else {
+    projection.basis is :nothing_yet
+      or (projection.basis is :log and output.growth == trend.rough_growth(remaining))
   }
+
+  has_its_growth
+    and output.written == trend.latest.written
+    and output.span == Span { to: remaining }
 }
 
 spec fn is_gone(id: FileId, size: Bytes, snapshot: Snapshot) -> Bool {
@@ -801,4 +889,23 @@ pub proof fn no_output_that_fits_is_too_large(
 
   claim if watch.stated.drive_limit is some(limit) { highest <= limit }
   claim if each.file.file_system.file_limit is some(limit) { highest <= limit }
+}
+
+// The harm that forgetting a reel would do. A batch is told FITS only if each input to come has its
+// outputs of every kind in the job, where the claims in fit.stet set them against every ceiling.
+pub proof fn no_reel_is_left_out(forecast: Forecast, watch: Watch, snapshot: Snapshot, id: FileId) {
+  require is_sound(forecast, watch, snapshot), is_planned(forecast.plan, watch)
+  require watch.stated.is_batch, forecast.job.verdict() is :fits
+
+  spec to_come = forecast.plan.outputs_to_come(forecast.file_systems)
+  claim every output in to_come { forecast.job.outputs.has(output) }
+  claim if watch.inputs.waiting.get(id) is some(input) {
+    any awaited in forecast.plan.awaited {
+      awaited.name == input.name
+        and awaited.size == input.size
+        and every kind in forecast.plan.kinds.values() {
+          kind.is_provided(to_come, awaited, forecast.file_systems)
+        }
+    }
+  }
 }
