@@ -317,6 +317,12 @@ test "an export that has written nothing is still expected to get its header and
   expect forecast.job.outputs[0].growth.high >= 13 * megabyte
 }
 
+test "an export that's opened before its input doesn't count its header twice" {
+  var run = Loop.new(Stated { quota: 99 * megabyte })
+  _ = run.convert_to(0, read => [flac(0, 3 * megabyte + half(read))])
+  expect run.look([flac(1, 0)]).contains("99.0 MB, needs 52.0 MB")
+}
+
 test "reels that are too brief for an estimate each add up to one" {
   var run = Loop.new(Stated {}, [3, 3, 3])
   expect run.convert(0).all(text => text.starts_with("CAN'T TELL"))
@@ -353,5 +359,111 @@ test "an export may go on growing by what a pipe holds, before all of memory is 
   _ = run.convert(0)
   for (more, verdict) in [(100_000, "FITS"), (500_000, "FITS"), (600_000, "MAY NOT FIT")] {
     expect run.look([run.reel(0, 20), flac(0, half(20) + more)]).starts_with(verdict)
+  }
+}
+
+type Length = Int where 8 <= it <= 30
+type Lengths = List<Length> where 1 <= it.size <= 4
+type Tenths = Int where 1 <= it <= 10
+type Room = Int where 1 <= it <= 120
+
+// A steady batch, in megabytes. What's open between two reels depends on who opens the files.
+data Steady {
+  lengths: Lengths,
+  ratio: Tenths,
+  header: Bool,
+  quota: Room?,
+  limit: Room?,
+  gaps: [Gap; 4],
+}
+
+type Gap = none_seen | nothing_open | input_first | export_first | export_last
+
+fn Steady.size_after(self, read: Bytes) -> Bytes {
+  read * @ratio / 10 + if @header and read > 0 { megabyte } else { 0 }
+}
+
+// Plays the batch out, and returns the first tenth of a megabyte at which it's over a ceiling, with
+// the reel that it's in.
+fn Steady.failure(self) -> (Int, Int)? {
+  var stored = 0, before = 0
+  for at, length in @lengths {
+    for read in 100_000..=length * megabyte by 100_000 {
+      size = @size_after(read)
+      if (@limit is some(most) and size > most * megabyte)
+          or (@quota is some(most) and stored + size > most * megabyte) {
+        return (before + read, at)
+      }
+    }
+
+    stored += @size_after(length * megabyte)
+    before += length * megabyte
+  }
+
+  none
+}
+
+test "from the first reel on, a steady batch's warning names the point and the reel where it fails" (
+  job: Steady,
+) {
+  (drive_limit, quota) = (job.limit.map(it => it * megabyte), job.quota.map(it => it * megabyte))
+  var run = Loop.new(Stated { drive_limit, quota }, job.lengths.map(length => Int(length)))
+  failure = job.failure()
+  for at, length in job.lengths {
+    var samples: List<List<OpenFile>> = match job.gaps[at] {
+      :nothing_open => [[]]
+      :input_first => [[run.reel(at, 0)]]
+      :export_first => [[flac(at, 0)]]
+      :none_seen | :export_last => []
+    }
+
+    for read in 0..=length {
+      samples.push([run.reel(at, read), flac(at, job.size_after(read * megabyte))])
+    }
+
+    if job.gaps[at] is :export_last { samples.push([flac(at, job.size_after(length * megabyte))]) }
+    for count, files in samples {
+      forecast = run.forecast(files)
+      if failure is not none { expect forecast.job.verdict() is not :fits }
+      if at == 0 and count < 7 { continue }
+      point =
+        forecast.job.failures().first()?.likely.map(ahead => forecast.progress.position + ahead)
+      some((real, reel)) = failure else {
+        expect point is none
+        continue
+      }
+
+      if forecast.progress.position >= real - 100_000 { continue }
+      expect point is some(found) and real - 100_000 < found <= real
+      expect headline(report.report(forecast)).ends_with(", while converting {letters[reel]}.wav")
+    }
+  }
+}
+
+type Slot = Int where 0 <= it <= 3
+data Held { number: Slot, inode: Slot, name: Slot, size: u8, process: Slot?, is_appending: Bool }
+data Chaos { inputs: List<(Slot, u8)>, outputs: List<Held>, repeats: Slot }
+
+test "whatever a batch's processes have open, it's reported under its own verdict" (
+  samples: List<Chaos>,
+  quota: u16?,
+) {
+  var run = Loop.new(Stated { quota: quota.map(it => Int(it) * 10_000) })
+  for sample in samples {
+    for step in 0..=sample.repeats * 3 {
+      inputs = sample.inputs.first_items(2).map(((at, read)) => run.reel(at, read / 20 + step))
+      outputs = sample.outputs.map(held => {
+        name = ["a.flac", "b.flac", "c.mp3", "d"][held.name]
+        size = (held.size + step) * 10_000
+        var file = writing(20 + held.inode, name, size, drive(1 + held.inode % 2, 9 * megabyte))
+        file.descriptor.is_appending = held.is_appending
+        OpenFile { ..file, number: 1 + held.number, descendant: held.process }
+      })
+
+      forecast = run.forecast(inputs + outputs)
+      line = copy headline(report.report(forecast))
+      expect line.starts_with("FITS") == (forecast.job.verdict() is :fits)
+      if line.has('%') { expect line.contains(", while converting ") }
+    }
   }
 }

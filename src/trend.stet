@@ -117,6 +117,7 @@ pub data Outlook {
 pub data Estimate {
   overhead: Int,  // negative if the output lags behind the input by more than its header
   ratio: F64,
+  header: Bytes = 0,  // the part of the growth that's a header, which has yet to be written
   growth: Growth,
 }
 
@@ -286,10 +287,13 @@ pub fn Trend.borrow(self, pattern: Pattern, remaining: Bytes) -> Estimate {
   (ratio, overhead) = (pattern.ratio, pattern.overhead)
   read = F64(max(@latest.consumed - @origin, 0))
   owed = max(overhead.high + ratio.high * read - F64(@latest.written), 0.0)
-  header = if @latest.written == 0 { overhead.likely } else { 0.0 }
+
+  // One that's opened before its input has its header among the outputs to come.
+  header = if @latest.written == 0 and remaining > 0 { overhead.likely } else { 0.0 }
   Estimate {
     overhead: overhead.likely.round().to_int_clamped(),
     ratio: ratio.likely,
+    header: header.round().to_int_clamped(0),
     growth: growth(
       low: ratio.low * F64(remaining),
       likely: ratio.likely * F64(remaining) + header,

@@ -2,7 +2,7 @@
 // output, and puts the outputs on their file systems.
 import ./batch { Batch, Plan }
 import ./closings { Closings }
-import ./fit { Bytes, Doubt, Drive, Growth, Job, Output, Span, tighter }
+import ./fit { Bytes, Doubt, Drive, Growth, Job, Output, tighter }
 import ./inputs { Inputs, Progress }
 import ./snapshot { FileId, FileSystem, NamedFile, OpenFile, Snapshot }
 import ./trend { Estimate, Outlook, Pattern, Sample, Trend }
@@ -626,6 +626,7 @@ fn Watch.project(
   projection.output.written = trend.latest.written
   projection.output.growth = growth
   projection.output.span.to = remaining
+  if basis is :borrowed(estimate) { projection.output.span.header = estimate.header }
   projection
 }
 
@@ -852,7 +853,7 @@ spec fn has_its_estimate(
 
   has_its_growth
     and output.written == trend.latest.written
-    and output.span == Span { to: remaining }
+    and (output.span.from, output.span.to) == (0, remaining)
 }
 
 spec fn is_gone(id: FileId, size: Bytes, snapshot: Snapshot) -> Bool {
