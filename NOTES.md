@@ -10,6 +10,9 @@
   a false warning. One that wasn't being appended to counts as finished.
 - **Should scratch files be a kind?** They're exports, so each input to come is expected to get one
   and keep it. If the converter deletes them, that can give a false warning.
+- **Is a standard output that the shell has set aside an export?** By the ticket it is. dash keeps
+  its own on descriptor 10 during `convert < a.wav > a.flac`. If that's a file, a.flac is taken for
+  a log, and the batch gets CAN'T TELL or a false warning until the file is left out by `--ignore`.
 
 ## Rules that must always hold
 1. I'm told that a job fits only when the high end of its estimate clears every ceiling.
