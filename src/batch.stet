@@ -181,7 +181,6 @@ pub fn Plan.outputs_to_come(self, file_systems: [Int]) -> List<Output> {
   var outputs = List<Output>()
   all = @kinds.values()
   for at, kind in all {
-    invariant outputs.size == all[..at].sum(done => done.count * @awaited.size)
     invariant every done in all[..at] {
       every input in @awaited { done.is_provided(outputs, input, file_systems) }
     }

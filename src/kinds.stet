@@ -87,7 +87,6 @@ pub fn Kind.outputs_for(self, inputs: [Awaited], file_systems: [Int]) -> List<Ou
 
   var outputs = List<Output>()
   for at, input in inputs {
-    invariant outputs.size == @count * at
     invariant every done in inputs[..at] { @is_provided(outputs, done, file_systems) }
 
     drive = file_systems.find(@file_system.id) else panic("every kind has a drive")

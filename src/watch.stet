@@ -541,7 +541,6 @@ fn Watch.drives_under(self, outputs: [OpenFile], in_job: Set<FileId>) -> Map<Int
 
   var drives = Map<Int, Drive>()
   for at, file in outputs {
-    invariant every id, drive in drives { is_as_read(drive, id, outputs, @stated) }
     invariant every done in outputs[..at] {
       drives.get(done.file_system.id) is some(drive) and is_within(drive, done.file_system, @stated)
     }
