@@ -89,7 +89,9 @@ pub fn Batch.observe(
 
   // An export only becomes shared when it's open with another input than its first.
   claim every id, export in @exports {
-    if export.is_shared { (old self).may_be_shared(id, sources) }
+    if export.is_shared and not (old self).is_shared(id) {
+      outputs.has(id) and (old self).may_be_shared(id, sources)
+    }
   }
 
   open = sources.open.keys().first()

@@ -853,6 +853,7 @@ spec fn has_its_estimate(
   has_its_growth
     and output.written == trend.latest.written
     and (output.span.from, output.span.to) == (0, remaining)
+    and (output.span.header == 0 or projection.basis is :borrowed(_))
 }
 
 spec fn is_gone(id: FileId, size: Bytes, snapshot: Snapshot) -> Bool {
