@@ -17,7 +17,8 @@ import time
 
 sys.dont_write_bytecode = True
 from helpers import (
-    MB, converter, create, halve, open_input, reports_on, run_tests, sizes_after, sparse_file, watch
+    MB, UNITS, converter, create, halve, open_input, reports_on, run_tests, sizes_after,
+    sparse_file, watch
 )
 
 # convert INPUT OUTPUT..., where - is a standard stream. The first output gets half of what's read,
@@ -198,7 +199,11 @@ def test_thousands_of_reels():
     names = [sparse_file(f"{at}.wav", 20 * MB if at == 0 else 50_000) for at in range(5000)]
     with converter(work) as pid:
         report = watch(pid, 1, "--timeout", "3s", "--quota", "100MB", "--batch", *names)
-    assert 115 * MB < sizes_after("to come  4999 inputs: ", report)[0] < 135 * MB, report
+
+    # A write in the middle of a look shows as overhead, which each of these reels is then given.
+    found = re.search(r"overhead \+(\S+) (\w+)", report)
+    expected = 4999 * (25_000 + (float(found[1]) * UNITS[found[2]] if found else 0))
+    assert 0.92 < sizes_after("to come  4999 inputs: ", report)[0] / expected < 1.08, report
 
 
 def test_an_export_that_is_given_up_after_its_input_is_closed():
