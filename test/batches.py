@@ -4,12 +4,9 @@
 On a busy machine, one sample's offset and size may be far apart in time. So each number is checked
 exactly in src/batch.tests, and here only the typical one.
 """
-import contextlib
 import os
 import re
 import signal
-import statistics
-import subprocess
 import sys
 import tempfile
 import threading
@@ -17,66 +14,11 @@ import time
 
 sys.dont_write_bytecode = True
 from helpers import (
-    MB, UNITS, converter, create, halve, open_input, reports_on, run_tests, sizes_after,
-    sparse_file, watch
+    BATCH, MB, REELS, UNITS, batch_reports, converter, create, halve, loop, make_reels, open_input,
+    reports_on, run_tests, sizes_after, sparse_file, typical_point, watch, writing
 )
 
-# convert INPUT OUTPUT..., where - is a standard stream. The first output gets half of what's read,
-# and a second gets a tenth.
-CONVERT = """
-import sys, time
-source = open(0 if sys.argv[1] == "-" else sys.argv[1], "rb", 0)
-outputs = [open(1 if name == "-" else name, "ab", 0) for name in sys.argv[2:]]
-while piece := source.read(20_000):
-    for output, share in zip(outputs, (2, 10)):
-        output.write(piece[: len(piece) // share])
-    time.sleep(0.001)
-"""
-REELS = [f"{letter}.wav" for letter in "abcd"]
-BATCH = ["--batch", *REELS]
 PLAIN = "convert $reel.wav $reel.flac"
-
-
-def make_reels(sizes=(20, 20, 20, 20)):
-    os.chdir(tempfile.mkdtemp(dir=START))
-    for name, size in zip(REELS, sizes):
-        sparse_file(name, size * MB)
-
-
-@contextlib.contextmanager
-def loop(body, sizes=(20, 20, 20, 20), letters="a b c d"):
-    """A shell whose own standard output is an idle file. All its processes are killed afterward."""
-    make_reels(sizes)
-    script = f'convert() {{ python3 -Sc "$CONVERT" "$@"; }}; for reel in {letters}; do {body}; done'
-    with open("shell.out", "w") as idle:
-        shell = subprocess.Popen(
-            ["bash", "-c", script + "; wait"],
-            env={**os.environ, "CONVERT": CONVERT},
-            stdin=subprocess.DEVNULL,
-            stdout=idle,
-            stderr=subprocess.DEVNULL,
-            start_new_session=True,
-        )
-    try:
-        yield shell.pid
-    finally:
-        os.killpg(shell.pid, signal.SIGKILL)  # The shell hasn't been collected, so it's still theirs.
-        shell.wait()
-
-
-def batch_reports(pid, code, *options):
-    return reports_on(pid, code, *BATCH, *options, interval="50ms")[0]
-
-
-def writing(name, reports):
-    found = [report for report in reports if f"/{name}: " in report.partition("\n  output ")[2]]
-    assert found, reports
-    return found
-
-
-def typical_point(reports):
-    points = re.findall(r"^WON'T FIT: writing would fail at (\S+)%", "".join(reports), re.M)
-    return statistics.median(map(float, points))
 
 
 def check_that_it_fits(pid):
@@ -226,5 +168,4 @@ def test_an_export_that_is_given_up_after_its_input_is_closed():
             assert "/0.flac was closed after a warning" in report, reports
 
 
-START = os.getcwd()
 run_tests(globals())

@@ -1,14 +1,31 @@
-"""What the scripts share: pretend converters, and ways to run $PROGRAM on them."""
+"""What the scripts share: pretend converters and shell loops, and ways to run $PROGRAM on them."""
 import contextlib
 import os
 import re
 import signal
+import statistics
 import subprocess
+import tempfile
 import time
 import traceback
 
 MB = 1_000_000
 UNITS = {"B": 1, "kB": 1e3, "MB": 1e6, "GB": 1e9, "TB": 1e12}
+START = os.getcwd()
+
+# convert INPUT OUTPUT..., where - is a standard stream. The first output gets half of what's read,
+# and a second gets a tenth.
+CONVERT = """
+import sys, time
+source = open(0 if sys.argv[1] == "-" else sys.argv[1], "rb", 0)
+outputs = [open(1 if name == "-" else name, "ab", 0) for name in sys.argv[2:]]
+while piece := source.read(20_000):
+    for output, share in zip(outputs, (2, 10)):
+        output.write(piece[: len(piece) // share])
+    time.sleep(0.001)
+"""
+REELS = [f"{letter}.wav" for letter in "abcd"]
+BATCH = ["--batch", *REELS]
 
 
 @contextlib.contextmanager
@@ -84,6 +101,48 @@ def sizes_after(label, report):
     """The likely, low and high sizes that follow a label."""
     found = re.search(label + r"(\S+) (\w+) \((\S+) (\w+) to (\S+) (\w+)\)", report).groups()
     return [round(float(found[at]) * UNITS[found[at + 1]]) for at in (0, 2, 4)]
+
+
+def make_reels(sizes=(20, 20, 20, 20)):
+    os.chdir(tempfile.mkdtemp(dir=START))
+    for name, size in zip(REELS, sizes):
+        sparse_file(name, size * MB)
+
+
+@contextlib.contextmanager
+def loop(body, sizes=(20, 20, 20, 20), letters="a b c d"):
+    """A shell whose own standard output is an idle file. All its processes are killed afterward."""
+    make_reels(sizes)
+    script = f'convert() {{ python3 -Sc "$CONVERT" "$@"; }}; for reel in {letters}; do {body}; done'
+    with open("shell.out", "w") as idle:
+        shell = subprocess.Popen(
+            ["bash", "-c", script + "; wait"],
+            env={**os.environ, "CONVERT": CONVERT},
+            stdin=subprocess.DEVNULL,
+            stdout=idle,
+            stderr=subprocess.DEVNULL,
+            start_new_session=True,
+        )
+    try:
+        yield shell.pid
+    finally:
+        os.killpg(shell.pid, signal.SIGKILL)  # The shell hasn't been collected, so it's still theirs.
+        shell.wait()
+
+
+def batch_reports(pid, code, *options):
+    return reports_on(pid, code, *BATCH, *options, interval="50ms")[0]
+
+
+def writing(name, reports):
+    found = [report for report in reports if f"/{name}: " in report.partition("\n  output ")[2]]
+    assert found, reports
+    return found
+
+
+def typical_point(reports):
+    points = re.findall(r"^WON'T FIT: writing would fail at (\S+)%", "".join(reports), re.M)
+    return statistics.median(map(float, points))
 
 
 def run_tests(names):
