@@ -84,9 +84,9 @@ def halve(source, output, piece_size=20_000):
         time.sleep(0.004)
 
 
-def reports_on(pid, code, *options, interval="200ms"):
+def reports_on(pid, code, *options, interval="200ms", prefix=()):
     """Checks the exit code, and returns the reports and the last line."""
-    command = [os.environ["PROGRAM"], str(pid), "--interval", interval, *options]
+    command = [*prefix, os.environ["PROGRAM"], str(pid), "--interval", interval, *options]
     run = subprocess.run(command, capture_output=True, text=True, timeout=50)
     assert (run.returncode, run.stderr) == (code, ""), run
     return re.findall(r"^[A-Z].*\n(?:  .*\n)*", run.stdout, re.M), run.stdout.splitlines()[-1]
@@ -110,14 +110,14 @@ def make_reels(sizes=(20, 20, 20, 20)):
 
 
 @contextlib.contextmanager
-def loop(body, sizes=(20, 20, 20, 20), letters="a b c d"):
+def loop(body, sizes=(20, 20, 20, 20), letters="a b c d", program=CONVERT):
     """A shell whose own standard output is an idle file. All its processes are killed afterward."""
     make_reels(sizes)
     script = f'convert() {{ python3 -Sc "$CONVERT" "$@"; }}; for reel in {letters}; do {body}; done'
     with open("shell.out", "w") as idle:
         shell = subprocess.Popen(
             ["bash", "-c", script + "; wait"],
-            env={**os.environ, "CONVERT": CONVERT},
+            env={**os.environ, "CONVERT": program},
             stdin=subprocess.DEVNULL,
             stdout=idle,
             stderr=subprocess.DEVNULL,
