@@ -1,6 +1,7 @@
 // These tests run the real main on a simulated machine, where a pretend converter keeps the files
 // in /proc/42. Its descriptors are plain files there, and not links.
 import file_details
+import printf
 import server/scenarios {
   CommandResult, HostProcess, main_host, remove_file, run_command, start_command, write_file,
 }
@@ -445,6 +446,72 @@ test "the closing verdict is the last with both files open, or any graver warnin
     if code == 0 {
       expect reported.last_where(heading => heading != "CAN'T TELL") == "FITS"
     }
+  })
+}
+
+// What happens to one of three outputs between two samples. Whatever it is, the file at its path is
+// first given a new size.
+type Deed = keep_open | close | close_and_rename | close_and_replace | close_and_delete
+type Take = Int where 5 <= it <= 7
+type Sectors = Int where 0 <= it <= 20
+data Change { number: Take, sectors: Sectors, deed: Deed }
+type Changes = List<Change> where it.size <= 10
+
+fn Change.carry_out(self, step: Int) {
+  path = "/media/{@number}.flac"
+  write_file(path, List.filled(@sectors * 512, u8(1)))
+  remove_file("/proc/42/fdinfo/{@number}")
+  if @deed is :keep_open { set_offset(@number, "0100001", @sectors * 512) }
+  main_host().edit_disk(disk => {
+    with Fs, Disk, FileInfo, FileControl = edit disk {
+      file = system.any_path(path)
+      link: Path = "/proc/42/fd/{@number}"
+      if file_details.metadata(link, follow: false) is none {
+        file_details.make_symlink(file, link)
+      }
+
+      if @deed is :close_and_rename | :close_and_replace {
+        expect Fs.rename(:path(file), :path("/media/moved{step}")) is :done
+      }
+    }
+  })
+
+  if @deed is :close_and_replace { write_file(path, "another file") }
+  if @deed is :close_and_delete { remove_file(path) }
+}
+
+test "the quota counts each output once, as it was left if it's still there, or else as last seen" (
+  changes: Changes,
+) with scenarios {
+  sim.set_max_delay(0ms)
+  with_converter(() => {
+    write_to(512)
+    tool = watch_to(0, "--quota 1 --timeout {changes.size + 1}s")
+
+    // In sectors. A file that's no longer at its path can't be opened again.
+    var at_path = Map<Int, Int>(), open = Set<Int>(), elsewhere = 1
+    for step, change in changes {
+      change.carry_out(step)
+      match change.deed {
+        :keep_open => at_path[change.number] = change.sectors
+        :close => if open.has(change.number) { at_path[change.number] = change.sectors }
+        else => elsewhere += at_path.swap_remove(change.number) else 0
+      }
+
+      if change.deed is :keep_open {
+        open.add(change.number)
+      } else {
+        _ = open.swap_remove(change.number)
+      }
+
+      _ = tasks.sleep(1s)
+    }
+
+    expect tool.wait_for_exit(2s) == 1
+    need = printf.format_size((elsewhere + at_path.values().sum()) * 512, :decimal)
+    line =
+      tool.stdout().lines().filter(each => each.contains("  ceiling  the quota")).last() else ""
+    expect line.cut_text(" (").0 == "  ceiling  the quota on /media: 1 B, needs {need}"
   })
 }
 
