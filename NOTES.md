@@ -34,6 +34,8 @@
     to come included.
 13. An unshared export is never held against a file size limit for another input's bytes.
 14. I'm never told that a batch has ended while a process that was seen in it is running.
+15. A closed output that's still where it was written counts toward the quota once, at the space
+    that it was left with.
 
 ## Other rules
 - An output has an estimate once it has been seen to grow at five points in the input, and the part
@@ -72,8 +74,9 @@
   A quota that the system enforces on a user isn't found, and has to be stated.
 - Holes in an output count as needed at the high end. At the other two, only those ahead of the
   writing do.
-- `--quota` counts a closed output at the size that it was last seen to have. A drive with no open
-  output isn't judged, unless a batch has more to write there.
+- A closed output is measured once, in the first sample that finds it closed. One whose path can't
+  be examined is taken not to be there.
+- A drive with no open output isn't judged, unless a batch has more to write there.
 - The quota's line gives the stated quota, and each of its needs includes the closed outputs.
 - A file may reach a limit on its size exactly. A quota is past when the space that's allocated is
   over it. Free space is never called past.
@@ -104,6 +107,8 @@ With `--batch`:
 - A kind's overhead includes what was written after an input's end, and is never negative. It's
   taken to be written as the input begins. Its range covers the overhead of each export.
 - The `to come` line leaves out the open input, even before that has an export.
+- A shared export that's closed between inputs has the space that it was left with, for the free
+  space as well as the quota. Its line still gives the size that it was last seen at.
 - A drive with nothing open on it is read afresh at each sample. If none of the batch's processes
   has it mounted any more, its free space is unknown.
 - After an input's end, an output may gain what a pipe can hold (1 MiB of input) before the high end

@@ -9,7 +9,12 @@ const letters = ["a", "b", "c", "d"]
 const roomy = drive(1, 1000 * megabyte)
 
 // A watch on a batch, whose sizes are in megabytes.
-type Loop { watch: Watch, sizes: List<Int>, free: Bytes? = 1000 * megabyte }
+type Loop {
+  watch: Watch,
+  sizes: List<Int>,
+  free: Bytes? = 1000 * megabyte,
+  left: Map<FileId, Bytes> = Map(),  // the closed outputs that are still at their paths
+}
 
 fn Loop.new(stated: Stated = Stated {}, sizes: List<Int> = [20, 20, 20, 20]) -> Loop {
   inputs = List.filled_by(sizes.size, at => named(wav(at, sizes[at], 0)))
@@ -28,7 +33,7 @@ fn Loop.reel(self, at: Int, read: Int) -> OpenFile { wav(at, @sizes[at], read) }
 
 fn Loop.forecast(edit self, files: List<OpenFile>) -> Forecast {
   free = Map.of_pairs([1, 2].filter_map(id => (id, try @free)))
-  @watch.observe(Snapshot { files, memory: 20 * megabyte, free })
+  @watch.observe(Snapshot { files, memory: 20 * megabyte, free, left: @left })
 }
 
 fn Loop.look(edit self, files: List<OpenFile>) -> Text { report.report(@forecast(files)) }
@@ -360,6 +365,83 @@ test "an export may go on growing by what a pipe holds, before all of memory is 
   for (more, verdict) in [(100_000, "FITS"), (500_000, "FITS"), (600_000, "MAY NOT FIT")] {
     expect run.look([run.reel(0, 20), flac(0, half(20) + more)]).starts_with(verdict)
   }
+}
+
+fn needs(megabytes: Int, text: Str) -> Bool {
+  lines_of("ceiling", text).any(line => {
+    line.starts_with("the quota on /drive1") and line.contains(", needs {megabytes}.0 MB (")
+  })
+}
+
+// The last 6 MB of each reel aren't seen. Returns the reports from the first estimate on.
+fn Loop.end_unseen(edit self, export: fn(Int, Bytes) -> OpenFile, is_moved: Bool) -> List<Text> {
+  var reports = List<Text>()
+  for at in 0..4 {
+    for read in 0..=14 {
+      text = @look([@reel(at, read), export(at, half(read))])
+      if read >= 5 or (at > 0 and not is_moved) { reports.push(text) }
+    }
+
+    if not is_moved { @left[export(at, 0).id] = half(20) }
+  }
+
+  reports
+}
+
+fn check_past_36_in_d(reports: [Text]) {
+  for text in reports {
+    expect needs(40, text) and not text.starts_with("FITS")
+    if text.contains("already past") { continue }
+    expect text.starts_with("WON'T FIT: writing would fail at 90.0% of the input (72.0 MB), ")
+    expect headline(text).ends_with(", while converting d.wav")
+  }
+}
+
+test "a reel that ends between two samples counts at the space that it was left with" {
+  var over = Loop.new(Stated { quota: 36 * megabyte })
+  check_past_36_in_d(over.end_unseen((at, size) => flac(at, size), is_moved: false))
+  var under = Loop.new(Stated { quota: 45 * megabyte })
+  for text in under.end_unseen((at, size) => flac(at, size), is_moved: false) {
+    expect needs(40, text) and text.starts_with("FITS")
+  }
+}
+
+test "so does one of a list of named inputs" {
+  inputs = List.filled_by(4, at => named(wav(at, 20, 0)))
+  var run = Loop {
+    watch: Watch.new(Stated { quota: 36 * megabyte, inputs }),
+    sizes: [20, 20, 20, 20],
+  }
+
+  reports = run.end_unseen((at, size) => flac(at, size), is_moved: false)
+  expect reports.all(text => not text.starts_with("FITS"))
+  expect reports.last_items(10).all(text => needs(40, text))
+}
+
+test "space that's reserved and then given back doesn't stay in the quota" {
+  var run = Loop.new(Stated { quota: 52 * megabyte })
+  for at in 0..4 {
+    reports =
+      run.convert_to(at, read => [OpenFile { ..flac(at, half(read)), allocated: 15 * megabyte }])
+    expect reports.all(text => text.starts_with("FITS") or text.starts_with("CAN'T TELL"))
+    expect reports[5..].all(text => text.starts_with("FITS") and needs(45, text))
+    run.left[flac(at, 0).id] = half(20)
+  }
+}
+
+test "a shared export that's closed for now has the space that it was left with" {
+  var run = Loop.new(Stated { quota: 35 * megabyte }, [20, 20, 20])
+  (reserved, left, quota, free) = each((40, 20, 30, 10), (0, 33, 33, 0))
+  for at in 0..2 {
+    _ = run.convert_to(at, read => {
+      file = appended(half(at * 20 + read))
+      [OpenFile { ..file, allocated: max(file.size, reserved * megabyte) }]
+    })
+  }
+
+  run.left[appended(0).id] = left * megabyte
+  expect run.forecast([]).job.ceilings().map(ceiling => ceiling.demand(:likely))
+    == [free * megabyte, quota * megabyte]
 }
 
 type Length = Int where 8 <= it <= 30

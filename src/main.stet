@@ -132,14 +132,19 @@ spec fn is_standing(verdict: Verdict) -> Bool {
 fn look(
   converter: Converter,
   edit batch: Family?,
+  watch: Watch,
   named: [Path],
   deadline: MonotonicTime,
 ) -> Snapshot? {
-  if edit batch is some(family) {
+  seen = if edit batch is some(family) {
     family.look(named, deadline)
   } else {
     converter.look(named, deadline)
   }
+
+  var snapshot = try seen
+  snapshot.left = probe.space_of(watch.newly_closed(snapshot))
+  snapshot
 }
 
 fn follow(converter: Converter, options: Options) -> Verdict {
@@ -172,7 +177,7 @@ fn follow(converter: Converter, options: Options) -> Verdict {
   named = (options.input + options.files + options.ignore).map(file => file.path())
   var watch = Watch.new(stated_by(options)), printed: Gist? = none, verdict = Verdict.cannot_tell
   var family: Family? = if options.batch { Family.new(converter) } else { none }
-  while look(converter, edit family, named, deadline) is some(snapshot) {
+  while look(converter, edit family, watch, named, deadline) is some(snapshot) {
     invariant is_standing(verdict) and closing_verdict.calls.size == Watch.observe.calls.size
     invariant if verdict is :fits or printed?.verdict == Verdict.fits {
       announce(verdict: :fits) returned _ and is_every_warning_lifted()

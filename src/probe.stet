@@ -29,6 +29,19 @@ pub fn identify(path: Path) -> NamedFile {
   NamedFile { id: id_of(metadata), name: path.display(), size }
 }
 
+// The space of each of these files that's still at the path given for it.
+pub fn space_of(files: Map<FileId, Text>) -> Map<FileId, Bytes> {
+  Map.of_pairs(files.filter_map((id, name) => (id, try space_at(name, id))))
+}
+
+// A path that can't be examined shows no more than one that's gone.
+fn space_at(name: Str, id: FileId) -> Bytes? {
+  root: Path = "/"
+  path = (try root.inside(try name.strip_prefix("/"))).any_links()
+  metadata = try (file_details.metadata(path, follow: true) catch _ { none })
+  if id_of(metadata) == id { allocated_to(metadata) } else { none }
+}
+
 // Returns none once the last thread has ended. If the thread that it's looking through ends, it
 // tries another, and fails if that's still going on well after the deadline.
 pub fn Converter.look(self, named: [Path], deadline: MonotonicTime) -> Snapshot? {
@@ -291,6 +304,8 @@ data Handle { number: Int, id: FileId, descriptor: Descriptor }
 
 fn id_of(metadata: Metadata) -> FileId { FileId { device: metadata.device, inode: metadata.inode } }
 
+fn allocated_to(metadata: Metadata) -> Bytes? { Bytes.of(i128(metadata.blocks) * 512) }
+
 // Returns none for anything but a regular file.
 fn handle_of(folder: Path, number: Int) -> Handle? {
   metadata = try file_details.metadata(link_to(folder, number), follow: true)
@@ -319,7 +334,7 @@ fn measure(folder: Path, handle: Handle, mounts: Map<Int, Mount>) -> OpenFile? {
 
   (some(size), some(allocated), some(block_size)) = (
     Bytes.of(metadata.size),
-    Bytes.of(i128(metadata.blocks) * 512),
+    allocated_to(metadata),
     BlockSize.of(metadata.block_size),
   ) else fail io.error(link, :invalid)
 

@@ -69,6 +69,14 @@ test "a snapshot has what each named path leads to, if that's still a file" {
     == [identify("/proc/42/fd/1")]
 }
 
+test "a closed output is measured only if that very file can be found at its path" {
+  id = identify("/proc/42/fd/1").id
+  expect space_of(Map.of_pairs([(id, "/proc/42/fd/1")])).get(id) == 10 * 512
+  Fs.denied.push("/locked")
+  name = each("/proc/42/fd/2", "/proc/42/fd/9", "/gone", "/locked/a", "a file on descriptor 1")
+  expect space_of(Map.of_pairs([(id, copy name)])).is_empty()
+}
+
 test "only a file can be named" {
   expect identify("/proc/42/fd/1").id == snapshot_of("/proc/42").files[0].id
   expect identify("/proc/42/fd/9") fails io.Error { reason: :is_folder, .. }

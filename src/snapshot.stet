@@ -36,6 +36,9 @@ pub data Snapshot {
   named: List<NamedFile> = [],    // the files that the user's paths lead to now
   unwatched: List<Int> = [],      // the processes of a batch that couldn't be read
   free: Map<Int, Bytes> = Map(),  // by ID, on each file system that a batch has written to
+
+  // The space of each output that has just been closed, if it's still where it was last seen.
+  left: Map<FileId, Bytes> = Map(),
 }
 
 pub fn OpenFile.is_writable(self) -> Bool { @descriptor.access is :writing | :both }

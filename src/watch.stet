@@ -4,6 +4,7 @@ import ./batch { Batch, Plan }
 import ./closings { Closings }
 import ./fit { Bytes, Doubt, Drive, Growth, Job, Output, tighter }
 import ./inputs { Inputs, Progress }
+import ./ledger { Ledger }
 import ./snapshot { FileId, FileSystem, NamedFile, OpenFile, Snapshot }
 import ./trend { Estimate, Outlook, Pattern, Sample, Trend }
 
@@ -84,15 +85,13 @@ pub data Stated {
   is_batch: Bool = false,  // The inputs are converted one at a time, each to its own outputs.
 }
 
-data Stored { file_system: Int, allocated: Bytes }
-
 pub type Watch {
   stated: Stated,
   inputs: Inputs,
   closings: Closings,
+  ledger: Ledger = Ledger.new(),
   batch: Batch?,
   tracks: Map<FileId, Track> = Map(),      // of the outputs that are open, and a batch's exports
-  stored: Map<FileId, Stored> = Map(),     // of those that have been closed too
   ignored: Map<FileId, OpenFile> = Map(),  // as each was first seen
   log_until: Map<FileId, i128> = Map(),    // the size that standard output has to pass to be no log
   consumed: Bytes = 0,
@@ -108,6 +107,17 @@ pub fn Watch.new(stated: Stated = Stated {}) -> Watch {
 
   batch: Batch? = if stated.is_batch { Batch.new() } else { none }
   Watch { stated, inputs: Inputs.new(stated.inputs), closings: Closings.new(), batch }
+}
+
+// The outputs that this sample is the first to find closed, each with its last path.
+pub fn Watch.newly_closed(self, snapshot: Snapshot) -> Map<FileId, Text> {
+  outputs = snapshot.files.filter(file => @is_output(file) and not @is_ignored(file, snapshot))
+  open = Set.of(outputs.map(file => file.id))
+  Map.of_pairs(@closings.open.filter_map((id, seen) => if open.has(id) {
+    none
+  } else {
+    (id, seen.name)
+  }))
 }
 
 pub fn Watch.observe(edit self, snapshot: Snapshot) -> Forecast {
@@ -240,7 +250,8 @@ pub fn Watch.observe(edit self, snapshot: Snapshot) -> Forecast {
 
   has_new_input = sources.any(file => not @inputs.is_open(file.id))
   progress = @inputs.observe(sources, snapshot.named)
-  @store(outputs)
+  @ledger.settle(@closings.open, snapshot.left)
+  for _, file in outputs { @ledger.record(file) }
   logs = @logs_among(files.filter(file => outputs.has(file.id)))
   prove every id in logs { is_standard_stream(id, snapshot.files) }
   plan = @learn(outputs, logs, progress, snapshot)
@@ -508,21 +519,6 @@ fn Watch.follow(
   @consumed = consumed
 }
 
-fn Watch.store(edit self, outputs: Map<FileId, OpenFile>) {
-  for id, file in outputs {
-    // A deleted file gives its space back when it's closed.
-    allocated = if file.is_deleted { 0 } else { file.allocated }
-    @stored[id] = Stored { file_system: file.file_system.id, allocated }
-  }
-}
-
-// The space of the outputs there that aren't in the job.
-fn Watch.finished_on(self, file_system: Int, in_job: Set<FileId>) -> Bytes {
-  inputs.total(@stored.filter_map((id, stored) => {
-    if stored.file_system == file_system and not in_job.has(id) { stored.allocated } else { none }
-  }))
-}
-
 // By the file system's ID. Where two readings of one differ, it keeps the tighter.
 fn Watch.drives_under(self, outputs: [OpenFile], in_job: Set<FileId>) -> Map<Int, Drive> {
   claim if succeeds {
@@ -569,7 +565,7 @@ fn Watch.drive_for(self, seen: FileSystem, in_job: Set<FileId>) -> Drive {
     free: seen.free,
     file_limit: tighter(seen.file_limit, @stated.drive_limit),
     quota: @stated.quota,
-    finished: @finished_on(seen.id, in_job),
+    finished: @ledger.finished_on(seen.id, in_job),
   }
 }
 
@@ -642,6 +638,7 @@ fn Watch.project_resting(
   var projection =
     @project(file, drive, progress.remaining + unseen, memory, is_log: true, pattern: none)
   projection.output.process_limit = file.size_limit
+  projection.output.allocated = @ledger.entries[file.id].allocated
   projection
 }
 

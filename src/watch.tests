@@ -343,7 +343,7 @@ type Take = one | two | three
 data Held { which: Take, allocated: u8, is_deleted: Bool }
 
 // The last take is on a drive of its own.
-test "each drive's quota counts its closed outputs, by the space that they last held" (
+test "each drive's quota counts closed outputs that are gone by the space that they last held" (
   looks: List<List<Held>>,
 ) {
   var watch = Watch.new(), last_seen = Map<Take, Held>()
@@ -363,6 +363,25 @@ test "each drive's quota counts its closed outputs, by the space that they last 
       expect each.finished == here.sum(held => Int(held.allocated))
     }
   }
+}
+
+test "an output that was seen deleted doesn't count, whatever is then found at its path" {
+  var watch = Watch.new()
+  file = writing(4, "a", 1000, roomy)
+  for seen in [file, unlinked(1000)] { _ = watch.observe(Snapshot { files: [seen], memory: 0 }) }
+  left: Map<FileId, Bytes> = Map.of_pairs([(file.id, 2000)])
+  job = watch.observe(Snapshot { files: [writing(5, "b", 0, roomy)], memory: 0, left }).job
+  expect job.drives[0].finished == 0
+}
+
+test "an output is looked for once, even if it's then open for reading" {
+  var watch = Watch.new()
+  (a, b) = (writing(4, "a", 10, roomy), writing(5, "b", 10, roomy))
+  _ = watch.observe(Snapshot { files: [a, b], memory: 0 })
+  later = Snapshot { files: [reading(4, "a", 20, 0), b], memory: 0 }
+  expect watch.newly_closed(later) == Map.of_pairs([(a.id, "a")])
+  _ = watch.observe(later)
+  expect watch.newly_closed(later).is_empty()
 }
 
 test "an ignored file is neither an input nor an output" {

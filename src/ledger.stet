@@ -1,0 +1,34 @@
+// Keeps the space that each output counts at toward the quota, once it's closed.
+import ./closings { Seen }
+import ./fit { Bytes }
+import ./inputs
+import ./snapshot { FileId, OpenFile }
+
+pub data Entry { file_system: Int, allocated: Bytes }
+
+pub type Ledger { pub readonly entries: Map<FileId, Entry> = Map() }
+
+pub fn Ledger.new() -> Ledger { Ledger {} }
+
+// For an output that's open. It takes the place of any other that had its inode.
+pub fn Ledger.record(edit self, file: OpenFile) {
+  // A deleted file gives its space back when it's closed.
+  allocated = if file.is_deleted { 0 } else { file.allocated }
+  @entries[file.id] = Entry { file_system: file.file_system.id, allocated }
+}
+
+// Takes the outputs of the sample before, and the space that those now closed were left with.
+pub fn Ledger.settle(edit self, were_open: Map<FileId, Seen>, left: Map<FileId, Bytes>) {
+  for id, seen in were_open {
+    if not seen.file.is_deleted and left.get(id) is some(allocated) {
+      @entries[id] = Entry { file_system: seen.file.file_system.id, allocated }
+    }
+  }
+}
+
+// The space of the outputs there that aren't in the job.
+pub fn Ledger.finished_on(self, file_system: Int, in_job: Set<FileId>) -> Bytes {
+  inputs.total(@entries.filter_map((id, entry) => {
+    if entry.file_system == file_system and not in_job.has(id) { entry.allocated } else { none }
+  }))
+}
