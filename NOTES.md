@@ -109,6 +109,8 @@ With `--batch`:
 - The `to come` line leaves out the open input, even before that has an export.
 - A shared export that's closed between inputs has the space that it was left with, for the free
   space as well as the quota. Its line still gives the size that it was last seen at.
+- An export that's gone from its path counts at its last `ending near` size. A sample with several
+  inputs open leaves that as it was, unless the export has outgrown it.
 - A drive with nothing open on it is read afresh at each sample. If none of the batch's processes
   has it mounted any more, its free space is unknown.
 - After an input's end, an output may gain what a pipe can hold (1 MiB of input) before the high end

@@ -418,6 +418,57 @@ test "so does one of a list of named inputs" {
   expect reports.last_items(10).all(text => needs(40, text))
 }
 
+test "one that's renamed as it ends counts at the size that it was heading for" {
+  var run = Loop.new(Stated { quota: 36 * megabyte })
+  check_past_36_in_d(
+    run.end_unseen((at, size) => writing(20 + at, "part.tmp", size, roomy), is_moved: true)
+  )
+}
+
+// What the closed outputs come to, in a sample that has just a log open.
+fn Loop.finished(edit self) -> Bytes {
+  @forecast([writing(2, "log", 0, roomy)]).job.drives[0].finished
+}
+
+test "that takes an estimate, its own or borrowed, and a file that wasn't seen deleted" {
+  (file, expected) = each(
+    (flac(1, half(2)), 20),
+    (writing(30, "b.mp3", half(2), roomy), 11),
+    (OpenFile { ..flac(1, half(2)), is_deleted: true }, 10),
+  )
+
+  var run = Loop.new()
+  _ = run.convert(0)
+  _ = run.look([run.reel(1, 2), file])
+  expect run.finished() == expected * megabyte
+}
+
+test "a log or a shared export that can't be found counts as it was last seen" {
+  var run = Loop.new()
+  number = each(1, 2, 30)
+  for done in 0..=30 {
+    _ = run.look([run.reel(done / 20, done % 20), writing(number, "all", half(done), roomy)])
+  }
+
+  expect run.forecast([flac(1, 0)]).job.drives[0].finished == half(30)
+}
+
+test "an export whose inode goes to another output isn't guessed at" {
+  var run = Loop.new()
+  for read in 0..=14 { _ = run.look([run.reel(0, read), flac(0, half(read))]) }
+  pause: List<OpenFile> = each([], [run.reel(1, 0), run.reel(2, 0)])
+  _ = run.look(pause + [writing(20, "b.cue", 1000, roomy)])
+  expect run.finished() == 1000
+}
+
+test "an export keeps the size that it was heading for while several inputs are open" {
+  var run = Loop.new()
+  for read in 0..=14 { _ = run.look([run.reel(0, read), flac(0, half(read))]) }
+  (last_seen, expected) = each((8, 10), (12, 12))
+  _ = run.look([run.reel(0, 16), run.reel(1, 0), flac(0, last_seen * megabyte)])
+  expect run.finished() == expected * megabyte
+}
+
 test "space that's reserved and then given back doesn't stay in the quota" {
   var run = Loop.new(Stated { quota: 52 * megabyte })
   for at in 0..4 {

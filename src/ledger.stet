@@ -1,20 +1,29 @@
 // Keeps the space that each output counts at toward the quota, once it's closed.
 import ./closings { Seen }
 import ./fit { Bytes }
-import ./inputs
+import ./inputs { TooLarge }
 import ./snapshot { FileId, OpenFile }
 
-pub data Entry { file_system: Int, allocated: Bytes }
+pub data Entry {
+  file_system: Int,
+  allocated: Bytes,
+  heading_for: i128? = none,  // a likely final size, which counts instead unless the file is found
+}
 
 pub type Ledger { pub readonly entries: Map<FileId, Entry> = Map() }
 
 pub fn Ledger.new() -> Ledger { Ledger {} }
 
 // For an output that's open. It takes the place of any other that had its inode.
-pub fn Ledger.record(edit self, file: OpenFile) {
+pub fn Ledger.record(edit self, file: OpenFile, heading_for: i128?) {
+  file_system = file.file_system.id
+
   // A deleted file gives its space back when it's closed.
-  allocated = if file.is_deleted { 0 } else { file.allocated }
-  @entries[file.id] = Entry { file_system: file.file_system.id, allocated }
+  @entries[file.id] = if file.is_deleted {
+    Entry { file_system, allocated: 0 }
+  } else {
+    Entry { file_system, allocated: file.allocated, heading_for }
+  }
 }
 
 // Takes the outputs of the sample before, and the space that those now closed were left with.
@@ -28,7 +37,10 @@ pub fn Ledger.settle(edit self, were_open: Map<FileId, Seen>, left: Map<FileId, 
 
 // The space of the outputs there that aren't in the job.
 pub fn Ledger.finished_on(self, file_system: Int, in_job: Set<FileId>) -> Bytes {
-  inputs.total(@entries.filter_map((id, entry) => {
-    if entry.file_system == file_system and not in_job.has(id) { entry.allocated } else { none }
-  }))
+  space = @entries.filter_map((id, entry) => {
+    is_counted = entry.file_system == file_system and not in_job.has(id)
+    if is_counted { entry.heading_for else i128(entry.allocated) } else { none }
+  })
+
+  Bytes.of(space.sum()) else fail TooLarge {}
 }

@@ -251,11 +251,11 @@ pub fn Watch.observe(edit self, snapshot: Snapshot) -> Forecast {
   has_new_input = sources.any(file => not @inputs.is_open(file.id))
   progress = @inputs.observe(sources, snapshot.named)
   @ledger.settle(@closings.open, snapshot.left)
-  for _, file in outputs { @ledger.record(file) }
   logs = @logs_among(files.filter(file => outputs.has(file.id)))
   prove every id in logs { is_standard_stream(id, snapshot.files) }
   plan = @learn(outputs, logs, progress, snapshot)
   var forecast = @forecast(snapshot, progress, outputs.values(), logs, plan)
+  @record(outputs.values(), forecast, has_new_input)
   can_clear = progress.stage is :reading and not plan.is_parallel
   @closings.observe(outputs, at_risk(forecast, outputs.keys(), logs), has_new_input, can_clear)
   spec open_only = forecast.job
@@ -517,6 +517,30 @@ fn Watch.follow(
   }
 
   @consumed = consumed
+}
+
+// Keeps what each open output would count at, if it were closed and couldn't be found.
+fn Watch.record(edit self, outputs: [OpenFile], forecast: Forecast, has_new_input: Bool) {
+  for at, file in outputs {
+    projection = forecast.projections[at]
+    has_estimate = projection.basis is :learned(_) | :borrowed(_)
+    heading_for: i128? = if forecast.plan.is_parallel {
+      @last_heading(file, has_new_input)
+    } else if has_estimate and forecast.plan.unshared.has(file.id) {
+      projection.output.final_size(:likely)
+    } else {
+      none
+    }
+
+    @ledger.record(file, heading_for)
+  }
+}
+
+// For a sample in which nothing is projected.
+fn Watch.last_heading(self, file: OpenFile, has_new_input: Bool) -> i128? {
+  before = try @closings.open.get(file.id)
+  if not closings.is_same(before.file, file, has_new_input) { return none }
+  max(try @ledger.entries[file.id].heading_for, file.size)
 }
 
 // By the file system's ID. Where two readings of one differ, it keeps the tighter.

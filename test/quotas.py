@@ -76,7 +76,7 @@ def test_reels_that_end_between_two_samples():
     for reel in "abcd":
         check_need(40, writing(f"{reel}.flac", reports))
     assert 87 < typical_point(reports) < 93, reports
-    assert writing("d.flac", reports)[-1].splitlines()[0].endswith("d.wav"), reports
+    assert writing("c.flac", reports)[-1].splitlines()[0].endswith("d.wav"), reports
 
     reports = watch_unseen_endings("convert plain $reel", 0, *BATCH, "--quota", "45MB")
     check_need(40, writing("d.flac", reports))
