@@ -495,6 +495,70 @@ test "a shared export that's closed for now has the space that it was left with"
     == [free * megabyte, quota * megabyte]
 }
 
+fn mp3(at: Int, read: Int) -> OpenFile {
+  writing(30 + at, "{letters[at]}.mp3", read * megabyte / 5, roomy)
+}
+
+fn Loop.convert_to_mp3(edit self, at: Int) -> List<Text> {
+  @convert_to(at, read => [mp3(at, read)])
+}
+
+fn Loop.pause(edit self) -> List<Text> { [@look([]), @look([]), @look([])] }
+
+// Three reels, of which the first has been read twice, for a .flac and then an .mp3.
+fn after_both_formats(quota: Int) -> Loop {
+  var run = Loop.new(Stated { quota: quota * megabyte }, [20, 20, 20])
+  _ = run.convert(0) + run.pause() + run.convert_to_mp3(0) + run.pause()
+  run
+}
+
+test "a reel's second format is expected during its first, and in the pause between them" {
+  var run = after_both_formats(quota: 40)
+  for text in run.convert(1) + run.pause() + run.convert_to_mp3(1) + run.pause() {
+    expect text.starts_with("WON'T FIT: ") and needs(42, text)
+    expect headline(text).ends_with(", while converting c.wav")
+    expect to_come(text) == ["1 input: 14.0 MB"]
+  }
+
+  for text in run.convert(2) + run.pause() + run.convert_to_mp3(2) {
+    expect text.starts_with("WON'T FIT: ") and needs(42, text) and to_come(text) == []
+  }
+}
+
+test "a format that a reel has had isn't expected again" {
+  var run = after_both_formats(quota: 48)
+  for at in 1..3 {
+    for text in run.convert(at) { expect text.starts_with("FITS") and needs(42, text) }
+    expect run.pause().all(text => text.starts_with("CAN'T TELL: no "))
+    for text in run.convert_to_mp3(at) { expect text.starts_with("FITS") and needs(42, text) }
+  }
+
+  expect run.forecast([]).job.drives.is_empty()
+}
+
+test "the format that's still to be made is held against a file size limit, for the whole reel" {
+  var run = Loop.new(Stated { drive_limit: 15 * megabyte }, [20, 20, 60])
+  for at in 0..2 {
+    _ = run.convert_to_mp3(at) + run.pause() + run.convert(at) + run.pause()
+  }
+
+  limit = "the drive's file size limit for"
+  reports = run.convert_to_mp3(2)
+  for text in reports + run.pause() {
+    expect text.starts_with("WON'T FIT: ")
+    expect headline(text).contains(", on reaching {limit} the output of c.wav")
+    expect text.contains("{limit} the output of c.wav: 15.0 MB, needs 30.0 MB (")
+  }
+
+  for text in reports {
+    line = lines_of("ceiling", text)[1]
+    expect line.starts_with("{limit} c.mp3: 15.0 MB, needs 12.0 MB (") and line.ends_with("clear")
+  }
+
+  // It's spread over the 40 MB that are left, and half of it fits.
+  expect reports[20].contains("would fail at 80.0% of the input (80.0 MB)")
+}
+
 type Length = Int where 8 <= it <= 30
 type Lengths = List<Length> where 1 <= it.size <= 4
 type Tenths = Int where 1 <= it <= 10
