@@ -637,6 +637,66 @@ test "from the first reel on, a steady batch's warning names the point and the r
   }
 }
 
+table Format | tenths: Int {
+  flac       | 5
+  mp3        | 2
+  ogg        | 1
+}
+
+// A pass over a reel, which makes one output, and may open a second partway.
+data Pass { first: Format, partway: Format?, gap: Gap }
+type Passes = List<Pass> where 1 <= it.size <= 3
+
+fn Format.export(self, at: Int, count: Int, megabytes_read: Int) -> OpenFile {
+  size = megabytes_read * megabyte * @tenths / 10
+  writing(100 + 10 * at + count, "{letters[at]}{count}.{@name}", size, roomy)
+}
+
+fn Pass.samples(self, at: Int, length: Int, count: Int) -> List<List<OpenFile>> {
+  var samples: List<List<OpenFile>> = match @gap {
+    :nothing_open => [[]]
+    :input_first => [[wav(at, length, 0)]]
+    :export_first => [[@first.export(at, 2 * count, 0)]]
+    :none_seen | :export_last => []
+  }
+
+  for read in 0..=length {
+    var files: List<OpenFile> = [wav(at, length, read), @first.export(at, 2 * count, read)]
+    if read >= 2 and @partway is some(second) {
+      files.push(second.export(at, 2 * count + 1, read - 2))
+    }
+
+    samples.push(files)
+  }
+
+  if @gap is :export_last { samples.push([@first.export(at, 2 * count, length)]) }
+  samples
+}
+
+test "after the first reel, no output of any reel is left out of the need, or is in it twice" (
+  lengths: Lengths,
+  passes: Passes,
+) {
+  total = passes.sum(pass => {
+    lengths.sum(length => length * pass.first.tenths + (length - 2) * (pass.partway?.tenths else 0))
+  }) * (megabyte / 10)
+
+  // One that's opened partway is expected to be as large as if it had been there from the start.
+  slack = passes.sum(pass => pass.partway?.tenths else 0) * lengths.size * 200_000
+  var run = Loop.new(Stated { quota: total - 1 }, lengths.map(length => Int(length)))
+  for at, length in lengths {
+    for count, pass in passes {
+      for files in pass.samples(at, length, count) {
+        job = run.forecast(files).job
+        if at == 0 { continue }
+        expect job.verdict() is not :fits
+        need = job.ceilings().first_where(ceiling => ceiling.kind is :quota)?.demand(:likely)
+        expect need is some(bytes) and total <= bytes <= total + slack
+      }
+    }
+  }
+}
+
 type Slot = Int where 0 <= it <= 3
 data Held { number: Slot, inode: Slot, name: Slot, size: u8, process: Slot?, is_appending: Bool }
 data Chaos { inputs: List<(Slot, u8)>, outputs: List<Held>, repeats: Slot }
