@@ -1,18 +1,10 @@
 # Notes
 
 ## Open questions
-- **Should the open reel be expected to get a kind that it hasn't opened yet?** The ticket gives
-  every kind only to inputs to come. I also give them to the open one until its first export is
-  seen, so that a point stays put, but not after. So if each reel's .mp3 is only opened halfway,
-  that one .mp3 is left out until then, and a batch that's over by less than that can be told FITS.
-- **Will a shared export be opened again once it's closed?** I take it that it will if it was being
-  appended to, so it's still projected, and keeps its line. One that's finished for good then gives
-  a false warning. One that wasn't being appended to counts as finished.
-- **Should scratch files be a kind?** They're exports, so each input to come is expected to get one
-  and keep it. If the converter deletes them, that can give a false warning.
-- **Is a standard output that the shell has set aside an export?** By the ticket it is. dash keeps
-  its own on descriptor 10 during `convert < a.wav > a.flac`. If that's a file, a.flac is taken for
-  a log, and the batch gets CAN'T TELL or a false warning until the file is left out by `--ignore`.
+- **Whose is an export that's open while no input is?** It may be the last reel's second format, or
+  the next reel's. If the last reel still lacks that kind, I take it for that reel's once it has
+  something in it, so that it isn't counted twice. Nothing shows how large it will be, so those
+  samples can't say FITS, and the unknown is `no input file is open`.
 
 ## Rules that must always hold
 1. I'm told that a job fits only when the high end of its estimate clears every ceiling.
@@ -36,6 +28,8 @@
 14. I'm never told that a batch has ended while a process that was seen in it is running.
 15. A closed output that's still where it was written counts toward the quota once, at the space
     that it was left with.
+16. A batch is told FITS only when the high end clears every ceiling with each kind seen so far
+    included for the current input too.
 
 ## Other rules
 - An output has an estimate once it has been seen to grow at five points in the input, and the part
@@ -106,7 +100,10 @@ With `--batch`:
   Until it has them, an open export of that kind rules out FITS, even with an estimate of its own.
 - A kind's overhead includes what was written after an input's end, and is never negative. It's
   taken to be written as the input begins. Its range covers the overhead of each export.
-- The `to come` line leaves out the open input, even before that has an export.
+- With none of the open input left, what it's still expected to get is needed at once.
+- What a reel is still expected to get counts toward putting its open outputs in doubt.
+- An export that's opened and closed while several inputs are open isn't one that any has had. If
+  they're all closed together, only one that was open alone just before is expected to get more.
 - A shared export that's closed between inputs has the space that it was left with, for the free
   space as well as the quota. Its line still gives the size that it was last seen at.
 - An export that's gone from its path counts at its last `ending near` size. A sample with several

@@ -44,7 +44,11 @@ fn Export.update(edit self, file: OpenFile, place: Place, open: FileId?) {
 // One that's open with no input may yet turn out to be the next input's.
 fn Export.as_example(self, is_open: Bool) -> Example? {
   if @is_shared { return none }
-  Example { ..@example, input: if is_open { @input } else { @input else @place.input } }
+  Example {
+    ..@example,
+    input: if is_open { @input } else { @input else @place.input },
+    is_stray: is_open and @input is none and @file.size > 0,
+  }
 }
 
 // A file that's emptied for each input is a new export each time. One that's begun again for the
@@ -57,7 +61,7 @@ fn Export.is_still(self, file: OpenFile, place: Place, open: FileId?) -> Bool {
 pub type Batch {
   exports: Map<FileId, Export> = Map(),  // open or closed
   replaced: List<Example> = [],          // those whose inodes have gone to other files
-  served: Set<FileId> = Set(),           // the inputs that have been seen with an export
+  current: FileId? = none,               // the place's input, unless others have been open since
   samples: Int = 0,
   place: Place = Place {},
   position: Bytes = 0,
@@ -123,18 +127,26 @@ pub fn Batch.observe(
     is_new = not @exports.has(id)
     edit export = @exports.get_or_insert_by(id, () => Export.new(file, place))
 
-    // If the place has moved, other inputs' bytes would be taken for this one's.
-    has_broken_off = place != export.place or file.size < export.file.size
+    // If the place has moved, other inputs' bytes would be taken for this one's. And one that was
+    // opened before a second pass would count from the end of the first.
+    has_broken_off = place != export.place
+      or file.size < export.file.size
+      or (export.input is none and open is not none)
     export.update(file, place, open)
     export.example.sample = @samples
     export.example.size_limit = limits.get(id)
     if is_new or (has_broken_off and not export.is_shared) { origins[id] = origin }
-    if open is some(input) { @served.add(input) }
   }
 
+  @current = open else @current
   @place = place
   @position = position
   origins
+}
+
+// Takes a sample that has several inputs open.
+pub fn Batch.observe_parallel(edit self, sources: Inputs) {
+  if @current is some(id) and not sources.is_open(id) { @current = none }
 }
 
 pub fn Batch.learn(edit self, id: FileId, lesson: Lesson) {
@@ -165,17 +177,17 @@ pub fn Plan.lacks_pattern(self, id: FileId) -> Bool {
 
 // Those that it has more to write to, though nothing may be open there.
 pub fn Plan.file_systems(self) -> List<FileSystem> {
-  resting = @resting.map(file => file.file_system)
-  if @awaited.is_empty() {
-    resting
-  } else {
-    resting + @kinds.values().map(kind => kind.file_system)
-  }
+  expected = @kinds.values().filter(kind => @awaited.any(input => kind.count_for(input) > 0))
+  @resting.map(file => file.file_system) + expected.map(kind => kind.file_system)
 }
+
+// An export that's open with no input is taken for one that the current input was due. Nothing
+// shows how large it will be.
+pub fn Plan.has_stand_in(self) -> Bool { @kinds.any((_, kind) => kind.has_stand_in) }
 
 // Takes the ID of each of the job's drives.
 pub fn Plan.outputs_to_come(self, file_systems: [Int]) -> List<Output> {
-  claim result.size == @kinds.values().sum(kind => kind.count * @awaited.size)
+  claim result.size == @kinds.values().sum(kind => @awaited.sum(input => kind.count_for(input)))
   claim every kind in @kinds.values() {
     every input in @awaited { kind.is_provided(result, input, file_systems) }
   }
@@ -226,7 +238,7 @@ pub fn Batch.plan(
 
   Plan {
     unshared: Map.of_pairs(unshared),
-    kinds: kinds.kinds_of(examples, progress.remaining),
+    kinds: kinds.kinds_of(examples, @current, progress.remaining),
     awaited: @awaited(sources, progress.left_open),
     resting: @resting(outputs, sources),
     reels,
@@ -247,15 +259,14 @@ fn Batch.resting(self, outputs: Map<FileId, OpenFile>, sources: Inputs) -> List<
   })
 }
 
-// The inputs to come, after the open one if it has yet to get an export.
+// The current input, and then those to come.
 fn Batch.awaited(self, sources: Inputs, left_open: Bytes) -> List<Awaited> {
   claim every _, input in sources.waiting {
     any each in result { each.name == input.name and each.size == input.size }
   }
 
   var awaited = List<Awaited>(), from = left_open
-  for id, input in sources.open {
-    if @served.has(id) { continue }
+  if @current is some(id) and sources.last_seen(id) is some(input) {
     awaited.push(Awaited { name: input.name, size: input.size, from: 0, to: from, opening: :due })
   }
 

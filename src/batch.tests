@@ -559,6 +559,48 @@ test "the format that's still to be made is held against a file size limit, for 
   expect reports[20].contains("would fail at 80.0% of the input (80.0 MB)")
 }
 
+test "nothing more is expected of a reel once another is opened, alone or not" {
+  var run = after_both_formats(quota: 48)
+  _ = run.convert(1)
+  expect needs(38, run.look([run.reel(2, 0), flac(2, 0)]))
+
+  var crowded = Loop.new()
+  _ = crowded.convert(0) + crowded.convert_to_mp3(0) + crowded.convert(1)
+  _ = crowded.look([crowded.reel(2, 0), crowded.reel(3, 0)])
+  expect crowded.forecast([]).job.outputs.is_empty()
+}
+
+test "a second format that's opened before its input is still expected, until it's written to" {
+  var run = after_both_formats(quota: 48)
+  _ = run.convert(1)
+  text = run.look([mp3(1, 0)])
+  expect text.starts_with("FITS") and needs(42, text)
+
+  // It's then the reel's own, so it isn't counted twice, but its end isn't known.
+  for read in 1..=20 {
+    forecast = run.forecast([mp3(1, read)])
+    expect headline(report.report(forecast)) == "CAN'T TELL: no input file is open"
+    expect forecast.job.ceilings()[1].demand(:likely) == 38 * megabyte + mp3(1, read).size
+  }
+
+  expect run.forecast([]).job.ceilings()[1].demand(:likely) == 42 * megabyte
+}
+
+test "an export that's opened before a second pass counts from the start of that pass" {
+  var run = Loop.new()
+  _ = run.convert(0) + [run.look([mp3(0, 0)])]
+  expect run.convert_to_mp3(0)[20].contains("ratio 0.200, overhead +0 B")
+}
+
+test "a format that's due draws on its own drive, with nothing open there" {
+  var run = Loop.new(Stated {}, [20, 20])
+  _ = run.convert(0)
+    + run.convert_to(0, read => [OpenFile { ..mp3(0, read), file_system: drive(2, 0) }])
+  run.free = 3 * megabyte
+  expect headline(run.convert(1)[0])
+    .ends_with("on reaching the free space on /drive2, while converting b.wav")
+}
+
 type Length = Int where 8 <= it <= 30
 type Lengths = List<Length> where 1 <= it.size <= 4
 type Tenths = Int where 1 <= it <= 10

@@ -21,6 +21,8 @@ pub data Example {
   input: FileId?,  // the one that it counts toward
   largest: Bytes,
   lesson: Lesson?,
+  // It's open, and has something in it, but hasn't been seen with an input.
+  is_stray: Bool = false,
 
   // As the last sample that saw it found them.
   sample: Int,
@@ -33,24 +35,26 @@ pub type Count = Size where it >= 1
 pub data Kind {
   file_system: FileSystem,
   size_limit: Bytes?,
-  count: Count,  // for each input
+  count: Count,        // for each input
+  due: Size,           // how many of those the current input has yet to get
+  has_stand_in: Bool,  // It would be more, but for a stray.
   largest: Bytes,
   pattern: Pattern?,
 }
 
 // `remaining` is what's left of the batch.
-pub fn kinds_of(examples: [Example], remaining: Bytes) -> Map<KindId, Kind> {
+pub fn kinds_of(examples: [Example], current: FileId?, remaining: Bytes) -> Map<KindId, Kind> {
   claim every example in examples { result.has(example.kind) }
 
   var kinds = Map<KindId, Kind>()
   for id, alike in examples.group_by(example => example.kind) {
-    kinds[id] = Kind.of(alike, remaining)
+    kinds[id] = Kind.of(alike, current, remaining)
   }
 
   kinds
 }
 
-fn Kind.of(examples: [Example], remaining: Bytes) -> Kind {
+fn Kind.of(examples: [Example], current: FileId?, remaining: Bytes) -> Kind {
   latest = examples.max_by(example => example.sample) else panic("a kind has an example")
   var size_limit = latest.size_limit, largest: Bytes = 0
   for example in examples {
@@ -60,37 +64,46 @@ fn Kind.of(examples: [Example], remaining: Bytes) -> Kind {
 
   var count: Count = 1, lessons = List<List<Lesson>>()
   for input, own in examples.group_by(example => example.input) {
-    // An export that was made again at the same path is still one output.
-    if input is not none {
-      count = max(count, Set.of(own.map(example => example.name)).size)
-    }
-
+    if input is not none { count = max(count, outputs_among(own)) }
     lessons.push(own.filter_map(example => example.lesson))
   }
 
+  had = examples.filter(example => example.input == current)
+  missing = if current is none { 0 } else { count - outputs_among(had) }
+  strays = examples.count(example => example.is_stray)
   Kind {
     file_system: latest.file_system,
     size_limit,
     count,
+    due: max(missing - strays, 0),
+    has_stand_in: missing > 0 and strays > 0,
     largest,
     pattern: Pattern.of(lessons, remaining),
   }
 }
 
-// An input whose outputs have yet to be opened. It's read between these two points ahead.
+// An export that was made again at the same path is still one output.
+fn outputs_among(examples: [Example]) -> Size { Set.of(examples.map(example => example.name)).size }
+
+// An input that may have outputs yet to be opened. It's read between these two points ahead.
 pub data Awaited { name: Text, size: Bytes, from: Bytes, to: Bytes, opening: Opening }
+
+pub fn Kind.count_for(self, input: Awaited) -> Size {
+  if input.opening is :due { @due } else { @count }
+}
 
 // Takes the ID of each of the job's drives.
 pub fn Kind.outputs_for(self, inputs: [Awaited], file_systems: [Int]) -> List<Output> {
-  claim result.size == @count * inputs.size
+  claim result.size == inputs.sum(input => @count_for(input))
   claim every input in inputs { @is_provided(result, input, file_systems) }
 
   var outputs = List<Output>()
   for at, input in inputs {
     invariant every done in inputs[..at] { @is_provided(outputs, done, file_systems) }
 
+    if @count_for(input) == 0 { continue }
     drive = file_systems.find(@file_system.id) else panic("every kind has a drive")
-    outputs.append(List.filled(@count, @output_for(input, drive)))
+    outputs.append(List.filled(@count_for(input), @output_for(input, drive)))
   }
 
   outputs
@@ -117,8 +130,9 @@ fn Kind.output_for(self, input: Awaited, drive: Size) -> Output {
 
 // Whether that input has all its outputs of this kind among these.
 pub spec fn Kind.is_provided(self, outputs: [Output], input: Awaited, file_systems: [Int]) -> Bool {
-  any one in outputs {
-    @expects(one, input, file_systems) and outputs.count(output => output == one) >= @count
+  wanted = if input.opening is :due { @due } else { @count }
+  wanted == 0 or any one in outputs {
+    @expects(one, input, file_systems) and outputs.count(output => output == one) >= wanted
   }
 }
 

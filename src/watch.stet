@@ -471,7 +471,11 @@ fn Watch.learn(
 
   var origins = Map<FileId, Bytes>()
   if edit @batch is some(batch) {
-    if @inputs.open.size > 1 { return batch.plan(outputs, @inputs, progress) }
+    if @inputs.open.size > 1 {
+      batch.observe_parallel(@inputs)
+      return batch.plan(outputs, @inputs, progress)
+    }
+
     origins = batch.observe(outputs, logs, snapshot.size_limits(), @inputs, progress.position)
   }
 
@@ -713,6 +717,7 @@ fn doubts(
       and progress.growing.size == 0
       and not has_only_logs
       and not plan.is_parallel
+      and not plan.has_stand_in()
       and every projection in projections {
         projection.basis is not :nothing_yet and not plan.lacks_pattern(projection.id)
       })
@@ -729,8 +734,9 @@ fn doubts(
     projection.basis is :nothing_yet or plan.lacks_pattern(projection.id)
   })
 
-  progress.growing.map(name => Doubt.input_growing(name))
+  found = progress.growing.map(name => Doubt.input_growing(name))
     + unlearned.map(projection => Doubt.not_learned(projection.output.name))
+  if found.is_empty() and plan.has_stand_in() { [:no_input] } else { found }
 }
 
 // What it means for a job to stand for a snapshot, written apart from the code above.
