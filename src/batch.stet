@@ -61,7 +61,7 @@ fn Export.is_still(self, file: OpenFile, place: Place, open: FileId?) -> Bool {
 pub type Batch {
   exports: Map<FileId, Export> = Map(),  // open or closed
   replaced: List<Example> = [],          // those whose inodes have gone to other files
-  current: FileId? = none,               // the place's input, unless others have been open since
+  pub readonly current: FileId? = none,  // the place's input, unless others have been open since
   samples: Int = 0,
   place: Place = Place {},
   position: Bytes = 0,
@@ -97,6 +97,10 @@ pub fn Batch.observe(
       outputs.has(id) and (old self).may_be_shared(id, sources)
     }
   }
+
+  // The current input is the one that's open, or else the one that was.
+  claim if sources.open.size == 1 { @current is some(id) and sources.open.has(id) }
+  claim if sources.open.is_empty() { @current == old @current }
 
   open = sources.open.keys().first()
   latest = open else @place.input
@@ -151,6 +155,7 @@ pub fn Batch.observe_parallel(edit self, sources: Inputs) {
 
 pub fn Batch.learn(edit self, id: FileId, lesson: Lesson) {
   claim every other: FileId { @has(other) == (old self).has(other) }
+  claim @current == old @current
 
   if edit @exports.get(id) is some(export) { export.example.lesson = lesson }
 }
@@ -211,6 +216,28 @@ pub spec fn Plan.awaits_all(self, sources: Inputs) -> Bool {
   }
 }
 
+// Whether the current input is awaited too, at its whole size and over what's left of it.
+pub spec fn Batch.is_current_awaited(
+  self,
+  awaited: [Awaited],
+  sources: Inputs,
+  left_open: Bytes,
+) -> Bool {
+  if @current is some(id) and sources.last_seen(id) is some(input) {
+    awaited.has(Awaited {
+      name: input.name,
+      size: input.size,
+      from: 0,
+      to: left_open,
+      opening: :due,
+    })
+  }
+}
+
+fn Batch.examples(self, outputs: Map<FileId, OpenFile>) -> List<Example> {
+  @replaced + @exports.filter_map((id, export) => export.as_example(outputs.has(id)))
+}
+
 pub fn Batch.plan(
   self,
   outputs: Map<FileId, OpenFile>,
@@ -229,16 +256,25 @@ pub fn Batch.plan(
       and every example in @replaced { result.kinds.has(example.kind) }
   }
 
+  // The current input is let off no more of a kind than it has on record.
+  claim if not result.is_parallel and @current is some(input) {
+    @is_current_awaited(result.awaited, sources, progress.left_open)
+      and every id, kind in result.kinds {
+        kind.leaves_none_out(
+          @examples(outputs).count(example => example.kind == id and example.input == input)
+        )
+      }
+  }
+
   reels = @reels(sources)
   if sources.open.size > 1 { return Plan { is_parallel: true, reels } }
-  examples = @replaced + @exports.filter_map((id, export) => export.as_example(outputs.has(id)))
   unshared = @exports.filter_map((id, export) => {
     if outputs.has(id) and not export.is_shared { (id, export.example.kind) } else { none }
   })
 
   Plan {
     unshared: Map.of_pairs(unshared),
-    kinds: kinds.kinds_of(examples, @current, progress.remaining),
+    kinds: kinds.kinds_of(@examples(outputs), @current, progress.remaining),
     awaited: @awaited(sources, progress.left_open),
     resting: @resting(outputs, sources),
     reels,
@@ -264,6 +300,8 @@ fn Batch.awaited(self, sources: Inputs, left_open: Bytes) -> List<Awaited> {
   claim every _, input in sources.waiting {
     any each in result { each.name == input.name and each.size == input.size }
   }
+
+  claim @is_current_awaited(result, sources, left_open)
 
   var awaited = List<Awaited>(), from = left_open
   if @current is some(id) and sources.last_seen(id) is some(input) {

@@ -21,8 +21,7 @@ pub data Example {
   input: FileId?,  // the one that it counts toward
   largest: Bytes,
   lesson: Lesson?,
-  // It's open, and has something in it, but hasn't been seen with an input.
-  is_stray: Bool = false,
+  is_stray: Bool = false,  // It's open and not empty, but hasn't been seen with an input.
 
   // As the last sample that saw it found them.
   sample: Int,
@@ -45,6 +44,11 @@ pub data Kind {
 // `remaining` is what's left of the batch.
 pub fn kinds_of(examples: [Example], current: FileId?, remaining: Bytes) -> Map<KindId, Kind> {
   claim every example in examples { result.has(example.kind) }
+  claim if current is some(input) {
+    every id, kind in result {
+      kind.leaves_none_out(examples.count(example => example.kind == id and example.input == input))
+    }
+  }
 
   var kinds = Map<KindId, Kind>()
   for id, alike in examples.group_by(example => example.kind) {
@@ -55,6 +59,10 @@ pub fn kinds_of(examples: [Example], current: FileId?, remaining: Bytes) -> Map<
 }
 
 fn Kind.of(examples: [Example], current: FileId?, remaining: Bytes) -> Kind {
+  claim if current is some(input) {
+    result.leaves_none_out(examples.count(example => example.input == input))
+  }
+
   latest = examples.max_by(example => example.sample) else panic("a kind has an example")
   var size_limit = latest.size_limit, largest: Bytes = 0
   for example in examples {
@@ -127,6 +135,9 @@ fn Kind.output_for(self, input: Awaited, drive: Size) -> Output {
     opening: input.opening,
   }
 }
+
+// Whether the current input will have as many as any other, given how many it has been seen with.
+pub spec fn Kind.leaves_none_out(self, had: Int) -> Bool { @has_stand_in or had + @due >= @count }
 
 // Whether that input has all its outputs of this kind among these.
 pub spec fn Kind.is_provided(self, outputs: [Output], input: Awaited, file_systems: [Int]) -> Bool {

@@ -1,7 +1,6 @@
 // Keeps the space that each output counts at toward the quota, once it's closed.
 import ./closings { Seen }
 import ./fit { Bytes }
-import ./inputs { TooLarge }
 import ./snapshot { FileId, OpenFile }
 
 pub data Entry {
@@ -16,6 +15,10 @@ pub fn Ledger.new() -> Ledger { Ledger {} }
 
 // For an output that's open. It takes the place of any other that had its inode.
 pub fn Ledger.record(edit self, file: OpenFile, heading_for: i128?) {
+  claim every other: FileId {
+    if other != file.id { @entries.get(other) == (old @entries).get(other) }
+  }
+
   file_system = file.file_system.id
 
   // A deleted file gives its space back when it's closed.
@@ -28,6 +31,16 @@ pub fn Ledger.record(edit self, file: OpenFile, heading_for: i128?) {
 
 // Takes the outputs of the sample before, and the space that those now closed were left with.
 pub fn Ledger.settle(edit self, were_open: Map<FileId, Seen>, left: Map<FileId, Bytes>) {
+  claim every id, seen in were_open {
+    if not seen.file.is_deleted and left.get(id) is some(space) {
+      @counts(id, seen.file.file_system.id, space)
+    }
+  }
+
+  claim every id: FileId {
+    if not were_open.has(id) { @entries.get(id) == (old @entries).get(id) }
+  }
+
   for id, seen in were_open {
     if not seen.file.is_deleted and left.get(id) is some(allocated) {
       @entries[id] = Entry { file_system: seen.file.file_system.id, allocated }
@@ -36,11 +49,14 @@ pub fn Ledger.settle(edit self, were_open: Map<FileId, Seen>, left: Map<FileId, 
 }
 
 // The space of the outputs there that aren't in the job.
-pub fn Ledger.finished_on(self, file_system: Int, in_job: Set<FileId>) -> Bytes {
-  space = @entries.filter_map((id, entry) => {
-    is_counted = entry.file_system == file_system and not in_job.has(id)
-    if is_counted { entry.heading_for else i128(entry.allocated) } else { none }
+pub fn Ledger.total_on(self, file_system: Int, in_job: Set<FileId>) -> i128 {
+  finished = @entries.filter_map((id, entry) => {
+    if entry.file_system == file_system and not in_job.has(id) { entry } else { none }
   })
 
-  Bytes.of(space.sum()) else fail TooLarge {}
+  finished.sum(entry => entry.heading_for else i128(entry.allocated))
+}
+
+pub spec fn Ledger.counts(self, id: FileId, file_system: Int, space: Bytes) -> Bool {
+  @entries.get(id) == Entry { file_system, allocated: space, heading_for: none }
 }

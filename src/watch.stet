@@ -113,11 +113,8 @@ pub fn Watch.new(stated: Stated = Stated {}) -> Watch {
 pub fn Watch.newly_closed(self, snapshot: Snapshot) -> Map<FileId, Text> {
   outputs = snapshot.files.filter(file => @is_output(file) and not @is_ignored(file, snapshot))
   open = Set.of(outputs.map(file => file.id))
-  Map.of_pairs(@closings.open.filter_map((id, seen) => if open.has(id) {
-    none
-  } else {
-    (id, seen.name)
-  }))
+  closed = @closings.open.filter((id, _) => not open.has(id))
+  Map.of_pairs(closed.map((id, seen) => (id, seen.name)))
 }
 
 pub fn Watch.observe(edit self, snapshot: Snapshot) -> Forecast {
@@ -142,6 +139,7 @@ pub fn Watch.observe(edit self, snapshot: Snapshot) -> Forecast {
   claim if succeeds { result.projections.all_distinct(each => each.file.id) }
 
   claim if succeeds { is_planned(result.plan, self) }
+  claim if succeeds { awaits_current(result.plan, self, result.progress) }
 
   // Each is projected from a trend of its own, which has this sample in it.
   claim if succeeds and not result.plan.is_parallel {
@@ -214,6 +212,26 @@ pub fn Watch.observe(edit self, snapshot: Snapshot) -> Forecast {
   claim if succeeds and result.progress.stage is not :reading {
     if Job.verdict(result.job) returns verdict {
       verdict is not :fits or every _, seen in @closings.open { not seen.is_at_risk }
+    }
+  }
+
+  // An output that has just been closed counts at the space that it was found with.
+  claim if succeeds {
+    every id, seen in (old @closings).open {
+      if is_closed(id, snapshot)
+          and not seen.file.is_deleted
+          and snapshot.left.get(id) is some(space) {
+        @ledger.counts(id, seen.file.file_system.id, space)
+      }
+    }
+  }
+
+  // That then stays as it is, until its inode is open for writing again.
+  claim if succeeds {
+    every id, entry in (old @ledger).entries {
+      if is_closed(id, snapshot) and not (old @closings).open.has(id) {
+        @ledger.entries.get(id) == entry
+      }
     }
   }
 
@@ -296,6 +314,16 @@ fn Watch.forecast(
       (plan.is_parallel or has_its_estimate(each, self, progress, snapshot, plan))
         and (if each.basis is :log { logs.has(each.file.id) })
         and (if each.basis is :nothing_yet { not result.job.doubts.is_empty() })
+    }
+  }
+
+  // Each drive's quota gets its own total from the ledger, without the outputs that are in the job.
+  claim if succeeds {
+    every at, drive in result.job.drives {
+      drive.finished == @ledger.total_on(
+        result.file_systems[at],
+        Set.of((outputs + plan.resting).map(file => file.id)),
+      )
     }
   }
 
@@ -455,8 +483,8 @@ fn Watch.learn(
   snapshot: Snapshot,
 ) -> Plan {
   claim @stated == old @stated and identical(@inputs, old @inputs)
-  claim identical(@closings, old @closings)
-  claim is_planned(result, self)
+  claim identical(@closings, old @closings) and identical(@ledger, old @ledger)
+  claim is_planned(result, self) and awaits_current(result, self, progress)
   claim if not result.is_parallel {
     every id, file in outputs {
       if file.id == id { is_up_to_date(self, file, progress.consumed) }
@@ -525,6 +553,13 @@ fn Watch.follow(
 
 // Keeps what each open output would count at, if it were closed and couldn't be found.
 fn Watch.record(edit self, outputs: [OpenFile], forecast: Forecast, has_new_input: Bool) {
+  claim identical(self, Watch { ..old self, ledger: @ledger })
+  claim every id: FileId {
+    if every file in outputs { file.id != id } {
+      @ledger.entries.get(id) == (old @ledger).entries.get(id)
+    }
+  }
+
   for at, file in outputs {
     projection = forecast.projections[at]
     has_estimate = projection.basis is :learned(_) | :borrowed(_)
@@ -559,6 +594,7 @@ fn Watch.drives_under(self, outputs: [OpenFile], in_job: Set<FileId>) -> Map<Int
     every id, drive in result {
       is_as_read(drive, id, outputs, @stated)
         and drive.quota == @stated.quota
+        and drive.finished == @ledger.total_on(id, in_job)
         and is_held_to(drive.file_limit, @stated.drive_limit)
     }
   }
@@ -572,6 +608,8 @@ fn Watch.drives_under(self, outputs: [OpenFile], in_job: Set<FileId>) -> Map<Int
     invariant every _, drive in drives {
       drive.quota == @stated.quota and is_held_to(drive.file_limit, @stated.drive_limit)
     }
+
+    invariant every id, drive in drives { drive.finished == @ledger.total_on(id, in_job) }
 
     seen = file.file_system
     if edit drives.get(seen.id) is some(drive) {
@@ -593,7 +631,7 @@ fn Watch.drive_for(self, seen: FileSystem, in_job: Set<FileId>) -> Drive {
     free: seen.free,
     file_limit: tighter(seen.file_limit, @stated.drive_limit),
     quota: @stated.quota,
-    finished: @ledger.finished_on(seen.id, in_job),
+    finished: Bytes.of(@ledger.total_on(seen.id, in_job)) else fail inputs.TooLarge {},
   }
 }
 
@@ -607,7 +645,9 @@ fn Watch.add_idle(
 ) {
   claim every id, drive in old drives { drives.get(id) == drive }
   claim every id, drive in drives {
-    (old drives).get(id) == drive or is_idle_as_read(drive, id, snapshot, @stated)
+    (old drives).get(id) == drive
+      or (is_idle_as_read(drive, id, snapshot, @stated)
+        and drive.finished == @ledger.total_on(id, in_job))
   }
 
   claim if needed.is_empty() { identical(drives, old drives) }
@@ -768,6 +808,7 @@ spec fn is_sound(forecast: Forecast, watch: Watch, snapshot: Snapshot) -> Bool {
         and forecast.progress.growing.is_empty()
         and snapshot.unwatched.is_empty()
         and not plan.is_parallel
+        and not plan.has_stand_in()
     })
     and (every each in projections {
       is_measured(each)
@@ -795,6 +836,15 @@ spec fn is_planned(plan: Plan, watch: Watch) -> Bool {
 
   plan.is_parallel == (watch.inputs.open.size > 1)
     and (plan.is_parallel or plan.awaits_all(watch.inputs))
+}
+
+// It awaits the input that's open too, or with none open the one that was.
+spec fn awaits_current(plan: Plan, watch: Watch, progress: Progress) -> Bool {
+  if not plan.is_parallel and watch.batch is some(batch) {
+    batch.is_current_awaited(plan.awaited, watch.inputs, progress.left_open)
+      and (watch.inputs.open.is_empty()
+        or (batch.current is some(id) and watch.inputs.open.has(id)))
+  }
 }
 
 spec fn is_measured(projection: Projection) -> Bool {
@@ -883,6 +933,10 @@ spec fn has_its_estimate(
     and (output.span.header == 0 or projection.basis is :borrowed(_))
 }
 
+spec fn is_closed(id: FileId, snapshot: Snapshot) -> Bool {
+  every file in snapshot.files { not (file.id == id and file.is_writable()) }
+}
+
 spec fn is_gone(id: FileId, size: Bytes, snapshot: Snapshot) -> Bool {
   every file in snapshot.files {
     if file.id == id and file.is_writable() { file.size < size }
@@ -933,6 +987,27 @@ pub proof fn no_reel_is_left_out(forecast: Forecast, watch: Watch, snapshot: Sna
         and awaited.size == input.size
         and every kind in forecast.plan.kinds.values() {
           kind.is_provided(to_come, awaited, forecast.file_systems)
+        }
+    }
+  }
+}
+
+// The harm that forgetting a format would do. A batch is told FITS only if the current input has
+// all that it's due of every kind in the job, with no open file standing in for any of it.
+pub proof fn no_format_is_left_out(forecast: Forecast, watch: Watch, snapshot: Snapshot) {
+  require is_sound(forecast, watch, snapshot),
+    awaits_current(forecast.plan, watch, forecast.progress)
+  require forecast.job.verdict() is :fits
+
+  spec to_come = forecast.plan.outputs_to_come(forecast.file_systems)
+  claim every output in to_come { forecast.job.outputs.has(output) }
+  claim if watch.batch?.current is some(id) and watch.inputs.last_seen(id) is some(input) {
+    any awaited in forecast.plan.awaited {
+      awaited.name == input.name
+        and awaited.size == input.size
+        and awaited.opening is :due
+        and every kind in forecast.plan.kinds.values() {
+          not kind.has_stand_in and kind.is_provided(to_come, awaited, forecast.file_systems)
         }
     }
   }
