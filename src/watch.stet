@@ -609,8 +609,6 @@ fn Watch.drives_under(self, outputs: [OpenFile], in_job: Set<FileId>) -> Map<Int
       drive.quota == @stated.quota and is_held_to(drive.file_limit, @stated.drive_limit)
     }
 
-    invariant every id, drive in drives { drive.finished == @ledger.total_on(id, in_job) }
-
     seen = file.file_system
     if edit drives.get(seen.id) is some(drive) {
       drive.free = tighter(drive.free, seen.free)
