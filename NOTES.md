@@ -68,8 +68,7 @@
   A quota that the system enforces on a user isn't found, and has to be stated.
 - Holes in an output count as needed at the high end. At the other two, only those ahead of the
   writing do.
-- A closed output is measured once, in the first sample that finds it closed. One whose path can't
-  be examined is taken not to be there.
+- A closed output whose path can't be examined is taken not to be there.
 - A drive with no open output isn't judged, unless a batch has more to write there.
 - The quota's line gives the stated quota, and each of its needs includes the closed outputs.
 - A file may reach a limit on its size exactly. A quota is past when the space that's allocated is
