@@ -457,12 +457,13 @@ type Sectors = Int where 0 <= it <= 20
 data Change { number: Take, sectors: Sectors, deed: Deed }
 type Changes = List<Change> where it.size <= 10
 
-fn Change.carry_out(self, step: Int) {
+// Returns the file's inode, which may be one that a deleted file had.
+fn Change.carry_out(self, step: Int) -> Int {
   path = "/media/{@number}.flac"
   write_file(path, List.filled(@sectors * 512, u8(1)))
   remove_file("/proc/42/fdinfo/{@number}")
   if @deed is :keep_open { set_offset(@number, "0100001", @sectors * 512) }
-  main_host().edit_disk(disk => {
+  inode = main_host().edit_disk(disk => {
     with Fs, Disk, FileInfo, FileControl = edit disk {
       file = system.any_path(path)
       link: Path = "/proc/42/fd/{@number}"
@@ -470,14 +471,18 @@ fn Change.carry_out(self, step: Int) {
         file_details.make_symlink(file, link)
       }
 
+      metadata = file_details.metadata(file, follow: false) else panic("it was just written")
       if @deed is :close_and_rename | :close_and_replace {
         expect Fs.rename(:path(file), :path("/media/moved{step}")) is :done
       }
+
+      metadata.inode
     }
   })
 
   if @deed is :close_and_replace { write_file(path, "another file") }
   if @deed is :close_and_delete { remove_file(path) }
+  inode
 }
 
 test "the quota counts each output once, as it was left if it's still there, or else as last seen" (
@@ -488,14 +493,11 @@ test "the quota counts each output once, as it was left if it's still there, or 
     write_to(512)
     tool = watch_to(0, "--quota 1 --timeout {changes.size + 1}s")
 
-    // In sectors. A file that's no longer at its path can't be opened again.
-    var at_path = Map<Int, Int>(), open = Set<Int>(), elsewhere = 1
+    var sectors_by_inode = Map<Int, Int>(), open = Set<Int>()
     for step, change in changes {
-      change.carry_out(step)
-      match change.deed {
-        :keep_open => at_path[change.number] = change.sectors
-        :close => if open.has(change.number) { at_path[change.number] = change.sectors }
-        else => elsewhere += at_path.swap_remove(change.number) else 0
+      inode = change.carry_out(step)
+      if change.deed is :keep_open or (change.deed is :close and open.has(change.number)) {
+        sectors_by_inode[inode] = change.sectors
       }
 
       if change.deed is :keep_open {
@@ -508,7 +510,7 @@ test "the quota counts each output once, as it was left if it's still there, or 
     }
 
     expect tool.wait_for_exit(2s) == 1
-    need = printf.format_size((elsewhere + at_path.values().sum()) * 512, :decimal)
+    need = printf.format_size((1 + sectors_by_inode.values().sum()) * 512, :decimal)
     line =
       tool.stdout().lines().filter(each => each.contains("  ceiling  the quota")).last() else ""
     expect line.cut_text(" (").0 == "  ceiling  the quota on /media: 1 B, needs {need}"
