@@ -13,8 +13,8 @@ from helpers import (
     BATCH, MB, REELS, loop, reports_on, run_tests, sizes_after, typical_point, writing
 )
 
-# convert STYLE REEL..., which writes half of each reel to its .flac. It stops the watcher between
-# two samples while it finishes a reel, so that no sample sees that.
+# convert STYLE REEL..., which writes half of each reel to its .flac. It only works while the watcher
+# is stopped between two samples, so that no sample sees half a step, or the end of a reel.
 UNSEEN_ENDING = """
 import ctypes, os, signal, sys, time
 
@@ -46,8 +46,10 @@ for reel in sys.argv[2:]:
             long = ctypes.c_long
             assert ctypes.CDLL(None).fallocate(output.fileno(), 1, long(0), long(15_000_000)) == 0
         while source.tell() < (20_000_000 if style == "reserved" else 14_000_000):
-            output.write(source.read(20_000)[:10_000])
-            time.sleep(0.001)
+            watcher = stop_between_samples()
+            output.write(source.read(1_000_000)[::2])
+            os.kill(watcher, signal.SIGCONT)
+            time.sleep(0.04)
         watcher = stop_between_samples()
         output.write(source.read()[::2])
         output.truncate()
