@@ -1,10 +1,10 @@
 # Notes
 
 ## Open questions
-- **Whose is an export that's open while no input is?** It may be the last reel's second format, or
-  the next reel's. If the last reel still lacks that kind, I take it for that reel's once it has
-  something in it, so that it isn't counted twice. Nothing shows how large it will be, so those
-  samples can't say FITS, and the unknown is `no input file is open`.
+- **May a quiet watch warn, and then exit with 0 without another word?** `--quiet` leaves out FITS,
+  but rule 8 wants a report that says FITS between a warning and exit code 0. I keep the rule. A
+  quiet watch that has printed a warning, and is about to exit with 0, first prints the report of
+  its last sample that said FITS. That adds no mail, since the warning has already made one.
 
 ## Rules that must always hold
 1. I'm told that a job fits only when the high end of its estimate clears every ceiling.
@@ -30,6 +30,8 @@
     that it was left with.
 16. A batch is told FITS only when the high end clears every ceiling with each kind seen so far
     included for the current input too.
+17. Unless I interrupt it, a quiet watch that prints nothing exits with 0.
+18. `--quiet` never changes a verdict, the exit code, or when the watch stops.
 
 ## Other rules
 - An output has an estimate once it has been seen to grow at five points in the input, and the part
@@ -84,6 +86,12 @@
   with 2 if that's still so a second after `--timeout`.
 - Sizes are decimal, so `1MB` is a million bytes, unless the unit has an i, as in `1MiB`.
 
+With `--quiet`:
+- A warning is compared with the last report that was printed, whatever was left out since. So one
+  that's lifted and comes back the same isn't repeated, and nor is a ceiling that's no longer past.
+- Ceilings are told apart as a report names them. An output that's renamed has a new one, and so
+  does `the output of INPUT` once it's opened.
+
 With `--batch`:
 - PID itself raises `process N can't be watched` if its files can't be read, like any other. The
   closing line has PID's name. A batch's memory is that of all its processes.
@@ -95,6 +103,8 @@ With `--batch`:
   that turns out to be shared or a log is taken out of its kind.
 - An export that's never seen with an input counts toward the input that was open before it. One
   that's emptied for the next input is a new export, and isn't shared.
+- An export that's open while no input is, and has something in it, is the last reel's if that reel
+  lacks its kind. Those samples can't say FITS, and the unknown is `no input file is open`.
 - A kind's five points and its hundredth are added up over its inputs, and each input counts once.
   Until it has them, an open export of that kind rules out FITS, even with an estimate of its own.
 - A kind's overhead includes what was written after an input's end, and is never negative. It's
