@@ -46,6 +46,7 @@ data Options {
   interval: Interval = 1s,  // the time between samples
   once: Bool,               // stop at the first verdict
   timeout: Interval?,       // stop after this long
+  quiet: Bool,              // print only new warnings, and an ending other than FITS
 }
   where batch or files.is_empty(), "files can only be listed with --batch",
     not batch or files.size > 0, "--batch needs at least one file",
@@ -187,14 +188,26 @@ fn follow(converter: Converter, options: Options) -> Verdict {
     gist = report.gist(forecast)
     time_left = deadline - Clock.monotonic()
     is_last = time_left <= 0s or (options.once and gist.verdict is not :cannot_tell)
-    if is_last or printed != gist { announce(forecast, gist.verdict) }
+    is_news = if options.quiet {
+      gist.breaks_silence(printed, is_last)
+    } else {
+      is_last or printed != gist
+    }
+
+    if is_news {
+      announce(forecast, gist.verdict)
+      printed = gist
+    }
+
     if is_last { return gist.verdict }
-    printed = gist
     verdict = closing_verdict(verdict, gist.verdict, forecast.is_between_files())
     if tasks.sleep(min(options.interval, time_left)) is not :woke { return verdict }
   }
 
-  Console.print(report.ending(converter.name, verdict))
+  if not options.quiet or verdict is not :fits {
+    Console.print(report.ending(converter.name, verdict))
+  }
+
   verdict
 }
 

@@ -449,6 +449,122 @@ test "the closing verdict is the last with both files open, or any graver warnin
   })
 }
 
+// Each report's first line, and the closing line.
+fn headlines(tool: HostProcess) -> List<Text> {
+  tool.stdout().lines().filter(line => not line.starts_with(" ")).map(line => copy line)
+}
+
+// Goes on with the 40 kB input, a kilobyte between each two samples.
+fn convert_between(from: Int, to: Int) { in_steps(to - from, done => convert_to(from + done)) }
+
+const drive_limit = "the drive's file size limit for /proc/42/fd/4"
+const process_limit = "the process's file size limit for /proc/42/fd/4"
+const ended_badly = "sox has ended. The last forecast was: WON'T FIT"
+
+fn is_failure_at(point: Str, ceiling: Str, line: Str) -> Bool {
+  line.starts_with("WON'T FIT: writing would fail at {point}, range ")
+    and line.ends_with(", on reaching {ceiling}")
+}
+
+test "a quiet watch of a job that fits prints nothing" with scenarios {
+  stop = each("", "--once", "--timeout 20s")
+  with_converter(() => {
+    tool = watch_short_input("--quiet --drive-limit 100kB {stop}")
+    convert_between(0, 40)
+    expect (tool.exit_code() is none) == stop.is_empty()
+    expect closing(tool) == ("", some(0))
+    expect tool.stdout() == "" and tool.stderr() == ""
+  })
+}
+
+test "a quiet watch warns at once, and again when the ceiling is past" with scenarios {
+  with_converter(() => {
+    tool = watch_short_input("--quiet --drive-limit 10kB")
+    convert_between(0, 5)
+    expect tool.stdout().lines().map(line => copy line.trim().cut(' ').0)
+      == ["WON'T", "input", "output", "ceiling", "ceiling"]
+
+    convert_between(5, 40)
+    expect closing(tool) == ("WON'T FIT", some(1))
+    lines = headlines(tool)
+    expect is_failure_at("50.0% of the input (20.0 kB)", drive_limit, lines[0])
+    expect lines[1..] == ["WON'T FIT: already past {drive_limit}", ended_badly]
+  })
+}
+
+test "a quiet watch with --once prints just its warning" with scenarios {
+  with_converter(() => {
+    tool = watch_short_input("--quiet --drive-limit 10kB --once")
+    convert_between(0, 10)
+    expect tool.exit_code() == 1 and headings(tool) == ["WON'T FIT"]
+    expect is_failure_at("50.0% of the input (20.0 kB)", drive_limit, headlines(tool)[0])
+  })
+}
+
+test "a quiet watch says nothing until a limit is lowered" with scenarios {
+  with_converter(() => {
+    tool = watch_short_input("--quiet")
+    convert_between(0, 10)
+    expect tool.stdout() == ""
+    set_limit("10000")
+    convert_between(10, 20)
+    expect closing(tool) == ("WON'T FIT", some(1))
+    lines = headlines(tool)
+    expect is_failure_at("50.0% of the input (20.0 kB)", process_limit, lines[0])
+    expect lines[1..] == [ended_badly]
+  })
+}
+
+test "a quiet watch warns again when another ceiling comes first" with scenarios {
+  with_converter(() => {
+    tool = watch_short_input("--quiet --drive-limit 10kB")
+    convert_between(0, 10)
+    set_limit("8000")
+    convert_between(10, 16)
+    expect closing(tool) == ("WON'T FIT", some(1))
+    lines = headlines(tool)
+    expect is_failure_at("50.0% of the input (20.0 kB)", drive_limit, lines[0])
+    expect is_failure_at("40.0% of the input (16.0 kB)", process_limit, lines[1])
+    expect lines[2..] == [ended_badly]
+  })
+}
+
+test "a quiet watch that stops early repeats its warning" with scenarios {
+  with_converter(() => {
+    tool = watch_short_input("--quiet --drive-limit 10kB --timeout 15s")
+    convert_between(0, 18)
+    expect tool.exit_code() == 1 and headings(tool) == ["WON'T FIT", "WON'T FIT"]
+  })
+}
+
+test "a quiet watch that can't tell says so only as it ends" with scenarios {
+  (stop, line) = each(
+    ("--timeout 1s", "CAN'T TELL: no input file is open\n"),
+    ("", "sox has ended. The last forecast was: CAN'T TELL\n"),
+  )
+
+  with_converter(() => {
+    close_input()
+    close_output()
+    tool = watch_to(0, "--quiet {stop}")
+    _ = tasks.sleep(1500ms)
+    expect closing(tool).1 == 4 and tool.stdout() == line
+  })
+}
+
+test "a quiet watch still reports an error" with scenarios {
+  with_converter(() => {
+    expect run_command("43 --quiet")
+      == CommandResult { exit_code: 2, stderr: "willfit: no process 43 is running\n" }
+  })
+}
+
+test "--help lists --quiet" with scenarios {
+  with_converter(() => {
+    expect run_command("--help").stdout.contains("\n  --quiet  ")
+  })
+}
+
 // What happens to one of three outputs between two samples. Whatever it is, the file at its path is
 // first given a new size.
 type Deed = keep_open | close | close_and_rename | close_and_replace | close_and_delete

@@ -67,6 +67,17 @@ pub fn gist(forecast: Forecast) -> Gist {
   }
 }
 
+// Whether a quiet watch prints this report, given the last that it printed.
+pub fn Gist.breaks_silence(self, printed: Gist?, is_last: Bool) -> Bool {
+  if @verdict is :fits { return false }
+  if is_last { return true }
+  if @verdict is :cannot_tell { return false }
+  earlier = printed else return true
+  @verdict != earlier.verdict
+    or @first_ceiling != earlier.first_ceiling
+    or (@is_already_past and not earlier.is_already_past)
+}
+
 fn headline(forecast: Forecast) -> Text {
   verdict = forecast.job.verdict()
   reason = if forecast.job.failures().first() is some(failure) {
