@@ -117,6 +117,11 @@ fn announce(forecast: Forecast, verdict: Verdict) {
   Console.print(report.report(forecast))
 }
 
+// Exit code 0 mustn't follow a warning unless a later report said FITS, even in a quiet watch.
+fn lift_warning(all_clear: Forecast?, verdict: Verdict) {
+  if verdict is :fits and all_clear is some(forecast) { announce(forecast, :fits) }
+}
+
 // Each warning that was printed has been followed by a report that said FITS.
 spec fn is_every_warning_lifted() -> Bool {
   after announce(_, said) returned _ {
@@ -178,6 +183,7 @@ fn follow(converter: Converter, options: Options) -> Verdict {
   named = (options.input + options.files + options.ignore).map(file => file.path())
   var watch = Watch.new(stated_by(options)), printed: Gist? = none, verdict = Verdict.cannot_tell
   var family: Family? = if options.batch { Family.new(converter) } else { none }
+  var all_clear: Forecast? = none  // the latest FITS that was left out after a warning
   while look(converter, edit family, watch, named, deadline) is some(snapshot) {
     invariant is_standing(verdict) and closing_verdict.calls.size == Watch.observe.calls.size
     invariant if verdict is :fits or printed?.verdict == Verdict.fits {
@@ -199,11 +205,20 @@ fn follow(converter: Converter, options: Options) -> Verdict {
       printed = gist
     }
 
-    if is_last { return gist.verdict }
-    verdict = closing_verdict(verdict, gist.verdict, forecast.is_between_files())
-    if tasks.sleep(min(options.interval, time_left)) is not :woke { return verdict }
+    verdict = if is_last {
+      gist.verdict
+    } else {
+      closing_verdict(verdict, gist.verdict, forecast.is_between_files())
+    }
+
+    if options.quiet and printed is not none and gist.verdict is :fits { all_clear = forecast }
+    if is_last or tasks.sleep(min(options.interval, time_left)) is not :woke {
+      lift_warning(all_clear, verdict)
+      return verdict
+    }
   }
 
+  lift_warning(all_clear, verdict)
   if not options.quiet or verdict is not :fits {
     Console.print(report.ending(converter.name, verdict))
   }

@@ -552,6 +552,37 @@ test "a quiet watch that can't tell says so only as it ends" with scenarios {
   })
 }
 
+test "a quiet watch that has warned says FITS before it exits with 0" with scenarios {
+  (stop, read) = each(("", "read 20.0 kB"), ("--timeout 15s", "read 15.0 kB"))
+  with_converter(() => {
+    set_limit("10000")
+    tool = watch_short_input("--quiet {stop}")
+    convert_between(0, 10)
+    set_limit("unlimited")
+    convert_between(10, 14)
+    expect headings(tool) == ["WON'T FIT"]
+
+    convert_between(14, 20)
+    close_input()
+    _ = tasks.sleep(2s)
+    expect closing(tool) == ("", some(0))
+    expect headings(tool) == ["WON'T FIT", "FITS"] and tool.stdout().contains(read)
+  })
+}
+
+test "a warning that's lifted and comes back isn't repeated" with scenarios {
+  with_converter(() => {
+    tool = watch_short_input("--quiet")
+    for at, limit in ["15000", "unlimited", "15000"] {
+      set_limit(limit)
+      convert_between(at * 8, at * 8 + 8)
+    }
+
+    expect closing(tool) == ("WON'T FIT", some(1))
+    expect headings(tool)[0] == "WON'T FIT" and headlines(tool)[1..] == [ended_badly]
+  })
+}
+
 test "a quiet watch still reports an error" with scenarios {
   with_converter(() => {
     expect run_command("43 --quiet")
