@@ -397,6 +397,18 @@ table Limit  | soft: Str {
   behind     | "1000"
 }
 
+fn Step.carry_out(self, edit percent: Int) {
+  match self {
+    :convert => {
+      percent += 1
+      convert_to(percent)
+    }
+    :close_input => close_input()
+    :close_output => close_output()
+    :limit(limit) => set_limit(limit.soft)
+  }
+}
+
 const warnings: List<Text> = ["MAY NOT FIT", "UNLIKELY TO FIT", "WON'T FIT"]
 
 test "the closing verdict is the last with both files open, or any graver warning since" (
@@ -410,23 +422,8 @@ test "the closing verdict is the last with both files open, or any graver warnin
     tool = watch_to(percent, if is_named { "--input /proc/42/fd/3 --input next.wav" } else { "" })
     var has_both_open = true, since = headings(tool).last_items(1).map(heading => heading)
     for step in steps {
-      match step {
-        :convert => {
-          percent += 1
-          convert_to(percent)
-          has_both_open = true
-        }
-        :close_input => {
-          close_input()
-          has_both_open = false
-        }
-        :close_output => {
-          close_output()
-          has_both_open = false
-        }
-        :limit(limit) => set_limit(limit.soft)
-      }
-
+      step.carry_out(edit percent)
+      if step is not :limit(_) { has_both_open = step is :convert }
       _ = tasks.sleep(1s)
       if has_both_open { since.clear() }
       since.extend(headings(tool).last_items(1))
@@ -529,6 +526,30 @@ test "a quiet watch warns again when another ceiling comes first" with scenarios
   })
 }
 
+test "a quiet watch warns again when the verdict changes, for better or worse" with scenarios {
+  with_converter(() => {
+    tool = watch_to(8, "--quiet")
+    for limit in [Limit.just_over, :ahead, :just_under] {
+      set_limit(limit.soft)
+      _ = tasks.sleep(2s)
+    }
+
+    expect headings(tool) == ["MAY NOT FIT", "WON'T FIT", "UNLIKELY TO FIT"]
+  })
+}
+
+test "a quiet watch doesn't repeat a warning for an unknown, or for a limit that's no longer past"
+    with scenarios {
+  with_converter(() => {
+    set_limit(Limit.behind.soft)
+    tool = watch_to(8, "--quiet --batch /proc/42/fd/3")
+    set_limit(Limit.ahead.soft)
+    _ = tasks.sleep(2s)
+    expect headlines(tool) == ["WON'T FIT: already past {process_limit}"]
+    expect tool.stdout().contains("\n  unknown  ")
+  })
+}
+
 test "a quiet watch that stops early repeats its warning" with scenarios {
   with_converter(() => {
     tool = watch_short_input("--quiet --drive-limit 10kB --timeout 15s")
@@ -593,6 +614,96 @@ test "a quiet watch still reports an error" with scenarios {
 test "--help lists --quiet" with scenarios {
   with_converter(() => {
     expect run_command("--help").stdout.contains("\n  --quiet  ")
+  })
+}
+
+// Each whole report, and the closing line.
+fn reports(tool: HostProcess) -> List<Text> {
+  var found = List<Text>()
+  for line in tool.stdout().lines() {
+    if not line.starts_with(" ") { found.push("") }
+    found[found.size - 1].add("{line}\n")
+  }
+
+  found
+}
+
+data Warning { heading: Text, ceiling: Text, is_past: Bool }
+
+fn warning_in(text: Str) -> Warning? {
+  (heading, reason) = text.lines()[0].cut(':')
+  if not warnings.has(heading) { return none }
+  past = (try reason).strip_prefix(" already past ")
+  rest = past else (try reason).cut_text(", on reaching ").1 else panic("it names a ceiling")
+  Warning { heading, ceiling: rest.cut_text(", while converting ").0, is_past: past is not none }
+}
+
+// What --quiet keeps of all that a watch has printed so far, worked out from the words alone.
+fn kept_when_quiet(all: [Text], has_stopped: Bool) -> List<Text> {
+  var kept = List<Text>()
+  for at, text in all {
+    is_kept = if has_stopped and at == all.size - 1 {
+      not text.starts_with("FITS") and not text.ends_with("was: FITS\n")
+    } else if warning_in(text) is some(warning) {
+      earlier = kept.last().map(last => warning_in(last) else panic("only warnings are kept"))
+      earlier != warning and earlier != Warning { ..warning, is_past: true }
+    } else {
+      false
+    }
+
+    if is_kept { kept.push(text) }
+  }
+
+  kept
+}
+
+table Stop   | option: Str {
+  at_the_end | ""
+  once       | "--once"
+  timeout    | "--timeout 9s"
+}
+
+table Stating | option: Str {
+  nothing     | ""
+  drive_limit | "--drive-limit 4kB"
+  quota       | "--quota 40kB"
+  batch       | "--batch /proc/42/fd/3"
+}
+
+test "a quiet watch prints only what's wrong, and ends when and as a plain one beside it does" (
+  steps: Steps,
+  is_learned: Bool,
+  first: Limit,
+  stop: Stop,
+  stating: Stating,
+) with scenarios {
+  sim.set_max_delay(0ms)  // Otherwise the two might not take the same samples.
+  with_converter(() => {
+    set_limit(first.soft)
+    options = "{stop.option} {stating.option}".trim()
+    quiet = start_command("42 --quiet {options}".trim())
+    var percent = if is_learned { 6 } else { 1 }
+    plain = watch_to(percent, options)
+    for step in steps {
+      step.carry_out(edit percent)
+      _ = tasks.sleep(1s)
+      expect quiet.exit_code() == plain.exit_code()
+      if plain.exit_code() is none {
+        expect reports(quiet) == kept_when_quiet(reports(plain), has_stopped: false)
+      }
+    }
+
+    (_, code) = closing(plain)
+    expect code is not none and quiet.wait_for_exit(1ms) == code
+    kept = kept_when_quiet(reports(plain), has_stopped: true)
+    if code == 0 and not kept.is_empty() {
+      expect reports(quiet)[..kept.size] == kept and headings(quiet)[kept.size..] == ["FITS"]
+    } else {
+      expect reports(quiet) == kept
+    }
+
+    // Whatever the rules are, silence means a yes, and a yes never comes straight after a warning.
+    expect (code == 0) == (headings(quiet).last() is none | some("FITS"))
   })
 }
 
