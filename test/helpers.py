@@ -84,12 +84,18 @@ def halve(source, output, piece_size=20_000):
         time.sleep(0.004)
 
 
-def reports_on(pid, code, *options, interval="200ms", prefix=()):
-    """Checks the exit code, and returns the reports and the last line."""
+def printed_by(pid, code, *options, interval="200ms", prefix=()):
+    """Checks the exit code, and returns all that the watch printed."""
     command = [*prefix, os.environ["PROGRAM"], str(pid), "--interval", interval, *options]
     run = subprocess.run(command, capture_output=True, text=True, timeout=50)
     assert (run.returncode, run.stderr) == (code, ""), run
-    return re.findall(r"^[A-Z].*\n(?:  .*\n)*", run.stdout, re.M), run.stdout.splitlines()[-1]
+    return run.stdout
+
+
+def reports_on(pid, code, *options, **timing):
+    """Checks the exit code, and returns the reports and the last line."""
+    printed = printed_by(pid, code, *options, **timing)
+    return re.findall(r"^[A-Z].*\n(?:  .*\n)*", printed, re.M), printed.splitlines()[-1]
 
 
 def watch(pid, code, *options, **timing):
