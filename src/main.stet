@@ -119,6 +119,8 @@ fn announce(forecast: Forecast, verdict: Verdict) {
 
 // Exit code 0 mustn't follow a warning unless a later report said FITS, even in a quiet watch.
 fn lift_warning(all_clear: Forecast?, verdict: Verdict) {
+  proved require if all_clear is some(forecast) { forecast.job.verdict() is :fits }
+
   if verdict is :fits and all_clear is some(forecast) { announce(forecast, :fits) }
 }
 
@@ -129,11 +131,25 @@ spec fn is_every_warning_lifted() -> Bool {
   }
 }
 
+// A sample said FITS, whether or not its report was printed.
+spec fn has_found_a_fit() -> Bool {
+  any report.gist returned gist { gist.verdict is :fits }
+}
+
+// One did so after each warning too, since a report that's printed late could be an old one.
+spec fn is_fit_up_to_date() -> Bool {
+  has_found_a_fit()
+    and after announce(_, said) returned _ { said is :fits | :cannot_tell or has_found_a_fit() }
+}
+
 // Whether this is the closing verdict as the samples so far have left it.
 spec fn is_standing(verdict: Verdict) -> Bool {
   last closing_verdict returned latest and latest == verdict
     or (closing_verdict never called and verdict is :cannot_tell)
 }
+
+// Returns false if it's interrupted. A claim can't ask about tasks.sleep itself.
+fn pause(length: Duration) -> Bool { tasks.sleep(length) is :woke }
 
 fn look(
   converter: Converter,
@@ -155,13 +171,22 @@ fn look(
 
 fn follow(converter: Converter, options: Options) -> Verdict {
   claim if succeeds and result is :fits {
-    announce(verdict: :fits) returned _ and is_every_warning_lifted()
+    is_fit_up_to_date()
+      and is_every_warning_lifted()
+      and (options.quiet or announce(verdict: :fits) returned _)
   }
 
-  // A watch that stops early goes by its last report.
+  // A watch that stops early goes by its last report, which only a quiet FITS leaves unprinted.
   claim if succeeds {
-    is_standing(result) or (last announce(_, said) returned _ and said == result)
+    is_standing(result)
+      or (last announce(_, said) returned _ and said == result)
+      or (options.quiet
+        and result is :fits
+        and last report.gist returned gist
+        and gist.verdict is :fits)
   }
+
+  claim if succeeds and result is not :fits { Console.print called or pause returned false }
 
   // Each sample is carried into the closing verdict, which is both printed and returned.
   claim before closing_verdict(standing, latest, is_between_files) {
@@ -186,9 +211,17 @@ fn follow(converter: Converter, options: Options) -> Verdict {
   var all_clear: Forecast? = none  // the latest FITS that was left out after a warning
   while look(converter, edit family, watch, named, deadline) is some(snapshot) {
     invariant is_standing(verdict) and closing_verdict.calls.size == Watch.observe.calls.size
-    invariant if verdict is :fits or printed?.verdict == Verdict.fits {
+    invariant if verdict is :fits { is_fit_up_to_date() }
+    invariant if not options.quiet and (verdict is :fits or printed?.verdict == Verdict.fits) {
       announce(verdict: :fits) returned _ and is_every_warning_lifted()
     }
+
+    invariant if printed is none { announce never called }
+    invariant if options.quiet and verdict is :fits and printed is not none {
+      all_clear is not none
+    }
+
+    invariant if all_clear is some(forecast) { forecast.job.verdict() is :fits }
 
     forecast = watch.observe(snapshot)
     gist = report.gist(forecast)
@@ -212,7 +245,7 @@ fn follow(converter: Converter, options: Options) -> Verdict {
     }
 
     if options.quiet and printed is not none and gist.verdict is :fits { all_clear = forecast }
-    if is_last or tasks.sleep(min(options.interval, time_left)) is not :woke {
+    if is_last or not pause(min(options.interval, time_left)) {
       lift_warning(all_clear, verdict)
       return verdict
     }
@@ -236,8 +269,20 @@ fn main() -> u8
   // After a warning, the exit code is 0 only if a later report said FITS.
   claim if result == 0 { is_every_warning_lifted() }
 
-  // Apart from --help, it always takes a report that said FITS.
-  claim if result == 0 { announce(verdict: :fits) returned _ or cli.report called }
+  // Apart from --help, it always takes a sample that said FITS, and without --quiet its report.
+  claim if result == 0 { is_fit_up_to_date() or cli.report called }
+  claim if result == 0 {
+    announce(verdict: :fits) returned _
+      or cli.report called
+      or any cli.read<Options> returned options { options.quiet }
+  }
+
+  // Unless it's interrupted, a watch that prints nothing exits with 0.
+  claim result == 0
+    or Console.print called
+    or io.report called
+    or cli.report called
+    or pause returned false
   claim every follow returned verdict { result == exit_code(verdict) }
 
   options = cli.read<Options>("willfit") catch e { return cli.report(e) }

@@ -69,6 +69,14 @@ pub fn gist(forecast: Forecast) -> Gist {
 
 // Whether a quiet watch prints this report, given the last that it printed.
 pub fn Gist.breaks_silence(self, printed: Gist?, is_last: Bool) -> Bool {
+  claim if @verdict is :fits { not result }
+  claim if @verdict is :cannot_tell { result == is_last }
+
+  // A warning is only left out if the last report has said it already, and more are to come.
+  claim if @verdict is :may_not_fit | :unlikely_to_fit | :will_not_fit {
+    result == (is_last or not (printed is some(earlier) and earlier.covers(self)))
+  }
+
   if @verdict is :fits { return false }
   if is_last { return true }
   if @verdict is :cannot_tell { return false }
@@ -76,6 +84,11 @@ pub fn Gist.breaks_silence(self, printed: Gist?, is_last: Bool) -> Bool {
   @verdict != earlier.verdict
     or @first_ceiling != earlier.first_ceiling
     or (@is_already_past and not earlier.is_already_past)
+}
+
+spec fn Gist.covers(self, later: Gist) -> Bool {
+  (@verdict, @first_ceiling) == (later.verdict, later.first_ceiling)
+    and if later.is_already_past { @is_already_past }
 }
 
 fn headline(forecast: Forecast) -> Text {
