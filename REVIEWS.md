@@ -89,3 +89,84 @@ printed nothing and exited with 0, though the job didn't fit.** `ulimit -f 15000
   `xz -1 -T3` and `zstd -15` made 69 MB and 64 MB under `--drive-limit 80MB`, and closed with MAY
   NOT FIT and 3. And a verdict that wavers is printed each time: a quiet watch of one bzip2 printed
   15 reports on the same ceiling.
+
+## 2027-01-09, of e1653d9
+A second review of the same code, so the bugs above still stand. I tried outputs that are reserved
+ahead or overwritten in place; one input with two readers; mixes; logs; `xargs -P`; processes that
+can't be read; reels whose folder goes; 900 outputs at once; a stopped converter; a full standard
+output; and zip, lz4, dd, gpg and sort under a quota. I also watched 800 processes that open, seek,
+cut, rename and delete files at random, and none made it panic. I didn't try a drive that really
+fills, FAT or Btrfs. The reels, `conv` and the options are as above, and the drive is ext4.
+
+### Bugs, worst first
+**5. An export on standard output is taken for a log after a log is deleted, and a right warning is
+lifted.** The second `conv` writes a quarter of what it reads, to standard output.
+
+    for r in a b c d; do
+      conv $r.wav $r.flac > conv.log; rm conv.log
+      conv $r.wav - > $r.mp3
+    done
+
+- With `--quota 55MB`, it should say WON'T FIT from a.mp3 on, needing 60 MB, as it does on tmpfs or
+  without the `rm`. a.mp3 is the only output open, and "alone, standard output is taken for the
+  export" (README.md). So each reel should be expected to get one (rules 12 and 16).
+- It listed a.mp3 as `taken for a log`, and warned. Then it said FITS during b.flac, needing 45 MB,
+  and in some runs during c.flac too, needing 50 MB. With `--quiet --timeout 3.3s`, it warned,
+  printed FITS, and exited with 0. It went wrong in four runs of five.
+
+**6. Two formats that are made from a reel at the same time get a false WON'T FIT.** Each reel is
+42.5 MB, from `head -c 30M /dev/urandom | base64`.
+
+    for r in a b c d; do gzip -k $r.wav & bzip2 -k $r.wav & wait; done
+
+- With `--drive-limit 45MB`, it should say FITS, since no output is over 32.3 MB. Or it should say
+  CAN'T TELL throughout, as README.md has it for parallel jobs.
+- It said WON'T FIT of every .gz, and exited with 4. A quiet watch printed 11 warnings.
+- It's worse the more the speeds differ. With one `conv` four times as fast as the other, a 10 MB
+  a.flac was `ending near 43.3 MB (39.1 MB to 47.9 MB), ratio 2.168`, and then `closed after a
+  warning, and may be incomplete`. With `--drive-limit 15MB --once`, such a pair exits with 1. Two
+  threads that each open the input draw the false warning too, without `--batch`.
+
+**7. In a batch, space that's reserved for an output is counted as needed again.** Here `conv` begins
+by giving its output the 10 MB that it will need, with `posix_fallocate`.
+
+    for r in a b c d; do conv $r.wav $r.flac; done
+
+- With `--quota 46MB --quiet`, it should print nothing, as it does without the reserving. The
+  outputs come to 40 MB, and "space already allocated to an output is never counted as needed again"
+  (SPEC.md, and rule 3).
+- As b.wav began, it printed WON'T FIT, with `b.flac: 10.0 MB now, ending near 20.0 MB`. The needs
+  of the quota and of the free space were both 10 MB too high.
+- With `--drive-limit 15MB`, it said WON'T FIT of b.flac, c.flac and d.flac in turn. So it does if
+  the size is set by `ftruncate`, or if old exports are overwritten without being emptied.
+- Each warning is lifted once the output has been seen again. But with a d.wav that was converted
+  in about one interval, it closed with WON'T FIT and 1.
+
+### For the owner to decide
+Each of these follows README.md or NOTES.md, and could hurt. In the first three, **a quiet watch
+printed nothing and exited with 0, though an export was cut short.**
+
+- **A parallel batch ends with FITS if its last job runs alone.** With `xargs -P2`, an a.wav of 60 MB
+  and `ulimit -f 15000`, a.flac was cut short while the verdict was CAN'T TELL. Then d.wav ran
+  alone, and its FITS closed the watch, in four runs of four. Should an export that was never
+  forecast, or one that's closed at exactly its limit, leave a doubt?
+- **A process that can't be read doesn't stop a batch from closing with FITS.** d.wav's converter
+  was unreadable, and died at a limit of its own. A plain watch said `process N can't be watched`,
+  but no input was seen open, so c.wav's FITS stood. README.md says that one "rules out FITS".
+- **An output that's reserved in steps can meet a limit before its writing does.** Without `--batch`,
+  a converter that reserves 8 MB at a time had 20 MB to write, under `ulimit -f 22000` (22.5 MB). It
+  was told FITS throughout, and died on reserving the third step.
+- **A mix of inputs of different lengths is told FITS at two thirds of its size.** Mixing 20 MB with
+  60 MB makes 60 MB, but several inputs count as one, so the high end was 44.2 MB. With
+  `--drive-limit 50MB --once`, it exited with 0. Left running, it warned once the short one ended.
+  Two threads that each convert their own file get the same wrong FITS.
+- **A converter that reads on after a write fails can leave no doubt.** With a 60 MB a.wav and
+  `ulimit -f 15000`, a.flac stuck at the limit, and was sampled at the input's end. The warning
+  softened to MAY NOT FIT, the next reels lifted it, and the batch ended with FITS and 0.
+- **A log's pace is projected from any amount of input.** A converter read a 44-byte header, printed
+  300 bytes to a file on standard error, and paused. That log was `ending near 272.7 MB`, so a 20 MB
+  export under `--quota 100MB --once` was told UNLIKELY TO FIT, with exit code 3.
+- **What a log held before the job counts toward the quota.** With `2>> night.log` on an old log of
+  200 MB, the same export was `already past the quota`, and closed with 1, though it logged nothing.
+- **If a report can't be written,** as with `> /dev/full`, a job that fits exits with 101 and an
+  error. README.md doesn't list that code, and the ticket gives 2 for errors.
