@@ -1,10 +1,7 @@
 # Notes
 
 ## Open questions
-- **May a quiet watch warn, and then exit with 0 without another word?** `--quiet` leaves out FITS,
-  but rule 8 wants a report that says FITS between a warning and exit code 0. I keep the rule. A
-  quiet watch that has printed a warning, and is about to exit with 0, first prints the report of
-  its last sample that said FITS. That adds no mail, since the warning has already made one.
+None.
 
 ## Rules that must always hold
 1. I'm told that a job fits only when the high end of its estimate clears every ceiling.
