@@ -24,6 +24,33 @@ while piece := source.read(20_000):
         output.write(piece[: len(piece) // share])
     time.sleep(0.001)
 """
+
+# The start of a converter that stops the watcher while it works. The watcher is run under TELL_ID.
+BETWEEN_SAMPLES = """
+import ctypes, os, signal, sys, time
+
+def read(path):
+    with open(path) as file:
+        return file.read()
+
+def stop_between_samples():
+    while not os.path.islink("watcher"):
+        time.sleep(0.01)
+    watcher = int(os.readlink("watcher"))
+    state = lambda: read(f"/proc/{watcher}/stat").rpartition(")")[2].split()[0]
+    while True:
+        reads = read(f"/proc/{watcher}/io")
+        time.sleep(0.01)
+        is_asleep = state() == "S"
+        os.kill(watcher, signal.SIGSTOP)
+        while state() != "T":
+            time.sleep(0.001)
+        if is_asleep and read(f"/proc/{watcher}/io") == reads:
+            return watcher
+        os.kill(watcher, signal.SIGCONT)
+"""
+TELL_ID = ["sh", "-c", 'ln -s $$ watcher && exec "$@"', "sh"]
+
 REELS = [f"{letter}.wav" for letter in "abcd"]
 BATCH = ["--batch", *REELS]
 
@@ -149,6 +176,15 @@ def writing(name, reports):
 def typical_point(reports):
     points = re.findall(r"^WON'T FIT: writing would fail at (\S+)%", "".join(reports), re.M)
     return statistics.median(map(float, points))
+
+
+def check_need(megabytes, reports):
+    needs = [sizes_after("quota on .*, needs ", it)[0] for it in reports if ", needs " in it]
+    assert abs(statistics.median(needs) / MB - megabytes) < 1.5, reports
+
+
+def check_none_fits(reports):
+    assert not any(report.startswith("FITS") for report in reports), reports
 
 
 def run_tests(names):

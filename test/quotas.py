@@ -5,39 +5,17 @@ It starts in an empty folder. Each number is checked exactly in src/batch.tests,
 typical one.
 """
 import re
-import statistics
 import sys
 
 sys.dont_write_bytecode = True
 from helpers import (
-    BATCH, MB, REELS, loop, reports_on, run_tests, sizes_after, typical_point, writing
+    BATCH, BETWEEN_SAMPLES, MB, REELS, TELL_ID, check_need, check_none_fits, loop, reports_on,
+    run_tests, sizes_after, typical_point, writing
 )
 
 # convert STYLE REEL..., which writes half of each reel to its .flac. It only works while the watcher
 # is stopped between two samples, so that no sample sees half a step, or the end of a reel.
-UNSEEN_ENDING = """
-import ctypes, os, signal, sys, time
-
-def read(path):
-    with open(path) as file:
-        return file.read()
-
-def stop_between_samples():
-    while not os.path.islink("watcher"):
-        time.sleep(0.01)
-    watcher = int(os.readlink("watcher"))
-    state = lambda: read(f"/proc/{watcher}/stat").rpartition(")")[2].split()[0]
-    while True:
-        reads = read(f"/proc/{watcher}/io")
-        time.sleep(0.01)
-        is_asleep = state() == "S"
-        os.kill(watcher, signal.SIGSTOP)
-        while state() != "T":
-            time.sleep(0.001)
-        if is_asleep and read(f"/proc/{watcher}/io") == reads:
-            return watcher
-        os.kill(watcher, signal.SIGCONT)
-
+UNSEEN_ENDING = BETWEEN_SAMPLES + """
 style = sys.argv[1]
 for reel in sys.argv[2:]:
     name = "part.tmp" if style == "renamed" else reel + ".flac"
@@ -56,21 +34,11 @@ for reel in sys.argv[2:]:
     os.rename(name, reel + ".flac")
     os.kill(watcher, signal.SIGCONT)
 """
-TELL_ID = ["sh", "-c", 'ln -s $$ watcher && exec "$@"', "sh"]
 
 
 def watch_unseen_endings(body, code, *options, letters="a b c d"):
     with loop(body, letters=letters, program=UNSEEN_ENDING) as pid:
         return reports_on(pid, code, *options, interval="50ms", prefix=TELL_ID)[0]
-
-
-def check_need(megabytes, reports):
-    needs = [sizes_after("quota on .*, needs ", it)[0] for it in reports if ", needs " in it]
-    assert abs(statistics.median(needs) / MB - megabytes) < 1.5, reports
-
-
-def check_none_fits(reports):
-    assert not any(report.startswith("FITS") for report in reports), reports
 
 
 def test_reels_that_end_between_two_samples():
