@@ -51,6 +51,24 @@ def stop_between_samples():
 """
 TELL_ID = ["sh", "-c", 'ln -s $$ watcher && exec "$@"', "sh"]
 
+# convert IN OUT [copy], which writes half of what it reads, or all of it, a megabyte between each
+# two samples. It dies as soon as a write falls short.
+STEPPED = BETWEEN_SAMPLES + """
+def convert(source, output, share=2):
+    while source.tell() < os.fstat(source.fileno()).st_size:
+        watcher = stop_between_samples()
+        piece = source.read(1_000_000)[::share]
+        is_whole = output.write(piece) == len(piece)
+        os.kill(watcher, signal.SIGCONT)
+        if not is_whole:
+            os._exit(1)
+        time.sleep(0.03)
+
+def main(source, output, style=None):
+    convert(open(source, "rb", 0), open(output, "wb", 0), 1 if style == "copy" else 2)
+"""
+LIMIT = "ulimit -f 15000"
+
 REELS = [f"{letter}.wav" for letter in "abcd"]
 BATCH = ["--batch", *REELS]
 
@@ -165,6 +183,13 @@ def loop(body, sizes=(20, 20, 20, 20), letters="a b c d", program=CONVERT):
 
 def batch_reports(pid, code, *options):
     return reports_on(pid, code, *BATCH, *options, interval="50ms")[0]
+
+
+def watch_steps(body, code, *options, run="main(*sys.argv[1:])", **reels):
+    """Checks the exit code, and returns each report and any closing line, with / for the folder."""
+    with loop(body, program=STEPPED + run, **reels) as pid:
+        printed = printed_by(pid, code, *options, interval="30ms", prefix=TELL_ID)
+    return re.findall(r".*\n(?:  .*\n)*", printed.replace(os.getcwd() + "/", "/"))
 
 
 def writing(name, reports):
