@@ -775,6 +775,116 @@ test "the quota counts each output once, as it was left if it's still there, or 
   })
 }
 
+// How an export stands, against limits of 60 KiB. Each length takes whole blocks.
+table Length | bytes: Int {
+  begun      | 4096
+  just_short | 61_439
+  at_limit   | 61_440
+  over_limit | 65_536
+}
+
+data Standing { length: Length, is_drive_full: Bool }
+
+// It's made after the input is closed, so it's never forecast.
+data LateExport {
+  seen: Standing,
+  left: Standing,
+  is_moved: Bool,
+  is_outlived: Bool,  // The converter goes on after closing it.
+  is_log: Bool,
+}
+
+fn LateExport.number(self) -> Int {
+  if @is_log { 2 } else { 5 }
+}
+
+fn Standing.bring_about(self) {
+  main_host().edit_disk(disk => { disk.free_bytes = 1000 * kilobyte })
+  write_file("/media/late.flac", List.filled(@length.bytes, u8(1)))
+  if @is_drive_full {
+    main_host().edit_disk(disk => { disk.free_bytes = 0 })
+  }
+}
+
+fn LateExport.carry_out(self) {
+  set_offset(@number(), "0100001", @seen.length.bytes)
+  main_host().edit_disk(disk => {
+    disk.write_file("/media/late.flac", "")
+    with Fs, Disk, FileInfo, FileControl = edit disk {
+      file_details.make_symlink("/media/late.flac", "/proc/42/fd/{@number()}")
+    }
+  })
+
+  @seen.bring_about()
+  _ = tasks.sleep(2s)
+  @left.bring_about()
+  main_host().edit_disk(disk => {
+    with Fs, Disk, FileInfo, FileControl = edit disk {
+      if @is_moved {
+        expect Fs.rename(:path("/media/late.flac"), :path("/media/moved")) is :done
+      }
+    }
+
+    disk.free_bytes = if @left.is_drive_full { 0 } else { 1000 * kilobyte }
+  })
+
+  if @is_outlived {
+    remove_file("/proc/42/fdinfo/{@number()}")
+    _ = tasks.sleep(2s)
+
+    // It's only measured once.
+    Standing { length: :begun, is_drive_full: false }.bring_about()
+  }
+}
+
+table Limiter | soft: Str   | option: Str {
+  nobody      | "unlimited" | ""
+  process     | "61440"     | " --drive-limit 90kB"
+  drive       | "90000"     | " --drive-limit 60KiB"
+}
+
+test "a watch exits with 0 just if its export had room left, and otherwise names it as it ends" (
+  export: LateExport,
+  limiter: Limiter,
+  is_batch: Bool,
+  is_quiet: Bool,
+) with scenarios {
+  sim.set_max_delay(0ms)
+  with_converter(() => {
+    set_limit(limiter.soft)
+    batch = if is_batch { " --batch /proc/42/fd/3" } else { "" }
+    tool = watch_short_input("{if is_quiet { "--quiet" } else { "" }}{limiter.option}{batch}")
+    convert_between(0, 10)
+    close_input()
+    close_output()
+    _ = tasks.sleep(2s)
+    export.carry_out()
+    (verdict, code) = closing(tool)
+
+    is_limited = limiter is not :nobody
+    if is_limited and export.seen.length is :over_limit {
+      expect (verdict, code) == ("WON'T FIT", some(1)) and not tool.stdout().contains("no room")
+      return
+    }
+
+    last = if export.is_moved { export.seen } else { export.left }
+    if export.is_log or not (last.is_drive_full or (is_limited and last.length.bytes >= 61_440)) {
+      expect code == 0 and not tool.stdout().contains("may be incomplete")
+      if is_quiet { expect tool.stdout() == "" }
+      return
+    }
+
+    ending: List<Text> = [
+      "CAN'T TELL: /media/late.flac was left with no room to grow, and may be incomplete",
+      "sox has ended. The last forecast was: CAN'T TELL",
+    ]
+
+    expect code == 4 and headlines(tool).last_items(2) == ending
+    expect tool.stdout().count(" was left with no room ") == 1
+    if is_quiet { expect headlines(tool) == ending }
+  })
+}
+
 // Thread 42 is the main one, which stays listed after it ends.
 type Thread = Int where 42 <= it <= 45
 type Running = List<Thread> where 1 <= it.size <= 3
