@@ -29,6 +29,7 @@ None.
     included for the current input too.
 17. Unless I interrupt it, a quiet watch that prints nothing exits with 0.
 18. `--quiet` never changes a verdict, the exit code, or when the watch stops.
+19. A finished conversion never gets exit code 0 while an output is in doubt.
 
 ## Other rules
 - An output has an estimate once it has been seen to grow at five points in the input, and the part
@@ -39,6 +40,11 @@ None.
   and no other input has been opened. Otherwise it's a new file.
 - While no input is open, an open output that would be in doubt if it were closed rules out FITS.
   The unknown is then `no input file is open`.
+- An output is held to the file size limits that it was last seen under. If its drive doesn't say
+  what's free once it's closed, that's taken as last seen too.
+- The report that names the outputs in doubt also comes before a closing line that was CAN'T TELL
+  already, but not before a warning. It has no output or ceiling lines, and is left out if the last
+  report that was printed said CAN'T TELL and named them all.
 - Outputs that are closed between the same two samples are named in the order of their descriptors.
 - A warning doesn't wait for every output to have an estimate. Only FITS does.
 - Standard error is a log, and so is standard output if there's another output with a name. If it's
@@ -70,8 +76,8 @@ None.
 - A closed output whose path can't be examined is taken not to be there.
 - A drive with no open output isn't judged, unless a batch has more to write there.
 - The quota's line gives the stated quota, and each of its needs includes the closed outputs.
-- A file may reach a limit on its size exactly. A quota is past when the space that's allocated is
-  over it. Free space is never called past.
+- A file may reach a limit on its size exactly without a warning, though it's in doubt if it's left
+  there. A quota is past when the space that's allocated is over it. Free space is never called past.
 - The first ceiling is one that's already past, or else the one that the likely sizes reach first,
   or if they reach none, the one that the high end does. The ceilings' own lines keep a fixed order.
 - With no input open or named, a limit that isn't past, but that the likely size passes, is worded

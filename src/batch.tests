@@ -1,8 +1,8 @@
 // The ticket's cases, from samples to reports. Unless a test says otherwise, the batch is a.wav to
 // d.wav, of 20 MB each, and each is converted to a .flac of half its size.
 import ./report
-import ./samples { drive, limited, megabyte, named, reading, writing }
-import ./snapshot { Snapshot }
+import ./samples { drive, left_at, limited, megabyte, named, reading, writing }
+import ./snapshot { Left, Snapshot }
 import ./watch { Forecast, Stated, Watch }
 
 const letters = ["a", "b", "c", "d"]
@@ -13,7 +13,7 @@ type Loop {
   watch: Watch,
   sizes: List<Int>,
   free: Bytes? = 1000 * megabyte,
-  left: Map<FileId, Bytes> = Map(),  // the closed outputs that are still at their paths
+  left: Map<FileId, Left> = Map(),  // the closed outputs that are still at their paths
 }
 
 fn Loop.new(stated: Stated = Stated {}, sizes: List<Int> = [20, 20, 20, 20]) -> Loop {
@@ -382,7 +382,7 @@ fn Loop.end_unseen(edit self, export: fn(Int, Bytes) -> OpenFile, is_moved: Bool
       if read >= 5 or (at > 0 and not is_moved) { reports.push(text) }
     }
 
-    if not is_moved { @left[export(at, 0).id] = half(20) }
+    if not is_moved { @left[export(at, 0).id] = left_at(half(20)) }
   }
 
   reports
@@ -476,7 +476,7 @@ test "space that's reserved and then given back doesn't stay in the quota" {
       run.convert_to(at, read => [OpenFile { ..flac(at, half(read)), allocated: 15 * megabyte }])
     expect reports.all(text => text.starts_with("FITS") or text.starts_with("CAN'T TELL"))
     expect reports[5..].all(text => text.starts_with("FITS") and needs(45, text))
-    run.left[flac(at, 0).id] = half(20)
+    run.left[flac(at, 0).id] = left_at(half(20))
   }
 }
 
@@ -490,7 +490,7 @@ test "a shared export that's closed for now has the space that it was left with"
     })
   }
 
-  run.left[appended(0).id] = left * megabyte
+  run.left[appended(0).id] = left_at(left * megabyte)
   expect run.forecast([]).job.ceilings().map(ceiling => ceiling.demand(:likely))
     == [free * megabyte, quota * megabyte]
 }

@@ -1,81 +1,111 @@
 // Notices when outputs are closed, and remembers those that may be incomplete.
-import ./fit { Doubt, Job }
-import ./snapshot { FileId, OpenFile }
+import ./fit { Bytes, Doubt, Job }
+import ./snapshot { FileId, Left, OpenFile }
 
-// An output, as the last sample saw it.
+// An output, as a sample saw it.
 pub data Seen {
   file: OpenFile,
-  name: Text,        // its latest path, which it keeps if it's deleted while it's open
-  is_at_risk: Bool,  // It would be in doubt if it were closed now.
+  name: Text,  // its latest path, which it keeps if it's deleted while it's open
+  is_log: Bool,
+  is_at_risk: Bool,    // It would be in doubt if it were closed now, however it was left.
+  size_limit: Bytes?,  // the tighter of its writers' and its drive's
+}
+
+// What's found at the path of a file that was seen deleted is another file.
+fn Seen.is_out_of_room(self, found: Left?) -> Bool {
+  claim result == had_no_room(self, found)
+
+  left = if @file.is_deleted { none } else { found }
+  (size, free) = (left?.size else @file.size, left?.free else @file.file_system.free)
+  not @is_log and (free == 0 or (@size_limit is some(limit) and size >= limit))
+}
+
+// An output that's in doubt.
+pub data Suspect { name: Text, was_warned_of: Bool }
+
+pub fn Seen.suspect(self) -> Suspect { Suspect { name: @name, was_warned_of: @is_at_risk } }
+
+fn Suspect.doubt(self) -> Doubt {
+  if @was_warned_of { :closed_after_warning(@name) } else { :left_without_room(@name) }
 }
 
 pub type Closings {
   pub readonly open: Map<FileId, Seen> = Map(),
-  pub readonly in_doubt: Set<Text> = Set(),  // by name, in order of closing
+  pub readonly in_doubt: Set<Suspect> = Set(),  // in order of closing
 }
 
 pub fn Closings.new() -> Closings { Closings {} }
 
+// Takes the open outputs as this sample alone shows them, and what was found of those just closed.
 // With no input open, a sample shows nothing of where an output was heading. So it can put one at
 // risk, but `can_clear` is false.
 pub fn Closings.observe(
   edit self,
-  outputs: Map<FileId, OpenFile>,
-  at_risk: Set<FileId>,
+  outputs: Map<FileId, Seen>,
+  left: Map<FileId, Left>,
   has_new_input: Bool,
   can_clear: Bool,
 ) {
-  claim every name: Text {
-    @in_doubt.has(name)
-      == (not is_open_at(name, outputs)
-        and ((old @in_doubt).has(name) or any id, before in old @open {
-          before.name == name
-            and before.is_at_risk
-            and not (outputs.get(id) is some(file) and is_same(before.file, file, has_new_input))
+  claim every suspect: Suspect {
+    @in_doubt.has(suspect)
+      == (not is_open_at(suspect.name, outputs)
+        and ((old @in_doubt).has(suspect) or any id, before in old @open {
+          before.suspect() == suspect
+            and (before.is_at_risk or had_no_room(before, left.get(id)))
+            and not (outputs.get(id) is some(now) and is_same(before.file, now.file, has_new_input))
         }))
   }
 
-  claim every id, file in outputs {
+  claim every id, now in outputs {
     @open.get(id) is some(seen)
-      and seen.file == file
+      and (seen.file, seen.is_log, seen.size_limit) == (now.file, now.is_log, now.size_limit)
       and seen.is_at_risk
-        == (at_risk.has(id)
+        == (now.is_at_risk
           or (not can_clear
             and (old @open).get(id) is some(before)
             and before.is_at_risk
-            and is_same(before.file, file, has_new_input)))
-      and if file.has_path { seen.name == file.name }
+            and is_same(before.file, now.file, has_new_input)))
+      and if now.file.has_path { seen.name == now.name }
   }
 
   closed = @open.filter((id, before) => {
-    not (outputs.get(id) is some(file) and is_same(before.file, file, has_new_input))
+    not (outputs.get(id) is some(now) and is_same(before.file, now.file, has_new_input))
   })
 
-  for _, before in closed {
-    invariant every name: Text {
-      @in_doubt.has(name)
-        == ((old @in_doubt).has(name)
-          or any id, done in closed { done.name == name and done.is_at_risk and not _rest.has(id) })
+  for id, before in closed {
+    invariant every suspect: Suspect {
+      @in_doubt.has(suspect)
+        == ((old @in_doubt).has(suspect) or any other, done in closed {
+          done.suspect() == suspect
+            and (done.is_at_risk or had_no_room(done, left.get(other)))
+            and not _rest.has(other)
+        })
     }
 
-    if before.is_at_risk { @in_doubt.add(before.name) }
+    if before.is_at_risk or before.is_out_of_room(left.get(id)) { @in_doubt.add(before.suspect()) }
   }
 
-  paths = Set.of(outputs.filter_map((_, file) => if file.has_path { file.name } else { none }))
-  @in_doubt.retain(name => not paths.has(name))
+  paths = Set.of(outputs.filter_map((_, now) => if now.file.has_path { now.name } else { none }))
+  @in_doubt.retain(suspect => not paths.has(suspect.name))
 
-  var now = Map<FileId, Seen>()
-  for id, file in outputs {
-    var seen = Seen { file, name: file.name, is_at_risk: at_risk.has(id) }
+  var open = Map<FileId, Seen>()
+  for id, now in outputs {
+    var seen = copy now
     if not closed.has(id) and @open.get(id) is some(before) {
-      if not file.has_path { seen.name = before.name }
+      if not now.file.has_path { seen.name = before.name }
       if not can_clear and before.is_at_risk { seen.is_at_risk = true }
     }
 
-    now[id] = seen
+    open[id] = seen
   }
 
-  @open = now
+  @open = open
+}
+
+pub fn Closings.doubts(self) -> List<Doubt> {
+  claim result.size == @in_doubt.size
+
+  @in_doubt.map(suspect => suspect.doubt())
 }
 
 // Puts the outputs that are in doubt before the job's other doubts. One that's still at risk rules
@@ -87,7 +117,7 @@ pub fn Closings.add_doubts(self, edit job: Job, can_clear: Bool) {
     not job.doubts.is_empty() or job.verdict() is not :fits
   }
 
-  job.doubts = @in_doubt.map(name => Doubt.closed_after_warning(name)) + job.doubts
+  job.doubts = @doubts() + job.doubts
   if not can_clear and @open.any((_, seen) => seen.is_at_risk) and job.verdict() is :fits {
     job.doubts.push(:no_input)
   }
@@ -100,6 +130,19 @@ pub fn is_same(before: OpenFile, file: OpenFile, has_new_input: Bool) -> Bool {
   file.size >= before.size and (file.name == before.name or has_carried_on)
 }
 
-spec fn is_open_at(path: Text, outputs: Map<FileId, OpenFile>) -> Bool {
-  any _, file in outputs { file.has_path and file.name == path }
+spec fn is_open_at(path: Text, outputs: Map<FileId, Seen>) -> Bool {
+  any _, seen in outputs { seen.file.has_path and seen.name == path }
+}
+
+// An export is at or past its limit, or its drive is full: as it was found, or else as last seen.
+pub spec fn had_no_room(seen: Seen, found: Left?) -> Bool {
+  if seen.is_log { return false }
+  was_full = seen.file.file_system.free == 0
+  if not seen.file.is_deleted and found is some(left) {
+    return (seen.size_limit is some(limit) and left.size >= limit)
+      or left.free == 0
+      or (left.free is none and was_full)
+  }
+
+  (seen.size_limit is some(limit) and seen.file.size >= limit) or was_full
 }

@@ -111,6 +111,7 @@ fn whole_blocks(bytes: i128, block_size: BlockSize) -> i128 {
 // A reason that the estimate may leave something out.
 pub type Doubt =
   | closed_after_warning(Text)  // an output that may be incomplete
+  | left_without_room(Text)     // another
   | unwatched(Int)              // a process
   | several_inputs
   | no_input

@@ -198,7 +198,7 @@ fn Inputs.check_closed(edit self, on_disk: [NamedFile]) {
   }
 }
 
-fn Inputs.progress(self) -> Progress {
+pub fn Inputs.progress(self) -> Progress {
   claim if succeeds {
     result.position == @total_read() and result.position + result.remaining == @total_size()
   }

@@ -1,7 +1,7 @@
 // Keeps the space that each output counts at toward the quota, once it's closed.
 import ./closings { Seen }
 import ./fit { Bytes }
-import ./snapshot { FileId, OpenFile }
+import ./snapshot { FileId, Left, OpenFile }
 
 pub data Entry {
   file_system: Int,
@@ -29,11 +29,11 @@ pub fn Ledger.record(edit self, file: OpenFile, heading_for: i128?) {
   }
 }
 
-// Takes the outputs of the sample before, and the space that those now closed were left with.
-pub fn Ledger.settle(edit self, were_open: Map<FileId, Seen>, left: Map<FileId, Bytes>) {
+// Takes the outputs of the sample before, and what was found of those now closed.
+pub fn Ledger.settle(edit self, were_open: Map<FileId, Seen>, left: Map<FileId, Left>) {
   claim every id, seen in were_open {
-    if not seen.file.is_deleted and left.get(id) is some(space) {
-      @counts(id, seen.file.file_system.id, space)
+    if not seen.file.is_deleted and left.get(id) is some(found) {
+      @counts(id, seen.file.file_system.id, found.allocated)
     }
   }
 
@@ -42,7 +42,7 @@ pub fn Ledger.settle(edit self, were_open: Map<FileId, Seen>, left: Map<FileId, 
   }
 
   for id, seen in were_open {
-    if not seen.file.is_deleted and left.get(id) is some(allocated) {
+    if not seen.file.is_deleted and left.get(id) is some(Left { allocated, .. }) {
       @entries[id] = Entry { file_system: seen.file.file_system.id, allocated }
     }
   }

@@ -165,7 +165,7 @@ fn look(
   }
 
   var snapshot = try seen
-  snapshot.left = probe.space_of(watch.newly_closed(snapshot))
+  snapshot.left = probe.find_closed(watch.newly_closed(snapshot))
   snapshot
 }
 
@@ -249,6 +249,14 @@ fn follow(converter: Converter, options: Options) -> Verdict {
       lift_warning(all_clear, verdict)
       return verdict
     }
+  }
+
+  // A warning stands, but an output that's in doubt takes the place of any other verdict.
+  in_doubt = watch.finish(probe.find_closed(watch.newly_closed(Snapshot { files: [], memory: 0 })))
+  if verdict is :fits | :cannot_tell and in_doubt is some(forecast) {
+    gist = report.gist(forecast)
+    if not (printed is some(last) and last.has_told(gist)) { announce(forecast, gist.verdict) }
+    verdict = :cannot_tell
   }
 
   lift_warning(all_clear, verdict)

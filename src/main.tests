@@ -698,6 +698,13 @@ test "a quiet watch prints only what's wrong, and ends when and as a plain one b
     kept = kept_when_quiet(reports(plain), has_stopped: true)
     if code == 0 and not kept.is_empty() {
       expect reports(quiet)[..kept.size] == kept and headings(quiet)[kept.size..] == ["FITS"]
+    } else if code == 4
+        and headlines(plain).last_items(2) is [doubt, ending]
+        and doubt.ends_with(", and may be incomplete")
+        and ending.starts_with("sox has ended") {
+      earlier = kept[..kept.size - 1]
+      expect reports(quiet)[..earlier.size] == earlier
+      expect headlines(quiet)[earlier.size..] == [doubt, ending]
     } else {
       expect reports(quiet) == kept
     }

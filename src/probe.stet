@@ -6,7 +6,7 @@ import unix { Metadata }
 import ./fit { BlockSize, Bytes }
 import ./inputs
 import ./procfs { Descriptor, Mount, Status }
-import ./snapshot { FileId, FileSystem, NamedFile, OpenFile, Snapshot }
+import ./snapshot { FileId, FileSystem, Left, NamedFile, OpenFile, Snapshot }
 
 pub type Pid = Int where it >= 1, "has to be a process ID"
 
@@ -29,17 +29,22 @@ pub fn identify(path: Path) -> NamedFile {
   NamedFile { id: id_of(metadata), name: path.display(), size }
 }
 
-// The space of each of these files that's still at the path given for it.
-pub fn space_of(files: Map<FileId, Text>) -> Map<FileId, Bytes> {
-  Map.of_pairs(files.filter_map((id, name) => (id, try space_at(name, id))))
+// Each of these files that's still at the path given for it.
+pub fn find_closed(files: Map<FileId, Text>) -> Map<FileId, Left> {
+  Map.of_pairs(files.filter_map((id, name) => (id, try left_at(name, id))))
 }
 
 // A path that can't be examined shows no more than one that's gone.
-fn space_at(name: Str, id: FileId) -> Bytes? {
+fn left_at(name: Str, id: FileId) -> Left? {
   root: Path = "/"
   path = (try root.inside(try name.strip_prefix("/"))).any_links()
   metadata = try (file_details.metadata(path, follow: true) catch _ { none })
-  if id_of(metadata) == id { allocated_to(metadata) } else { none }
+  if id_of(metadata) != id { return none }
+  Left {
+    size: try Bytes.of(metadata.size),
+    allocated: try allocated_to(metadata),
+    free: free_space(path) catch _ { none },
+  }
 }
 
 // Returns none once the last thread has ended. If the thread that it's looking through ends, it

@@ -71,10 +71,12 @@ test "a snapshot has what each named path leads to, if that's still a file" {
 
 test "a closed output is measured only if that very file can be found at its path" {
   id = identify("/proc/42/fd/1").id
-  expect space_of(Map.of_pairs([(id, "/proc/42/fd/1")])).get(id) == 10 * 512
+  Fs.free_bytes = 4096
+  expect find_closed(Map.of_pairs([(id, "/proc/42/fd/1")])).get(id)
+    == Left { size: 5000, allocated: 10 * 512, free: 4096 }
   Fs.denied.push("/locked")
   name = each("/proc/42/fd/2", "/proc/42/fd/9", "/gone", "/locked/a", "a file on descriptor 1")
-  expect space_of(Map.of_pairs([(id, copy name)])).is_empty()
+  expect find_closed(Map.of_pairs([(id, copy name)])).is_empty()
 }
 
 test "only a file can be named" {

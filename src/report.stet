@@ -86,6 +86,11 @@ pub fn Gist.breaks_silence(self, printed: Gist?, is_last: Bool) -> Bool {
     or (@is_already_past and not earlier.is_already_past)
 }
 
+// Whether this report has given that one's verdict, and all of its unknowns.
+pub fn Gist.has_told(self, later: Gist) -> Bool {
+  @verdict == later.verdict and Set.of(@unknowns).has_all(Set.of(later.unknowns))
+}
+
 spec fn Gist.covers(self, later: Gist) -> Bool {
   (@verdict, @first_ceiling) == (later.verdict, later.first_ceiling)
     and if later.is_already_past { @is_already_past }
@@ -189,6 +194,7 @@ fn unknowns(forecast: Forecast) -> List<Text> {
 fn explained(doubt: Doubt) -> Text {
   match doubt {
     :closed_after_warning(name) => "{name} was closed after a warning, and may be incomplete"
+    :left_without_room(name) => "{name} was left with no room to grow, and may be incomplete"
     :unwatched(process) => "process {process} can't be watched"
     :several_inputs => "several inputs are open at once"
     :no_input => "no input file is open"

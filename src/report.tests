@@ -535,7 +535,7 @@ fn threatened(job: fit.Job, left_of_open_input: Int) -> List<Text> {
 // Each sample reads a block of the input, which is in two parts, and adds one to each output. New
 // outputs go to the two drives in turn, and there's a log on the first. Nothing is renamed just as
 // the input changes, since that could as well be a new file.
-test "just the outputs that were closed under a warning are in doubt, and they rule out FITS" (
+test "just the outputs closed under a warning or at a limit are in doubt, and they rule out FITS" (
   stints: Stints,
   rooms: Rooms,
   is_named: Bool,
@@ -552,7 +552,9 @@ test "just the outputs that were closed under a warning are in doubt, and they r
     drive(1, blocks(rooms.first_drive) else megabyte),
     drive(2, blocks(rooms.second_drive) else megabyte),
   ]
-  var open = Map<Name, OpenFile>(), in_doubt = List<Text>(), at_risk = List<Text>(), read = 0
+  var open = Map<Name, OpenFile>(), in_doubt = List<(Name, Text)>(), read = 0
+  var at_risk = List<Text>(), at_limit = Set<Name>()
+  limits = [rooms.process, rooms.largest].filter_map(room => blocks(room))
   for number, stint in stints {
     var closed: Name? = none
     match stint.act {
@@ -569,20 +571,26 @@ test "just the outputs that were closed under a warning are in doubt, and they r
       }
     }
 
-    if closed is some(name) and at_risk.has(name.name) { in_doubt.push(name.name) }
-    for name, _ in open { in_doubt.retain(path => path != name.name) }
+    if closed is some(name) and at_risk.has(name.name) {
+      in_doubt.push((name, closed_early(name.name)))
+    } else if closed is some(name) and at_limit.has(name) {
+      in_doubt.push((name, "{name} was left with no room to grow, and may be incomplete"))
+    }
+
+    in_doubt.retain(((name, _)) => not open.has(name))
     for _ in 0..stint.samples {
       var input = parts[if read < 20_000 { 0 } else { 1 }]
       input.descriptor.offset = if read < 20_000 { read } else { read - 20_000 }
       var files: List<OpenFile> = [input] + open.values()
       if read < log_closed_at * 1000 { files.push(writing(2, "log", read, drives[0])) }
       forecast = watch.observe(Snapshot { files: limited(files, blocks(rooms.process)), memory: 0 })
-      reasons = in_doubt.map(path => closed_early(path))
+      reasons = in_doubt.map(((_, reason)) => reason)
       expect unknowns(forecast).first_items(reasons.size) == reasons
-      expect report(forecast).count(" was closed ") == reasons.size
+      expect report(forecast).count(" may be incomplete") == reasons.size
       if reasons.size > 0 { expect not report(forecast).starts_with("FITS") }
 
       at_risk = threatened(forecast.job, input.size - input.descriptor.offset)
+      at_limit = Set.of(open.keys().filter(name => limits.any(limit => open[name].size >= limit)))
       read += 1000
       for _, edit file in open {
         file = writing(file.number, file.name, file.size + 1000, file.file_system)

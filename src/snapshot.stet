@@ -30,6 +30,9 @@ pub data OpenFile {
   descendant: Int? = none,    // that process's ID, unless it's the one that the user named
 }
 
+// A closed output, as it was found at its path.
+pub data Left { size: Bytes, allocated: Bytes, free: Bytes? = none }
+
 pub data Snapshot {
   files: List<OpenFile>,
   memory: Bytes,
@@ -37,8 +40,8 @@ pub data Snapshot {
   unwatched: List<Int> = [],      // the processes of a batch that couldn't be read
   free: Map<Int, Bytes> = Map(),  // by ID, on each file system that a batch has written to
 
-  // The space of each output that has just been closed, if it's still where it was last seen.
-  left: Map<FileId, Bytes> = Map(),
+  // Each output that has just been closed, if it's still where it was last seen.
+  left: Map<FileId, Left> = Map(),
 }
 
 pub fn OpenFile.is_writable(self) -> Bool { @descriptor.access is :writing | :both }

@@ -1,11 +1,11 @@
 // Turns a series of snapshots into forecasts: tells inputs from outputs, keeps a trend for each
 // output, and puts the outputs on their file systems.
 import ./batch { Batch, Plan }
-import ./closings { Closings }
+import ./closings { Closings, Seen }
 import ./fit { Bytes, Doubt, Drive, Growth, Job, Output, tighter }
 import ./inputs { Inputs, Progress }
 import ./ledger { Ledger }
-import ./snapshot { FileId, FileSystem, NamedFile, OpenFile, Snapshot }
+import ./snapshot { FileId, FileSystem, Left, NamedFile, OpenFile, Snapshot }
 import ./trend { Estimate, Outlook, Pattern, Sample, Trend }
 
 const standard_output = 1
@@ -177,18 +177,19 @@ pub fn Watch.observe(edit self, snapshot: Snapshot) -> Forecast {
     }
   }
 
-  // If it's then gone or smaller, it's in doubt until its path is open for writing again.
+  // If it's then gone or smaller, it's in doubt until its path is open for writing again. So is an
+  // export that was left with no room.
   claim if succeeds {
     every id, seen in (old @closings).open {
-      if seen.is_at_risk and is_gone(id, seen.file.size, snapshot) {
-        @closings.in_doubt.has(seen.name) or is_written_at(seen.name, snapshot)
+      if is_suspect(seen, snapshot.left.get(id)) and is_gone(id, seen.file.size, snapshot) {
+        @closings.in_doubt.has(seen.suspect()) or is_written_at(seen.name, snapshot)
       }
     }
   }
 
   claim if succeeds {
-    every name in (old @closings).in_doubt {
-      @closings.in_doubt.has(name) or is_written_at(name, snapshot)
+    every suspect in (old @closings).in_doubt {
+      @closings.in_doubt.has(suspect) or is_written_at(suspect.name, snapshot)
     }
   }
 
@@ -203,7 +204,7 @@ pub fn Watch.observe(edit self, snapshot: Snapshot) -> Forecast {
     every id, before in (old @closings).open {
       if before.is_at_risk {
         (@closings.open.get(id) is some(seen) and seen.is_at_risk)
-          or @closings.in_doubt.has(before.name)
+          or @closings.in_doubt.has(before.suspect())
           or is_written_at(before.name, snapshot)
       }
     }
@@ -220,8 +221,8 @@ pub fn Watch.observe(edit self, snapshot: Snapshot) -> Forecast {
     every id, seen in (old @closings).open {
       if is_closed(id, snapshot)
           and not seen.file.is_deleted
-          and snapshot.left.get(id) is some(space) {
-        @ledger.counts(id, seen.file.file_system.id, space)
+          and snapshot.left.get(id) is some(found) {
+        @ledger.counts(id, seen.file.file_system.id, found.allocated)
       }
     }
   }
@@ -275,7 +276,7 @@ pub fn Watch.observe(edit self, snapshot: Snapshot) -> Forecast {
   var forecast = @forecast(snapshot, progress, outputs.values(), logs, plan)
   @record(outputs.values(), forecast, has_new_input)
   can_clear = progress.stage is :reading and not plan.is_parallel
-  @closings.observe(outputs, at_risk(forecast, outputs.keys(), logs), has_new_input, can_clear)
+  @closings.observe(as_seen(outputs, forecast, logs), snapshot.left, has_new_input, can_clear)
   spec open_only = forecast.job
   @closings.add_doubts(edit forecast.job, can_clear)
   prove every output in open_only.outputs {
@@ -288,6 +289,28 @@ pub fn Watch.observe(edit self, snapshot: Snapshot) -> Forecast {
   }
 
   forecast
+}
+
+// The converter has ended, which closes all of its outputs. Takes what was found of them, and
+// returns a last forecast, of nothing but the outputs in doubt, if there are any.
+pub fn Watch.finish(edit self, left: Map<FileId, Left>) -> Forecast? {
+  claim if succeeds {
+    (result is none)
+      == ((old @closings).in_doubt.is_empty()
+        and every id, seen in (old @closings).open { not is_suspect(seen, left.get(id)) })
+  }
+
+  claim if succeeds and result is some(forecast) { not forecast.job.doubts.is_empty() }
+
+  @closings.observe(Map(), left, has_new_input: false, can_clear: false)
+  if @closings.in_doubt.is_empty() { return none }
+  Forecast {
+    progress: @inputs.progress(),
+    projections: [],
+    job: Job { outputs: [], drives: [], doubts: @closings.doubts() },
+    plan: Plan {},
+    file_systems: proof_only(List<Int>()),
+  }
 }
 
 fn Watch.forecast(
@@ -725,23 +748,29 @@ fn as_it_stands(file: OpenFile, drive: Size) -> Projection {
   }
 }
 
-// The outputs that would be in doubt if they were closed now. `ids` are the open ones, which
-// come first in the job.
-fn at_risk(forecast: Forecast, ids: [FileId], logs: Set<FileId>) -> Set<FileId> {
-  require ids.size <= forecast.job.outputs.size
-  claim every at, id in ids {
-    if fit.is_stopped_within(forecast.job, forecast.job.outputs[at], forecast.progress.left_open) {
-      result.has(id) or logs.has(id)
+// What this sample shows of the open outputs, which come first in the job.
+fn as_seen(
+  outputs: Map<FileId, OpenFile>,
+  forecast: Forecast,
+  logs: Set<FileId>,
+) -> Map<FileId, Seen> {
+  require outputs.size <= forecast.job.outputs.size
+
+  job = forecast.job
+  is_stopped = job.stopped_within(forecast.progress.left_open)
+  var seen = Map<FileId, Seen>()
+  for at, id in outputs.keys() {
+    (file, output, is_log) = (outputs[id], job.outputs[at], logs.has(id))
+    seen[id] = Seen {
+      file,
+      name: file.name,
+      is_log,
+      is_at_risk: is_stopped[at] and not is_log,
+      size_limit: tighter(output.process_limit, job.drives[output.drive].file_limit),
     }
   }
 
-  var found = Set<FileId>()
-  is_stopped = forecast.job.stopped_within(forecast.progress.left_open)
-  for at, id in ids {
-    if is_stopped[at] and not logs.has(id) { found.add(id) }
-  }
-
-  found
+  seen
 }
 
 fn doubts(
@@ -939,6 +968,10 @@ spec fn is_gone(id: FileId, size: Bytes, snapshot: Snapshot) -> Bool {
   every file in snapshot.files {
     if file.id == id and file.is_writable() { file.size < size }
   }
+}
+
+spec fn is_suspect(seen: Seen, found: Left?) -> Bool {
+  seen.is_at_risk or closings.had_no_room(seen, found)
 }
 
 spec fn is_written_at(path: Text, snapshot: Snapshot) -> Bool {

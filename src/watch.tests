@@ -1,6 +1,6 @@
 import ./fit { Verdict }
 import ./procfs
-import ./samples { drive, held_by, limited, megabyte, named, reading, writing }
+import ./samples { drive, held_by, left_at, limited, megabyte, named, reading, writing }
 
 // Watches the first half of a 100 MB input, given the other files that are open at each offset.
 fn halfway(stated: Stated = Stated {}, others: fn(Int) -> List<OpenFile>) -> Forecast {
@@ -369,7 +369,7 @@ test "an output that was seen deleted doesn't count, whatever is then found at i
   var watch = Watch.new()
   file = writing(4, "a", 1000, roomy)
   for seen in [file, unlinked(1000)] { _ = watch.observe(Snapshot { files: [seen], memory: 0 }) }
-  left: Map<FileId, Bytes> = Map.of_pairs([(file.id, 2000)])
+  left = Map.of_pairs([(file.id, left_at(2000))])
   job = watch.observe(Snapshot { files: [writing(5, "b", 0, roomy)], memory: 0, left }).job
   expect job.drives[0].finished == 0
 }
@@ -486,7 +486,7 @@ fn doubted(samples: [List<OpenFile>]) -> List<Text> {
     _ = watch.observe(Snapshot { files: limited(files, 100), memory: 0 })
   }
 
-  watch.closings.in_doubt.keys()
+  watch.closings.in_doubt.map(suspect => copy suspect.name)
 }
 
 fn unlinked(size: Bytes) -> OpenFile {
