@@ -7,9 +7,10 @@ import os
 import sys
 
 sys.dont_write_bytecode = True
-from helpers import BATCH, LIMIT, run_tests, watch_steps
+from helpers import BATCH, LIMIT, check_none_fits, run_tests, typical_point, watch_steps
 
 NO_ROOM = " was left with no room to grow, and may be incomplete\n"
+CLOSED = " was closed after a warning, and may be incomplete\n"
 ENDED = " has ended. The last forecast was: "
 
 
@@ -46,6 +47,31 @@ def test_a_converter_dies_with_its_export_open():
         assert report.startswith("CAN'T TELL: /a.out" + NO_ROOM), report
         assert closing.endswith(ENDED + "CAN'T TELL\n"), closing
         assert (earlier == []) if options else any(it.startswith("FITS") for it in earlier), earlier
+
+
+LIMITED = f"({LIMIT}; convert $reel.wav out.tmp)"
+MOVE = "mv out.tmp $reel.flac; sleep 0.15"
+
+
+def test_the_next_reel_has_the_path_of_one_that_failed():
+    *reports, closing = watch_steps(f"{LIMITED}; {MOVE}", 4, *BATCH, sizes=(60, 20, 20, 20))
+    first = next(report for report in reports if not report.startswith("CAN'T TELL"))
+    assert 24 < typical_point([first]) < 27 and "a.wav\n  input" in first, first
+    check_none_fits(reports)
+    later = reports[next(at for at, report in enumerate(reports) if CLOSED in report) :]
+    assert all("/out.tmp" + CLOSED in report for report in later), reports
+    for reels_to_come in ("2 inputs", "1 input"):
+        assert any("output   /out.tmp" in it and reels_to_come in it for it in later), reports
+    assert closing == f"bash{ENDED}CAN'T TELL\n", closing
+
+
+def test_the_reel_that_failed_is_tried_again():
+    body = f"[ $reel = a ] && {LIMITED}; sleep 0.15; convert $reel.wav out.tmp; {MOVE}"
+    *reports, closing = watch_steps(body, 0, *BATCH, sizes=(60, 20, 20, 20))
+    lifted = next(report for report in reports if report.startswith("FITS"))
+    assert "to come  3 inputs" in lifted, reports
+    assert any(CLOSED in report for report in reports[: reports.index(lifted)]), reports
+    assert closing == f"bash{ENDED}FITS\n", closing
 
 
 run_tests(globals())
