@@ -1,7 +1,7 @@
 // The ticket's cases, from samples to reports. Unless a test says otherwise, the batch is a.wav to
 // d.wav, of 20 MB each, and each is converted to a .flac of half its size.
 import ./report
-import ./samples { drive, left_at, limited, megabyte, named, reading, writing }
+import ./samples { drive, held_by, left_at, limited, megabyte, named, reading, writing }
 import ./snapshot { Left, Snapshot }
 import ./watch { Forecast, Stated, Watch }
 
@@ -740,6 +740,68 @@ test "after the first reel, no output of any reel is left out of the need, or is
 }
 
 type Slot = Int where 0 <= it <= 3
+
+// What becomes of the file that's at a path, when a conversion begins there.
+type Reuse = moved | emptied | overwritten
+
+// One process's try at a reel of 8 MB. One that's cut short dies halfway, at its limit.
+data Attempt { reel: Slot, is_spare_path: Bool, reuse: Reuse, gap: Gap, is_cut_short: Bool }
+type Attempts = List<Attempt> where it.size <= 8
+
+fn Attempt.path(self) -> Str {
+  if @is_spare_path { "spare.tmp" } else { "out.tmp" }
+}
+
+// Takes the file that's at its path, and returns each of its exports in turn.
+fn Attempt.exports(self, process: Int, there: OpenFile?) -> List<OpenFile> {
+  inode = (if @reuse is :moved { none } else { there?.id.inode }) else (100 + process)
+  kept = (if @reuse is :overwritten { there?.size } else { none }) else 0
+  size_limit: Bytes? = if @is_cut_short { 2 * megabyte } else { none }
+  List.filled_by(if @is_cut_short { 5 } else { 9 }, read => {
+    size = max(half(read), kept)
+    file = held_by(process, 4, writing(inode, @path(), half(read), roomy))
+    OpenFile { ..file, size, allocated: size, size_limit }
+  })
+}
+
+fn is_doubted(path: Str, text: Str) -> Bool {
+  text.lines().any(line => line.contains(" {path} was ") and line.ends_with(" may be incomplete"))
+}
+
+test "an export that's cut short stays in doubt until its own reel is converted to its path again" (
+  attempts: Attempts,
+) {
+  var run = Loop.new(Stated {}, [8, 8, 8, 8])
+  var files = Map<Text, OpenFile>(), failed = Set<(Text, Int)>()
+  for process, attempt in attempts {
+    exports = attempt.exports(process, files.get(attempt.path()))
+    var samples: List<List<OpenFile>> = match attempt.gap {
+      :nothing_open => [[]]
+      :input_first => [[run.reel(attempt.reel, 0)]]
+      :export_first => [[exports[0]]]
+      :none_seen | :export_last => []
+    }
+
+    for read, export in exports { samples.push([run.reel(attempt.reel, read), export]) }
+    files[attempt.path()] = exports[exports.size - 1]
+    if attempt.gap is :export_last { samples.push([exports[exports.size - 1]]) }
+    this: (Text, Int) = (attempt.path(), attempt.reel)
+    for open in samples {
+      if open.size == 2 { _ = failed.swap_remove(this) }
+      text = run.look(open)
+      for path in ["out.tmp", "spare.tmp"] {
+        expect is_doubted(path, text) == failed.any(each => each.0 == path)
+      }
+
+      if failed.size > 0 { expect not text.starts_with("FITS") }
+    }
+
+    if attempt.is_cut_short { failed.add(this) }
+  }
+
+  expect (run.watch.finish(Map()) is none) == failed.is_empty()
+}
+
 data Held { number: Slot, inode: Slot, name: Slot, size: u8, process: Slot?, is_appending: Bool }
 data Chaos { inputs: List<(Slot, u8)>, outputs: List<Held>, repeats: Slot }
 
