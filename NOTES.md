@@ -1,7 +1,10 @@
 # Notes
 
 ## Open questions
-None.
+- **Does a retry end a doubt if its reel isn't open?** In a loop that copies each reel to a .pcm and
+  converts that, a second try at d.flac looks just like the export of a reel that was too brief to
+  sample, or of one that's about to be opened. I keep rule 20, so the doubt only ends in a sample
+  that has that reel open, and no other. Such a loop ends with CAN'T TELL even if its retry worked.
 
 ## Rules that must always hold
 1. I'm told that a job fits only when the high end of its estimate clears every ceiling.
@@ -30,6 +33,7 @@ None.
 17. Unless I interrupt it, a quiet watch that prints nothing exits with 0.
 18. `--quiet` never changes a verdict, the exit code, or when the watch stops.
 19. A finished conversion never gets exit code 0 while an output is in doubt.
+20. One reel's export never ends the doubt about another's, unless it's shared.
 
 ## Other rules
 - An output has an estimate once it has been seen to grow at five points in the input, and the part
@@ -105,7 +109,10 @@ With `--batch`:
 - An export's kind goes by the first name that it's seen with, and the extension's case matters. One
   that turns out to be shared or a log is taken out of its kind.
 - An export that's never seen with an input counts toward the input that was open before it. One
-  that's emptied for the next input is a new export, and isn't shared.
+  that's emptied for the next input is a new export, and isn't shared. So is one whose offset has
+  gone back, if it was found closed in between or is in another process.
+- An export that was only seen while several inputs were open is no reel's, so a doubt about it
+  ends only if its path becomes a shared export. A path is named once for all that failed there.
 - An export that's open while no input is, and has something in it, is the last reel's if that reel
   lacks its kind. Those samples can't say FITS, and the unknown is `no input file is open`.
 - A kind's five points and its hundredth are added up over its inputs, and each input counts once.

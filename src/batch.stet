@@ -51,11 +51,17 @@ fn Export.as_example(self, is_open: Bool) -> Example? {
   }
 }
 
-// A file that's emptied for each input is a new export each time. One that's begun again for the
-// same input isn't.
-fn Export.is_still(self, file: OpenFile, place: Place, open: FileId?) -> Bool {
-  is_begun_again = file.name == @file.name and not @is_shared and (@input is none or @input == open)
-  is_begun_again or closings.is_same(@file, file, has_new_input: place.input != @place.input)
+// A file that's emptied or overwritten for each input is a new export each time. One that's begun
+// again for the same input isn't.
+fn Export.is_still(self, file: OpenFile, place: Place, open: FileId?, sample: Int) -> Bool {
+  if file.name == @file.name {
+    if @is_shared { return file.size >= @file.size }
+    if @input is none or @input == open { return true }
+  }
+
+  was_closed = @example.sample < sample - 1
+  if was_closed and file.write_offset() < @file.write_offset() { return false }
+  closings.is_same(@file, file, has_new_input: place.input != @place.input)
 }
 
 pub type Batch {
@@ -118,7 +124,7 @@ pub fn Batch.observe(
           and (not export.is_shared or (old self).may_be_shared(seen, sources)))
     }
 
-    if @exports.get(id) is some(known) and not known.is_still(file, place, open) {
+    if @exports.get(id) is some(known) and not known.is_still(file, place, open, @samples) {
       if known.as_example(is_open: false) is some(example) { @replaced.push(example) }
       _ = @exports.swap_remove(id)
     }

@@ -136,6 +136,45 @@ test "neither a pause nor a second input clears an export that was heading for a
   expect run.convert(1).all(text => text.starts_with("CAN'T TELL: a.flac was closed after a"))
 }
 
+// A batch in which a.wav's export has died at its limit.
+fn after_a_failure(export: fn(Bytes) -> OpenFile) -> Loop {
+  var run = Loop.new()
+  for read in 0..=10 {
+    _ = run.look([run.reel(0, read)] + limited([export(half(read))], half(10)))
+  }
+
+  expect run.look([]).contains(" was closed after a warning")
+  run
+}
+
+test "a shared export ends the doubt about an earlier reel's part of it" {
+  var run = after_a_failure(size => appended(size))
+  expect run
+    .convert_to(1, read => [appended(half(10 + read))])
+    .all(text => not text.contains(" may be incomplete"))
+}
+
+test "a path that's open with several reels, or with none, could be anyone's, and ends no doubt" {
+  var run = after_a_failure(size => flac(0, size))
+  reels: List<OpenFile> = each([], [run.reel(0, 1), run.reel(1, 1)])
+  expect run.look(reels + [flac(0, half(1))]).contains("a.flac was closed after a warning")
+  expect not run.look([run.reel(0, 2), flac(0, half(2))]).contains(" may be incomplete")
+}
+
+test "a path is named once, however many reels have failed there" {
+  var run = after_a_failure(size => flac(0, size))
+  _ = run.convert_to(1, read => limited([flac(0, half(min(read, 10)))], half(8)))
+  expect run.look([]).count("a.flac was closed after a warning") == 1
+}
+
+test "a file that one process opens and overwrites for each reel isn't shared" {
+  var run = Loop.new(Stated { drive_limit: 15 * megabyte })
+  _ = run.convert(0) + run.pause()
+  expect run
+    .convert_to(1, read => [OpenFile { ..flac(0, half(read)), size: half(20) }])[5..]
+    .all(text => text.starts_with("FITS") and to_come(text) == ["2 inputs: 20.0 MB"])
+}
+
 fn lines_of(label: Str, text: Str) -> List<Text> {
   text.lines().filter_map(line => copy (try line.strip_prefix("  {label}  ")))
 }

@@ -9,6 +9,8 @@ pub data Seen {
   is_log: Bool,
   is_at_risk: Bool,    // It would be in doubt if it were closed now, however it was left.
   size_limit: Bytes?,  // the tighter of its writers' and its drive's
+  reel: FileId?,       // in a batch, the input that it counts toward, if that's known
+  is_shared: Bool,     // by all the inputs, as every output is outside a batch
 }
 
 // What's found at the path of a file that was seen deleted is another file.
@@ -21,9 +23,11 @@ fn Seen.is_out_of_room(self, found: Left?) -> Bool {
 }
 
 // An output that's in doubt.
-pub data Suspect { name: Text, was_warned_of: Bool }
+pub data Suspect { name: Text, reel: FileId?, was_warned_of: Bool }
 
-pub fn Seen.suspect(self) -> Suspect { Suspect { name: @name, was_warned_of: @is_at_risk } }
+pub fn Seen.suspect(self) -> Suspect {
+  Suspect { name: @name, reel: @reel, was_warned_of: @is_at_risk }
+}
 
 fn Suspect.doubt(self) -> Doubt {
   if @was_warned_of { :closed_after_warning(@name) } else { :left_without_room(@name) }
@@ -37,8 +41,8 @@ pub type Closings {
 pub fn Closings.new() -> Closings { Closings {} }
 
 // Takes the open outputs as this sample alone shows them, and what was found of those just closed.
-// With no input open, a sample shows nothing of where an output was heading. So it can put one at
-// risk, but `can_clear` is false.
+// With no input open, or several in a batch, a sample shows nothing of where an output was heading,
+// or whose it is. So it can put one at risk, but `can_clear` is false.
 pub fn Closings.observe(
   edit self,
   outputs: Map<FileId, Seen>,
@@ -48,7 +52,7 @@ pub fn Closings.observe(
 ) {
   claim every suspect: Suspect {
     @in_doubt.has(suspect)
-      == (not is_open_at(suspect.name, outputs)
+      == (not is_tried_again(suspect, outputs, can_clear)
         and ((old @in_doubt).has(suspect) or any id, before in old @open {
           before.suspect() == suspect
             and (before.is_at_risk or had_no_room(before, left.get(id)))
@@ -65,6 +69,7 @@ pub fn Closings.observe(
             and (old @open).get(id) is some(before)
             and before.is_at_risk
             and is_same(before.file, now.file, has_new_input)))
+      and (if can_clear { seen.reel == now.reel })
       and if now.file.has_path { seen.name == now.name }
   }
 
@@ -85,8 +90,15 @@ pub fn Closings.observe(
     if before.is_at_risk or before.is_out_of_room(left.get(id)) { @in_doubt.add(before.suspect()) }
   }
 
-  paths = Set.of(outputs.filter_map((_, now) => if now.file.has_path { now.name } else { none }))
-  @in_doubt.retain(suspect => not paths.has(suspect.name))
+  var shared_paths = Set<Text>(), reel_paths = Set<(Text, FileId?)>()
+  for _, now in outputs {
+    if now.file.has_path and now.is_shared { shared_paths.add(now.name) }
+    if now.file.has_path and can_clear { reel_paths.add((now.name, now.reel)) }
+  }
+
+  @in_doubt.retain(suspect => {
+    not shared_paths.has(suspect.name) and not reel_paths.has((suspect.name, suspect.reel))
+  })
 
   var open = Map<FileId, Seen>()
   for id, now in outputs {
@@ -94,6 +106,7 @@ pub fn Closings.observe(
     if not closed.has(id) and @open.get(id) is some(before) {
       if not now.file.has_path { seen.name = before.name }
       if not can_clear and before.is_at_risk { seen.is_at_risk = true }
+      if not can_clear { seen.reel = before.reel }
     }
 
     open[id] = seen
@@ -102,17 +115,18 @@ pub fn Closings.observe(
   @open = open
 }
 
+// Several reels' exports may be in doubt under one path.
 pub fn Closings.doubts(self) -> List<Doubt> {
-  claim result.size == @in_doubt.size
+  claim result.is_empty() == @in_doubt.is_empty()
 
-  @in_doubt.map(suspect => suspect.doubt())
+  Set.of(@in_doubt.map(suspect => suspect.doubt())).into_list()
 }
 
 // Puts the outputs that are in doubt before the job's other doubts. One that's still at risk rules
 // out FITS too, in a sample that can't clear it.
 pub fn Closings.add_doubts(self, edit job: Job, can_clear: Bool) {
   claim identical(job, Job { ..old job, doubts: job.doubts })
-  claim job.doubts.size >= (old job).doubts.size + @in_doubt.size
+  claim if job.doubts.is_empty() { (old job).doubts.is_empty() and @in_doubt.is_empty() }
   claim if not can_clear and any _, seen in @open { seen.is_at_risk } {
     not job.doubts.is_empty() or job.verdict() is not :fits
   }
@@ -124,14 +138,23 @@ pub fn Closings.add_doubts(self, edit job: Job, can_clear: Bool) {
 }
 
 // Between two samples, an output may be closed and deleted, and its inode given to a new one. So a
-// new name is only taken for a rename if the conversion has simply carried on.
+// new name is only taken for a rename if the conversion has simply carried on. And if another
+// process has gone back in the file, it's being overwritten.
 pub fn is_same(before: OpenFile, file: OpenFile, has_new_input: Bool) -> Bool {
-  has_carried_on = file.write_offset() >= before.write_offset() and not has_new_input
-  file.size >= before.size and (file.name == before.name or has_carried_on)
+  if file.size < before.size { return false }
+  if file.write_offset() >= before.write_offset() {
+    file.name == before.name or not has_new_input
+  } else {
+    file.name == before.name and file.descendant == before.descendant
+  }
 }
 
-spec fn is_open_at(path: Text, outputs: Map<FileId, Seen>) -> Bool {
-  any _, seen in outputs { seen.file.has_path and seen.name == path }
+spec fn is_tried_again(suspect: Suspect, outputs: Map<FileId, Seen>, can_clear: Bool) -> Bool {
+  any _, seen in outputs {
+    seen.file.has_path
+      and seen.name == suspect.name
+      and (seen.is_shared or (can_clear and seen.reel == suspect.reel))
+  }
 }
 
 // An export is at or past its limit, or its drive is full: as it was found, or else as last seen.

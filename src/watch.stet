@@ -276,7 +276,7 @@ pub fn Watch.observe(edit self, snapshot: Snapshot) -> Forecast {
   var forecast = @forecast(snapshot, progress, outputs.values(), logs, plan)
   @record(outputs.values(), forecast, has_new_input)
   can_clear = progress.stage is :reading and not plan.is_parallel
-  @closings.observe(as_seen(outputs, forecast, logs), snapshot.left, has_new_input, can_clear)
+  @closings.observe(@as_seen(outputs, forecast, logs), snapshot.left, has_new_input, can_clear)
   spec open_only = forecast.job
   @closings.add_doubts(edit forecast.job, can_clear)
   prove every output in open_only.outputs {
@@ -749,14 +749,15 @@ fn as_it_stands(file: OpenFile, drive: Size) -> Projection {
 }
 
 // What this sample shows of the open outputs, which come first in the job.
-fn as_seen(
+fn Watch.as_seen(
+  self,
   outputs: Map<FileId, OpenFile>,
   forecast: Forecast,
   logs: Set<FileId>,
 ) -> Map<FileId, Seen> {
   require outputs.size <= forecast.job.outputs.size
 
-  job = forecast.job
+  (job, plan) = (forecast.job, forecast.plan)
   is_stopped = job.stopped_within(forecast.progress.left_open)
   var seen = Map<FileId, Seen>()
   for at, id in outputs.keys() {
@@ -767,6 +768,8 @@ fn as_seen(
       is_log,
       is_at_risk: is_stopped[at] and not is_log,
       size_limit: tighter(output.process_limit, job.drives[output.drive].file_limit),
+      reel: if plan.is_parallel { none } else { @batch?.current },
+      is_shared: @batch is none or not (plan.is_parallel or plan.unshared.has(id) or is_log),
     }
   }
 
