@@ -1,0 +1,33 @@
+#!/usr/bin/env python3
+"""Runs the built program, $PROGRAM, on real loops whose outputs are easy to miscount.
+
+It starts in an empty folder.
+"""
+import sys
+
+sys.dont_write_bytecode = True
+from helpers import BATCH, check_need, check_none_fits, run_tests, typical_point, watch_steps
+
+CONVERT = "convert $reel.wav out.tmp; sleep 0.15"
+
+
+def test_two_formats_with_one_temporary_name():
+    body = f"for format in flac mp3; do {CONVERT}; mv out.tmp $reel.$format; done"
+    *reports, _ = watch_steps(body, 1, *BATCH, "--quota", "75MB")
+    first = next(it for it in reports if not it.startswith(("FITS", "CAN'T TELL")))
+    assert first.startswith("WON'T FIT") and ", while converting d.wav\n" in first, first
+    assert "output   /out.tmp" in first and "to come  3 inputs" in first, first
+    assert 93 < typical_point([first]) < 94.5, first
+    check_need(80, [first])
+    check_none_fits(reports[reports.index(first) :])
+    assert watch_steps(body, 0, *BATCH, "--quota", "100MB", "--quiet") == []
+
+
+def test_an_export_that_is_emptied_and_written_again():
+    body = f"{CONVERT}; {CONVERT}; mv out.tmp $reel.flac"
+    *reports, _ = watch_steps(body, 0, *BATCH, "--quota", "55MB")
+    assert all(report.startswith(("FITS", "CAN'T TELL")) for report in reports), reports
+    check_need(40, reports)
+
+
+run_tests(globals())
