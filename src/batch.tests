@@ -724,8 +724,9 @@ table Format | tenths: Int {
   ogg        | 1
 }
 
-// A pass over a reel, which makes one output, and may open a second partway.
-data Pass { first: Format, partway: Format?, gap: Gap }
+// A pass over a reel, which makes one output, and may open a second partway. The first may have a
+// name that every such pass uses, and be moved at the end. It may be written twice over, too.
+data Pass { first: Format, partway: Format?, gap: Gap, is_moved: Bool, is_redone: Bool }
 type Passes = List<Pass> where 1 <= it.size <= 3
 
 fn Format.export(self, at: Int, count: Int, megabytes_read: Int) -> OpenFile {
@@ -733,16 +734,27 @@ fn Format.export(self, at: Int, count: Int, megabytes_read: Int) -> OpenFile {
   writing(100 + 10 * at + count, "{letters[at]}{count}.{@name}", size, roomy)
 }
 
+fn Pass.export(self, at: Int, count: Int, megabytes_read: Int) -> OpenFile {
+  file = @first.export(at, 2 * count, megabytes_read)
+  if @is_moved { OpenFile { ..file, name: "part.{@first.name}" } } else { file }
+}
+
 fn Pass.samples(self, at: Int, length: Int, count: Int) -> List<List<OpenFile>> {
   var samples: List<List<OpenFile>> = match @gap {
     :nothing_open => [[]]
     :input_first => [[wav(at, length, 0)]]
-    :export_first => [[@first.export(at, 2 * count, 0)]]
+    :export_first => [[@export(at, count, 0)]]
     :none_seen | :export_last => []
   }
 
+  if @is_redone {
+    for read in 0..=length {
+      samples.push([wav(at, length, read), @export(at, count, read)])
+    }
+  }
+
   for read in 0..=length {
-    var files: List<OpenFile> = [wav(at, length, read), @first.export(at, 2 * count, read)]
+    var files: List<OpenFile> = [wav(at, length, read), @export(at, count, read)]
     if read >= 2 and @partway is some(second) {
       files.push(second.export(at, 2 * count + 1, read - 2))
     }
@@ -750,7 +762,7 @@ fn Pass.samples(self, at: Int, length: Int, count: Int) -> List<List<OpenFile>> 
     samples.push(files)
   }
 
-  if @gap is :export_last { samples.push([@first.export(at, 2 * count, length)]) }
+  if @gap is :export_last { samples.push([@export(at, count, length)]) }
   samples
 }
 
