@@ -115,6 +115,8 @@ With `--batch`:
   ends only if its path becomes a shared export. A path is named once for all that failed there.
 - An export that's open while no input is, and has something in it, is the last reel's if that reel
   lacks its kind. Those samples can't say FITS, and the unknown is `no input file is open`.
+- A reel's exports that no longer count toward the quota are one output for each path, unless one
+  that still counts has that path.
 - A kind's five points and its hundredth are added up over its inputs, and each input counts once.
   Until it has them, an open export of that kind rules out FITS, even with an estimate of its own.
 - A kind's overhead includes what was written after an input's end, and is never negative. It's

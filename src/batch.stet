@@ -47,6 +47,7 @@ fn Export.as_example(self, is_open: Bool) -> Example? {
   Example {
     ..@example,
     input: if is_open { @input } else { @input else @place.input },
+    is_gone: @file.is_deleted,
     is_stray: is_open and @input is none and @file.size > 0,
   }
 }
@@ -125,7 +126,10 @@ pub fn Batch.observe(
     }
 
     if @exports.get(id) is some(known) and not known.is_still(file, place, open, @samples) {
-      if known.as_example(is_open: false) is some(example) { @replaced.push(example) }
+      if known.as_example(is_open: false) is some(example) {
+        @replaced.push(Example { ..example, is_gone: true })
+      }
+
       _ = @exports.swap_remove(id)
     }
 

@@ -21,6 +21,7 @@ pub data Example {
   input: FileId?,  // the one that it counts toward
   largest: Bytes,
   lesson: Lesson?,
+  is_gone: Bool = false,   // It was seen deleted, or its inode has gone to another file.
   is_stray: Bool = false,  // It's open and not empty, but hasn't been seen with an input.
 
   // As the last sample that saw it found them.
@@ -90,8 +91,13 @@ fn Kind.of(examples: [Example], current: FileId?, remaining: Bytes) -> Kind {
   }
 }
 
-// An export that was made again at the same path is still one output.
-fn outputs_among(examples: [Example]) -> Size { Set.of(examples.map(example => example.name)).size }
+// Each export that still takes space is an output. One that's gone is too, unless it was made again
+// at the same path.
+fn outputs_among(examples: [Example]) -> Size {
+  kept = examples.filter(example => not example.is_gone).map(example => example.name)
+  names = Set.of(examples.map(example => example.name))
+  kept.size + names.difference(Set.of(kept)).size
+}
 
 // An input that may have outputs yet to be opened. It's read between these two points ahead.
 pub data Awaited { name: Text, size: Bytes, from: Bytes, to: Bytes, opening: Opening }
