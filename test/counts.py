@@ -30,4 +30,19 @@ def test_an_export_that_is_emptied_and_written_again():
     check_need(40, reports)
 
 
+def test_space_that_an_output_has_from_the_start():
+    old_exports = "[ $reel = a ] && for it in a b c d; do fallocate -l 10MB $it.flac; done"
+    for style, before in [("reserve", ":"), ("size", ":"), ("overwrite", old_exports)]:
+        body = f"{before}; convert $reel.wav $reel.flac {style}; sleep 0.15"
+        limits = ["--quota", "46MB", "--drive-limit", "15MB"]
+        assert watch_steps(body, 0, *BATCH, *limits, "--quiet") == [], style
+
+
+def test_reserved_space_is_still_in_the_quota():
+    body = "convert $reel.wav $reel.flac reserve; sleep 0.15"
+    [report] = watch_steps(body, 1, *BATCH, "--quota", "36MB", "--once", "--quiet")
+    assert report.startswith("WON'T FIT"), report
+    check_need(40, [report])
+
+
 run_tests(globals())

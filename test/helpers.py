@@ -51,8 +51,8 @@ def stop_between_samples():
 """
 TELL_ID = ["sh", "-c", 'ln -s $$ watcher && exec "$@"', "sh"]
 
-# convert IN OUT [copy], which writes half of what it reads, or all of it, a megabyte between each
-# two samples. It dies as soon as a write falls short.
+# convert IN OUT [STYLE], which writes half of what it reads, a megabyte between each two samples.
+# It dies as soon as a write falls short. The styles are copy, reserve, size and overwrite.
 STEPPED = BETWEEN_SAMPLES + """
 def convert(source, output, share=2):
     while source.tell() < os.fstat(source.fileno()).st_size:
@@ -65,7 +65,14 @@ def convert(source, output, share=2):
         time.sleep(0.03)
 
 def main(source, output, style=None):
-    convert(open(source, "rb", 0), open(output, "wb", 0), 1 if style == "copy" else 2)
+    watcher = stop_between_samples()
+    source, output = open(source, "rb", 0), open(output, "r+b" if style == "overwrite" else "wb", 0)
+    if style == "reserve":
+        os.posix_fallocate(output.fileno(), 0, 10_000_000)
+    if style == "size":
+        output.truncate(10_000_000)
+    os.kill(watcher, signal.SIGCONT)
+    convert(source, output, 1 if style == "copy" else 2)
 """
 LIMIT = "ulimit -f 15000"
 
