@@ -792,6 +792,69 @@ test "after the first reel, no output of any reel is left out of the need, or is
 
 type Slot = Int where 0 <= it <= 3
 
+// What an export has before it's written. An old one that's overwritten has both.
+type Ahead = length | space | both
+
+// The conversion of a reel of 8 MB to 4 MB. The export may be seen before its input is open, or
+// halfway through being reserved, and a second try may overwrite it.
+data Reserving {
+  ahead: Ahead,
+  gap: Gap,
+  is_seen_reserving: Bool,
+  first_seen: Slot,
+  is_redone: Bool,
+}
+
+fn Reserving.export(self, at: Int, read: Int, reserved: Bytes = half(8)) -> OpenFile {
+  var file = flac(at, half(read))
+  if @ahead is :length | :both { file.size = reserved }
+  if @ahead is :space | :both { file.allocated = reserved }
+  file
+}
+
+fn Reserving.samples(self, at: Int) -> List<List<OpenFile>> {
+  var samples: List<List<OpenFile>> = match @gap {
+    :nothing_open => [[]]
+    :input_first => [[wav(at, 8, 0)]]
+    :export_first => [[@export(at, 0)], [@export(at, 0)]]
+    :none_seen | :export_last => []
+  }
+
+  if @is_seen_reserving and @gap is not :export_first {
+    for part in [2, 5, 8] { samples.push([wav(at, 8, 0), @export(at, 0, half(part))]) }
+  }
+
+  for read in @first_seen..=8 { samples.push([wav(at, 8, read), @export(at, read)]) }
+  if @is_redone {
+    for read in @first_seen..=8 {
+      samples.push([
+        wav(at, 8, read),
+        OpenFile { ..flac(at, half(read)), size: half(8), allocated: half(8) },
+      ])
+    }
+  }
+
+  if @gap is :export_last { samples.push([@export(at, 8)]) }
+  samples
+}
+
+test "however and whenever exports get their space, a batch never needs more than it will write" (
+  reels: [Reserving; 4],
+) {
+  var run = Loop.new(Stated { quota: 19 * megabyte, drive_limit: 5 * megabyte }, [8, 8, 8, 8])
+  for at, reel in reels {
+    for files in reel.samples(at) {
+      job = run.forecast(files).job
+      expect job.verdict() is :fits | :cannot_tell
+      expect job.outputs.all(output => output.final_size(:likely) <= half(8))
+      [free, quota, ..] = job.ceilings().map(ceiling => ceiling.demand(:likely)) else continue
+      stored = at * half(8) + files.filter(file => file.is_writable()).sum(file => file.allocated)
+      expect quota <= 16 * megabyte and stored + free <= 16 * megabyte
+      if job.verdict() is :fits { expect quota == 16 * megabyte }
+    }
+  }
+}
+
 // What becomes of the file that's at a path, when a conversion begins there.
 type Reuse = moved | emptied | overwritten
 

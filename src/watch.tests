@@ -88,7 +88,7 @@ test "space that's reserved partway isn't needed again, even in the sample that 
   expect forecast.job.verdict() == :fits
 }
 
-type Step = Int where 1 <= it <= 40
+type Step = Int where 0 <= it <= 40
 type Buffering = Int where 1 <= it <= 4
 
 // The converter writes its buffer out once in every few samples.
