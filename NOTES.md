@@ -10,7 +10,7 @@
 1. I'm told that a job fits only when the high end of its estimate clears every ceiling.
 2. I'm never told that a job fits while an open output has no estimate, or a ceiling is unknown. In
    a batch, an export may borrow its kind's, and a kind with none counts at its largest size seen.
-3. Space that an output already has is never counted as needed again.
+3. Space that an output already has is never counted as needed again, even when it's first seen.
 4. Outputs on one file system draw on the same free space, and those on another don't.
 5. The warning names the ceiling that comes first, and the point in the input where it's reached.
    I'm never given a point for a limit that's already past, or when no input is open or named.
@@ -66,7 +66,10 @@
 - An input that grows while it's watched rules out FITS until it's closed, or if it's named, for the
   rest of that run. A named one that isn't open is checked through its path, but its size in the
   total changes only when it's opened.
-- After a seek back, what was learned further on is forgotten. An output that shrinks starts afresh.
+- After a seek back, what was learned further on is forgotten. An output that shrinks starts afresh,
+  and so does a batch's export that's being overwritten when its reel is read again.
+- An output that's longer than its offset when it's first seen is taken to have been sized ahead,
+  until its size has grown more often than its offset.
 - An unnamed input that's closed and opened again counts from its offset, as if it had stayed open.
 - After a late start, the high end treats all that was written before as the ratio of the part that
   was missed, unless the output is being appended to.
@@ -113,8 +116,9 @@ With `--batch`:
   gone back, if it was found closed in between or is in another process.
 - An export that was only seen while several inputs were open is no reel's, so a doubt about it
   ends only if its path becomes a shared export. A path is named once for all that failed there.
-- An export that's open while no input is, and has something in it, is the last reel's if that reel
-  lacks its kind. Those samples can't say FITS, and the unknown is `no input file is open`.
+- An export that's open while no input is, and has something in it or reserved, is the last reel's
+  if that reel lacks its kind. Otherwise its length or space is taken off what the next reel is
+  expected to get. Those samples can't say FITS, and the unknown is `no input file is open`.
 - A reel's exports that no longer count toward the quota are one output for each path, unless one
   that still counts has that path.
 - A kind's five points and its hundredth are added up over its inputs, and each input counts once.

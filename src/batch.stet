@@ -10,9 +10,10 @@ import ./trend { Lesson, Pattern }
 data Place { input: FileId? = none, start: Bytes = 0 }
 
 data Export {
-  file: OpenFile,  // as it was last seen
-  place: Place,    // at that time
-  input: FileId?,  // the first that it was seen open with
+  file: OpenFile,       // as it was last seen
+  place: Place,         // at that time
+  position: Bytes = 0,  // in the total, at that time
+  input: FileId?,       // the first that it was seen open with
   is_shared: Bool = false,
   example: Example,
 }
@@ -48,7 +49,7 @@ fn Export.as_example(self, is_open: Bool) -> Example? {
     ..@example,
     input: if is_open { @input } else { @input else @place.input },
     is_gone: @file.is_deleted,
-    is_stray: is_open and @input is none and @file.size > 0,
+    stray_space: if is_open and @input is none { max(@file.size, @file.allocated) } else { 0 },
   }
 }
 
@@ -142,11 +143,14 @@ pub fn Batch.observe(
     edit export = @exports.get_or_insert_by(id, () => Export.new(file, place))
 
     // If the place has moved, other inputs' bytes would be taken for this one's. And one that was
-    // opened before a second pass would count from the end of the first.
+    // opened before a second pass would count from the end of the first. A second pass may also
+    // overwrite the first's output, without emptying it.
     has_broken_off = place != export.place
       or file.size < export.file.size
       or (export.input is none and open is not none)
+      or (position < export.position and file.write_offset() < file.size)
     export.update(file, place, open)
+    export.position = position
     export.example.sample = @samples
     export.example.size_limit = limits.get(id)
     if is_new or (has_broken_off and not export.is_shared) { origins[id] = origin }
@@ -196,8 +200,8 @@ pub fn Plan.file_systems(self) -> List<FileSystem> {
   @resting.map(file => file.file_system) + expected.map(kind => kind.file_system)
 }
 
-// An export that's open with no input is taken for one that the current input was due. Nothing
-// shows how large it will be.
+// An export that's open with no input is taken for one that the current input was due, or else for
+// the next input's. Nothing shows whose it is, or how large it will be.
 pub fn Plan.has_stand_in(self) -> Bool { @kinds.any((_, kind) => kind.has_stand_in) }
 
 // Takes the ID of each of the job's drives.

@@ -367,6 +367,14 @@ test "an export that's opened before its input doesn't count its header twice" {
   expect run.look([flac(1, 0)]).contains("99.0 MB, needs 52.0 MB")
 }
 
+test "nor is what it has written or reserved by then needed again, though its reel is a guess" {
+  var run = Loop.new(Stated { quota: 99 * megabyte })
+  _ = run.convert_to(0, read => [flac(0, 3 * megabyte + half(read))])
+  forecast = run.forecast([OpenFile { ..flac(1, 3 * megabyte), allocated: each(3, 13) * megabyte }])
+  expect forecast.job.ceilings()[1].demand(:likely) == 52 * megabyte
+  expect headline(report.report(forecast)) == "CAN'T TELL: no input file is open"
+}
+
 test "reels that are too brief for an estimate each add up to one" {
   var run = Loop.new(Stated {}, [3, 3, 3])
   expect run.convert(0).all(text => text.starts_with("CAN'T TELL"))
@@ -841,7 +849,9 @@ fn Reserving.samples(self, at: Int) -> List<List<OpenFile>> {
 test "however and whenever exports get their space, a batch never needs more than it will write" (
   reels: [Reserving; 4],
 ) {
-  var run = Loop.new(Stated { quota: 19 * megabyte, drive_limit: 5 * megabyte }, [8, 8, 8, 8])
+  // The high end allows that all that's written before an export is seen may be a header. These
+  // limits leave room for that, but not for counting an export twice.
+  var run = Loop.new(Stated { quota: 19_900_000, drive_limit: 7 * megabyte }, [8, 8, 8, 8])
   for at, reel in reels {
     for files in reel.samples(at) {
       job = run.forecast(files).job

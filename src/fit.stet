@@ -54,6 +54,10 @@ pub table Growth.in_case(self, case: Case) -> Bytes {
   _ | :high   => @high
 }
 
+pub fn Growth.less(self, bytes: Bytes) -> Growth {
+  Growth { low: max(@low - bytes, 0), likely: max(@likely - bytes, 0), high: max(@high - bytes, 0) }
+}
+
 // Where writing will have got to at the end of the input. In the high case, a file whose size was
 // set ahead is filled to that size.
 fn Output.final_reach(self, case: Case) -> i128 {

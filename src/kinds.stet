@@ -22,7 +22,7 @@ pub data Example {
   largest: Bytes,
   lesson: Lesson?,
   is_gone: Bool = false,   // It was seen deleted, or its inode has gone to another file.
-  is_stray: Bool = false,  // It's open and not empty, but hasn't been seen with an input.
+  stray_space: Bytes = 0,  // its length or space, if it's open but hasn't been seen with an input
 
   // As the last sample that saw it found them.
   sample: Int,
@@ -37,7 +37,8 @@ pub data Kind {
   size_limit: Bytes?,
   count: Count,        // for each input
   due: Size,           // how many of those the current input has yet to get
-  has_stand_in: Bool,  // It would be more, but for a stray.
+  head_start: Bytes,   // the part of each of the next input's that's in a stray already
+  has_stand_in: Bool,  // More would be expected, but for a stray.
   largest: Bytes,
   pattern: Pattern?,
 }
@@ -79,13 +80,15 @@ fn Kind.of(examples: [Example], current: FileId?, remaining: Bytes) -> Kind {
 
   had = examples.filter(example => example.input == current)
   missing = if current is none { 0 } else { count - outputs_among(had) }
-  strays = examples.count(example => example.is_stray)
+  strays = examples.map(example => example.stray_space).filter(space => space > 0)
+  early = strays.last_items(max(strays.size - missing, 0)).first_items(count)
   Kind {
     file_system: latest.file_system,
     size_limit,
     count,
-    due: max(missing - strays, 0),
-    has_stand_in: missing > 0 and strays > 0,
+    due: max(missing - strays.size, 0),
+    head_start: Int(early.sum(space => i128(space)) / count),
+    has_stand_in: strays.size > 0,
     largest,
     pattern: Pattern.of(lessons, remaining),
   }
@@ -129,13 +132,14 @@ fn Kind.output_for(self, input: Awaited, drive: Size) -> Output {
     none => (Growth { low: @largest, likely: @largest, high: @largest }, 0)
   }
 
+  is_next = input.opening is :to_come and input.from == 0
   Output {
     name: "the output of {input.name}",
     drive,
     size: 0,
     written: 0,
     allocated: 0,
-    growth,
+    growth: if is_next and @has_stand_in { growth.less(@head_start) } else { growth },
     process_limit: @size_limit,
     span: Span { from: input.from, to: input.to, header },
     opening: input.opening,
@@ -154,13 +158,14 @@ pub spec fn Kind.is_provided(self, outputs: [Output], input: Awaited, file_syste
 }
 
 // Whether this is a whole output of the kind for that input, on its drive and under its limit.
+// It may be smaller while a stray stands in for part of it.
 spec fn Kind.expects(self, output: Output, input: Awaited, file_systems: [Int]) -> Bool {
   has_its_growth = match @pattern {
     some(pattern) => output.growth == pattern.whole(input.size)
     none => output.growth.low == @largest and output.growth.high == @largest
   }
 
-  has_its_growth
+  (has_its_growth or @has_stand_in)
     and (output.size, output.written, output.allocated) == (0, 0, 0)
     and (output.span.from, output.span.to) == (input.from, input.to)
     and file_systems.get(output.drive) == @file_system.id

@@ -38,6 +38,7 @@ type Track {
   name: Text,
   by_size: Trend,
   by_offset: Trend,
+  began_ahead: Bool,         // When it was first seen, writing had yet to fill it.
   times_set_ahead: Int = 0,  // The size grew, and writing had yet to fill what was added.
 }
 
@@ -46,6 +47,7 @@ fn Track.new(file: OpenFile, consumed: Bytes, origin: Bytes) -> Track {
     name: file.name,
     by_size: Trend.new(Sample { consumed, written: file.size }, origin),
     by_offset: Trend.new(Sample { consumed, written: file.write_offset() }, origin),
+    began_ahead: file.write_offset() < file.size,
   }
 }
 
@@ -58,7 +60,12 @@ fn Track.add(edit self, file: OpenFile, consumed: Bytes) {
     max(file.write_offset(), @by_offset.latest.written)
   }
 
-  if @by_size.latest.written <= file.write_offset() < file.size { @times_set_ahead += 1 }
+  // Reserving space may take several samples, before any reading or writing.
+  before = @by_size.latest
+  is_waiting = @by_offset.times_grown == 0 and consumed == before.consumed
+  was_set_ahead = file.size > max(before.written, file.write_offset())
+    and (before.written <= file.write_offset() or is_waiting)
+  if was_set_ahead { @times_set_ahead += 1 }
   if was_cut { @times_set_ahead = 0 }
   @name = file.name
   @by_offset.add(Sample { consumed, written: furthest })
@@ -73,7 +80,8 @@ fn Track.is_of(self, file: OpenFile) -> Bool {
 // Whichever has grown more often. Setting the size ahead doesn't count, and settles a tie.
 fn Track.trend(self) -> read Trend {
   lead = @by_offset.times_grown - (@by_size.times_grown - @times_set_ahead)
-  if lead > 0 or (lead == 0 and @times_set_ahead > 0) { @by_offset } else { @by_size }
+  is_ahead = @began_ahead or @times_set_ahead > 0
+  if lead > 0 or (lead == 0 and is_ahead) { @by_offset } else { @by_size }
 }
 
 // What the user has said about the job.
