@@ -273,6 +273,26 @@ test "--batch needs files, files need --batch, and neither goes with --input" wi
   })
 }
 
+test "two names for one file are refused in a batch, and are one input otherwise" with scenarios {
+  with_converter(() => {
+    write_file("b.wav", "")
+    main_host().edit_disk(disk => {
+      with Fs, Disk, FileInfo, FileControl = edit disk {
+        file_details.make_symlink("/proc/42/fd/3", "/link.wav")
+      }
+    })
+
+    other = each("/link.wav", "/proc/42/fd/3")
+    expect run_command("42 --timeout 1s --batch /proc/42/fd/3 b.wav {other}") == CommandResult {
+      exit_code: 2,
+      stderr: "willfit: /proc/42/fd/3 and {other} are the same file\n",
+    }
+
+    expect run_command("42 --timeout 1s --input /proc/42/fd/3 --input {other}").stdout
+      .contains(": read 0 B of 100.0 kB ")
+  })
+}
+
 test "a descendant that can't be read rules out FITS, but only for a batch" with scenarios {
   (options, code) = each(("--batch /proc/42/fd/3", 4), ("", 0))
   with_converter(() => {

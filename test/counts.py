@@ -3,10 +3,15 @@
 
 It starts in an empty folder.
 """
+import os
+import shutil
+import subprocess
 import sys
 
 sys.dont_write_bytecode = True
-from helpers import BATCH, check_need, check_none_fits, run_tests, typical_point, watch_steps
+from helpers import (
+    BATCH, REELS, check_need, check_none_fits, make_reels, run_tests, typical_point, watch_steps
+)
 
 CONVERT = "convert $reel.wav out.tmp; sleep 0.15"
 
@@ -40,6 +45,25 @@ def test_space_that_an_output_has_from_the_start():
 
 def test_reserved_space_is_still_in_the_quota():
     body = "convert $reel.wav $reel.flac reserve; sleep 0.15"
+    [report] = watch_steps(body, 1, *BATCH, "--quota", "36MB", "--once", "--quiet")
+    assert report.startswith("WON'T FIT"), report
+    check_need(40, [report])
+
+
+def test_a_reel_with_two_names():
+    for make, last in [(os.symlink, "d.wav"), (os.link, "d.wav"), (shutil.copy, "a.wav")]:
+        make_reels((20, 20, 20))
+        make("a.wav", "d.wav")
+        names = [*REELS[:3], last]
+        command = [os.environ["PROGRAM"], str(os.getpid()), "--timeout", "1s", "--batch", *names]
+        run = subprocess.run(command, capture_output=True, text=True, timeout=50)
+        assert (run.returncode, run.stdout) == (2, ""), run
+        assert run.stderr == f"willfit: a.wav and {last} are the same file\n", run
+
+
+def test_a_reel_that_is_a_copy():
+    """All the reels have the same bytes."""
+    body = "convert $reel.wav $reel.flac; sleep 0.15"
     [report] = watch_steps(body, 1, *BATCH, "--quota", "36MB", "--once", "--quiet")
     assert report.startswith("WON'T FIT"), report
     check_need(40, [report])
