@@ -108,8 +108,10 @@ pub type Watch {
   claim @stated.is_batch == (@batch is not none)
 
 pub fn Watch.new(stated: Stated = Stated {}) -> Watch {
+  // Each name in a batch gets its own outputs, so none may be left out of the total.
+  proved require not stated.is_batch or stated.inputs.all_distinct(file => file.id)
   claim result.stated == stated
-  claim if stated.inputs.all_distinct(file => file.id) {
+  claim if stated.is_batch or stated.inputs.all_distinct(file => file.id) {
     result.inputs.total_size() == stated.inputs.sum(file => file.size)
   }
 
