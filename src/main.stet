@@ -10,7 +10,7 @@ import ./fit { Bytes, Verdict }
 import ./inputs
 import ./probe { Converter, Family }
 import ./report { Gist }
-import ./snapshot { Snapshot }
+import ./snapshot { FileId, NamedFile, Snapshot }
 import ./watch { Forecast, Stated, Watch }
 
 claim never uses files except [files.read]
@@ -71,11 +71,25 @@ claim every verdict: Verdict {
     and (exit_code(verdict) == 4) == (verdict is :cannot_tell)
 }
 
+data SameFile { first: Text, second: Text }
+
+fn check_distinct(files: [NamedFile]) {
+  claim succeeds == files.all_distinct(file => file.id)
+
+  var names = Map<FileId, Text>()
+  for file in files {
+    if names.get(file.id) is some(first) { fail SameFile { first, second: file.name } }
+    names[file.id] = file.name
+  }
+}
+
 fn stated_by(options: Options) -> Stated {
+  named = (options.input + options.files).map(file => probe.identify(file.path()))
+  if options.batch { check_distinct(named) }
   Stated {
     drive_limit: options.drive_limit?.bytes,
     quota: options.quota?.bytes,
-    inputs: (options.input + options.files).map(file => probe.identify(file.path())),
+    inputs: named,
     ignored: options.ignore.map(file => probe.identify(file.path())),
     is_batch: options.batch,
   }
@@ -300,6 +314,7 @@ fn main() -> u8
   } catch e {
     match e {
       io.Error(cause) => complain("{cause.unquoted()}")
+      SameFile(names) => complain("{names.first} and {names.second} are the same file")
       inputs.TooLarge(_) => complain("the files are too large to add up")
     }
   }
