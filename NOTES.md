@@ -44,8 +44,9 @@
   and no other input has been opened. Otherwise it's a new file.
 - While no input is open, an open output that would be in doubt if it were closed rules out FITS.
   The unknown is then `no input file is open`.
-- An output is held to the file size limits that it was last seen under. If its drive doesn't say
-  what's free once it's closed, that's taken as last seen too.
+- A closed output is held to the file size limits that it was last seen under, and to a writer's that
+  it has stopped at exactly, even if another process held it longer. If its drive doesn't say what's
+  free by then, that's taken as last seen.
 - The report that names the outputs in doubt also comes before a closing line that was CAN'T TELL
   already, but not before a warning. It has no output or ceiling lines, and is left out if the last
   report that was printed said CAN'T TELL and named them all.

@@ -161,6 +161,14 @@ test "a path that's open with several reels, or with none, could be anyone's, an
   expect not run.look([run.reel(0, 2), flac(0, half(2))]).contains(" may be incomplete")
 }
 
+test "an export that stops at its writer's limit has no room, even if the shell still holds it" {
+  var run = Loop.new()
+  _ = run.look([flac(0, half(1))] + limited([held_by(50, 4, flac(0, half(1)))], half(10)))
+  last = each(9, 10, 11)
+  for _ in 0..2 { _ = run.look([flac(0, half(last))]) }
+  expect run.look([]).contains("a.flac was left with no room") == (last == 10)
+}
+
 test "a path is named once, however many reels have failed there" {
   var run = after_a_failure(size => flac(0, size))
   _ = run.convert_to(1, read => limited([flac(0, half(min(read, 10)))], half(8)))

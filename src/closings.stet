@@ -1,5 +1,5 @@
 // Notices when outputs are closed, and remembers those that may be incomplete.
-import ./fit { Bytes, Doubt, Job }
+import ./fit { Bytes, Doubt, Job, tighter }
 import ./snapshot { FileId, Left, OpenFile }
 
 // An output, as a sample saw it.
@@ -62,7 +62,10 @@ pub fn Closings.observe(
 
   claim every id, now in outputs {
     @open.get(id) is some(seen)
-      and (seen.file, seen.is_log, seen.size_limit) == (now.file, now.is_log, now.size_limit)
+      and (seen.file, seen.is_log) == (now.file, now.is_log)
+      and (seen.size_limit == now.size_limit
+        or (seen.size_limit == tighter(now.size_limit, now.file.size)
+          and (old @open).get(id)?.size_limit == now.file.size))
       and seen.is_at_risk
         == (now.is_at_risk
           or (not can_clear
@@ -107,6 +110,11 @@ pub fn Closings.observe(
       if not now.file.has_path { seen.name = before.name }
       if not can_clear and before.is_at_risk { seen.is_at_risk = true }
       if not can_clear { seen.reel = before.reel }
+
+      // A writer that dies at its limit may leave the file open in a process that has none.
+      if before.size_limit == now.file.size {
+        seen.size_limit = tighter(now.size_limit, before.size_limit)
+      }
     }
 
     open[id] = seen
