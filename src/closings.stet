@@ -22,6 +22,20 @@ fn Seen.is_out_of_room(self, found: Left?) -> Bool {
   not @is_log and (free == 0 or (@size_limit is some(limit) and size >= limit))
 }
 
+// Adds what the sample before knew of the same output.
+fn Seen.following(self, before: Seen, can_clear: Bool) -> Seen {
+  var seen = copy self
+  if not @file.has_path { seen.name = before.name }
+  if not can_clear {
+    seen.is_at_risk = @is_at_risk or before.is_at_risk
+    seen.reel = before.reel
+  }
+
+  // A writer that dies at its limit may leave the file open in a process that has none.
+  if before.size_limit == @file.size { seen.size_limit = tighter(@size_limit, before.size_limit) }
+  seen
+}
+
 // An output that's in doubt.
 pub data Suspect { name: Text, reel: FileId?, was_warned_of: Bool }
 
@@ -60,6 +74,15 @@ pub fn Closings.observe(
         }))
   }
 
+  // No output that may be incomplete is forgotten.
+  claim every id, before in old @open {
+    if before.is_at_risk or had_no_room(before, left.get(id)) {
+      (outputs.get(id) is some(now) and is_same(before.file, now.file, has_new_input))
+        or @in_doubt.has(before.suspect())
+        or is_tried_again(before.suspect(), outputs, can_clear)
+    }
+  }
+
   claim every id, now in outputs {
     @open.get(id) is some(seen)
       and (seen.file, seen.is_log) == (now.file, now.is_log)
@@ -93,34 +116,37 @@ pub fn Closings.observe(
     if before.is_at_risk or before.is_out_of_room(left.get(id)) { @in_doubt.add(before.suspect()) }
   }
 
-  var shared_paths = Set<Text>(), reel_paths = Set<(Text, FileId?)>()
-  for _, now in outputs {
-    if now.file.has_path and now.is_shared { shared_paths.add(now.name) }
-    if now.file.has_path and can_clear { reel_paths.add((now.name, now.reel)) }
-  }
-
-  @in_doubt.retain(suspect => {
-    not shared_paths.has(suspect.name) and not reel_paths.has((suspect.name, suspect.reel))
-  })
+  end_doubts(edit @in_doubt, outputs, can_clear)
 
   var open = Map<FileId, Seen>()
   for id, now in outputs {
-    var seen = copy now
-    if not closed.has(id) and @open.get(id) is some(before) {
-      if not now.file.has_path { seen.name = before.name }
-      if not can_clear and before.is_at_risk { seen.is_at_risk = true }
-      if not can_clear { seen.reel = before.reel }
-
-      // A writer that dies at its limit may leave the file open in a process that has none.
-      if before.size_limit == now.file.size {
-        seen.size_limit = tighter(now.size_limit, before.size_limit)
-      }
+    open[id] = if not closed.has(id) and @open.get(id) is some(before) {
+      now.following(before, can_clear)
+    } else {
+      now
     }
-
-    open[id] = seen
   }
 
   @open = open
+}
+
+fn end_doubts(edit in_doubt: Set<Suspect>, outputs: Map<FileId, Seen>, can_clear: Bool) {
+  claim every suspect: Suspect {
+    in_doubt.has(suspect)
+      == ((old in_doubt).has(suspect) and not is_tried_again(suspect, outputs, can_clear))
+  }
+
+  shared = Set.of(outputs.filter_map((_, seen) => {
+    if seen.file.has_path and seen.is_shared { seen.name } else { none }
+  }))
+
+  with_reels = Set.of(outputs.filter_map((_, seen) => {
+    if seen.file.has_path { (seen.name, seen.reel) } else { none }
+  }))
+
+  in_doubt.retain(suspect => {
+    not (shared.has(suspect.name) or (can_clear and with_reels.has((suspect.name, suspect.reel))))
+  })
 }
 
 // Several reels' exports may be in doubt under one path.
@@ -157,7 +183,7 @@ pub fn is_same(before: OpenFile, file: OpenFile, has_new_input: Bool) -> Bool {
   }
 }
 
-spec fn is_tried_again(suspect: Suspect, outputs: Map<FileId, Seen>, can_clear: Bool) -> Bool {
+pub spec fn is_tried_again(suspect: Suspect, outputs: Map<FileId, Seen>, can_clear: Bool) -> Bool {
   any _, seen in outputs {
     seen.file.has_path
       and seen.name == suspect.name

@@ -80,6 +80,8 @@ pub fn Inputs.observe(edit self, files: [OpenFile], on_disk: [NamedFile] = []) -
     result.position == @total_read() and result.position + result.remaining == @total_size()
   }
 
+  claim if succeeds { (result.stage is :reading) == (@open.size > 0) }
+
   spec are_named = (old self).are_all_named()
     and every file in files { (old self).has_named(file.id) }
   spec keep_sizes = every file in files { (old self).keeps_size(file) }
@@ -202,6 +204,8 @@ pub fn Inputs.progress(self) -> Progress {
   claim if succeeds {
     result.position == @total_read() and result.position + result.remaining == @total_size()
   }
+
+  claim if succeeds { (result.stage is :reading) == (@open.size > 0) }
 
   inputs = @finished.values() + @open.values() + @waiting.values()
   position = total(inputs.map(input => input.offset))

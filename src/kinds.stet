@@ -97,9 +97,14 @@ fn Kind.of(examples: [Example], current: FileId?, remaining: Bytes) -> Kind {
 // Each export that still takes space is an output. One that's gone is too, unless it was made again
 // at the same path.
 fn outputs_among(examples: [Example]) -> Size {
-  kept = examples.filter(example => not example.is_gone).map(example => example.name)
-  names = Set.of(examples.map(example => example.name))
-  kept.size + names.difference(Set.of(kept)).size
+  claim examples.count(example => not example.is_gone) <= result <= examples.size
+
+  kept = examples.filter(example => not example.is_gone)
+  paths = Set.of(kept.map(example => example.name))
+  gone = examples.filter(example => example.is_gone)
+  lost = gone.filter(example => not paths.has(example.name))
+  prove kept.size + gone.size == examples.size
+  kept.size + Set.of(lost.map(example => example.name)).size
 }
 
 // An input that may have outputs yet to be opened. It's read between these two points ahead.

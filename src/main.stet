@@ -77,7 +77,14 @@ fn check_distinct(files: [NamedFile]) {
   claim succeeds == files.all_distinct(file => file.id)
 
   var names = Map<FileId, Text>()
-  for file in files {
+  for at, file in files {
+    invariant every id, _ in names {
+      any done in 0..at { files[done].id == id }
+    }
+
+    invariant every done in 0..at { names.has(files[done].id) }
+    invariant files[..at].all_distinct(each => each.id)
+
     if names.get(file.id) is some(first) { fail SameFile { first, second: file.name } }
     names[file.id] = file.name
   }
@@ -162,6 +169,16 @@ spec fn is_standing(verdict: Verdict) -> Bool {
     or (closing_verdict never called and verdict is :cannot_tell)
 }
 
+// Whether this is the verdict to close with, once the converter's last outputs have been examined.
+spec fn is_closing(verdict: Verdict) -> Bool {
+  last Watch.finish returned in_doubt
+    and if in_doubt is not none and verdict is :fits | :cannot_tell {
+      verdict is :cannot_tell and (is_standing(:fits) or is_standing(:cannot_tell))
+    } else {
+      is_standing(verdict)
+    }
+}
+
 // Returns false if it's interrupted. A claim can't ask about tasks.sleep itself.
 fn pause(length: Duration) -> Bool { tasks.sleep(length) is :woke }
 
@@ -192,7 +209,8 @@ fn follow(converter: Converter, options: Options) -> Verdict {
 
   // A watch that stops early goes by its last report, which only a quiet FITS leaves unprinted.
   claim if succeeds {
-    is_standing(result)
+    (is_standing(result) and Watch.finish never called)
+      or is_closing(result)
       or (last announce(_, said) returned _ and said == result)
       or (options.quiet
         and result is :fits
@@ -211,7 +229,12 @@ fn follow(converter: Converter, options: Options) -> Verdict {
   }
 
   claim before report.ending(_, verdict) {
-    is_standing(verdict) and closing_verdict.calls.size == Watch.observe.calls.size
+    is_closing(verdict) and closing_verdict.calls.size == Watch.observe.calls.size
+  }
+
+  // A conversion that has finished never gets FITS while an output is in doubt.
+  claim if succeeds and result is :fits {
+    after look returned none { Watch.finish returned none }
   }
 
   claim if succeeds {

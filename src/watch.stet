@@ -1,7 +1,7 @@
 // Turns a series of snapshots into forecasts: tells inputs from outputs, keeps a trend for each
 // output, and puts the outputs on their file systems.
 import ./batch { Batch, Plan }
-import ./closings { Closings, Seen }
+import ./closings { Closings, Seen, Suspect }
 import ./fit { Bytes, Doubt, Drive, Growth, Job, Output, tighter }
 import ./inputs { Inputs, Progress }
 import ./ledger { Ledger }
@@ -187,19 +187,28 @@ pub fn Watch.observe(edit self, snapshot: Snapshot) -> Forecast {
     }
   }
 
-  // If it's then gone or smaller, it's in doubt until its path is open for writing again. So is an
-  // export that was left with no room.
+  // Each is remembered with its limits, and in a batch with the reel that it's open with.
+  claim if succeeds {
+    every each in result.projections {
+      @closings.open.get(each.file.id) is some(seen)
+        and is_remembered(seen, each, result.job, snapshot)
+        and if @batch is not none and @inputs.open.size == 1 { is_only_reel(seen.reel, self) }
+    }
+  }
+
+  // If it's then gone or smaller, it's in doubt until it's tried again. So is an export that was
+  // left with no room.
   claim if succeeds {
     every id, seen in (old @closings).open {
       if is_suspect(seen, snapshot.left.get(id)) and is_gone(id, seen.file.size, snapshot) {
-        @closings.in_doubt.has(seen.suspect()) or is_written_at(seen.name, snapshot)
+        @closings.in_doubt.has(seen.suspect()) or is_retried(seen.suspect(), self, snapshot)
       }
     }
   }
 
   claim if succeeds {
     every suspect in (old @closings).in_doubt {
-      @closings.in_doubt.has(suspect) or is_written_at(suspect.name, snapshot)
+      @closings.in_doubt.has(suspect) or is_retried(suspect, self, snapshot)
     }
   }
 
@@ -215,7 +224,7 @@ pub fn Watch.observe(edit self, snapshot: Snapshot) -> Forecast {
       if before.is_at_risk {
         (@closings.open.get(id) is some(seen) and seen.is_at_risk)
           or @closings.in_doubt.has(before.suspect())
-          or is_written_at(before.name, snapshot)
+          or is_retried(before.suspect(), self, snapshot)
       }
     }
   }
@@ -286,7 +295,30 @@ pub fn Watch.observe(edit self, snapshot: Snapshot) -> Forecast {
   var forecast = @forecast(snapshot, progress, outputs.values(), logs, plan)
   @record(outputs.values(), forecast, has_new_input)
   can_clear = progress.stage is :reading and not plan.is_parallel
-  @closings.observe(@as_seen(outputs, forecast, logs), snapshot.left, has_new_input, can_clear)
+  now = @as_seen(outputs, forecast, logs)
+  prove every at, each in forecast.projections {
+    outputs.keys()[at] == each.file.id
+      and now.get(each.file.id) is some(seen)
+      and is_as_seen(seen, each.file, at, self, forecast, logs.has(each.file.id))
+      and forecast.job.outputs[at] == each.output
+  }
+
+  prove every id, seen in now {
+    outputs.position(id) is some(at)
+      and is_as_seen(seen, outputs[id], at, self, forecast, logs.has(id))
+  }
+
+  prove every suspect: Suspect {
+    if closings.is_tried_again(suspect, now, can_clear) { is_retried(suspect, self, snapshot) }
+  }
+
+  prove every id, before in @closings.open {
+    if is_gone(id, before.file.size, snapshot) and now.get(id) is some(seen) {
+      seen.file.size < before.file.size
+    }
+  }
+
+  @closings.observe(now, snapshot.left, has_new_input, can_clear)
   spec open_only = forecast.job
   @closings.add_doubts(edit forecast.job, can_clear)
   prove every output in open_only.outputs {
@@ -313,6 +345,10 @@ pub fn Watch.finish(edit self, left: Map<FileId, Left>) -> Forecast? {
   claim if succeeds and result is some(forecast) { not forecast.job.doubts.is_empty() }
 
   @closings.observe(Map(), left, has_new_input: false, can_clear: false)
+  prove every id, seen in (old @closings).open {
+    if is_suspect(seen, left.get(id)) { @closings.in_doubt.has(seen.suspect()) }
+  }
+
   if @closings.in_doubt.is_empty() { return none }
   Forecast {
     progress: @inputs.progress(),
@@ -766,6 +802,11 @@ fn Watch.as_seen(
   logs: Set<FileId>,
 ) -> Map<FileId, Seen> {
   require outputs.size <= forecast.job.outputs.size
+  proved require every id, file in outputs { file.id == id }
+  claim every id, _ in result { outputs.has(id) }
+  claim every at, id in outputs.keys() {
+    result.get(id) is some(seen) and is_as_seen(seen, outputs[id], at, self, forecast, logs.has(id))
+  }
 
   (job, plan) = (forecast.job, forecast.plan)
   is_stopped = job.stopped_within(forecast.progress.left_open)
@@ -987,8 +1028,50 @@ spec fn is_suspect(seen: Seen, found: Left?) -> Bool {
   seen.is_at_risk or closings.had_no_room(seen, found)
 }
 
-spec fn is_written_at(path: Text, snapshot: Snapshot) -> Bool {
-  any file in snapshot.files { file.is_writable() and file.has_path and file.name == path }
+// `at` is its position in the job.
+spec fn is_as_seen(
+  seen: Seen,
+  file: OpenFile,
+  at: Int,
+  watch: Watch,
+  forecast: Forecast,
+  is_log: Bool,
+) -> Bool {
+  (job, plan) = (forecast.job, forecast.plan)
+  output = job.outputs.get(at) else return false
+  (seen.file, seen.is_log) == (file, is_log)
+    and seen.name == file.name
+    and seen.is_at_risk
+      == (not is_log and fit.is_stopped_within(job, output, forecast.progress.left_open))
+    and is_held_to(seen.size_limit, output.process_limit)
+    and is_held_to(seen.size_limit, job.drives.get(output.drive)?.file_limit)
+    and (plan.is_parallel or seen.reel == watch.batch?.current)
+    and if seen.is_shared and watch.batch is not none {
+      not (plan.is_parallel or plan.unshared.has(file.id) or is_log)
+    }
+}
+
+spec fn is_remembered(seen: Seen, projection: Projection, job: Job, snapshot: Snapshot) -> Bool {
+  seen.file == projection.file
+    and (if seen.is_log { is_standard_stream(seen.file.id, snapshot.files) })
+    and is_held_to(seen.size_limit, projection.output.process_limit)
+    and is_held_to(seen.size_limit, job.drives.get(projection.output.drive)?.file_limit)
+}
+
+spec fn is_only_reel(reel: FileId?, watch: Watch) -> Bool {
+  reel is some(id) and watch.inputs.open.has(id) and watch.inputs.open.size == 1
+}
+
+// Its path is open for writing. In a batch, that's with its own reel, or as a shared export.
+spec fn is_retried(suspect: Suspect, watch: Watch, snapshot: Snapshot) -> Bool {
+  any file in snapshot.files {
+    file.is_writable()
+      and file.has_path
+      and file.name == suspect.name
+      and if watch.batch is some(batch) {
+        batch.is_shared(file.id) or is_only_reel(suspect.reel, watch)
+      }
+  }
 }
 
 spec fn is_standard_stream(id: FileId, files: [OpenFile]) -> Bool {
