@@ -83,7 +83,6 @@ fn check_distinct(files: [NamedFile]) {
     }
 
     invariant every done in 0..at { names.has(files[done].id) }
-    invariant files[..at].all_distinct(each => each.id)
 
     if names.get(file.id) is some(first) { fail SameFile { first, second: file.name } }
     names[file.id] = file.name

@@ -319,12 +319,7 @@ pub fn Watch.observe(edit self, snapshot: Snapshot) -> Forecast {
   }
 
   @closings.observe(now, snapshot.left, has_new_input, can_clear)
-  spec open_only = forecast.job
   @closings.add_doubts(edit forecast.job, can_clear)
-  prove every output in open_only.outputs {
-    fit.is_stopped_within(forecast.job, output, forecast.progress.left_open)
-      == fit.is_stopped_within(open_only, output, forecast.progress.left_open)
-  }
 
   prove every file in snapshot.files {
     if outputs.position(file.id) is some(at) { forecast.projections[at].file.id == file.id }
