@@ -44,9 +44,9 @@
   and no other input has been opened. Otherwise it's a new file.
 - While no input is open, an open output that would be in doubt if it were closed rules out FITS.
   The unknown is then `no input file is open`.
-- A closed output is held to the file size limits that it was last seen under, and to a writer's that
-  it has stopped at exactly, even if another process held it longer. If its drive doesn't say what's
-  free by then, that's taken as last seen.
+- A closed output is held to the file size limits that it was last seen under, and to a writer's
+  that it has stopped at exactly, even if another process held it longer. If its drive doesn't say
+  what's free by then, that's taken as last seen.
 - The report that names the outputs in doubt also comes before a closing line that was CAN'T TELL
   already, but not before a warning. It has no output or ceiling lines, and is left out if the last
   report that was printed said CAN'T TELL and named them all.
@@ -85,7 +85,8 @@
 - A drive with no open output isn't judged, unless a batch has more to write there.
 - The quota's line gives the stated quota, and each of its needs includes the closed outputs.
 - A file may reach a limit on its size exactly without a warning, though it's in doubt if it's left
-  there. A quota is past when the space that's allocated is over it. Free space is never called past.
+  there. A quota is past when the space that's allocated is over it. Free space is never called
+  past.
 - The first ceiling is one that's already past, or else the one that the likely sizes reach first,
   or if they reach none, the one that the high end does. The ceilings' own lines keep a fixed order.
 - With no input open or named, a limit that isn't past, but that the likely size passes, is worded

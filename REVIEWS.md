@@ -1,4 +1,6 @@
 # Reviews
+Bugs 1, 2 and 7 below have since been fixed. An export that's left at its limit is now in doubt, and
+the next reel no longer ends a doubt. The other findings haven't been taken up.
 
 ## 2027-01-09, of 793c8e9
 I ran the built program on real processes: gzip, bzip2, xz and zstd on each side of a limit, with

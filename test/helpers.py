@@ -193,7 +193,7 @@ def batch_reports(pid, code, *options):
 
 
 def watch_steps(body, code, *options, run="main(*sys.argv[1:])", **reels):
-    """Checks the exit code, and returns each report and any closing line, with / for the folder."""
+    """Checks the exit code, and returns each report and any closing line. The folder becomes /."""
     with loop(body, program=STEPPED + run, **reels) as pid:
         printed = printed_by(pid, code, *options, interval="30ms", prefix=TELL_ID)
     return re.findall(r".*\n(?:  .*\n)*", printed.replace(os.getcwd() + "/", "/"))
