@@ -36,11 +36,11 @@ def test_an_export_that_is_emptied_and_written_again():
 
 
 def test_space_that_an_output_has_from_the_start():
-    old_exports = "[ $reel = a ] && for it in a b c d; do fallocate -l 10MB $it.flac; done"
-    for style, before in [("reserve", ":"), ("size", ":"), ("overwrite", old_exports)]:
-        body = f"{before}; convert $reel.wav $reel.flac {style}; sleep 0.15"
-        limits = ["--quota", "46MB", "--drive-limit", "15MB"]
-        assert watch_steps(body, 0, *BATCH, *limits, "--quiet") == [], style
+    for style in ("reserve", "size", "overwrite"):
+        body = f"convert $reel.wav $reel.flac {style}; sleep 0.15"
+        options = [*BATCH, "--quota", "46MB", "--drive-limit", "15MB", "--quiet"]
+        printed = watch_steps(body, 0, *options, old_exports=style == "overwrite")
+        assert printed == [], (style, printed)
 
 
 def test_reserved_space_is_still_in_the_quota():

@@ -168,9 +168,12 @@ def make_reels(sizes=(20, 20, 20, 20)):
 
 
 @contextlib.contextmanager
-def loop(body, sizes=(20, 20, 20, 20), letters="a b c d", program=CONVERT):
+def loop(body, sizes=(20, 20, 20, 20), letters="a b c d", program=CONVERT, old_exports=False):
     """A shell whose own standard output is an idle file. All its processes are killed afterward."""
     make_reels(sizes)
+    for letter in letters.split() if old_exports else []:
+        with open(f"{letter}.flac", "wb") as file:
+            file.write(bytes(10 * MB))
     script = f'convert() {{ python3 -Sc "$CONVERT" "$@"; }}; for reel in {letters}; do {body}; done'
     with open("shell.out", "w") as idle:
         shell = subprocess.Popen(
