@@ -1,13 +1,12 @@
 # Notes
 
 ## Open questions
-- **Does a retry end a doubt if its reel isn't open?** In a loop that copies each reel to a .pcm and
-  converts that, a second try at d.flac looks just like the export of a reel that was too brief to
-  sample, or of one that's about to be opened. I keep rule 20, so the doubt only ends in a sample
-  that has that reel open, and no other. Such a loop ends with CAN'T TELL even if its retry worked.
+There are none.
 
 ## Rules that must always hold
-1. I'm told that a job fits only when the high end of its estimate clears every ceiling.
+1. I'm told that a job fits only when the high end of its estimate clears every ceiling. In a batch,
+   that includes the outputs of all the reels to come, and each kind seen so far for the current
+   reel too.
 2. I'm never told that a job fits while an open output has no estimate, or a ceiling is unknown. In
    a batch, an export may borrow its kind's, and a kind with none counts at its largest size seen.
 3. Space that an output already has is never counted as needed again, even when it's first seen.
@@ -20,20 +19,15 @@
 8. After a warning, I never get exit code 0 unless a later report said FITS.
 9. With named inputs that keep their sizes, the total never changes, and closing one never takes
    back what was read.
-10. I'm never told FITS while a closed output is in doubt.
-11. I'm never told that a converter has ended while one of its threads is running.
-12. A batch is told FITS only when the high end clears every ceiling with the outputs of all inputs
-    to come included.
-13. An unshared export is never held against a file size limit for another input's bytes.
-14. I'm never told that a batch has ended while a process that was seen in it is running.
-15. A closed output that's still where it was written counts toward the quota once, at the space
+10. While an output is in doubt, I'm never told FITS, and a finished conversion never gets exit
+    code 0. One reel's export never ends the doubt about another's, unless it's shared.
+11. I'm never told that a converter has ended while one of its threads is running, or that a batch
+    has while a process that was seen in it is.
+12. An unshared export is never held against a file size limit for another reel's bytes.
+13. A closed output that's still where it was written counts toward the quota once, at the space
     that it was left with.
-16. A batch is told FITS only when the high end clears every ceiling with each kind seen so far
-    included for the current input too.
-17. Unless I interrupt it, a quiet watch that prints nothing exits with 0.
-18. `--quiet` never changes a verdict, the exit code, or when the watch stops.
-19. A finished conversion never gets exit code 0 while an output is in doubt.
-20. One reel's export never ends the doubt about another's, unless it's shared.
+14. `--quiet` never changes a verdict, the exit code, or when the watch stops. Unless I interrupt
+    it, a quiet watch that prints nothing exits with 0.
 
 ## Other rules
 - An output has an estimate once it has been seen to grow at five points in the input, and the part
@@ -117,7 +111,8 @@ With `--batch`:
   that's emptied for the next input is a new export, and isn't shared. So is one whose offset has
   gone back, if it was found closed in between or is in another process.
 - An export that was only seen while several inputs were open is no reel's, so a doubt about it
-  ends only if its path becomes a shared export. A path is named once for all that failed there.
+  ends only if its path becomes a shared export.
+- However many exports have failed at one path, it's named once for each of the two wordings.
 - An export that's open while no input is, and has something in it or reserved, is the last reel's
   if that reel lacks its kind. Otherwise its length or space is taken off what the next reel is
   expected to get. Those samples can't say FITS, and the unknown is `no input file is open`.
