@@ -18,7 +18,7 @@ from helpers import (
     reports_on, run_tests, sizes_after, sparse_file, typical_point, watch, writing
 )
 
-PLAIN = "convert $reel.wav $reel.flac"
+PLAIN = "convert $reel.wav $reel.flac mode=ab"
 
 
 def check_that_it_fits(pid):
@@ -39,7 +39,7 @@ def test_a_loop_that_fits():
 
 
 def test_a_loop_of_pipelines():
-    with loop("cat $reel.wav | convert - - > $reel.flac") as pid:
+    with loop("cat $reel.wav | convert - - mode=ab > $reel.flac") as pid:
         check_that_it_fits(pid)
 
 
@@ -95,7 +95,7 @@ def test_a_second_drive():
 
 
 def test_every_child_appends_to_one_export():
-    with loop("convert $reel.wav all.flac") as pid:
+    with loop("convert $reel.wav all.flac mode=ab") as pid:
         reports = batch_reports(pid, 1, "--drive-limit", "35MB")
     shared = [report for report in reports if report.startswith("WON'T FIT: writing")]
     assert 85.5 < typical_point(shared) < 89.5 and "to come" not in "".join(shared), reports

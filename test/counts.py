@@ -36,15 +36,15 @@ def test_an_export_that_is_emptied_and_written_again():
 
 
 def test_space_that_an_output_has_from_the_start():
-    for style in ("reserve", "size", "overwrite"):
+    for style in ("ahead=both", "ahead=length", "mode=r+b"):
         body = f"convert $reel.wav $reel.flac {style}; sleep 0.15"
         options = [*BATCH, "--quota", "46MB", "--drive-limit", "15MB", "--quiet"]
-        printed = watch_steps(body, 0, *options, old_exports=style == "overwrite")
+        printed = watch_steps(body, 0, *options, old_exports=style == "mode=r+b")
         assert printed == [], (style, printed)
 
 
 def test_reserved_space_is_still_in_the_quota():
-    body = "convert $reel.wav $reel.flac reserve; sleep 0.15"
+    body = "convert $reel.wav $reel.flac ahead=both; sleep 0.15"
     [report] = watch_steps(body, 1, *BATCH, "--quota", "36MB", "--once", "--quiet")
     assert report.startswith("WON'T FIT"), report
     check_need(40, [report])

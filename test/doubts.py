@@ -16,7 +16,7 @@ ENDED = " has ended. The last forecast was: "
 
 def test_the_second_step_of_the_last_reel_is_cut_short():
     body = (
-        "convert $reel.wav $reel.pcm copy; sleep 0.15;"
+        "convert $reel.wav $reel.pcm share=1; sleep 0.15;"
         f"({LIMIT}; convert $reel.pcm $reel.flac); sleep 0.15"
     )
     report, closing = watch_steps(body, 4, *BATCH, "--quiet", sizes=(10, 10, 10, 60))
@@ -29,7 +29,7 @@ def test_the_second_step_of_the_last_reel_is_cut_short():
 BY_WAY_OF_SCRATCH = """
 scratch = open("scratch", "w+b", 0)
 with open("a.wav", "rb", 0) as source:
-    convert(source, scratch, share=4)
+    pump(source, [scratch], share=4)
     time.sleep(0.15)
 scratch.seek(0)
 output = open("a.out", "wb", 0)

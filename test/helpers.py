@@ -13,67 +13,11 @@ MB = 1_000_000
 UNITS = {"B": 1, "kB": 1e3, "MB": 1e6, "GB": 1e9, "TB": 1e12}
 START = os.getcwd()
 
-# convert INPUT OUTPUT..., where - is a standard stream. The first output gets half of what's read,
-# and a second gets a tenth.
-CONVERT = """
-import sys, time
-source = open(0 if sys.argv[1] == "-" else sys.argv[1], "rb", 0)
-outputs = [open(1 if name == "-" else name, "ab", 0) for name in sys.argv[2:]]
-while piece := source.read(20_000):
-    for output, share in zip(outputs, (2, 10)):
-        output.write(piece[: len(piece) // share])
-    time.sleep(0.001)
-"""
+with open(os.path.join(os.path.dirname(__file__), "convert.py")) as file:
+    CONVERT = file.read()
 
-# The start of a converter that stops the watcher while it works. The watcher is run under TELL_ID.
-BETWEEN_SAMPLES = """
-import ctypes, os, signal, sys, time
-
-def read(path):
-    with open(path) as file:
-        return file.read()
-
-def stop_between_samples():
-    while not os.path.islink("watcher"):
-        time.sleep(0.01)
-    watcher = int(os.readlink("watcher"))
-    state = lambda: read(f"/proc/{watcher}/stat").rpartition(")")[2].split()[0]
-    while True:
-        reads = read(f"/proc/{watcher}/io")
-        time.sleep(0.01)
-        is_asleep = state() == "S"
-        os.kill(watcher, signal.SIGSTOP)
-        while state() != "T":
-            time.sleep(0.001)
-        if is_asleep and read(f"/proc/{watcher}/io") == reads:
-            return watcher
-        os.kill(watcher, signal.SIGCONT)
-"""
+# Put before the watcher's command, this tells a stepped converter which process to stop.
 TELL_ID = ["sh", "-c", 'ln -s $$ watcher && exec "$@"', "sh"]
-
-# convert IN OUT [STYLE], which writes half of what it reads, a megabyte between each two samples.
-# It dies as soon as a write falls short. The styles are copy, reserve, size and overwrite.
-STEPPED = BETWEEN_SAMPLES + """
-def convert(source, output, share=2):
-    while source.tell() < os.fstat(source.fileno()).st_size:
-        watcher = stop_between_samples()
-        piece = source.read(1_000_000)[::share]
-        is_whole = output.write(piece) == len(piece)
-        os.kill(watcher, signal.SIGCONT)
-        if not is_whole:
-            os._exit(1)
-        time.sleep(0.03)
-
-def main(source, output, style=None):
-    watcher = stop_between_samples()
-    source, output = open(source, "rb", 0), open(output, "r+b" if style == "overwrite" else "wb", 0)
-    if style == "reserve":
-        os.posix_fallocate(output.fileno(), 0, 10_000_000)
-    if style == "size":
-        output.truncate(10_000_000)
-    os.kill(watcher, signal.SIGCONT)
-    convert(source, output, 1 if style == "copy" else 2)
-"""
 LIMIT = "ulimit -f 15000"
 
 REELS = [f"{letter}.wav" for letter in "abcd"]
@@ -168,8 +112,13 @@ def make_reels(sizes=(20, 20, 20, 20)):
 
 
 @contextlib.contextmanager
-def loop(body, sizes=(20, 20, 20, 20), letters="a b c d", program=CONVERT, old_exports=False):
-    """A shell whose own standard output is an idle file. All its processes are killed afterward."""
+def loop(
+    body, sizes=(20, 20, 20, 20), letters="a b c d", run="main()", stepped=False, old_exports=False
+):
+    """A shell whose own standard output is an idle file. All its processes are killed afterward.
+
+    Its `convert` command is convert.py, with the code in `run` added at the end.
+    """
     make_reels(sizes)
     for letter in letters.split() if old_exports else []:
         with open(f"{letter}.flac", "wb") as file:
@@ -178,7 +127,7 @@ def loop(body, sizes=(20, 20, 20, 20), letters="a b c d", program=CONVERT, old_e
     with open("shell.out", "w") as idle:
         shell = subprocess.Popen(
             ["bash", "-c", script + "; wait"],
-            env={**os.environ, "CONVERT": program},
+            env={**os.environ, "CONVERT": CONVERT + run, **({"STEPPED": "1"} if stepped else {})},
             stdin=subprocess.DEVNULL,
             stdout=idle,
             stderr=subprocess.DEVNULL,
@@ -195,9 +144,9 @@ def batch_reports(pid, code, *options):
     return reports_on(pid, code, *BATCH, *options, interval="50ms")[0]
 
 
-def watch_steps(body, code, *options, run="main(*sys.argv[1:])", **reels):
+def watch_steps(body, code, *options, **reels):
     """Checks the exit code, and returns each report and any closing line. The folder becomes /."""
-    with loop(body, program=STEPPED + run, **reels) as pid:
+    with loop(body, stepped=True, **reels) as pid:
         printed = printed_by(pid, code, *options, interval="30ms", prefix=TELL_ID)
     return re.findall(r".*\n(?:  .*\n)*", printed.replace(os.getcwd() + "/", "/"))
 

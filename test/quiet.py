@@ -94,18 +94,9 @@ def test_a_converter_that_lowers_its_own_limit():
     check_warning(printed[1], 40, PROCESS_LIMIT + "out.flac")
 
 
-# convert REEL, which is slow enough to have an estimate early in the first reel.
-UNHURRIED = """
-import sys, time
-with open(sys.argv[1] + ".wav", "rb", 0) as source, open(sys.argv[1] + ".flac", "wb", 0) as output:
-    while piece := source.read(20_000):
-        output.write(piece[:10_000])
-        time.sleep(0.002)
-"""
-
-
 def watch_a_loop(code, quota):
-    with loop("convert $reel; sleep 0.3", program=UNHURRIED) as pid:
+    """It's slow enough to have an estimate early in the first reel."""
+    with loop("convert $reel.wav $reel.flac pause=0.002; sleep 0.3") as pid:
         return quietly(pid, code, *BATCH, "--quota", quota, interval="70ms")
 
 

@@ -9,85 +9,61 @@ import sys
 
 sys.dont_write_bytecode = True
 from helpers import (
-    BATCH, BETWEEN_SAMPLES, MB, REELS, TELL_ID, check_need, check_none_fits, loop, reports_on,
+    BATCH, MB, REELS, TELL_ID, check_need, check_none_fits, loop, reports_on,
     run_tests, sizes_after, typical_point, writing
 )
 
-# convert STYLE REEL..., which writes half of each reel to its .flac. It only works while the watcher
-# is stopped between two samples, so that no sample sees half a step, or the end of a reel.
-UNSEEN_ENDING = BETWEEN_SAMPLES + """
-style = sys.argv[1]
-for reel in sys.argv[2:]:
-    name = "part.tmp" if style == "renamed" else reel + ".flac"
-    with open(reel + ".wav", "rb", 0) as source, open(name, "wb", 0) as output:
-        if style == "reserved":  # 1 is FALLOC_FL_KEEP_SIZE
-            long = ctypes.c_long
-            assert ctypes.CDLL(None).fallocate(output.fileno(), 1, long(0), long(15_000_000)) == 0
-        while source.tell() < (20_000_000 if style == "reserved" else 14_000_000):
-            watcher = stop_between_samples()
-            output.write(source.read(1_000_000)[::2])
-            os.kill(watcher, signal.SIGCONT)
-            time.sleep(0.04)
-        watcher = stop_between_samples()
-        output.write(source.read()[::2])
-        output.truncate()
-    os.rename(name, reel + ".flac")
-    os.kill(watcher, signal.SIGCONT)
-"""
+# No sample sees the last 6 MB of a reel.
+UNSEEN = "convert $reel.wav $reel.flac pause=0.04 unseen=6"
 
 
-def watch_unseen_endings(body, code, *options, letters="a b c d"):
-    with loop(body, letters=letters, program=UNSEEN_ENDING) as pid:
+def watch_unseen_endings(body, code, *options, **reels):
+    with loop(body, stepped=True, **reels) as pid:
         return reports_on(pid, code, *options, interval="50ms", prefix=TELL_ID)[0]
 
 
 def test_reels_that_end_between_two_samples():
-    reports = watch_unseen_endings("convert plain $reel", 1, *BATCH, "--quota", "36MB")
+    reports = watch_unseen_endings(UNSEEN, 1, *BATCH, "--quota", "36MB")
     check_none_fits(reports)
     for reel in "abcd":
         check_need(40, writing(f"{reel}.flac", reports))
     assert 87 < typical_point(reports) < 93, reports
     assert writing("c.flac", reports)[-1].splitlines()[0].endswith("d.wav"), reports
 
-    reports = watch_unseen_endings("convert plain $reel", 0, *BATCH, "--quota", "45MB")
+    reports = watch_unseen_endings(UNSEEN, 0, *BATCH, "--quota", "45MB")
     check_need(40, writing("d.flac", reports))
 
 
 def test_a_list_of_named_inputs():
     """The shell becomes the one converter."""
-    body = 'exec python3 -Sc "$CONVERT" plain a b c d'
+    body = 'exec python3 -Sc "$CONVERT"'
+    run = 'for reel in "abcd": convert(f"{reel}.wav", f"{reel}.flac", pause=0.04, unseen=6)'
     named = [word for reel in REELS for word in ("--input", reel)]
-    reports = watch_unseen_endings(body, 1, *named, "--quota", "36MB", letters="all")
+    reports = watch_unseen_endings(body, 1, *named, "--quota", "36MB", run=run)
     check_none_fits(reports)
     check_need(40, writing("d.flac", reports))
 
 
 def test_reels_that_are_renamed_as_they_end():
-    reports = watch_unseen_endings("convert renamed $reel", 1, *BATCH, "--quota", "36MB")
+    body = "convert $reel.wav part.tmp pause=0.04 unseen=6 rename=$reel.flac"
+    reports = watch_unseen_endings(body, 1, *BATCH, "--quota", "36MB")
     check_need(40, writing("part.tmp", reports)[-2:])
 
 
 def test_reels_that_give_back_what_they_reserved():
-    reports = watch_unseen_endings("convert reserved $reel", 0, *BATCH, "--quota", "52MB")
+    body = "convert $reel.wav $reel.flac pause=0.04 ahead=spare_space"
+    reports = watch_unseen_endings(body, 0, *BATCH, "--quota", "52MB")
     assert all(report.startswith(("FITS", "CAN'T TELL")) for report in reports), reports
     for reel in "abcd":
         check_need(45, writing(f"{reel}.flac", reports))
 
 
-# convert REEL FORMAT, which writes half of the reel to a .flac, or a fifth to an .mp3.
-ONE_FORMAT = """
-import sys, time
-_, reel, format = sys.argv
-with open(reel + ".wav", "rb", 0) as source, open(f"{reel}.{format}", "wb", 0) as output:
-    while piece := source.read(20_000):
-        output.write(piece[: len(piece) // (2 if format == "flac" else 5)])
-        time.sleep(0.0005)
-"""
+FORMATS = {"flac": "$reel.flac share=2", "mp3": "$reel.mp3 share=5"}
 
 
 def watch_two_formats(formats, code, *options, sizes=(20, 20, 20)):
-    body = f"for format in {formats}; do convert $reel $format; sleep 0.15; done"
-    with loop(body, sizes, letters="a b c", program=ONE_FORMAT) as pid:
+    passes = [f"convert $reel.wav {FORMATS[it]} pause=0.0005; sleep 0.15" for it in formats.split()]
+    with loop("; ".join(passes), sizes, letters="a b c") as pid:
         return reports_on(pid, code, "--batch", *REELS[:3], *options, interval="40ms")[0]
 
 
