@@ -14,8 +14,8 @@ import time
 
 sys.dont_write_bytecode = True
 from helpers import (
-    BATCH, MB, REELS, UNITS, batch_reports, converter, create, halve, loop, make_reels, open_input,
-    reports_on, run_tests, sizes_after, sparse_file, typical_point, watch, writing
+    BATCH, ENDED, MB, REELS, UNITS, batch_reports, converter, create, halve, loop, make_reels,
+    open_input, reports_on, run_tests, sizes_after, sparse_file, typical_point, watch, writing
 )
 
 PLAIN = "convert $reel.wav $reel.flac mode=ab"
@@ -113,7 +113,7 @@ def test_a_child_outlives_the_shell():
         reports, closing = reports_on(pid, 0, *BATCH, interval="50ms")
         assert os.path.getsize("b.flac") == 10 * MB and not os.path.exists("c.flac")
     assert re.search(r" of 80.0 MB \(4\d\.\d%\)", "".join(reports)), reports
-    assert closing == "bash has ended. The last forecast was: FITS", closing
+    assert closing == f"bash{ENDED}FITS", closing
 
 
 def test_two_reels_side_by_side():
@@ -127,10 +127,10 @@ def test_the_watcher_leaves_itself_out():
     body = f'{{ "$PROGRAM" $$ --batch a.wav --interval 50ms > report & }}; {PLAIN}; exit'
     with loop(body, letters="a"):
         deadline = time.monotonic() + 30
-        while not (os.path.exists("report") and " has ended. " in open("report").read()):
+        while not (os.path.exists("report") and ENDED in open("report").read()):
             assert time.monotonic() < deadline, open("report").read()
             time.sleep(0.05)
-    assert open("report").read().endswith("The last forecast was: FITS\n"), open("report").read()
+    assert open("report").read().endswith(ENDED + "FITS\n"), open("report").read()
 
 
 def test_thousands_of_reels():

@@ -9,14 +9,14 @@ import re
 import resource
 import signal
 import statistics
-import subprocess
 import sys
 import threading
 import time
 
 sys.dont_write_bytecode = True
 from helpers import (
-    MB, converter, create, halve, open_input, reports_on, run_tests, sizes_after, sparse_file, watch
+    CLOSED, ENDED, MB, check_refused, converter, create, halve, open_input, reports_on, run_tests,
+    sizes_after, sparse_file, watch
 )
 
 
@@ -107,9 +107,9 @@ def test_a_limit_that_is_passed_after_the_input_is_closed():
 
     with converter(work, input_size=40 * MB) as pid:
         reports, closing = reports_on(pid, 1, "--drive-limit", "10MB", interval="50ms")
-    past = f"WON'T FIT: already past the drive's file size limit for {os.getcwd()}/out.flac\n"
+    past = "WON'T FIT: already past the drive's file size limit for /out.flac\n"
     assert reports[-1].startswith(past) and "%" not in reports[-1], reports
-    assert closing.endswith("The last forecast was: WON'T FIT"), closing
+    assert closing.endswith(ENDED + "WON'T FIT"), closing
 
 
 def test_named_inputs_stay_in_the_total():
@@ -135,9 +135,6 @@ def test_named_inputs_stay_in_the_total():
     assert reports[-1].startswith("WON'T FIT: already past "), reports
 
 
-CLOSED = " was closed after a warning, and may be incomplete\n"
-
-
 def test_an_export_that_is_closed_at_its_limit():
     def work():
         resource.setrlimit(resource.RLIMIT_FSIZE, (10 * MB, 10 * MB))
@@ -154,10 +151,10 @@ def test_an_export_that_is_closed_at_its_limit():
 
     with converter(work, input_size=40 * MB) as pid:
         reports, closing = reports_on(pid, 4, interval="50ms")
-    doubted = [it.startswith(f"CAN'T TELL: {os.getcwd()}/out.flac{CLOSED}") for it in reports]
+    doubted = [it.startswith(f"CAN'T TELL: /out.flac{CLOSED}") for it in reports]
     first = doubted.index(True)
     assert reports[first - 1].startswith("WON'T FIT") and all(doubted[first:]), reports
-    assert closing.endswith("The last forecast was: CAN'T TELL"), closing
+    assert closing.endswith(ENDED + "CAN'T TELL"), closing
 
 
 def test_an_export_that_is_given_up_and_deleted():
@@ -179,7 +176,7 @@ def test_an_export_that_is_given_up_and_deleted():
         with converter(work, input_size=40 * MB) as pid:
             reports, _ = reports_on(pid, code, "--drive-limit", "15MB", interval="50ms")
         later = [report for report in reports if "/next.wav" in report and f"/{name}:" in report]
-        doubted = [f"{os.getcwd()}/0.flac{CLOSED}" in report for report in later]
+        doubted = [f" /0.flac{CLOSED}" in report for report in later]
         assert set(doubted) == {name == "1.flac"}, reports
 
 
@@ -213,11 +210,9 @@ def test_a_converter_outlives_its_main_thread():
                 time.sleep(0.01)
             reports, closing = reports_on(pid, 1, "--drive-limit", "15MB", interval="50ms")
             assert os.path.getsize("out.flac") == 22 * MB
-            command = [os.environ["PROGRAM"], str(pid)]
-            again = subprocess.run(command, capture_output=True, text=True, timeout=50)
+            check_refused(f"no process {pid} is running", pid)
         assert re.search(r" of 40.0 MB \((9\d|100)\.\d%\)", "".join(reports)), reports
-        assert closing.endswith("The last forecast was: WON'T FIT"), closing
-        assert (again.returncode, again.stderr) == (2, f"willfit: no process {pid} is running\n")
+        assert closing.endswith(ENDED + "WON'T FIT"), closing
 
 
 def test_each_thread_starts_the_next_and_ends():
@@ -250,7 +245,7 @@ def test_a_thousand_outputs_with_odd_names():
 
     with converter(work, input_size=4 * MB) as pid:
         report = watch(pid, 1, "--once", "--drive-limit", "10kB")
-    assert report.count("\n  output   " + os.getcwd() + "/track ") == 1000, report
+    assert report.count("\n  output   /track ") == 1000, report
 
 
 def test_watching_leaves_the_converter_alone():

@@ -5,12 +5,12 @@ It starts in an empty folder.
 """
 import os
 import shutil
-import subprocess
 import sys
 
 sys.dont_write_bytecode = True
 from helpers import (
-    BATCH, REELS, check_need, check_none_fits, make_reels, run_tests, typical_point, watch_steps
+    BATCH, REELS, SILENCE, check_need, check_none_fits, check_refused, make_reels, run_tests,
+    typical_point, watch_steps
 )
 
 CONVERT = "convert $reel.wav out.tmp; sleep 0.15"
@@ -18,19 +18,19 @@ CONVERT = "convert $reel.wav out.tmp; sleep 0.15"
 
 def test_two_formats_with_one_temporary_name():
     body = f"for format in flac mp3; do {CONVERT}; mv out.tmp $reel.$format; done"
-    *reports, _ = watch_steps(body, 1, *BATCH, "--quota", "75MB")
+    reports, _ = watch_steps(body, 1, *BATCH, "--quota", "75MB")
     first = next(it for it in reports if not it.startswith(("FITS", "CAN'T TELL")))
     assert first.startswith("WON'T FIT") and ", while converting d.wav\n" in first, first
     assert "output   /out.tmp" in first and "to come  3 inputs" in first, first
     assert 93 < typical_point([first]) < 94.5, first
     check_need(80, [first])
     check_none_fits(reports[reports.index(first) :])
-    assert watch_steps(body, 0, *BATCH, "--quota", "100MB", "--quiet") == []
+    assert watch_steps(body, 0, *BATCH, "--quota", "100MB", "--quiet") == SILENCE
 
 
 def test_an_export_that_is_emptied_and_written_again():
     body = f"{CONVERT}; {CONVERT}; mv out.tmp $reel.flac"
-    *reports, _ = watch_steps(body, 0, *BATCH, "--quota", "55MB")
+    reports, _ = watch_steps(body, 0, *BATCH, "--quota", "55MB")
     assert all(report.startswith(("FITS", "CAN'T TELL")) for report in reports), reports
     check_need(40, reports)
 
@@ -40,13 +40,13 @@ def test_space_that_an_output_has_from_the_start():
         body = f"convert $reel.wav $reel.flac {style}; sleep 0.15"
         options = [*BATCH, "--quota", "46MB", "--drive-limit", "15MB", "--quiet"]
         printed = watch_steps(body, 0, *options, old_exports=style == "mode=r+b")
-        assert printed == [], (style, printed)
+        assert printed == SILENCE, (style, printed)
 
 
 def test_reserved_space_is_still_in_the_quota():
     body = "convert $reel.wav $reel.flac ahead=both; sleep 0.15"
-    [report] = watch_steps(body, 1, *BATCH, "--quota", "36MB", "--once", "--quiet")
-    assert report.startswith("WON'T FIT"), report
+    [report], closing = watch_steps(body, 1, *BATCH, "--quota", "36MB", "--once", "--quiet")
+    assert report.startswith("WON'T FIT") and closing is None, (report, closing)
     check_need(40, [report])
 
 
@@ -54,18 +54,15 @@ def test_a_reel_with_two_names():
     for make, last in [(os.symlink, "d.wav"), (os.link, "d.wav"), (shutil.copy, "a.wav")]:
         make_reels((20, 20, 20))
         make("a.wav", "d.wav")
-        names = [*REELS[:3], last]
-        command = [os.environ["PROGRAM"], str(os.getpid()), "--timeout", "1s", "--batch", *names]
-        run = subprocess.run(command, capture_output=True, text=True, timeout=50)
-        assert (run.returncode, run.stdout) == (2, ""), run
-        assert run.stderr == f"willfit: a.wav and {last} are the same file\n", run
+        options = ["--timeout", "1s", "--batch", *REELS[:3], last]
+        check_refused(f"a.wav and {last} are the same file", os.getpid(), *options)
 
 
 def test_a_reel_that_is_a_copy():
     """All the reels have the same bytes."""
     body = "convert $reel.wav $reel.flac; sleep 0.15"
-    [report] = watch_steps(body, 1, *BATCH, "--quota", "36MB", "--once", "--quiet")
-    assert report.startswith("WON'T FIT"), report
+    [report], closing = watch_steps(body, 1, *BATCH, "--quota", "36MB", "--once", "--quiet")
+    assert report.startswith("WON'T FIT") and closing is None, (report, closing)
     check_need(40, [report])
 
 

@@ -23,6 +23,11 @@ LIMIT = "ulimit -f 15000"
 REELS = [f"{letter}.wav" for letter in "abcd"]
 BATCH = ["--batch", *REELS]
 
+CLOSED = " was closed after a warning, and may be incomplete\n"
+NO_ROOM = " was left with no room to grow, and may be incomplete\n"
+ENDED = " has ended. The last forecast was: "
+SILENCE = ([], None)  # what `reports_on` returns if nothing was printed
+
 
 @contextlib.contextmanager
 def converter(work, input_size=None):
@@ -80,18 +85,29 @@ def halve(source, output, piece_size=20_000):
         time.sleep(0.004)
 
 
-def printed_by(pid, code, *options, interval="200ms", prefix=()):
-    """Checks the exit code, and returns all that the watch printed."""
-    command = [*prefix, os.environ["PROGRAM"], str(pid), "--interval", interval, *options]
+def command_for(pid, *options):
+    return [os.environ["PROGRAM"], str(pid), *options]
+
+
+def reports_in(printed):
+    """Returns the reports, and the closing line or None. The current folder is shortened to /."""
+    assert printed == "" or printed.endswith("\n"), printed
+    reports = re.findall(r".*\n(?:  .*\n)*", printed.replace(os.getcwd() + "/", "/"))
+    closing = reports.pop().removesuffix("\n") if reports and ENDED in reports[-1] else None
+    return reports, closing
+
+
+def reports_on(pid, code, *options, interval="200ms", prefix=()):
+    """Runs a watch, checks its exit code, and returns the reports in what it printed."""
+    command = [*prefix, *command_for(pid, "--interval", interval, *options)]
     run = subprocess.run(command, capture_output=True, text=True, timeout=50)
     assert (run.returncode, run.stderr) == (code, ""), run
-    return run.stdout
+    return reports_in(run.stdout)
 
 
-def reports_on(pid, code, *options, **timing):
-    """Checks the exit code, and returns the reports and the last line."""
-    printed = printed_by(pid, code, *options, **timing)
-    return re.findall(r"^[A-Z].*\n(?:  .*\n)*", printed, re.M), printed.splitlines()[-1]
+def check_refused(message, pid, *options):
+    run = subprocess.run(command_for(pid, *options), capture_output=True, text=True, timeout=50)
+    assert (run.returncode, run.stdout, run.stderr) == (2, "", f"willfit: {message}\n"), run
 
 
 def watch(pid, code, *options, **timing):
@@ -144,11 +160,10 @@ def batch_reports(pid, code, *options):
     return reports_on(pid, code, *BATCH, *options, interval="50ms")[0]
 
 
-def watch_steps(body, code, *options, **reels):
-    """Checks the exit code, and returns each report and any closing line. The folder becomes /."""
+def watch_steps(body, code, *options, interval="30ms", **reels):
+    """`reports_on` a loop whose converters only work between two samples."""
     with loop(body, stepped=True, **reels) as pid:
-        printed = printed_by(pid, code, *options, interval="30ms", prefix=TELL_ID)
-    return re.findall(r".*\n(?:  .*\n)*", printed.replace(os.getcwd() + "/", "/"))
+        return reports_on(pid, code, *options, interval=interval, prefix=TELL_ID)
 
 
 def writing(name, reports):

@@ -12,11 +12,13 @@ import sys
 import time
 
 sys.dont_write_bytecode = True
-from helpers import BATCH, MB, converter, create, loop, open_input, printed_by, run_tests
+from helpers import (
+    BATCH, ENDED, MB, SILENCE, check_refused, command_for, converter, create, loop, open_input,
+    reports_on, run_tests
+)
 
-DRIVE_LIMIT = "the drive's file size limit for "
-PROCESS_LIMIT = "the process's file size limit for "
-ENDED = " has ended. The last forecast was: "
+DRIVE_LIMIT = "the drive's file size limit for /out.flac"
+PROCESS_LIMIT = "the process's file size limit for /out.flac"
 
 
 def converting(own_limit=None):
@@ -36,9 +38,7 @@ def converting(own_limit=None):
 
 
 def quietly(pid, code, *options, interval="150ms"):
-    """Checks the exit code, and returns each report and any closing line, with paths shortened."""
-    printed = printed_by(pid, code, "--quiet", *options, interval=interval)
-    return re.findall(r".*\n(?:  .*\n)*", printed.replace(os.getcwd() + "/", ""))
+    return reports_on(pid, code, "--quiet", *options, interval=interval)
 
 
 def check_warning(report, percent, ceiling):
@@ -47,34 +47,37 @@ def check_warning(report, percent, ceiling):
     assert {"input", "output", "ceiling"} <= set(re.findall(r"^  (\w+)", report, re.M)), report
 
 
-def check_ends_badly(printed, reports):
-    assert len(printed) == reports + 1 and printed[-1].endswith(ENDED + "WON'T FIT\n"), printed
+def ending_badly(pid, *options, **timing):
+    """Returns the reports that come before a closing WON'T FIT."""
+    reports, closing = quietly(pid, 1, *options, **timing)
+    assert closing.endswith(ENDED + "WON'T FIT"), (reports, closing)
+    return reports
 
 
 def test_a_job_that_fits():
     with converting() as pid:
-        assert quietly(pid, 0, "--drive-limit", "100MB") == []
+        assert quietly(pid, 0, "--drive-limit", "100MB") == SILENCE
     with converting() as pid:
-        assert quietly(pid, 0, "--drive-limit", "100MB", "--once") == []
+        assert quietly(pid, 0, "--drive-limit", "100MB", "--once") == SILENCE
         assert os.path.getsize("out.flac") < 20 * MB
 
 
 def test_a_limit_that_is_foreseen_and_then_passed():
     with converting() as pid:
-        printed = quietly(pid, 1, "--drive-limit", "10MB")
-    check_ends_badly(printed, reports=2)
-    check_warning(printed[0], 50, DRIVE_LIMIT + "out.flac")
-    assert printed[1].startswith(f"WON'T FIT: already past {DRIVE_LIMIT}out.flac\n"), printed
+        foreseen, passed = ending_badly(pid, "--drive-limit", "10MB")
+    check_warning(foreseen, 50, DRIVE_LIMIT)
+    assert passed.startswith(f"WON'T FIT: already past {DRIVE_LIMIT}\n"), passed
 
     with converting() as pid:
-        [report] = quietly(pid, 1, "--drive-limit", "10MB", "--once")
-    check_warning(report, 50, DRIVE_LIMIT + "out.flac")
+        [report], closing = quietly(pid, 1, "--drive-limit", "10MB", "--once")
+    check_warning(report, 50, DRIVE_LIMIT)
+    assert closing is None, closing
 
 
 def test_a_warning_goes_down_a_pipe_at_once():
     with converting() as pid:
         options = ["--quiet", "--drive-limit", "10MB", "--interval", "150ms", "--timeout", "50s"]
-        command = [os.environ["PROGRAM"], str(pid), *options]
+        command = command_for(pid, *options)
         with subprocess.Popen(command, stdout=subprocess.PIPE, text=True) as watcher:
             line, size = watcher.stdout.readline(), os.path.getsize("out.flac")
             watcher.kill()
@@ -83,45 +86,38 @@ def test_a_warning_goes_down_a_pipe_at_once():
 
 def test_a_converter_that_lowers_its_own_limit():
     with converting(own_limit=10 * MB) as pid:
-        printed = quietly(pid, 1)
-    check_ends_badly(printed, reports=1)
-    check_warning(printed[0], 50, PROCESS_LIMIT + "out.flac")
+        [report] = ending_badly(pid)
+    check_warning(report, 50, PROCESS_LIMIT)
 
     with converting(own_limit=8 * MB) as pid:
-        printed = quietly(pid, 1, "--drive-limit", "10MB")
-    check_ends_badly(printed, reports=2)
-    check_warning(printed[0], 50, DRIVE_LIMIT + "out.flac")
-    check_warning(printed[1], 40, PROCESS_LIMIT + "out.flac")
-
-
-def watch_a_loop(code, quota):
-    """It's slow enough to have an estimate early in the first reel."""
-    with loop("convert $reel.wav $reel.flac pause=0.002; sleep 0.3") as pid:
-        return quietly(pid, code, *BATCH, "--quota", quota, interval="70ms")
+        first, second = ending_badly(pid, "--drive-limit", "10MB")
+    check_warning(first, 50, DRIVE_LIMIT)
+    check_warning(second, 40, PROCESS_LIMIT)
 
 
 def test_a_loop_with_a_quota():
-    printed = watch_a_loop(1, "15MB")
-    check_ends_badly(printed, reports=2)
-    check_warning(printed[0], 37.5, "the quota on .*, while converting b.wav")
-    assert printed[1].startswith("WON'T FIT: already past the quota"), printed
-    assert watch_a_loop(0, "100MB") == []
+    """It's slow enough to have an estimate early in the first reel."""
+    body = "convert $reel.wav $reel.flac pause=0.002; sleep 0.3"
+    with loop(body) as pid:
+        foreseen, passed = ending_badly(pid, *BATCH, "--quota", "15MB", interval="70ms")
+    check_warning(foreseen, 37.5, "the quota on .*, while converting b.wav")
+    assert passed.startswith("WON'T FIT: already past the quota"), passed
+
+    with loop(body) as pid:
+        assert quietly(pid, 0, *BATCH, "--quota", "100MB", interval="70ms") == SILENCE
 
 
 def test_a_process_with_nothing_open():
     with converter(lambda: time.sleep(2)) as pid:
-        assert quietly(pid, 4, "--timeout", "1s") == ["CAN'T TELL: no input file is open\n"]
+        assert quietly(pid, 4, "--timeout", "1s") == (["CAN'T TELL: no input file is open\n"], None)
     with converter(lambda: time.sleep(2)) as pid:
-        [closing] = quietly(pid, 4)
-    assert closing.endswith(ENDED + "CAN'T TELL\n"), closing
+        [], closing = quietly(pid, 4)
+    assert closing.endswith(ENDED + "CAN'T TELL"), closing
 
 
 def test_no_such_process():
     pid = 2**22 + 1  # more than Linux ever gives out
-    command = [os.environ["PROGRAM"], str(pid), "--quiet"]
-    run = subprocess.run(command, capture_output=True, text=True, timeout=50)
-    assert (run.returncode, run.stdout) == (2, ""), run
-    assert run.stderr == f"willfit: no process {pid} is running\n", run
+    check_refused(f"no process {pid} is running", pid, "--quiet")
 
 
 run_tests(globals())

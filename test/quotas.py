@@ -9,8 +9,8 @@ import sys
 
 sys.dont_write_bytecode = True
 from helpers import (
-    BATCH, MB, REELS, TELL_ID, check_need, check_none_fits, loop, reports_on,
-    run_tests, sizes_after, typical_point, writing
+    BATCH, MB, REELS, check_need, check_none_fits, loop, reports_on, run_tests, sizes_after,
+    typical_point, watch_steps, writing
 )
 
 # No sample sees the last 6 MB of a reel.
@@ -18,8 +18,7 @@ UNSEEN = "convert $reel.wav $reel.flac pause=0.04 unseen=6"
 
 
 def watch_unseen_endings(body, code, *options, **reels):
-    with loop(body, stepped=True, **reels) as pid:
-        return reports_on(pid, code, *options, interval="50ms", prefix=TELL_ID)[0]
+    return watch_steps(body, code, *options, interval="50ms", **reels)[0]
 
 
 def test_reels_that_end_between_two_samples():
