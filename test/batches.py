@@ -1,24 +1,21 @@
 #!/usr/bin/env python3
-"""Runs the built program, $PROGRAM, on real shell loops. It starts in an empty folder.
+"""Tries --batch on real shell loops, apart from the quota and doubts.
 
 On a busy machine, one sample's offset and size may be far apart in time. So each number is checked
 exactly in src/batch.tests, and here only the typical one.
 """
 import os
 import re
-import signal
+import shutil
 import sys
 import tempfile
-import threading
-import time
 
 sys.dont_write_bytecode = True
 from helpers import (
-    BATCH, ENDED, MB, REELS, UNITS, batch_reports, converter, create, halve, loop, make_reels,
-    open_input, reports_on, run_tests, sizes_after, sparse_file, typical_point, watch, writing
+    MB, PLAIN, REELS, UNITS, batch_reports, check_refused, converter, create, halve, loop,
+    make_reels, run_tests, sizes_after, sparse_file, typical_point, watch, watch_two_formats,
+    writing
 )
-
-PLAIN = "convert $reel.wav $reel.flac mode=ab"
 
 
 def check_that_it_fits(pid):
@@ -56,31 +53,23 @@ def test_one_process_that_converts_every_reel():
         check_that_it_fits(pid)
 
 
-def test_the_shell_alone_tells_nothing():
-    with loop(PLAIN, letters="a") as pid:
-        assert watch(pid, 4).startswith("CAN'T TELL")
-
-
-def test_a_quota_is_reached_in_the_third_reel():
-    """The pauses have nothing open, so the drive has to be read some other way."""
-    with loop(PLAIN + "; sleep 0.2") as pid:
-        reports = batch_reports(pid, 1, "--quota", "25MB")
-    for name in ("a.flac", "b.flac"):
-        assert 60 < typical_point(writing(name, reports)) < 65, reports
-        last = writing(name, reports)[-1]
-        assert last.splitlines()[0].endswith(", while converting c.wav"), reports
-        assert 37 * MB < sizes_after("25.0 MB, needs ", last)[0] < 43 * MB, reports
-    pause = next(it for it in reports if "to come  3 inputs" in it and "no output file" in it)
-    assert pause.startswith("WON'T FIT") and "ceiling  the free space on" in pause, pause
-    assert "a.flac was closed" not in "".join(reports), reports
-
-
 def test_a_child_has_a_limit_that_a_longer_reel_would_pass():
     with loop(f"(ulimit -f 14649; {PLAIN})", sizes=(20, 20, 60, 20)) as pid:
         reports = writing("a.flac", batch_reports(pid, 1, "--timeout", "1500ms"))
     assert 56 < typical_point(reports) < 61, reports
     ending = "the process's file size limit for the output of c.wav, while converting c.wav"
     assert reports[-1].splitlines()[0].endswith(ending), reports
+
+
+def test_a_second_format_that_would_pass_a_limit():
+    reports = watch_two_formats("mp3 flac", 1, "--drive-limit", "15MB", sizes=(20, 20, 60))
+    last_reel = writing("c.mp3", reports)
+    for report in last_reel:
+        assert re.match(r"WON'T FIT.* size limit for the output of \S*c.wav,", report), reports
+    middle = last_reel[len(last_reel) // 2]
+    assert 28 * MB < sizes_after("c.wav: 15.0 MB, needs ", middle)[0] < 32 * MB, middle
+    assert 11 * MB < sizes_after("c.mp3: 15.0 MB, needs ", middle)[0] < 13 * MB, middle
+    assert re.search(r"c.mp3: 15.0 MB, .*, clear\n", middle), middle
 
 
 def test_a_second_drive():
@@ -102,35 +91,18 @@ def test_every_child_appends_to_one_export():
     assert re.match(r".*, while converting \S*d.wav\n", shared[len(shared) // 2]), reports
 
 
-def test_a_child_outlives_the_shell():
-    def kill_early_in_b(pid):
-        while not (os.path.exists("b.flac") and os.path.getsize("b.flac") > 2 * MB):
-            time.sleep(0.01)
-        os.kill(pid, signal.SIGKILL)
-
-    with loop(PLAIN) as pid:
-        threading.Thread(target=kill_early_in_b, args=(pid,), daemon=True).start()
-        reports, closing = reports_on(pid, 0, *BATCH, interval="50ms")
-        assert os.path.getsize("b.flac") == 10 * MB and not os.path.exists("c.flac")
-    assert re.search(r" of 80.0 MB \(4\d\.\d%\)", "".join(reports)), reports
-    assert closing == f"bash{ENDED}FITS", closing
-
-
 def test_two_reels_side_by_side():
     with loop(f"{{ {PLAIN} & }}", letters="a b") as pid:
         reports = batch_reports(pid, 4, "--timeout", "700ms")
     assert reports[-1].startswith("CAN'T TELL: several inputs are open at once\n"), reports
 
 
-def test_the_watcher_leaves_itself_out():
-    """The shell ends first, and the watcher's own report would be an export that never grows."""
-    body = f'{{ "$PROGRAM" $$ --batch a.wav --interval 50ms > report & }}; {PLAIN}; exit'
-    with loop(body, letters="a"):
-        deadline = time.monotonic() + 30
-        while not (os.path.exists("report") and ENDED in open("report").read()):
-            assert time.monotonic() < deadline, open("report").read()
-            time.sleep(0.05)
-    assert open("report").read().endswith(ENDED + "FITS\n"), open("report").read()
+def test_a_reel_with_two_names():
+    for make, last in [(os.symlink, "d.wav"), (os.link, "d.wav"), (shutil.copy, "a.wav")]:
+        make_reels((20, 20, 20))
+        make("a.wav", "d.wav")
+        options = ["--timeout", "1s", "--batch", *REELS[:3], last]
+        check_refused(f"a.wav and {last} are the same file", os.getpid(), *options)
 
 
 def test_thousands_of_reels():
@@ -146,26 +118,6 @@ def test_thousands_of_reels():
     found = re.search(r"overhead \+(\S+) (\w+)", report)
     expected = 4999 * (25_000 + (float(found[1]) * UNITS[found[2]] if found else 0))
     assert 0.92 < sizes_after("to come  4999 inputs: ", report)[0] / expected < 1.08, report
-
-
-def test_an_export_that_is_given_up_after_its_input_is_closed():
-    def work():
-        source, output = open_input(), create("0.flac")
-        for _ in range(100):
-            os.write(output, os.read(source, 200_000)[:100_000])
-            time.sleep(0.01)
-        os.close(source)
-        time.sleep(0.3)
-        os.close(output)
-        halve(os.open("a.wav", os.O_RDONLY), create("1.flac"), piece_size=50_000)
-
-    for options in ([], ["--batch", "in.wav", "a.wav"]):
-        make_reels([10])
-        with converter(work, input_size=40 * MB) as pid:
-            reports, _ = reports_on(pid, 4, "--drive-limit", "15MB", *options, interval="50ms")
-        assert not any(report.startswith("FITS") for report in reports), reports
-        for report in writing("1.flac", reports):
-            assert "/0.flac was closed after a warning" in report, reports
 
 
 run_tests(globals())

@@ -1,16 +1,80 @@
 #!/usr/bin/env python3
-"""Runs the built program, $PROGRAM, on real converters that die at their file size limits.
-
-It starts in an empty folder.
-"""
+"""Tries real exports that are cut short or given up, which have to be left in doubt."""
 import os
+import resource
 import sys
+import time
 
 sys.dont_write_bytecode = True
 from helpers import (
-    BATCH, CLOSED, ENDED, LIMIT, NO_ROOM, SILENCE, check_none_fits, run_tests, typical_point,
-    watch_steps
+    BATCH, CLOSED, ENDED, LIMIT, MB, NO_ROOM, SILENCE, check_none_fits, converter, create, halve,
+    make_reels, open_input, reports_on, run_tests, sparse_file, typical_point, watch_steps, writing
 )
+
+
+def test_an_export_that_is_closed_at_its_limit():
+    def work():
+        resource.setrlimit(resource.RLIMIT_FSIZE, (10 * MB, 10 * MB))
+        source, output, cues = open_input(), create("out.flac"), create("out.cue")
+        while piece := os.read(source, 100_000):
+            os.write(cues, bytes(40))
+            if output is not None:
+                try:
+                    os.write(output, piece[:50_000])
+                except OSError:
+                    os.close(output)
+                    output = None
+            time.sleep(0.01)
+
+    with converter(work, input_size=40 * MB) as pid:
+        reports, closing = reports_on(pid, 4, interval="50ms")
+    doubted = [it.startswith(f"CAN'T TELL: /out.flac{CLOSED}") for it in reports]
+    first = doubted.index(True)
+    assert reports[first - 1].startswith("WON'T FIT") and all(doubted[first:]), reports
+    assert closing.endswith(ENDED + "CAN'T TELL"), closing
+
+
+def test_an_export_that_is_given_up_and_deleted():
+    """The next file usually gets its inode. Only one at the same path ends the doubt."""
+    sparse_file("next.wav", 10 * MB)
+    for name, code in (("1.flac", 4), ("0.flac", 0)):
+
+        def work():
+            source, output = open_input(), create("0.flac")
+            for _ in range(150):
+                os.write(output, os.read(source, 200_000)[:100_000])
+                time.sleep(0.01)
+            os.unlink("0.flac")
+            time.sleep(0.2)
+            os.close(output)
+            os.close(source)
+            halve(os.open("next.wav", os.O_RDONLY), create(name))
+
+        with converter(work, input_size=40 * MB) as pid:
+            reports, _ = reports_on(pid, code, "--drive-limit", "15MB", interval="50ms")
+        later = [report for report in reports if "/next.wav" in report and f"/{name}:" in report]
+        doubted = [f" /0.flac{CLOSED}" in report for report in later]
+        assert set(doubted) == {name == "1.flac"}, reports
+
+
+def test_an_export_that_is_given_up_after_its_input_is_closed():
+    def work():
+        source, output = open_input(), create("0.flac")
+        for _ in range(100):
+            os.write(output, os.read(source, 200_000)[:100_000])
+            time.sleep(0.01)
+        os.close(source)
+        time.sleep(0.3)
+        os.close(output)
+        halve(os.open("a.wav", os.O_RDONLY), create("1.flac"), piece_size=50_000)
+
+    for options in ([], ["--batch", "in.wav", "a.wav"]):
+        make_reels([10])
+        with converter(work, input_size=40 * MB) as pid:
+            reports, _ = reports_on(pid, 4, "--drive-limit", "15MB", *options, interval="50ms")
+        assert not any(report.startswith("FITS") for report in reports), reports
+        for report in writing("1.flac", reports):
+            assert "/0.flac was closed after a warning" in report, reports
 
 
 def test_the_second_step_of_the_last_reel_is_cut_short():
@@ -73,4 +137,4 @@ def test_the_reel_that_failed_is_tried_again():
     assert closing == f"bash{ENDED}FITS", closing
 
 
-run_tests(globals())
+run_tests(globals(), at_once=3)

@@ -1,5 +1,6 @@
 """What the scripts share: pretend converters and shell loops, and ways to run $PROGRAM on them."""
 import contextlib
+import multiprocessing
 import os
 import re
 import signal
@@ -19,6 +20,7 @@ with open(os.path.join(os.path.dirname(__file__), "convert.py")) as file:
 # Put before the watcher's command, this tells a stepped converter which process to stop.
 TELL_ID = ["sh", "-c", 'ln -s $$ watcher && exec "$@"', "sh"]
 LIMIT = "ulimit -f 15000"
+PLAIN = "convert $reel.wav $reel.flac mode=ab"
 
 REELS = [f"{letter}.wav" for letter in "abcd"]
 BATCH = ["--batch", *REELS]
@@ -166,6 +168,14 @@ def watch_steps(body, code, *options, interval="30ms", **reels):
         return reports_on(pid, code, *options, interval=interval, prefix=TELL_ID)
 
 
+def watch_two_formats(formats, code, *options, sizes=(20, 20, 20)):
+    """Converts three reels to each format in turn. A .flac is half a reel, and an .mp3 a fifth."""
+    outputs = {"flac": "$reel.flac share=2", "mp3": "$reel.mp3 share=5"}
+    passes = [f"convert $reel.wav {outputs[it]} pause=0.0005; sleep 0.15" for it in formats.split()]
+    with loop("; ".join(passes), sizes, letters="a b c") as pid:
+        return reports_on(pid, code, "--batch", *REELS[:3], *options, interval="40ms")[0]
+
+
 def writing(name, reports):
     found = [report for report in reports if f"/{name}: " in report.partition("\n  output ")[2]]
     assert found, reports
@@ -186,8 +196,14 @@ def check_none_fits(reports):
     assert not any(report.startswith("FITS") for report in reports), reports
 
 
-def run_tests(names):
-    for name, test in list(names.items()):
-        if name.startswith("test_"):
-            print(name, flush=True)
-            test()
+def run_alone(test):
+    print(test.__name__, flush=True)
+    os.chdir(tempfile.mkdtemp(dir=START))
+    test()
+
+
+def run_tests(names, at_once=1):
+    """Runs each test in an empty folder. Long ones that mostly wait can be run several at once."""
+    tests = [test for name, test in names.items() if name.startswith("test_")]
+    with multiprocessing.get_context("fork").Pool(at_once) as pool:
+        pool.map(run_alone, tests, chunksize=1)

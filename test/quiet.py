@@ -1,5 +1,5 @@
 #!/usr/bin/env python3
-"""Runs the built program, $PROGRAM, with --quiet on real processes. It starts in an empty folder.
+"""Tries --quiet on real processes.
 
 Points are checked exactly by the tests in src/, and here only roughly.
 """

@@ -1,17 +1,30 @@
 #!/usr/bin/env python3
-"""Runs the built program, $PROGRAM, on real loops whose reels add up to more than one sample shows.
+"""Tries what --quota counts, on real loops whose outputs are easy to miscount.
 
-It starts in an empty folder. Each number is checked exactly in src/batch.tests, and here only the
-typical one.
+Each number is checked exactly in src/batch.tests, and here only the typical one.
 """
-import re
 import sys
 
 sys.dont_write_bytecode = True
 from helpers import (
-    BATCH, MB, REELS, check_need, check_none_fits, loop, reports_on, run_tests, sizes_after,
-    typical_point, watch_steps, writing
+    BATCH, MB, PLAIN, REELS, SILENCE, batch_reports, check_need, check_none_fits, loop, run_tests,
+    sizes_after, typical_point, watch_steps, watch_two_formats, writing
 )
+
+
+def test_a_quota_is_reached_in_the_third_reel():
+    """The pauses have nothing open, so the drive has to be read some other way."""
+    with loop(PLAIN + "; sleep 0.2") as pid:
+        reports = batch_reports(pid, 1, "--quota", "25MB")
+    for name in ("a.flac", "b.flac"):
+        assert 60 < typical_point(writing(name, reports)) < 65, reports
+        last = writing(name, reports)[-1]
+        assert last.splitlines()[0].endswith(", while converting c.wav"), reports
+        assert 37 * MB < sizes_after("25.0 MB, needs ", last)[0] < 43 * MB, reports
+    pause = next(it for it in reports if "to come  3 inputs" in it and "no output file" in it)
+    assert pause.startswith("WON'T FIT") and "ceiling  the free space on" in pause, pause
+    assert "a.flac was closed" not in "".join(reports), reports
+
 
 # No sample sees the last 6 MB of a reel.
 UNSEEN = "convert $reel.wav $reel.flac pause=0.04 unseen=6"
@@ -57,15 +70,6 @@ def test_reels_that_give_back_what_they_reserved():
         check_need(45, writing(f"{reel}.flac", reports))
 
 
-FORMATS = {"flac": "$reel.flac share=2", "mp3": "$reel.mp3 share=5"}
-
-
-def watch_two_formats(formats, code, *options, sizes=(20, 20, 20)):
-    passes = [f"convert $reel.wav {FORMATS[it]} pause=0.0005; sleep 0.15" for it in formats.split()]
-    with loop("; ".join(passes), sizes, letters="a b c") as pid:
-        return reports_on(pid, code, "--batch", *REELS[:3], *options, interval="40ms")[0]
-
-
 def test_two_formats_that_are_over_the_quota():
     reports = watch_two_formats("flac mp3", 1, "--quota", "40MB")
     check_none_fits(reports[reports.index(writing("a.mp3", reports)[0]) :])
@@ -83,15 +87,49 @@ def test_two_formats_that_fit():
         check_need(42, writing(name, reports))
 
 
-def test_a_second_format_that_would_pass_a_limit():
-    reports = watch_two_formats("mp3 flac", 1, "--drive-limit", "15MB", sizes=(20, 20, 60))
-    last_reel = writing("c.mp3", reports)
-    for report in last_reel:
-        assert re.match(r"WON'T FIT.* size limit for the output of \S*c.wav,", report), reports
-    middle = last_reel[len(last_reel) // 2]
-    assert 28 * MB < sizes_after("c.wav: 15.0 MB, needs ", middle)[0] < 32 * MB, middle
-    assert 11 * MB < sizes_after("c.mp3: 15.0 MB, needs ", middle)[0] < 13 * MB, middle
-    assert re.search(r"c.mp3: 15.0 MB, .*, clear\n", middle), middle
+TO_TEMPORARY = "convert $reel.wav out.tmp; sleep 0.15"
 
 
-run_tests(globals())
+def test_two_formats_with_one_temporary_name():
+    body = f"for format in flac mp3; do {TO_TEMPORARY}; mv out.tmp $reel.$format; done"
+    reports, _ = watch_steps(body, 1, *BATCH, "--quota", "75MB")
+    first = next(it for it in reports if not it.startswith(("FITS", "CAN'T TELL")))
+    assert first.startswith("WON'T FIT") and ", while converting d.wav\n" in first, first
+    assert "output   /out.tmp" in first and "to come  3 inputs" in first, first
+    assert 93 < typical_point([first]) < 94.5, first
+    check_need(80, [first])
+    check_none_fits(reports[reports.index(first) :])
+    assert watch_steps(body, 0, *BATCH, "--quota", "100MB", "--quiet") == SILENCE
+
+
+def test_an_export_that_is_emptied_and_written_again():
+    body = f"{TO_TEMPORARY}; {TO_TEMPORARY}; mv out.tmp $reel.flac"
+    reports, _ = watch_steps(body, 0, *BATCH, "--quota", "55MB")
+    assert all(report.startswith(("FITS", "CAN'T TELL")) for report in reports), reports
+    check_need(40, reports)
+
+
+def test_space_that_an_output_has_from_the_start():
+    for style in ("ahead=both", "ahead=length", "mode=r+b"):
+        body = f"convert $reel.wav $reel.flac {style}; sleep 0.15"
+        options = [*BATCH, "--quota", "46MB", "--drive-limit", "15MB", "--quiet"]
+        printed = watch_steps(body, 0, *options, old_exports=style == "mode=r+b")
+        assert printed == SILENCE, (style, printed)
+
+
+def test_reserved_space_is_still_in_the_quota():
+    body = "convert $reel.wav $reel.flac ahead=both; sleep 0.15"
+    [report], closing = watch_steps(body, 1, *BATCH, "--quota", "36MB", "--once", "--quiet")
+    assert report.startswith("WON'T FIT") and closing is None, (report, closing)
+    check_need(40, [report])
+
+
+def test_a_reel_that_is_a_copy():
+    """All the reels have the same bytes."""
+    body = "convert $reel.wav $reel.flac; sleep 0.15"
+    [report], closing = watch_steps(body, 1, *BATCH, "--quota", "36MB", "--once", "--quiet")
+    assert report.startswith("WON'T FIT") and closing is None, (report, closing)
+    check_need(40, [report])
+
+
+run_tests(globals(), at_once=3)
