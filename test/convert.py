@@ -8,6 +8,7 @@ With STEPPED in its environment, it stops the watcher whenever it works, and con
 between each two samples. So no sample sees half a step, however busy the machine is.
 """
 import contextlib
+import fcntl
 import os
 import signal
 import sys
@@ -43,27 +44,35 @@ def stop_between_samples():
 
 @contextlib.contextmanager
 def step():
-    watcher = stop_between_samples() if IS_STEPPED else None
+    if not IS_STEPPED:
+        yield
+        return
+    turn = os.open(".", os.O_RDONLY)  # Converters that run side by side take turns.
+    fcntl.flock(turn, fcntl.LOCK_EX)
+    watcher = stop_between_samples()
     try:
         yield
     finally:
-        if watcher:
-            os.kill(watcher, signal.SIGCONT)
+        os.kill(watcher, signal.SIGCONT)
+        os.close(turn)
 
 
 def write_shares(piece, outputs, share):
     """Returns whether all of it was written."""
     parts = [piece[: len(piece) // each] for each in (share, 10)]
-    return all(output.write(part) == len(part) for output, part in zip(outputs, parts))
+    try:
+        return all(output.write(part) == len(part) for output, part in zip(outputs, parts))
+    except OSError:
+        return False
 
 
-def pump(source, outputs, share=2, pause=PAUSE, until=None):
-    """Converts to the end of the source, or to an offset. It dies as soon as a write falls short."""
+def pump(source, outputs, share=2, pause=PAUSE, until=None, if_cut_short="die"):
+    """Converts to the end of the source, or to an offset."""
     while until is None or source.tell() < until:
         with step():
             piece = source.read(PIECE)
             is_whole = write_shares(piece, outputs, share)
-        if not is_whole:
+        if not is_whole and if_cut_short == "die":
             os._exit(1)
         if not piece:
             return
@@ -89,7 +98,10 @@ def convert(
     mode="wb",  # "ab" appends, and "r+b" overwrites.
     pause=PAUSE,  # the seconds after each piece
     ahead=None,  # "length" or "both" of 10 MB, or 15 MB of "spare_space" that it gives back
+    if_cut_short="die",  # or "read_on"
+    hold_until=None,  # It stays open at the input's end until this file exists, and 0.3 s longer.
     unseen=0,  # the megabytes at the input's end that are converted in the step that closes it
+    trailer=0,  # the megabytes that are added to the first output in that step
     rename=None,  # where the first output is moved in that step
 ):
     with step():
@@ -98,10 +110,15 @@ def convert(
         set_ahead(outputs[0], ahead)
 
     until = os.fstat(source.fileno()).st_size - int(unseen) * MB if unseen else None
-    pump(source, outputs, int(share), float(pause), until)
+    pump(source, outputs, int(share), float(pause), until, if_cut_short)
+    if hold_until:
+        while not os.path.exists(hold_until):
+            time.sleep(0.01)
+        time.sleep(0.3)
 
     with step():
         write_shares(source.read(), outputs, int(share))
+        write_shares(bytes(int(trailer) * MB), outputs[:1], 1)
         if ahead == "spare_space":
             outputs[0].truncate()
         for file in (*outputs, source):

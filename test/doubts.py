@@ -7,8 +7,9 @@ import time
 
 sys.dont_write_bytecode = True
 from helpers import (
-    BATCH, CLOSED, ENDED, LIMIT, MB, NO_ROOM, SILENCE, check_none_fits, converter, create, halve,
-    make_reels, open_input, reports_on, run_tests, sparse_file, typical_point, watch_steps, writing
+    ALONE, BATCH, CLOSED, ENDED, LIMIT, MB, NO_ROOM, REELS, SILENCE, check_none_fits, converter,
+    create, halve, make_reels, open_input, reports_on, run_tests, sparse_file, typical_point,
+    watch_steps, writing
 )
 
 
@@ -77,16 +78,26 @@ def test_an_export_that_is_given_up_after_its_input_is_closed():
             assert "/0.flac was closed after a warning" in report, reports
 
 
+BY_WAY_OF_PCM = (
+    "convert $reel.wav $reel.pcm share=1; sleep 0.15;"
+    f"({LIMIT}; convert $reel.pcm $reel.flac); sleep 0.15"
+)
+
+
 def test_the_second_step_of_the_last_reel_is_cut_short():
-    body = (
-        "convert $reel.wav $reel.pcm share=1; sleep 0.15;"
-        f"({LIMIT}; convert $reel.pcm $reel.flac); sleep 0.15"
-    )
-    [report], closing = watch_steps(body, 4, *BATCH, "--quiet", sizes=(10, 10, 10, 60))
+    [report], closing = watch_steps(BY_WAY_OF_PCM, 4, *BATCH, "--quiet", sizes=(10, 10, 10, 60))
     assert os.path.getsize("d.flac") == 15000 * 1024
     assert report.startswith("CAN'T TELL: /d.flac" + NO_ROOM), report
     assert closing == f"bash{ENDED}CAN'T TELL", closing
-    assert watch_steps(body, 0, *BATCH, "--quiet", sizes=(10, 10, 10, 20)) == SILENCE
+    assert watch_steps(BY_WAY_OF_PCM, 0, *BATCH, "--quiet", sizes=(10, 10, 10, 20)) == SILENCE
+
+
+def test_a_retry_ends_no_doubt_unless_its_reel_is_open():
+    body = BY_WAY_OF_PCM + "; [ $reel = d ] && convert d.pcm d.flac; sleep 0.15"
+    [report], closing = watch_steps(body, 4, *BATCH, "--quiet", sizes=(10, 10, 10, 60))
+    assert os.path.getsize("d.flac") == 30 * MB
+    assert report.startswith("CAN'T TELL: /d.flac" + NO_ROOM), report
+    assert closing == f"bash{ENDED}CAN'T TELL", closing
 
 
 BY_WAY_OF_SCRATCH = """
@@ -103,8 +114,7 @@ os._exit(1)
 
 
 def test_a_converter_dies_with_its_export_open():
-    """The shell becomes the one converter."""
-    body = f'{LIMIT}; exec python3 -Sc "$CONVERT" > /dev/null'
+    body = f"{LIMIT}; {ALONE}"
     for options in ([], ["--quiet"]):
         (*earlier, report), closing = watch_steps(body, 4, *options, run=BY_WAY_OF_SCRATCH)
         assert report.startswith("CAN'T TELL: /a.out" + NO_ROOM), report
@@ -135,6 +145,45 @@ def test_the_reel_that_failed_is_tried_again():
     assert "to come  3 inputs" in lifted, reports
     assert any(CLOSED in report for report in reports[: reports.index(lifted)]), reports
     assert closing == f"bash{ENDED}FITS", closing
+
+
+def watch_three_reels(*commands):
+    """Runs the commands under the limit, on reels of 60, 20 and 20 MB. Returns the last report."""
+    body = "; sleep 0.15; ".join([LIMIT, *commands, "true"])
+    options = ["--batch", *REELS[:3]]
+    reports, closing = watch_steps(body, 4, *options, sizes=(60, 20, 20), letters="all")
+    assert closing == f"bash{ENDED}CAN'T TELL", closing
+    return reports[-1]
+
+
+def test_an_export_that_is_cut_short_beside_another():
+    report = watch_three_reels(
+        "convert b.wav b.flac hold_until=died & until [ -e b.flac ]; do sleep 0.01; done",
+        "convert a.wav a.flac; mkdir died; wait",
+        "convert c.wav c.flac",
+    )
+    assert report.startswith("CAN'T TELL: /a.flac" + NO_ROOM), report
+
+
+def test_a_converter_that_reads_on_after_a_write_fails():
+    body = f"({LIMIT}; convert $reel.wav $reel.flac if_cut_short=read_on hold_until=.); sleep 0.15"
+    reports, _ = watch_steps(body, 4, *BATCH, sizes=(60, 20, 20, 20))
+    first = next(report for report in reports if not report.startswith("CAN'T TELL"))
+    assert first.startswith("WON'T FIT"), first
+    check_none_fits(reports)
+    for report in writing("d.flac", reports):
+        assert report.startswith("CAN'T TELL: /a.flac" + NO_ROOM), reports
+
+
+def test_a_path_is_named_once_for_each_wording():
+    report = watch_three_reels(
+        "convert a.wav out.tmp",
+        "mv out.tmp a.flac; convert b.wav out.tmp trailer=6",
+        "mv out.tmp b.flac; convert c.wav c.flac",
+    )
+    assert os.path.getsize("b.flac") == 15000 * 1024
+    assert report.startswith("CAN'T TELL: /out.tmp" + CLOSED), report
+    assert "\n  unknown  /out.tmp" + NO_ROOM in report, report
 
 
 run_tests(globals(), at_once=3)

@@ -20,6 +20,7 @@ with open(os.path.join(os.path.dirname(__file__), "convert.py")) as file:
 # Put before the watcher's command, this tells a stepped converter which process to stop.
 TELL_ID = ["sh", "-c", 'ln -s $$ watcher && exec "$@"', "sh"]
 LIMIT = "ulimit -f 15000"
+ALONE = 'exec python3 -Sc "$CONVERT" > /dev/null'  # The shell becomes the one converter.
 PLAIN = "convert $reel.wav $reel.flac mode=ab"
 
 REELS = [f"{letter}.wav" for letter in "abcd"]
@@ -154,7 +155,7 @@ def loop(
     try:
         yield shell.pid
     finally:
-        os.killpg(shell.pid, signal.SIGKILL)  # The shell hasn't been collected, so it's still theirs.
+        os.killpg(shell.pid, signal.SIGKILL)  # The shell isn't collected yet, so the ID is its own.
         shell.wait()
 
 

@@ -7,8 +7,8 @@ import sys
 
 sys.dont_write_bytecode = True
 from helpers import (
-    BATCH, MB, PLAIN, REELS, SILENCE, batch_reports, check_need, check_none_fits, loop, run_tests,
-    sizes_after, typical_point, watch_steps, watch_two_formats, writing
+    ALONE, BATCH, MB, PLAIN, REELS, SILENCE, batch_reports, check_need, check_none_fits, loop,
+    run_tests, sizes_after, typical_point, watch_steps, watch_two_formats, writing
 )
 
 
@@ -47,11 +47,9 @@ def test_reels_that_end_between_two_samples():
 
 
 def test_a_list_of_named_inputs():
-    """The shell becomes the one converter."""
-    body = 'exec python3 -Sc "$CONVERT"'
     run = 'for reel in "abcd": convert(f"{reel}.wav", f"{reel}.flac", pause=0.04, unseen=6)'
     named = [word for reel in REELS for word in ("--input", reel)]
-    reports = watch_unseen_endings(body, 1, *named, "--quota", "36MB", run=run)
+    reports = watch_unseen_endings(ALONE, 1, *named, "--quota", "36MB", run=run)
     check_none_fits(reports)
     check_need(40, writing("d.flac", reports))
 
