@@ -1,12 +1,11 @@
-// The ticket's cases, from samples to reports. Unless a test says otherwise, the batch is a.wav to
+// Whole batches, from samples to reports. Unless a test says otherwise, the batch is a.wav to
 // d.wav, of 20 MB each, and each is converted to a .flac of half its size.
 import ./report
-import ./samples { drive, held_by, left_at, limited, megabyte, named, reading, writing }
+import ./samples { drive, held_by, left_at, limited, megabyte, named, reading, roomy, writing }
 import ./snapshot { Left, Snapshot }
 import ./watch { Forecast, Stated, Watch }
 
 const letters = ["a", "b", "c", "d"]
-const roomy = drive(1, 1000 * megabyte)
 
 // A watch on a batch, whose sizes are in megabytes.
 type Loop {
@@ -656,12 +655,30 @@ test "a format that's due draws on its own drive, with nothing open there" {
     .ends_with("on reaching the free space on /drive2, while converting b.wav")
 }
 
+// What's seen open between two conversions, which depends on who opens and closes the files.
+type Gap = none_seen | nothing_open | input_first | export_first | export_last
+
+// Takes a reel and its export as they're opened, and returns the samples before the conversion.
+fn Gap.before(self, reel: OpenFile, export: OpenFile) -> List<List<OpenFile>> {
+  match self {
+    :nothing_open => [[]]
+    :input_first => [[reel]]
+    :export_first => [[export]]
+    :none_seen | :export_last => []
+  }
+}
+
+// Takes the export as it ends, and returns the samples after the conversion.
+fn Gap.after(self, export: OpenFile) -> List<List<OpenFile>> {
+  if self is :export_last { [[export]] } else { [] }
+}
+
 type Length = Int where 8 <= it <= 30
 type Lengths = List<Length> where 1 <= it.size <= 4
 type Tenths = Int where 1 <= it <= 10
 type Room = Int where 1 <= it <= 120
 
-// A steady batch, in megabytes. What's open between two reels depends on who opens the files.
+// A steady batch, in megabytes.
 data Steady {
   lengths: Lengths,
   ratio: Tenths,
@@ -670,8 +687,6 @@ data Steady {
   limit: Room?,
   gaps: [Gap; 4],
 }
-
-type Gap = none_seen | nothing_open | input_first | export_first | export_last
 
 fn Steady.size_after(self, read: Bytes) -> Bytes {
   read * @ratio / 10 + if @header and read > 0 { megabyte } else { 0 }
@@ -704,18 +719,12 @@ test "from the first reel on, a steady batch's warning names the point and the r
   var run = Loop.new(Stated { drive_limit, quota }, job.lengths.map(length => Int(length)))
   failure = job.failure()
   for at, length in job.lengths {
-    var samples: List<List<OpenFile>> = match job.gaps[at] {
-      :nothing_open => [[]]
-      :input_first => [[run.reel(at, 0)]]
-      :export_first => [[flac(at, 0)]]
-      :none_seen | :export_last => []
-    }
-
+    var samples = job.gaps[at].before(run.reel(at, 0), flac(at, 0))
     for read in 0..=length {
       samples.push([run.reel(at, read), flac(at, job.size_after(read * megabyte))])
     }
 
-    if job.gaps[at] is :export_last { samples.push([flac(at, job.size_after(length * megabyte))]) }
+    samples.append(job.gaps[at].after(flac(at, job.size_after(length * megabyte))))
     for count, files in samples {
       forecast = run.forecast(files)
       if failure is not none { expect forecast.job.verdict() is not :fits }
@@ -756,13 +765,7 @@ fn Pass.export(self, at: Int, count: Int, megabytes_read: Int) -> OpenFile {
 }
 
 fn Pass.samples(self, at: Int, length: Int, count: Int) -> List<List<OpenFile>> {
-  var samples: List<List<OpenFile>> = match @gap {
-    :nothing_open => [[]]
-    :input_first => [[wav(at, length, 0)]]
-    :export_first => [[@export(at, count, 0)]]
-    :none_seen | :export_last => []
-  }
-
+  var samples = @gap.before(wav(at, length, 0), @export(at, count, 0))
   if @is_redone {
     for read in 0..=length {
       samples.push([wav(at, length, read), @export(at, count, read)])
@@ -778,8 +781,7 @@ fn Pass.samples(self, at: Int, length: Int, count: Int) -> List<List<OpenFile>> 
     samples.push(files)
   }
 
-  if @gap is :export_last { samples.push([@export(at, count, length)]) }
-  samples
+  samples + @gap.after(@export(at, count, length))
 }
 
 test "after the first reel, no output of any reel is left out of the need, or is in it twice" (
@@ -829,14 +831,10 @@ fn Reserving.export(self, at: Int, read: Int, reserved: Bytes = half(8)) -> Open
 }
 
 fn Reserving.samples(self, at: Int) -> List<List<OpenFile>> {
-  var samples: List<List<OpenFile>> = match @gap {
-    :nothing_open => [[]]
-    :input_first => [[wav(at, 8, 0)]]
-    :export_first => [[@export(at, 0)], [@export(at, 0)]]
-    :none_seen | :export_last => []
-  }
-
-  if @is_seen_reserving and @gap is not :export_first {
+  var samples = @gap.before(wav(at, 8, 0), @export(at, 0))
+  if @gap is :export_first {
+    samples.push([@export(at, 0)])  // It's seen twice before its input is.
+  } else if @is_seen_reserving {
     for part in [2, 5, 8] { samples.push([wav(at, 8, 0), @export(at, 0, half(part))]) }
   }
 
@@ -850,8 +848,7 @@ fn Reserving.samples(self, at: Int) -> List<List<OpenFile>> {
     }
   }
 
-  if @gap is :export_last { samples.push([@export(at, 8)]) }
-  samples
+  samples + @gap.after(@export(at, 8))
 }
 
 test "however and whenever exports get their space, a batch never needs more than it will write" (
@@ -907,16 +904,10 @@ test "an export that's cut short stays in doubt until its own reel is converted 
   var files = Map<Text, OpenFile>(), failed = Set<(Text, Int)>()
   for process, attempt in attempts {
     exports = attempt.exports(process, files.get(attempt.path()))
-    var samples: List<List<OpenFile>> = match attempt.gap {
-      :nothing_open => [[]]
-      :input_first => [[run.reel(attempt.reel, 0)]]
-      :export_first => [[exports[0]]]
-      :none_seen | :export_last => []
-    }
-
+    var samples = attempt.gap.before(run.reel(attempt.reel, 0), exports[0])
     for read, export in exports { samples.push([run.reel(attempt.reel, read), export]) }
     files[attempt.path()] = exports[exports.size - 1]
-    if attempt.gap is :export_last { samples.push([exports[exports.size - 1]]) }
+    samples.append(attempt.gap.after(exports[exports.size - 1]))
     this: (Text, Int) = (attempt.path(), attempt.reel)
     for open in samples {
       if open.size == 2 { _ = failed.swap_remove(this) }

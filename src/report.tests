@@ -1,4 +1,4 @@
-import ./samples { drive, limited, megabyte, reading, writing }
+import ./samples { drive, limited, megabyte, reading, roomy, writing }
 import ./snapshot { NamedFile, OpenFile, Snapshot }
 import ./watch { Stated, Watch }
 
@@ -76,7 +76,7 @@ test "another first ceiling is news, and so is another unknown" {
 
 // The report on a sample of these inputs and one output, on a drive with ample room.
 fn Watch.report_on(edit self, inputs: List<OpenFile>, written: Bytes) -> Text {
-  files = inputs + [writing(9, "out.flac", written, drive(1, 1000 * megabyte))]
+  files = inputs + [writing(9, "out.flac", written, roomy)]
   report(@observe(Snapshot { files, memory: megabyte }))
 }
 
@@ -367,9 +367,7 @@ test "the headline names the ceiling that a steady job really meets first, and w
   expect plan.over(read).any(name => line.ends_with(", on reaching {name}"))
 }
 
-fn export(number: Int, name: Str, size: Bytes) -> OpenFile {
-  writing(number, name, size, drive(1, 1000 * megabyte))
-}
+fn export(number: Int, name: Str, size: Bytes) -> OpenFile { writing(number, name, size, roomy) }
 
 fn Watch.lines_on(edit self, files: List<OpenFile>, limit: Bytes? = none) -> List<Text> {
   forecast = @observe(Snapshot { files: limited(files, limit), memory: 20 * megabyte })
@@ -522,7 +520,7 @@ data Rooms { process: Ceil?, largest: Ceil?, quota: Ceil?, first_drive: Ceil?, s
 
 fn blocks(count: Int?) -> Bytes? { count.map(it => it * 1000) }
 
-// The outputs that would be in doubt if they were closed now, in the ticket's words.
+// The outputs that would be in doubt if they were closed now, by the rule in README.md.
 fn threatened(job: fit.Job, left_of_open_input: Int) -> List<Text> {
   job.failures()
     .filter(failure => {

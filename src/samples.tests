@@ -9,6 +9,8 @@ pub fn drive(id: Int, free: Bytes?) -> FileSystem {
   FileSystem { id, name: "/drive{id}", block_size: 1000, free }
 }
 
+pub const roomy = drive(1, 1000 * megabyte)
+
 pub fn reading(number: Int, name: Str, size: Bytes, offset: Bytes) -> OpenFile {
   OpenFile {
     number,

@@ -1,6 +1,6 @@
 import random
+import ./samples { megabyte }
 
-const megabyte = 1_000_000
 const input_size = 1000 * megabyte
 
 // Samples a conversion at each megabyte of input, given the output's size at any offset.

@@ -1,6 +1,6 @@
 import ./fit { Verdict }
 import ./procfs
-import ./samples { drive, held_by, left_at, limited, megabyte, named, reading, writing }
+import ./samples { drive, held_by, left_at, limited, megabyte, named, reading, roomy, writing }
 
 // Watches the first half of a 100 MB input, given the other files that are open at each offset.
 fn halfway(stated: Stated = Stated {}, others: fn(Int) -> List<OpenFile>) -> Forecast {
@@ -19,8 +19,6 @@ fn halfway(stated: Stated = Stated {}, others: fn(Int) -> List<OpenFile>) -> For
 fn Forecast.likely_sizes(self) -> List<i128> {
   @job.outputs.map(output => output.final_size(:likely))
 }
-
-const roomy = drive(1, 1000 * megabyte)
 
 test "two outputs fit on two file systems, and not on one" {
   (second, expected) = each((2, Verdict.fits), (1, Verdict.will_not_fit))
