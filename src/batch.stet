@@ -235,14 +235,14 @@ pub spec fn Batch.is_current_awaited(
   self,
   awaited: [Awaited],
   sources: Inputs,
-  left_open: Bytes,
+  remaining_in_open: Bytes,
 ) -> Bool {
   if @current is some(id) and sources.last_seen(id) is some(input) {
     awaited.has(Awaited {
       name: input.name,
       size: input.size,
       from: 0,
-      to: left_open,
+      to: remaining_in_open,
       opening: :due,
     })
   }
@@ -272,7 +272,7 @@ pub fn Batch.plan(
 
   // The current input is let off no more of a kind than it has on record.
   claim if not result.is_parallel and @current is some(input) {
-    @is_current_awaited(result.awaited, sources, progress.left_open)
+    @is_current_awaited(result.awaited, sources, progress.remaining_in_open)
       and every id, kind in result.kinds {
         kind.leaves_none_out(
           @examples(outputs).count(example => example.kind == id and example.input == input)
@@ -289,7 +289,7 @@ pub fn Batch.plan(
   Plan {
     unshared: Map.of_pairs(unshared),
     kinds: kinds.kinds_of(@examples(outputs), @current, progress.remaining),
-    awaited: @awaited(sources, progress.left_open),
+    awaited: @awaited(sources, progress.remaining_in_open),
     resting: @resting(outputs, sources),
     reels,
   }
@@ -310,14 +310,14 @@ fn Batch.resting(self, outputs: Map<FileId, OpenFile>, sources: Inputs) -> List<
 }
 
 // The current input, and then those to come.
-fn Batch.awaited(self, sources: Inputs, left_open: Bytes) -> List<Awaited> {
+fn Batch.awaited(self, sources: Inputs, remaining_in_open: Bytes) -> List<Awaited> {
   claim every _, input in sources.waiting {
     any each in result { each.name == input.name and each.size == input.size }
   }
 
-  claim @is_current_awaited(result, sources, left_open)
+  claim @is_current_awaited(result, sources, remaining_in_open)
 
-  var awaited = List<Awaited>(), from = left_open
+  var awaited = List<Awaited>(), from = remaining_in_open
   if @current is some(id) and sources.last_seen(id) is some(input) {
     awaited.push(Awaited { name: input.name, size: input.size, from: 0, to: from, opening: :due })
   }

@@ -1,8 +1,8 @@
 // Whole batches, from samples to reports. Unless a test says otherwise, the batch is a.wav to
 // d.wav, of 20 MB each, and each is converted to a .flac of half its size.
 import ./report
-import ./samples { drive, held_by, left_at, limited, megabyte, named, reading, roomy, writing }
-import ./snapshot { Left, Snapshot }
+import ./samples { closed_at, drive, held_by, limited, megabyte, named, reading, roomy, writing }
+import ./snapshot { ClosedFile, Snapshot }
 import ./watch { Forecast, Stated, Watch }
 
 const letters = ["a", "b", "c", "d"]
@@ -12,7 +12,7 @@ type Loop {
   watch: Watch,
   sizes: List<Int>,
   free: Bytes? = 1000 * megabyte,
-  left: Map<FileId, Left> = Map(),  // the closed outputs that are still at their paths
+  closed: Map<FileId, ClosedFile> = Map(),  // the closed outputs that are still at their paths
 }
 
 fn Loop.new(stated: Stated = Stated {}, sizes: List<Int> = [20, 20, 20, 20]) -> Loop {
@@ -32,7 +32,7 @@ fn Loop.reel(self, at: Int, read: Int) -> OpenFile { wav(at, @sizes[at], read) }
 
 fn Loop.forecast(edit self, files: List<OpenFile>) -> Forecast {
   free = Map.of_pairs([1, 2].filter_map(id => (id, try @free)))
-  @watch.observe(Snapshot { files, memory: 20 * megabyte, free, left: @left })
+  @watch.observe(Snapshot { files, memory: 20 * megabyte, free, closed: @closed })
 }
 
 fn Loop.look(edit self, files: List<OpenFile>) -> Text { report.report(@forecast(files)) }
@@ -436,7 +436,7 @@ fn Loop.end_unseen(edit self, export: fn(Int, Bytes) -> OpenFile, is_moved: Bool
       if read >= 5 or (at > 0 and not is_moved) { reports.push(text) }
     }
 
-    if not is_moved { @left[export(at, 0).id] = left_at(half(20)) }
+    if not is_moved { @closed[export(at, 0).id] = closed_at(half(20)) }
   }
 
   reports
@@ -530,13 +530,13 @@ test "space that's reserved and then given back doesn't stay in the quota" {
       run.convert_to(at, read => [OpenFile { ..flac(at, half(read)), allocated: 15 * megabyte }])
     expect reports.all(text => text.starts_with("FITS") or text.starts_with("CAN'T TELL"))
     expect reports[5..].all(text => text.starts_with("FITS") and needs(45, text))
-    run.left[flac(at, 0).id] = left_at(half(20))
+    run.closed[flac(at, 0).id] = closed_at(half(20))
   }
 }
 
 test "a shared export that's closed for now has the space that it was left with" {
   var run = Loop.new(Stated { quota: 35 * megabyte }, [20, 20, 20])
-  (reserved, left, quota, free) = each((40, 20, 30, 10), (0, 33, 33, 0))
+  (reserved, kept, quota, free) = each((40, 20, 30, 10), (0, 33, 33, 0))
   for at in 0..2 {
     _ = run.convert_to(at, read => {
       file = appended(half(at * 20 + read))
@@ -544,7 +544,7 @@ test "a shared export that's closed for now has the space that it was left with"
     })
   }
 
-  run.left[appended(0).id] = left_at(left * megabyte)
+  run.closed[appended(0).id] = closed_at(kept * megabyte)
   expect run.forecast([]).job.ceilings().map(ceiling => ceiling.demand(:likely))
     == [free * megabyte, quota * megabyte]
 }

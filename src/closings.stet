@@ -1,6 +1,6 @@
 // Notices when outputs are closed, and remembers those that may be incomplete.
-import ./fit { Bytes, Doubt, Job, tighter }
-import ./snapshot { FileId, Left, OpenFile }
+import ./fit { Bytes, Job, Unknown, tighter }
+import ./snapshot { ClosedFile, FileId, OpenFile }
 
 // An output, as a sample saw it.
 pub data Seen {
@@ -14,11 +14,11 @@ pub data Seen {
 }
 
 // What's found at the path of a file that was seen deleted is another file.
-fn Seen.is_out_of_room(self, found: Left?) -> Bool {
+fn Seen.is_out_of_room(self, found: ClosedFile?) -> Bool {
   claim result == had_no_room(self, found)
 
-  left = if @file.is_deleted { none } else { found }
-  (size, free) = (left?.size else @file.size, left?.free else @file.file_system.free)
+  closed = if @file.is_deleted { none } else { found }
+  (size, free) = (closed?.size else @file.size, closed?.free else @file.file_system.free)
   not @is_log and (free == 0 or (@size_limit is some(limit) and size >= limit))
 }
 
@@ -37,19 +37,19 @@ fn Seen.following(self, before: Seen, can_clear: Bool) -> Seen {
 }
 
 // An output that's in doubt.
-pub data Suspect { name: Text, reel: FileId?, was_warned_of: Bool }
+pub data Doubt { name: Text, reel: FileId?, was_warned_of: Bool }
 
-pub fn Seen.suspect(self) -> Suspect {
-  Suspect { name: @name, reel: @reel, was_warned_of: @is_at_risk }
+pub fn Seen.doubt(self) -> Doubt {
+  Doubt { name: @name, reel: @reel, was_warned_of: @is_at_risk }
 }
 
-fn Suspect.doubt(self) -> Doubt {
+fn Doubt.unknown(self) -> Unknown {
   if @was_warned_of { :closed_after_warning(@name) } else { :left_without_room(@name) }
 }
 
 pub type Closings {
   pub readonly open: Map<FileId, Seen> = Map(),
-  pub readonly in_doubt: Set<Suspect> = Set(),  // in order of closing
+  pub readonly doubts: Set<Doubt> = Set(),  // in order of closing
 }
 
 pub fn Closings.new() -> Closings { Closings {} }
@@ -60,26 +60,26 @@ pub fn Closings.new() -> Closings { Closings {} }
 pub fn Closings.observe(
   edit self,
   outputs: Map<FileId, Seen>,
-  left: Map<FileId, Left>,
+  found: Map<FileId, ClosedFile>,
   has_new_input: Bool,
   can_clear: Bool,
 ) {
-  claim every suspect: Suspect {
-    @in_doubt.has(suspect)
-      == (not is_tried_again(suspect, outputs, can_clear)
-        and ((old @in_doubt).has(suspect) or any id, before in old @open {
-          before.suspect() == suspect
-            and (before.is_at_risk or had_no_room(before, left.get(id)))
+  claim every doubt: Doubt {
+    @doubts.has(doubt)
+      == (not is_tried_again(doubt, outputs, can_clear)
+        and ((old @doubts).has(doubt) or any id, before in old @open {
+          before.doubt() == doubt
+            and (before.is_at_risk or had_no_room(before, found.get(id)))
             and not (outputs.get(id) is some(now) and is_same(before.file, now.file, has_new_input))
         }))
   }
 
   // No output that may be incomplete is forgotten.
   claim every id, before in old @open {
-    if before.is_at_risk or had_no_room(before, left.get(id)) {
+    if before.is_at_risk or had_no_room(before, found.get(id)) {
       (outputs.get(id) is some(now) and is_same(before.file, now.file, has_new_input))
-        or @in_doubt.has(before.suspect())
-        or is_tried_again(before.suspect(), outputs, can_clear)
+        or @doubts.has(before.doubt())
+        or is_tried_again(before.doubt(), outputs, can_clear)
     }
   }
 
@@ -104,19 +104,19 @@ pub fn Closings.observe(
   })
 
   for id, before in closed {
-    invariant every suspect: Suspect {
-      @in_doubt.has(suspect)
-        == ((old @in_doubt).has(suspect) or any other, done in closed {
-          done.suspect() == suspect
-            and (done.is_at_risk or had_no_room(done, left.get(other)))
+    invariant every doubt: Doubt {
+      @doubts.has(doubt)
+        == ((old @doubts).has(doubt) or any other, done in closed {
+          done.doubt() == doubt
+            and (done.is_at_risk or had_no_room(done, found.get(other)))
             and not _rest.has(other)
         })
     }
 
-    if before.is_at_risk or before.is_out_of_room(left.get(id)) { @in_doubt.add(before.suspect()) }
+    if before.is_at_risk or before.is_out_of_room(found.get(id)) { @doubts.add(before.doubt()) }
   }
 
-  end_doubts(edit @in_doubt, outputs, can_clear)
+  end_doubts(edit @doubts, outputs, can_clear)
 
   var open = Map<FileId, Seen>()
   for id, now in outputs {
@@ -130,10 +130,9 @@ pub fn Closings.observe(
   @open = open
 }
 
-fn end_doubts(edit in_doubt: Set<Suspect>, outputs: Map<FileId, Seen>, can_clear: Bool) {
-  claim every suspect: Suspect {
-    in_doubt.has(suspect)
-      == ((old in_doubt).has(suspect) and not is_tried_again(suspect, outputs, can_clear))
+fn end_doubts(edit doubts: Set<Doubt>, outputs: Map<FileId, Seen>, can_clear: Bool) {
+  claim every doubt: Doubt {
+    doubts.has(doubt) == ((old doubts).has(doubt) and not is_tried_again(doubt, outputs, can_clear))
   }
 
   shared = Set.of(outputs.filter_map((_, seen) => {
@@ -144,30 +143,30 @@ fn end_doubts(edit in_doubt: Set<Suspect>, outputs: Map<FileId, Seen>, can_clear
     if seen.file.has_path { (seen.name, seen.reel) } else { none }
   }))
 
-  in_doubt.retain(suspect => {
-    not (shared.has(suspect.name) or (can_clear and with_reels.has((suspect.name, suspect.reel))))
+  doubts.retain(doubt => {
+    not (shared.has(doubt.name) or (can_clear and with_reels.has((doubt.name, doubt.reel))))
   })
 }
 
 // Several reels' exports may be in doubt under one path.
-pub fn Closings.doubts(self) -> List<Doubt> {
-  claim result.is_empty() == @in_doubt.is_empty()
+pub fn Closings.unknowns(self) -> List<Unknown> {
+  claim result.is_empty() == @doubts.is_empty()
 
-  Set.of(@in_doubt.map(suspect => suspect.doubt())).into_list()
+  Set.of(@doubts.map(doubt => doubt.unknown())).into_list()
 }
 
-// Puts the outputs that are in doubt before the job's other doubts. One that's still at risk rules
-// out FITS too, in a sample that can't clear it.
-pub fn Closings.add_doubts(self, edit job: Job, can_clear: Bool) {
-  claim identical(job, Job { ..old job, doubts: job.doubts })
-  claim if job.doubts.is_empty() { (old job).doubts.is_empty() and @in_doubt.is_empty() }
+// Puts the outputs that are in doubt before the job's other unknowns. One that's still at risk
+// rules out FITS too, in a sample that can't clear it.
+pub fn Closings.add_unknowns(self, edit job: Job, can_clear: Bool) {
+  claim identical(job, Job { ..old job, unknowns: job.unknowns })
+  claim if job.unknowns.is_empty() { (old job).unknowns.is_empty() and @doubts.is_empty() }
   claim if not can_clear and any _, seen in @open { seen.is_at_risk } {
-    not job.doubts.is_empty() or job.verdict() is not :fits
+    not job.unknowns.is_empty() or job.verdict() is not :fits
   }
 
-  job.doubts = @doubts() + job.doubts
+  job.unknowns = @unknowns() + job.unknowns
   if not can_clear and @open.any((_, seen) => seen.is_at_risk) and job.verdict() is :fits {
-    job.doubts.push(:no_input)
+    job.unknowns.push(:no_input)
   }
 }
 
@@ -183,22 +182,22 @@ pub fn is_same(before: OpenFile, file: OpenFile, has_new_input: Bool) -> Bool {
   }
 }
 
-pub spec fn is_tried_again(suspect: Suspect, outputs: Map<FileId, Seen>, can_clear: Bool) -> Bool {
+pub spec fn is_tried_again(doubt: Doubt, outputs: Map<FileId, Seen>, can_clear: Bool) -> Bool {
   any _, seen in outputs {
     seen.file.has_path
-      and seen.name == suspect.name
-      and (seen.is_shared or (can_clear and seen.reel == suspect.reel))
+      and seen.name == doubt.name
+      and (seen.is_shared or (can_clear and seen.reel == doubt.reel))
   }
 }
 
 // An export is at or past its limit, or its drive is full: as it was found, or else as last seen.
-pub spec fn had_no_room(seen: Seen, found: Left?) -> Bool {
+pub spec fn had_no_room(seen: Seen, found: ClosedFile?) -> Bool {
   if seen.is_log { return false }
   was_full = seen.file.file_system.free == 0
-  if not seen.file.is_deleted and found is some(left) {
-    return (seen.size_limit is some(limit) and left.size >= limit)
-      or left.free == 0
-      or (left.free is none and was_full)
+  if not seen.file.is_deleted and found is some(closed) {
+    return (seen.size_limit is some(limit) and closed.size >= limit)
+      or closed.free == 0
+      or (closed.free is none and was_full)
   }
 
   (seen.size_limit is some(limit) and seen.file.size >= limit) or was_full

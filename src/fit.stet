@@ -113,8 +113,8 @@ fn whole_blocks(bytes: i128, block_size: BlockSize) -> i128 {
 }
 
 // A reason that the estimate may leave something out.
-pub type Doubt =
-  | closed_after_warning(Text)  // an output that may be incomplete
+pub type Unknown =
+  | closed_after_warning(Text)  // an output that's in doubt
   | left_without_room(Text)     // another
   | unwatched(Int)              // a process
   | several_inputs
@@ -127,14 +127,14 @@ pub data Job {
   remaining: Bytes = 0,  // of the input
   outputs: List<Output>,
   drives: List<Drive>,
-  doubts: List<Doubt> = [],
+  unknowns: List<Unknown> = [],
 } where every output in outputs { output.drive < drives.size }
 
-pub type Kind = free_space | quota | process_limit | drive_limit
+pub type CeilingKind = free_space | quota | process_limit | drive_limit
 
 // Something that a group of outputs has to stay under together.
 pub data Ceiling {
-  kind: Kind,
+  kind: CeilingKind,
   name: Text,   // of the drive, or of the one output for a limit on a file's size
   room: Bytes,  // as it was read or stated
   block_size: BlockSize,
@@ -297,7 +297,7 @@ pub fn Job.ceilings(self) -> List<Ceiling> {
 
 pub type Verdict = fits | may_not_fit | unlikely_to_fit | will_not_fit | cannot_tell
 
-// A doubt can only hide more output or another ceiling, so it doesn't hold back a warning.
+// An unknown can only hide more output or another ceiling, so it doesn't hold back a warning.
 pub fn Job.verdict(self) -> Verdict {
   claim (result is :fits) == (is_all_known(self) and clears_every_ceiling(self))
   claim if @ceilings().any(ceiling => is_exceeded(ceiling)) { result is :will_not_fit }
@@ -327,7 +327,7 @@ pub fn Job.verdict(self) -> Verdict {
     return :may_not_fit
   }
 
-  if @doubts.is_empty() and @drives.all(drive => drive.free is not none) {
+  if @unknowns.is_empty() and @drives.all(drive => drive.free is not none) {
     :fits
   } else {
     :cannot_tell
@@ -428,7 +428,7 @@ fn Job.passes_any(self, ceilings: [Ceiling], ahead: Bytes) -> Bool {
 // What "fits" means, written apart from the code above.
 
 spec fn is_all_known(job: Job) -> Bool {
-  job.doubts.size == 0 and every drive in job.drives { drive.free is not none }
+  job.unknowns.size == 0 and every drive in job.drives { drive.free is not none }
 }
 
 spec fn highest_size(output: Output) -> Int {

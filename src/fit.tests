@@ -79,11 +79,11 @@ test "a quota covers what's stored already, including finished outputs" {
   expect verdict_on(Drive { ..limited, finished: 2 * block }, outputs) == :will_not_fit
 }
 
-test "a doubt withholds a yes, but not a warning" {
+test "an unknown withholds a yes, but not a warning" {
   job = Job {
     outputs: [output("a", 0, exactly(block))],
     drives: [drive(block)],
-    doubts: [:not_learned("b")],
+    unknowns: [:not_learned("b")],
   }
 
   expect job.verdict() == :cannot_tell

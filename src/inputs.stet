@@ -17,8 +17,8 @@ pub data Progress {
   growing: List<Text>,  // those that have grown while they were watched
   position: Bytes,      // how much of them has been read
   remaining: Bytes,
-  left_open: Bytes,  // the part of `remaining` that's in the open inputs
-  consumed: Bytes,   // the same as `position`, with the unnamed inputs that have been closed
+  remaining_in_open: Bytes,  // the part of `remaining` that's in the open inputs
+  consumed: Bytes,  // the same as `position`, with the unnamed inputs that have been closed
   stage: Stage,
 }
 
@@ -214,7 +214,7 @@ pub fn Inputs.progress(self) -> Progress {
     growing: inputs.filter(input => input.has_grown).map(input => input.name),
     position,
     remaining: total(inputs.map(input => input.size)) - position,
-    left_open: total(@open.values().map(input => input.size - input.offset)),
+    remaining_in_open: total(@open.values().map(input => input.size - input.offset)),
     consumed: total([@closed_bytes, position]),
     stage: if @open.size > 0 { :reading } else if @waiting.size > 0 { :waiting } else { :idle },
   }

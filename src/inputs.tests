@@ -7,7 +7,7 @@ test "inputs are taken together" {
     growing: [],
     position: 40,
     remaining: 110,
-    left_open: 110,
+    remaining_in_open: 110,
     consumed: 40,
     stage: :reading,
   }
@@ -21,7 +21,7 @@ test "closing an input doesn't take back what was read from it" {
     growing: [],
     position: 10,
     remaining: 40,
-    left_open: 40,
+    remaining_in_open: 40,
     consumed: 110,
     stage: :reading,
   }

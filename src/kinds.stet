@@ -74,12 +74,12 @@ fn Kind.of(examples: [Example], current: FileId?, remaining: Bytes) -> Kind {
 
   var count: Count = 1, lessons = List<List<Lesson>>()
   for input, own in examples.group_by(example => example.input) {
-    if input is not none { count = max(count, outputs_among(own)) }
+    if input is not none { count = max(count, count_outputs(own)) }
     lessons.push(own.filter_map(example => example.lesson))
   }
 
   had = examples.filter(example => example.input == current)
-  missing = if current is none { 0 } else { count - outputs_among(had) }
+  missing = if current is none { 0 } else { count - count_outputs(had) }
   strays = examples.map(example => example.stray_space).filter(space => space > 0)
   early = strays.last_items(max(strays.size - missing, 0)).first_items(count)
   Kind {
@@ -96,7 +96,7 @@ fn Kind.of(examples: [Example], current: FileId?, remaining: Bytes) -> Kind {
 
 // Each export that still takes space is an output. One that's gone is too, unless it was made again
 // at the same path.
-fn outputs_among(examples: [Example]) -> Size {
+fn count_outputs(examples: [Example]) -> Size {
   claim examples.count(example => not example.is_gone) <= result <= examples.size
 
   kept = examples.filter(example => not example.is_gone)

@@ -1,7 +1,7 @@
 // Keeps the space that each output counts at toward the quota, once it's closed.
 import ./closings { Seen }
 import ./fit { Bytes }
-import ./snapshot { FileId, Left, OpenFile }
+import ./snapshot { ClosedFile, FileId, OpenFile }
 
 pub data Entry {
   file_system: Int,
@@ -30,9 +30,9 @@ pub fn Ledger.record(edit self, file: OpenFile, heading_for: i128?) {
 }
 
 // Takes the outputs of the sample before, and what was found of those now closed.
-pub fn Ledger.settle(edit self, were_open: Map<FileId, Seen>, left: Map<FileId, Left>) {
+pub fn Ledger.settle(edit self, were_open: Map<FileId, Seen>, closed: Map<FileId, ClosedFile>) {
   claim every id, seen in were_open {
-    if not seen.file.is_deleted and left.get(id) is some(found) {
+    if not seen.file.is_deleted and closed.get(id) is some(found) {
       @counts(id, seen.file.file_system.id, found.allocated)
     }
   }
@@ -42,7 +42,7 @@ pub fn Ledger.settle(edit self, were_open: Map<FileId, Seen>, left: Map<FileId, 
   }
 
   for id, seen in were_open {
-    if not seen.file.is_deleted and left.get(id) is some(Left { allocated, .. }) {
+    if not seen.file.is_deleted and closed.get(id) is some(ClosedFile { allocated, .. }) {
       @entries[id] = Entry { file_system: seen.file.file_system.id, allocated }
     }
   }

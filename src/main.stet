@@ -195,11 +195,11 @@ fn look(
   }
 
   var snapshot = try seen
-  snapshot.left = probe.find_closed(watch.newly_closed(snapshot))
+  snapshot.closed = probe.find_closed(watch.newly_closed(snapshot))
   snapshot
 }
 
-fn follow(converter: Converter, options: Options) -> Verdict {
+fn watch_to_end(converter: Converter, options: Options) -> Verdict {
   claim if succeeds and result is :fits {
     is_fit_up_to_date()
       and is_every_warning_lifted()
@@ -327,12 +327,12 @@ fn main() -> u8
     or io.report called
     or cli.report called
     or pause returned false
-  claim every follow returned verdict { result == exit_code(verdict) }
+  claim every watch_to_end returned verdict { result == exit_code(verdict) }
 
   options = cli.read<Options>("willfit") catch e { return cli.report(e) }
   {
     converter = probe.find(options.pid) else return complain("no process {options.pid} is running")
-    exit_code(follow(converter, options))
+    exit_code(watch_to_end(converter, options))
   } catch e {
     match e {
       io.Error(cause) => complain("{cause.unquoted()}")

@@ -6,7 +6,7 @@ import unix { Metadata }
 import ./fit { BlockSize, Bytes }
 import ./inputs
 import ./procfs { Descriptor, Mount, Status }
-import ./snapshot { FileId, FileSystem, Left, NamedFile, OpenFile, Snapshot }
+import ./snapshot { ClosedFile, FileId, FileSystem, NamedFile, OpenFile, Snapshot }
 
 pub type Pid = Int where it >= 1, "has to be a process ID"
 
@@ -30,17 +30,17 @@ pub fn identify(path: Path) -> NamedFile {
 }
 
 // Each of these files that's still at the path given for it.
-pub fn find_closed(files: Map<FileId, Text>) -> Map<FileId, Left> {
-  Map.of_pairs(files.filter_map((id, name) => (id, try left_at(name, id))))
+pub fn find_closed(files: Map<FileId, Text>) -> Map<FileId, ClosedFile> {
+  Map.of_pairs(files.filter_map((id, name) => (id, try closed_file_at(name, id))))
 }
 
 // A path that can't be examined shows no more than one that's gone.
-fn left_at(name: Str, id: FileId) -> Left? {
+fn closed_file_at(name: Str, id: FileId) -> ClosedFile? {
   root: Path = "/"
   path = (try root.inside(try name.strip_prefix("/"))).any_links()
   metadata = try (file_details.metadata(path, follow: true) catch _ { none })
   if id_of(metadata) != id { return none }
-  Left {
+  ClosedFile {
     size: try Bytes.of(metadata.size),
     allocated: try allocated_to(metadata),
     free: free_space(path) catch _ { none },

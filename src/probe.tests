@@ -73,7 +73,7 @@ test "a closed output is measured only if that very file can be found at its pat
   id = identify("/proc/42/fd/1").id
   Fs.free_bytes = 4096
   expect find_closed(Map.of_pairs([(id, "/proc/42/fd/1")])).get(id)
-    == Left { size: 5000, allocated: 10 * 512, free: 4096 }
+    == ClosedFile { size: 5000, allocated: 10 * 512, free: 4096 }
   Fs.denied.push("/locked")
   name = each("/proc/42/fd/2", "/proc/42/fd/9", "/gone", "/locked/a", "a file on descriptor 1")
   expect find_closed(Map.of_pairs([(id, copy name)])).is_empty()

@@ -1,6 +1,6 @@
 // Words a forecast for the person who is waiting on it.
 import printf
-import ./fit { Bytes, Ceiling, Doubt, Failure, Kind, Verdict }
+import ./fit { Bytes, Ceiling, CeilingKind, Failure, Unknown, Verdict }
 import ./inputs { Progress }
 import ./watch { Forecast, Projection }
 
@@ -12,7 +12,7 @@ table heading(verdict: Verdict) -> Str {
   :cannot_tell     => "CAN'T TELL"
 }
 
-table title(kind: Kind) -> Str {
+table title(kind: CeilingKind) -> Str {
   :free_space    => "the free space on"
   :quota         => "the quota on"
   :process_limit => "the process's file size limit for"
@@ -165,7 +165,7 @@ fn deserves_line(ceiling: Ceiling) -> Bool {
 
 fn ceiling_line(ceiling: Ceiling, forecast: Forecast) -> Text {
   line = "ceiling  {named(ceiling)}: {size(ceiling.room)}"
-  if not forecast.job.doubts.is_empty() and not ceiling.is_passed(:high) { return line }
+  if not forecast.job.unknowns.is_empty() and not ceiling.is_passed(:high) { return line }
   "{line}, needs {range(case => ceiling.demand(case))}, {standing(ceiling, forecast.progress)}"
 }
 
@@ -187,12 +187,12 @@ fn standing(ceiling: Ceiling, progress: Progress) -> Text {
 
 fn unknowns(forecast: Forecast) -> List<Text> {
   silent = forecast.job.drives.filter(drive => drive.free is none)
-  forecast.job.doubts.map(doubt => explained(doubt))
+  forecast.job.unknowns.map(unknown => explained(unknown))
     + silent.map(drive => "the drive at {drive.name} doesn't say how much is free")
 }
 
-fn explained(doubt: Doubt) -> Text {
-  match doubt {
+fn explained(unknown: Unknown) -> Text {
+  match unknown {
     :closed_after_warning(name) => "{name} was closed after a warning, and may be incomplete"
     :left_without_room(name) => "{name} was left with no room to grow, and may be incomplete"
     :unwatched(process) => "process {process} can't be watched"

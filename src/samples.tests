@@ -1,7 +1,7 @@
 // Open files for tests. Each has its descriptor's number as its inode.
 import ./fit { Bytes }
 import ./procfs { Descriptor }
-import ./snapshot { FileId, FileSystem, Left, NamedFile, OpenFile }
+import ./snapshot { ClosedFile, FileId, FileSystem, NamedFile, OpenFile }
 
 pub const megabyte = 1_000_000
 
@@ -30,7 +30,7 @@ pub fn writing(number: Int, name: Str, size: Bytes, file_system: FileSystem) -> 
   file
 }
 
-pub fn left_at(size: Bytes) -> Left { Left { size, allocated: size } }
+pub fn closed_at(size: Bytes) -> ClosedFile { ClosedFile { size, allocated: size } }
 
 pub fn named(file: OpenFile) -> NamedFile {
   NamedFile { id: file.id, name: file.name, size: file.size }

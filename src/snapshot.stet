@@ -31,7 +31,7 @@ pub data OpenFile {
 }
 
 // A closed output, as it was found at its path.
-pub data Left { size: Bytes, allocated: Bytes, free: Bytes? = none }
+pub data ClosedFile { size: Bytes, allocated: Bytes, free: Bytes? = none }
 
 pub data Snapshot {
   files: List<OpenFile>,
@@ -41,7 +41,7 @@ pub data Snapshot {
   free: Map<Int, Bytes> = Map(),  // by ID, on each file system that a batch has written to
 
   // Each output that has just been closed, if it's still where it was last seen.
-  left: Map<FileId, Left> = Map(),
+  closed: Map<FileId, ClosedFile> = Map(),
 }
 
 pub fn OpenFile.is_writable(self) -> Bool { @descriptor.access is :writing | :both }

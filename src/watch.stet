@@ -1,11 +1,11 @@
 // Turns a series of snapshots into forecasts: tells inputs from outputs, keeps a trend for each
 // output, and puts the outputs on their file systems.
 import ./batch { Batch, Plan }
-import ./closings { Closings, Seen, Suspect }
-import ./fit { Bytes, Doubt, Drive, Growth, Job, Output, tighter }
+import ./closings { Closings, Doubt, Seen }
+import ./fit { Bytes, Drive, Growth, Job, Output, Unknown, tighter }
 import ./inputs { Inputs, Progress }
 import ./ledger { Ledger }
-import ./snapshot { FileId, FileSystem, Left, NamedFile, OpenFile, Snapshot }
+import ./snapshot { ClosedFile, FileId, FileSystem, NamedFile, OpenFile, Snapshot }
 import ./trend { Estimate, Outlook, Pattern, Sample, Trend }
 
 const standard_output = 1
@@ -29,7 +29,7 @@ pub data Forecast {
 
 // No input is open, or no output is.
 pub fn Forecast.is_between_files(self) -> Bool {
-  @progress.stage is not :reading or @job.doubts.has(:no_output)
+  @progress.stage is not :reading or @job.unknowns.has(:no_output)
 }
 
 // A file's size shows how much has been written, unless it was set ahead, and then the converter's
@@ -169,7 +169,7 @@ pub fn Watch.observe(edit self, snapshot: Snapshot) -> Forecast {
   }
 
   // Only standard output and standard error may be let off having an estimate.
-  claim if succeeds and result.job.doubts.is_empty() {
+  claim if succeeds and result.job.unknowns.is_empty() {
     every each in result.projections {
       each.basis is :learned(_) | :borrowed(_) or is_standard_stream(each.file.id, snapshot.files)
     }
@@ -178,7 +178,7 @@ pub fn Watch.observe(edit self, snapshot: Snapshot) -> Forecast {
   // An output that's heading for a ceiling is marked, unless it may be a log.
   claim if succeeds {
     every each in result.projections {
-      if fit.is_stopped_within(result.job, each.output, result.progress.left_open)
+      if fit.is_stopped_within(result.job, each.output, result.progress.remaining_in_open)
           and not is_standard_stream(each.file.id, snapshot.files) {
         @closings.open.get(each.file.id) is some(seen)
           and seen.is_at_risk
@@ -200,21 +200,21 @@ pub fn Watch.observe(edit self, snapshot: Snapshot) -> Forecast {
   // left with no room.
   claim if succeeds {
     every id, seen in (old @closings).open {
-      if is_suspect(seen, snapshot.left.get(id)) and is_gone(id, seen.file.size, snapshot) {
-        @closings.in_doubt.has(seen.suspect()) or is_retried(seen.suspect(), self, snapshot)
+      if leaves_doubt(seen, snapshot.closed.get(id)) and is_gone(id, seen.file.size, snapshot) {
+        @closings.doubts.has(seen.doubt()) or is_retried(seen.doubt(), self, snapshot)
       }
     }
   }
 
   claim if succeeds {
-    every suspect in (old @closings).in_doubt {
-      @closings.in_doubt.has(suspect) or is_retried(suspect, self, snapshot)
+    every doubt in (old @closings).doubts {
+      @closings.doubts.has(doubt) or is_retried(doubt, self, snapshot)
     }
   }
 
   claim if succeeds {
     if Job.verdict(result.job) returns verdict {
-      verdict is not :fits or @closings.in_doubt.is_empty()
+      verdict is not :fits or @closings.doubts.is_empty()
     }
   }
 
@@ -223,8 +223,8 @@ pub fn Watch.observe(edit self, snapshot: Snapshot) -> Forecast {
     every id, before in (old @closings).open {
       if before.is_at_risk {
         (@closings.open.get(id) is some(seen) and seen.is_at_risk)
-          or @closings.in_doubt.has(before.suspect())
-          or is_retried(before.suspect(), self, snapshot)
+          or @closings.doubts.has(before.doubt())
+          or is_retried(before.doubt(), self, snapshot)
       }
     }
   }
@@ -240,7 +240,7 @@ pub fn Watch.observe(edit self, snapshot: Snapshot) -> Forecast {
     every id, seen in (old @closings).open {
       if is_closed(id, snapshot)
           and not seen.file.is_deleted
-          and snapshot.left.get(id) is some(found) {
+          and snapshot.closed.get(id) is some(found) {
         @ledger.counts(id, seen.file.file_system.id, found.allocated)
       }
     }
@@ -271,7 +271,7 @@ pub fn Watch.observe(edit self, snapshot: Snapshot) -> Forecast {
   }
 
   files = snapshot.files.filter(file => not @is_ignored(file, snapshot))
-  outputs = outputs_among(files.filter(file => @is_output(file)))
+  outputs = furthest_writers(files.filter(file => @is_output(file)))
   prove every file in snapshot.files {
     if is_open_output(self, file, snapshot) { outputs.has(file.id) }
   }
@@ -288,7 +288,7 @@ pub fn Watch.observe(edit self, snapshot: Snapshot) -> Forecast {
 
   has_new_input = sources.any(file => not @inputs.is_open(file.id))
   progress = @inputs.observe(sources, snapshot.named)
-  @ledger.settle(@closings.open, snapshot.left)
+  @ledger.settle(@closings.open, snapshot.closed)
   logs = @logs_among(files.filter(file => outputs.has(file.id)))
   prove every id in logs { is_standard_stream(id, snapshot.files) }
   plan = @learn(outputs, logs, progress, snapshot)
@@ -308,8 +308,8 @@ pub fn Watch.observe(edit self, snapshot: Snapshot) -> Forecast {
       and is_as_seen(seen, outputs[id], at, self, forecast, logs.has(id))
   }
 
-  prove every suspect: Suspect {
-    if closings.is_tried_again(suspect, now, can_clear) { is_retried(suspect, self, snapshot) }
+  prove every doubt: Doubt {
+    if closings.is_tried_again(doubt, now, can_clear) { is_retried(doubt, self, snapshot) }
   }
 
   prove every id, before in @closings.open {
@@ -318,8 +318,8 @@ pub fn Watch.observe(edit self, snapshot: Snapshot) -> Forecast {
     }
   }
 
-  @closings.observe(now, snapshot.left, has_new_input, can_clear)
-  @closings.add_doubts(edit forecast.job, can_clear)
+  @closings.observe(now, snapshot.closed, has_new_input, can_clear)
+  @closings.add_unknowns(edit forecast.job, can_clear)
 
   prove every file in snapshot.files {
     if outputs.position(file.id) is some(at) { forecast.projections[at].file.id == file.id }
@@ -330,25 +330,25 @@ pub fn Watch.observe(edit self, snapshot: Snapshot) -> Forecast {
 
 // The converter has ended, which closes all of its outputs. Takes what was found of them, and
 // returns a last forecast, of nothing but the outputs in doubt, if there are any.
-pub fn Watch.finish(edit self, left: Map<FileId, Left>) -> Forecast? {
+pub fn Watch.finish(edit self, closed: Map<FileId, ClosedFile>) -> Forecast? {
   claim if succeeds {
     (result is none)
-      == ((old @closings).in_doubt.is_empty()
-        and every id, seen in (old @closings).open { not is_suspect(seen, left.get(id)) })
+      == ((old @closings).doubts.is_empty()
+        and every id, seen in (old @closings).open { not leaves_doubt(seen, closed.get(id)) })
   }
 
-  claim if succeeds and result is some(forecast) { not forecast.job.doubts.is_empty() }
+  claim if succeeds and result is some(forecast) { not forecast.job.unknowns.is_empty() }
 
-  @closings.observe(Map(), left, has_new_input: false, can_clear: false)
+  @closings.observe(Map(), closed, has_new_input: false, can_clear: false)
   prove every id, seen in (old @closings).open {
-    if is_suspect(seen, left.get(id)) { @closings.in_doubt.has(seen.suspect()) }
+    if leaves_doubt(seen, closed.get(id)) { @closings.doubts.has(seen.doubt()) }
   }
 
-  if @closings.in_doubt.is_empty() { return none }
+  if @closings.doubts.is_empty() { return none }
   Forecast {
     progress: @inputs.progress(),
     projections: [],
-    job: Job { outputs: [], drives: [], doubts: @closings.doubts() },
+    job: Job { outputs: [], drives: [], unknowns: @closings.unknowns() },
     plan: Plan {},
     file_systems: proof_only(List<Int>()),
   }
@@ -377,7 +377,7 @@ fn Watch.forecast(
     every each in result.projections {
       (plan.is_parallel or has_its_estimate(each, self, progress, snapshot, plan))
         and (if each.basis is :log { logs.has(each.file.id) })
-        and (if each.basis is :nothing_yet { not result.job.doubts.is_empty() })
+        and (if each.basis is :nothing_yet { not result.job.unknowns.is_empty() })
     }
   }
 
@@ -411,7 +411,12 @@ fn Watch.forecast(
     var projection = if plan.is_parallel {
       as_it_stands(file, drive)
     } else {
-      remaining = if plan.unshared.has(file.id) { progress.left_open } else { progress.remaining }
+      remaining = if plan.unshared.has(file.id) {
+        progress.remaining_in_open
+      } else {
+        progress.remaining
+      }
+
       @project(
         file,
         drive,
@@ -438,8 +443,8 @@ fn Watch.forecast(
       + resting.map(projection => projection.output)
       + plan.outputs_to_come(file_systems),
     drives: drives.values(),
-    doubts: snapshot.unwatched.map(process => Doubt.unwatched(process))
-      + doubts(progress, projections, plan, has_only_logs: outputs.size == logs.size),
+    unknowns: snapshot.unwatched.map(process => Unknown.unwatched(process))
+      + unknowns_in(progress, projections, plan, has_only_logs: outputs.size == logs.size),
   }
 
   Forecast { progress, projections, resting, job, plan, file_systems: proof_only(file_systems) }
@@ -482,7 +487,7 @@ fn Watch.is_output(self, file: OpenFile) -> Bool {
 }
 
 // Each file once, by the descriptor that has written furthest.
-fn outputs_among(files: [OpenFile]) -> Map<FileId, OpenFile> {
+fn furthest_writers(files: [OpenFile]) -> Map<FileId, OpenFile> {
   claim every file in files {
     result.get(file.id) is some(chosen) and chosen.write_offset() >= file.write_offset()
   }
@@ -571,7 +576,7 @@ fn Watch.learn(
     origins = batch.observe(outputs, logs, snapshot.size_limits(), @inputs, progress.position)
   }
 
-  @follow(outputs, progress.consumed, origins)
+  @extend_tracks(outputs, progress.consumed, origins)
   edit batch = @batch else return Plan {}
   for id, file in outputs {
     invariant every each, _ in outputs { batch.has(each) or logs.has(each) }
@@ -584,7 +589,7 @@ fn Watch.learn(
 }
 
 // The outputs in `origins` begin afresh from there.
-fn Watch.follow(
+fn Watch.extend_tracks(
   edit self,
   outputs: Map<FileId, OpenFile>,
   consumed: Bytes,
@@ -804,7 +809,7 @@ fn Watch.as_seen(
   }
 
   (job, plan) = (forecast.job, forecast.plan)
-  is_stopped = job.stopped_within(forecast.progress.left_open)
+  is_stopped = job.stopped_within(forecast.progress.remaining_in_open)
   var seen = Map<FileId, Seen>()
   for at, id in outputs.keys() {
     (file, output, is_log) = (outputs[id], job.outputs[at], logs.has(id))
@@ -822,12 +827,12 @@ fn Watch.as_seen(
   seen
 }
 
-fn doubts(
+fn unknowns_in(
   progress: Progress,
   projections: [Projection],
   plan: Plan,
   has_only_logs: Bool,
-) -> List<Doubt> {
+) -> List<Unknown> {
   claim result.is_empty()
     == (progress.stage is not :idle
       and progress.growing.size == 0
@@ -850,8 +855,8 @@ fn doubts(
     projection.basis is :nothing_yet or plan.lacks_pattern(projection.id)
   })
 
-  found = progress.growing.map(name => Doubt.input_growing(name))
-    + unlearned.map(projection => Doubt.not_learned(projection.output.name))
+  found = progress.growing.map(name => Unknown.input_growing(name))
+    + unlearned.map(projection => Unknown.not_learned(projection.output.name))
   if found.is_empty() and plan.has_stand_in() { [:no_input] } else { found }
 }
 
@@ -879,7 +884,7 @@ spec fn is_sound(forecast: Forecast, watch: Watch, snapshot: Snapshot) -> Bool {
     and ids.all_distinct(id => id)
     and (every at, drive in job.drives { is_drive_of(drive, ids[at], snapshot, watch.stated) })
     and job.remaining == forecast.progress.remaining
-    and (if job.doubts.is_empty() {
+    and (if job.unknowns.is_empty() {
       forecast.progress.stage is not :idle
         and forecast.progress.growing.is_empty()
         and snapshot.unwatched.is_empty()
@@ -917,7 +922,7 @@ spec fn is_planned(plan: Plan, watch: Watch) -> Bool {
 // It awaits the input that's open too, or with none open the one that was.
 spec fn awaits_current(plan: Plan, watch: Watch, progress: Progress) -> Bool {
   if not plan.is_parallel and watch.batch is some(batch) {
-    batch.is_current_awaited(plan.awaited, watch.inputs, progress.left_open)
+    batch.is_current_awaited(plan.awaited, watch.inputs, progress.remaining_in_open)
       and (watch.inputs.open.is_empty()
         or (batch.current is some(id) and watch.inputs.open.has(id)))
   }
@@ -986,7 +991,7 @@ spec fn has_its_estimate(
   id = projection.file.id
   track = watch.tracks.get(id) else return false
   (trend, output) = (track.trend(), projection.output)
-  remaining = if plan.unshared.has(id) { progress.left_open } else { progress.remaining }
+  remaining = if plan.unshared.has(id) { progress.remaining_in_open } else { progress.remaining }
   outlook = Outlook {
     remaining,
     memory: snapshot.memory,
@@ -1019,7 +1024,7 @@ spec fn is_gone(id: FileId, size: Bytes, snapshot: Snapshot) -> Bool {
   }
 }
 
-spec fn is_suspect(seen: Seen, found: Left?) -> Bool {
+spec fn leaves_doubt(seen: Seen, found: ClosedFile?) -> Bool {
   seen.is_at_risk or closings.had_no_room(seen, found)
 }
 
@@ -1037,7 +1042,7 @@ spec fn is_as_seen(
   (seen.file, seen.is_log) == (file, is_log)
     and seen.name == file.name
     and seen.is_at_risk
-      == (not is_log and fit.is_stopped_within(job, output, forecast.progress.left_open))
+      == (not is_log and fit.is_stopped_within(job, output, forecast.progress.remaining_in_open))
     and is_held_to(seen.size_limit, output.process_limit)
     and is_held_to(seen.size_limit, job.drives.get(output.drive)?.file_limit)
     and (plan.is_parallel or seen.reel == watch.batch?.current)
@@ -1058,13 +1063,13 @@ spec fn is_only_reel(reel: FileId?, watch: Watch) -> Bool {
 }
 
 // Its path is open for writing. In a batch, that's with its own reel, or as a shared export.
-spec fn is_retried(suspect: Suspect, watch: Watch, snapshot: Snapshot) -> Bool {
+spec fn is_retried(doubt: Doubt, watch: Watch, snapshot: Snapshot) -> Bool {
   any file in snapshot.files {
     file.is_writable()
       and file.has_path
-      and file.name == suspect.name
+      and file.name == doubt.name
       and if watch.batch is some(batch) {
-        batch.is_shared(file.id) or is_only_reel(suspect.reel, watch)
+        batch.is_shared(file.id) or is_only_reel(doubt.reel, watch)
       }
   }
 }

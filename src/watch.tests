@@ -1,6 +1,6 @@
 import ./fit { Verdict }
 import ./procfs
-import ./samples { drive, held_by, left_at, limited, megabyte, named, reading, roomy, writing }
+import ./samples { closed_at, drive, held_by, limited, megabyte, named, reading, roomy, writing }
 
 // Watches the first half of a 100 MB input, given the other files that are open at each offset.
 fn halfway(stated: Stated = Stated {}, others: fn(Int) -> List<OpenFile>) -> Forecast {
@@ -151,7 +151,7 @@ test "an output that hasn't grown keeps the job from fitting, but not from faili
   (free, expected) = each((1000, Verdict.cannot_tell), (10, Verdict.will_not_fit))
   there = drive(1, free * megabyte)
   forecast = halfway(at => [writing(4, "a", at, there), writing(5, "b", 44, there)])
-  expect forecast.job.doubts == [:not_learned("b")]
+  expect forecast.job.unknowns == [:not_learned("b")]
   expect forecast.job.verdict() == expected
 }
 
@@ -165,7 +165,7 @@ test "quiet logs don't hold up a verdict" {
 }
 
 test "a log is no evidence that the export fits" {
-  expect halfway(at => [writing(2, "err", at / 1000, roomy)]).job.doubts == [:no_output]
+  expect halfway(at => [writing(2, "err", at / 1000, roomy)]).job.unknowns == [:no_output]
 }
 
 test "standard output is the export when there's no other, or only a scratch file" {
@@ -175,7 +175,7 @@ test "standard output is the export when there's no other, or only a scratch fil
     OpenFile { ..writing(4, "scratch", at, roomy), is_deleted: true },
   ])
 
-  expect forecast.job.doubts == [:not_learned("out")]
+  expect forecast.job.unknowns == [:not_learned("out")]
 }
 
 test "standard output is the export once it has outgrown a file that was closed" {
@@ -198,12 +198,12 @@ test "beside a scratch file, standard output needs an estimate even if it was a 
     },
   ])
 
-  expect forecast.job.doubts == [:not_learned("out")]
+  expect forecast.job.unknowns == [:not_learned("out")]
 }
 
 test "standard error doesn't turn standard output into a log" {
   forecast = halfway(at => [writing(1, "out", 0, roomy), writing(2, "err", at / 1000, roomy)])
-  expect forecast.job.doubts == [:not_learned("out")]
+  expect forecast.job.unknowns == [:not_learned("out")]
 }
 
 // The outputs that are taken for logs, in one sample of these files.
@@ -308,13 +308,13 @@ test "an input that's closed and opened again for each piece isn't counted again
   }
 }
 
-test "an input that's still being recorded, or none at all, is a doubt" {
-  expect halfway(at => [writing(4, "a", at, roomy), reading(5, "live", at, at)]).job.doubts
+test "an input that's still being recorded, or none at all, is an unknown" {
+  expect halfway(at => [writing(4, "a", at, roomy), reading(5, "live", at, at)]).job.unknowns
     == [:input_growing("live")]
 
   var watch = Watch.new()
   piped = Snapshot { files: [writing(4, "a", 0, roomy)], memory: 0 }
-  expect watch.observe(piped).job.doubts == [:no_input]
+  expect watch.observe(piped).job.unknowns == [:no_input]
 }
 
 test "the tighter of the stated limit and the format's own applies" {
@@ -367,8 +367,8 @@ test "an output that was seen deleted doesn't count, whatever is then found at i
   var watch = Watch.new()
   file = writing(4, "a", 1000, roomy)
   for seen in [file, unlinked(1000)] { _ = watch.observe(Snapshot { files: [seen], memory: 0 }) }
-  left = Map.of_pairs([(file.id, left_at(2000))])
-  job = watch.observe(Snapshot { files: [writing(5, "b", 0, roomy)], memory: 0, left }).job
+  closed = Map.of_pairs([(file.id, closed_at(2000))])
+  job = watch.observe(Snapshot { files: [writing(5, "b", 0, roomy)], memory: 0, closed }).job
   expect job.drives[0].finished == 0
 }
 
@@ -484,7 +484,7 @@ fn doubted(samples: [List<OpenFile>]) -> List<Text> {
     _ = watch.observe(Snapshot { files: limited(files, 100), memory: 0 })
   }
 
-  watch.closings.in_doubt.map(suspect => copy suspect.name)
+  watch.closings.doubts.map(doubt => copy doubt.name)
 }
 
 fn unlinked(size: Bytes) -> OpenFile {
@@ -530,7 +530,7 @@ test "an output is cleared by a later sample, but only if that has an input open
   }
 
   _ = watch.observe(Snapshot { files: [], memory: 0 })
-  expect watch.closings.in_doubt.is_empty() == is_input_open
+  expect watch.closings.doubts.is_empty() == is_input_open
 }
 
 test "a ceiling counts up to the very end of the open input, and no further" {
@@ -543,7 +543,7 @@ test "a ceiling counts up to the very end of the open input, and no further" {
   }
 
   _ = watch.observe(Snapshot { files: [], memory: 0 })
-  expect watch.closings.in_doubt.size == expected
+  expect watch.closings.doubts.size == expected
 }
 
 test "a log is never in doubt, even if it has an estimate, but an export on standard output is" {
@@ -553,7 +553,7 @@ test "a log is never in doubt, even if it has an estimate, but an export on stan
     if at < 40 * megabyte { files + [writing(1, "out", at, roomy)] } else { files }
   })
 
-  expect forecast.job.doubts.count(doubt => doubt is :closed_after_warning(_)) == expected
+  expect forecast.job.unknowns.count(unknown => unknown is :closed_after_warning(_)) == expected
 }
 
 test "any snapshots at all can be judged" (snapshots: List<Snapshot>) {
