@@ -6,7 +6,8 @@ import ./fit { Bytes, Drive, Growth, Job, Output, Unknown, tighter }
 import ./inputs { Inputs, Progress }
 import ./ledger { Ledger }
 import ./snapshot { ClosedFile, FileId, FileSystem, NamedFile, OpenFile, Snapshot }
-import ./trend { Estimate, Outlook, Pattern, Sample, Trend }
+import ./tracks { Tracks }
+import ./trend { Estimate, Outlook, Pattern }
 
 const standard_output = 1
 const standard_error = 2
@@ -32,58 +33,6 @@ pub fn Forecast.is_between_files(self) -> Bool {
   @progress.stage is not :reading or @job.unknowns.has(:no_output)
 }
 
-// A file's size shows how much has been written, unless it was set ahead, and then the converter's
-// offset does. Both are followed, since it takes a few samples to tell which.
-type Track {
-  name: Text,
-  by_size: Trend,
-  by_offset: Trend,
-  began_ahead: Bool,         // When it was first seen, writing had yet to fill it.
-  times_set_ahead: Int = 0,  // The size grew, and writing had yet to fill what was added.
-}
-
-fn Track.new(file: OpenFile, consumed: Bytes, origin: Bytes) -> Track {
-  Track {
-    name: file.name,
-    by_size: Trend.new(Sample { consumed, written: file.size }, origin),
-    by_offset: Trend.new(Sample { consumed, written: file.write_offset() }, origin),
-    began_ahead: file.write_offset() < file.size,
-  }
-}
-
-fn Track.add(edit self, file: OpenFile, consumed: Bytes) {
-  // Going back to mend a header loses nothing, but cutting the file short does.
-  was_cut = file.size < @by_size.latest.written
-  furthest = if was_cut {
-    file.write_offset()
-  } else {
-    max(file.write_offset(), @by_offset.latest.written)
-  }
-
-  // Reserving space may take several samples, before any reading or writing.
-  before = @by_size.latest
-  is_waiting = @by_offset.times_grown == 0 and consumed == before.consumed
-  was_set_ahead = file.size > max(before.written, file.write_offset())
-    and (before.written <= file.write_offset() or is_waiting)
-  if was_set_ahead { @times_set_ahead += 1 }
-  if was_cut { @times_set_ahead = 0 }
-  @name = file.name
-  @by_offset.add(Sample { consumed, written: furthest })
-  @by_size.add(Sample { consumed, written: file.size })
-}
-
-// A smaller file under another name is a new output that was given this one's inode.
-fn Track.is_of(self, file: OpenFile) -> Bool {
-  file.name == @name or file.size >= @by_size.latest.written
-}
-
-// Whichever has grown more often. Setting the size ahead doesn't count, and settles a tie.
-fn Track.trend(self) -> read Trend {
-  lead = @by_offset.times_grown - (@by_size.times_grown - @times_set_ahead)
-  is_ahead = @began_ahead or @times_set_ahead > 0
-  if lead > 0 or (lead == 0 and is_ahead) { @by_offset } else { @by_size }
-}
-
 // What the user has said about the job.
 pub data Stated {
   drive_limit: Bytes? = none,
@@ -99,10 +48,9 @@ pub type Watch {
   closings: Closings,
   ledger: Ledger = Ledger.new(),
   batch: Batch?,
-  tracks: Map<FileId, Track> = Map(),      // of the outputs that are open, and a batch's exports
+  tracks: Tracks = Tracks.new(),           // of the outputs that are open, and a batch's exports
   ignored: Map<FileId, OpenFile> = Map(),  // as each was first seen
   log_until: Map<FileId, i128> = Map(),    // the size that standard output has to pass to be no log
-  consumed: Bytes = 0,
 }
   claim @stated.inputs.is_empty() or @inputs.are_all_named()
   claim @stated.is_batch == (@batch is not none)
@@ -154,7 +102,7 @@ pub fn Watch.observe(edit self, snapshot: Snapshot) -> Forecast {
   // Each is projected from a trend of its own, which has this sample in it.
   claim if succeeds and not result.plan.is_parallel {
     every each in result.projections {
-      is_up_to_date(self, each.file, result.progress.consumed)
+      @tracks.is_up_to_date(each.file, result.progress.consumed)
         and has_its_estimate(each, self, result.progress, snapshot, result.plan)
     }
   }
@@ -556,7 +504,7 @@ fn Watch.learn(
   claim is_planned(result, self) and awaits_current(result, self, progress)
   claim if not result.is_parallel {
     every id, file in outputs {
-      if file.id == id { is_up_to_date(self, file, progress.consumed) }
+      if file.id == id { @tracks.is_up_to_date(file, progress.consumed) }
     }
   }
 
@@ -576,48 +524,17 @@ fn Watch.learn(
     origins = batch.observe(outputs, logs, snapshot.size_limits(), @inputs, progress.position)
   }
 
-  @extend_tracks(outputs, progress.consumed, origins)
+  // A batch's export may be opened again, for its next input.
+  @tracks.observe(outputs, progress.consumed, origins, id => @batch?.has(id) == true)
   edit batch = @batch else return Plan {}
   for id, file in outputs {
     invariant every each, _ in outputs { batch.has(each) or logs.has(each) }
 
-    lesson = @tracks[id].trend().lesson(file.descriptor.is_appending) else continue
+    lesson = @tracks.by_file[id].trend().lesson(file.descriptor.is_appending) else continue
     batch.learn(id, lesson)
   }
 
   batch.plan(outputs, @inputs, progress)
-}
-
-// The outputs in `origins` begin afresh from there.
-fn Watch.extend_tracks(
-  edit self,
-  outputs: Map<FileId, OpenFile>,
-  consumed: Bytes,
-  origins: Map<FileId, Bytes>,
-) {
-  claim every id, file in outputs {
-    if file.id == id { is_up_to_date(self, file, consumed) }
-  }
-
-  // A batch's export may be opened again, for its next input.
-  @tracks.retain((id, track) => match outputs.get(id) {
-    some(file) => track.is_of(file) and not origins.has(id)
-    none => @batch is some(batch) and batch.has(id)
-  })
-
-  for id, file in outputs {
-    invariant every done, seen in outputs {
-      if seen.id == done and not _rest.has(done) { is_up_to_date(self, seen, consumed) }
-    }
-
-    if edit @tracks.get(id) is some(track) {
-      track.add(file, consumed)
-    } else {
-      @tracks[id] = Track.new(file, consumed, origin: origins.get(id) else @consumed)
-    }
-  }
-
-  @consumed = consumed
 }
 
 // Keeps what each open output would count at, if it were closed and couldn't be found.
@@ -734,7 +651,7 @@ fn Watch.project(
   is_log: Bool,
   pattern: Pattern?,
 ) -> Projection {
-  trend = @tracks[file.id].trend()
+  trend = @tracks.by_file[file.id].trend()
   in_transit = if @batch is none { 0 } else { pipe_capacity }
   outlook = Outlook { remaining, memory, is_appended: file.descriptor.is_appending, in_transit }
   basis: Basis = match trend.estimate(outlook) {
@@ -769,7 +686,7 @@ fn Watch.project_resting(
   progress: Progress,
   memory: Bytes,
 ) -> Projection {
-  unseen = max(progress.consumed - @tracks[file.id].trend().latest.consumed, 0)
+  unseen = max(progress.consumed - @tracks.by_file[file.id].trend().latest.consumed, 0)
   var projection =
     @project(file, drive, progress.remaining + unseen, memory, is_log: true, pattern: none)
   projection.output.process_limit = file.size_limit
@@ -974,13 +891,6 @@ spec fn is_drive_of(drive: Drive, id: Int, snapshot: Snapshot, stated: Stated) -
     and (drive.free == snapshot.free.get(id) or is_as_read(drive, id, snapshot.files, stated))
 }
 
-spec fn is_up_to_date(watch: Watch, file: OpenFile, consumed: Bytes) -> Bool {
-  watch.tracks.get(file.id) is some(track)
-    and track.by_size.latest == Sample { consumed, written: file.size }
-    and track.by_offset.latest.consumed == consumed
-    and track.by_offset.latest.written >= file.write_offset()
-}
-
 spec fn has_its_estimate(
   projection: Projection,
   watch: Watch,
@@ -989,7 +899,7 @@ spec fn has_its_estimate(
   plan: Plan,
 ) -> Bool {
   id = projection.file.id
-  track = watch.tracks.get(id) else return false
+  track = watch.tracks.by_file.get(id) else return false
   (trend, output) = (track.trend(), projection.output)
   remaining = if plan.unshared.has(id) { progress.remaining_in_open } else { progress.remaining }
   outlook = Outlook {
