@@ -3,7 +3,8 @@
 import ./report
 import ./samples { closed_at, drive, held_by, limited, megabyte, named, reading, roomy, writing }
 import ./snapshot { ClosedFile, Snapshot }
-import ./watch { Forecast, Stated, Watch }
+import ./stated { Stated }
+import ./watch { Forecast, Watch }
 
 const letters = ["a", "b", "c", "d"]
 

@@ -11,7 +11,8 @@ import ./inputs
 import ./probe { Converter, Family }
 import ./report { Gist }
 import ./snapshot { FileId, NamedFile, Snapshot }
-import ./watch { Forecast, Stated, Watch }
+import ./stated { Stated }
+import ./watch { Forecast, Watch }
 
 claim never uses files except [files.read]
 claim never uses programs  // That covers sending a signal, as well as starting a program.

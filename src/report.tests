@@ -1,6 +1,7 @@
 import ./samples { drive, limited, megabyte, reading, roomy, writing }
 import ./snapshot { NamedFile, OpenFile, Snapshot }
-import ./watch { Stated, Watch }
+import ./stated { Stated }
+import ./watch { Watch }
 
 // A 100 MB input that becomes 50 MB after a header, on a drive that began with `room` megabytes.
 fn after(steps: Int, room: Int?, limit: Bytes? = none, name: Str = "out.flac") -> Forecast {

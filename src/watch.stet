@@ -5,12 +5,12 @@ import ./closings { Closings, Doubt, Seen }
 import ./fit { Bytes, Drive, Growth, Job, Output, Unknown, tighter }
 import ./inputs { Inputs, Progress }
 import ./ledger { Ledger }
-import ./snapshot { ClosedFile, FileId, FileSystem, NamedFile, OpenFile, Snapshot }
+import ./selection { Selection, Selector, is_standard_stream }
+import ./snapshot { ClosedFile, FileId, FileSystem, OpenFile, Snapshot }
+import ./stated { Stated }
 import ./tracks { Tracks }
 import ./trend { Estimate, Outlook, Pattern }
 
-const standard_output = 1
-const standard_error = 2
 const pipe_capacity = 1 << 20  // the most that Linux lets an ordinary user's pipe hold
 const no_growth = Growth { low: 0, likely: 0, high: 0 }
 
@@ -33,24 +33,14 @@ pub fn Forecast.is_between_files(self) -> Bool {
   @progress.stage is not :reading or @job.unknowns.has(:no_output)
 }
 
-// What the user has said about the job.
-pub data Stated {
-  drive_limit: Bytes? = none,
-  quota: Bytes? = none,
-  inputs: List<NamedFile> = [],  // if there are any, no other file is an input
-  ignored: List<NamedFile> = [],
-  is_batch: Bool = false,  // The inputs are converted one at a time, each to its own outputs.
-}
-
 pub type Watch {
   stated: Stated,
+  selector: Selector = Selector.new(),
   inputs: Inputs,
   closings: Closings,
   ledger: Ledger = Ledger.new(),
   batch: Batch?,
-  tracks: Tracks = Tracks.new(),           // of the outputs that are open, and a batch's exports
-  ignored: Map<FileId, OpenFile> = Map(),  // as each was first seen
-  log_until: Map<FileId, i128> = Map(),    // the size that standard output has to pass to be no log
+  tracks: Tracks = Tracks.new(),  // of the outputs that are open, and a batch's exports
 }
   claim @stated.inputs.is_empty() or @inputs.are_all_named()
   claim @stated.is_batch == (@batch is not none)
@@ -69,8 +59,7 @@ pub fn Watch.new(stated: Stated = Stated {}) -> Watch {
 
 // The outputs that this sample is the first to find closed, each with its last path.
 pub fn Watch.newly_closed(self, snapshot: Snapshot) -> Map<FileId, Text> {
-  outputs = snapshot.files.filter(file => @is_output(file) and not @is_ignored(file, snapshot))
-  open = Set.of(outputs.map(file => file.id))
+  open = @selector.output_ids(snapshot, @stated, @inputs)
   closed = @closings.open.filter((id, _) => not open.has(id))
   Map.of_pairs(closed.map((id, seen) => (id, seen.name)))
 }
@@ -218,18 +207,7 @@ pub fn Watch.observe(edit self, snapshot: Snapshot) -> Forecast {
     @inputs.total_read() >= (old @inputs).total_read()
   }
 
-  files = snapshot.files.filter(file => not @is_ignored(file, snapshot))
-  outputs = furthest_writers(files.filter(file => @is_output(file)))
-  prove every file in snapshot.files {
-    if is_open_output(self, file, snapshot) { outputs.has(file.id) }
-  }
-
-  prove every id, file in outputs {
-    file.id == id and file.is_writable() and snapshot.files.has(file)
-  }
-
-  @remember_ignored(snapshot)
-  sources = files.filter(file => @is_input(file, outputs))
+  Selection { sources, outputs, logs } = @selector.select(snapshot, @stated, @inputs)
   prove if keep_sizes {
     every file in sources { named.has(file) }
   }
@@ -237,8 +215,6 @@ pub fn Watch.observe(edit self, snapshot: Snapshot) -> Forecast {
   has_new_input = sources.any(file => not @inputs.is_open(file.id))
   progress = @inputs.observe(sources, snapshot.named)
   @ledger.settle(@closings.open, snapshot.closed)
-  logs = @logs_among(files.filter(file => outputs.has(file.id)))
-  prove every id in logs { is_standard_stream(id, snapshot.files) }
   plan = @learn(outputs, logs, progress, snapshot)
   var forecast = @forecast(snapshot, progress, outputs.values(), logs, plan)
   @record(outputs.values(), forecast, has_new_input)
@@ -396,99 +372,6 @@ fn Watch.forecast(
   }
 
   Forecast { progress, projections, resting, job, plan, file_systems: proof_only(file_systems) }
-}
-
-// Once an ignored file is deleted, an output may be given its inode. So unless the user's path
-// still leads to a file, it has to look like the one that was named.
-fn Watch.is_ignored(self, file: OpenFile, snapshot: Snapshot) -> Bool {
-  claim if result {
-    any each in @stated.ignored { each.id == file.id }
-  }
-
-  stated = @stated.ignored.first_where(each => each.id == file.id) else return false
-  match @ignored.get(file.id) {
-    some(first) => file.name == first.name or file.size == first.size
-    none => snapshot.has_path_to(file) or file.size == stated.size
-  }
-}
-
-fn Watch.remember_ignored(edit self, snapshot: Snapshot) {
-  for file in snapshot.files {
-    if @is_ignored(file, snapshot) and snapshot.has_path_to(file) and not @ignored.has(file.id) {
-      @ignored[file.id] = file
-    }
-  }
-}
-
-fn Watch.is_input(self, file: OpenFile, outputs: Map<FileId, OpenFile>) -> Bool {
-  if @stated.inputs.is_empty() {
-    file.descriptor.access is :reading and not outputs.has(file.id)
-  } else {
-    file.descriptor.access is :reading | :both and @inputs.is_named(file)
-  }
-}
-
-// A named input may be open for writing as well. But one that's only being written takes space like
-// any other output.
-fn Watch.is_output(self, file: OpenFile) -> Bool {
-  file.descriptor.access is :writing or (file.is_writable() and not @inputs.is_named(file))
-}
-
-// Each file once, by the descriptor that has written furthest.
-fn furthest_writers(files: [OpenFile]) -> Map<FileId, OpenFile> {
-  claim every file in files {
-    result.get(file.id) is some(chosen) and chosen.write_offset() >= file.write_offset()
-  }
-
-  claim every id, file in result { file.id == id and files.has(file) }
-
-  var outputs = Map<FileId, OpenFile>()
-  for file in files {
-    if outputs.get(file.id) is some(other) and other.write_offset() >= file.write_offset() {
-      continue
-    }
-
-    outputs[file.id] = file
-  }
-
-  outputs
-}
-
-// Standard error is a log. So is a descendant's standard output beside an export of its own, and
-// the named process's beside anyone's.
-fn Watch.logs_among(edit self, outputs: [OpenFile]) -> Set<FileId> {
-  claim every id in result { is_standard_stream(id, outputs) }
-
-  var logs = Set.of(outputs.filter(file => file.number == standard_error).map(file => file.id))
-  printed = outputs.filter(file => file.number == standard_output)
-  first = printed.first_where(file => file.descendant is none)
-  for file in printed {
-    if file.descendant is none { continue }
-    own = outputs.filter(other => other.descendant == file.descendant and other.id != first?.id)
-    if @is_log_beside(file, own, logs) { logs.add(file.id) }
-  }
-
-  if first is some(file) and @is_log_beside(file, outputs, logs) { logs.add(file.id) }
-  logs
-}
-
-// Standard output is a log if the export is going to some other file that has a name, and isn't
-// just scratch space. If it's then left alone, it's still a log until it has gained more than that
-// file held, which shows that the file was only a step on the way.
-fn Watch.is_log_beside(
-  edit self,
-  printed: OpenFile,
-  outputs: [OpenFile],
-  logs: Set<FileId>,
-) -> Bool {
-  others = outputs.filter(file => file.id != printed.id and not logs.has(file.id))
-  if others.filter(file => not file.is_deleted).map(file => file.size).max() is some(largest) {
-    edit until = @log_until.get_or_insert(printed.id, 0)
-    until = max(until, i128(printed.size) + largest)
-    return true
-  }
-
-  others.is_empty() and @log_until.get(printed.id) is some(until) and printed.size <= until
 }
 
 // Adds the sample to each output's trend, unless a batch has several inputs open.
@@ -780,11 +663,7 @@ fn unknowns_in(
 // What it means for a job to stand for a snapshot, written apart from the code above.
 
 spec fn is_open_output(watch: Watch, file: OpenFile, snapshot: Snapshot) -> Bool {
-  not watch.is_ignored(file, snapshot) and match file.descriptor.access {
-    :writing => true
-    :both => not watch.inputs.is_named(file)
-    :reading | :neither => false
-  }
+  watch.selector.is_open_output(file, snapshot, watch.stated, watch.inputs)
 }
 
 // Each output has its own measurements, two share a drive exactly when they're on one file system,
@@ -982,10 +861,6 @@ spec fn is_retried(doubt: Doubt, watch: Watch, snapshot: Snapshot) -> Bool {
         batch.is_shared(file.id) or is_only_reel(doubt.reel, watch)
       }
   }
-}
-
-spec fn is_standard_stream(id: FileId, files: [OpenFile]) -> Bool {
-  any file in files { file.id == id and file.number is 1 | 2 }
 }
 
 // The harm that a limit lost on the way would do: FITS for a file that may grow too large.
