@@ -2,6 +2,7 @@
 // output, and puts the outputs on their file systems.
 import ./batch { Batch, Plan }
 import ./closings { Closings, Doubt, Seen }
+import ./drives { gather, is_as_read, is_drive_of, is_held_to, is_within }
 import ./fit { Bytes, Drive, Growth, Job, Output, Unknown, tighter }
 import ./inputs { Inputs, Progress }
 import ./ledger { Ledger }
@@ -316,8 +317,7 @@ fn Watch.forecast(
   }
 
   in_job = Set.of((outputs + plan.resting).map(file => file.id))
-  var drives = @drives_under(outputs, in_job)
-  @add_idle(edit drives, plan.file_systems(), snapshot, in_job)
+  drives = gather(outputs, plan.file_systems(), snapshot, @stated, @ledger, in_job)
   limits = snapshot.size_limits()
   var projections = List<Projection>()
   for at, file in outputs {
@@ -449,80 +449,6 @@ fn Watch.last_heading(self, file: OpenFile, has_new_input: Bool) -> i128? {
   before = try @closings.open.get(file.id)
   if not closings.is_same(before.file, file, has_new_input) { return none }
   max(try @ledger.entries[file.id].heading_for, file.size)
-}
-
-// By the file system's ID. Where two readings of one differ, it keeps the tighter.
-fn Watch.drives_under(self, outputs: [OpenFile], in_job: Set<FileId>) -> Map<Int, Drive> {
-  claim if succeeds {
-    every file in outputs {
-      result.get(file.file_system.id) is some(drive) and is_within(drive, file.file_system, @stated)
-    }
-  }
-
-  claim if succeeds {
-    every id, drive in result {
-      is_as_read(drive, id, outputs, @stated)
-        and drive.quota == @stated.quota
-        and drive.finished == @ledger.total_on(id, in_job)
-        and is_held_to(drive.file_limit, @stated.drive_limit)
-    }
-  }
-
-  var drives = Map<Int, Drive>()
-  for at, file in outputs {
-    invariant every done in outputs[..at] {
-      drives.get(done.file_system.id) is some(drive) and is_within(drive, done.file_system, @stated)
-    }
-
-    invariant every _, drive in drives {
-      drive.quota == @stated.quota and is_held_to(drive.file_limit, @stated.drive_limit)
-    }
-
-    seen = file.file_system
-    if edit drives.get(seen.id) is some(drive) {
-      drive.free = tighter(drive.free, seen.free)
-      drive.file_limit = tighter(drive.file_limit, seen.file_limit)
-      drive.block_size = max(drive.block_size, seen.block_size)
-    } else {
-      drives[seen.id] = @drive_for(seen, in_job)
-    }
-  }
-
-  drives
-}
-
-fn Watch.drive_for(self, seen: FileSystem, in_job: Set<FileId>) -> Drive {
-  Drive {
-    name: seen.name,
-    block_size: seen.block_size,
-    free: seen.free,
-    file_limit: tighter(seen.file_limit, @stated.drive_limit),
-    quota: @stated.quota,
-    finished: Bytes.of(@ledger.total_on(seen.id, in_job)) else fail inputs.TooLarge {},
-  }
-}
-
-// Adds those of these file systems that have no open output, with their free space as it is now.
-fn Watch.add_idle(
-  self,
-  edit drives: Map<Int, Drive>,
-  needed: [FileSystem],
-  snapshot: Snapshot,
-  in_job: Set<FileId>,
-) {
-  claim every id, drive in old drives { drives.get(id) == drive }
-  claim every id, drive in drives {
-    (old drives).get(id) == drive
-      or (is_idle_as_read(drive, id, snapshot, @stated)
-        and drive.finished == @ledger.total_on(id, in_job))
-  }
-
-  claim if needed.is_empty() { identical(drives, old drives) }
-
-  for seen in needed {
-    if drives.has(seen.id) { continue }
-    drives[seen.id] = @drive_for(FileSystem { ..seen, free: snapshot.free.get(seen.id) }, in_job)
-  }
 }
 
 fn Watch.project(
@@ -732,42 +658,6 @@ spec fn is_measured(projection: Projection) -> Bool {
 // Its limit is the tightest among its writers.
 spec fn has_its_limit(projection: Projection, snapshot: Snapshot) -> Bool {
   snapshot.is_tightest_limit(projection.file.id, projection.output.process_limit)
-}
-
-spec fn is_held_to(applied: Bytes?, limit: Bytes?) -> Bool {
-  if limit is some(most) { applied is some(bytes) and bytes <= most }
-}
-
-// The drive is no roomier than it was seen or stated to be.
-spec fn is_within(drive: Drive, seen: FileSystem, stated: Stated) -> Bool {
-  is_held_to(drive.free, seen.free)
-    and is_held_to(drive.file_limit, seen.file_limit)
-    and is_held_to(drive.file_limit, stated.drive_limit)
-    and drive.quota == stated.quota
-    and drive.block_size >= seen.block_size
-}
-
-// No ceiling is made up, or taken from another file system.
-spec fn is_as_read(drive: Drive, id: Int, files: [OpenFile], stated: Stated) -> Bool {
-  (any file in files {
-    file.file_system.id == id and file.file_system.free == drive.free
-  })
-    and (drive.file_limit == stated.drive_limit or any file in files {
-      file.file_system.id == id and file.file_system.file_limit == drive.file_limit
-    })
-}
-
-spec fn is_idle_as_read(drive: Drive, id: Int, snapshot: Snapshot, stated: Stated) -> Bool {
-  drive.free == snapshot.free.get(id)
-    and drive.quota == stated.quota
-    and is_held_to(drive.file_limit, stated.drive_limit)
-}
-
-// Whether or not anything is open there, it has the stated limits and this sample's free space.
-spec fn is_drive_of(drive: Drive, id: Int, snapshot: Snapshot, stated: Stated) -> Bool {
-  drive.quota == stated.quota
-    and is_held_to(drive.file_limit, stated.drive_limit)
-    and (drive.free == snapshot.free.get(id) or is_as_read(drive, id, snapshot.files, stated))
 }
 
 spec fn has_its_estimate(
