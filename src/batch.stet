@@ -3,53 +3,56 @@ import ./closings
 import ./fit { Bytes, Output }
 import ./inputs { Inputs, Progress }
 import ./kinds { Awaited, Example, Kind, KindId }
+import ./roles { Role }
 import ./snapshot { FileId, FileSystem, OpenFile }
 import ./trend { Lesson, Pattern }
 
 // The input that's open, or else the one that was open last, and where it begins in the total.
 data Place { input: FileId? = none, start: Bytes = 0 }
 
+type ExportRole = Role where it is :own(_) | :shared
+
 data Export {
-  file: OpenFile,       // as it was last seen
-  place: Place,         // at that time
-  position: Bytes = 0,  // in the total, at that time
-  input: FileId?,       // the first that it was seen open with
-  is_shared: Bool = false,
-  example: Example,
+  role: ExportRole,
+  first_name: Text,
+  input: FileId? = none,  // the first that it was seen open with
+  largest: Bytes,
+  lesson: Lesson? = none,
+
+  // As the last sample that saw it found them.
+  sample: Int = 0,
+  file: OpenFile,
+  size_limit: Bytes? = none,
+  place: Place,
+  position: Bytes = 0,  // in the total
 }
 
 fn Export.new(file: OpenFile, place: Place) -> Export {
-  example = Example {
-    kind: kinds.kind_of(file),
-    name: file.name,
-    input: none,
-    largest: file.size,
-    lesson: none,
-    sample: 0,
-    file_system: file.file_system,
-    size_limit: none,
-  }
-
-  Export { file, place, input: none, example }
+  Export { role: :own(kinds.kind_of(file)), first_name: file.name, largest: file.size, file, place }
 }
 
 fn Export.update(edit self, file: OpenFile, place: Place, open: FileId?) {
-  if open is not none and (@input else open) != open { @is_shared = true }
+  if open is not none and (@input else open) != open { @role = :shared }
   @file = file
   @place = place
   @input = @input else open
-  @example.largest = max(@example.largest, file.size)
-  @example.file_system = file.file_system
+  @largest = max(@largest, file.size)
 }
 
 // One that's open with no input may yet turn out to be the next input's.
 fn Export.as_example(self, is_open: Bool) -> Example? {
-  if @is_shared { return none }
+  :own(kind) = @role else return none
   Example {
-    ..@example,
+    kind,
+    name: @first_name,
     input: if is_open { @input } else { @input else @place.input },
+    largest: @largest,
+    lesson: @lesson,
     is_gone: @file.is_deleted,
     stray_space: if is_open and @input is none { max(@file.size, @file.allocated) } else { 0 },
+    sample: @sample,
+    file_system: @file.file_system,
+    size_limit: @size_limit,
   }
 }
 
@@ -57,11 +60,11 @@ fn Export.as_example(self, is_open: Bool) -> Example? {
 // again for the same input isn't.
 fn Export.is_still(self, file: OpenFile, place: Place, open: FileId?, sample: Int) -> Bool {
   if file.name == @file.name {
-    if @is_shared { return file.size >= @file.size }
+    if @role is :shared { return file.size >= @file.size }
     if @input is none or @input == open { return true }
   }
 
-  was_closed = @example.sample < sample - 1
+  was_closed = @sample < sample - 1
   if was_closed and file.write_offset() < @file.write_offset() { return false }
   closings.is_same(@file, file, has_new_input: place.input != @place.input)
 }
@@ -79,11 +82,23 @@ pub fn Batch.new() -> Batch { Batch {} }
 
 pub fn Batch.has(self, id: FileId) -> Bool { @exports.has(id) }
 
-pub spec fn Batch.is_shared(self, id: FileId) -> Bool { @exports.get(id)?.is_shared == true }
+// That of an export on record, which is any but a log that has been seen with at most one input.
+pub fn Batch.role_of(self, id: FileId) -> Role? {
+  claim (result is not none) == @has(id)
+  claim if result is some(role) {
+    if @is_shared(id) { role is :shared } else { role is :own(_) }
+  }
+
+  @exports.get(id)?.role
+}
+
+pub spec fn Batch.is_shared(self, id: FileId) -> Bool {
+  @exports.get(id) is some(export) and export.role is :shared
+}
 
 spec fn Batch.may_be_shared(self, id: FileId, sources: Inputs) -> Bool {
   export = @exports.get(id) else return false
-  export.is_shared
+  export.role is :shared
     or (export.input is some(first) and any other, _ in sources.open { other != first })
 }
 
@@ -101,7 +116,7 @@ pub fn Batch.observe(
 
   // An export only becomes shared when it's open with another input than its first.
   claim every id, export in @exports {
-    if export.is_shared and not (old self).is_shared(id) {
+    if export.role is :shared and not (old self).is_shared(id) {
       outputs.has(id) and (old self).may_be_shared(id, sources)
     }
   }
@@ -123,7 +138,7 @@ pub fn Batch.observe(
       (old @exports).get(seen) is some(before) and identical(export, before)
         or (outputs.has(seen)
           and not _rest.has(seen)
-          and (not export.is_shared or (old self).may_be_shared(seen, sources)))
+          and (export.role is not :shared or (old self).may_be_shared(seen, sources)))
     }
 
     if @exports.get(id) is some(known) and not known.is_still(file, place, open, @samples) {
@@ -151,9 +166,9 @@ pub fn Batch.observe(
       or (position < export.position and file.write_offset() < file.size)
     export.update(file, place, open)
     export.position = position
-    export.example.sample = @samples
-    export.example.size_limit = limits.get(id)
-    if is_new or (has_broken_off and not export.is_shared) { origins[id] = origin }
+    export.sample = @samples
+    export.size_limit = limits.get(id)
+    if is_new or (has_broken_off and export.role is not :shared) { origins[id] = origin }
   }
 
   @current = open else @current
@@ -171,7 +186,7 @@ pub fn Batch.learn(edit self, id: FileId, lesson: Lesson) {
   claim every other: FileId { @has(other) == (old self).has(other) }
   claim @current == old @current
 
-  if edit @exports.get(id) is some(export) { export.example.lesson = lesson }
+  if edit @exports.get(id) is some(export) { export.lesson = lesson }
 }
 
 // An input, and how far ahead it ends.
@@ -179,8 +194,7 @@ pub data Reel { name: Text, end: Bytes }
 
 // What a batch changes about a forecast. The defaults are for a job that isn't one.
 pub data Plan {
-  is_parallel: Bool = false,              // Several inputs are open.
-  unshared: Map<FileId, KindId> = Map(),  // the open exports that end with the open input
+  is_parallel: Bool = false,  // Several inputs are open.
   kinds: Map<KindId, Kind> = Map(),
   awaited: List<Awaited> = [],
   resting: List<OpenFile> = [],  // shared exports that are closed for now, as they were last seen
@@ -188,10 +202,12 @@ pub data Plan {
 }
 
 // That of an unshared export's kind.
-pub fn Plan.pattern_for(self, id: FileId) -> Pattern? { @kinds.get(try @unshared.get(id))?.pattern }
+pub fn Plan.pattern_for(self, role: Role) -> Pattern? {
+  if role is :own(kind) { @kinds.get(kind)?.pattern } else { none }
+}
 
-pub fn Plan.lacks_pattern(self, id: FileId) -> Bool {
-  @unshared.has(id) and @pattern_for(id) is none
+pub fn Plan.lacks_pattern(self, role: Role) -> Bool {
+  role is :own(_) and @pattern_for(role) is none
 }
 
 // Those that it has more to write to, though nothing may be open there.
@@ -259,15 +275,13 @@ pub fn Batch.plan(
   progress: Progress,
 ) -> Plan {
   claim result.is_parallel == (sources.open.size > 1)
-  claim if not result.is_parallel {
-    result.awaits_all(sources)
-      and every id, _ in outputs { result.unshared.has(id) == (@has(id) and not @is_shared(id)) }
-  }
+  claim if not result.is_parallel { result.awaits_all(sources) }
 
   // No kind is forgotten, whether its exports are open, closed or gone.
   claim if not result.is_parallel {
-    (every _, export in @exports { export.is_shared or result.kinds.has(export.example.kind) })
-      and every example in @replaced { result.kinds.has(example.kind) }
+    (every _, export in @exports {
+      if export.role is :own(kind) { result.kinds.has(kind) }
+    }) and every example in @replaced { result.kinds.has(example.kind) }
   }
 
   // The current input is let off no more of a kind than it has on record.
@@ -282,12 +296,7 @@ pub fn Batch.plan(
 
   reels = @reels(sources)
   if sources.open.size > 1 { return Plan { is_parallel: true, reels } }
-  unshared = @exports.filter_map((id, export) => {
-    if outputs.has(id) and not export.is_shared { (id, export.example.kind) } else { none }
-  })
-
   Plan {
-    unshared: Map.of_pairs(unshared),
     kinds: kinds.kinds_of(@examples(outputs), @current, progress.remaining),
     awaited: @awaited(sources, progress.remaining_in_open),
     resting: @resting(outputs, sources),
@@ -300,9 +309,10 @@ fn Batch.resting(self, outputs: Map<FileId, OpenFile>, sources: Inputs) -> List<
   @exports.filter_map((id, export) => {
     is_needed =
       sources.waiting.size > 0 or sources.open.any((input, _) => export.place.input != input)
-    can_resume = export.is_shared and export.file.descriptor.is_appending and not outputs.has(id)
+    can_resume =
+      export.role is :shared and export.file.descriptor.is_appending and not outputs.has(id)
     if is_needed and can_resume {
-      OpenFile { ..export.file, size_limit: export.example.size_limit }
+      OpenFile { ..export.file, size_limit: export.size_limit }
     } else {
       none
     }

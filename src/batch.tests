@@ -405,6 +405,16 @@ test "a shared export that's appended to still counts while it's closed, until i
   expect not run.look([run.reel(2, 2), flac(2, half(2))]).contains("output   all.flac")
 }
 
+test "with no estimate by then, it goes by its pace so far, and is worded as a log is" {
+  var run = Loop.new(Stated {}, [2, 2, 2])
+  for at in 0..2 {
+    _ = run.convert_to(at, read => [appended(half(at * 2 + read))])
+  }
+
+  expect run.look([])
+    .contains("all.flac: 2.0 MB now, ending near 3.0 MB (2.0 MB to 4.0 MB), taken for a log\n")
+}
+
 test "one that was held open is finished once it's closed" {
   var run = Loop.new()
   for at in 0..2 {

@@ -1,16 +1,16 @@
 // Notices when outputs are closed, and remembers those that may be incomplete.
 import ./fit { Bytes, Job, Unknown, tighter }
+import ./roles { Role }
 import ./snapshot { ClosedFile, FileId, OpenFile }
 
 // An output, as a sample saw it.
 pub data Seen {
   file: OpenFile,
   name: Text,  // its latest path, which it keeps if it's deleted while it's open
-  is_log: Bool,
+  role: Role,
   is_at_risk: Bool,    // It would be in doubt if it were closed now, however it was left.
   size_limit: Bytes?,  // the tighter of its writers' and its drive's
   reel: FileId?,       // in a batch, the input that it counts toward, if that's known
-  is_shared: Bool,     // by all the inputs, as every output is outside a batch
 }
 
 // What's found at the path of a file that was seen deleted is another file.
@@ -19,7 +19,7 @@ fn Seen.is_out_of_room(self, found: ClosedFile?) -> Bool {
 
   closed = if @file.is_deleted { none } else { found }
   (size, free) = (closed?.size else @file.size, closed?.free else @file.file_system.free)
-  not @is_log and (free == 0 or (@size_limit is some(limit) and size >= limit))
+  @role is not :log and (free == 0 or (@size_limit is some(limit) and size >= limit))
 }
 
 // Adds what the sample before knew of the same output.
@@ -48,11 +48,12 @@ fn Doubt.unknown(self) -> Unknown {
 }
 
 pub type Closings {
+  pub readonly is_batch: Bool,
   pub readonly open: Map<FileId, Seen> = Map(),
   pub readonly doubts: Set<Doubt> = Set(),  // in order of closing
 }
 
-pub fn Closings.new() -> Closings { Closings {} }
+pub fn Closings.new(is_batch: Bool) -> Closings { Closings { is_batch } }
 
 // Takes the open outputs as this sample alone shows them, and what was found of those just closed.
 // With no input open, or several in a batch, a sample shows nothing of where an output was heading,
@@ -66,7 +67,7 @@ pub fn Closings.observe(
 ) {
   claim every doubt: Doubt {
     @doubts.has(doubt)
-      == (not is_tried_again(doubt, outputs, can_clear)
+      == (not is_tried_again(doubt, outputs, @is_batch, can_clear)
         and ((old @doubts).has(doubt) or any id, before in old @open {
           before.doubt() == doubt
             and (before.is_at_risk or had_no_room(before, found.get(id)))
@@ -79,13 +80,13 @@ pub fn Closings.observe(
     if before.is_at_risk or had_no_room(before, found.get(id)) {
       (outputs.get(id) is some(now) and is_same(before.file, now.file, has_new_input))
         or @doubts.has(before.doubt())
-        or is_tried_again(before.doubt(), outputs, can_clear)
+        or is_tried_again(before.doubt(), outputs, @is_batch, can_clear)
     }
   }
 
   claim every id, now in outputs {
     @open.get(id) is some(seen)
-      and (seen.file, seen.is_log) == (now.file, now.is_log)
+      and (seen.file, seen.role) == (now.file, now.role)
       and (seen.size_limit == now.size_limit
         or (seen.size_limit == tighter(now.size_limit, now.file.size)
           and (old @open).get(id)?.size_limit == now.file.size))
@@ -116,7 +117,7 @@ pub fn Closings.observe(
     if before.is_at_risk or before.is_out_of_room(found.get(id)) { @doubts.add(before.doubt()) }
   }
 
-  end_doubts(edit @doubts, outputs, can_clear)
+  end_doubts(edit @doubts, outputs, @is_batch, can_clear)
 
   var open = Map<FileId, Seen>()
   for id, now in outputs {
@@ -130,13 +131,21 @@ pub fn Closings.observe(
   @open = open
 }
 
-fn end_doubts(edit doubts: Set<Doubt>, outputs: Map<FileId, Seen>, can_clear: Bool) {
+// A doubt ends when its path is written again. In a batch, another reel's export may have that
+// path, so it takes the same reel's, or one that they share.
+fn end_doubts(
+  edit doubts: Set<Doubt>,
+  outputs: Map<FileId, Seen>,
+  is_batch: Bool,
+  can_clear: Bool,
+) {
   claim every doubt: Doubt {
-    doubts.has(doubt) == ((old doubts).has(doubt) and not is_tried_again(doubt, outputs, can_clear))
+    doubts.has(doubt)
+      == ((old doubts).has(doubt) and not is_tried_again(doubt, outputs, is_batch, can_clear))
   }
 
-  shared = Set.of(outputs.filter_map((_, seen) => {
-    if seen.file.has_path and seen.is_shared { seen.name } else { none }
+  for_any_reel = Set.of(outputs.filter_map((_, seen) => {
+    if seen.file.has_path and (not is_batch or seen.role is :shared) { seen.name } else { none }
   }))
 
   with_reels = Set.of(outputs.filter_map((_, seen) => {
@@ -144,7 +153,7 @@ fn end_doubts(edit doubts: Set<Doubt>, outputs: Map<FileId, Seen>, can_clear: Bo
   }))
 
   doubts.retain(doubt => {
-    not (shared.has(doubt.name) or (can_clear and with_reels.has((doubt.name, doubt.reel))))
+    not (for_any_reel.has(doubt.name) or (can_clear and with_reels.has((doubt.name, doubt.reel))))
   })
 }
 
@@ -182,17 +191,22 @@ pub fn is_same(before: OpenFile, file: OpenFile, has_new_input: Bool) -> Bool {
   }
 }
 
-pub spec fn is_tried_again(doubt: Doubt, outputs: Map<FileId, Seen>, can_clear: Bool) -> Bool {
+pub spec fn is_tried_again(
+  doubt: Doubt,
+  outputs: Map<FileId, Seen>,
+  is_batch: Bool,
+  can_clear: Bool,
+) -> Bool {
   any _, seen in outputs {
     seen.file.has_path
       and seen.name == doubt.name
-      and (seen.is_shared or (can_clear and seen.reel == doubt.reel))
+      and (not is_batch or seen.role is :shared or (can_clear and seen.reel == doubt.reel))
   }
 }
 
 // An export is at or past its limit, or its drive is full: as it was found, or else as last seen.
 pub spec fn had_no_room(seen: Seen, found: ClosedFile?) -> Bool {
-  if seen.is_log { return false }
+  if seen.role is :log { return false }
   was_full = seen.file.file_system.free == 0
   if not seen.file.is_deleted and found is some(closed) {
     return (seen.size_limit is some(limit) and closed.size >= limit)

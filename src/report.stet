@@ -137,7 +137,7 @@ fn output_line(projection: Projection) -> Text {
   ending = range(case => output.final_size(case))
   match projection.basis {
     :nothing_yet => now
-    :log => "{now}, ending near {ending}, taken for a log"
+    :pace_so_far => "{now}, ending near {ending}, taken for a log"
     :learned(estimate) | :borrowed(estimate) => {
       sign = if estimate.overhead < 0 { "-" } else { "+" }
       overhead = size(i128(estimate.overhead).abs())

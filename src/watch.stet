@@ -6,6 +6,7 @@ import ./drives { gather, is_as_read, is_drive_of, is_held_to, is_within }
 import ./fit { Bytes, Drive, Growth, Job, Output, Unknown, tighter }
 import ./inputs { Inputs, Progress }
 import ./ledger { Ledger }
+import ./roles { Role }
 import ./selection { Selection, Selector, is_standard_stream }
 import ./snapshot { ClosedFile, FileId, FileSystem, OpenFile, Snapshot }
 import ./stated { Stated }
@@ -16,9 +17,9 @@ const pipe_capacity = 1 << 20  // the most that Linux lets an ordinary user's pi
 const no_growth = Growth { low: 0, likely: 0, high: 0 }
 
 // What an output's projection rests on.
-pub type Basis = learned(Estimate) | borrowed(Estimate) | log | nothing_yet
+pub type Basis = learned(Estimate) | borrowed(Estimate) | pace_so_far | nothing_yet
 
-pub data Projection { id: FileId, output: Output, basis: Basis, file: ProofOnly<OpenFile> }
+pub data Projection { file: OpenFile, role: Role, output: Output, basis: Basis }
 
 pub data Forecast {
   progress: Progress,
@@ -44,7 +45,7 @@ pub type Watch {
   tracks: Tracks = Tracks.new(),  // of the outputs that are open, and a batch's exports
 }
   claim @stated.inputs.is_empty() or @inputs.are_all_named()
-  claim @stated.is_batch == (@batch is not none)
+  claim @stated.is_batch == (@batch is not none) and @stated.is_batch == @closings.is_batch
 
 pub fn Watch.new(stated: Stated = Stated {}) -> Watch {
   // Each name in a batch gets its own outputs, so none may be left out of the total.
@@ -55,7 +56,12 @@ pub fn Watch.new(stated: Stated = Stated {}) -> Watch {
   }
 
   batch: Batch? = if stated.is_batch { Batch.new() } else { none }
-  Watch { stated, inputs: Inputs.new(stated.inputs), closings: Closings.new(), batch }
+  Watch {
+    stated,
+    inputs: Inputs.new(stated.inputs),
+    closings: Closings.new(stated.is_batch),
+    batch,
+  }
 }
 
 // The outputs that this sample is the first to find closed, each with its last path.
@@ -98,11 +104,9 @@ pub fn Watch.observe(edit self, snapshot: Snapshot) -> Forecast {
   }
 
   // In a batch, only a log or a shared export is projected beyond the open input.
-  claim if succeeds and not result.plan.is_parallel and @batch is some(batch) {
+  claim if succeeds {
     every each in result.projections {
-      result.plan.unshared.has(each.file.id)
-        or batch.is_shared(each.file.id)
-        or is_standard_stream(each.file.id, snapshot.files)
+      may_have_role(each.file.id, each.role, self, result.plan, snapshot)
     }
   }
 
@@ -217,24 +221,15 @@ pub fn Watch.observe(edit self, snapshot: Snapshot) -> Forecast {
   progress = @inputs.observe(sources, snapshot.named)
   @ledger.settle(@closings.open, snapshot.closed)
   plan = @learn(outputs, logs, progress, snapshot)
-  var forecast = @forecast(snapshot, progress, outputs.values(), logs, plan)
-  @record(outputs.values(), forecast, has_new_input)
+  roles = @roles_of(outputs, logs, plan)
+  var forecast = @forecast(snapshot, progress, outputs.values(), roles, plan)
+  @record(forecast, has_new_input)
   can_clear = progress.stage is :reading and not plan.is_parallel
-  now = @as_seen(outputs, forecast, logs)
-  prove every at, each in forecast.projections {
-    outputs.keys()[at] == each.file.id
-      and now.get(each.file.id) is some(seen)
-      and is_as_seen(seen, each.file, at, self, forecast, logs.has(each.file.id))
-      and forecast.job.outputs[at] == each.output
-  }
-
-  prove every id, seen in now {
-    outputs.position(id) is some(at)
-      and is_as_seen(seen, outputs[id], at, self, forecast, logs.has(id))
-  }
-
+  now = @as_seen(forecast)
   prove every doubt: Doubt {
-    if closings.is_tried_again(doubt, now, can_clear) { is_retried(doubt, self, snapshot) }
+    if closings.is_tried_again(doubt, now, @stated.is_batch, can_clear) {
+      is_retried(doubt, self, snapshot)
+    }
   }
 
   prove every id, before in @closings.open {
@@ -284,7 +279,7 @@ fn Watch.forecast(
   snapshot: Snapshot,
   take progress: Progress,
   outputs: [OpenFile],
-  logs: Set<FileId>,
+  roles: Map<FileId, Role>,
   plan: Plan,
 ) -> Forecast {
   proved require every file in outputs { snapshot.files.has(file) }
@@ -301,7 +296,8 @@ fn Watch.forecast(
   claim if succeeds {
     every each in result.projections {
       (plan.is_parallel or has_its_estimate(each, self, progress, snapshot, plan))
-        and (if each.basis is :log { logs.has(each.file.id) })
+        and roles.get(each.file.id) == each.role
+        and (if each.basis is :pace_so_far { each.role is :log | :resting })
         and (if each.basis is :nothing_yet { not result.job.unknowns.is_empty() })
     }
   }
@@ -327,28 +323,17 @@ fn Watch.forecast(
         and is_measured(each)
         and has_its_limit(each, snapshot)
         and (plan.is_parallel or has_its_estimate(each, self, progress, snapshot, plan))
-        and (if each.basis is :log { logs.has(each.file.id) })
+        and roles.get(each.file.id) == each.role
+        and (if each.basis is :pace_so_far { each.role is :log | :resting })
         and drives.position(each.file.file_system.id) == some(each.output.drive)
     }
 
     drive = drives.position(file.file_system.id) else panic("every output has a drive")
+    role = roles[file.id]
     var projection = if plan.is_parallel {
-      as_it_stands(file, drive)
+      as_it_stands(file, role, drive)
     } else {
-      remaining = if plan.unshared.has(file.id) {
-        progress.remaining_in_open
-      } else {
-        progress.remaining
-      }
-
-      @project(
-        file,
-        drive,
-        remaining,
-        snapshot.memory,
-        logs.has(file.id),
-        plan.pattern_for(file.id),
-      )
+      @project(file, role, drive, role.remaining(progress), snapshot.memory, plan.pattern_for(role))
     }
 
     projection.output.process_limit = limits.get(file.id)
@@ -368,7 +353,7 @@ fn Watch.forecast(
       + plan.outputs_to_come(file_systems),
     drives: drives.values(),
     unknowns: snapshot.unwatched.map(process => Unknown.unwatched(process))
-      + unknowns_in(progress, projections, plan, has_only_logs: outputs.size == logs.size),
+      + unknowns_in(progress, projections, plan),
   }
 
   Forecast { progress, projections, resting, job, plan, file_systems: proof_only(file_systems) }
@@ -392,9 +377,7 @@ fn Watch.learn(
   }
 
   claim if not result.is_parallel and @batch is some(batch) {
-    every id, _ in outputs {
-      result.unshared.has(id) or batch.is_shared(id) or logs.has(id)
-    }
+    every id, _ in outputs { batch.has(id) or logs.has(id) }
   }
 
   var origins = Map<FileId, Bytes>()
@@ -420,21 +403,37 @@ fn Watch.learn(
   batch.plan(outputs, @inputs, progress)
 }
 
+// While several reels are open, nothing shows whose an export is.
+fn Watch.roles_of(
+  self,
+  outputs: Map<FileId, OpenFile>,
+  logs: Set<FileId>,
+  plan: Plan,
+) -> Map<FileId, Role> {
+  Map.of(outputs.keys(), id => (id, @role_of(id, logs, plan)))
+}
+
+fn Watch.role_of(self, id: FileId, logs: Set<FileId>, plan: Plan) -> Role {
+  if logs.has(id) { return :log }
+  if plan.is_parallel { return :export }
+  @batch?.role_of(id) else :export
+}
+
 // Keeps what each open output would count at, if it were closed and couldn't be found.
-fn Watch.record(edit self, outputs: [OpenFile], forecast: Forecast, has_new_input: Bool) {
+fn Watch.record(edit self, forecast: Forecast, has_new_input: Bool) {
   claim identical(self, Watch { ..old self, ledger: @ledger })
   claim every id: FileId {
-    if every file in outputs { file.id != id } {
+    if every each in forecast.projections { each.file.id != id } {
       @ledger.entries.get(id) == (old @ledger).entries.get(id)
     }
   }
 
-  for at, file in outputs {
-    projection = forecast.projections[at]
+  for projection in forecast.projections {
+    file = projection.file
     has_estimate = projection.basis is :learned(_) | :borrowed(_)
     heading_for: i128? = if forecast.plan.is_parallel {
       @last_heading(file, has_new_input)
-    } else if has_estimate and forecast.plan.unshared.has(file.id) {
+    } else if has_estimate and projection.role is :own(_) {
       projection.output.final_size(:likely)
     } else {
       none
@@ -454,10 +453,10 @@ fn Watch.last_heading(self, file: OpenFile, has_new_input: Bool) -> i128? {
 fn Watch.project(
   self,
   file: OpenFile,
+  role: Role,
   drive: Size,
   remaining: Bytes,
   memory: Bytes,
-  is_log: Bool,
   pattern: Pattern?,
 ) -> Projection {
   trend = @tracks.by_file[file.id].trend()
@@ -467,17 +466,17 @@ fn Watch.project(
     some(estimate) => :learned(estimate)
     none => match pattern {
       some(of_its_kind) => :borrowed(trend.borrow(of_its_kind, remaining))
-      none => if is_log { :log } else { :nothing_yet }
+      none => if role.needs_estimate() { :nothing_yet } else { :pace_so_far }
     }
   }
 
   growth = match basis {
     :learned(estimate) | :borrowed(estimate) => estimate.growth
-    :log => trend.rough_growth(outlook.remaining)
+    :pace_so_far => trend.rough_growth(outlook.remaining)
     :nothing_yet => no_growth
   }
 
-  var projection = as_it_stands(file, drive)
+  var projection = as_it_stands(file, role, drive)
   projection.basis = basis
   projection.output.written = trend.latest.written
   projection.output.growth = growth
@@ -486,8 +485,7 @@ fn Watch.project(
   projection
 }
 
-// It's owed output for what has been read since it was last seen. No sample can give it an estimate
-// while it's closed, so like a log it needs none.
+// It's owed output for what has been read since it was last seen.
 fn Watch.project_resting(
   self,
   file: OpenFile,
@@ -497,16 +495,17 @@ fn Watch.project_resting(
 ) -> Projection {
   unseen = max(progress.consumed - @tracks.by_file[file.id].trend().latest.consumed, 0)
   var projection =
-    @project(file, drive, progress.remaining + unseen, memory, is_log: true, pattern: none)
+    @project(file, :resting, drive, progress.remaining + unseen, memory, pattern: none)
   projection.output.process_limit = file.size_limit
   projection.output.allocated = @ledger.entries[file.id].allocated
   projection
 }
 
-fn as_it_stands(file: OpenFile, drive: Size) -> Projection {
+fn as_it_stands(file: OpenFile, role: Role, drive: Size) -> Projection {
   (name, size, allocated) = (file.name, file.size, file.allocated)
   Projection {
-    id: file.id,
+    file,
+    role,
     output: Output {
       name,
       drive,
@@ -516,59 +515,51 @@ fn as_it_stands(file: OpenFile, drive: Size) -> Projection {
       growth: no_growth,
     },
     basis: :nothing_yet,
-    file: proof_only(file),
   }
 }
 
 // What this sample shows of the open outputs, which come first in the job.
-fn Watch.as_seen(
-  self,
-  outputs: Map<FileId, OpenFile>,
-  forecast: Forecast,
-  logs: Set<FileId>,
-) -> Map<FileId, Seen> {
-  require outputs.size <= forecast.job.outputs.size
-  proved require every id, file in outputs { file.id == id }
-  claim every id, _ in result { outputs.has(id) }
-  claim every at, id in outputs.keys() {
-    result.get(id) is some(seen) and is_as_seen(seen, outputs[id], at, self, forecast, logs.has(id))
+fn Watch.as_seen(self, forecast: Forecast) -> Map<FileId, Seen> {
+  require forecast.projections.size <= forecast.job.outputs.size
+  proved require forecast.projections.all_distinct(each => each.file.id)
+  claim every id, _ in result {
+    any each in forecast.projections { each.file.id == id }
   }
 
-  (job, plan) = (forecast.job, forecast.plan)
+  claim every at, each in forecast.projections {
+    result.get(each.file.id) is some(seen) and is_as_seen(seen, each, at, self, forecast)
+  }
+
+  job = forecast.job
   is_stopped = job.stopped_within(forecast.progress.remaining_in_open)
   var seen = Map<FileId, Seen>()
-  for at, id in outputs.keys() {
-    (file, output, is_log) = (outputs[id], job.outputs[at], logs.has(id))
-    seen[id] = Seen {
+  for at, projection in forecast.projections {
+    (file, role, output) = (projection.file, projection.role, job.outputs[at])
+    seen[file.id] = Seen {
       file,
       name: file.name,
-      is_log,
-      is_at_risk: is_stopped[at] and not is_log,
+      role,
+      is_at_risk: is_stopped[at] and role is not :log,
       size_limit: tighter(output.process_limit, job.drives[output.drive].file_limit),
-      reel: if plan.is_parallel { none } else { @batch?.current },
-      is_shared: @batch is none or not (plan.is_parallel or plan.unshared.has(id) or is_log),
+      reel: if forecast.plan.is_parallel { none } else { @batch?.current },
     }
   }
 
   seen
 }
 
-fn unknowns_in(
-  progress: Progress,
-  projections: [Projection],
-  plan: Plan,
-  has_only_logs: Bool,
-) -> List<Unknown> {
+fn unknowns_in(progress: Progress, projections: [Projection], plan: Plan) -> List<Unknown> {
   claim result.is_empty()
     == (progress.stage is not :idle
       and progress.growing.size == 0
-      and not has_only_logs
+      and (any projection in projections { projection.role is not :log })
       and not plan.is_parallel
       and not plan.has_stand_in()
       and every projection in projections {
-        projection.basis is not :nothing_yet and not plan.lacks_pattern(projection.id)
+        projection.basis is not :nothing_yet and not plan.lacks_pattern(projection.role)
       })
 
+  has_only_logs = projections.all(projection => projection.role is :log)
   if plan.is_parallel {
     return if has_only_logs { [:several_inputs, :no_output] } else { [:several_inputs] }
   }
@@ -578,7 +569,7 @@ fn unknowns_in(
 
   // A kind's largest size so far says little while one of its exports is still growing.
   unlearned = projections.filter(projection => {
-    projection.basis is :nothing_yet or plan.lacks_pattern(projection.id)
+    projection.basis is :nothing_yet or plan.lacks_pattern(projection.role)
   })
 
   found = progress.growing.map(name => Unknown.input_growing(name))
@@ -631,14 +622,28 @@ spec fn is_sound(forecast: Forecast, watch: Watch, snapshot: Snapshot) -> Bool {
 // Without a batch, the plan adds nothing. With one, it awaits each input that has yet to be opened.
 spec fn is_planned(plan: Plan, watch: Watch) -> Bool {
   if not watch.stated.is_batch {
-    return not plan.is_parallel
-      and plan.unshared.is_empty()
-      and plan.kinds.is_empty()
-      and plan.resting.is_empty()
+    return not plan.is_parallel and plan.kinds.is_empty() and plan.resting.is_empty()
   }
 
   plan.is_parallel == (watch.inputs.open.size > 1)
     and (plan.is_parallel or plan.awaits_all(watch.inputs))
+}
+
+// In a batch, only a log or a shared export is anything but the open reel's own.
+spec fn may_have_role(
+  id: FileId,
+  role: Role,
+  watch: Watch,
+  plan: Plan,
+  snapshot: Snapshot,
+) -> Bool {
+  match role {
+    :log => is_standard_stream(id, snapshot.files)
+    :export => watch.batch is none or plan.is_parallel
+    :own(_) => watch.batch is some(batch) and batch.has(id) and not batch.is_shared(id)
+    :shared => watch.batch is some(batch) and batch.is_shared(id)
+    :resting => false
+  }
 }
 
 // It awaits the input that's open too, or with none open the one that was.
@@ -670,7 +675,12 @@ spec fn has_its_estimate(
   id = projection.file.id
   track = watch.tracks.by_file.get(id) else return false
   (trend, output) = (track.trend(), projection.output)
-  remaining = if plan.unshared.has(id) { progress.remaining_in_open } else { progress.remaining }
+  remaining = if projection.role is :own(_) {
+    progress.remaining_in_open
+  } else {
+    progress.remaining
+  }
+
   outlook = Outlook {
     remaining,
     memory: snapshot.memory,
@@ -680,11 +690,11 @@ spec fn has_its_estimate(
 
   has_its_growth = if trend.estimate(outlook) is some(estimate) {
     projection.basis is :learned(_) and output.growth == estimate.growth
-  } else if plan.pattern_for(id) is some(pattern) {
+  } else if plan.pattern_for(projection.role) is some(pattern) {
     projection.basis is :borrowed(_) and output.growth == trend.borrow(pattern, remaining).growth
   } else {
     projection.basis is :nothing_yet
-      or (projection.basis is :log and output.growth == trend.rough_growth(remaining))
+      or (projection.basis is :pace_so_far and output.growth == trend.rough_growth(remaining))
   }
 
   has_its_growth
@@ -710,29 +720,26 @@ spec fn leaves_doubt(seen: Seen, found: ClosedFile?) -> Bool {
 // `at` is its position in the job.
 spec fn is_as_seen(
   seen: Seen,
-  file: OpenFile,
+  projection: Projection,
   at: Int,
   watch: Watch,
   forecast: Forecast,
-  is_log: Bool,
 ) -> Bool {
-  (job, plan) = (forecast.job, forecast.plan)
+  (job, plan, file, role) = (forecast.job, forecast.plan, projection.file, projection.role)
   output = job.outputs.get(at) else return false
-  (seen.file, seen.is_log) == (file, is_log)
+  (seen.file, seen.role) == (file, role)
     and seen.name == file.name
     and seen.is_at_risk
-      == (not is_log and fit.is_stopped_within(job, output, forecast.progress.remaining_in_open))
+      == (role is not :log
+        and fit.is_stopped_within(job, output, forecast.progress.remaining_in_open))
     and is_held_to(seen.size_limit, output.process_limit)
     and is_held_to(seen.size_limit, job.drives.get(output.drive)?.file_limit)
     and (plan.is_parallel or seen.reel == watch.batch?.current)
-    and if seen.is_shared and watch.batch is not none {
-      not (plan.is_parallel or plan.unshared.has(file.id) or is_log)
-    }
 }
 
 spec fn is_remembered(seen: Seen, projection: Projection, job: Job, snapshot: Snapshot) -> Bool {
   seen.file == projection.file
-    and (if seen.is_log { is_standard_stream(seen.file.id, snapshot.files) })
+    and (if seen.role is :log { is_standard_stream(seen.file.id, snapshot.files) })
     and is_held_to(seen.size_limit, projection.output.process_limit)
     and is_held_to(seen.size_limit, job.drives.get(projection.output.drive)?.file_limit)
 }

@@ -210,7 +210,7 @@ test "standard error doesn't turn standard output into a log" {
 fn logs_in(files: List<OpenFile>) -> List<Text> {
   var watch = Watch.new()
   projections = watch.observe(Snapshot { files, memory: 0 }).projections
-  projections.filter(each => each.basis is :log).map(each => each.output.name)
+  projections.filter(each => each.basis is :pace_so_far).map(each => each.output.name)
 }
 
 test "a descendant's standard output is a log beside its own export, and PID's beside anyone's" {
