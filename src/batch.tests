@@ -1,10 +1,11 @@
 // Whole batches, from samples to reports. Unless a test says otherwise, the batch is a.wav to
 // d.wav, of 20 MB each, and each is converted to a .flac of half its size.
+import ./forecast { Forecast }
 import ./report
 import ./samples { closed_at, drive, held_by, limited, megabyte, named, reading, roomy, writing }
 import ./snapshot { ClosedFile, Snapshot }
 import ./stated { Stated }
-import ./watch { Forecast, Watch }
+import ./watch { Watch }
 
 const letters = ["a", "b", "c", "d"]
 

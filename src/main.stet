@@ -7,12 +7,13 @@ import settings
 import system
 import tasks
 import ./fit { Bytes, Verdict }
+import ./forecast { Forecast }
 import ./inputs
 import ./probe { Converter, Family }
 import ./report { Gist }
 import ./snapshot { FileId, NamedFile, Snapshot }
 import ./stated { Stated }
-import ./watch { Forecast, Watch }
+import ./watch { Watch }
 
 claim never uses files except [files.read]
 claim never uses programs  // That covers sending a signal, as well as starting a program.

@@ -1,8 +1,9 @@
 // Words a forecast for the person who is waiting on it.
 import printf
 import ./fit { Bytes, Ceiling, CeilingKind, Failure, Unknown, Verdict }
+import ./forecast { Forecast }
 import ./inputs { Progress }
-import ./watch { Forecast, Projection }
+import ./projection { Projection }
 
 table heading(verdict: Verdict) -> Str {
   :fits            => "FITS"

@@ -2,38 +2,17 @@
 // output, and puts the outputs on their file systems.
 import ./batch { Batch, Plan }
 import ./closings { Closings, Doubt, Seen }
-import ./drives { gather, is_as_read, is_drive_of, is_held_to, is_within }
-import ./fit { Bytes, Drive, Growth, Job, Output, Unknown, tighter }
+import ./drives { is_held_to }
+import ./fit { Bytes, Job, tighter }
+import ./forecast { Forecast, is_sound }
 import ./inputs { Inputs, Progress }
 import ./ledger { Ledger }
+import ./projection { Projection, has_its_estimate }
 import ./roles { Role }
 import ./selection { Selection, Selector, is_standard_stream }
-import ./snapshot { ClosedFile, FileId, FileSystem, OpenFile, Snapshot }
+import ./snapshot { ClosedFile, FileId, OpenFile, Snapshot }
 import ./stated { Stated }
 import ./tracks { Tracks }
-import ./trend { Estimate, Outlook, Pattern }
-
-const pipe_capacity = 1 << 20  // the most that Linux lets an ordinary user's pipe hold
-const no_growth = Growth { low: 0, likely: 0, high: 0 }
-
-// What an output's projection rests on.
-pub type Basis = learned(Estimate) | borrowed(Estimate) | pace_so_far | nothing_yet
-
-pub data Projection { file: OpenFile, role: Role, output: Output, basis: Basis }
-
-pub data Forecast {
-  progress: Progress,
-  projections: List<Projection>,
-  resting: List<Projection> = [],  // a batch's shared exports that are closed for now
-  job: Job,
-  plan: Plan,
-  file_systems: ProofOnly<List<Int>>,  // the ID of each of the job's drives
-}
-
-// No input is open, or no output is.
-pub fn Forecast.is_between_files(self) -> Bool {
-  @progress.stage is not :reading or @job.unknowns.has(:no_output)
-}
 
 pub type Watch {
   stated: Stated,
@@ -73,7 +52,7 @@ pub fn Watch.newly_closed(self, snapshot: Snapshot) -> Map<FileId, Text> {
 
 pub fn Watch.observe(edit self, snapshot: Snapshot) -> Forecast {
   claim @stated == old @stated
-  claim if succeeds { is_sound(result, self, snapshot) }
+  claim if succeeds { is_sound(result, @stated, snapshot) }
 
   // The forecast has each open output once, and nothing else.
   claim if succeeds {
@@ -99,7 +78,7 @@ pub fn Watch.observe(edit self, snapshot: Snapshot) -> Forecast {
   claim if succeeds and not result.plan.is_parallel {
     every each in result.projections {
       @tracks.is_up_to_date(each.file, result.progress.consumed)
-        and has_its_estimate(each, self, result.progress, snapshot, result.plan)
+        and has_its_estimate(each, @tracks, result.progress, snapshot, @stated, result.plan)
     }
   }
 
@@ -222,9 +201,10 @@ pub fn Watch.observe(edit self, snapshot: Snapshot) -> Forecast {
   @ledger.settle(@closings.open, snapshot.closed)
   plan = @learn(outputs, logs, progress, snapshot)
   roles = @roles_of(outputs, logs, plan)
-  var forecast = @forecast(snapshot, progress, outputs.values(), roles, plan)
+  var forecast =
+    Forecast.of(outputs.values(), roles, snapshot, progress, plan, @stated, @tracks, @ledger)
   @record(forecast, has_new_input)
-  can_clear = progress.stage is :reading and not plan.is_parallel
+  can_clear = forecast.progress.stage is :reading and not forecast.plan.is_parallel
   now = @as_seen(forecast)
   prove every doubt: Doubt {
     if closings.is_tried_again(doubt, now, @stated.is_batch, can_clear) {
@@ -272,91 +252,6 @@ pub fn Watch.finish(edit self, closed: Map<FileId, ClosedFile>) -> Forecast? {
     plan: Plan {},
     file_systems: proof_only(List<Int>()),
   }
-}
-
-fn Watch.forecast(
-  self,
-  snapshot: Snapshot,
-  take progress: Progress,
-  outputs: [OpenFile],
-  roles: Map<FileId, Role>,
-  plan: Plan,
-) -> Forecast {
-  proved require every file in outputs { snapshot.files.has(file) }
-  claim if succeeds { identical(result.plan, plan) }
-  claim if succeeds {
-    is_sound(result, self, snapshot) and result.progress == progress
-  }
-
-  claim if succeeds {
-    result.projections.size == outputs.size
-      and every at, file in outputs { identical(result.projections[at].file, file) }
-  }
-
-  claim if succeeds {
-    every each in result.projections {
-      (plan.is_parallel or has_its_estimate(each, self, progress, snapshot, plan))
-        and roles.get(each.file.id) == each.role
-        and (if each.basis is :pace_so_far { each.role is :log | :resting })
-        and (if each.basis is :nothing_yet { not result.job.unknowns.is_empty() })
-    }
-  }
-
-  // Each drive's quota gets its own total from the ledger, without the outputs that are in the job.
-  claim if succeeds {
-    every at, drive in result.job.drives {
-      drive.finished == @ledger.total_on(
-        result.file_systems[at],
-        Set.of((outputs + plan.resting).map(file => file.id)),
-      )
-    }
-  }
-
-  in_job = Set.of((outputs + plan.resting).map(file => file.id))
-  drives = gather(outputs, plan.file_systems(), snapshot, @stated, @ledger, in_job)
-  limits = snapshot.size_limits()
-  var projections = List<Projection>()
-  for at, file in outputs {
-    invariant projections.size == at
-    invariant every done, each in projections {
-      identical(each.file, outputs[done])
-        and is_measured(each)
-        and has_its_limit(each, snapshot)
-        and (plan.is_parallel or has_its_estimate(each, self, progress, snapshot, plan))
-        and roles.get(each.file.id) == each.role
-        and (if each.basis is :pace_so_far { each.role is :log | :resting })
-        and drives.position(each.file.file_system.id) == some(each.output.drive)
-    }
-
-    drive = drives.position(file.file_system.id) else panic("every output has a drive")
-    role = roles[file.id]
-    var projection = if plan.is_parallel {
-      as_it_stands(file, role, drive)
-    } else {
-      @project(file, role, drive, role.remaining(progress), snapshot.memory, plan.pattern_for(role))
-    }
-
-    projection.output.process_limit = limits.get(file.id)
-    projections.push(projection)
-  }
-
-  file_systems = drives.keys()
-  resting = plan.resting.map(file => {
-    drive = drives.position(file.file_system.id) else panic("every output has a drive")
-    @project_resting(file, drive, progress, snapshot.memory)
-  })
-
-  job = Job {
-    remaining: progress.remaining,
-    outputs: projections.map(projection => projection.output)
-      + resting.map(projection => projection.output)
-      + plan.outputs_to_come(file_systems),
-    drives: drives.values(),
-    unknowns: snapshot.unwatched.map(process => Unknown.unwatched(process))
-      + unknowns_in(progress, projections, plan),
-  }
-
-  Forecast { progress, projections, resting, job, plan, file_systems: proof_only(file_systems) }
 }
 
 // Adds the sample to each output's trend, unless a batch has several inputs open.
@@ -450,74 +345,6 @@ fn Watch.last_heading(self, file: OpenFile, has_new_input: Bool) -> i128? {
   max(try @ledger.entries[file.id].heading_for, file.size)
 }
 
-fn Watch.project(
-  self,
-  file: OpenFile,
-  role: Role,
-  drive: Size,
-  remaining: Bytes,
-  memory: Bytes,
-  pattern: Pattern?,
-) -> Projection {
-  trend = @tracks.by_file[file.id].trend()
-  in_transit = if @batch is none { 0 } else { pipe_capacity }
-  outlook = Outlook { remaining, memory, is_appended: file.descriptor.is_appending, in_transit }
-  basis: Basis = match trend.estimate(outlook) {
-    some(estimate) => :learned(estimate)
-    none => match pattern {
-      some(of_its_kind) => :borrowed(trend.borrow(of_its_kind, remaining))
-      none => if role.needs_estimate() { :nothing_yet } else { :pace_so_far }
-    }
-  }
-
-  growth = match basis {
-    :learned(estimate) | :borrowed(estimate) => estimate.growth
-    :pace_so_far => trend.rough_growth(outlook.remaining)
-    :nothing_yet => no_growth
-  }
-
-  var projection = as_it_stands(file, role, drive)
-  projection.basis = basis
-  projection.output.written = trend.latest.written
-  projection.output.growth = growth
-  projection.output.span.to = remaining
-  if basis is :borrowed(estimate) { projection.output.span.header = estimate.header }
-  projection
-}
-
-// It's owed output for what has been read since it was last seen.
-fn Watch.project_resting(
-  self,
-  file: OpenFile,
-  drive: Size,
-  progress: Progress,
-  memory: Bytes,
-) -> Projection {
-  unseen = max(progress.consumed - @tracks.by_file[file.id].trend().latest.consumed, 0)
-  var projection =
-    @project(file, :resting, drive, progress.remaining + unseen, memory, pattern: none)
-  projection.output.process_limit = file.size_limit
-  projection.output.allocated = @ledger.entries[file.id].allocated
-  projection
-}
-
-fn as_it_stands(file: OpenFile, role: Role, drive: Size) -> Projection {
-  (name, size, allocated) = (file.name, file.size, file.allocated)
-  Projection {
-    file,
-    role,
-    output: Output {
-      name,
-      drive,
-      size,
-      written: file.write_offset(),
-      allocated,
-      growth: no_growth,
-    },
-    basis: :nothing_yet,
-  }
-}
-
 // What this sample shows of the open outputs, which come first in the job.
 fn Watch.as_seen(self, forecast: Forecast) -> Map<FileId, Seen> {
   require forecast.projections.size <= forecast.job.outputs.size
@@ -548,75 +375,10 @@ fn Watch.as_seen(self, forecast: Forecast) -> Map<FileId, Seen> {
   seen
 }
 
-fn unknowns_in(progress: Progress, projections: [Projection], plan: Plan) -> List<Unknown> {
-  claim result.is_empty()
-    == (progress.stage is not :idle
-      and progress.growing.size == 0
-      and (any projection in projections { projection.role is not :log })
-      and not plan.is_parallel
-      and not plan.has_stand_in()
-      and every projection in projections {
-        projection.basis is not :nothing_yet and not plan.lacks_pattern(projection.role)
-      })
-
-  has_only_logs = projections.all(projection => projection.role is :log)
-  if plan.is_parallel {
-    return if has_only_logs { [:several_inputs, :no_output] } else { [:several_inputs] }
-  }
-
-  if progress.stage is :idle { return [:no_input] }
-  if has_only_logs { return [:no_output] }
-
-  // A kind's largest size so far says little while one of its exports is still growing.
-  unlearned = projections.filter(projection => {
-    projection.basis is :nothing_yet or plan.lacks_pattern(projection.role)
-  })
-
-  found = progress.growing.map(name => Unknown.input_growing(name))
-    + unlearned.map(projection => Unknown.not_learned(projection.output.name))
-  if found.is_empty() and plan.has_stand_in() { [:no_input] } else { found }
-}
-
 // What it means for a job to stand for a snapshot, written apart from the code above.
 
 spec fn is_open_output(watch: Watch, file: OpenFile, snapshot: Snapshot) -> Bool {
   watch.selector.is_open_output(file, snapshot, watch.stated, watch.inputs)
-}
-
-// Each output has its own measurements, two share a drive exactly when they're on one file system,
-// and every limit has reached the job.
-spec fn is_sound(forecast: Forecast, watch: Watch, snapshot: Snapshot) -> Bool {
-  (job, projections) = (forecast.job, forecast.projections)
-  (plan, ids) = (forecast.plan, forecast.file_systems)
-  job.outputs
-      == projections.map(each => each.output)
-        + forecast.resting.map(each => each.output)
-        + plan.outputs_to_come(ids)
-    and forecast.resting.size == plan.resting.size
-    and ids.size == job.drives.size
-    and ids.all_distinct(id => id)
-    and (every at, drive in job.drives { is_drive_of(drive, ids[at], snapshot, watch.stated) })
-    and job.remaining == forecast.progress.remaining
-    and (if job.unknowns.is_empty() {
-      forecast.progress.stage is not :idle
-        and forecast.progress.growing.is_empty()
-        and snapshot.unwatched.is_empty()
-        and not plan.is_parallel
-        and not plan.has_stand_in()
-    })
-    and (every each in projections {
-      is_measured(each)
-        and has_its_limit(each, snapshot)
-        and ids.get(each.output.drive) == each.file.file_system.id
-        and job.drives.get(each.output.drive) is some(drive)
-        and is_within(drive, each.file.file_system, watch.stated)
-        and is_as_read(drive, each.file.file_system.id, snapshot.files, watch.stated)
-    })
-    and (every a in projections {
-      every b in projections {
-        (a.output.drive == b.output.drive) == (a.file.file_system.id == b.file.file_system.id)
-      }
-    })
 }
 
 // Without a batch, the plan adds nothing. With one, it awaits each input that has yet to be opened.
@@ -653,54 +415,6 @@ spec fn awaits_current(plan: Plan, watch: Watch, progress: Progress) -> Bool {
       and (watch.inputs.open.is_empty()
         or (batch.current is some(id) and watch.inputs.open.has(id)))
   }
-}
-
-spec fn is_measured(projection: Projection) -> Bool {
-  (output, file) = (projection.output, projection.file)
-  output.name == file.name and output.size == file.size and output.allocated == file.allocated
-}
-
-// Its limit is the tightest among its writers.
-spec fn has_its_limit(projection: Projection, snapshot: Snapshot) -> Bool {
-  snapshot.is_tightest_limit(projection.file.id, projection.output.process_limit)
-}
-
-spec fn has_its_estimate(
-  projection: Projection,
-  watch: Watch,
-  progress: Progress,
-  snapshot: Snapshot,
-  plan: Plan,
-) -> Bool {
-  id = projection.file.id
-  track = watch.tracks.by_file.get(id) else return false
-  (trend, output) = (track.trend(), projection.output)
-  remaining = if projection.role is :own(_) {
-    progress.remaining_in_open
-  } else {
-    progress.remaining
-  }
-
-  outlook = Outlook {
-    remaining,
-    memory: snapshot.memory,
-    is_appended: projection.file.descriptor.is_appending,
-    in_transit: if watch.batch is none { 0 } else { 1 << 20 },
-  }
-
-  has_its_growth = if trend.estimate(outlook) is some(estimate) {
-    projection.basis is :learned(_) and output.growth == estimate.growth
-  } else if plan.pattern_for(projection.role) is some(pattern) {
-    projection.basis is :borrowed(_) and output.growth == trend.borrow(pattern, remaining).growth
-  } else {
-    projection.basis is :nothing_yet
-      or (projection.basis is :pace_so_far and output.growth == trend.rough_growth(remaining))
-  }
-
-  has_its_growth
-    and output.written == trend.latest.written
-    and (output.span.from, output.span.to) == (0, remaining)
-    and (output.span.header == 0 or projection.basis is :borrowed(_))
 }
 
 spec fn is_closed(id: FileId, snapshot: Snapshot) -> Bool {
@@ -760,32 +474,10 @@ spec fn is_retried(doubt: Doubt, watch: Watch, snapshot: Snapshot) -> Bool {
   }
 }
 
-// The harm that a limit lost on the way would do: FITS for a file that may grow too large.
-pub proof fn no_output_that_fits_is_too_large(
-  forecast: Forecast,
-  watch: Watch,
-  snapshot: Snapshot,
-  at: Size,
-) {
-  require is_sound(forecast, watch, snapshot), forecast.job.verdict() is :fits
-  require at < forecast.projections.size
-
-  spec each = forecast.projections[at]
-  spec highest = max(each.file.size, each.output.written + each.output.growth.high)
-  claim every file in snapshot.files {
-    if file.id == each.file.id and file.is_writable() and file.size_limit is some(limit) {
-      highest <= limit
-    }
-  }
-
-  claim if watch.stated.drive_limit is some(limit) { highest <= limit }
-  claim if each.file.file_system.file_limit is some(limit) { highest <= limit }
-}
-
 // The harm that forgetting a reel would do. A batch is told FITS only if each input to come has its
 // outputs of every kind in the job, where the claims in fit.stet set them against every ceiling.
 pub proof fn no_reel_is_left_out(forecast: Forecast, watch: Watch, snapshot: Snapshot, id: FileId) {
-  require is_sound(forecast, watch, snapshot), is_planned(forecast.plan, watch)
+  require is_sound(forecast, watch.stated, snapshot), is_planned(forecast.plan, watch)
   require watch.stated.is_batch, forecast.job.verdict() is :fits
 
   spec to_come = forecast.plan.outputs_to_come(forecast.file_systems)
@@ -804,7 +496,7 @@ pub proof fn no_reel_is_left_out(forecast: Forecast, watch: Watch, snapshot: Sna
 // The harm that forgetting a format would do. A batch is told FITS only if the current input has
 // all that it's due of every kind in the job, with no open file standing in for any of it.
 pub proof fn no_format_is_left_out(forecast: Forecast, watch: Watch, snapshot: Snapshot) {
-  require is_sound(forecast, watch, snapshot),
+  require is_sound(forecast, watch.stated, snapshot),
     awaits_current(forecast.plan, watch, forecast.progress)
   require forecast.job.verdict() is :fits
 

@@ -1,6 +1,8 @@
-import ./fit { Verdict }
+import ./fit { Output, Verdict }
 import ./procfs
 import ./samples { closed_at, drive, held_by, limited, megabyte, named, reading, roomy, writing }
+import ./snapshot { FileSystem }
+import ./trend { Estimate }
 
 // Watches the first half of a 100 MB input, given the other files that are open at each offset.
 fn halfway(stated: Stated = Stated {}, others: fn(Int) -> List<OpenFile>) -> Forecast {
