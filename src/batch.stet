@@ -1,5 +1,5 @@
 // Follows the exports of a batch from one input to the next.
-import ./closings
+import ./exports { Export, Place, Reached }
 import ./fit { Bytes, Output }
 import ./inputs { Inputs, Progress }
 import ./kinds { Awaited, Example, Kind, KindId }
@@ -7,75 +7,11 @@ import ./roles { Role }
 import ./snapshot { FileId, FileSystem, OpenFile }
 import ./trend { Lesson, Pattern }
 
-// The input that's open, or else the one that was open last, and where it begins in the total.
-data Place { input: FileId? = none, start: Bytes = 0 }
-
-type ExportRole = Role where it is :own(_) | :shared
-
-data Export {
-  role: ExportRole,
-  first_name: Text,
-  input: FileId? = none,  // the first that it was seen open with
-  largest: Bytes,
-  lesson: Lesson? = none,
-
-  // As the last sample that saw it found them.
-  sample: Int = 0,
-  file: OpenFile,
-  size_limit: Bytes? = none,
-  place: Place,
-  position: Bytes = 0,  // in the total
-}
-
-fn Export.new(file: OpenFile, place: Place) -> Export {
-  Export { role: :own(kinds.kind_of(file)), first_name: file.name, largest: file.size, file, place }
-}
-
-fn Export.update(edit self, file: OpenFile, place: Place, open: FileId?) {
-  if open is not none and (@input else open) != open { @role = :shared }
-  @file = file
-  @place = place
-  @input = @input else open
-  @largest = max(@largest, file.size)
-}
-
-// One that's open with no input may yet turn out to be the next input's.
-fn Export.as_example(self, is_open: Bool) -> Example? {
-  :own(kind) = @role else return none
-  Example {
-    kind,
-    name: @first_name,
-    input: if is_open { @input } else { @input else @place.input },
-    largest: @largest,
-    lesson: @lesson,
-    is_gone: @file.is_deleted,
-    stray_space: if is_open and @input is none { max(@file.size, @file.allocated) } else { 0 },
-    sample: @sample,
-    file_system: @file.file_system,
-    size_limit: @size_limit,
-  }
-}
-
-// A file that's emptied or overwritten for each input is a new export each time. One that's begun
-// again for the same input isn't.
-fn Export.is_still(self, file: OpenFile, place: Place, open: FileId?, sample: Int) -> Bool {
-  if file.name == @file.name {
-    if @role is :shared { return file.size >= @file.size }
-    if @input is none or @input == open { return true }
-  }
-
-  was_closed = @sample < sample - 1
-  if was_closed and file.write_offset() < @file.write_offset() { return false }
-  closings.is_same(@file, file, has_new_input: place.input != @place.input)
-}
-
 pub type Batch {
   exports: Map<FileId, Export> = Map(),  // open or closed
   replaced: List<Example> = [],          // those whose inodes have gone to other files
   pub readonly current: FileId? = none,  // the place's input, unless others have been open since
-  samples: Int = 0,
-  place: Place = Place {},
-  position: Bytes = 0,
+  reached: Reached = Reached {},
 }
 
 pub fn Batch.new() -> Batch { Batch {} }
@@ -125,13 +61,9 @@ pub fn Batch.observe(
   claim if sources.open.size == 1 { @current is some(id) and sources.open.has(id) }
   claim if sources.open.is_empty() { @current == old @current }
 
-  open = sources.open.keys().first()
-  latest = open else @place.input
-  read = if latest is some(id) and sources.last_seen(id) is some(input) { input.offset } else { 0 }
-  place = Place { input: latest, start: position - read }
-  origin = if place == @place and @position <= position { @position } else { place.start }
-
-  @samples += 1
+  now = @reached_at(sources, position)
+  has_read_on = now.place == @reached.place and @reached.position <= position
+  origin = if has_read_on { @reached.position } else { now.place.start }
   var origins = Map<FileId, Bytes>()
   for id, file in outputs {
     invariant every seen, export in @exports {
@@ -141,12 +73,11 @@ pub fn Batch.observe(
           and (export.role is not :shared or (old self).may_be_shared(seen, sources)))
     }
 
-    if @exports.get(id) is some(known) and not known.is_still(file, place, open, @samples) {
+    sequel = @exports.get(id)?.compare(file, now)
+    if sequel is some(:replaced) and @exports.swap_remove(id) is some(known) {
       if known.as_example(is_open: false) is some(example) {
         @replaced.push(Example { ..example, is_gone: true })
       }
-
-      _ = @exports.swap_remove(id)
     }
 
     if logs.has(id) {
@@ -154,27 +85,24 @@ pub fn Batch.observe(
       continue
     }
 
-    is_new = not @exports.has(id)
-    edit export = @exports.get_or_insert_by(id, () => Export.new(file, place))
+    edit export = @exports.get_or_insert_by(id, () => Export.new(file, now))
+    export.update(file, limits.get(id), now)
 
-    // If the place has moved, other inputs' bytes would be taken for this one's. And one that was
-    // opened before a second pass would count from the end of the first. A second pass may also
-    // overwrite the first's output, without emptying it.
-    has_broken_off = place != export.place
-      or file.size < export.file.size
-      or (export.input is none and open is not none)
-      or (position < export.position and file.write_offset() < file.size)
-    export.update(file, place, open)
-    export.position = position
-    export.sample = @samples
-    export.size_limit = limits.get(id)
-    if is_new or (has_broken_off and export.role is not :shared) { origins[id] = origin }
+    // A shared export's trend runs on from one input to the next.
+    if sequel is not some(:continued) and export.role is not :shared { origins[id] = origin }
   }
 
-  @current = open else @current
-  @place = place
-  @position = position
+  @current = now.open else @current
+  @reached = now
   origins
+}
+
+fn Batch.reached_at(self, sources: Inputs, position: Bytes) -> Reached {
+  open = sources.open.keys().first()
+  latest = open else @reached.place.input
+  read = if latest is some(id) and sources.last_seen(id) is some(input) { input.offset } else { 0 }
+  place = Place { input: latest, start: position - read }
+  Reached { sample: @reached.sample + 1, open, place, position }
 }
 
 // Takes a sample that has several inputs open.
@@ -308,7 +236,7 @@ pub fn Batch.plan(
 fn Batch.resting(self, outputs: Map<FileId, OpenFile>, sources: Inputs) -> List<OpenFile> {
   @exports.filter_map((id, export) => {
     is_needed =
-      sources.waiting.size > 0 or sources.open.any((input, _) => export.place.input != input)
+      sources.waiting.size > 0 or sources.open.any((input, _) => export.last.place.input != input)
     can_resume =
       export.role is :shared and export.file.descriptor.is_appending and not outputs.has(id)
     if is_needed and can_resume {
@@ -343,7 +271,9 @@ fn Batch.awaited(self, sources: Inputs, remaining_in_open: Bytes) -> List<Awaite
 
 fn Batch.reels(self, sources: Inputs) -> List<Reel> {
   var reels = List<Reel>(), end: Bytes = 0
-  if sources.open.is_empty() and @place.input is some(id) and sources.last_seen(id) is some(last) {
+  if sources.open.is_empty()
+      and @reached.place.input is some(id)
+      and sources.last_seen(id) is some(last) {
     reels.push(Reel { name: last.name, end })
   }
 

@@ -1,5 +1,6 @@
 // Notices when outputs are closed, and remembers those that may be incomplete.
 import ./fit { Bytes, Job, Unknown, tighter }
+import ./identity { has_carried_on }
 import ./roles { Role }
 import ./snapshot { ClosedFile, FileId, OpenFile }
 
@@ -71,14 +72,15 @@ pub fn Closings.observe(
         and ((old @doubts).has(doubt) or any id, before in old @open {
           before.doubt() == doubt
             and (before.is_at_risk or had_no_room(before, found.get(id)))
-            and not (outputs.get(id) is some(now) and is_same(before.file, now.file, has_new_input))
+            and not (outputs.get(id) is some(now)
+              and has_carried_on(before.file, now.file, has_new_input))
         }))
   }
 
   // No output that may be incomplete is forgotten.
   claim every id, before in old @open {
     if before.is_at_risk or had_no_room(before, found.get(id)) {
-      (outputs.get(id) is some(now) and is_same(before.file, now.file, has_new_input))
+      (outputs.get(id) is some(now) and has_carried_on(before.file, now.file, has_new_input))
         or @doubts.has(before.doubt())
         or is_tried_again(before.doubt(), outputs, @is_batch, can_clear)
     }
@@ -95,13 +97,13 @@ pub fn Closings.observe(
           or (not can_clear
             and (old @open).get(id) is some(before)
             and before.is_at_risk
-            and is_same(before.file, now.file, has_new_input)))
+            and has_carried_on(before.file, now.file, has_new_input)))
       and (if can_clear { seen.reel == now.reel })
       and if now.file.has_path { seen.name == now.name }
   }
 
   closed = @open.filter((id, before) => {
-    not (outputs.get(id) is some(now) and is_same(before.file, now.file, has_new_input))
+    not (outputs.get(id) is some(now) and has_carried_on(before.file, now.file, has_new_input))
   })
 
   for id, before in closed {
@@ -176,18 +178,6 @@ pub fn Closings.add_unknowns(self, edit job: Job, can_clear: Bool) {
   job.unknowns = @unknowns() + job.unknowns
   if not can_clear and @open.any((_, seen) => seen.is_at_risk) and job.verdict() is :fits {
     job.unknowns.push(:no_input)
-  }
-}
-
-// Between two samples, an output may be closed and deleted, and its inode given to a new one. So a
-// new name is only taken for a rename if the conversion has simply carried on. And if another
-// process has gone back in the file, it's being overwritten.
-pub fn is_same(before: OpenFile, file: OpenFile, has_new_input: Bool) -> Bool {
-  if file.size < before.size { return false }
-  if file.write_offset() >= before.write_offset() {
-    file.name == before.name or not has_new_input
-  } else {
-    file.name == before.name and file.descendant == before.descendant
   }
 }
 

@@ -1,5 +1,6 @@
 // Follows how far the converter has read, taking all of its inputs together.
 import ./fit { Bytes }
+import ./identity { looks_the_same }
 import ./snapshot { FileId, NamedFile, OpenFile }
 
 pub data Input { name: Text, size: Bytes, offset: Bytes, has_grown: Bool = false }
@@ -60,17 +61,15 @@ pub fn Inputs.new(named: [NamedFile] = []) -> Inputs {
 
 pub fn Inputs.last_seen(self, id: FileId) -> read Input? { @open.get(id) else @finished.get(id) }
 
-// A converter may delete an input that it has finished, and a new file may then get the same inode.
-// Renaming an input or adding to it changes only one of its name and its size.
-fn Input.is_other_than(self, name: Str, size: Bytes) -> Bool { name != @name and size != @size }
-
 pub fn Inputs.is_open(self, id: FileId) -> Bool { @open.has(id) }
 
+// A converter may delete an input that it has finished, and a new file may then get the same inode.
 pub fn Inputs.is_named(self, file: OpenFile) -> Bool {
   claim if result { @named.has(file.id) }
   claim if @named.has(file.id) and @keeps_size(file) { result }
 
-  is_new = @last_seen(file.id) is some(before) and before.is_other_than(file.name, file.size)
+  is_new = @last_seen(file.id) is some(before)
+    and not looks_the_same(before.name, before.size, file.name, file.size)
   @named.has(file.id) and not is_new
 }
 
@@ -153,7 +152,11 @@ fn Inputs.move_to(edit self, take now: Map<FileId, Input>) {
   // One that's opened again counts from its offset, and not on top of what was read before.
   reopened = now.filter_map((id, input) => {
     before = try @dropped.get(id)
-    if before.is_other_than(input.name, input.size) { none } else { before.offset }
+    if looks_the_same(before.name, before.size, input.name, input.size) {
+      before.offset
+    } else {
+      none
+    }
   })
 
   @closed_bytes = total([@closed_bytes - total(reopened), total(unnamed)])

@@ -1,4 +1,5 @@
 // Chooses which of a sample's files are inputs, which are outputs, and which outputs are logs.
+import ./identity { looks_the_same }
 import ./inputs { Inputs }
 import ./snapshot { FileId, OpenFile, Snapshot }
 import ./stated { Stated }
@@ -65,7 +66,7 @@ fn Selector.is_ignored(self, file: OpenFile, snapshot: Snapshot, stated: Stated)
 
   named = stated.ignored.first_where(each => each.id == file.id) else return false
   match @ignored.get(file.id) {
-    some(first) => file.name == first.name or file.size == first.size
+    some(first) => looks_the_same(first.name, first.size, file.name, file.size)
     none => snapshot.has_path_to(file) or file.size == named.size
   }
 }

@@ -1,5 +1,6 @@
 // Follows the growth of each output from sample to sample.
 import ./fit { Bytes }
+import ./identity { may_be_same_output }
 import ./snapshot { FileId, OpenFile }
 import ./trend { Sample, Trend }
 
@@ -43,11 +44,6 @@ fn Track.add(edit self, file: OpenFile, consumed: Bytes) {
   @by_size.add(Sample { consumed, written: file.size })
 }
 
-// A smaller file under another name is a new output that was given this one's inode.
-fn Track.is_of(self, file: OpenFile) -> Bool {
-  file.name == @name or file.size >= @by_size.latest.written
-}
-
 // Whichever has grown more often. Setting the size ahead doesn't count, and settles a tie.
 pub fn Track.trend(self) -> read Trend {
   lead = @by_offset.times_grown - (@by_size.times_grown - @times_set_ahead)
@@ -76,7 +72,8 @@ pub fn Tracks.observe(
   }
 
   @by_file.retain((id, track) => match outputs.get(id) {
-    some(file) => track.is_of(file) and not origins.has(id)
+    some(file) =>
+      may_be_same_output(track.name, track.by_size.latest.written, file) and not origins.has(id)
     none => may_reopen(id)
   })
 

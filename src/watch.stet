@@ -5,6 +5,7 @@ import ./closings { Closings, Doubt, Seen }
 import ./drives { is_held_to }
 import ./fit { Bytes, Job, tighter }
 import ./forecast { Forecast, is_sound }
+import ./identity
 import ./inputs { Inputs, Progress }
 import ./ledger { Ledger }
 import ./projection { Projection, has_its_estimate }
@@ -341,7 +342,7 @@ fn Watch.record(edit self, forecast: Forecast, has_new_input: Bool) {
 // For a sample in which nothing is projected.
 fn Watch.last_heading(self, file: OpenFile, has_new_input: Bool) -> i128? {
   before = try @closings.open.get(file.id)
-  if not closings.is_same(before.file, file, has_new_input) { return none }
+  if not identity.has_carried_on(before.file, file, has_new_input) { return none }
   max(try @ledger.entries[file.id].heading_for, file.size)
 }
 
