@@ -123,6 +123,7 @@ pub data Reel { name: Text, end: Bytes }
 // What a batch changes about a forecast. The defaults are for a job that isn't one.
 pub data Plan {
   is_parallel: Bool = false,  // Several inputs are open.
+  current: FileId? = none,    // the input that's open, or with none open the one that was
   kinds: Map<KindId, Kind> = Map(),
   awaited: List<Awaited> = [],
   resting: List<OpenFile> = [],  // shared exports that are closed for now, as they were last seen
@@ -203,7 +204,7 @@ pub fn Batch.plan(
   progress: Progress,
 ) -> Plan {
   claim result.is_parallel == (sources.open.size > 1)
-  claim if not result.is_parallel { result.awaits_all(sources) }
+  claim if not result.is_parallel { result.awaits_all(sources) and result.current == @current }
 
   // No kind is forgotten, whether its exports are open, closed or gone.
   claim if not result.is_parallel {
@@ -225,6 +226,7 @@ pub fn Batch.plan(
   reels = @reels(sources)
   if sources.open.size > 1 { return Plan { is_parallel: true, reels } }
   Plan {
+    current: @current,
     kinds: kinds.kinds_of(@examples(outputs), @current, progress.remaining),
     awaited: @awaited(sources, progress.remaining_in_open),
     resting: @resting(outputs, sources),

@@ -1,6 +1,7 @@
 // Notices when outputs are closed, and remembers those that may be incomplete.
-import ./fit { Bytes, Job, Unknown, tighter }
+import ./fit { Bytes, Job, Output, Unknown, is_held_to, tighter }
 import ./identity { has_carried_on }
+import ./projection { Projection }
 import ./roles { Role }
 import ./snapshot { ClosedFile, FileId, OpenFile }
 
@@ -12,6 +13,43 @@ pub data Seen {
   is_at_risk: Bool,    // It would be in doubt if it were closed now, however it was left.
   size_limit: Bytes?,  // the tighter of its writers' and its drive's
   reel: FileId?,       // in a batch, the input that it counts toward, if that's known
+}
+
+// What one sample shows of the open outputs, which come first in its job. `ahead` is what's left of
+// the open inputs.
+pub fn seen_in(
+  job: Job,
+  projections: [Projection],
+  ahead: Bytes,
+  reel: FileId?,
+) -> Map<FileId, Seen> {
+  require projections.size <= job.outputs.size
+  proved require projections.all_distinct(each => each.file.id)
+  claim every id, _ in result {
+    any each in projections { each.file.id == id }
+  }
+
+  claim every at, each in projections {
+    result.get(each.file.id) is some(seen)
+      and is_as_seen(seen, each, job.outputs[at], job, ahead)
+      and seen.reel == reel
+  }
+
+  is_stopped = job.stopped_within(ahead)
+  var seen = Map<FileId, Seen>()
+  for at, projection in projections {
+    (file, role, output) = (projection.file, projection.role, job.outputs[at])
+    seen[file.id] = Seen {
+      file,
+      name: file.name,
+      role,
+      is_at_risk: is_stopped[at] and role is not :log,
+      size_limit: tighter(output.process_limit, job.drives[output.drive].file_limit),
+      reel,
+    }
+  }
+
+  seen
 }
 
 // What's found at the path of a file that was seen deleted is another file.
@@ -179,6 +217,22 @@ pub fn Closings.add_unknowns(self, edit job: Job, can_clear: Bool) {
   if not can_clear and @open.any((_, seen) => seen.is_at_risk) and job.verdict() is :fits {
     job.unknowns.push(:no_input)
   }
+}
+
+// The rules on doubts, written apart from the code above.
+
+pub spec fn is_as_seen(
+  seen: Seen,
+  projection: Projection,
+  output: Output,
+  job: Job,
+  ahead: Int,
+) -> Bool {
+  (seen.file, seen.role) == (projection.file, projection.role)
+    and seen.name == seen.file.name
+    and seen.is_at_risk == (seen.role is not :log and fit.is_stopped_within(job, output, ahead))
+    and is_held_to(seen.size_limit, output.process_limit)
+    and is_held_to(seen.size_limit, job.drives.get(output.drive)?.file_limit)
 }
 
 pub spec fn is_tried_again(

@@ -1,5 +1,5 @@
 // Gathers the drives that a job writes to, each with its free space and its limits.
-import ./fit { Bytes, Drive, tighter }
+import ./fit { Bytes, Drive, is_held_to, tighter }
 import ./inputs
 import ./ledger { Ledger }
 import ./snapshot { FileId, FileSystem, OpenFile, Snapshot }
@@ -117,10 +117,6 @@ fn add_idle(
 }
 
 // What it means for a drive to stand for a file system, written apart from the code above.
-
-pub spec fn is_held_to(applied: Bytes?, limit: Bytes?) -> Bool {
-  if limit is some(most) { applied is some(bytes) and bytes <= most }
-}
 
 // The drive is no roomier than it was seen or stated to be.
 pub spec fn is_within(drive: Drive, seen: FileSystem, stated: Stated) -> Bool {

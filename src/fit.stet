@@ -8,6 +8,10 @@ pub fn tighter(first: Bytes?, second: Bytes?) -> Bytes? {
   if first is some(a) and second is some(b) { min(a, b) } else { first else second }
 }
 
+pub spec fn is_held_to(applied: Bytes?, limit: Bytes?) -> Bool {
+  if limit is some(most) { applied is some(bytes) and bytes <= most }
+}
+
 // Which part of an estimate to go by.
 pub type Case = low | likely | high
 

@@ -1,6 +1,8 @@
 // Keeps the space that each output counts at toward the quota, once it's closed.
 import ./closings { Seen }
 import ./fit { Bytes }
+import ./identity { has_carried_on }
+import ./projection { Projection }
 import ./snapshot { ClosedFile, FileId, OpenFile }
 
 pub data Entry {
@@ -13,8 +15,49 @@ pub type Ledger { pub readonly entries: Map<FileId, Entry> = Map() }
 
 pub fn Ledger.new() -> Ledger { Ledger {} }
 
-// For an output that's open. It takes the place of any other that had its inode.
-pub fn Ledger.record(edit self, file: OpenFile, heading_for: i128?) {
+// Keeps what each open output would count at, if it were closed and couldn't be found. Takes the
+// outputs of the sample before, too.
+pub fn Ledger.record_open(
+  edit self,
+  projections: [Projection],
+  is_parallel: Bool,
+  were_open: Map<FileId, Seen>,
+  has_new_input: Bool,
+) {
+  claim every id: FileId {
+    if every each in projections { each.file.id != id } {
+      @entries.get(id) == (old @entries).get(id)
+    }
+  }
+
+  for projection in projections {
+    has_estimate = projection.basis is :learned(_) | :borrowed(_)
+    heading_for: i128? = if is_parallel {
+      @last_heading(projection.file, were_open, has_new_input)
+    } else if has_estimate and projection.role is :own(_) {
+      projection.output.final_size(:likely)
+    } else {
+      none
+    }
+
+    @record(projection.file, heading_for)
+  }
+}
+
+// For a sample in which nothing is projected.
+fn Ledger.last_heading(
+  self,
+  file: OpenFile,
+  were_open: Map<FileId, Seen>,
+  has_new_input: Bool,
+) -> i128? {
+  before = try were_open.get(file.id)
+  if not has_carried_on(before.file, file, has_new_input) { return none }
+  max(try @entries[file.id].heading_for, file.size)
+}
+
+// It takes the place of any other output that had its inode.
+fn Ledger.record(edit self, file: OpenFile, heading_for: i128?) {
   claim every other: FileId {
     if other != file.id { @entries.get(other) == (old @entries).get(other) }
   }

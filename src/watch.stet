@@ -2,10 +2,8 @@
 // output, and puts the outputs on their file systems.
 import ./batch { Batch, Plan }
 import ./closings { Closings, Doubt, Seen }
-import ./drives { is_held_to }
-import ./fit { Bytes, Job, tighter }
+import ./fit { Bytes, Job, is_held_to }
 import ./forecast { Forecast, is_sound }
-import ./identity
 import ./inputs { Inputs, Progress }
 import ./ledger { Ledger }
 import ./projection { Projection, has_its_estimate }
@@ -204,9 +202,13 @@ pub fn Watch.observe(edit self, snapshot: Snapshot) -> Forecast {
   roles = @roles_of(outputs, logs, plan)
   var forecast =
     Forecast.of(outputs.values(), roles, snapshot, progress, plan, @stated, @tracks, @ledger)
-  @record(forecast, has_new_input)
+  @ledger.record_open(
+    forecast.projections, forecast.plan.is_parallel, @closings.open, has_new_input,
+  )
   can_clear = forecast.progress.stage is :reading and not forecast.plan.is_parallel
-  now = @as_seen(forecast)
+  now = closings.seen_in(
+    forecast.job, forecast.projections, forecast.progress.remaining_in_open, forecast.plan.current,
+  )
   prove every doubt: Doubt {
     if closings.is_tried_again(doubt, now, @stated.is_batch, can_clear) {
       is_retried(doubt, self, snapshot)
@@ -315,67 +317,6 @@ fn Watch.role_of(self, id: FileId, logs: Set<FileId>, plan: Plan) -> Role {
   @batch?.role_of(id) else :export
 }
 
-// Keeps what each open output would count at, if it were closed and couldn't be found.
-fn Watch.record(edit self, forecast: Forecast, has_new_input: Bool) {
-  claim identical(self, Watch { ..old self, ledger: @ledger })
-  claim every id: FileId {
-    if every each in forecast.projections { each.file.id != id } {
-      @ledger.entries.get(id) == (old @ledger).entries.get(id)
-    }
-  }
-
-  for projection in forecast.projections {
-    file = projection.file
-    has_estimate = projection.basis is :learned(_) | :borrowed(_)
-    heading_for: i128? = if forecast.plan.is_parallel {
-      @last_heading(file, has_new_input)
-    } else if has_estimate and projection.role is :own(_) {
-      projection.output.final_size(:likely)
-    } else {
-      none
-    }
-
-    @ledger.record(file, heading_for)
-  }
-}
-
-// For a sample in which nothing is projected.
-fn Watch.last_heading(self, file: OpenFile, has_new_input: Bool) -> i128? {
-  before = try @closings.open.get(file.id)
-  if not identity.has_carried_on(before.file, file, has_new_input) { return none }
-  max(try @ledger.entries[file.id].heading_for, file.size)
-}
-
-// What this sample shows of the open outputs, which come first in the job.
-fn Watch.as_seen(self, forecast: Forecast) -> Map<FileId, Seen> {
-  require forecast.projections.size <= forecast.job.outputs.size
-  proved require forecast.projections.all_distinct(each => each.file.id)
-  claim every id, _ in result {
-    any each in forecast.projections { each.file.id == id }
-  }
-
-  claim every at, each in forecast.projections {
-    result.get(each.file.id) is some(seen) and is_as_seen(seen, each, at, self, forecast)
-  }
-
-  job = forecast.job
-  is_stopped = job.stopped_within(forecast.progress.remaining_in_open)
-  var seen = Map<FileId, Seen>()
-  for at, projection in forecast.projections {
-    (file, role, output) = (projection.file, projection.role, job.outputs[at])
-    seen[file.id] = Seen {
-      file,
-      name: file.name,
-      role,
-      is_at_risk: is_stopped[at] and role is not :log,
-      size_limit: tighter(output.process_limit, job.drives[output.drive].file_limit),
-      reel: if forecast.plan.is_parallel { none } else { @batch?.current },
-    }
-  }
-
-  seen
-}
-
 // What it means for a job to stand for a snapshot, written apart from the code above.
 
 spec fn is_open_output(watch: Watch, file: OpenFile, snapshot: Snapshot) -> Bool {
@@ -412,7 +353,8 @@ spec fn may_have_role(
 // It awaits the input that's open too, or with none open the one that was.
 spec fn awaits_current(plan: Plan, watch: Watch, progress: Progress) -> Bool {
   if not plan.is_parallel and watch.batch is some(batch) {
-    batch.is_current_awaited(plan.awaited, watch.inputs, progress.remaining_in_open)
+    plan.current == batch.current
+      and batch.is_current_awaited(plan.awaited, watch.inputs, progress.remaining_in_open)
       and (watch.inputs.open.is_empty()
         or (batch.current is some(id) and watch.inputs.open.has(id)))
   }
@@ -430,26 +372,6 @@ spec fn is_gone(id: FileId, size: Bytes, snapshot: Snapshot) -> Bool {
 
 spec fn leaves_doubt(seen: Seen, found: ClosedFile?) -> Bool {
   seen.is_at_risk or closings.had_no_room(seen, found)
-}
-
-// `at` is its position in the job.
-spec fn is_as_seen(
-  seen: Seen,
-  projection: Projection,
-  at: Int,
-  watch: Watch,
-  forecast: Forecast,
-) -> Bool {
-  (job, plan, file, role) = (forecast.job, forecast.plan, projection.file, projection.role)
-  output = job.outputs.get(at) else return false
-  (seen.file, seen.role) == (file, role)
-    and seen.name == file.name
-    and seen.is_at_risk
-      == (role is not :log
-        and fit.is_stopped_within(job, output, forecast.progress.remaining_in_open))
-    and is_held_to(seen.size_limit, output.process_limit)
-    and is_held_to(seen.size_limit, job.drives.get(output.drive)?.file_limit)
-    and (plan.is_parallel or seen.reel == watch.batch?.current)
 }
 
 spec fn is_remembered(seen: Seen, projection: Projection, job: Job, snapshot: Snapshot) -> Bool {
