@@ -145,9 +145,7 @@ pub fn Plan.file_systems(self) -> List<FileSystem> {
   @resting.map(file => file.file_system) + expected.map(kind => kind.file_system)
 }
 
-// An export that's open with no input is taken for one that the current input was due, or else for
-// the next input's. Nothing shows whose it is, or how large it will be.
-pub fn Plan.has_stand_in(self) -> Bool { @kinds.any((_, kind) => kind.has_stand_in) }
+pub fn Plan.has_strays(self) -> Bool { @kinds.any((_, kind) => kind.strays is not none) }
 
 // Takes the ID of each of the job's drives.
 pub fn Plan.outputs_to_come(self, file_systems: [Int]) -> List<Output> {
@@ -262,10 +260,14 @@ fn Batch.awaited(self, sources: Inputs, remaining_in_open: Bytes) -> List<Awaite
     awaited.push(Awaited { name: input.name, size: input.size, from: 0, to: from, opening: :due })
   }
 
+  var is_next = sources.open.is_empty()
   for _, input in sources.waiting {
-    to = from + input.size
-    awaited.push(Awaited { name: input.name, size: input.size, from, to, opening: :to_come })
+    (name, size, to) = (input.name, input.size, from + input.size)
+    awaited.push(Awaited { name, size, from, to, opening: :to_come, is_next })
     from = to
+
+    // An empty input takes no time, so the one after it is next too.
+    is_next = is_next and size == 0
   }
 
   awaited

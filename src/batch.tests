@@ -384,6 +384,13 @@ test "nor is what it has written or reserved by then needed again, though its re
   expect headline(report.report(forecast)) == "CAN'T TELL: no input file is open"
 }
 
+test "a stray is taken for the next reel's even if an empty one comes first" {
+  var run = Loop.new(Stated { quota: 99 * megabyte }, [20, 0, 20, 20])
+  _ = run.convert(0)
+  job = run.forecast([OpenFile { ..flac(2, 0), allocated: half(20) }]).job
+  expect job.ceilings()[1].demand(:likely) == 30 * megabyte and job.unknowns == [:stray_export]
+}
+
 test "reels that are too brief for an estimate each add up to one" {
   var run = Loop.new(Stated {}, [3, 3, 3])
   expect run.convert(0).all(text => text.starts_with("CAN'T TELL"))

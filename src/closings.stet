@@ -215,7 +215,7 @@ pub fn Closings.add_unknowns(self, edit job: Job, can_clear: Bool) {
 
   job.unknowns = @unknowns() + job.unknowns
   if not can_clear and @open.any((_, seen) => seen.is_at_risk) and job.verdict() is :fits {
-    job.unknowns.push(:no_input)
+    job.unknowns.push(:still_at_risk)
   }
 }
 

@@ -122,7 +122,9 @@ pub type Unknown =
   | left_without_room(Text)     // another
   | unwatched(Int)              // a process
   | several_inputs
-  | no_input
+  | no_input       // None is open, or still to come.
+  | stray_export   // None is open, so nothing shows which reel an export is for.
+  | still_at_risk  // None is open, so nothing can clear an output that was heading for a ceiling.
   | no_output
   | input_growing(Text)
   | not_learned(Text)  // an output that hasn't been seen to grow enough

@@ -116,7 +116,7 @@ fn unknowns_in(progress: Progress, projections: [Projection], plan: Plan) -> Lis
       and progress.growing.size == 0
       and (any projection in projections { projection.role is not :log })
       and not plan.is_parallel
-      and not plan.has_stand_in()
+      and not plan.has_strays()
       and every projection in projections {
         projection.basis is not :nothing_yet and not plan.lacks_pattern(projection.role)
       })
@@ -136,7 +136,7 @@ fn unknowns_in(progress: Progress, projections: [Projection], plan: Plan) -> Lis
 
   found = progress.growing.map(name => Unknown.input_growing(name))
     + unlearned.map(projection => Unknown.not_learned(projection.output.name))
-  if found.is_empty() and plan.has_stand_in() { [:no_input] } else { found }
+  if found.is_empty() and plan.has_strays() { [:stray_export] } else { found }
 }
 
 // What it means for a job to stand for a snapshot, written apart from the code above.
@@ -160,7 +160,7 @@ pub spec fn is_sound(forecast: Forecast, stated: Stated, snapshot: Snapshot) -> 
         and forecast.progress.growing.is_empty()
         and snapshot.unwatched.is_empty()
         and not plan.is_parallel
-        and not plan.has_stand_in()
+        and not plan.has_strays()
     })
     and (every each in projections {
       is_measured(each)

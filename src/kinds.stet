@@ -22,7 +22,7 @@ pub data Example {
   largest: Bytes,
   lesson: Lesson?,
   is_gone: Bool = false,   // It was seen deleted, or its inode has gone to another file.
-  stray_space: Bytes = 0,  // its length or space, if it's open but hasn't been seen with an input
+  stray_space: Bytes = 0,  // its length or space, if it's a stray
 
   // As the last sample that saw it found them.
   sample: Int,
@@ -32,13 +32,30 @@ pub data Example {
 
 pub type Count = Size where it >= 1
 
+// A *stray* is an export that's open, and has something in it or reserved, but hasn't been seen
+// with an input. Nothing shows whose it is. But it's in the job already, so it has to be taken off
+// what's expected, or its space would be needed twice. That's a guess, which rules out FITS.
+pub data Strays {
+  for_current: Size,  // how many are taken for outputs that the current input lacks
+  head_start: Bytes,  // what the rest have of each of the next input's outputs
+}
+
+// The current input has the first claim on them. The others were opened early for the next, which
+// gets only `count` outputs in all.
+fn Strays.among(examples: [Example], lacking: Size, count: Count) -> Strays? {
+  spaces = examples.map(example => example.stray_space).filter(space => space > 0)
+  if spaces.is_empty() { return none }
+  for_current = min(spaces.size, lacking)
+  for_next = spaces[for_current..].first_items(count)
+  Strays { for_current, head_start: Int(for_next.sum(space => i128(space)) / count) }
+}
+
 pub data Kind {
   file_system: FileSystem,
   size_limit: Bytes?,
-  count: Count,        // for each input
-  due: Size,           // how many of those the current input has yet to get
-  head_start: Bytes,   // the part of each of the next input's that's in a stray already
-  has_stand_in: Bool,  // More would be expected, but for a stray.
+  count: Count,  // for each input
+  due: Size,     // how many of those the current input has yet to get
+  strays: Strays?,
   largest: Bytes,
   pattern: Pattern?,
 }
@@ -79,16 +96,14 @@ fn Kind.of(examples: [Example], current: FileId?, remaining: Bytes) -> Kind {
   }
 
   had = examples.filter(example => example.input == current)
-  missing = if current is none { 0 } else { count - count_outputs(had) }
-  strays = examples.map(example => example.stray_space).filter(space => space > 0)
-  early = strays.last_items(max(strays.size - missing, 0)).first_items(count)
+  lacking: Size = if current is none { 0 } else { count - count_outputs(had) }
+  strays = Strays.among(examples, lacking, count)
   Kind {
     file_system: latest.file_system,
     size_limit,
     count,
-    due: max(missing - strays.size, 0),
-    head_start: Int(early.sum(space => i128(space)) / count),
-    has_stand_in: strays.size > 0,
+    due: lacking - (strays?.for_current else 0),
+    strays,
     largest,
     pattern: Pattern.of(lessons, remaining),
   }
@@ -108,7 +123,14 @@ fn count_outputs(examples: [Example]) -> Size {
 }
 
 // An input that may have outputs yet to be opened. It's read between these two points ahead.
-pub data Awaited { name: Text, size: Bytes, from: Bytes, to: Bytes, opening: Opening }
+pub data Awaited {
+  name: Text,
+  size: Bytes,
+  from: Bytes,
+  to: Bytes,
+  opening: Opening,
+  is_next: Bool = false,  // It's about to be opened, so a stray may be its export.
+}
 
 pub fn Kind.count_for(self, input: Awaited) -> Size {
   if input.opening is :due { @due } else { @count }
@@ -137,14 +159,17 @@ fn Kind.output_for(self, input: Awaited, drive: Size) -> Output {
     none => (Growth { low: @largest, likely: @largest, high: @largest }, 0)
   }
 
-  is_next = input.opening is :to_come and input.from == 0
   Output {
     name: "the output of {input.name}",
     drive,
     size: 0,
     written: 0,
     allocated: 0,
-    growth: if is_next and @has_stand_in { growth.less(@head_start) } else { growth },
+    growth: if input.is_next and @strays is some(strays) {
+      growth.less(strays.head_start)
+    } else {
+      growth
+    },
     process_limit: @size_limit,
     span: Span { from: input.from, to: input.to, header },
     opening: input.opening,
@@ -152,7 +177,9 @@ fn Kind.output_for(self, input: Awaited, drive: Size) -> Output {
 }
 
 // Whether the current input will have as many as any other, given how many it has been seen with.
-pub spec fn Kind.leaves_none_out(self, had: Int) -> Bool { @has_stand_in or had + @due >= @count }
+pub spec fn Kind.leaves_none_out(self, had: Int) -> Bool {
+  @strays is not none or had + @due >= @count
+}
 
 // Whether that input has all its outputs of this kind among these.
 pub spec fn Kind.is_provided(self, outputs: [Output], input: Awaited, file_systems: [Int]) -> Bool {
@@ -170,7 +197,7 @@ spec fn Kind.expects(self, output: Output, input: Awaited, file_systems: [Int]) 
     none => output.growth.low == @largest and output.growth.high == @largest
   }
 
-  (has_its_growth or @has_stand_in)
+  (has_its_growth or @strays is not none)
     and (output.size, output.written, output.allocated) == (0, 0, 0)
     and (output.span.from, output.span.to) == (input.from, input.to)
     and file_systems.get(output.drive) == @file_system.id

@@ -198,7 +198,7 @@ fn explained(unknown: Unknown) -> Text {
     :left_without_room(name) => "{name} was left with no room to grow, and may be incomplete"
     :unwatched(process) => "process {process} can't be watched"
     :several_inputs => "several inputs are open at once"
-    :no_input => "no input file is open"
+    :no_input | :stray_export | :still_at_risk => "no input file is open"
     :no_output => "no output file is open"
     :input_growing(name) => "the input {name} has grown, so its end isn't known"
     :not_learned(name) => "{name} hasn't yet been seen to grow with enough of the input"

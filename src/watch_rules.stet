@@ -129,7 +129,7 @@ pub proof fn no_reel_is_left_out(forecast: Forecast, watch: Watch, snapshot: Sna
 }
 
 // The harm that forgetting a format would do. A batch is told FITS only if the current input has
-// all that it's due of every kind in the job, with no open file standing in for any of it.
+// all that it's due of every kind in the job, with no stray standing in for any of it.
 pub proof fn no_format_is_left_out(forecast: Forecast, watch: Watch, snapshot: Snapshot) {
   require is_sound(forecast, watch.stated, snapshot),
     awaits_current(forecast.plan, watch, forecast.progress)
@@ -143,7 +143,7 @@ pub proof fn no_format_is_left_out(forecast: Forecast, watch: Watch, snapshot: S
         and awaited.size == input.size
         and awaited.opening is :due
         and every kind in forecast.plan.kinds.values() {
-          not kind.has_stand_in and kind.is_provided(to_come, awaited, forecast.file_systems)
+          kind.strays is none and kind.is_provided(to_come, awaited, forecast.file_systems)
         }
     }
   }
