@@ -290,10 +290,12 @@ fn watch_to_end(converter: Converter, options: Options) -> Verdict {
   }
 
   // A warning stands, but an output that's in doubt takes the place of any other verdict.
-  in_doubt = watch.finish(probe.find_closed(watch.newly_closed(Snapshot { files: [], memory: 0 })))
-  if verdict is :fits | :cannot_tell and in_doubt is some(forecast) {
-    gist = report.gist(forecast)
-    if not (printed is some(last) and last.has_told(gist)) { announce(forecast, gist.verdict) }
+  in_doubt = watch.finish(probe.find_closed(watch.open_outputs()))
+  if verdict is :fits | :cannot_tell and in_doubt is some(doubts) {
+    if not (printed is some(last) and last.has_told(doubts)) {
+      Console.print(report.on_doubts(doubts))
+    }
+
     verdict = :cannot_tell
   }
 

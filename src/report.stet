@@ -4,6 +4,7 @@ import ./fit { Bytes, Ceiling, CeilingKind, Failure, Unknown, Verdict }
 import ./forecast { Forecast }
 import ./inputs { Progress }
 import ./projection { Projection }
+import ./watch { LastDoubts }
 
 table heading(verdict: Verdict) -> Str {
   :fits            => "FITS"
@@ -32,11 +33,21 @@ pub fn report(forecast: Forecast) -> Text {
 
   for at, unknown in unknowns(forecast) {
     is_headline = at == 0 and forecast.job.verdict() is :cannot_tell
-    if not is_headline { lines.push("unknown  {unknown}") }
+    if not is_headline { lines.push(unknown_line(unknown)) }
   }
 
-  lines.map(line => one_line(line)).join("\n  ")
+  joined(lines)
 }
+
+// The report that names the outputs in doubt, before the closing line.
+pub fn on_doubts(doubts: LastDoubts) -> Text {
+  var lines: List<Text> = ["{heading(:cannot_tell)}: {explained(doubts.unknowns[0])}"]
+  if doubts.progress.has_input() { lines.push(input_line(doubts.progress)) }
+  for unknown in doubts.unknowns[1..] { lines.push(unknown_line(explained(unknown))) }
+  joined(lines)
+}
+
+fn joined(lines: [Text]) -> Text { lines.map(line => one_line(line)).join("\n  ") }
 
 // Nothing shows whether the converter succeeded, so this only repeats the forecast.
 pub fn ending(converter: Str, last: Verdict) -> Text {
@@ -87,9 +98,10 @@ pub fn Gist.breaks_silence(self, printed: Gist?, is_last: Bool) -> Bool {
     or (@is_already_past and not earlier.is_already_past)
 }
 
-// Whether this report has given that one's verdict, and all of its unknowns.
-pub fn Gist.has_told(self, later: Gist) -> Bool {
-  @verdict == later.verdict and Set.of(@unknowns).has_all(Set.of(later.unknowns))
+// Whether this report has already said all that one on these doubts would.
+pub fn Gist.has_told(self, doubts: LastDoubts) -> Bool {
+  told = Set.of(@unknowns)
+  @verdict is :cannot_tell and doubts.unknowns.all(unknown => told.has(explained(unknown)))
 }
 
 spec fn Gist.covers(self, later: Gist) -> Bool {
@@ -185,6 +197,8 @@ fn standing(ceiling: Ceiling, progress: Progress) -> Text {
     "clear"
   }
 }
+
+fn unknown_line(unknown: Str) -> Text { "unknown  {unknown}" }
 
 fn unknowns(forecast: Forecast) -> List<Text> {
   silent = forecast.job.drives.filter(drive => drive.free is none)

@@ -4,7 +4,7 @@ part watch_rules
 
 import ./batch { Batch, Plan }
 import ./closings { Closings, Doubt, Seen }
-import ./fit { Bytes, Job, is_held_to }
+import ./fit { Bytes, Job, Unknown, is_held_to }
 import ./forecast { Forecast, is_sound }
 import ./inputs { Inputs, Progress }
 import ./ledger { Ledger }
@@ -42,6 +42,11 @@ pub fn Watch.new(stated: Stated = Stated {}) -> Watch {
     closings: Closings.new(stated.is_batch),
     batch,
   }
+}
+
+// Each with its last path.
+pub fn Watch.open_outputs(self) -> Map<FileId, Text> {
+  Map.of_pairs(@closings.open.map((id, seen) => (id, seen.name)))
 }
 
 // The outputs that this sample is the first to find closed, each with its last path.
@@ -82,16 +87,19 @@ pub fn Watch.observe(edit self, snapshot: Snapshot) -> Forecast {
   forecast
 }
 
+// What's still in doubt once the converter has ended, and how far it had read.
+pub data LastDoubts { unknowns: List<Unknown>, progress: Progress }
+
 // The converter has ended, which closes all of its outputs. Takes what was found of them, and
-// returns a last forecast, of nothing but the outputs in doubt, if there are any.
-pub fn Watch.finish(edit self, closed: Map<FileId, ClosedFile>) -> Forecast? {
+// returns none if no output is then in doubt.
+pub fn Watch.finish(edit self, closed: Map<FileId, ClosedFile>) -> LastDoubts? {
   claim if succeeds {
     (result is none)
       == ((old @closings).doubts.is_empty()
         and every id, seen in (old @closings).open { not leaves_doubt(seen, closed.get(id)) })
   }
 
-  claim if succeeds and result is some(forecast) { not forecast.job.unknowns.is_empty() }
+  claim if succeeds and result is some(doubts) { not doubts.unknowns.is_empty() }
 
   @closings.observe(Map(), closed, has_new_input: false, can_clear: false)
   prove every id, seen in (old @closings).open {
@@ -99,13 +107,7 @@ pub fn Watch.finish(edit self, closed: Map<FileId, ClosedFile>) -> Forecast? {
   }
 
   if @closings.doubts.is_empty() { return none }
-  Forecast {
-    progress: @inputs.progress(),
-    projections: [],
-    job: Job { outputs: [], drives: [], unknowns: @closings.unknowns() },
-    plan: Plan {},
-    file_systems: proof_only(List<Int>()),
-  }
+  LastDoubts { unknowns: @closings.unknowns(), progress: @inputs.progress() }
 }
 
 // Adds the sample to each output's trend, unless a batch has several inputs open.
