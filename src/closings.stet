@@ -192,6 +192,19 @@ fn end_doubts(
     if seen.file.has_path { (seen.name, seen.reel) } else { none }
   }))
 
+  // The search for a proof is slow without these.
+  prove every doubt: Doubt {
+    for_any_reel.has(doubt.name) == any _, seen in outputs {
+      seen.file.has_path and seen.name == doubt.name and (not is_batch or seen.role is :shared)
+    }
+  }
+
+  prove every doubt: Doubt {
+    with_reels.has((doubt.name, doubt.reel)) == any _, seen in outputs {
+      seen.file.has_path and seen.name == doubt.name and seen.reel == doubt.reel
+    }
+  }
+
   doubts.retain(doubt => {
     not (for_any_reel.has(doubt.name) or (can_clear and with_reels.has((doubt.name, doubt.reel))))
   })
