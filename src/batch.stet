@@ -18,7 +18,7 @@ pub fn Batch.new() -> Batch { Batch {} }
 
 pub fn Batch.has(self, id: FileId) -> Bool { @exports.has(id) }
 
-// That of an export on record, which is any but a log that has been seen with at most one input.
+// Returns none for a log, and for an export that has only been seen while several inputs were open.
 pub fn Batch.role_of(self, id: FileId) -> Role? {
   claim (result is not none) == @has(id)
   claim if result is some(role) {

@@ -16,7 +16,7 @@ pub type Basis = learned(Estimate) | borrowed(Estimate) | pace_so_far | nothing_
 
 pub data Projection { file: OpenFile, role: Role, output: Output, basis: Basis }
 
-// Takes a position in the job's drives, as the one below does.
+// With no growth. `drive` is a position in the job's drives.
 pub fn Projection.as_it_stands(file: OpenFile, role: Role, drive: Size) -> Projection {
   (name, size, allocated) = (file.name, file.size, file.allocated)
   output = Output { name, drive, size, written: file.write_offset(), allocated, growth: no_growth }

@@ -150,6 +150,8 @@ fn output_line(projection: Projection) -> Text {
   ending = range(case => output.final_size(case))
   match projection.basis {
     :nothing_yet => now
+
+    // A shared export that's closed for now, and has no estimate, gets these words too.
     :pace_so_far => "{now}, ending near {ending}, taken for a log"
     :learned(estimate) | :borrowed(estimate) => {
       sign = if estimate.overhead < 0 { "-" } else { "+" }

@@ -8,7 +8,7 @@ import ./watch { LastDoubts }
 pub type Reporter {
   pub readonly is_quiet: Bool,
   pub readonly standing: Verdict = :cannot_tell,  // to end with, if no more samples come
-  pub readonly printed: Gist? = none,  // the last report that was
+  pub readonly printed: Gist? = none,  // the last report
   all_clear: Forecast? = none,  // the latest FITS that was left out after a warning
 }
   // A quiet watch that has warned, and could now exit with 0, has a FITS to print first.

@@ -44,7 +44,7 @@ pub fn Watch.new(stated: Stated = Stated {}) -> Watch {
   }
 }
 
-// Each with its last path.
+// The outputs that were open in the last sample, each with its last path.
 pub fn Watch.open_outputs(self) -> Map<FileId, Text> {
   Map.of_pairs(@closings.open.map((id, seen) => (id, seen.name)))
 }
@@ -146,6 +146,7 @@ fn Watch.learn(
   batch.plan(outputs, @inputs, progress)
 }
 
+// Gives each output its role, and makes a job of them.
 fn Watch.forecast(
   self,
   outputs: Map<FileId, OpenFile>,
@@ -187,16 +188,7 @@ fn Watch.update_doubts(
   snapshot: Snapshot,
   has_new_input: Bool,
 ) {
-  proved require is_sound(forecast, @stated, snapshot)
-  proved require projects_each_output(forecast, self, snapshot)
-  proved require is_planned(forecast.plan, self),
-    awaits_current(forecast.plan, self, forecast.progress)
-  proved require (forecast.progress.stage is :reading) == (@inputs.open.size > 0)
-  proved require forecast.projections.all_distinct(each => each.file.id)
-  proved require every each in forecast.projections {
-    snapshot.files.has(each.file) and each.file.is_writable()
-  }
-
+  proved require is_forecast_of(forecast, self, snapshot)
   claim identical(self, Watch { ..old self, closings: @closings })
   claim only_gains_unknowns(old forecast, forecast)
   claim remembers_each_output(forecast, self, snapshot)

@@ -254,6 +254,19 @@ spec fn must_not_say_fits(after: Watch, progress: Progress) -> Bool {
     or (progress.stage is not :reading and any _, seen in after.closings.open { seen.is_at_risk })
 }
 
+// What the doubts need to know of a forecast, before they're added to it.
+spec fn is_forecast_of(forecast: Forecast, watch: Watch, snapshot: Snapshot) -> Bool {
+  is_sound(forecast, watch.stated, snapshot)
+    and projects_each_output(forecast, watch, snapshot)
+    and is_planned(forecast.plan, watch)
+    and awaits_current(forecast.plan, watch, forecast.progress)
+    and (forecast.progress.stage is :reading) == (watch.inputs.open.size > 0)
+    and forecast.projections.all_distinct(each => each.file.id)
+    and every each in forecast.projections {
+      snapshot.files.has(each.file) and each.file.is_writable()
+    }
+}
+
 spec fn only_gains_unknowns(earlier: Forecast, later: Forecast) -> Bool {
   identical(later, Forecast { ..earlier, job: Job { ..earlier.job, unknowns: later.job.unknowns } })
     and if later.job.unknowns.is_empty() { earlier.job.unknowns.is_empty() }
