@@ -24,9 +24,10 @@ pub fn Forecast.is_between_files(self) -> Bool {
   @progress.stage is not :reading or @job.unknowns.has(:no_output)
 }
 
+// Takes the open outputs, and the role of each in the same order.
 pub fn Forecast.of(
   outputs: [OpenFile],
-  roles: Map<FileId, Role>,
+  roles: [Role],
   snapshot: Snapshot,
   take progress: Progress,
   take plan: Plan,
@@ -34,6 +35,7 @@ pub fn Forecast.of(
   tracks: Tracks,
   ledger: Ledger,
 ) -> Forecast {
+  require roles.size == outputs.size
   proved require every file in outputs { snapshot.files.has(file) }
   claim if succeeds { identical(result.plan, plan) }
   claim if succeeds {
@@ -41,14 +43,14 @@ pub fn Forecast.of(
   }
 
   claim if succeeds {
-    result.projections.size == outputs.size
-      and every at, file in outputs { identical(result.projections[at].file, file) }
+    result.projections.size == outputs.size and every at, file in outputs {
+      identical(result.projections[at].file, file) and result.projections[at].role == roles[at]
+    }
   }
 
   claim if succeeds {
     every each in result.projections {
       (plan.is_parallel or has_its_estimate(each, tracks, progress, snapshot, stated, plan))
-        and roles.get(each.file.id) == each.role
         and (if each.basis is :pace_so_far { each.role is :log | :resting })
         and (if each.basis is :nothing_yet { not result.job.unknowns.is_empty() })
     }
@@ -67,8 +69,8 @@ pub fn Forecast.of(
   in_job = Set.of((outputs + plan.resting).map(file => file.id))
   drives = gather(outputs, plan.file_systems(), snapshot, stated, ledger, in_job)
   limits = snapshot.size_limits()
-  projections = outputs.map(file => {
-    (role, drive) = (roles[file.id], position_in(drives, file))
+  projections = List.filled_by(outputs.size, at => {
+    (file, role, drive) = (outputs[at], roles[at], position_in(drives, outputs[at]))
     var projection = if plan.is_parallel {
       Projection.as_it_stands(file, role, drive)
     } else {

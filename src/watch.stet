@@ -169,8 +169,9 @@ fn Watch.forecast(
       }
   }
 
-  roles = Map.of(outputs.keys(), id => (id, @role_of(id, logs, plan)))
-  Forecast.of(outputs.values(), roles, snapshot, progress, plan, @stated, @tracks, @ledger)
+  files = outputs.values()
+  roles = files.map(file => @role_of(file.id, logs, plan))
+  Forecast.of(files, roles, snapshot, progress, plan, @stated, @tracks, @ledger)
 }
 
 // While several reels are open, nothing shows whose an export is.
